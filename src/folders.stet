@@ -1,0 +1,39 @@
+// Paths of folders within one disk, such as "media/films". They're only ever compared, never
+// opened.
+
+pub const top = ""
+
+// Drops empty names and ".", so that "./a//b/" and "/a/b" are both "a/b".
+pub fn normalize(path: Str) -> Text {
+  path.split('/').filter(name => name != "" and name != ".").join("/")
+}
+
+// The top is its own parent.
+pub fn parent(path: Str) -> Str {
+  (before, after) = path.cut_last('/')
+  if after is none { top } else { before }
+}
+
+// A folder counts as being within itself.
+pub fn is_within(path: Str, folder: Str) -> Bool {
+  if folder == top { return true }
+  path.strip_prefix(folder) is some(rest) and (rest == "" or rest.starts_with("/"))
+}
+
+// Returns the deepest folder that's wanted, among this one and those above it.
+pub fn nearest(path: Str, is_wanted: fn(Str) -> Bool) -> Text? {
+  var folder = path[..]
+  while not is_wanted(folder) {
+    if folder == top { return none }
+    folder = parent(folder)
+  }
+
+  folder
+}
+
+expect normalize(each("a/b", "./a/b", "/a//b/")) == "a/b"
+expect normalize(each("", ".", "/")) == top
+expect is_within("a/b", each("", "a", "a/b"))
+expect not is_within("ab/c", each("a", "ab/c/d", "c"))
+expect nearest("a/b/c", folder => folder.size < 4) == "a/b"
+expect nearest("a/b/c", folder => folder == "b") is none

@@ -1,0 +1,35 @@
+// Reads a night's listing. Each entry is a file's size in bytes, a tab and its path. A folder that
+// couldn't be read has "?" for its size.
+import system
+import ./amounts { ByteCount }
+import ./folders
+
+pub type Listing {
+  // The files that are directly in each folder.
+  pub readonly contents: Map<Text, ByteCount> = Map(),
+  pub readonly unreadable: Set<Text> = Set(),
+  pub readonly bytes: ByteCount = 0,
+}
+
+pub table Problem | message: Str {
+  malformed       | "expected a size in bytes, a tab and a path"
+  too_large       | "the sizes add up to more than 8 PiB"
+}
+
+pub fn Listing.new() -> Listing { Listing {} }
+
+pub fn Listing.add(edit self, entry: [u8]) {
+  if entry.is_empty() { return }
+  (size, some(raw_path)) = entry.cut('\t') else fail Problem.malformed
+  path = folders.normalize(system.decode_file_name(raw_path))
+  if size == "?" {
+    @unreadable.add(path)
+    return
+  }
+
+  if path == folders.top { fail Problem.malformed }
+  number = size.to_u64() else fail Problem.malformed
+  bytes = ByteCount.of(number) else fail Problem.too_large
+  @bytes = ByteCount.of(@bytes + bytes) else fail Problem.too_large
+  @contents.get_or_insert(folders.parent(path), 0) += bytes
+}
