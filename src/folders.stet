@@ -1,5 +1,4 @@
-// Paths of folders within one disk, such as "media/films". They're only ever compared, never
-// opened.
+// Paths of folders within one disk, such as "media/films". They are compared, and never opened.
 
 pub const top = ""
 
@@ -13,6 +12,8 @@ pub fn parent(path: Str) -> Str {
   (before, after) = path.cut_last('/')
   if after is none { top } else { before }
 }
+
+pub fn name(path: Str) -> Str { path.cut_last('/').1 else path }
 
 // A folder counts as being within itself.
 pub fn is_within(path: Str, folder: Str) -> Bool {

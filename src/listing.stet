@@ -2,11 +2,12 @@
 // couldn't be read has "?" for its size.
 import system
 import ./amounts { ByteCount }
+import ./contents { Contents, Folder }
 import ./folders
 
 pub type Listing {
   // The files that are directly in each folder.
-  pub readonly contents: Map<Text, ByteCount> = Map(),
+  by_folder: Map<Text, Contents> = Map(),
   pub readonly unreadable: Set<Text> = Set(),
   pub readonly bytes: ByteCount = 0,
 }
@@ -31,5 +32,12 @@ pub fn Listing.add(edit self, entry: [u8]) {
   number = size.to_u64() else fail Problem.malformed
   bytes = ByteCount.of(number) else fail Problem.too_large
   @bytes = ByteCount.of(@bytes + bytes) else fail Problem.too_large
-  @contents.get_or_insert(folders.parent(path), 0) += bytes
+  @by_folder.get_or_insert(folders.parent(path), Contents.new()).add(folders.name(path), bytes)
+}
+
+// Returns the folders that have files directly in them, the largest first.
+pub fn Listing.folders(self) -> List<Folder> {
+  var all = @by_folder.map((path, files) => Folder { path, contents: files })
+  contents.sort_largest_first(edit all)
+  all
 }

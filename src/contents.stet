@@ -1,0 +1,56 @@
+// A small summary of the files that are directly in one folder, by which it can be recognized under
+// another name.
+import xxh
+import ./amounts { ByteCount }
+
+const sample_size = 8
+
+pub data SampledFile { name_hash: u32, bytes: ByteCount }
+
+pub type Contents {
+  pub readonly bytes: ByteCount = 0,
+
+  // A hash of every file's name and size, in any order.
+  pub readonly digest: u64 = 0,
+
+  // The files whose names hash lowest, in that order. So two similar folders sample the same files.
+  pub readonly sample: List<SampledFile> = [],
+}
+
+pub data Folder { path: Text, contents: Contents }
+
+pub fn Contents.new() -> Contents { Contents {} }
+
+pub fn Contents.add(edit self, name: Str, bytes: ByteCount) {
+  @bytes += bytes
+  @digest = @digest +% xxh.xxh64(name, seed: u64(bytes))
+
+  name_hash = xxh.xxh32(name)
+  position = @sample.partition_point(file => file.name_hash < name_hash)
+  if position < sample_size {
+    @sample.truncate(sample_size - 1)
+    @sample.insert(position, SampledFile { name_hash, bytes })
+  }
+}
+
+// Whether at least half of the file names that can be compared are still there.
+pub fn Contents.shares_names_with(self, later: Contents) -> Bool {
+  comparable = @sample.count(file => later.would_sample(file))
+  kept = @sample.count(file => later.sample.any(other => other.name_hash == file.name_hash))
+  kept > 0 and 2 * kept >= comparable
+}
+
+// Unrelated folders often share names, so this asks for some agreement on sizes too.
+pub fn Contents.resembles(self, later: Contents) -> Bool {
+  is_near_in_size = @bytes <= 2 * later.bytes and later.bytes <= 2 * @bytes
+  @shares_names_with(later) and (is_near_in_size or @sample.any(file => later.sample.has(file)))
+}
+
+fn Contents.would_sample(self, file: SampledFile) -> Bool {
+  @sample.size < sample_size or file.name_hash <= @sample[sample_size - 1].name_hash
+}
+
+// Ties go by path, so that the order of a listing makes no difference.
+pub fn sort_largest_first(edit all: List<Folder>) {
+  all.sort_by(folder => (-folder.contents.bytes, folder.path[..]))
+}

@@ -1,0 +1,118 @@
+// Works out which of tonight's folders each of last night's has become.
+import ./contents { Contents, Folder }
+import ./folders
+
+// A name such as cover.jpg is in thousands of folders, and only this many are compared by it.
+const max_candidates = 64
+
+data Pairing { partners: List<Int?>, is_taken: List<Bool> }
+
+// Returns, for each folder in `before`, its position in `after`, or none if it's gone.
+// The strongest evidence goes first. Contents count for more than a path does, since a folder may
+// be moved away and another made in its place.
+pub fn pair_up(before: [Folder], after: [Folder]) -> List<Int?> {
+  var pairing = Pairing {
+    partners: List.filled(before.size, none),
+    is_taken: List.filled(after.size, false),
+  }
+
+  pairing.pair_in_place(before, after, (was, now) => was == now)
+  pairing.pair_identical(before, after)
+  pairing.pair_in_place(before, after, (was, now) => was.resembles(now))
+  pairing.pair_similar(before, after)
+  pairing.pair_in_place(before, after, (_, _) => true)
+  pairing.partners
+}
+
+fn Pairing.pair(edit self, from: Int, to: Int) {
+  require @partners[from] is none and not @is_taken[to]
+
+  @partners[from] = to
+  @is_taken[to] = true
+}
+
+fn Pairing.pair_in_place(
+  edit self,
+  before: [Folder],
+  after: [Folder],
+  agree: fn(Contents, Contents) -> Bool,
+) {
+  var unpaired = Map<Text, Int>()
+  for from, was in before {
+    if @partners[from] is none { unpaired[was.path] = from }
+  }
+
+  for to, now in after {
+    from = unpaired.get(now.path) else continue
+    if not @is_taken[to] and agree(before[from].contents, now.contents) { @pair(from, to) }
+  }
+}
+
+fn Pairing.pair_identical(edit self, before: [Folder], after: [Folder]) {
+  var unpaired = Map<(u64, Int), List<Int>>()
+  for from, was in reverse before {
+    if @partners[from] is none { unpaired.get_or_insert(identity(was), []).push(from) }
+  }
+
+  for to, now in after {
+    if @is_taken[to] { continue }
+    edit twins = unpaired.get(identity(now)) else continue
+    if twins.pop() is some(from) { @pair(from, to) }
+  }
+}
+
+fn identity(folder: Folder) -> (u64, Int) { (folder.contents.digest, folder.contents.bytes) }
+
+fn Pairing.pair_similar(edit self, before: [Folder], after: [Folder]) {
+  holders = @holders_by_name(before, after)
+  for from, was in before {
+    if @partners[from] is not none { continue }
+    best = was.contents.sample
+      .flat_map(file => @first_untaken(holders[file.name_hash]))
+      .filter(to => may_have_become(was, after[to]))
+      .min_by(to => distance(was, after[to]))
+    if best is some(to) { @pair(from, to) }
+  }
+}
+
+// For each file name that an unpaired folder sampled, the free folders that have it tonight.
+fn Pairing.holders_by_name(self, before: [Folder], after: [Folder]) -> Map<u32, List<Int>> {
+  var holders = Map<u32, List<Int>>()
+  for from, was in before {
+    if @partners[from] is not none { continue }
+    for file in was.contents.sample { holders[file.name_hash] = [] }
+  }
+
+  for to, now in after {
+    if @is_taken[to] { continue }
+    for file in now.contents.sample {
+      if edit holders.get(file.name_hash) is some(positions) { positions.push(to) }
+    }
+  }
+
+  holders
+}
+
+fn Pairing.first_untaken(self, positions: [Int]) -> List<Int> {
+  var found = List<Int>()
+  for to in positions {
+    if not @is_taken[to] { found.push(to) }
+    if found.size == max_candidates { break }
+  }
+
+  found
+}
+
+fn may_have_become(was: Folder, now: Folder) -> Bool {
+  is_namesake = was.path != now.path and has_same_name(was, now)
+  was.contents.resembles(now.contents)
+    or (is_namesake and was.contents.shares_names_with(now.contents))
+}
+
+fn distance(was: Folder, now: Folder) -> (Bool, Int) {
+  (not has_same_name(was, now), (now.contents.bytes - was.contents.bytes).abs())
+}
+
+fn has_same_name(was: Folder, now: Folder) -> Bool {
+  folders.name(was.path) == folders.name(now.path)
+}
