@@ -54,3 +54,12 @@ fn Contents.would_sample(self, file: SampledFile) -> Bool {
 pub fn sort_largest_first(edit all: List<Folder>) {
   all.sort_by(folder => (-folder.contents.bytes, folder.path[..]))
 }
+
+pub fn sizes(all: [Folder]) -> Map<Text, Int> {
+  var by_path = Map<Text, Int>()
+  for folder in all {
+    by_path.get_or_insert(folder.path, 0) += folder.contents.bytes
+  }
+
+  by_path
+}

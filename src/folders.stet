@@ -32,9 +32,32 @@ pub fn nearest(path: Str, is_wanted: fn(Str) -> Bool) -> Text? {
   folder
 }
 
+// In a pruned tree, a folder's bytes belong to the nearest folder that was kept.
+pub fn owner<T>(path: Str, kept: Map<Text, T>) -> Text {
+  nearest(path, folder => kept.has(folder)) else top
+}
+
+// Adds each folder's amount to its own total, and to that of every folder above it.
+pub fn totals_within(amounts: Map<Text, Int>) -> Map<Text, Int> {
+  var totals = Map<Text, Int>()
+  for path, amount in amounts {
+    var folder = path[..]
+    loop {
+      totals.get_or_insert(folder, 0) += amount
+      if folder == top { break }
+      folder = parent(folder)
+    }
+  }
+
+  totals
+}
+
 expect normalize(each("a/b", "./a/b", "/a//b/")) == "a/b"
 expect normalize(each("", ".", "/")) == top
 expect is_within("a/b", each("", "a", "a/b"))
 expect not is_within("ab/c", each("a", "ab/c/d", "c"))
 expect nearest("a/b/c", folder => folder.size < 4) == "a/b"
 expect nearest("a/b/c", folder => folder == "b") is none
+
+expect totals_within(Map.of_pairs([("a/b", 1), ("a", 2), ("c", 4)]))
+  == Map.of_pairs([("a/b", 1), ("a", 3), ("c", 4), (top, 7)])

@@ -1,0 +1,53 @@
+// What's remembered of the latest listing, so that the next one can be compared with it.
+import ./contents { Folder }
+import ./folders
+
+pub data Snapshot {
+  // The folders that are remembered one by one, the largest first.
+  landmarks: List<Folder> = [],
+
+  // The bytes in all other folders, added up under the nearest folder of the pruned tree.
+  pools: Map<Text, Int> = Map(),
+
+  // The size of the largest folder that isn't a landmark.
+  grain: Int = 0,
+}
+
+// The bytes that are known to be at each path, not counting those at the paths below it.
+pub fn Snapshot.sizes(self) -> Map<Text, Int> {
+  var sizes = contents.sizes(@landmarks)
+  for path, bytes in @pools {
+    if bytes > 0 { sizes.get_or_insert(path, 0) += bytes }
+  }
+
+  sizes
+}
+
+pub fn Snapshot.bytes(self) -> Int {
+  @landmarks.sum(folder => folder.contents.bytes) + @pools.values().sum()
+}
+
+// Leaves one pool for each folder of `tree`, and pools the landmarks that are too small or too
+// many. Each pool's largest folder stays a landmark, so that it's noticed when the whole pool
+// moves.
+pub fn Snapshot.prune(edit self, tree: [Text], max_landmarks: Int, min_bytes: Int) {
+  var pools: Map<Text, Int> = Map.of(tree, path => (path, 0))
+  pools[folders.top] = 0
+  for path, bytes in @pools { pools[folders.owner(path, pools)] += bytes }
+
+  var represented = Set<Text>()
+  for rank, folder in replace(edit @landmarks, []) {
+    bytes = folder.contents.bytes
+    if bytes == 0 { continue }
+    pool = folders.owner(folder.path, pools)
+    if (rank < max_landmarks and bytes >= min_bytes) or not represented.has(pool) {
+      represented.add(pool)
+      @landmarks.push(folder)
+    } else {
+      pools[pool] += bytes
+      @grain = max(@grain, bytes)
+    }
+  }
+
+  @pools = pools
+}
