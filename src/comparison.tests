@@ -1,0 +1,59 @@
+import ./samples { listed }
+
+// Compares each listing with the one before, and returns the last comparison. Between nights,
+// folders of under 10 bytes are pooled under a, b or the top.
+fn after(listings: [Str]) -> Comparison {
+  var latest = Comparison { tonight: Snapshot {} }
+  for entries in listings {
+    var before = copy latest.tonight
+    before.prune(["a", "b"], max_landmarks: 99, min_bytes: 10)
+    latest = compare(before, listed(entries))
+    expect latest.changes.values().sum() == latest.tonight.bytes() - before.bytes()
+  }
+
+  latest
+}
+
+fn Comparison.summary(self) -> Text {
+  changed = @changes.filter((_, bytes) => bytes != 0).map((path, bytes) => "/{path} {bytes}")
+  moved = @moves.map(move => {
+    doubt = if move.is_certain { "" } else { "?" }
+    "{move.from}>{move.to} {move.bytes}{doubt}"
+  })
+
+  (changed.sorted() + moved).join(", ")
+}
+
+test "folders grow, shrink, come and go" {
+  expect after(["10 a/x, 20 b/y, 30 c/z", "15 a/x, 12 b/y, 70 d/w"]).summary()
+    == "/a 5, /b -8, /c -30, /d 70"
+}
+
+test "a tree that moved is one move" {
+  expect after(["50 a/p/1/x, 30 a/p/2/y, 10 a/z", "50 b/q/1/x, 30 b/q/2/y, 10 a/z"]).summary()
+    == "a/p>b/q 80"
+}
+
+test "only what was written in a moved folder is growth" {
+  expect after(["90 a/1/x, 20 a/2/y", "90 c/1/x, 3 c/1/new, 25 c/2/other"]).summary()
+    == "/c/1 3, /c/2 5, a>c 90?"
+}
+
+test "small folders go along with the folder that they're in" {
+  expect after(["5 a/1/x, 4 a/2/y, 3 a/3/z", "5 c/1/x, 4 c/2/y, 3 c/3/z"]).summary() == "a>c 12"
+}
+
+test "a folder that's too small to recognize isn't growth when it moves" {
+  expect after(["50 a/x, 4 a/s/z, 60 b/y", "50 a/x, 4 b/s/z, 60 b/y"]).summary() == ""
+}
+
+test "a folder's contents may move to the top of the disk" {
+  expect after(["90 a/x, 20 a/s/y", "90 x, 25 s/other"]).summary() == "/s 5, a> 90"
+}
+
+test "rotated backups grow by the newest less the oldest" {
+  expect after(["52 d0/x, 51 d1/x, 50 d2/x", "53 d0/x, 52 d1/x, 51 d2/x"]).summary()
+    == "/d0 3, d0>d1 52, d1>d2 51, d2>d0 50?"
+  expect after(["52 d0/c, 51 d1/b, 50 d2/a", "53 d0/d, 52 d1/c, 51 d2/b"]).summary()
+    == "/d0 3, d0>d1 52, d1>d2 51"
+}

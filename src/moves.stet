@@ -1,0 +1,70 @@
+// Turns the many folders that were found at new paths into the few moves that a person made.
+import ./folders
+
+pub data Move {
+  from: Text,
+  to: Text,
+  bytes: Int,
+
+  // Whether some folder arrived unchanged. If none did, one may have been deleted and a similar one
+  // written, as when tonight's backup replaces the oldest.
+  is_certain: Bool,
+}
+
+// The folders that went somewhere as a whole, and left nothing behind.
+pub data Renames { targets: Map<Text, Text> = Map() }
+
+// Returns where one of last night's paths is tonight.
+pub fn Renames.apply(self, path: Str) -> Text {
+  from = folders.nearest(path, folder => @targets.has(folder)) else return path
+  folders.normalize("{@targets[from]}/{path[from.size..]}")
+}
+
+// Joins a/1 to b/1 and a/2 to b/2 into one move of a to b, if a is gone and b is new.
+// Returns the largest first.
+pub fn combine(found: [Move], existed: fn(Str) -> Bool, exists: fn(Str) -> Bool) -> List<Move> {
+  var combined = Map<(Text, Text), Move>()
+  for move in found {
+    var from = move.from[..], to = move.to[..]
+    while folders.name(from) == folders.name(to)
+        and not exists(folders.parent(from))
+        and not existed(folders.parent(to)) {
+      from = folders.parent(from)
+      to = folders.parent(to)
+    }
+
+    edit whole = combined.get_or_insert((from, to), Move { from, to, bytes: 0, is_certain: false })
+    whole.bytes += move.bytes
+    if move.is_certain { whole.is_certain = true }
+  }
+
+  combined.values().sorted_by(move => -move.bytes)
+}
+
+// Pooled folders can't be recognized, so what one pool lost may be what another gained. Returns the
+// part of each pool's change that no such move could explain.
+pub fn beyond_moves(changes: [Int]) -> List<Int> {
+  claim result.size == changes.size
+
+  // If bytes only went from pool to pool, none of them grew or shrank.
+  claim if changes.sum() == 0 {
+    every change in result { change == 0 }
+  }
+
+  // A pool isn't blamed for bytes that any other pool lost.
+  claim every at, change in result {
+    every other in changes {
+      if change > 0 and other < 0 { change <= changes[at] + other }
+    }
+  }
+
+  // Growth is counted in full when no pool lost anything.
+  claim if changes.all(change => change >= 0) { result == changes }
+
+  gained = changes.sum(change => max(change, 0))
+  lost = changes.sum(change => max(-change, 0))
+  changes.map(change => if change > 0 { max(change - lost, 0) } else { min(change + gained, 0) })
+}
+
+expect beyond_moves([10, -3, 2]) == [7, 0, 0]
+expect Renames { targets: Map.of_pairs([("a", "x/y")]) }.apply("a/b") == "x/y/b"
