@@ -1,47 +1,75 @@
-// Compares tonight's listing with last night's snapshot, and separates real changes from moves.
+// Compares tonight's listing with last night's snapshot, and separates real changes from moves and
+// from folders that couldn't be read.
 import ./contents { Folder }
 import ./folders
 import ./listing { Listing }
 import ./matching
 import ./moves { Move, Renames }
 import ./snapshot { Snapshot }
+import ./unreadable { Hidden, Suspect, Unreadable }
 
-pub data Comparison {
-  tonight: Snapshot,  // It isn't pruned yet.
+pub type Comparison {
+  pub tonight: Snapshot,  // It isn't pruned yet.
 
   // The bytes that were written or deleted at each path. They add up to the change in the total.
-  changes: Map<Text, Int> = Map(),
-  moves: List<Move> = [],
-  renames: Renames = Renames {},
+  pub changes: Map<Text, Int> = Map(),
+  pub moves: List<Move> = [],
+  pub renames: Renames = Renames {},
+
+  // Every folder that's in tonight's listing, or above one that is.
+  present: Set<Text>,
+
+  // The position of each of tonight's folders that hasn't been paired with one of last night's.
+  unpaired: Map<Text, Int> = Map(),
+
+  // Last night's paths of the folders that seem to have moved to where they can't be read.
+  moved_out_of_sight: List<Text> = [],
 }
 
 pub fn compare(before: Snapshot, listing: Listing) -> Comparison {
-  listed = listing.folders()
-  present = folders.totals_within(contents.sizes(listed))
-  partners = matching.pair_up(before.landmarks, listed)
-
-  var unpaired = Map<Text, Int>(), found = List<Move>(), missing = List<Folder>()
-  for position, now in listed { unpaired[now.path] = position }
-  for from, was in before.landmarks {
-    to = partners[from] else {
+  var comparison = Comparison.of(listing)
+  var visible = List<Folder>(), missing = List<Folder>()
+  for was in before.landmarks {
+    if comparison.tonight.unreadable.covers(was.path) {
       missing.push(was)
-      continue
+    } else {
+      visible.push(was)
     }
-
-    now = listed[to]
-    unpaired.swap_remove(now.path)
-    if was.path != now.path { found.push(move_between(was, now)) }
   }
 
-  var comparison = Comparison { tonight: Snapshot { landmarks: listed } }
-  comparison.find_moves(before, found, present)
-  for from, was in before.landmarks {
+  partners = matching.pair_up(visible, comparison.tonight.landmarks)
+  var found = List<Move>()
+  for from, was in visible {
+    if partners[from] is some(to) {
+      now = comparison.tonight.landmarks[to]
+      if was.path != now.path { found.push(move_between(was, now)) }
+    } else {
+      missing.push(was)
+    }
+  }
+
+  comparison.find_moves(before, found)
+  comparison.find_moves_out_of_sight(before, missing)
+  for from, was in visible {
     if partners[from] is some(to) { comparison.count_paired(was, to) }
   }
 
-  comparison.count_missing(missing, found, edit unpaired, present)
-  comparison.count_pools(before, unpaired.values())
+  comparison.count_missing(missing, found)
+  comparison.count_pools(before)
+  contents.sort_largest_first(edit comparison.tonight.landmarks)
   comparison
+}
+
+fn Comparison.of(listing: Listing) -> Comparison {
+  tonight = Snapshot {
+    landmarks: listing.folders(),
+    unreadable: Unreadable { paths: listing.unreadable },
+  }
+
+  present = folders.with_ancestors(tonight.sizes().keys())
+  var unpaired = Map<Text, Int>()
+  for position, folder in tonight.landmarks { unpaired[folder.path] = position }
+  Comparison { tonight, present, unpaired }
 }
 
 fn move_between(was: Folder, now: Folder) -> Move {
@@ -49,16 +77,59 @@ fn move_between(was: Folder, now: Folder) -> Move {
   Move { from: was.path, to: now.path, bytes, is_certain: was.contents == now.contents }
 }
 
-fn Comparison.find_moves(edit self, before: Snapshot, found: [Move], present: Map<Text, Int>) {
+fn Comparison.find_moves(edit self, before: Snapshot, found: [Move]) {
   known = folders.totals_within(before.sizes())
   in_landmarks = folders.totals_within(contents.sizes(before.landmarks))
-  @moves = moves.combine(found, path => known.has(path), path => present.has(path))
+  @moves = moves.combine(found, path => known.has(path), path => @present.has(path))
   for edit move in @moves {
-    if not present.has(move.from) and 2 * move.bytes > in_landmarks[move.from] {
+    if @present.has(move.from) { continue }
+
+    // It's a rename if most of the bytes arrived, or would now be where they can't be read.
+    unseen = @tonight.unreadable.paths.keys()
+      .filter(path => folders.is_within(path, move.to))
+      .sum(path => in_landmarks.get(folders.rebase(path, move.to, move.from)) else 0)
+    if 2 * (move.bytes + unseen) > in_landmarks[move.from] {
       @renames.targets[move.from] = move.to
       move.bytes += known[move.from] - in_landmarks[move.from]  // Its pools went along.
     }
   }
+}
+
+// If a folder vanishes on the night that an unknown, unreadable one appears, it may have become
+// that one. That's assumed if they have the same name or the same parent, or if both are
+// unreadable.
+fn Comparison.find_moves_out_of_sight(edit self, before: Snapshot, missing: [Folder]) {
+  known = folders.with_ancestors(before.sizes().keys().map(path => @renames.apply(path)))
+  strangers = @tonight.unreadable.paths.keys().filter(path => not known.has(path)).sorted()
+  if strangers.is_empty() { return }
+  by_name: Map<Text, Text> = Map.of(strangers, path => (folders.name(path), path))
+  by_parent: Map<Text, Text> = Map.of(strangers, path => (folders.parent(path), path))
+
+  for path in before.unreadable.paths.keys() + missing.map(was => was.path) {
+    if not @has_vanished(path) { continue }
+    var from = path[..]
+    while not by_name.has(folders.name(from)) and @has_vanished(folders.parent(from)) {
+      from = folders.parent(from)
+    }
+
+    likeliest =
+      by_name.get(folders.name(from)) else by_parent.get(@renames.apply(folders.parent(from)))
+    if likeliest is some(to) {
+      @assume_move(from, to)
+    } else if before.unreadable.covers(path) {
+      @assume_move(from, strangers[0])
+    }
+  }
+}
+
+fn Comparison.assume_move(edit self, from: Str, to: Str) {
+  @renames.targets[from] = to
+  @moved_out_of_sight.push(from)
+}
+
+fn Comparison.has_vanished(self, old_path: Str) -> Bool {
+  path = @renames.apply(old_path)
+  not @present.has(path) and not @tonight.unreadable.covers(path)
 }
 
 fn Comparison.count(edit self, path: Str, bytes: Int) {
@@ -66,47 +137,64 @@ fn Comparison.count(edit self, path: Str, bytes: Int) {
 }
 
 fn Comparison.count_paired(edit self, was: Folder, position: Int) {
-  now = @tonight.landmarks[position]
-  change = now.contents.bytes - was.contents.bytes
-  if change > 0 { @count(now.path, change) } else { @count(@renames.apply(was.path), change) }
+  path = @tonight.landmarks[position].path
+  @unpaired.swap_remove(path)
+
+  // A folder that was only partly read may have grown, but can't be known to have shrunk.
+  edit now = @tonight.landmarks[position].contents
+  if now.bytes < was.contents.bytes and @tonight.unreadable.covers(path) { now = was.contents }
+
+  change = now.bytes - was.contents.bytes
+  if change > 0 { @count(path, change) } else { @count(@renames.apply(was.path), change) }
 }
 
 // Counts the landmarks that weren't recognized anywhere.
-fn Comparison.count_missing(
-  edit self,
-  missing: [Folder],
-  found: [Move],
-  edit unpaired: Map<Text, Int>,
-  present: Map<Text, Int>,
-) {
+fn Comparison.count_missing(edit self, missing: [Folder], found: [Move]) {
   var origins: Map<Text, Text> = Map.of(found, move => (move.to, move.from))
   for was in missing {
     path = @renames.apply(was.path)
-    if unpaired.swap_remove(path) is some(position) {
+    if @unpaired.get(path) is some(position) {
       @count_paired(was, position)
-      continue
+    } else if @tonight.unreadable.covers(path) {
+      @tonight.landmarks.push(Folder { path, contents: was.contents })
+    } else {
+      // In a rotation, each backup moves over the next, and a new one takes the first name. The one
+      // that's lost counts against that name, which would otherwise seem to grow every night.
+      var first = copy path
+      while origins.swap_remove(first) is some(origin) { first = origin }
+      @count(if @present.has(first) { first } else { path }, -was.contents.bytes)
     }
-
-    // In a rotation, each backup moves over the next, and a new one takes the first name. The one
-    // that's lost counts against that name, which would otherwise seem to grow every night.
-    var first = copy path
-    while origins.swap_remove(first) is some(origin) { first = origin }
-    @count(if present.has(first) { first } else { path }, -was.contents.bytes)
   }
 }
 
 // A folder that's left unpaired is either new or was pooled. So up to the grain, its bytes are set
 // against its pool, and the rest are new for certain.
-fn Comparison.count_pools(edit self, before: Snapshot, unpaired: [Int]) {
+fn Comparison.count_pools(edit self, before: Snapshot) {
   var pools = Map<Text, Int>()
   for path, bytes in before.pools { pools.get_or_insert(@renames.apply(path), 0) -= bytes }
-  for position in unpaired {
-    path = @tonight.landmarks[position].path
+  for path, position in replace(edit @unpaired, Map()) {
     bytes = @tonight.landmarks[position].contents.bytes
     pooled = min(bytes, before.grain)
     pools.get_or_insert(folders.owner(path, pools), 0) += pooled
     @count(path, bytes - pooled)
   }
+
+  was_unreadable = Unreadable {
+    paths: Set.of(before.unreadable.paths.map(path => @renames.apply(path))),
+  }
+
+  was_hidden = before.hidden.map(group => Hidden {
+    ..group,
+    behind: group.behind.map(path => @renames.apply(path)),
+  })
+
+  departed = @moved_out_of_sight.map(from => Suspect {
+    pool: @renames.apply(folders.owner(from, before.pools)),
+    path: @renames.apply(from),
+  })
+
+  @tonight.hidden = @tonight.unreadable.hide(was_unreadable, was_hidden, departed, edit pools)
+  if not @tonight.hidden.is_empty() { @tonight.grain = before.grain }
 
   certain = moves.beyond_moves(pools.values())
   for position, bytes in certain { @count(pools.key_at(position), bytes) }

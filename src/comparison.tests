@@ -3,7 +3,7 @@ import ./samples { listed }
 // Compares each listing with the one before, and returns the last comparison. Between nights,
 // folders of under 10 bytes are pooled under a, b or the top.
 fn after(listings: [Str]) -> Comparison {
-  var latest = Comparison { tonight: Snapshot {} }
+  var latest = Comparison.of(Listing.new())
   for entries in listings {
     var before = copy latest.tonight
     before.prune(["a", "b"], max_landmarks: 99, min_bytes: 10)
@@ -56,4 +56,37 @@ test "rotated backups grow by the newest less the oldest" {
     == "/d0 3, d0>d1 52, d1>d2 51, d2>d0 50?"
   expect after(["52 d0/c, 51 d1/b, 50 d2/a", "53 d0/d, 52 d1/c, 51 d2/b"]).summary()
     == "/d0 3, d0>d1 52, d1>d2 51"
+}
+
+test "an unreadable folder keeps its bytes until it can be read again" {
+  full = "50 a/x, 4 a/s/y, 20 b/z"
+  unread = each("? a, 20 b/z", "? .", "50 a/x, ? a/s, 20 b/z", "? a, 30 a/x, 20 b/z")
+  expect after([full, unread]).summary() == ""
+  expect after([full, unread, unread]).summary() == ""
+  expect after([full, unread, unread, full]).summary() == ""
+  expect after([full, unread, "20 b/z"]).summary() == "/a -54"
+}
+
+test "growth beside an unreadable folder is counted in full" {
+  expect after(["50 a/u/x, 20 a/y", "? a/u, 45 a/y"]).summary() == "/a 25"
+}
+
+test "a folder that's always unreadable doesn't hide what's deleted beside it" {
+  expect after(["? lost+found, 50 x, 4 s/y", "? lost+found, 50 x"]).summary() == "/ -4"
+}
+
+test "two small unreadable folders keep their bytes when one can be read again" {
+  last = after(["50 x, 4 s/y, 7 t/z", "50 x, ? s, ? t", "50 x, 4 s/y, ? t"])
+  expect last.summary() == "" and last.tonight.bytes() == 61
+}
+
+test "an unreadable folder keeps its bytes when it moves" {
+  expect after(["90 a/x, 50 a/u/y", "90 c/x, ? c/u"]).tonight.bytes() == 140
+  expect after(["90 a/x, 50 a/u/y", each("90 a/x, ? a/v", "90 a/x, ? b/u")]).tonight.bytes() == 140
+  expect after(["90 a/x, 50 a/u/y", "90 a/x, ? a/u", "90 a/x, ? b/w"]).tonight.bytes() == 140
+  expect after(["20 a/x, 90 a/u/y, 3 a/u/s/z", "20 c/x, ? c/u"]).tonight.bytes() == 113
+}
+
+test "the small folders in an unreadable folder keep their bytes when it moves" {
+  expect after(["90 a/x, 50 a/u/y, 3 a/u/s/z", "90 a/x, ? b/u"]).tonight.bytes() == 143
 }

@@ -21,6 +21,9 @@ pub fn is_within(path: Str, folder: Str) -> Bool {
   path.strip_prefix(folder) is some(rest) and (rest == "" or rest.starts_with("/"))
 }
 
+// Returns where a path within `from` ends up if that folder is moved to `to`.
+pub fn rebase(path: Str, from: Str, to: Str) -> Text { normalize("{to}/{path[from.size..]}") }
+
 // Returns the deepest folder that's wanted, among this one and those above it.
 pub fn nearest(path: Str, is_wanted: fn(Str) -> Bool) -> Text? {
   var folder = path[..]
@@ -35,6 +38,16 @@ pub fn nearest(path: Str, is_wanted: fn(Str) -> Bool) -> Text? {
 // In a pruned tree, a folder's bytes belong to the nearest folder that was kept.
 pub fn owner<T>(path: Str, kept: Map<Text, T>) -> Text {
   nearest(path, folder => kept.has(folder)) else top
+}
+
+pub fn with_ancestors(paths: [Text]) -> Set<Text> {
+  var all = Set<Text>()
+  for path in paths {
+    var folder = path[..]
+    while all.add(folder) { folder = parent(folder) }
+  }
+
+  all
 }
 
 // Adds each folder's amount to its own total, and to that of every folder above it.

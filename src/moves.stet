@@ -17,7 +17,7 @@ pub data Renames { targets: Map<Text, Text> = Map() }
 // Returns where one of last night's paths is tonight.
 pub fn Renames.apply(self, path: Str) -> Text {
   from = folders.nearest(path, folder => @targets.has(folder)) else return path
-  folders.normalize("{@targets[from]}/{path[from.size..]}")
+  folders.rebase(path, from, @targets[from])
 }
 
 // Joins a/1 to b/1 and a/2 to b/2 into one move of a to b, if a is gone and b is new.

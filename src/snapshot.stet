@@ -1,6 +1,7 @@
 // What's remembered of the latest listing, so that the next one can be compared with it.
 import ./contents { Folder }
 import ./folders
+import ./unreadable { Hidden, Unreadable }
 
 pub data Snapshot {
   // The folders that are remembered one by one, the largest first.
@@ -11,6 +12,8 @@ pub data Snapshot {
 
   // The size of the largest folder that isn't a landmark.
   grain: Int = 0,
+  unreadable: Unreadable = Unreadable {},
+  hidden: List<Hidden> = [],
 }
 
 // The bytes that are known to be at each path, not counting those at the paths below it.
@@ -20,11 +23,15 @@ pub fn Snapshot.sizes(self) -> Map<Text, Int> {
     if bytes > 0 { sizes.get_or_insert(path, 0) += bytes }
   }
 
+  for group in @hidden { sizes.get_or_insert(group.behind[0], 0) += group.bytes }
+  for path in @unreadable.paths { _ = sizes.get_or_insert(path, 0) }
   sizes
 }
 
 pub fn Snapshot.bytes(self) -> Int {
-  @landmarks.sum(folder => folder.contents.bytes) + @pools.values().sum()
+  @landmarks.sum(folder => folder.contents.bytes)
+    + @pools.values().sum()
+    + @hidden.sum(group => group.bytes)
 }
 
 // Leaves one pool for each folder of `tree`, and pools the landmarks that are too small or too
@@ -35,7 +42,7 @@ pub fn Snapshot.prune(edit self, tree: [Text], max_landmarks: Int, min_bytes: In
   pools[folders.top] = 0
   for path, bytes in @pools { pools[folders.owner(path, pools)] += bytes }
 
-  var represented = Set<Text>()
+  var represented = Set<Text>(), out_of_sight = Map<Text, Int>()
   for rank, folder in replace(edit @landmarks, []) {
     bytes = folder.contents.bytes
     if bytes == 0 { continue }
@@ -43,11 +50,17 @@ pub fn Snapshot.prune(edit self, tree: [Text], max_landmarks: Int, min_bytes: In
     if (rank < max_landmarks and bytes >= min_bytes) or not represented.has(pool) {
       represented.add(pool)
       @landmarks.push(folder)
+      continue
+    }
+
+    @grain = max(@grain, bytes)
+    if @unreadable.around(folder.path) is some(path) {
+      out_of_sight.get_or_insert(path, 0) += bytes
     } else {
       pools[pool] += bytes
-      @grain = max(@grain, bytes)
     }
   }
 
+  for path, bytes in out_of_sight { @hidden.push(Hidden { behind: [path], bytes }) }
   @pools = pools
 }
