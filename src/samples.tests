@@ -1,9 +1,24 @@
 // Helpers that the tests share.
 import ./listing { Listing }
+import ./routine { Step }
 
 // Reads a listing that's written for short, as in "5 a/x, ? b".
 pub fn listed(entries: Str) -> Listing {
   var listing = Listing.new()
   for entry in entries.split(',') { listing.add(entry.trim().replace(" ", "\t")) }
   listing
+}
+
+// One step for each of the days from 1 to `count`.
+pub fn nightly_steps(count: Int, change: fn(Int) -> Int) -> List<Step> {
+  List.filled_by(count, at => Step { from: at, to: at + 1, bytes: change(at + 1) })
+}
+
+// Gains `fill` a day, and loses it all every `length` days.
+pub fn sawtooth(day: Int, length: Int, fill: Int) -> Int {
+  if day % length == 0 { -fill * (length - 1) } else { fill }
+}
+
+pub fn only_if(condition: Bool, bytes: Int) -> Int {
+  if condition { bytes } else { 0 }
 }

@@ -1,0 +1,153 @@
+// Finds what a folder does on an ordinary night, and the one-time jumps that stand out from that.
+import ./days { Day }
+
+// The change between two nights on which a folder was read.
+pub data Step { from: Day, to: Day, bytes: Int } where from < to
+
+pub fn Step.days(self) -> Int { @to - @from }
+
+pub fn Step.per_day(self) -> F64 { F64(@bytes) / F64(@days()) }
+
+pub fn span(steps: [Step]) -> Int { steps.sum(step => step.days()) }
+
+// Whether a fair part of what's gained is lost again, and much of what's lost comes back.
+pub fn rises_and_falls(steps: [Step]) -> Bool {
+  gained = steps.sum(step => max(step.bytes, 0))
+  lost = steps.sum(step => max(-step.bytes, 0))
+  lost > gained / 10 and gained > lost / 2
+}
+
+pub type Rhythm = fixed(Int) | monthly
+
+// The rhythm of a folder whose nights are all alike.
+pub const nightly = Rhythm.fixed(1)
+
+pub fn Rhythm.length(self) -> Int {
+  match self {
+    :fixed(length) => length
+    :monthly => 31
+  }
+}
+
+pub fn Rhythm.phase(self, day: Day) -> Int {
+  match self {
+    :fixed(length) => day.floor_mod(length)
+    :monthly => days.date(day).day - 1
+  }
+}
+
+pub data Routine {
+  rhythm: Rhythm,
+  surprises: List<F64>,  // How far each step is from what's usual for its days.
+  is_jump: List<Bool>,
+}
+
+const longest_rhythm = 42
+
+// Something that has happened this often isn't a one-time event.
+pub const min_recurrences = 3
+
+// Surprises are alike if neither is more than this many times the other.
+const likeness = 3.0
+
+// Tries every rhythm that has had time to repeat. To be believed, one has to leave under half the
+// surprises that the best shorter one does, since a weekly folder also repeats every two weeks.
+pub fn find(steps: [Step]) -> Routine {
+  plain = routine_with(nightly, steps)
+
+  // Two equal gains may be chance, but filling and clearing twice alike hardly is.
+  repeats = if rises_and_falls(steps) { 2 } else { min_recurrences }
+  var best = copy plain, bar = 0.5
+  for rhythm in List.filled_by(longest_rhythm - 1, at => Rhythm.fixed(at + 2)) + [Rhythm.monthly] {
+    if span(steps) + 1 < repeats * rhythm.length() { continue }
+    candidate = routine_with(rhythm, steps)
+    share = candidate.share_unexplained(plain, steps) else continue
+
+    // A rhythm that's nearly right can get a good share by passing off its misses as jumps.
+    explains_jumps = share < 0.5 and 3.0 * candidate.misfit() < best.misfit()
+    if explains_jumps or (share < bar and candidate.misfit() <= best.misfit()) {
+      best = candidate
+      bar = share / 2.0
+    }
+  }
+
+  best
+}
+
+// The bytes that the routine doesn't explain.
+pub fn Routine.misfit(self) -> F64 { @surprises.sum(surprise => surprise.abs()) }
+
+// Compares this routine's surprises with the plain one's. A phase that was seen once fits whatever
+// happened, so it's no evidence, and one step of every other phase is discounted too.
+fn Routine.share_unexplained(self, plain: Routine, steps: [Step]) -> F64? {
+  evidence = List.filled_by(steps.size, at => at).filter(at => not @is_jump[at])
+  var left = 0.0, whole = 0.0, count = 0, phases = 0
+  for _, group in evidence.group_by(at => @rhythm.phase(steps[at].to)) {
+    if group.size < 2 { continue }
+    left += group.sum(at => @surprises[at].abs())
+    whole += group.sum(at => plain.surprises[at].abs())
+    count += group.size
+    phases += 1
+  }
+
+  if whole == 0.0 { return none }
+  left / whole * F64(count) / F64(count - phases)
+}
+
+fn routine_with(rhythm: Rhythm, steps: [Step]) -> Routine {
+  if steps.is_empty() { return Routine { rhythm, surprises: [], is_jump: [] } }
+  usual = usual_changes(rhythm, steps)
+  surprises = steps.map(step => {
+    var surprise = F64(step.bytes)
+    for day in step.from + 1..=step.to { surprise -= usual[rhythm.phase(day)] }
+    surprise.round()
+  })
+
+  // A jump is far beyond the noise, and is several nights' worth of ordinary change.
+  noise = ranked(surprises.map(surprise => surprise.abs()), percent: 75)
+  ordinary = ranked(steps.map(step => step.per_day().abs()), percent: 50)
+  threshold = max(5.0 * noise, 3.0 * ordinary)
+  is_jump =
+    surprises.map(surprise => surprise.abs() > threshold and is_one_time(surprise, surprises))
+  Routine { rhythm, surprises, is_jump }
+}
+
+// Returns the median change for each phase. If nights were missed, nobody knows on which of them a
+// change came, so such a step is only used for a phase that has nothing better.
+fn usual_changes(rhythm: Rhythm, steps: [Step]) -> List<F64> {
+  var exact = List.filled(rhythm.length(), List<F64>()), spread = copy exact
+  for step in steps {
+    edit samples = if step.days() == 1 { exact } else { spread }
+    for day in step.from + 1..=step.to { samples[rhythm.phase(day)].push(step.per_day()) }
+  }
+
+  overall = median_toward(0.0, steps.map(step => step.per_day()))
+  List.filled_by(rhythm.length(), phase => {
+    median_toward(overall, if exact[phase].is_empty() { spread[phase] } else { exact[phase] })
+  })
+}
+
+// Where there are two middle values, this takes the one that's nearer to `guess`. So something that
+// happened once in two chances isn't taken as usual.
+fn median_toward(guess: F64, values: [F64]) -> F64 {
+  if values.is_empty() { return guess }
+  ordered = values.sorted_by(value => value)
+  low = ordered[(ordered.size - 1) / 2]
+  high = ordered[ordered.size / 2]
+  if (low - guess).abs() <= (high - guess).abs() { low } else { high }
+}
+
+pub fn ranked(values: [F64], percent: Int) -> F64 {
+  require values.size > 0
+
+  values.sorted_by(value => value)[(values.size - 1) * percent / 100]
+}
+
+// Nights in a row are one event, as when a large copy takes days, unless it may still be going on.
+fn is_one_time(surprise: F64, surprises: [F64]) -> Bool {
+  alike = surprises.map(other => 1.0 / likeness <= other / surprise <= likeness)
+  events = alike.chunks_by(is_alike => is_alike).filter(run => run[0]).size
+  is_ongoing = alike.count(is_alike => is_alike) >= min_recurrences
+    and alike.last_items(min_recurrences).has(true)
+  events < min_recurrences and not is_ongoing
+}
