@@ -29,6 +29,10 @@ pub fn Rhythm.length(self) -> Int {
   }
 }
 
+pub fn Rhythm.shortest_length(self) -> Int {
+  if self is :monthly { 28 } else { @length() }
+}
+
 pub fn Rhythm.phase(self, day: Day) -> Int {
   match self {
     :fixed(length) => day.floor_mod(length)
@@ -61,6 +65,7 @@ pub fn find(steps: [Step]) -> Routine {
   for rhythm in List.filled_by(longest_rhythm - 1, at => Rhythm.fixed(at + 2)) + [Rhythm.monthly] {
     if span(steps) + 1 < repeats * rhythm.length() { continue }
     candidate = routine_with(rhythm, steps)
+    if candidate.misses_clears(steps) { continue }
     share = candidate.share_unexplained(plain, steps) else continue
 
     // A rhythm that's nearly right can get a good share by passing off its misses as jumps.
@@ -92,6 +97,15 @@ fn Routine.share_unexplained(self, plain: Routine, steps: [Step]) -> F64? {
 
   if whole == 0.0 { return none }
   left / whole * F64(count) / F64(count - phases)
+}
+
+// Among so many rhythms, one may fit most of a few irregular cleanups by chance. So only one
+// cleanup in every four rounds may come when it isn't expected.
+fn Routine.misses_clears(self, steps: [Step]) -> Bool {
+  expected = List.filled_by(steps.size, at => F64(steps[at].bytes) - @surprises[at])
+  deepest = ranked(expected, percent: 0)
+  strays = @surprises.count(surprise => 2.0 * deepest < surprise < deepest / 2.0)
+  4 * strays * @rhythm.length() > span(steps)
 }
 
 fn routine_with(rhythm: Rhythm, steps: [Step]) -> Routine {

@@ -1,0 +1,192 @@
+// Splits a folder's history into steady growth, a fill-and-clear cycle and one-time jumps, and
+// carries the first two into the future.
+import ./days { Day }
+import ./pace { PaceChange }
+import ./routine { Rhythm, Routine, Step, min_recurrences, nightly, ranked }
+
+// One step's change, by its kind.
+pub data Split { day: Day, steady: Int, cycle: Int, jump: Int }
+
+pub data Pattern {
+  splits: List<Split>,
+  rate: F64,                 // The bytes that it now gains in a day, on average.
+  rate_since: Day?,          // If the rate has changed, when it did.
+  swing: F64?,               // If it has a cycle, the distance from trough to peak.
+  is_stalled: Bool = false,  // It used to be cleared, and no longer is.
+
+  // A cycle whose rhythm is nightly is cleared at no regular time.
+  rhythm: Rhythm,
+
+  // For each phase, the highest recent level apart from growth, relative to that on `last_day`.
+  crests: List<F64>,
+  last_day: Day,
+}
+
+data Level { day: Day, bytes: F64 }
+
+// How far above its last known size the folder may be on a later day.
+pub fn Pattern.rise(self, day: Day) -> F64 {
+  @rate * F64(day - @last_day) + @crests[@rhythm.phase(day)]
+}
+
+// The steps have to follow on from each other.
+pub fn fit(steps: [Step]) -> Pattern {
+  require steps.size > 0
+
+  usual = routine.find(steps)
+  stall = find_stall(steps, usual) else return fit_unbroken(steps, usual)
+  earlier = fit_unbroken(steps[..stall], routine.find(steps[..stall]))
+  var pattern = fit(steps[stall..])
+  pattern.splits = earlier.splits + pattern.splits
+  pattern.rate_since = pattern.rate_since else steps[stall].from
+  pattern.is_stalled = pattern.swing is none and pattern.rate > 0.0
+  pattern
+}
+
+// If a cleanup is overdue, returns the position of the first step after the last one.
+fn find_stall(steps: [Step], usual: Routine) -> Int? {
+  if not routine.rises_and_falls(without(steps, at => jump_at(usual, at))) { return none }
+
+  // A cleanup that was missed looks like a jump up, so only jumps down are taken out.
+  actual = without(steps, at => min(jump_at(usual, at), 0))
+  clears = find_clears(actual, usual.rhythm)
+  last = try clears.last()
+  waited = routine.span(steps[last + 1..])
+  is_overdue = if usual.rhythm == nightly {
+    gaps = List.filled_by(clears.size - 1, at => steps[clears[at + 1]].to - steps[clears[at]].to)
+    gaps.all(gap => 2 * waited > 3 * gap)
+  } else {
+    cleared = F64(-actual[last].bytes)
+    waited >= usual.rhythm.shortest_length()
+      and usual.surprises[last + 1..].any(surprise => cleared / 2.0 <= surprise <= cleared * 2.5)
+  }
+
+  if is_overdue { last + 1 } else { none }
+}
+
+// Returns the position at which each large drop begins, or nothing if they're too few for a cycle.
+fn find_clears(steps: [Step], rhythm: Rhythm) -> List<Int> {
+  deepest = steps.map(step => step.bytes).min() else return []
+  is_drop = steps.map(step => step.bytes < 0 and 3 * step.bytes <= deepest)
+  clears = List
+    .filled_by(steps.size, at => at)
+    .filter(at => is_drop[at] and (at == 0 or not is_drop[at - 1]))
+  needed = if rhythm == nightly { min_recurrences } else { 2 }
+  if clears.size >= needed { clears } else { [] }
+}
+
+fn fit_unbroken(steps: [Step], usual: Routine) -> Pattern {
+  rhythm = usual.rhythm
+  calm = without(steps, at => jump_at(usual, at))
+  clears = if routine.rises_and_falls(calm) { find_clears(calm, rhythm) } else { [] }
+  has_cycle = not clears.is_empty()
+  pace_changes = pace.changes(steps, usual)
+  levels = levels_at_current_pace(calm, pace_changes)
+  rate = growth_rate(levels, rhythm, clears)
+
+  is_irregular = has_cycle and rhythm == nightly
+  recent_days = if is_irregular {
+    routine.span(steps) + 1
+  } else {
+    min_recurrences * rhythm.length()
+  }
+
+  recent = recent_without_growth(levels, rate, recent_days)
+  heights = recent.map(level => level.bytes)
+  swing = ranked(heights, percent: 100) - ranked(heights, percent: 0)
+
+  Pattern {
+    splits: List.filled_by(steps.size, at => {
+      trend = (rate - pace_gained_after(steps[at], pace_changes)) * F64(steps[at].days())
+      split(steps[at], jump_at(usual, at), if has_cycle { whole_bytes(trend) } else { none })
+    }),
+    rate,
+    rate_since: pace_changes.last()?.day,
+    swing: if has_cycle { swing } else { none },
+    rhythm,
+    crests: crests(recent, rhythm),
+    last_day: steps[steps.size - 1].to,
+  }
+}
+
+// `trend` is the growth beneath a cycle, or none if there's no cycle.
+fn split(step: Step, jump: Int, trend: Int?) -> Split {
+  claim result.steady + result.cycle + result.jump == step.bytes
+
+  steady = trend else (step.bytes - jump)
+  Split { day: step.to, steady, cycle: step.bytes - jump - steady, jump }
+}
+
+fn without(steps: [Step], excess: fn(Int) -> Int) -> List<Step> {
+  List.filled_by(steps.size, at => Step { ..steps[at], bytes: steps[at].bytes - excess(at) })
+}
+
+fn jump_at(usual: Routine, at: Int) -> Int {
+  if usual.is_jump[at] { whole_bytes(usual.surprises[at]) } else { 0 }
+}
+
+fn whole_bytes(bytes: F64) -> Int {
+  bytes.round().to_int() else panic("an estimate for a recorded step is far within an Int")
+}
+
+fn pace_gained_after(step: Step, pace_changes: [PaceChange]) -> F64 {
+  pace_changes.filter(change => change.day >= step.to).sum(change => change.extra)
+}
+
+// The level before each step and after the last, as if the folder had always grown as it does now.
+fn levels_at_current_pace(steps: [Step], pace_changes: [PaceChange]) -> List<Level> {
+  var levels: List<Level> = [Level { day: steps[0].from, bytes: 0.0 }], bytes = 0.0
+  for step in steps {
+    bytes += F64(step.bytes) + pace_gained_after(step, pace_changes) * F64(step.days())
+    levels.push(Level { day: step.to, bytes })
+  }
+
+  levels
+}
+
+// Peaks may grow while troughs don't, and it's the peaks that fill a disk.
+fn growth_rate(levels: [Level], rhythm: Rhythm, clears: [Int]) -> F64 {
+  overall = slope_within_phases(levels, rhythm)
+  if clears.size < min_recurrences { return overall }
+  of_peaks = median_slope(clears.map(at => levels[at]))
+  if rhythm == nightly { of_peaks } else { max(overall, of_peaks) }
+}
+
+// Compares Mondays with Mondays, so that a cycle adds nothing wherever the history starts and ends.
+fn slope_within_phases(levels: [Level], rhythm: Rhythm) -> F64 {
+  var gained = 0.0, elapsed = 0
+  for _, alike in levels.group_by(level => rhythm.phase(level.day)) {
+    gained += alike[alike.size - 1].bytes - alike[0].bytes
+    elapsed += alike[alike.size - 1].day - alike[0].day
+  }
+
+  gained / F64(elapsed)
+}
+
+fn median_slope(levels: [Level]) -> F64 {
+  var slopes = List<F64>()
+  for at, later in levels {
+    for earlier in levels[..at] {
+      slopes.push((later.bytes - earlier.bytes) / F64(later.day - earlier.day))
+    }
+  }
+
+  ranked(slopes, percent: 50)
+}
+
+// Returns the latest levels, as they'd be if they came again today, relative to today's.
+fn recent_without_growth(levels: [Level], rate: F64, recent_days: Int) -> List<Level> {
+  last = levels[levels.size - 1]
+  levels.filter(level => last.day - level.day < recent_days).map(level => {
+    Level { day: level.day, bytes: level.bytes + rate * F64(last.day - level.day) - last.bytes }
+  })
+}
+
+// A phase that hasn't been seen lately is taken to be as high as any.
+fn crests(recent: [Level], rhythm: Rhythm) -> List<F64> {
+  List.filled_by(rhythm.length(), phase => {
+    is_seen = recent.any(level => rhythm.phase(level.day) == phase)
+    alike = recent.filter(level => not is_seen or rhythm.phase(level.day) == phase)
+    ranked(alike.map(level => level.bytes), percent: 100)
+  })
+}

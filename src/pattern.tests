@@ -1,0 +1,97 @@
+import ./samples { nightly_steps, only_if, sawtooth }
+
+fn is_near(actual: F64, expected: Int) -> Bool { (actual - F64(expected)).abs() < 0.01 }
+
+type Length = Int where 2 <= it <= 14
+type ExtraNights = Int where 0 <= it <= 30
+
+test "growth, a cycle and a jump are told apart, and the future is exact" (
+  growth: u8,
+  length: Length,
+  extra: ExtraNights,
+  jump_day: Length,
+) {
+  count = 14 + 3 * length + extra
+  pattern = fit(nightly_steps(count, day => {
+    growth + sawtooth(day, length, 1000) + only_if(day == jump_day, 1_000_000)
+  }))
+
+  expect is_near(pattern.rate, growth)
+  expect pattern.swing is some(swing) and is_near(swing, 1000 * (length - 1))
+  for found in pattern.splits {
+    day = found.day
+    expect found == Split {
+      day,
+      steady: growth,
+      cycle: sawtooth(day, length, 1000),
+      jump: only_if(day == jump_day, 1_000_000),
+    }
+  }
+
+  for ahead in 1..40 {
+    cycle = 1000 * ((count + ahead) % length - count % length)
+    expect is_near(pattern.rise(count + ahead), ahead * growth + cycle)
+  }
+}
+
+test "a missed night doesn't disturb a cycle" {
+  var steps = nightly_steps(35, day => 10 + sawtooth(day, 7, 100))
+  at = each(0..34)
+  missed = steps.remove(at)
+  steps[at] = Step { from: missed.from, to: steps[at].to, bytes: missed.bytes + steps[at].bytes }
+  pattern = fit(steps)
+  expect is_near(pattern.rate, 10) and is_near(pattern.rise(41), 660)
+}
+
+test "a folder whose cleanup has stopped grows as fast as it fills" {
+  old_jump = each(0, 1_000_000)
+  pattern = fit(nightly_steps(each(35..70), day => {
+    only_if(day == 3, old_jump) + if day <= 28 { sawtooth(day, 7, 100) } else { 100 }
+  }))
+
+  expect is_near(pattern.rate, 100) and pattern.is_stalled and pattern.rate_since == 28
+}
+
+test "a folder that's cleared at odd times may peak on any day" {
+  levels = [0, 5, 9, 0, 3, 6, 9, 0, 2, 4, 6, 8, 9, 0, 3, 6, 9, 0, 1, 3, 5, 7, 8, 9, 0, 4]
+  pattern = fit(nightly_steps(levels.size - 1, day => levels[day] - levels[day - 1]))
+  expect pattern.rhythm == nightly
+  expect pattern.swing == 9.0 and is_near(pattern.rise(each(26..50)), 5)
+}
+
+test "peaks that grow are followed, though the troughs stay put" {
+  pattern = fit(nightly_steps(56, day => {
+    only_if(day % 7 == 5, 1000 + 10 * day) - only_if(day % 7 == 6, 990 + 10 * day)
+  }))
+
+  expect is_near(pattern.rise(75), 1750)
+}
+
+test "a recent surge sets the rate, and the cycle is kept" {
+  pattern = fit(nightly_steps(60, day => sawtooth(day, 7, 100) + only_if(day > 55, 150)))
+  expect is_near(pattern.rate, 150) and pattern.rate_since == 55 and pattern.rhythm == :fixed(7)
+}
+
+test "weekly gains that are never cleared are steady growth" {
+  pattern = fit(nightly_steps(28, day => only_if(day % 7 == 1, 700)))
+  expect is_near(pattern.rate, 100) and pattern.swing is none and is_near(pattern.rise(29), 700)
+}
+
+type Gap = Int where 1 <= it <= 3
+type Change = Int where -(1 << 53) <= it <= 1 << 53
+
+test "any history is split without losing a byte, and has a forecast" (
+  first: (Gap, Change),
+  rest: List<(Gap, Change)>,
+) {
+  var steps: List<Step> = [Step { from: 0, to: first.0, bytes: first.1 }]
+  for (gap, bytes) in rest {
+    from = routine.span(steps)
+    steps.push(Step { from, to: from + gap, bytes })
+  }
+
+  pattern = fit(steps)
+  expect pattern.splits.map(found => found.steady + found.cycle + found.jump)
+    == steps.map(step => step.bytes)
+  expect pattern.rise(pattern.last_day + 1).abs() < F64.infinity()
+}
