@@ -1,0 +1,93 @@
+// The pruned tree of one disk's folders, with how much each changed on each night.
+import ./amounts { ByteCount }
+import ./days { Day }
+import ./folders
+import ./moves { Move, Renames }
+
+// Long enough to see a monthly cycle four times.
+pub const max_days = 124
+
+pub data Night { day: Day, used: ByteCount, moves: List<Move> = [] }
+
+// A track covers a folder and all that's below it, apart from folders that have their own tracks.
+pub data Track {
+  changes: Map<Day, Int> = Map(),  // A night with no change is left out.
+  unread_days: Set<Day> = Set(),
+}
+
+pub data History { nights: List<Night>, tracks: Map<Text, Track> = Map() } where nights.size > 0
+
+// A folder is large if it has a hundredth of the bytes in use. A night's change counts for this
+// many times as much as bytes that just sit there.
+const large_share = 100.0
+const change_weight = 1000.0
+
+pub fn History.latest(self) -> read Night { @nights[@nights.size - 1] }
+
+// A second listing on the same day brings that night up to date.
+pub fn History.add(edit self, take night: Night, changes: Map<Text, Int>) {
+  require night.day >= @latest().day
+
+  day = night.day
+  if day == @latest().day {
+    @nights[@nights.size - 1] = Night { ..night, moves: @latest().moves + night.moves }
+  } else {
+    @nights.push(night)
+  }
+
+  for path, bytes in changes {
+    @tracks.get_or_insert(path, Track {}).changes.get_or_insert(day, 0) += bytes
+  }
+}
+
+pub fn History.rename(edit self, renames: Renames) { @regroup(path => renames.apply(path)) }
+
+fn History.regroup(edit self, new_path: fn(Str) -> Text) {
+  for path, track in replace(edit @tracks, Map()) {
+    edit merged = @tracks.get_or_insert(new_path(path), Track {})
+    for day, bytes in track.changes { merged.changes.get_or_insert(day, 0) += bytes }
+    merged.unread_days.add_all(track.unread_days)
+  }
+}
+
+// The oldest night that's kept becomes the baseline, which has no changes.
+pub fn History.keep_days(edit self, count: Size) {
+  oldest = @latest().day - count
+  @nights = @nights.filter(night => night.day >= oldest)
+  baseline = @nights[0].day
+  for _, edit track in @tracks {
+    track.changes.retain((day, bytes) => day > baseline and bytes != 0)
+    track.unread_days.retain(day => day >= baseline)
+  }
+}
+
+// Keeps a track for the top, and for at most `max_tracks` folders that are large or changing. Every
+// other track is added to the nearest one above it.
+pub fn History.prune(edit self, sizes: Map<Text, Int>, max_tracks: Size) {
+  var weights = Map<Text, F64>()
+  for path, bytes in folders.totals_within(sizes) { weights[path] = F64(bytes) }
+
+  var activity = Map<Text, Int>()
+  today = @latest().day
+  for path, track in @tracks {
+    activity[path] = track.changes.map((day, bytes) => bytes.abs() / (today - day + 1)).sum()
+  }
+
+  for path, bytes in folders.totals_within(activity) {
+    weights.get_or_insert(path, 0.0) += change_weight * F64(bytes)
+  }
+
+  var notable = weights
+    .filter((path, weight) => path != folders.top and large_share * weight > F64(@latest().used))
+    .into_list()
+  notable.sort_by(((path, weight)) => (-weight, path[..]))
+  var kept: Map<Text, F64> = Map.of_pairs(notable.first_items(max_tracks))
+  kept[folders.top] = 0.0
+
+  for path, edit track in @tracks {
+    if not kept.has(path) { track.unread_days = Set() }
+  }
+
+  @regroup(path => folders.owner(path, kept))
+  for path, _ in kept { _ = @tracks.get_or_insert(path, Track {}) }
+}
