@@ -15,6 +15,8 @@ pub data Track {
   unread_days: Set<Day> = Set(),
 }
 
+pub fn Track.change_on(self, day: Day) -> Int { @changes.get(day) else 0 }
+
 pub data History { nights: List<Night>, tracks: Map<Text, Track> = Map() } where nights.size > 0
 
 // A folder is large if it has a hundredth of the bytes in use. A night's change counts for this
