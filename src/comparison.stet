@@ -188,9 +188,13 @@ fn Comparison.count_pools(edit self, before: Snapshot) {
     behind: group.behind.map(path => @renames.apply(path)),
   })
 
-  departed = @moved_out_of_sight.map(from => Suspect {
-    pool: @renames.apply(folders.owner(from, before.pools)),
-    path: @renames.apply(from),
+  // If an assumed move is wrong, the unreadable folder was there all along, in the pool around it.
+  departed = @moved_out_of_sight.flat_map(from => {
+    to = @renames.apply(from)
+    [from, to].map(path => Suspect {
+      pool: @renames.apply(folders.owner(path, before.pools)),
+      path: to,
+    })
   })
 
   @tonight.hidden = @tonight.unreadable.hide(was_unreadable, was_hidden, departed, edit pools)

@@ -90,3 +90,18 @@ test "an unreadable folder keeps its bytes when it moves" {
 test "the small folders in an unreadable folder keep their bytes when it moves" {
   expect after(["90 a/x, 50 a/u/y, 3 a/u/s/z", "90 a/x, ? b/u"]).tonight.bytes() == 143
 }
+
+test "a folder that can be read again doesn't mask one that no longer can" {
+  last = after([
+    "50 a/x, 7 a/s/y, 7 a/t/z, 60 b/x, 4 b/u/w",
+    "50 a/x, ? a/s, 7 a/t/z, 60 b/x, ? b/u",
+    "50 a/x, 7 a/s/y, ? a/t, 60 b/x, ? b/u",
+    "50 a/x, 7 a/s/y, ? a/t, 60 b/x, 4 b/u/w",
+  ])
+
+  expect last.tonight.bytes() >= 128
+}
+
+test "a small folder keeps its bytes when it's mistaken for one that vanished" {
+  expect after(["50 b/x, 4 b/s/y, ? a", "50 b/x, ? b/s"]).tonight.bytes() == 54
+}

@@ -63,6 +63,13 @@ pub fn History.keep_days(edit self, count: Size) {
   }
 }
 
+pub fn History.keep_moves(edit self, per_night: Size) {
+  for edit night in @nights {
+    night.moves.sort_by(move => -move.bytes)
+    night.moves.truncate(per_night)
+  }
+}
+
 // Keeps a track for the top, and for at most `max_tracks` folders that are large or changing. Every
 // other track is added to the nearest one above it.
 pub fn History.prune(edit self, sizes: Map<Text, Int>, max_tracks: Size) {

@@ -34,9 +34,17 @@ pub fn Unreadable.hide(
   departed: [Suspect],  // These moved away from their pools tonight.
   edit pool_changes: Map<Text, Int>,
 ) -> List<Hidden> {
-  var hidden = List<Hidden>()
-  var obscured = @paths.keys().filter(path => not before.covers(path))
-  obscured += pool_changes.keys().filter(pool => @covers(pool))
+  var hidden = List<Hidden>(), doubtful_pools = Set.of(departed.map(suspect => suspect.pool))
+  var behind = @paths.keys().filter(path => not before.covers(path))
+  behind += departed.map(suspect => suspect.path)
+  for pool, edit change in pool_changes {
+    if @covers(pool) and change < 0 {
+      hidden.push(Hidden { behind: [pool], bytes: -change })
+      change = 0
+    }
+  }
+
+  // A group that has come partly or wholly into sight is given back, and may be hidden again below.
   for group in was_hidden {
     if group.behind.all(path => @covers(path)) {
       hidden.push(group)
@@ -46,17 +54,22 @@ pub fn Unreadable.hide(
     still_unreadable = @parts_of(group.behind)
     pool = folders.owner(still_unreadable.first() else group.behind[0], pool_changes)
     pool_changes.get_or_insert(pool, 0) -= group.bytes
-    obscured += still_unreadable
+    doubtful_pools.add(pool)
+    behind += still_unreadable
   }
 
-  suspects = obscured.map(path => Suspect { pool: folders.owner(path, pool_changes), path })
-  for pool, group in (suspects + departed).group_by(suspect => suspect.pool) {
-    if edit pool_changes.get(pool) is some(change) and change < 0 {
-      behind = Set.of(group.map(suspect => suspect.path)).keys()
-      hidden.push(Hidden { behind, bytes: -change })
+  doubtful_pools.extend(behind.map(path => folders.owner(path, pool_changes)))
+  if behind.is_empty() { return hidden }
+
+  // Bytes that came into sight may mask others that left it, so tonight's folders make one group.
+  var bytes = 0
+  for pool, edit change in pool_changes {
+    if doubtful_pools.has(pool) and change < 0 {
+      bytes -= change
       change = 0
     }
   }
 
+  if bytes > 0 { hidden.push(Hidden { behind: Set.of(behind).keys(), bytes }) }
   hidden
 }

@@ -1,0 +1,76 @@
+// All that's known about one disk, and how a night's listing is added to it.
+import ./amounts { ByteCount }
+import ./comparison
+import ./days { Day }
+import ./folders
+import ./history { History, Night }
+import ./listing { Listing }
+import ./moves { Renames }
+import ./snapshot { Snapshot }
+import ./sources
+
+pub data Disk { capacity: ByteCount, history: History, snapshot: Snapshot }
+
+// How much is kept. A lower level is only used when the state wouldn't fit in its limit.
+pub table Detail | landmarks: Size | tracks: Size | moves_per_night: Size | days: Size {
+  full           | 5000            | 400          | 10                    | history.max_days
+  high           | 2000            | 300          | 10                    | history.max_days
+  good           | 800             | 200          | 5                     | history.max_days
+  fair           | 300             | 100          | 3                     | history.max_days
+  modest         | 100             | 40           | 2                     | history.max_days
+  low            | 30              | 16           | 1                     | history.max_days
+  sparse         | 10              | 8            | 1                     | 62
+  scant          | 0               | 4            | 1                     | 31
+  least          | 0               | 0            | 0                     | 15
+}
+
+// A folder with less than a millionth of the bytes in use is pooled, however much room there is.
+const landmark_share = 1_000_000
+
+pub type Problem = before_latest(Day) | too_large
+
+pub fn Disk.new(capacity: ByteCount, day: Day, listing: Listing) -> Disk {
+  var disk = Disk {
+    capacity,
+    history: History { nights: [Night { day, used: 0 }] },
+    snapshot: Snapshot {},
+  }
+
+  disk.record(day, listing)
+  disk
+}
+
+pub fn Disk.used(self) -> ByteCount { @history.latest().used }
+
+pub fn Disk.record(edit self, day: Day, listing: Listing) {
+  if day < @history.latest().day { fail Problem.before_latest(@history.latest().day) }
+  found = comparison.compare(@snapshot, listing)
+  used = ByteCount.of(found.tonight.bytes()) else fail Problem.too_large
+
+  @history.rename(@renames_of_sources(found.renames))
+  @history.add(Night { day, used, moves: found.moves }, found.changes)
+  @snapshot = take found.tonight
+  @prune(:full)
+  for path, edit track in @history.tracks {
+    if @snapshot.unreadable.covers(path) {
+      track.unread_days.add(day)
+    } else {
+      track.unread_days.swap_remove(day)
+    }
+  }
+}
+
+// A folder that has its own pattern takes its history with it. Any other leaves it behind, or
+// filing last week's recordings in an archive would make the archive seem to have been growing.
+fn Disk.renames_of_sources(self, renames: Renames) -> Renames {
+  if renames.targets.is_empty() { return renames }
+  holders = folders.with_ancestors(sources.find(@history).map(source => source.path))
+  Renames { targets: renames.targets.filter((from, _) => holders.has(from)) }
+}
+
+pub fn Disk.prune(edit self, detail: Detail) {
+  @history.keep_days(detail.days)
+  @history.keep_moves(detail.moves_per_night)
+  @history.prune(@snapshot.sizes(), detail.tracks)
+  @snapshot.prune(@history.tracks.keys(), detail.landmarks, @used() / landmark_share)
+}

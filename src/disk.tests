@@ -1,0 +1,160 @@
+// These tests keep a plain list of every file, change it at random, and record it night by night
+// with any level of detail.
+import random
+import ./samples { listed }
+
+data File { path: Text, bytes: Int }
+data World { rng: random.Rng, files: List<File> = [], locked: List<Text> = [], serial: Int = 0 }
+
+fn World.new(seed: u64) -> World {
+  var world = World { rng: random.new(seed) }
+  for _ in 0..=world.rng.below(40) { world.write() }
+  world
+}
+
+// Folders end in a slash here.
+fn World.any_folder(edit self) -> Text {
+  var path = ""
+  for _ in 0..=@rng.below(3) { path.add("{@rng.below(3)}/") }
+  path
+}
+
+fn World.write(edit self) {
+  @serial += 1
+  path = "{@any_folder()}file{@serial}"
+  digits = 1 + @rng.below(10)
+  bytes = 1 + @rng.below(10.pow(digits))
+  @files.push(File { path, bytes })
+}
+
+fn World.delete(edit self) {
+  folder = @any_folder()
+  @files.retain(file => not file.path.starts_with(folder))
+}
+
+fn World.move(edit self) {
+  from = @any_folder()
+  to = @any_folder()
+  if to.starts_with(from) or @files.any(file => file.path.starts_with(to)) { return }
+  for edit file in @files {
+    if file.path.strip_prefix(from) is some(rest) { file.path = to + rest }
+  }
+}
+
+fn World.change_locks(edit self) {
+  folder = @any_folder()
+  if @rng.below(2) == 0 and not @locked.is_empty() {
+    _ = @locked.remove(@rng.below(@locked.size))
+  } else {
+    @locked.push(folder)
+  }
+}
+
+fn World.listing(self) -> Listing {
+  visible = @files.filter(file => not @locked.any(folder => file.path.starts_with(folder)))
+  listed(
+    (visible.map(file => "{file.bytes} {file.path}") + @locked.map(path => "? {path}")).join(",")
+  )
+}
+
+fn World.bytes(self) -> Int { @files.sum(file => file.bytes) }
+
+fn Disk.changes_on(self, day: Day) -> List<Int> {
+  @history.tracks.map((_, track) => track.change_on(day))
+}
+
+test "whatever happens, each night's changes add up" (seed: u64, detail: Detail) {
+  var world = World(seed), disk = Disk(0, 0, world.listing())
+  for day in 1..=6 {
+    for _ in 0..world.rng.below(8) {
+      match world.rng.below(5) {
+        0 => world.write()
+        1 => world.delete()
+        2 => world.change_locks()
+        else => world.move()
+      }
+    }
+
+    disk.record(day, world.listing())
+    disk.prune(detail)
+    expect disk.snapshot.bytes() == disk.used()
+    if world.locked.is_empty() { expect disk.used() == world.bytes() }
+    for past in 1..=day {
+      nights = disk.history.nights
+      expect disk.changes_on(past).sum() == nights[past].used - nights[past - 1].used
+    }
+  }
+}
+
+test "moving folders changes nothing" (seed: u64, detail: Detail) {
+  var world = World(seed), disk = Disk(0, 0, world.listing())
+  for day in 1..=4 {
+    disk.prune(detail)
+    for _ in 0..world.rng.below(12) { world.move() }
+    disk.record(day, world.listing())
+    expect disk.changes_on(day).all(bytes => bytes == 0)
+  }
+}
+
+test "amid moves, no more growth is counted than was written" (seed: u64, detail: Detail) {
+  var world = World(seed), disk = Disk(0, 0, world.listing())
+  for day in 1..=4 {
+    disk.prune(detail)
+    before = world.bytes()
+    for _ in 0..world.rng.below(12) {
+      if world.rng.below(4) == 0 { world.write() } else { world.move() }
+    }
+
+    disk.record(day, world.listing())
+    expect disk.changes_on(day).sum(bytes => max(bytes, 0)) == world.bytes() - before
+  }
+}
+
+test "unreadable folders never make the disk look emptier" (seed: u64, detail: Detail) {
+  check_unreadable(seed, detail)
+}
+
+test "folders are locked and unlocked on the same night" {
+  check_unreadable(5639096309189893055, :modest)
+  check_unreadable(7448203990446466942, :scant)
+}
+
+fn check_unreadable(seed: u64, detail: Detail) {
+  var world = World(seed), disk = Disk(0, 0, world.listing())
+  for day in 1..=8 {
+    disk.prune(detail)
+    for _ in 0..world.rng.below(4) { world.change_locks() }
+    disk.record(day, world.listing())
+    expect disk.used() >= world.bytes()
+  }
+}
+
+fn growing(disk: Disk) -> List<Text> {
+  sources.find(disk.history)
+    .filter(source => source.pattern.rate > 0.5)
+    .map(source => { "{source.path} {source.pattern.rate.round()}" })
+}
+
+test "a growing folder takes its history to its new name" {
+  var disk = Disk(0, 0, listed("1000 cam/x"))
+  for day in 1..=20 {
+    folder = if day < 15 { "cam" } else { "video/door" }
+    disk.record(day, listed("{1000 + 10 * day} {folder}/x"))
+  }
+
+  expect growing(disk) == ["video/door 10"]
+}
+
+test "an archive that folders are moved into isn't growing" {
+  var disk = Disk(0, 0, listed("5 cam/x, 5 archive/y"))
+  for day in 1..=20 {
+    entries = List.filled_by(day, made => {
+      folder = if day - made > 3 { "archive" } else { "cam" }
+      "100 {folder}/{made}/{made}.mp4"
+    })
+
+    disk.record(day, listed("5 cam/x, 5 archive/y, {entries.join(",")}"))
+  }
+
+  expect growing(disk) == ["cam 100"]
+}
