@@ -1,5 +1,6 @@
 // A small summary of the files that are directly in one folder, by which it can be recognized under
 // another name.
+import bytes { Bytes }
 import xxh
 import ./amounts { ByteCount }
 
@@ -16,6 +17,8 @@ pub type Contents {
   // The files whose names hash lowest, in that order. So two similar folders sample the same files.
   pub readonly sample: List<SampledFile> = [],
 }
+
+pub Contents is Bytes
 
 pub data Folder { path: Text, contents: Contents }
 

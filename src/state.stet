@@ -1,0 +1,42 @@
+// The saved state, and how it's kept within its size limit.
+import bytes { Bytes }
+import crc
+import ./amounts { ByteCount }
+import ./disk { Detail, Disk }
+
+pub data State { limit: ByteCount = 4 << 20, disks: Map<Text, Disk> = Map() }
+pub State is Bytes { is_saved = true }
+
+// Even with the least detail, the state would take this many bytes.
+pub data OverLimit { needed: Int }
+
+const checksum_bytes = 4
+
+// Gives up as little detail as it can.
+pub fn State.encode_within_limit(edit self) -> List<u8> {
+  claim if succeeds { result.size <= old @limit }
+  claim @limit == old @limit
+
+  var encoded = @encode()
+  for detail in Detail.all {
+    if encoded.size <= @limit { break }
+    for _, edit each_disk in @disks { each_disk.prune(detail) }
+    encoded = @encode()
+  }
+
+  if encoded.size > @limit { fail OverLimit { needed: encoded.size } }
+  encoded
+}
+
+fn State.encode(self) -> List<u8> {
+  body = bytes.encode(self)
+  concat([crc.crc32(0, body).be_bytes(), body])
+}
+
+// Returns none if the bytes are damaged, or were never a state.
+pub fn decode(saved: [u8]) -> State? {
+  checksum = try saved.be32(0)
+  body = saved[checksum_bytes..]
+  if crc.crc32(0, body) != checksum { return none }
+  bytes.try_decode<State>(body)
+}
