@@ -1,10 +1,25 @@
 // Numbers of bytes, and how they're shown.
 import printf
+import settings
 
 // 8 PiB. Up to here a float holds a size exactly, and months of changes add up within an Int.
 pub const max_bytes = 1 << 53
 
 pub type ByteCount = Int where 0 <= it <= max_bytes
+
+// A size as a person types it, such as 4T or 1.5GiB. Units are powers of 1,024, as in df -h.
+pub data Amount { bytes: ByteCount }
+
+pub Amount is Shown {
+  fn text(self) -> Text { "{@bytes}" }
+}
+
+pub Amount is FromText {
+  misfit = "must be a size such as 500G, of at most 8 PiB"
+  fn read(text: Str) -> Amount? {
+    Amount { bytes: try ByteCount.of(try settings.SizeBase.binary.parse_size(text)) }
+  }
+}
 
 pub fn rounded(bytes: Int) -> Text { printf.format_size(bytes, :binary) }
 

@@ -29,15 +29,13 @@ const landmark_share = 1_000_000
 
 pub type Problem = before_latest(Day) | too_large
 
-pub fn Disk.new(capacity: ByteCount, day: Day, listing: Listing) -> Disk {
-  var disk = Disk {
-    capacity,
-    history: History { nights: [Night { day, used: 0 }] },
+// The listing for `first_day` becomes the baseline, so none of it counts as growth.
+pub fn Disk.empty(first_day: Day) -> Disk {
+  Disk {
+    capacity: 0,
+    history: History { nights: [Night { day: first_day, used: 0 }] },
     snapshot: Snapshot {},
   }
-
-  disk.record(day, listing)
-  disk
 }
 
 pub fn Disk.used(self) -> ByteCount { @history.latest().used }

@@ -1,7 +1,7 @@
 // These tests keep a plain list of every file, change it at random, and record it night by night
 // with any level of detail.
 import random
-import ./samples { listed }
+import ./samples { disk_with, listed }
 
 data File { path: Text, bytes: Int }
 data World { rng: random.Rng, files: List<File> = [], locked: List<Text> = [], serial: Int = 0 }
@@ -64,7 +64,7 @@ fn Disk.changes_on(self, day: Day) -> List<Int> {
 }
 
 test "whatever happens, each night's changes add up" (seed: u64, detail: Detail) {
-  var world = World(seed), disk = Disk(0, 0, world.listing())
+  var world = World(seed), disk = disk_with(world.listing())
   for day in 1..=6 {
     for _ in 0..world.rng.below(8) {
       match world.rng.below(5) {
@@ -87,7 +87,7 @@ test "whatever happens, each night's changes add up" (seed: u64, detail: Detail)
 }
 
 test "moving folders changes nothing" (seed: u64, detail: Detail) {
-  var world = World(seed), disk = Disk(0, 0, world.listing())
+  var world = World(seed), disk = disk_with(world.listing())
   for day in 1..=4 {
     disk.prune(detail)
     for _ in 0..world.rng.below(12) { world.move() }
@@ -97,7 +97,7 @@ test "moving folders changes nothing" (seed: u64, detail: Detail) {
 }
 
 test "amid moves, no more growth is counted than was written" (seed: u64, detail: Detail) {
-  var world = World(seed), disk = Disk(0, 0, world.listing())
+  var world = World(seed), disk = disk_with(world.listing())
   for day in 1..=4 {
     disk.prune(detail)
     before = world.bytes()
@@ -120,7 +120,7 @@ test "folders are locked and unlocked on the same night" {
 }
 
 fn check_unreadable(seed: u64, detail: Detail) {
-  var world = World(seed), disk = Disk(0, 0, world.listing())
+  var world = World(seed), disk = disk_with(world.listing())
   for day in 1..=8 {
     disk.prune(detail)
     for _ in 0..world.rng.below(4) { world.change_locks() }
@@ -136,7 +136,7 @@ fn growing(disk: Disk) -> List<Text> {
 }
 
 test "a growing folder takes its history to its new name" {
-  var disk = Disk(0, 0, listed("1000 cam/x"))
+  var disk = disk_with(listed("1000 cam/x"))
   for day in 1..=20 {
     folder = if day < 15 { "cam" } else { "video/door" }
     disk.record(day, listed("{1000 + 10 * day} {folder}/x"))
@@ -146,7 +146,7 @@ test "a growing folder takes its history to its new name" {
 }
 
 test "an archive that folders are moved into isn't growing" {
-  var disk = Disk(0, 0, listed("5 cam/x, 5 archive/y"))
+  var disk = disk_with(listed("5 cam/x, 5 archive/y"))
   for day in 1..=20 {
     entries = List.filled_by(day, made => {
       folder = if day - made > 3 { "archive" } else { "cam" }

@@ -14,13 +14,17 @@ pub type Listing {
 
 pub table Problem | message: Str {
   malformed       | "expected a size in bytes, a tab and a path"
+  has_nul         | "it has a NUL byte. If entries end with one, give --null"
   too_large       | "the sizes add up to more than 8 PiB"
 }
 
 pub fn Listing.new() -> Listing { Listing {} }
 
+pub fn Listing.is_empty(self) -> Bool { @by_folder.is_empty() and @unreadable.is_empty() }
+
 pub fn Listing.add(edit self, entry: [u8]) {
   if entry.is_empty() { return }
+  if entry.has(0) { fail Problem.has_nul }
   (size, some(raw_path)) = entry.cut('\t') else fail Problem.malformed
   path = folders.normalize(system.decode_file_name(raw_path))
   if size == "?" {

@@ -1,17 +1,43 @@
-// The command line of disklast. Only this module touches files and streams.
+// The command line of disklast. Only this module touches files, streams and the clock.
 import cli
 import io
+import settings
 import system
-import ./amounts
+import time
+import zone
+import ./amounts { Amount, ByteCount }
+import ./days { Day }
+import ./disk { Disk }
 import ./listing { Listing }
+import ./state { State }
 
-// Adds up a listing of file sizes.
+// Records folder sizes each night, and predicts whether each disk will last while you're away.
 data Options {
-  file: cli.FileOrDash?,
-  null: Bool,  // entries end with a NUL byte, and not a line break
+  state: cli.File?,  // the folder for the saved state (default: ~/.local/state/disklast)
+  date: time.Date?,  // act as if today were this day
+  command: Command,
 }
 
-Options is cli.Cli { file as "LISTING", null as "-0 --null" }
+type Command =
+  | record(disk: DiskName, listing: cli.FileOrDash?, Record)  // add a listing of SIZE<tab>PATH
+  | forget(disk: DiskName)                                    // remove a disk and its history
+
+data Record {
+  capacity: Amount?,  // how much the disk can hold, such as 4T (remembered)
+  free: Amount?,      // or how much room it has left tonight
+  limit: Amount?,     // the size limit of the saved state (remembered, at first 4M)
+  null: Bool,         // entries end with a NUL byte, and not a line break
+} where capacity is none or free is none, "give --capacity or --free, but not both"
+
+type DiskName = Text where not it.is_blank(), "a disk needs a name"
+
+Options is cli.Cli {
+  state as "--state FOLDER", date as "--date DATE", command as "COMMAND"
+}
+
+Record is cli.Cli {
+  capacity as "--capacity SIZE", free as "--free SIZE", limit as "--limit SIZE", null as "-0 --null"
+}
 
 // Why a command wasn't carried out, in the user's words.
 data Refusal { message: Text }
@@ -27,12 +53,80 @@ fn read_listing(file: Path?, terminator: u8) -> Listing {
     }
   }
 
+  // A disk that isn't mounted mustn't look as if everything on it was deleted.
+  if entries.is_empty() {
+    fail Refusal { message: "the listing is empty. Is the disk mounted?" }
+  }
+
   entries
 }
 
+fn decode_state(saved: [u8]) -> State {
+  state.decode(saved) else fail Refusal { message: "the saved state is damaged" }
+}
+
+fn update_state(folder: Path, change: pure fn(edit State) fails Refusal) {
+  io.make_private_folders(folder)
+  io.update("{folder}/disklast.state", saved => {
+    var current = if saved is some(contents) { decode_state(contents) } else { State {} }
+    change(edit current)
+    current.encode_within_limit() catch over {
+      fail Refusal {
+        message: "the state needs at least {over.needed} bytes. Give a higher --limit",
+      }
+    }
+  })
+}
+
+fn record(edit current: State, name: Str, day: Day, tonight: Listing, options: Record) {
+  if not current.disks.has(name) and options.capacity is none and options.free is none {
+    fail Refusal { message: "{name} is a new disk, so it needs --capacity or --free" }
+  }
+
+  edit recorded = current.disks.get_or_insert(name, Disk.empty(day))
+  recorded.record(day, tonight) catch problem {
+    message: Text = match problem {
+      :before_latest(latest) => "{name} already has a later night, {days.date(latest)}"
+      :too_large => listing.Problem.too_large.message
+    }
+
+    fail Refusal { message }
+  }
+
+  if options.limit is some(limit) { current.limit = limit.bytes }
+  if options.capacity is some(capacity) { recorded.capacity = capacity.bytes }
+  if options.free is some(free) {
+    recorded.capacity = ByteCount.of(recorded.used() + free.bytes)
+      else fail Refusal { message: listing.Problem.too_large.message }
+  }
+}
+
+fn unknown_disk(name: Str) -> Refusal { Refusal { message: "there's no disk named {name}" } }
+
+// A night in the future would push out the real ones, and block those to come.
+fn chosen_day(date: time.Date?) -> Day {
+  today = zone.local(system.time_zone()).to_local(Clock.now()).date
+  chosen = date else today
+  if chosen.is_after(today) { fail Refusal { message: "{chosen} is in the future" } }
+  chosen.day_number()
+}
+
 fn run(options: Options) -> u8 {
-  tonight = read_listing(options.file?.path(), if options.null { 0 } else { '\n' })
-  Console.print(amounts.rounded(tonight.bytes))
+  folder = options.state?.path()
+    else settings.path("XDG_STATE_HOME/disklast")
+    else settings.path("HOME/.local/state/disklast")
+    else fail Refusal { message: "HOME isn't set, so give --state" }
+  today = chosen_day(options.date)
+  match options.command {
+    :record(name, file, how) => {
+      tonight = read_listing(file?.path(), if how.null { 0 } else { '\n' })
+      update_state(folder, (edit current) => record(edit current, name, today, tonight, how))
+    }
+    :forget(name) => update_state(folder, (edit current) => {
+      if current.disks.swap_remove(name) is none { fail unknown_disk(name) }
+    })
+  }
+
   0
 }
 

@@ -1,17 +1,91 @@
 // These tests run the real main on a simulated machine.
-import server/scenarios { CommandResult, run_command }
+import server/scenarios { CommandResult, read_file_bytes, run_command, write_file }
 
-fn with_tool(scene: fn()) { scenarios.run(main, autostart: false, scene) }
+const state_file = "/home/.local/state/disklast/disklast.state"
+
+// Starts with one night of a disk named tank.
+fn with_tool(scene: fn()) {
+  scenarios.run(
+    main,
+    autostart: false,
+    settings: ["HOME=/home"],
+    files: [("small", "100\ta/x\n"), ("large", "300\ta/x\n")],
+    () => {
+      expect run_command("record tank small --capacity 1K --date 2020-01-01") == CommandResult {}
+      scene()
+    },
+  )
+}
 
 fn refused(message: Str) -> CommandResult {
   CommandResult { exit_code: 2, stderr: "disklast: {message}\n" }
 }
 
-test "a listing is added up, or refused at its first bad entry" with scenarios {
+fn expect_refusal(arguments: Str, message: Str, input: Str = "") {
+  before = read_file_bytes(state_file)
+  expect run_command(arguments, input: input) == refused(message)
+  expect before is not none and read_file_bytes(state_file) == before
+}
+
+test "a bad listing is refused, and leaves the state as it was" with scenarios {
   with_tool(() => {
-    expect run_command("", input: "1024\ta/x\n512\tb/y\n") == CommandResult { stdout: "1.5 KiB\n" }
-    expect run_command("", input: "1\ta\nb\n")
-      == refused("entry 2 of the listing: expected a size in bytes, a tab and a path")
-    expect run_command("x") == refused("\"x\": no such file or folder")
+    expect_refusal(
+      "record tank",
+      "entry 2 of the listing: expected a size in bytes, a tab and a path",
+      input: "1\ta\nb\n",
+    )
+    expect_refusal(
+      "record tank",
+      "entry 1 of the listing: it has a NUL byte. If entries end with one, give --null",
+      input: "1\ta\u{0}2\tb\u{0}",
+    )
+    expect_refusal("record tank", "the listing is empty. Is the disk mounted?")
+    expect_refusal("record tank x", "\"x\": no such file or folder")
+    expect_refusal(
+      "record tank",
+      "the sizes add up to more than 8 PiB",
+      input: "?\ta\n9007199254740992\tb\n",
+    )
+  })
+}
+
+test "a bad command is refused, and leaves the state as it was" with scenarios {
+  with_tool(() => {
+    expect_refusal("record usb small", "usb is a new disk, so it needs --capacity or --free")
+    expect_refusal(
+      "record tank small --date 2019-12-31",
+      "tank already has a later night, 2020-01-01",
+    )
+    expect_refusal("record tank small --date 2999-01-01", "2999-01-01 is in the future")
+    expect_refusal("record tank small --free 8P", "the sizes add up to more than 8 PiB")
+    expect_refusal("forget usb", "there's no disk named usb")
+  })
+}
+
+test "the limit is remembered, and one that can't be met is refused" with scenarios {
+  many = List.filled_by(200, at => "1000\tfolder{at}/file{at}\n").join("")
+  with_tool(() => {
+    expect run_command("record tank small --limit 1K") == CommandResult {}
+    expect run_command("record tank", input: many) == CommandResult {}
+    before = read_file_bytes(state_file)
+    expect before is some(saved) and saved.size <= 1024
+
+    outcome = run_command("record tank small --limit 10")
+    expect outcome.exit_code == 2 and outcome.stderr.ends_with("Give a higher --limit\n")
+    expect read_file_bytes(state_file) == before
+  })
+}
+
+test "a damaged state isn't overwritten" with scenarios {
+  with_tool(() => {
+    write_file(state_file, "rubbish")
+    expect_refusal("record tank small --free 1K", "the saved state is damaged")
+  })
+}
+
+test "a disk can be forgotten" with scenarios {
+  with_tool(() => {
+    expect run_command("forget tank") == CommandResult {}
+    expect_refusal("forget tank", "there's no disk named tank")
   })
 }

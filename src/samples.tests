@@ -1,4 +1,5 @@
 // Helpers that the tests share.
+import ./disk { Disk }
 import ./listing { Listing }
 import ./routine { Step }
 
@@ -7,6 +8,13 @@ pub fn listed(entries: Str) -> Listing {
   var listing = Listing.new()
   for entry in entries.split(',') { listing.add(entry.trim().replace(" ", "\t")) }
   listing
+}
+
+// A disk whose first night is day 0.
+pub fn disk_with(first: Listing) -> Disk {
+  var made = Disk.empty(0)
+  made.record(0, first)
+  made
 }
 
 // One step for each of the days from 1 to `count`.

@@ -1,7 +1,7 @@
-import ./samples { listed }
+import ./samples { disk_with, listed }
 
 fn busy_state() -> State {
-  var busy = Disk(1 << 40, 0, listed("1 x"))
+  var busy = disk_with(listed("1 x"))
   for day in 1..=20 {
     busy.record(day, listed(List.filled_by(30, at => "{day * 1000 + at} {at}/file{at}").join(",")))
   }
@@ -33,7 +33,7 @@ test "a limit that can't be met is refused" {
 }
 
 test "damage is noticed" (position: u16, is_cut: Bool) {
-  var saved = State { disks: Map.of_pairs([("tank", Disk(99, 0, listed("5 a/x")))]) }.encode()
+  var saved = State { disks: Map.of_pairs([("tank", disk_with(listed("5 a/x")))]) }.encode()
   at = Int(position) % saved.size
   if is_cut { saved.truncate(at) } else { saved[at] = ~saved[at] }
   expect decode(saved) is none
