@@ -167,17 +167,28 @@ fn Comparison.count_missing(edit self, missing: [Folder], found: [Move]) {
   }
 }
 
-// A folder that's left unpaired is either new or was pooled. So up to the grain, its bytes are set
-// against its pool, and the rest are new for certain.
+// A folder that's left unpaired is either new or was pooled. A small one is set against its pool.
+// Most of a larger one is new for certain, since no pooled folder was larger than the grain.
+fn Comparison.count_unpaired(edit self, grain: Int, edit pool_changes: Map<Text, Int>) {
+  sizes = @unpaired.map((path, position) => (path, @tonight.landmarks[position].contents.bytes))
+  for (path, bytes) in sizes {
+    if bytes <= grain {
+      pool_changes.get_or_insert(folders.owner(path, pool_changes), 0) += bytes
+    }
+  }
+
+  doubtful = min(grain, pool_changes.values().sum(change => max(-change, 0)))
+  for (path, bytes) in sizes {
+    if bytes <= grain { continue }
+    pool_changes.get_or_insert(folders.owner(path, pool_changes), 0) += doubtful
+    @count(path, bytes - doubtful)
+  }
+}
+
 fn Comparison.count_pools(edit self, before: Snapshot) {
   var pools = Map<Text, Int>()
   for path, bytes in before.pools { pools.get_or_insert(@renames.apply(path), 0) -= bytes }
-  for path, position in replace(edit @unpaired, Map()) {
-    bytes = @tonight.landmarks[position].contents.bytes
-    pooled = min(bytes, before.grain)
-    pools.get_or_insert(folders.owner(path, pools), 0) += pooled
-    @count(path, bytes - pooled)
-  }
+  @count_unpaired(before.grain, edit pools)
 
   was_unreadable = Unreadable {
     paths: Set.of(before.unreadable.paths.map(path => @renames.apply(path))),

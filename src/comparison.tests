@@ -105,3 +105,8 @@ test "a folder that can be read again doesn't mask one that no longer can" {
 test "a small folder keeps its bytes when it's mistaken for one that vanished" {
   expect after(["50 b/x, 4 b/s/y, ? a", "50 b/x, ? b/s"]).tonight.bytes() == 54
 }
+
+test "all of a new folder is growth if no pool lost anything" {
+  expect after(["50 x, 4 s/y", "50 x, 4 s/y, 70 new/z"]).summary() == "/new 70"
+  expect after(["50 x, 4 s/y", "50 x, 4 new/y, 70 new/z"]).summary() == "/new 70"
+}
