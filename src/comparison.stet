@@ -170,16 +170,17 @@ fn Comparison.count_missing(edit self, missing: [Folder], found: [Move]) {
 // A folder that's left unpaired is either new or was pooled. A small one is set against its pool.
 // Most of a larger one is new for certain, since no pooled folder was larger than the grain.
 fn Comparison.count_unpaired(edit self, grain: Int, edit pool_changes: Map<Text, Int>) {
+  small = 2 * grain  // This leaves a pooled folder room to grow.
   sizes = @unpaired.map((path, position) => (path, @tonight.landmarks[position].contents.bytes))
   for (path, bytes) in sizes {
-    if bytes <= grain {
+    if bytes <= small {
       pool_changes.get_or_insert(folders.owner(path, pool_changes), 0) += bytes
     }
   }
 
   doubtful = min(grain, pool_changes.values().sum(change => max(-change, 0)))
   for (path, bytes) in sizes {
-    if bytes <= grain { continue }
+    if bytes <= small { continue }
     pool_changes.get_or_insert(folders.owner(path, pool_changes), 0) += doubtful
     @count(path, bytes - doubtful)
   }

@@ -108,5 +108,6 @@ test "a small folder keeps its bytes when it's mistaken for one that vanished" {
 
 test "all of a new folder is growth if no pool lost anything" {
   expect after(["50 x, 4 s/y", "50 x, 4 s/y, 70 new/z"]).summary() == "/new 70"
+  expect after(["50 x, 4 s/y", "50 x, 5 s/y, 70 new/z"]).summary() == "/ 1, /new 70"
   expect after(["50 x, 4 s/y", "50 x, 4 new/y, 70 new/z"]).summary() == "/new 70"
 }
