@@ -23,4 +23,13 @@ pub Amount is FromText {
 
 pub fn rounded(bytes: Int) -> Text { printf.format_size(bytes, :binary) }
 
+pub fn signed(bytes: Int) -> Text { "{plus(bytes)}{rounded(bytes)}" }
+
+pub fn exact(bytes: Int) -> Text { "{plus(bytes)}{bytes.with_commas()}" }
+
+fn plus(bytes: Int) -> Str {
+  if bytes > 0 { "+" } else { "" }
+}
+
+expect [-1536, 0, 1536].map(bytes => exact(bytes)) == ["-1,536", "0", "+1,536"]
 expect rounded(1536) == "1.5 KiB"

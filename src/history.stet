@@ -26,6 +26,12 @@ const change_weight = 1000.0
 
 pub fn History.latest(self) -> read Night { @nights[@nights.size - 1] }
 
+// The position of the latest night that's at least this many days before the last, or else the
+// first.
+pub fn History.night_before(self, count: Size) -> Size {
+  @nights.find_last_where(night => @latest().day - night.day >= count) else 0
+}
+
 // A second listing on the same day brings that night up to date.
 pub fn History.add(edit self, take night: Night, changes: Map<Text, Int>) {
   require night.day >= @latest().day

@@ -6,10 +6,12 @@ import system
 import time
 import zone
 import ./amounts { Amount, ByteCount }
+import ./changes
 import ./days { Day }
 import ./disk { Disk }
 import ./listing { Listing }
 import ./state { State }
+import ./wording
 
 // Records folder sizes each night, and predicts whether each disk will last while you're away.
 data Options {
@@ -20,7 +22,8 @@ data Options {
 
 type Command =
   | record(disk: DiskName, listing: cli.FileOrDash?, Record)  // add a listing of SIZE<tab>PATH
-  | forget(disk: DiskName)                                    // remove a disk and its history
+  | changes(disk: DiskName?, Changes)  // account for every byte gained or lost
+  | forget(disk: DiskName)  // remove a disk and its history
 
 data Record {
   capacity: Amount?,  // how much the disk can hold, such as 4T (remembered)
@@ -28,6 +31,11 @@ data Record {
   limit: Amount?,     // the size limit of the saved state (remembered, at first 4M)
   null: Bool,         // entries end with a NUL byte, and not a line break
 } where capacity is none or free is none, "give --capacity or --free, but not both"
+
+data Changes {
+  days: Size = 30,  // how far to look back from the latest night
+  top: Size = 10,   // the most rows to show before the remainder
+}
 
 type DiskName = Text where not it.is_blank(), "a disk needs a name"
 
@@ -65,9 +73,25 @@ fn decode_state(saved: [u8]) -> State {
   state.decode(saved) else fail Refusal { message: "the saved state is damaged" }
 }
 
+fn state_path(folder: Path) -> Path { "{folder}/disklast.state" }
+
+// Returns the disk with this name, or all of them in order.
+fn load_disks(folder: Path, wanted: Text?) -> List<(Text, Disk)> {
+  saved = decode_state(io.read(state_path(folder))) catch io.Error { reason: :missing, .. } {
+    State {}
+  }
+
+  if wanted is some(name) {
+    return [(name, saved.disks.get(name) else fail unknown_disk(name))]
+  }
+
+  if saved.disks.is_empty() { fail Refusal { message: "no disk has been recorded yet" } }
+  saved.disks.into_list().sorted_by(((name, _)) => name[..])
+}
+
 fn update_state(folder: Path, change: pure fn(edit State) fails Refusal) {
   io.make_private_folders(folder)
-  io.update("{folder}/disklast.state", saved => {
+  io.update(state_path(folder), saved => {
     var current = if saved is some(contents) { decode_state(contents) } else { State {} }
     change(edit current)
     current.encode_within_limit() catch over {
@@ -101,6 +125,15 @@ fn record(edit current: State, name: Str, day: Day, tonight: Listing, options: R
   }
 }
 
+fn print_changes(disks: [(Text, Disk)], options: Changes) {
+  sections = disks.map(((name, recorded)) => {
+    start = recorded.history.night_before(options.days)
+    wording.account(name, recorded, changes.account(recorded.history, start, options.top))
+  })
+
+  io.with_stdout(print => print(sections.join("\n")))
+}
+
 fn unknown_disk(name: Str) -> Refusal { Refusal { message: "there's no disk named {name}" } }
 
 // A night in the future would push out the real ones, and block those to come.
@@ -122,6 +155,7 @@ fn run(options: Options) -> u8 {
       tonight = read_listing(file?.path(), if how.null { 0 } else { '\n' })
       update_state(folder, (edit current) => record(edit current, name, today, tonight, how))
     }
+    :changes(name, how) => print_changes(load_disks(folder, name), how)
     :forget(name) => update_state(folder, (edit current) => {
       if current.disks.swap_remove(name) is none { fail unknown_disk(name) }
     })

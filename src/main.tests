@@ -89,3 +89,22 @@ test "a disk can be forgotten" with scenarios {
     expect_refusal("forget tank", "there's no disk named tank")
   })
 }
+
+test "changes are printed for each disk" with scenarios {
+  with_tool(() => {
+    _ = run_command("record tank --date 2020-01-02", input: "?\ta\n50\tb\u{1b}/y\n")
+    expect run_command("changes") == CommandResult {
+      stdout: """
+        tank, from 2020-01-01 to 2020-01-02
+          kind       bytes  about  folder
+          steady       +50  +50 B  b\u{fffd}/     +50 B a day
+          remainder      0    0 B
+          total        +50  +50 B
+          Couldn't read a/. Its last known 100 B is still counted.
+
+        """,
+    }
+
+    expect_refusal("changes usb", "there's no disk named usb")
+  })
+}

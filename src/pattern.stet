@@ -125,7 +125,7 @@ fn jump_at(usual: Routine, at: Int) -> Int {
   if usual.is_jump[at] { whole_bytes(usual.surprises[at]) } else { 0 }
 }
 
-fn whole_bytes(bytes: F64) -> Int {
+pub fn whole_bytes(bytes: F64) -> Int {
   bytes.round().to_int() else panic("an estimate for a recorded step is far within an Int")
 }
 

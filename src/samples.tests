@@ -30,3 +30,21 @@ pub fn sawtooth(day: Int, length: Int, fill: Int) -> Int {
 pub fn only_if(condition: Bool, bytes: Int) -> Int {
   if condition { bytes } else { 0 }
 }
+
+const gib = 1 << 30
+
+// A home server of 1,000 GiB, with one of each kind of change.
+pub fn home_server(nights: Int) -> Disk {
+  var server = Disk { ..Disk.empty(0), capacity: 1000 * gib }
+  for day in 0..=nights {
+    photos = if day < 20 { "inbox" } else { "photos" }
+    var entries = List.filled_by(day + 1, made => "{2 * gib} camera/{made}/{made}.mp4")
+    entries.push("{(1 + day % 7) * 20 * gib} backups/journal")
+    entries.push("{700 * gib} {photos}/all.tar")
+    entries.push("{100 + day} notes.txt")
+    if day >= 10 { entries.push("{80 * gib} iso/linux.iso") }
+    server.record(day, listed(entries.join(",")))
+  }
+
+  server
+}

@@ -28,6 +28,12 @@ pub fn Snapshot.sizes(self) -> Map<Text, Int> {
   sizes
 }
 
+// The bytes that are taken to be in each unreadable folder.
+pub fn Snapshot.unreadable_sizes(self) -> Map<Text, Int> {
+  totals = folders.totals_within(@sizes())
+  Map.of(@unreadable.paths.keys(), path => (path, totals[path]))
+}
+
 pub fn Snapshot.bytes(self) -> Int {
   @landmarks.sum(folder => folder.contents.bytes)
     + @pools.values().sum()

@@ -1,0 +1,99 @@
+// Puts results into words.
+import printf
+import unicode
+import ./amounts { exact, rounded, signed }
+import ./changes { Account, Row }
+import ./days { date }
+import ./disk { Disk }
+import ./folders
+import ./pattern { Pattern }
+
+// The most moves or unreadable folders that are listed.
+const max_listed = 5
+
+pub fn account(name: Str, disk: Disk, changed: Account) -> Text {
+  var rows = changed.rows.map(row => cells(row))
+  rows.push(amount_cells("remainder", changed.remainder))
+  rows.push(amount_cells("total", changed.total))
+  header: List<Text> = ["", "kind", "bytes", "about", "folder"]
+  "{safe(name)}, from {date(changed.from)} to {date(changed.to)}\n"
+    + unicode.format_table([header] + rows, [:left, :left, :right, :right])
+    + indented(move_notes(disk, changed) + unreadable_notes(disk))
+}
+
+fn cells(row: Row) -> List<Text> {
+  (kind, detail): (Str, Text) = match row.kind {
+    :steady(found) => ("steady", growth(found))
+    :cycle(found) => ("cycle", cycle(found) else "the cycle has ended")
+    :jump(day) => ("jump", "on {date(day)}")
+  }
+
+  amount_cells(kind, row.bytes) + [source_name(row.path), detail]
+}
+
+fn amount_cells(kind: Str, bytes: Int) -> List<Text> { ["", kind, exact(bytes), signed(bytes)] }
+
+fn growth(found: Pattern) -> Text {
+  var text = "{signed(pattern.whole_bytes(found.rate))} a day"
+  if found.is_stalled { text.add(", not cleared") }
+  if found.rate_since is some(day) { text.add(" since {date(day)}") }
+  text
+}
+
+fn cycle(found: Pattern) -> Text? {
+  swing = pattern.whole_bytes(try found.swing)
+  how_often: Text = match found.rhythm {
+    :fixed(1) => "at irregular times"
+    :fixed(length) => "every {length} days"
+    :monthly => "every month"
+  }
+
+  "fills and clears {rounded(swing)} {how_often}"
+}
+
+fn move_notes(disk: Disk, changed: Account) -> List<Text> {
+  var notes = List<(Int, Text)>()
+  for night in disk.history.nights {
+    if night.day <= changed.from { continue }
+    for move in night.moves {
+      verb = if move.is_certain { "moved" } else { "may have moved" }
+      route = "{folder(move.from)} {verb} to {folder(move.to)}"
+      notes.push((move.bytes, "Not growth: {route} on {date(night.day)} ({rounded(move.bytes)})."))
+    }
+  }
+
+  largest(notes, "move")
+}
+
+fn unreadable_notes(disk: Disk) -> List<Text> {
+  notes = disk.snapshot.unreadable_sizes().map((path, bytes) => {
+    effect: Text = if bytes > 0 {
+      "Its last known {rounded(bytes)} is still counted"
+    } else {
+      "Its size isn't known"
+    }
+
+    (bytes, "Couldn't read {folder(path)}. {effect}.")
+  })
+
+  largest(notes, "unreadable folder")
+}
+
+fn largest(notes: [(Int, Text)], noun: Str) -> List<Text> {
+  ranked = notes.sorted_by(((bytes, _)) => -bytes)
+  var lines = ranked.first_items(max_listed).map(((_, line)) => line)
+  if notes.size > max_listed { lines.push("Smaller {noun}s aren't listed.") }
+  lines
+}
+
+fn indented(lines: [Text]) -> Text { lines.map(line => "  {line}\n").join("") }
+
+// The top of a disk stands for whatever isn't traced to a folder below it.
+fn source_name(path: Str) -> Text {
+  if path == folders.top { "(elsewhere)" } else { folder(path) }
+}
+
+fn folder(path: Str) -> Text { "{safe(path)}/" }
+
+// Anyone who can write to a disk chooses its names, and they mustn't control the terminal.
+fn safe(name: Str) -> Text { printf.replace_control_chars(name) }
