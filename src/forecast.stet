@@ -1,0 +1,114 @@
+// Predicts when a disk's peaks will reach its capacity, and which folders will have filled it.
+import ./amounts { max_bytes }
+import ./days { Day }
+import ./disk { Disk }
+import ./folders
+import ./sources { Source }
+
+pub const horizon_days = 3650
+
+pub type TripDays = Int where 0 <= it <= horizon_days
+
+// Less than a week can miss a weekly job altogether.
+pub const min_nights = 8
+const max_age_days = 3
+
+// A folder is named if it's among this many, and adds a twentieth of what the largest one does.
+const max_culprits = 3
+const culprit_share = 20
+
+// Why a forecast that looks good can't be relied on.
+pub type Doubt = too_few_nights | out_of_date | unreadable
+
+pub type Verdict = lasts | fills | unsure(Doubt)
+
+pub data Culprit { source: Source, rise: Int }
+
+pub data Outlook {
+  verdict: Verdict,
+  return_day: Day,
+  full_on: Day?,  // It's none if the disk doesn't fill within the horizon.
+  peak: Int,      // The highest level up to the return day.
+
+  // The culprits are those that rise most by this day, when the disk fills or else at that peak.
+  worst_day: Day,
+  culprits: List<Culprit>,
+}
+
+data SizedSource { source: Source, bytes: Int }
+
+pub fn outlook(disk: Disk, today: Day, trip: TripDays) -> Outlook {
+  require today >= disk.history.latest().day
+
+  latest = disk.history.latest().day
+  parts = sized_sources(disk)
+  var levels: List<Int> = [disk.used()]
+  for day in latest + 1..=today + horizon_days {
+    levels.push(disk.used() + parts.sum(part => part.rise(day)))
+  }
+
+  away = levels[..today + trip - latest + 1]
+  full_on: Day? = first_full(levels, disk.capacity).map(offset => latest + offset)
+  peak_at = away.find_max_by(level => level) else panic("the latest night is always there")
+  worst_day = if full_on is some(day) and day > latest { day } else { latest + peak_at }
+  Outlook {
+    verdict: judge(away, disk.capacity, doubt(disk, today)),
+    return_day: today + trip,
+    full_on,
+    peak: away[peak_at],
+    worst_day,
+    culprits: culprits(parts, worst_day),
+  }
+}
+
+fn first_full(levels: [Int], capacity: Int) -> Int? {
+  claim (result is none) == levels.all(level => level < capacity)
+  claim if result is some(at) {
+    0 <= at < levels.size and levels[at] >= capacity and levels[..at].all(level => level < capacity)
+  }
+
+  levels.find_where(level => level >= capacity)
+}
+
+fn judge(levels: [Int], capacity: Int, doubted: Doubt?) -> Verdict {
+  claim (result is :lasts) == (doubted is none and every level in levels { level < capacity })
+
+  // No doubt ever softens a warning.
+  claim (result is :fills) == any level in levels { level >= capacity }
+
+  if first_full(levels, capacity) is not none { return :fills }
+  if doubted is some(reason) { :unsure(reason) } else { :lasts }
+}
+
+// A folder that has never been read, such as lost+found, is only mentioned.
+fn doubt(disk: Disk, today: Day) -> Doubt? {
+  if disk.history.nights.size < min_nights { return :too_few_nights }
+  if today - disk.history.latest().day > max_age_days { return :out_of_date }
+  if disk.snapshot.unreadable_sizes().any((path, bytes) => bytes > 0 or path == folders.top) {
+    return :unreadable
+  }
+
+  none
+}
+
+fn sized_sources(disk: Disk) -> List<SizedSource> {
+  var sizes: Map<Text, Int> = Map.of(disk.history.tracks.keys(), path => (path, 0))
+  for path, bytes in disk.snapshot.sizes() { sizes[folders.owner(path, sizes)] += bytes }
+  sources.find(disk.history).map(source => {
+    SizedSource { source, bytes: source.tracks.sum(path => sizes[path]) }
+  })
+}
+
+// A shrinking folder can't free more than it holds, and past any capacity the amount is moot.
+fn SizedSource.rise(self, day: Day) -> Int {
+  @source.pattern.rise(day).round().to_int_clamped(-@bytes, max_bytes)
+}
+
+fn culprits(parts: [SizedSource], day: Day) -> List<Culprit> {
+  ranked = parts
+    .map(part => Culprit { source: part.source, rise: part.rise(day) })
+    .sorted_by(culprit => -culprit.rise)
+  ranked.first_items(max_culprits).filter(culprit => {
+    culprit.rise > 0 and culprit.rise >= ranked[0].rise / culprit_share
+  })
+}
