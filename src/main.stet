@@ -9,6 +9,7 @@ import ./amounts { Amount, ByteCount }
 import ./changes
 import ./days { Day }
 import ./disk { Disk }
+import ./forecast { TripDays, Verdict }
 import ./listing { Listing }
 import ./state { State }
 import ./wording
@@ -22,6 +23,7 @@ data Options {
 
 type Command =
   | record(disk: DiskName, listing: cli.FileOrDash?, Record)  // add a listing of SIZE<tab>PATH
+  | report(disk: DiskName?, Report)  // say whether each disk will last
   | changes(disk: DiskName?, Changes)  // account for every byte gained or lost
   | forget(disk: DiskName)  // remove a disk and its history
 
@@ -31,6 +33,10 @@ data Record {
   limit: Amount?,     // the size limit of the saved state (remembered, at first 4M)
   null: Bool,         // entries end with a NUL byte, and not a line break
 } where capacity is none or free is none, "give --capacity or --free, but not both"
+
+data Report {
+  days: TripDays = 21,  // how long from today until you're back
+}
 
 data Changes {
   days: Size = 30,  // how far to look back from the latest night
@@ -50,7 +56,12 @@ Record is cli.Cli {
 // Why a command wasn't carried out, in the user's words.
 data Refusal { message: Text }
 
+const fills_code: u8 = 1
 const error_code: u8 = 2
+const unsure_code: u8 = 3
+
+// Nothing is saved but by `update_state`.
+claim never uses files except [files.read, update_state]
 
 fn read_listing(file: Path?, terminator: u8) -> Listing {
   var reader = io.reader_or_stdin(file), entries = Listing.new(), number = 0
@@ -109,20 +120,38 @@ fn record(edit current: State, name: Str, day: Day, tonight: Listing, options: R
 
   edit recorded = current.disks.get_or_insert(name, Disk.empty(day))
   recorded.record(day, tonight) catch problem {
-    message: Text = match problem {
-      :before_latest(latest) => "{name} already has a later night, {days.date(latest)}"
-      :too_large => listing.Problem.too_large.message
+    match problem {
+      :before_latest(latest) => fail has_later_night(name, latest)
+      :too_large => fail too_large()
     }
-
-    fail Refusal { message }
   }
 
   if options.limit is some(limit) { current.limit = limit.bytes }
   if options.capacity is some(capacity) { recorded.capacity = capacity.bytes }
   if options.free is some(free) {
-    recorded.capacity = ByteCount.of(recorded.used() + free.bytes)
-      else fail Refusal { message: listing.Problem.too_large.message }
+    recorded.capacity = ByteCount.of(recorded.used() + free.bytes) else fail too_large()
   }
+}
+
+fn print_report(disks: [(Text, Disk)], today: Day, trip: TripDays) -> u8 {
+  var sections = List<Text>(), verdicts = List<Verdict>()
+  for (name, recorded) in disks {
+    latest = recorded.history.latest().day
+    if today < latest { fail has_later_night(name, latest) }
+    expected = forecast.outlook(recorded, today, trip)
+    sections.push(wording.outlook(name, recorded, expected))
+    verdicts.push(expected.verdict)
+  }
+
+  io.with_stdout(print => print(sections.join("\n")))
+  exit_code(verdicts)
+}
+
+fn exit_code(verdicts: [Verdict]) -> u8 {
+  claim (result == 0) == verdicts.all(verdict => verdict is :lasts)
+
+  if verdicts.any(verdict => verdict is :fills) { return fills_code }
+  if verdicts.any(verdict => verdict is :unsure(_)) { unsure_code } else { 0 }
 }
 
 fn print_changes(disks: [(Text, Disk)], options: Changes) {
@@ -133,6 +162,12 @@ fn print_changes(disks: [(Text, Disk)], options: Changes) {
 
   io.with_stdout(print => print(sections.join("\n")))
 }
+
+fn has_later_night(name: Str, latest: Day) -> Refusal {
+  Refusal { message: "{name} already has a later night, {days.date(latest)}" }
+}
+
+fn too_large() -> Refusal { Refusal { message: listing.Problem.too_large.message } }
 
 fn unknown_disk(name: Str) -> Refusal { Refusal { message: "there's no disk named {name}" } }
 
@@ -155,6 +190,7 @@ fn run(options: Options) -> u8 {
       tonight = read_listing(file?.path(), if how.null { 0 } else { '\n' })
       update_state(folder, (edit current) => record(edit current, name, today, tonight, how))
     }
+    :report(name, how) => return print_report(load_disks(folder, name), today, how.days)
     :changes(name, how) => print_changes(load_disks(folder, name), how)
     :forget(name) => update_state(folder, (edit current) => {
       if current.disks.swap_remove(name) is none { fail unknown_disk(name) }

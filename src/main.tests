@@ -108,3 +108,50 @@ test "changes are printed for each disk" with scenarios {
     expect_refusal("changes usb", "there's no disk named usb")
   })
 }
+
+test "the report gives a verdict, in words and as its exit code" with scenarios {
+  with_tool(() => {
+    expect run_command("report --date 2020-01-01") == CommandResult {
+      exit_code: 3,
+      stdout: """
+        tank may or may not last until 2020-01-22: it has 1 of the 8 nights needed.
+          100 B of 1.0 KiB was in use on 2020-01-01.
+
+        """,
+    }
+
+    for day in 2..=8 {
+      _ = run_command("record tank --date 2020-01-0{day}", input: "{50 + 50 * day}\ta/x")
+    }
+
+    expect run_command("report --date 2020-01-08") == CommandResult {
+      exit_code: 1,
+      stdout: """
+        tank will NOT last until 2020-01-29.
+          450 B of 1.0 KiB was in use on 2020-01-08.
+          Its highest peak while you're away is expected to be 1.5 KiB.
+          Its peaks reach capacity on 2020-01-20.
+          What's added by 2020-01-20:
+            +600 B  a/  +50 B a day
+
+        """,
+    }
+
+    short_trip = run_command("report tank --date 2020-01-08 --days 11")
+    expect short_trip.exit_code == 0
+      and short_trip.stdout.starts_with("tank will last until 2020-01-19.")
+    expect_refusal("report --date 2020-01-07", "tank already has a later night, 2020-01-08")
+    expect_refusal("report --state elsewhere", "no disk has been recorded yet")
+  })
+}
+
+test "two commands at once act as if one ran after the other" with scenarios {
+  second = each("record usb small --free 1K", "record tank small", "forget tank", "changes")
+  with_tool(() => scenarios.check_concurrent("record tank large", second))
+}
+
+test "after a kill, a power cut or a disk fault, the state is the old or the new" with scenarios {
+  with_tool(() => scenarios.check_all_or_nothing("record tank large --date 2020-01-02", reads: [
+    "changes",
+  ]))
+}

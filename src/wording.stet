@@ -6,10 +6,61 @@ import ./changes { Account, Row }
 import ./days { date }
 import ./disk { Disk }
 import ./folders
+import ./forecast { Culprit, Doubt, Outlook }
 import ./pattern { Pattern }
 
 // The most moves or unreadable folders that are listed.
 const max_listed = 5
+
+pub fn outlook(name: Str, disk: Disk, expected: Outlook) -> Text {
+  latest = disk.history.latest()
+  usage = "{rounded(latest.used)} of {rounded(disk.capacity)} was in use on {date(latest.day)}."
+  var text =
+    "{safe(name)} {headline(disk, expected)}\n" + indented([usage] + prospects(disk, expected))
+  if not expected.culprits.is_empty() {
+    text.add("  What's added by {date(expected.worst_day)}:\n")
+    rows = expected.culprits.map(culprit => culprit_cells(culprit))
+    text.add(unicode.format_table(rows, [:left, :right]))
+  }
+
+  text + indented(unreadable_notes(disk))
+}
+
+fn headline(disk: Disk, expected: Outlook) -> Text {
+  until = date(expected.return_day)
+  match expected.verdict {
+    :lasts => "will last until {until}."
+    :fills => "will NOT last until {until}."
+    :unsure(reason) => "may or may not last until {until}: {doubt(disk, reason)}."
+  }
+}
+
+fn doubt(disk: Disk, reason: Doubt) -> Text {
+  match reason {
+    :too_few_nights =>
+      "it has {disk.history.nights.size} of the {forecast.min_nights} nights needed"
+    :out_of_date => "it hasn't been recorded lately"
+    :unreadable => "part of it couldn't be read"
+  }
+}
+
+fn prospects(disk: Disk, expected: Outlook) -> List<Text> {
+  if disk.used() >= disk.capacity { return ["It's already full."] }
+  if disk.history.nights.size == 1 { return [] }
+  peak = "Its highest peak while you're away is expected to be {rounded(expected.peak)}."
+  day = expected.full_on else return [peak, "Its peaks don't reach capacity within ten years."]
+  [peak, "Its peaks reach capacity on {date(day)}."]
+}
+
+fn culprit_cells(culprit: Culprit) -> List<Text> {
+  found = culprit.source.pattern
+  var reason = growth(found)
+  if cycle(found) is some(repeating) {
+    reason = if found.rate.abs() < 1.0 { repeating } else { "{repeating}, and {reason}" }
+  }
+
+  ["  ", signed(culprit.rise), source_name(culprit.source.path), reason]
+}
 
 pub fn account(name: Str, disk: Disk, changed: Account) -> Text {
   var rows = changed.rows.map(row => cells(row))
