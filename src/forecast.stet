@@ -14,7 +14,7 @@ pub const min_nights = 8
 const max_age_days = 3
 
 // A folder is named if it's among this many, and adds a twentieth of what the largest one does.
-const max_culprits = 3
+const max_culprits = 5
 const culprit_share = 20
 
 // Why a forecast that looks good can't be relied on.
@@ -33,6 +33,7 @@ pub data Outlook {
   // The culprits are those that rise most by this day, when the disk fills or else at that peak.
   worst_day: Day,
   culprits: List<Culprit>,
+  remainder: Int,  // What all other folders add by then.
 }
 
 data SizedSource { source: Source, bytes: Int }
@@ -51,13 +52,15 @@ pub fn outlook(disk: Disk, today: Day, trip: TripDays) -> Outlook {
   full_on: Day? = first_full(levels, disk.capacity).map(offset => latest + offset)
   peak_at = away.find_max_by(level => level) else panic("the latest night is always there")
   worst_day = if full_on is some(day) and day > latest { day } else { latest + peak_at }
+  named = if worst_day > latest { culprits(parts, worst_day) } else { [] }
   Outlook {
     verdict: judge(away, disk.capacity, doubt(disk, today)),
     return_day: today + trip,
     full_on,
     peak: away[peak_at],
     worst_day,
-    culprits: culprits(parts, worst_day),
+    culprits: named,
+    remainder: levels[worst_day - latest] - disk.used() - named.sum(culprit => culprit.rise),
   }
 }
 

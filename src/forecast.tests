@@ -60,3 +60,12 @@ test "an unreadable folder is taken to have kept growing" {
   found = outlook(recorded, 20, 21)
   expect found.full_on == 30 and found.verdict == :fills
 }
+
+test "only a few folders are named, and the rest are the remainder" {
+  recorded =
+    disk_of(840, 10, day => List.filled_by(7, at => "{(at + 1) * day} {at}/{at}").join(","))
+  found = outlook(recorded, 10, 21)
+  expect found.full_on == 30
+  expect found.culprits.map(culprit => culprit.rise) == [140, 120, 100, 80, 60]
+  expect found.remainder == 60
+}

@@ -19,7 +19,8 @@ pub fn outlook(name: Str, disk: Disk, expected: Outlook) -> Text {
     "{safe(name)} {headline(disk, expected)}\n" + indented([usage] + prospects(disk, expected))
   if not expected.culprits.is_empty() {
     text.add("  What's added by {date(expected.worst_day)}:\n")
-    rows = expected.culprits.map(culprit => culprit_cells(culprit))
+    var rows = expected.culprits.map(culprit => culprit_cells(culprit))
+    if expected.remainder != 0 { rows.push(["  ", signed(expected.remainder), "remainder"]) }
     text.add(unicode.format_table(rows, [:left, :right]))
   }
 
@@ -103,37 +104,32 @@ fn cycle(found: Pattern) -> Text? {
 }
 
 fn move_notes(disk: Disk, changed: Account) -> List<Text> {
-  var notes = List<(Int, Text)>()
-  for night in disk.history.nights {
-    if night.day <= changed.from { continue }
-    for move in night.moves {
+  notes = disk.history.nights
+    .filter(night => night.day > changed.from)
+    .flat_map(night => night.moves.map(move => (night.day, move)))
+    .sorted_by(((_, move)) => (not move.is_certain, -move.bytes))
+    .map(((day, move)) => {
       verb = if move.is_certain { "moved" } else { "may have moved" }
       route = "{folder(move.from)} {verb} to {folder(move.to)}"
-      notes.push((move.bytes, "Not growth: {route} on {date(night.day)} ({rounded(move.bytes)})."))
-    }
-  }
+      "Not growth: {route} on {date(day)} ({rounded(move.bytes)})."
+    })
 
-  largest(notes, "move")
+  first_few(notes, "moves")
 }
 
 fn unreadable_notes(disk: Disk) -> List<Text> {
-  notes = disk.snapshot.unreadable_sizes().map((path, bytes) => {
-    effect: Text = if bytes > 0 {
-      "Its last known {rounded(bytes)} is still counted"
-    } else {
-      "Its size isn't known"
-    }
-
-    (bytes, "Couldn't read {folder(path)}. {effect}.")
+  sizes = disk.snapshot.unreadable_sizes().into_list().sorted_by(((_, bytes)) => -bytes)
+  notes: List<Text> = sizes.map(((path, bytes)) => {
+    if bytes == 0 { return "Couldn't read {folder(path)}. Its size isn't known." }
+    "Couldn't read {folder(path)}. Its last known {rounded(bytes)} is still counted."
   })
 
-  largest(notes, "unreadable folder")
+  first_few(notes, "unreadable folders")
 }
 
-fn largest(notes: [(Int, Text)], noun: Str) -> List<Text> {
-  ranked = notes.sorted_by(((bytes, _)) => -bytes)
-  var lines = ranked.first_items(max_listed).map(((_, line)) => line)
-  if notes.size > max_listed { lines.push("Smaller {noun}s aren't listed.") }
+fn first_few(notes: [Text], subject: Str) -> List<Text> {
+  var lines = copy notes.first_items(max_listed)
+  if notes.size > max_listed { lines.push("Other {subject} aren't listed.") }
   lines
 }
 
