@@ -26,35 +26,26 @@ pub type Comparison {
   moved_out_of_sight: List<Text> = [],
 }
 
+// What became of last night's landmarks.
+data Fates {
+  paired: List<(Folder, Int)> = [],  // Each is given with its position tonight.
+  missing: List<Folder> = [],
+  moved: List<Move> = [],
+}
+
 pub fn compare(before: Snapshot, listing: Listing) -> Comparison {
   var comparison = Comparison.of(listing)
-  var visible = List<Folder>(), missing = List<Folder>()
-  for was in before.landmarks {
-    if comparison.tonight.unreadable.covers(was.path) {
-      missing.push(was)
-    } else {
-      visible.push(was)
-    }
+  var fates = comparison.pair_landmarks(before, Renames {})
+
+  // A tree that moved may have taken unreadable folders along, which mustn't be paired with
+  // lookalikes. That's only known once the move has been found.
+  if not listing.unreadable.is_empty() and not comparison.renames.targets.is_empty() {
+    fates = comparison.pair_landmarks(before, comparison.renames.outermost())
   }
 
-  partners = matching.pair_up(visible, comparison.tonight.landmarks)
-  var found = List<Move>()
-  for from, was in visible {
-    if partners[from] is some(to) {
-      now = comparison.tonight.landmarks[to]
-      if was.path != now.path { found.push(move_between(was, now)) }
-    } else {
-      missing.push(was)
-    }
-  }
-
-  comparison.find_moves(before, found)
-  comparison.find_moves_out_of_sight(before, missing)
-  for from, was in visible {
-    if partners[from] is some(to) { comparison.count_paired(was, to) }
-  }
-
-  comparison.count_missing(missing, found)
+  comparison.find_moves_out_of_sight(before, fates.missing)
+  for (was, position) in fates.paired { comparison.count_paired(was, position) }
+  comparison.count_missing(fates.missing, fates.moved)
   comparison.count_pools(before)
   contents.sort_largest_first(edit comparison.tonight.landmarks)
   comparison
@@ -72,6 +63,28 @@ fn Comparison.of(listing: Listing) -> Comparison {
   Comparison { tonight, present, unpaired }
 }
 
+fn Comparison.pair_landmarks(edit self, before: Snapshot, expected: Renames) -> Fates {
+  var fates = Fates {}, visible = List<Folder>()
+  for was in before.landmarks {
+    is_out_of_sight = @tonight.unreadable.covers(expected.apply(was.path))
+    if is_out_of_sight { fates.missing.push(was) } else { visible.push(was) }
+  }
+
+  partners = matching.pair_up(visible, @tonight.landmarks)
+  for from, was in visible {
+    if partners[from] is some(to) {
+      now = @tonight.landmarks[to]
+      if was.path != now.path { fates.moved.push(move_between(was, now)) }
+      fates.paired.push((was, to))
+    } else {
+      fates.missing.push(was)
+    }
+  }
+
+  @find_moves(before, fates.moved)
+  fates
+}
+
 fn move_between(was: Folder, now: Folder) -> Move {
   bytes = min(was.contents.bytes, now.contents.bytes)
   Move { from: was.path, to: now.path, bytes, is_certain: was.contents == now.contents }
@@ -81,6 +94,7 @@ fn Comparison.find_moves(edit self, before: Snapshot, found: [Move]) {
   known = folders.totals_within(before.sizes())
   in_landmarks = folders.totals_within(contents.sizes(before.landmarks))
   @moves = moves.combine(found, path => known.has(path), path => @present.has(path))
+  @renames = Renames {}
   for edit move in @moves {
     if @present.has(move.from) { continue }
 

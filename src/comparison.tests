@@ -111,3 +111,13 @@ test "all of a new folder is growth if no pool lost anything" {
   expect after(["50 x, 4 s/y", "50 x, 5 s/y, 70 new/z"]).summary() == "/ 1, /new 70"
   expect after(["50 x, 4 s/y", "50 x, 4 new/y, 70 new/z"]).summary() == "/new 70"
 }
+
+test "an unreadable folder that moved isn't mistaken for a lookalike" {
+  last = after([
+    "90 a/x, 12 a/u/track, 8 a/s/track",
+    "90 a/x, ? a/u, 8 a/s/track",
+    "90 c/x, ? c/u, 8 c/s/track",
+  ])
+
+  expect last.tonight.bytes() == 110 and last.changes.is_empty()
+}

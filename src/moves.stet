@@ -20,6 +20,15 @@ pub fn Renames.apply(self, path: Str) -> Text {
   folders.rebase(path, from, @targets[from])
 }
 
+// Leaves out the renames of folders that were inside other renamed folders.
+pub fn Renames.outermost(self) -> Renames {
+  Renames {
+    targets: @targets.filter((from, _) => {
+      folders.nearest(folders.parent(from), folder => @targets.has(folder)) is none
+    }),
+  }
+}
+
 // Joins a/1 to b/1 and a/2 to b/2 into one move of a to b, if a is gone and b is new.
 // Returns the largest first.
 pub fn combine(found: [Move], existed: fn(Str) -> Bool, exists: fn(Str) -> Bool) -> List<Move> {
