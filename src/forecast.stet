@@ -40,6 +40,11 @@ data SizedSource { source: Source, bytes: Int }
 
 pub fn outlook(disk: Disk, today: Day, trip: TripDays) -> Outlook {
   require today >= disk.history.latest().day
+  claim result.return_day == today + trip
+
+  // Nobody is reassured about a disk that's full, or that's expected to fill before they're back.
+  claim if result.verdict is :lasts { disk.used() < disk.capacity and result.peak < disk.capacity }
+  claim (result.verdict is :fills) == (result.full_on is some(day) and day <= today + trip)
 
   latest = disk.history.latest().day
   parts = sized_sources(disk)
