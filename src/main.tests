@@ -155,3 +155,75 @@ test "after a kill, a power cut or a disk fault, the state is the old or the new
     "changes",
   ]))
 }
+
+const gib = 1 << 30
+
+fn record_in_march(day: Int, entries: Str, options: Str) {
+  arguments = "--date 2024-03-{day.zero_pad(2)} record tank {options}"
+  expect run_command(arguments, input: entries) == CommandResult {}
+}
+
+fn with_no_disks(scene: fn()) {
+  scenarios.run(main, autostart: false, settings: ["HOME=/home"], scene)
+}
+
+test "a disk won't last if its free room runs out, though its listing stays put" with scenarios {
+  with_no_disks(() => {
+    for day in 1..=10 {
+      record_in_march(day, "{100 * gib}\tfilms/a.mkv\n", "--free {42 - 2 * day}G")
+    }
+
+    expect run_command("--date 2024-03-10 report") == CommandResult {
+      exit_code: 1,
+      stdout: """
+        tank will NOT last until 2024-03-31.
+          100.0 GiB of 122.0 GiB was in use on 2024-03-10.
+          Its highest peak while you're away is expected to be 142.0 GiB.
+          Its peaks reach capacity on 2024-03-21.
+          What's added by 2024-03-21:
+            +22.0 GiB  (not in the listing)  +2.0 GiB a day
+
+        """,
+    }
+  })
+}
+
+test "lost room is ranked among the folders, and isn't among the changes" with scenarios {
+  (trip, exit_code, headline, peak): (Str, u8, Str, Int) = each(
+    ("", 1, "will NOT last until 2024-03-25", 167),
+    ("--days 11", 3, "may or may not last until 2024-03-15: it has 4 of the 8 nights needed", 137),
+    ("--days 12", 1, "will NOT last until 2024-03-16", 140),
+  )
+
+  with_no_disks(() => {
+    for day in 1..=4 {
+      entries = "{100 * gib}\tfilms/a.mkv\n{day * gib}\tcamera/door.mp4\n"
+      record_in_march(day, entries, "--free {48 - 3 * day}G")
+    }
+
+    expect run_command("--date 2024-03-04 report {trip}") == CommandResult {
+      exit_code,
+      stdout: """
+        tank {headline}.
+          104.0 GiB of 140.0 GiB was in use on 2024-03-04.
+          Its highest peak while you're away is expected to be {peak}.0 GiB.
+          Its peaks reach capacity on 2024-03-16.
+          What's added by 2024-03-16:
+            +24.0 GiB  (not in the listing)  +2.0 GiB a day
+            +12.0 GiB  camera/               +1.0 GiB a day
+
+        """,
+    }
+
+    expect run_command("--date 2024-03-04 changes") == CommandResult {
+      stdout: """
+        tank, from 2024-03-01 to 2024-03-04
+          kind                bytes     about  folder
+          steady     +3,221,225,472  +3.0 GiB  camera/  +1.0 GiB a day
+          remainder               0       0 B
+          total      +3,221,225,472  +3.0 GiB
+
+        """,
+    }
+  })
+}
