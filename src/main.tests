@@ -1,5 +1,7 @@
 // These tests run the real main on a simulated machine.
+import random
 import server/scenarios { CommandResult, read_file_bytes, run_command, write_file }
+import ./samples { listed, only_if }
 
 const state_file = "/home/.local/state/disklast/disklast.state"
 
@@ -226,4 +228,96 @@ test "lost room is ranked among the folders, and isn't among the changes" with s
         """,
     }
   })
+}
+
+// What a folder does from night to night.
+type Habit = grows | shrinks | cycles | jumps | wanders | grows_then_locks | shrinks_then_locks
+type Habits = List<Habit> where it.size <= 3
+type Nights = Int where 8 <= it <= 24
+type Pace = Int where 1 <= it <= 200
+
+fn listings_of(habits: Habits, nights: Nights, edit rng: random.Rng) -> List<Listing> {
+  var entries: List<Text> = List.filled(nights, "5 notes")
+  for folder, habit in habits {
+    pace = 1 + rng.below(200)
+    turn = 2 + rng.below(nights - 2)
+    for day, edit tonight in entries {
+      bytes = match habit {
+        :grows | :grows_then_locks => pace * day
+        :shrinks | :shrinks_then_locks => pace * (nights - day)
+        :cycles => pace * (day % turn)
+        :jumps => only_if(day >= turn, pace)
+        :wanders => rng.below(pace)
+      }
+
+      is_locked = habit is :grows_then_locks | :shrinks_then_locks and day >= turn
+      tonight.add(if is_locked { ", ? {folder}" } else { ", {1 + bytes} {folder}/{folder}" })
+    }
+  }
+
+  entries.map(tonight => listed(tonight))
+}
+
+// Records one night a day from day 0, and gives --free unless that's none.
+fn disk_of(listings: [Listing], free: fn(Int) -> Int?) -> Disk {
+  var current = State {}
+  for day, tonight in listings {
+    room = free(day).map(bytes => Amount { bytes })
+    capacity: Amount? = if day == 0 and room is none { Amount { bytes: gib } } else { none }
+    record(edit current, "tank", day, tonight, Record {
+      capacity,
+      free: room,
+      limit: none,
+      null: false,
+    })
+  }
+
+  current.disks["tank"]
+}
+
+test "whatever the listings show, room that's steadily running out is never said to last" (
+  habits: Habits,
+  nights: Nights,
+  pace: Pace,
+  days_left: Nights,
+  seed: u64,
+) {
+  var rng = random.new(seed)
+  listings = listings_of(habits, nights, edit rng)
+  today = nights - 1
+  interval = 1 + rng.below(2)
+  first = rng.below(nights - 3 * interval)
+  recorded = disk_of(listings, day => {
+    is_given = day >= first and (day - first) % interval == 0
+    if is_given { pace * (today + days_left - day) } else { none }
+  })
+
+  expect forecast.outlook(recorded, today, days_left).verdict != :lasts
+}
+
+test "whatever the free room does, it never makes the forecast more hopeful" (
+  habits: Habits,
+  unlisted: Habits,
+  nights: Nights,
+  trip: Nights,
+  seed: u64,
+) {
+  var rng = random.new(seed)
+  listings = listings_of(habits, nights, edit rng)
+  taken = listings_of(unlisted, nights, edit rng).map(unseen => unseen.bytes)
+  today = nights - 1
+  room = 1 + rng.below(5000)
+  watched = disk_of(listings, day => if day % 5 == 3 {
+    none
+  } else {
+    Size.of(room + taken[today] - taken[day])
+  })
+
+  unwatched = Disk { ..disk_of(listings, _ => none), capacity: watched.capacity }
+
+  found = forecast.outlook(watched, today, trip)
+  baseline = forecast.outlook(unwatched, today, trip)
+  expect found.peak >= baseline.peak
+  if baseline.full_on is some(day) { expect found.full_on is some(sooner) and sooner <= day }
+  if found.verdict is :lasts { expect baseline.verdict is :lasts }
 }
