@@ -58,6 +58,12 @@ pub fn Disk.record(edit self, day: Day, listing: Listing) {
   }
 }
 
+// Takes the room that was left on the latest night.
+pub fn Disk.record_free(edit self, free: ByteCount) {
+  @capacity = ByteCount.of(@used() + free) else fail Problem.too_large
+  @history.nights[@history.nights.size - 1].measured_capacity = @capacity
+}
+
 // A folder that has its own pattern takes its history with it. Any other leaves it behind, or
 // filing last week's recordings in an archive would make the archive seem to have been growing.
 fn Disk.renames_of_sources(self, renames: Renames) -> Renames {

@@ -3,6 +3,7 @@ import ./amounts { max_bytes }
 import ./days { Day }
 import ./disk { Disk }
 import ./folders
+import ./room
 import ./sources { Source }
 
 pub const horizon_days = 3650
@@ -102,9 +103,13 @@ fn doubt(disk: Disk, today: Day) -> Doubt? {
 fn sized_sources(disk: Disk) -> List<SizedSource> {
   var sizes: Map<Text, Int> = Map.of(disk.history.tracks.keys(), path => (path, 0))
   for path, bytes in disk.snapshot.sizes() { sizes[folders.owner(path, sizes)] += bytes }
-  sources.find(disk.history).map(source => {
+  var parts = sources.find(disk.history).map(source => {
     SizedSource { source, bytes: source.tracks.sum(path => sizes[path]) }
   })
+
+  // Lost room is given no bytes that it could free, so it can only add to the forecast.
+  if room.lost(disk.history) is some(source) { parts.push(SizedSource { source, bytes: 0 }) }
+  parts
 }
 
 // A shrinking folder can't free more than it holds, and past any capacity the amount is moot.

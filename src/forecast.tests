@@ -1,4 +1,4 @@
-import ./samples { home_server, listed }
+import ./samples { home_server, listed, only_if }
 
 fn disk_of(capacity: Int, nights: Int, entries: fn(Int) -> Text) -> Disk {
   var made = Disk { ..Disk.empty(0), capacity }
@@ -68,4 +68,80 @@ test "only a few folders are named, and the rest are the remainder" {
   expect found.full_on == 30
   expect found.culprits.map(culprit => culprit.rise) == [140, 120, 100, 80, 60]
   expect found.remainder == 60
+}
+
+// Gives the free room on each night for which that isn't none.
+fn disk_with_room(nights: Int, entries: fn(Int) -> Text, free: fn(Int) -> Int?) -> Disk {
+  var made = Disk.empty(0)
+  for day in 0..=nights {
+    made.record(day, listed(entries(day)))
+    if free(day) is some(bytes) { made.record_free(bytes) }
+  }
+
+  made
+}
+
+// The same listings and the same room left, with nothing known of the room on earlier nights.
+fn without_readings(take disk: Disk) -> Disk {
+  var made = disk
+  for edit night in made.history.nights { night.measured_capacity = none }
+  made
+}
+
+fn Outlook.named(self) -> List<Text> {
+  @culprits.map(culprit => "{culprit.source.path} {culprit.rise}")
+}
+
+test "the day is the one on which listed and unlisted bytes would really fill the disk" (
+  growth: Rate,
+  unlisted_growth: u8,
+  fill: Rate,
+  length: Length,
+) {
+  taken = List.filled_by(1000, day => (growth + unlisted_growth) * day + fill * (day % length))
+  size = 60 * (growth + unlisted_growth) + fill * length
+  recorded = disk_with_room(25, day => "{growth * day} log/a", day => size - taken[day])
+  expect outlook(recorded, 25, 21).full_on == taken.find_where(bytes => bytes >= size)
+}
+
+test "a one-time change in the room isn't projected, and doesn't hide a steady loss" {
+  (jump, jump_day, pace) = (each(-500, 5000), each(1, 10, 20), each(0, 10))
+  recorded =
+    disk_with_room(20, _ => "5 a/x", day => 1000 - pace * day + only_if(day >= jump_day, jump))
+  full_on: Int? = if pace == 0 { none } else { (1000 + jump) / pace }
+  expect outlook(recorded, 20, 21).full_on == full_on
+}
+
+test "deleting files frees nothing while snapshots hold on to them" {
+  recorded = disk_with_room(10, day => "{1000 - 3 * day} a/x", day => 40 - 2 * day)
+  found = outlook(recorded, 10, 21)
+  expect found.full_on == 20 and found.named() == ["{room.unlisted} 50"] and found.remainder == -30
+}
+
+test "room that falls no faster than the listing grows changes nothing" {
+  (pace, days_per_gain) = (each(-50, 0, 30, 90), each(1, 7))
+  entries = List.filled_by(29, day => "{100 * (day - day % days_per_gain)} a/x")
+  recorded = disk_with_room(28, day => entries[day], day => 3500 - pace * day)
+  expect outlook(recorded, 28, 21) == outlook(without_readings(recorded), 28, 21)
+}
+
+test "nights without the free room say nothing about it" {
+  interval = each(2, 3, 9)
+  recorded = disk_with_room(
+    20,
+    day => "{5 * day} a/x",
+    day => {
+      if day % interval == 0 and day <= 18 { 450 - 15 * day } else { none }
+    },
+  )
+
+  expect outlook(recorded, 20, 21).full_on == 30
+}
+
+test "a second listing on one day keeps that night's room, unless it gives its own" {
+  var recorded = disk_with_room(10, _ => "5 a/x", day => if day < 10 { 40 - 2 * day } else { 999 })
+  recorded.record(10, listed("5 a/x"))
+  recorded.record_free(20)
+  recorded.record(10, listed("5 a/x"))
+  expect outlook(recorded, 10, 21).full_on == 20
 }

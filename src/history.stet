@@ -7,7 +7,14 @@ import ./moves { Move, Renames }
 // Long enough to see a monthly cycle four times.
 pub const max_days = 124
 
-pub data Night { day: Day, used: ByteCount, moves: List<Move> = [] }
+pub data Night {
+  day: Day,
+  used: ByteCount,
+  moves: List<Move> = [],
+
+  // The bytes in use plus the free room, if that was given. It falls when room is lost unlisted.
+  measured_capacity: ByteCount? = none,
+}
 
 // A track covers a folder and all that's below it, apart from folders that have their own tracks.
 pub data Track {
@@ -38,7 +45,11 @@ pub fn History.add(edit self, take night: Night, changes: Map<Text, Int>) {
 
   day = night.day
   if day == @latest().day {
-    @nights[@nights.size - 1] = Night { ..night, moves: @latest().moves + night.moves }
+    @nights[@nights.size - 1] = Night {
+      ..night,
+      moves: @latest().moves + night.moves,
+      measured_capacity: night.measured_capacity else @latest().measured_capacity,
+    }
   } else {
     @nights.push(night)
   }

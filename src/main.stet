@@ -5,7 +5,7 @@ import settings
 import system
 import time
 import zone
-import ./amounts { Amount, ByteCount }
+import ./amounts { Amount }
 import ./changes
 import ./days { Day }
 import ./disk { Disk }
@@ -129,7 +129,7 @@ fn record(edit current: State, name: Str, day: Day, tonight: Listing, options: R
   if options.limit is some(limit) { current.limit = limit.bytes }
   if options.capacity is some(capacity) { recorded.capacity = capacity.bytes }
   if options.free is some(free) {
-    recorded.capacity = ByteCount.of(recorded.used() + free.bytes) else fail too_large()
+    recorded.record_free(free.bytes) catch _ { fail too_large() }
   }
 }
 

@@ -230,6 +230,19 @@ test "lost room is ranked among the folders, and isn't among the changes" with s
   })
 }
 
+test "a new capacity is no growth" with scenarios {
+  first_nights = each("--capacity 200G", "--free 100G")
+  with_no_disks(() => {
+    for day in 1..=10 {
+      options: Text = if day <= 3 { first_nights } else { "--capacity {200 - 9 * day}G" }
+      record_in_march(day, "{100 * gib}\tfilms/a.mkv\n", options)
+    }
+
+    outcome = run_command("--date 2024-03-10 report")
+    expect outcome.exit_code == 0 and outcome.stdout.ends_with("within ten years.\n")
+  })
+}
+
 // What a folder does from night to night.
 type Habit = grows | shrinks | cycles | jumps | wanders | grows_then_locks | shrinks_then_locks
 type Habits = List<Habit> where it.size <= 3

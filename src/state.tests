@@ -1,3 +1,4 @@
+import codec
 import ./samples { disk_with, listed }
 
 fn busy_state() -> State {
@@ -37,4 +38,32 @@ test "damage is noticed" (position: u16, is_cut: Bool) {
   at = Int(position) % saved.size
   if is_cut { saved.truncate(at) } else { saved[at] = ~saved[at] }
   expect decode(saved) is none
+}
+
+// Eight nights of a 100-byte file, recorded with a falling --free before nights kept their room.
+const first_layout =
+  "b60faef382f31feeeb624474616e6b832ea191a5aecb852107b368767b3cd72ce160816146606441"
+    + "61004000a102ed82b1c9834414f9acb5b5a102f4a6b5b51bea30c42e18641f4b9f14c837ecc39e18"
+    + "64416100187e82ecd022eb64416182b01a63ec60604082b01a63ec6060a803c8043407b2c5186460"
+    + "19474d18646019484d18646019494d186460194a4d186460194b4d186460194c4d186460194d4d18"
+    + "6460194e4d1a000040"
+
+test "nights that were saved in the first layout open as nights without --free" {
+  saved = codec.from_hex(first_layout) else panic("it's hex")
+  tank = (decode(saved) else panic("it's a state")).disks["tank"]
+  expect tank.used() == 100 and tank.capacity == 126 and tank.history.nights.size == 8
+  expect tank.history.nights.all(night => night.measured_capacity is none)
+}
+
+test "nights with --free are kept within the limit too" {
+  var tank = disk_with(listed("5 a/x"))
+  for day in 1..=130 {
+    tank.record(day, listed("5 a/x"))
+    tank.record_free((1 << 50) - day)
+  }
+
+  var state = State { limit: each(400, 1000, 100_000), disks: Map.of_pairs([("tank", tank)]) }
+  saved = state.encode_within_limit()
+  expect saved.size <= state.limit and decode(saved) == state
+  expect state.disks["tank"].history.latest().measured_capacity == tank.capacity
 }

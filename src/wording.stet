@@ -8,6 +8,7 @@ import ./disk { Disk }
 import ./folders
 import ./forecast { Culprit, Doubt, Outlook }
 import ./pattern { Pattern }
+import ./room
 
 // The most moves or unreadable folders that are listed.
 const max_listed = 5
@@ -137,6 +138,7 @@ fn indented(lines: [Text]) -> Text { lines.map(line => "  {line}\n").join("") }
 
 // The top of a disk stands for whatever isn't traced to a folder below it.
 fn source_name(path: Str) -> Text {
+  if path == room.unlisted { return "(not in the listing)" }
   if path == folders.top { "(elsewhere)" } else { folder(path) }
 }
 
