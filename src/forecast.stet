@@ -1,10 +1,9 @@
 // Predicts when a disk's peaks will reach its capacity, and which folders will have filled it.
-import ./amounts { max_bytes }
 import ./days { Day }
 import ./disk { Disk }
 import ./folders
 import ./room
-import ./sources { Source }
+import ./sources { SizedSource, Source }
 
 pub const horizon_days = 3650
 
@@ -36,8 +35,6 @@ pub data Outlook {
   culprits: List<Culprit>,
   remainder: Int,  // What all other folders add by then.
 }
-
-data SizedSource { source: Source, bytes: Int }
 
 pub fn outlook(disk: Disk, today: Day, trip: TripDays) -> Outlook {
   require today >= disk.history.latest().day
@@ -108,13 +105,8 @@ fn sized_sources(disk: Disk) -> List<SizedSource> {
   })
 
   // Lost room is given no bytes that it could free, so it can only add to the forecast.
-  if room.lost(disk.history) is some(source) { parts.push(SizedSource { source, bytes: 0 }) }
+  if room.lost(disk.history, parts) is some(source) { parts.push(SizedSource { source, bytes: 0 }) }
   parts
-}
-
-// A shrinking folder can't free more than it holds, and past any capacity the amount is moot.
-fn SizedSource.rise(self, day: Day) -> Int {
-  @source.pattern.rise(day).round().to_int_clamped(-@bytes, max_bytes)
 }
 
 fn culprits(parts: [SizedSource], day: Day) -> List<Culprit> {

@@ -145,3 +145,39 @@ test "a second listing on one day keeps that night's room, unless it gives its o
   recorded.record(10, listed("5 a/x"))
   expect outlook(recorded, 10, 21).full_on == 20
 }
+
+// A folder that grows by 10 a day and is cleared every `length` days, and is unreadable at times.
+fn locked_folder(day: Int, length: Int, is_locked: Bool) -> Text {
+  if is_locked { "5 b/y, ? a" } else { "5 b/y, {1 + 10 * (day % length)} a/x" }
+}
+
+test "the room that an unreadable folder takes isn't added again" {
+  (length, last_locked) = (each(5, 999), each(17, 23, 27, 28, 30))
+  recorded = disk_with_room(
+    30,
+    day => locked_folder(day, length, 16 < day <= last_locked),
+    day => 600 - 10 * (day % length),
+  )
+
+  expect outlook(recorded, 30, 21) == outlook(without_readings(recorded), 30, 21)
+}
+
+test "room that's lost beside an unreadable folder still counts" {
+  last_locked = each(17, 23, 29, 30)
+  is_partly_read = each(false, true)
+  recorded = disk_with_room(
+    30,
+    day => {
+      entries = locked_folder(day, 999, 16 < day <= last_locked)
+      if is_partly_read and entries.ends_with("? a") {
+        "{entries}, {1 + 10 * day} a/x"
+      } else {
+        entries
+      }
+    },
+    day => 900 - 13 * day,
+  )
+
+  rates = outlook(recorded, 30, 21).culprits.map(culprit => culprit.source.pattern.rate.round())
+  expect rates == [10.0, 3.0]
+}

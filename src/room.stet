@@ -1,19 +1,16 @@
 // What the free room shows that the listings don't, such as file system snapshots piling up.
 import ./days { Day }
-import ./history { History }
+import ./history { History, Night }
 import ./pattern
 import ./routine { Step }
-import ./sources { Source }
+import ./sources { SizedSource, Source }
 
 // Stands for whatever takes room outside the listing. No folder's path begins with a slash.
 pub const unlisted = "/unlisted"
 
 // Returns the room that's being lost beyond what the listings explain, if any is.
-pub fn lost(history: History) -> Source? {
-  steps = falls(history.nights.filter_map(night => {
-    Reading { day: night.day, bytes: try night.measured_capacity }
-  }))
-
+pub fn lost(history: History, listed: [SizedSource]) -> Source? {
+  steps = falls(history.nights.filter_map(night => room_for(listed, history, night)))
   if steps.all(step => step.bytes <= 0) { return none }
   found = pattern.fit(steps)
 
@@ -26,6 +23,14 @@ pub fn lost(history: History) -> Source? {
 
 // An amount of room on one night.
 data Reading { day: Day, bytes: Int }
+
+// The room that the listed folders had, whether they used it or not. That includes what the
+// unreadable ones are assumed to have taken, since the forecast has that already.
+fn room_for(listed: [SizedSource], history: History, night: Night) -> Reading? {
+  var bytes: Int = try night.measured_capacity
+  for part in listed { bytes += try part.unseen_on(history, night.day) }
+  Reading { day: night.day, bytes }
+}
 
 fn free_room(history: History) -> List<Reading> {
   history.nights.filter_map(night => {

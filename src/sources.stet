@@ -1,5 +1,6 @@
 // Divides a disk among the folders that each have a pattern of their own. A camera that makes a new
 // folder every day is one source of steady growth, and not a hundred jumps.
+import ./amounts { max_bytes }
 import ./days { Day }
 import ./folders
 import ./history { History }
@@ -10,6 +11,13 @@ pub data Source {
   path: Text,
   tracks: List<Text>,  // Each track belongs to at most one source.
   pattern: Pattern,
+}
+
+pub data SizedSource { source: Source, bytes: Int }
+
+// A shrinking folder can't free more than it holds, and past any capacity the amount is moot.
+pub fn SizedSource.rise(self, day: Day) -> Int {
+  @source.pattern.rise(day).round().to_int_clamped(-@bytes, max_bytes)
 }
 
 // The change on each of a history's nights.
@@ -36,6 +44,21 @@ pub fn Source.site_of(self, history: History, day: Day, jump: Int) -> Text {
   changes: Map<Text, Int> = Map.of(@tracks, path => (path, history.tracks[path].change_on(day)))
   sites = folders.totals_within(changes).filter((_, bytes) => F64(bytes) / F64(jump) >= site_share)
   sites.keys().max_by(path => path.size) else @path
+}
+
+// Returns what a source is assumed to have gained out of sight by one of the history's nights. That
+// isn't known for a night on which it was unreadable, if it has been read since.
+pub fn SizedSource.unseen_on(self, history: History, day: Day) -> Int? {
+  if not history.tracks[@source.path].unread_days.has(day) { return 0 }
+  last_read = @source.pattern.last_day
+  if day < last_read { return none }
+
+  // Part of it may still be listed.
+  listed = @source.tracks.sum(path => {
+    history.tracks[path].changes.filter((on, _) => last_read < on <= day).values().sum()
+  })
+
+  @rise(day) - listed
 }
 
 // Works down from the top, and makes a folder a source if it has a routine, and what it leaves
