@@ -18,7 +18,7 @@ const max_culprits = 5
 const culprit_share = 20
 
 // Why a forecast that looks good can't be relied on.
-pub type Doubt = too_few_nights | out_of_date | unreadable
+pub type Doubt = too_few_nights | out_of_date | unreadable | room_running_out
 
 pub type Verdict = lasts | fills | unsure(Doubt)
 
@@ -57,7 +57,7 @@ pub fn outlook(disk: Disk, today: Day, trip: TripDays) -> Outlook {
   worst_day = if full_on is some(day) and day > latest { day } else { latest + peak_at }
   named = if worst_day > latest { culprits(parts, worst_day) } else { [] }
   Outlook {
-    verdict: judge(away, disk.capacity, doubt(disk, today)),
+    verdict: judge(away, disk.capacity, doubt(disk, today, trip)),
     return_day: today + trip,
     full_on,
     peak: away[peak_at],
@@ -87,14 +87,14 @@ fn judge(levels: [Int], capacity: Int, doubted: Doubt?) -> Verdict {
 }
 
 // A folder that has never been read, such as lost+found, is only mentioned.
-fn doubt(disk: Disk, today: Day) -> Doubt? {
+fn doubt(disk: Disk, today: Day, trip: TripDays) -> Doubt? {
   if disk.history.nights.size < min_nights { return :too_few_nights }
   if today - disk.history.latest().day > max_age_days { return :out_of_date }
   if disk.snapshot.unreadable_sizes().any((path, bytes) => bytes > 0 or path == folders.top) {
     return :unreadable
   }
 
-  none
+  if room.runs_out(disk, today + trip) { :room_running_out } else { none }
 }
 
 fn sized_sources(disk: Disk) -> List<SizedSource> {

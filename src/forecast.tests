@@ -181,3 +181,26 @@ test "room that's lost beside an unreadable folder still counts" {
   rates = outlook(recorded, 30, 21).culprits.map(culprit => culprit.source.pattern.rate.round())
   expect rates == [10.0, 3.0]
 }
+
+test "a fall in the free room is no cause for doubt if it has twice ended before" {
+  (today, is_listed) = (each(14..28), each(true, false))
+  recorded = disk_with_room(
+    today,
+    day => "{1 + only_if(is_listed, 10 * (day % 7))} a/x",
+    day => 70 - 10 * (day % 7),
+  )
+
+  expect outlook(recorded, today, 21).verdict == :lasts
+}
+
+test "a fall in the free room is no cause for doubt long after it was last given" {
+  recorded = disk_with_room(
+    20,
+    day => "{1 + 10 * min(day, 4)} a/x",
+    day => {
+      if day <= 4 { 100 - 10 * day } else { none }
+    },
+  )
+
+  expect outlook(recorded, 20, 21).verdict == :lasts
+}

@@ -230,6 +230,23 @@ test "lost room is ranked among the folders, and isn't among the changes" with s
   })
 }
 
+test "a good forecast is doubted if the free room alone would run out" with scenarios {
+  with_no_disks(() => {
+    // The two gains in the listing are taken for one-time jumps.
+    for day in 1..=10 {
+      size = 100 + only_if(day >= 3, 2) + only_if(day >= 8, 2)
+      record_in_march(day, "{size * gib}\tfilms/a.mkv\n", "--free {42 - 2 * day}G")
+    }
+
+    outcome = run_command("--date 2024-03-10 report --days 11")
+    expect outcome.exit_code == 3
+    expect outcome.stdout.lines()[0]
+      == "tank may or may not last until 2024-03-21: "
+        + "its free room has been falling fast enough to run out."
+    expect run_command("--date 2024-03-10 report --days 10").exit_code == 0
+  })
+}
+
 test "a new capacity is no growth" with scenarios {
   first_nights = each("--capacity 200G", "--free 100G")
   with_no_disks(() => {

@@ -1,8 +1,9 @@
 // What the free room shows that the listings don't, such as file system snapshots piling up.
 import ./days { Day }
+import ./disk { Disk }
 import ./history { History, Night }
 import ./pattern
-import ./routine { Step }
+import ./routine { Step, min_recurrences, ranked }
 import ./sources { SizedSource, Source }
 
 // Stands for whatever takes room outside the listing. No folder's path begins with a slash.
@@ -16,9 +17,33 @@ pub fn lost(history: History, listed: [SizedSource]) -> Source? {
 
   // Where room is gained on the whole, all that counts is a cycle that shows in the free room too.
   // If that only ever falls, it's just falling more slowly than the listing grows.
-  is_returned = falls(free_room(history)).any(step => step.bytes < 0)
+  is_returned = free_room_falls(history).any(step => step.bytes < 0)
   counts = found.rate > 0.0 or (found.swing is not none and (found.rate > -1.0 or is_returned))
   if counts { Source { path: unlisted, tracks: [], pattern: found } } else { none }
+}
+
+// Whether the free room keeps falling at a pace that uses it up by `day`, whatever takes it. The
+// patterns of the folders and of lost room are each an estimate, and their sum can miss that.
+pub fn runs_out(disk: Disk, day: Day) -> Bool {
+  last =
+    disk.history.nights.last_where(night => night.measured_capacity is not none) else return false
+  steps = free_room_falls(disk.history)
+  if steps.size < 2 { return false }
+  pace = ranked(steps.last_items(min_recurrences).map(step => step.per_day()), percent: 0)
+  if pace <= 0.0 { return false }
+
+  // The days that each fall at about this pace has lasted. The last one is still going on.
+  var spells = steps
+    .chunks_by(step => step.per_day() > pace / 2.0)
+    .filter(spell => spell[0].per_day() > pace / 2.0)
+    .map(spell => routine.span(spell))
+  current = spells.pop() else panic("the latest steps are a fall")
+
+  // A fall is part of a cycle if two have ended before, and it isn't yet the longest.
+  is_routine = spells.size >= 2 and spells.any(earlier => earlier >= current)
+  is_stale = disk.history.latest().day - last.day > current
+  left = disk.capacity - last.used
+  not is_routine and not is_stale and pace * F64(day - last.day) >= F64(left)
 }
 
 // An amount of room on one night.
@@ -32,10 +57,10 @@ fn room_for(listed: [SizedSource], history: History, night: Night) -> Reading? {
   Reading { day: night.day, bytes }
 }
 
-fn free_room(history: History) -> List<Reading> {
-  history.nights.filter_map(night => {
+fn free_room_falls(history: History) -> List<Step> {
+  falls(history.nights.filter_map(night => {
     Reading { day: night.day, bytes: (try night.measured_capacity) - night.used }
-  })
+  }))
 }
 
 // How much less room there was at each reading than at the one before.

@@ -43,6 +43,7 @@ fn doubt(disk: Disk, reason: Doubt) -> Text {
       "it has {disk.history.nights.size} of the {forecast.min_nights} nights needed"
     :out_of_date => "it hasn't been recorded lately"
     :unreadable => "part of it couldn't be read"
+    :room_running_out => "its free room has been falling fast enough to run out"
   }
 }
 
