@@ -2,6 +2,7 @@
 import ./days { Day }
 import ./disk { Disk }
 import ./folders
+import ./history { History }
 import ./room
 import ./sources { SizedSource, Source }
 
@@ -45,7 +46,7 @@ pub fn outlook(disk: Disk, today: Day, trip: TripDays) -> Outlook {
   claim (result.verdict is :fills) == (result.full_on is some(day) and day <= today + trip)
 
   latest = disk.history.latest().day
-  parts = sized_sources(disk)
+  parts = with_lost_room(disk.history, sized_sources(disk))
   var levels: List<Int> = [disk.used()]
   for day in latest + 1..=today + horizon_days {
     levels.push(disk.used() + parts.sum(part => part.rise(day)))
@@ -100,12 +101,21 @@ fn doubt(disk: Disk, today: Day, trip: TripDays) -> Doubt? {
 fn sized_sources(disk: Disk) -> List<SizedSource> {
   var sizes: Map<Text, Int> = Map.of(disk.history.tracks.keys(), path => (path, 0))
   for path, bytes in disk.snapshot.sizes() { sizes[folders.owner(path, sizes)] += bytes }
-  var parts = sources.find(disk.history).map(source => {
+  sources.find(disk.history).map(source => {
     SizedSource { source, bytes: source.tracks.sum(path => sizes[path]) }
   })
+}
 
-  // Lost room is given no bytes that it could free, so it can only add to the forecast.
-  if room.lost(disk.history, parts) is some(source) { parts.push(SizedSource { source, bytes: 0 }) }
+fn with_lost_room(history: History, listed: [SizedSource]) -> List<SizedSource> {
+  // What happens outside the listing never lowers the level that's forecast for any day.
+  claim every day: Day {
+    result.sum(part => part.rise(day)) >= listed.sum(part => part.rise(day))
+  }
+
+  var parts = copy listed
+
+  // Lost room is given no bytes that it could free.
+  if room.lost(history, listed) is some(source) { parts.push(SizedSource { source, bytes: 0 }) }
   parts
 }
 
