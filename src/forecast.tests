@@ -204,3 +204,31 @@ test "a fall in the free room is no cause for doubt long after it was last given
 
   expect outlook(recorded, 20, 21).verdict == :lasts
 }
+
+// A job adds 55 on each 20th and never clears it, and 40 are left on the last night.
+fn disk_with_monthly_job(first: Day, last: Day) -> Disk {
+  var made = Disk.empty(first), bytes = 100
+  for day in first..=last {
+    if days.date(day).day == 20 { bytes += 55 }
+    made.record(day, listed("{bytes} job/x"))
+  }
+
+  made.record_free(40)
+  made
+}
+
+test "a monthly job that has only run twice is taken for chance" {
+  // These are January 1 and March 10.
+  expect outlook(disk_with_monthly_job(0, 68), 68, 21).full_on is none
+}
+
+test "a monthly job is foreseen after 93 nights, and to the day after four months" {
+  (nights, days_late) = each((93, 3), (123, 0))
+  first = each(0, 18, 19, 20, 50, 170, 322, 323, 353)
+  today = first + nights - 1
+  var next_run = today + 1
+  while days.date(next_run).day != 20 { next_run += 1 }
+
+  found = outlook(disk_with_monthly_job(first, today), today, 21)
+  expect found.full_on is some(day) and next_run <= day <= next_run + days_late
+}
