@@ -1,11 +1,8 @@
 # Notes
 
 ## Open questions
-A listing has only names and sizes, so some events look alike. Is each of these the reading that you want?
-- **The contents of an unreadable folder show up elsewhere.** Rules 2 and 3 conflict here. They're taken as copied and not moved, since that makes the disk look fuller.
-- **A folder is moved into one that was already unreadable,** or is moved, renamed and made unreadable all on one night. It's taken as deleted. Otherwise nothing could be deleted on a disk that has a lost+found.
-- **A folder is moved, and most of its files are replaced on the same night.** It's taken as one folder deleted and another written. So are single files that go into another folder. The disk's total doesn't grow.
-- **Some folders are too small to remember one by one** (under a millionth of the bytes in use, beyond the largest 5,000, or more under a tight limit). Only their sum under each larger folder is known. What one sum loses and another gains is taken as a move, and what a sum loses as part of it becomes unreadable is taken to be still there. Growth in the same sum on that very night can mask either.
+- **Should a growing folder that can't be read be credited with the room that it has already taken?** Its assumed growth is counted from the night that it was last read, though tonight's `--free` already reflects those nights. So the day comes early by about as many days as it has been unreadable. It's left so, since rule 8 forbids a more hopeful forecast.
+- **Should a new `--capacity` end the forecast of lost room?** It's taken to say nothing about lost room, which is still counted from the last night with `--free`, until those nights leave the history.
 
 ## Rules that must always hold
 1. The changes that I'm shown, with the remainder, add up to the exact change in bytes.
@@ -14,9 +11,17 @@ A listing has only names and sizes, so some events look alike. Is each of these 
 4. The saved state is never larger than its limit.
 5. I'm never told that a disk will last if its forecast peaks reach capacity while I'm away.
 6. A bad listing, a crash or two runs at once never cost me the nights that I've recorded.
+7. If the free room that I give keeps falling, at a steady pace that uses it up before I'm back, I'm never told that the disk will last.
+8. Room that's lost or gained outside the listing never makes the forecast more hopeful than it is for the same listings and the same room left.
+
+A listing has only names and sizes, so some events look alike. Rules 2 and 3 are read this way:
+- **The contents of an unreadable folder show up elsewhere.** Rules 2 and 3 conflict here. They're taken as copied and not moved, since that makes the disk look fuller.
+- **A folder is moved into one that was already unreadable,** or is moved, renamed and made unreadable all on one night. It's taken as deleted. Otherwise nothing could be deleted on a disk that has a lost+found.
+- **A folder is moved, and most of its files are replaced on the same night.** It's taken as one folder deleted and another written. So are single files that go into another folder. The disk's total doesn't grow.
+- **Some folders are too small to remember one by one** (under a millionth of the bytes in use, beyond the largest 5,000, or more under a tight limit). Only their sum under each larger folder is known. What one sum loses and another gains is taken as a move, and what a sum loses as part of it becomes unreadable is taken to be still there. Growth in the same sum on that very night can mask either.
 
 ## Other rules
-- A second listing on one day brings that night up to date. An earlier day, a future day and an empty listing are refused.
+- A second listing on one day brings that night up to date, and keeps its `--free` unless it gives another. An earlier day, a future day and an empty listing are refused.
 - A disk holds at most 8 PiB, and a forecast looks at most ten years ahead.
 - History covers 124 days, for up to 400 folders that hold 1% of the bytes in use or change by about 0.001% in a night.
 - To fit the limit, small folders go first, then folders' histories, and last the oldest nights, down to 15 days. If that's not enough, the night is refused.
@@ -28,3 +33,7 @@ A listing has only names and sizes, so some events look alike. Is each of these 
 - Growth is charged to the folder where the bytes first appeared. A folder with a pattern of its own takes its history along when it moves.
 - An unreadable folder is assumed to keep to its pattern.
 - A forecast that looks good is "may or may not last" if the latest night is over three days old, or a folder that held bytes can't be read. A folder that has never been read is only mentioned.
+- It's also "may or may not last" if the free room fell between each of its last four readings (or three, if that's all there are), and the slowest of those falls would use it up before I'm back. That doesn't apply if two such falls have ended before and one lasted as long, which is a cycle, or if `--free` has been left out for longer than the fall had lasted.
+- Lost room is the fall in free room between two nights with `--free`, less the listing's growth and what unreadable folders are assumed to have gained. If such a folder is read again, the nights in between count as nights without `--free`. So do nights that were saved before the program kept the free room.
+- Room that's gained outside the listing is left out of the forecast. If the free room also rises and falls in a cycle, the cycle's peaks still count.
+- When growth passes from outside the listing into it, as when a folder is read for the first time, the lost room takes the usual seven nights to be believed slower.
