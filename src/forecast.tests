@@ -101,7 +101,15 @@ test "the day is the one on which listed and unlisted bytes would really fill th
   taken = List.filled_by(1000, day => (growth + unlisted_growth) * day + fill * (day % length))
   size = 60 * (growth + unlisted_growth) + fill * length
   recorded = disk_with_room(25, day => "{growth * day} log/a", day => size - taken[day])
-  expect outlook(recorded, 25, 21).full_on == taken.find_where(bytes => bytes >= size)
+
+  // Unlisted bytes that are there tonight aren't counted on to go away.
+  levels = List.filled_by(1000, day => max(taken[day], taken[25] + growth * (day - 25)))
+  expect outlook(recorded, 25, 21).full_on == levels.find_where(bytes => bytes >= size)
+}
+
+test "room that a cycle outside the listing will give back isn't counted on" {
+  recorded = disk_with_room(25, day => "{day} log/a", day => 64 - day - 2 * (day % 2))
+  expect outlook(recorded, 25, 21).full_on == 62
 }
 
 test "a one-time change in the room isn't projected, and doesn't hide a steady loss" {
