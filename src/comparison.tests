@@ -121,3 +121,16 @@ test "an unreadable folder that moved isn't mistaken for a lookalike" {
 
   expect last.tonight.bytes() == 110 and last.changes.is_empty()
 }
+
+test "a small folder that moves doesn't mask one that turns unreadable where it arrives" {
+  last = after(["50 a/x, 4 a/s/y, 60 b/x, 4 b/t/z", "50 a/x, ? a/s, 60 b/x, 4 a/t/z"])
+  expect last.summary() == "" and last.tonight.bytes() == 118
+}
+
+test "a small folder keeps its bytes when it moves and turns unreadable" {
+  expect after(["50 a/x, 4 a/s/y, 60 b/x", "50 a/x, 60 b/x, ? b/s"]).summary() == ""
+}
+
+test "small folders that move on the night that another turns unreadable aren't growth" {
+  expect after(["90 u/x, 50 a/x, 4 a/s/y, 60 b/x", "? u, 50 a/x, 60 b/x, 4 b/s/y"]).summary() == ""
+}

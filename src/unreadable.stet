@@ -70,6 +70,12 @@ pub fn Unreadable.hide(
     }
   }
 
+  // A small folder may have moved in from any other pool, and masked the loss or gone out of sight
+  // itself. So the pools don't lose anything on the whole.
+  shortfall = max(-pool_changes.values().sum(), 0)
+  pool_changes.get_or_insert(folders.top, 0) += shortfall
+  bytes += shortfall
+
   if bytes > 0 { hidden.push(Hidden { behind: Set.of(behind).keys(), bytes }) }
   hidden
 }
