@@ -33,6 +33,9 @@ data Fates {
   moved: List<Move> = [],
 }
 
+// The folders that have turned unreadable since last night.
+data Closed { paths: List<Text> = [], has_known: Bool = false }
+
 pub fn compare(before: Snapshot, listing: Listing) -> Comparison {
   var comparison = Comparison.of(listing)
   var fates = comparison.pair_landmarks(before, Renames {})
@@ -43,10 +46,18 @@ pub fn compare(before: Snapshot, listing: Listing) -> Comparison {
     fates = comparison.pair_landmarks(before, comparison.renames.outermost())
   }
 
+  closed = comparison.find_closed(before)
   comparison.find_moves_out_of_sight(before, fates.missing)
-  for (was, position) in fates.paired { comparison.count_paired(was, position) }
-  comparison.count_missing(fates.missing, fates.moved)
-  comparison.count_pools(before)
+  gone = comparison.count_landmarks(fates, is_wary: not closed.paths.is_empty())
+  has_hidden_more = comparison.count_pools(before)
+
+  // A pooled folder that turns unreadable only shows by the bytes that it hides.
+  if not closed.paths.is_empty() and (closed.has_known or has_hidden_more) {
+    comparison.keep_out_of_sight(gone, closed.paths)
+  } else {
+    comparison.count_deleted(gone, fates.moved)
+  }
+
   contents.sort_largest_first(edit comparison.tonight.landmarks)
   comparison
 }
@@ -109,6 +120,14 @@ fn Comparison.find_moves(edit self, before: Snapshot, found: [Move]) {
   }
 }
 
+fn Comparison.find_closed(self, before: Snapshot) -> Closed {
+  was_unreadable = before.unreadable.renamed(@renames)
+  paths = @tonight.unreadable.paths.keys().filter(path => not was_unreadable.covers(path)).sorted()
+  if paths.is_empty() { return Closed {} }
+  known = folders.with_ancestors(before.sizes().keys().map(path => @renames.apply(path)))
+  Closed { paths, has_known: paths.any(path => known.has(path)) }
+}
+
 // If a folder vanishes on the night that an unknown, unreadable one appears, it may have become
 // that one. That's assumed if they have the same name or the same parent, or if both are
 // unreadable.
@@ -162,23 +181,61 @@ fn Comparison.count_paired(edit self, was: Folder, position: Int) {
   if change > 0 { @count(path, change) } else { @count(@renames.apply(was.path), change) }
 }
 
-// Counts the landmarks that weren't recognized anywhere.
-fn Comparison.count_missing(edit self, missing: [Folder], found: [Move]) {
-  var origins: Map<Text, Text> = Map.of(found, move => (move.to, move.from))
+// Returns the landmarks that are gone, at the paths that they'd have tonight. If `is_wary`, those
+// include any that has none of its files left, since another may have been made in its place.
+fn Comparison.count_landmarks(edit self, fates: Fates, is_wary: Bool) -> List<Folder> {
+  var missing = copy fates.missing, gone = List<Folder>()
+  for (was, position) in fates.paired {
+    if is_wary and @is_replaced(was, position) {
+      missing.push(was)
+    } else {
+      @count_paired(was, position)
+    }
+  }
+
   for was in missing {
     path = @renames.apply(was.path)
-    if @unpaired.get(path) is some(position) {
+    if @unpaired.get(path) is some(position) and not (is_wary and @is_replaced(was, position)) {
       @count_paired(was, position)
     } else if @tonight.unreadable.covers(path) {
       @tonight.landmarks.push(Folder { path, contents: was.contents })
     } else {
-      // In a rotation, each backup moves over the next, and a new one takes the first name. The one
-      // that's lost counts against that name, which would otherwise seem to grow every night.
-      var first = copy path
-      while origins.swap_remove(first) is some(origin) { first = origin }
-      @count(if @present.has(first) { first } else { path }, -was.contents.bytes)
+      gone.push(Folder { path, contents: was.contents })
     }
   }
+
+  gone
+}
+
+fn Comparison.is_replaced(self, was: Folder, position: Int) -> Bool {
+  now = @tonight.landmarks[position]
+  not was.contents.shares_any_name_with(now.contents) and not @tonight.unreadable.covers(now.path)
+}
+
+fn Comparison.count_deleted(edit self, gone: [Folder], found: [Move]) {
+  var origins: Map<Text, Text> = Map.of(found, move => (move.to, move.from))
+  for was in gone {
+    // In a rotation, each backup moves over the next, and a new one takes the first name. The one
+    // that's lost counts against that name, which would otherwise seem to grow every night.
+    var first = copy was.path
+    while origins.swap_remove(first) is some(origin) { first = origin }
+    @count(if @present.has(first) { first } else { was.path }, -was.contents.bytes)
+  }
+}
+
+// Takes the folders that are gone to have been moved into the first of these unreadable ones.
+fn Comparison.keep_out_of_sight(edit self, gone: [Folder], hideouts: [Text]) {
+  var guessed = Map<Text, Move>()
+  for was in gone {
+    var from = was.path[..]
+    while not @present.has(folders.parent(from)) { from = folders.parent(from) }
+    to = folders.normalize("{hideouts[0]}/{folders.name(from)}")
+    @tonight.landmarks.push(Folder { ..was, path: folders.rebase(was.path, from, to) })
+    edit move = guessed.get_or_insert(from, Move { from, to, bytes: 0, is_certain: false })
+    move.bytes += was.contents.bytes
+  }
+
+  @moves += guessed.values()
 }
 
 // A folder that's left unpaired is either new or was pooled. A small one is set against its pool.
@@ -200,15 +257,13 @@ fn Comparison.count_unpaired(edit self, grain: Int, edit pool_changes: Map<Text,
   }
 }
 
-fn Comparison.count_pools(edit self, before: Snapshot) {
+// Returns whether any pooled bytes went out of sight.
+fn Comparison.count_pools(edit self, before: Snapshot) -> Bool {
   var pools = Map<Text, Int>()
   for path, bytes in before.pools { pools.get_or_insert(@renames.apply(path), 0) -= bytes }
   @count_unpaired(before.grain, edit pools)
 
-  was_unreadable = Unreadable {
-    paths: Set.of(before.unreadable.paths.map(path => @renames.apply(path))),
-  }
-
+  was_unreadable = before.unreadable.renamed(@renames)
   was_hidden = before.hidden.map(group => Hidden {
     ..group,
     behind: group.behind.map(path => @renames.apply(path)),
@@ -229,4 +284,5 @@ fn Comparison.count_pools(edit self, before: Snapshot) {
   certain = moves.beyond_moves(pools.values())
   for position, bytes in certain { @count(pools.key_at(position), bytes) }
   @count(folders.top, pools.values().sum() - certain.sum())
+  @tonight.hidden.any(group => not was_hidden.has(group))
 }

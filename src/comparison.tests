@@ -134,3 +134,39 @@ test "a small folder keeps its bytes when it moves and turns unreadable" {
 test "small folders that move on the night that another turns unreadable aren't growth" {
   expect after(["90 u/x, 50 a/x, 4 a/s/y, 60 b/x", "? u, 50 a/x, 60 b/x, 4 b/s/y"]).summary() == ""
 }
+
+test "a folder that's moved into one that turns unreadable that night isn't freed" {
+  first = "50 inbox/a.mkv, 10 private/b, 11 other/c"
+  locked = "? private, 11 other/c"
+  expect after([first, locked]).summary() == "inbox>private/inbox 50?"
+  expect after([first, locked, locked]).tonight.bytes() == 71
+  expect after([first, locked, "50 private/inbox/a.mkv, 10 private/b, 11 other/c"]).summary() == ""
+
+  // If it was really deleted, that shows as soon as it can.
+  expect after([first, locked, "10 private/b, 11 other/c"]).summary() == "/private/inbox -50"
+}
+
+test "a folder may be moved into a small one that turns unreadable" {
+  expect after(["50 a/inbox/x, 60 b/x, 4 b/s/y", "60 b/x, ? b/s"]).tonight.bytes() == 114
+}
+
+test "a folder that's moved out of sight isn't taken for one that's made in its place" {
+  last = after(["50 inbox/a.mkv, 10 private/b", "30 inbox/new.mkv, ? private"])
+  expect last.summary() == "/inbox 30, inbox>private/inbox 50?"
+}
+
+test "files that are deleted as another folder turns unreadable are still freed" {
+  expect after(["50 a/x, 20 a/y, 10 private/b", "20 a/y, ? private"]).summary() == "/a -50"
+}
+
+test "a folder that's deleted beside an old or a never-seen unreadable one is still freed" {
+  first = "50 a/old/x, 20 a/y, 10 private/b"
+  expect after([first, "50 a/old/x, 20 a/y, ? private", "20 a/y, ? private"]).summary()
+    == "/a/old -50"
+  expect after([first, "20 a/y, 10 private/b, ? new"]).summary() == "/a/old -50"
+}
+
+test "an unreadable folder that's renamed doesn't hide what's deleted that night" {
+  last = after(["50 a/old/x, 20 a/y, 4 s/z", "50 a/old/x, 20 a/y, ? s", "20 a/y, ? t"])
+  expect last.summary() == "/a/old -50"
+}

@@ -43,6 +43,10 @@ pub fn Contents.shares_names_with(self, later: Contents) -> Bool {
   kept > 0 and 2 * kept >= comparable
 }
 
+pub fn Contents.shares_any_name_with(self, later: Contents) -> Bool {
+  @sample.any(file => later.sample.any(other => other.name_hash == file.name_hash))
+}
+
 // Unrelated folders often share names, so this asks for some agreement on sizes too.
 pub fn Contents.resembles(self, later: Contents) -> Bool {
   is_near_in_size = @bytes <= 2 * later.bytes and later.bytes <= 2 * @bytes

@@ -247,6 +247,25 @@ test "a good forecast is doubted if the free room alone would run out" with scen
   })
 }
 
+test "a folder that's moved into one that turns unreadable isn't shown as freed" with scenarios {
+  with_no_disks(() => {
+    first = "{50 * gib}\tinbox/a.mkv\n{10 * gib}\tprivate/b\n{gib}\tother/c\n"
+    record_in_march(1, first, "--capacity 100G")
+    record_in_march(2, "?\tprivate\n{gib}\tother/c\n", "")
+    expect run_command("--date 2024-03-02 changes") == CommandResult {
+      stdout: """
+        tank, from 2024-03-01 to 2024-03-02
+          kind       bytes  about  folder
+          remainder      0    0 B
+          total          0    0 B
+          Not growth: inbox/ may have moved to private/inbox/ on 2024-03-02 (50.0 GiB).
+          Couldn't read private/. Its last known 60.0 GiB is still counted.
+
+        """,
+    }
+  })
+}
+
 test "a new capacity is no growth" with scenarios {
   first_nights = each("--capacity 200G", "--free 100G")
   with_no_disks(() => {

@@ -1,5 +1,6 @@
 // What can't be read is taken to be still there.
 import ./folders
+import ./moves { Renames }
 
 // Pooled bytes that went out of sight when these folders became unreadable.
 pub data Hidden { behind: List<Text>, bytes: Int } where behind.size > 0
@@ -16,6 +17,10 @@ pub fn Unreadable.around(self, path: Str) -> Text? {
 }
 
 pub fn Unreadable.covers(self, path: Str) -> Bool { @around(path) is not none }
+
+pub fn Unreadable.renamed(self, renames: Renames) -> Unreadable {
+  Unreadable { paths: Set.of(@paths.map(path => renames.apply(path))) }
+}
 
 // Returns as much of these folders as is unreadable.
 fn Unreadable.parts_of(self, wholes: [Text]) -> List<Text> {
