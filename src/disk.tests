@@ -1,63 +1,6 @@
-// These tests keep a plain list of every file, change it at random, and record it night by night
-// with any level of detail.
-import random
+// These tests record a random world night by night, with any level of detail.
 import ./samples { disk_with, listed }
-
-data File { path: Text, bytes: Int }
-data World { rng: random.Rng, files: List<File> = [], locked: List<Text> = [], serial: Int = 0 }
-
-fn World.new(seed: u64) -> World {
-  var world = World { rng: random.new(seed) }
-  for _ in 0..=world.rng.below(40) { world.write() }
-  world
-}
-
-// Folders end in a slash here.
-fn World.any_folder(edit self) -> Text {
-  var path = ""
-  for _ in 0..=@rng.below(3) { path.add("{@rng.below(3)}/") }
-  path
-}
-
-fn World.write(edit self) {
-  @serial += 1
-  path = "{@any_folder()}file{@serial}"
-  digits = 1 + @rng.below(10)
-  bytes = 1 + @rng.below(10.pow(digits))
-  @files.push(File { path, bytes })
-}
-
-fn World.delete(edit self) {
-  folder = @any_folder()
-  @files.retain(file => not file.path.starts_with(folder))
-}
-
-fn World.move(edit self) {
-  from = @any_folder()
-  to = @any_folder()
-  if to.starts_with(from) or @files.any(file => file.path.starts_with(to)) { return }
-  for edit file in @files {
-    if file.path.strip_prefix(from) is some(rest) { file.path = to + rest }
-  }
-}
-
-fn World.change_locks(edit self) {
-  folder = @any_folder()
-  if @rng.below(2) == 0 and not @locked.is_empty() {
-    _ = @locked.remove(@rng.below(@locked.size))
-  } else {
-    @locked.push(folder)
-  }
-}
-
-fn World.listing(self) -> Listing {
-  visible = @files.filter(file => not @locked.any(folder => file.path.starts_with(folder)))
-  listed(
-    (visible.map(file => "{file.bytes} {file.path}") + @locked.map(path => "? {path}")).join(",")
-  )
-}
-
-fn World.bytes(self) -> Int { @files.sum(file => file.bytes) }
+import ./worlds { World }
 
 fn Disk.changes_on(self, day: Day) -> List<Int> {
   @history.tracks.map((_, track) => track.change_on(day))
