@@ -33,8 +33,12 @@ data Fates {
   moved: List<Move> = [],
 }
 
-// The folders that have turned unreadable since last night.
-data Closed { paths: List<Text> = [], has_known: Bool = false }
+// The unreadable folders in which one that's gone tonight may have ended up.
+data Hideouts {
+  paths: List<Text>,
+  is_likely: Bool,  // One of them is known to have taken something out of sight.
+  is_guess: Bool,   // Some bytes that are counted in one of them may really be in another.
+}
 
 pub fn compare(before: Snapshot, listing: Listing) -> Comparison {
   var comparison = Comparison.of(listing)
@@ -46,16 +50,24 @@ pub fn compare(before: Snapshot, listing: Listing) -> Comparison {
     fates = comparison.pair_landmarks(before, comparison.renames.outermost())
   }
 
-  closed = comparison.find_closed(before)
-  comparison.find_moves_out_of_sight(before, fates.missing)
-  gone = comparison.count_landmarks(fates, is_wary: not closed.paths.is_empty())
-  has_hidden_more = comparison.count_pools(before)
+  hideouts = comparison.find_hideouts(before, fates.missing)
+  gone = comparison.count_landmarks(fates, is_wary: not hideouts.paths.is_empty())
 
   // A pooled folder that turns unreadable only shows by the bytes that it hides.
-  if not closed.paths.is_empty() and (closed.has_known or has_hidden_more) {
-    comparison.keep_out_of_sight(gone, closed.paths)
+  has_hidden_more = comparison.count_pools(before)
+  is_out_of_sight = not hideouts.paths.is_empty()
+    and (hideouts.is_likely
+      or has_hidden_more
+      or comparison.may_have_become(before, fates, gone, hideouts.paths))
+
+  if is_out_of_sight {
+    comparison.keep_out_of_sight(gone, hideouts.paths[0])
   } else {
     comparison.count_deleted(gone, fates.moved)
+  }
+
+  if hideouts.is_guess or (is_out_of_sight and not gone.is_empty()) {
+    comparison.tonight.hidden.push_unique(Hidden { behind: hideouts.paths, bytes: 0 })
   }
 
   contents.sort_largest_first(edit comparison.tonight.landmarks)
@@ -120,19 +132,40 @@ fn Comparison.find_moves(edit self, before: Snapshot, found: [Move]) {
   }
 }
 
-fn Comparison.find_closed(self, before: Snapshot) -> Closed {
+// Hideouts are the folders that have just turned unreadable, and what's left of an earlier guess
+// that's partly in sight again. Any other can't be one, or nothing could be deleted on a disk that
+// has a lost+found.
+fn Comparison.find_hideouts(edit self, before: Snapshot, missing: [Folder]) -> Hideouts {
   was_unreadable = before.unreadable.renamed(@renames)
-  paths = @tonight.unreadable.paths.keys().filter(path => not was_unreadable.covers(path)).sorted()
-  if paths.is_empty() { return Closed {} }
+  closed = @tonight.unreadable.paths.keys().filter(path => not was_unreadable.covers(path)).sorted()
   known = folders.with_ancestors(before.sizes().keys().map(path => @renames.apply(path)))
-  Closed { paths, has_known: paths.any(path => known.has(path)) }
+  @find_moves_out_of_sight(before, missing, known)
+  assumed = @moved_out_of_sight.map(from => @renames.apply(from))
+  reopened = @tonight.unreadable.left_of_guesses(before.hidden, @renames)
+
+  holders = folders.with_ancestors(
+    before.sizes().filter((_, bytes) => bytes > 0).keys()
+      + before.hidden.flat_map(group => group.behind)
+  )
+
+  Hideouts {
+    paths: Set.of(closed + reopened + assumed).keys(),
+    is_likely: closed.any(path => known.has(path))
+      or not reopened.is_empty()
+      or @moved_out_of_sight.any(from => not before.unreadable.covers(from)),
+    is_guess: not reopened.is_empty() or @moved_out_of_sight.any(from => holders.has(from)),
+  }
 }
 
 // If a folder vanishes on the night that an unknown, unreadable one appears, it may have become
 // that one. That's assumed if they have the same name or the same parent, or if both are
 // unreadable.
-fn Comparison.find_moves_out_of_sight(edit self, before: Snapshot, missing: [Folder]) {
-  known = folders.with_ancestors(before.sizes().keys().map(path => @renames.apply(path)))
+fn Comparison.find_moves_out_of_sight(
+  edit self,
+  before: Snapshot,
+  missing: [Folder],
+  known: Set<Text>,
+) {
   strangers = @tonight.unreadable.paths.keys().filter(path => not known.has(path)).sorted()
   if strangers.is_empty() { return }
   by_name: Map<Text, Text> = Map.of(strangers, path => (folders.name(path), path))
@@ -181,8 +214,8 @@ fn Comparison.count_paired(edit self, was: Folder, position: Int) {
   if change > 0 { @count(path, change) } else { @count(@renames.apply(was.path), change) }
 }
 
-// Returns the landmarks that are gone, at the paths that they'd have tonight. If `is_wary`, those
-// include any that has none of its files left, since another may have been made in its place.
+// Returns the landmarks that are gone. If `is_wary`, those include any that has none of its files
+// left, since another may have been made in its place.
 fn Comparison.count_landmarks(edit self, fates: Fates, is_wary: Bool) -> List<Folder> {
   var missing = copy fates.missing, gone = List<Folder>()
   for (was, position) in fates.paired {
@@ -200,7 +233,7 @@ fn Comparison.count_landmarks(edit self, fates: Fates, is_wary: Bool) -> List<Fo
     } else if @tonight.unreadable.covers(path) {
       @tonight.landmarks.push(Folder { path, contents: was.contents })
     } else {
-      gone.push(Folder { path, contents: was.contents })
+      gone.push(was)
     }
   }
 
@@ -212,25 +245,51 @@ fn Comparison.is_replaced(self, was: Folder, position: Int) -> Bool {
   not was.contents.shares_any_name_with(now.contents) and not @tonight.unreadable.covers(now.path)
 }
 
+// Whether a folder that's gone may have become one of these, though its path is in use again. The
+// signs are the same as for one that has vanished.
+fn Comparison.may_have_become(
+  self,
+  before: Snapshot,
+  fates: Fates,
+  gone: [Folder],
+  hideouts: [Text],
+) -> Bool {
+  if gone.any(was => before.unreadable.covers(was.path)) { return true }
+
+  stayed = fates.paired.filter(((was, position)) => {
+    was.path == @tonight.landmarks[position].path and not @is_replaced(was, position)
+  })
+
+  emptied = folders.with_ancestors(gone.map(was => was.path))
+    .difference(folders.with_ancestors(stayed.map(((was, _)) => was.path)))
+  names = Set.of(hideouts.map(path => folders.name(path)))
+  parents = Set.of(hideouts.map(path => folders.parent(path)))
+  emptied.any(path => {
+    names.has(folders.name(path)) or parents.has(@renames.apply(folders.parent(path)))
+  })
+}
+
 fn Comparison.count_deleted(edit self, gone: [Folder], found: [Move]) {
   var origins: Map<Text, Text> = Map.of(found, move => (move.to, move.from))
   for was in gone {
     // In a rotation, each backup moves over the next, and a new one takes the first name. The one
     // that's lost counts against that name, which would otherwise seem to grow every night.
-    var first = copy was.path
+    path = @renames.apply(was.path)
+    var first = copy path
     while origins.swap_remove(first) is some(origin) { first = origin }
-    @count(if @present.has(first) { first } else { was.path }, -was.contents.bytes)
+    @count(if @present.has(first) { first } else { path }, -was.contents.bytes)
   }
 }
 
-// Takes the folders that are gone to have been moved into the first of these unreadable ones.
-fn Comparison.keep_out_of_sight(edit self, gone: [Folder], hideouts: [Text]) {
+// Takes the folders that are gone to have been moved into this unreadable one.
+fn Comparison.keep_out_of_sight(edit self, gone: [Folder], hideout: Str) {
   var guessed = Map<Text, Move>()
   for was in gone {
-    var from = was.path[..]
+    path = @renames.apply(was.path)
+    var from = path[..]
     while not @present.has(folders.parent(from)) { from = folders.parent(from) }
-    to = folders.normalize("{hideouts[0]}/{folders.name(from)}")
-    @tonight.landmarks.push(Folder { ..was, path: folders.rebase(was.path, from, to) })
+    to = folders.normalize("{hideout}/{folders.name(from)}")
+    @tonight.landmarks.push(Folder { ..was, path: folders.rebase(path, from, to) })
     edit move = guessed.get_or_insert(from, Move { from, to, bytes: 0, is_certain: false })
     move.bytes += was.contents.bytes
   }
@@ -264,10 +323,7 @@ fn Comparison.count_pools(edit self, before: Snapshot) -> Bool {
   @count_unpaired(before.grain, edit pools)
 
   was_unreadable = before.unreadable.renamed(@renames)
-  was_hidden = before.hidden.map(group => Hidden {
-    ..group,
-    behind: group.behind.map(path => @renames.apply(path)),
-  })
+  was_hidden = before.hidden.map(group => group.renamed(@renames))
 
   // If an assumed move is wrong, the unreadable folder was there all along, in the pool around it.
   departed = @moved_out_of_sight.flat_map(from => {

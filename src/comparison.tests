@@ -170,3 +170,43 @@ test "an unreadable folder that's renamed doesn't hide what's deleted that night
   last = after(["50 a/old/x, 20 a/y, 4 s/z", "50 a/old/x, 20 a/y, ? s", "20 a/y, ? t"])
   expect last.summary() == "/a/old -50"
 }
+
+test "a folder that may be in either of two unreadable ones is kept until both are read" {
+  nights: List<Str> = ["50 inbox/x, 20 p/y, 30 q/z", "? p, ? q", each("20 p/y, ? q", "? p, 30 q/z")]
+  expect after(nights).tonight.bytes() == 100
+  expect after(nights + ["20 p/y, 30 q/z"]).tonight.bytes() == 50
+}
+
+test "unreadable folders that move together keep their bytes, whichever became which" {
+  last = after(["50 a/x, 20 b/y", "? a, ? b", "? c, ? d", each("20 c/y, ? d", "? c, 20 d/y")])
+  expect last.tonight.bytes() >= 70
+}
+
+test "small folders keep their bytes when it isn't known where their unreadable folder went" {
+  last = after([
+    "50 x, 4 s/y, 7 t/z",
+    "50 x, ? s, ? t",
+    "50 x, ? s, ? c/u, ? d/v",
+    each("50 x, 4 s/y, ? c/u", "50 x, 4 s/y, ? d/v"),
+  ])
+
+  expect last.tonight.bytes() == 61
+}
+
+test "a folder keeps its bytes if it's renamed and locked, and another takes its place" {
+  expect after(["20 x, 50 a/s/y", "20 x, ? a.old, 30 a/z"]).tonight.bytes() == 100
+  expect after(["20 x, 50 a/u/y", "20 x, ? a/u", "20 x, ? b/w, 30 a/u/z"]).tonight.bytes() == 100
+}
+
+test "a folder may be moved into one that's renamed and locked that night" {
+  expect after(["20 a/x, 50 a/inbox/y, 30 p/z", "20 a/x, ? q"]).tonight.bytes() == 100
+}
+
+test "unreadable folders that come and go every night don't hold on to what's deleted" {
+  nights = List.filled_by(9, day => {
+    "20 cam/x, 50 cam/{day}/{day}, ? backups/{day}, ? backups/{day + 1}"
+  })
+
+  last = after(nights.map(entries => entries[..]))
+  expect last.tonight.bytes() == 70 and last.tonight.hidden.is_empty()
+}

@@ -14,7 +14,7 @@ test "whatever happens, each night's changes add up" (seed: u64, detail: Detail)
         0 => world.write()
         1 => world.delete()
         2 => world.change_locks()
-        else => world.move()
+        else => _ = world.move()
       }
     }
 
@@ -33,7 +33,7 @@ test "moving folders changes nothing" (seed: u64, detail: Detail) {
   var world = World(seed), disk = disk_with(world.listing())
   for day in 1..=4 {
     disk.prune(detail)
-    for _ in 0..world.rng.below(12) { world.move() }
+    for _ in 0..world.rng.below(12) { _ = world.move() }
     disk.record(day, world.listing())
     expect disk.changes_on(day).all(bytes => bytes == 0)
   }
@@ -45,7 +45,7 @@ test "amid moves, no more growth is counted than was written" (seed: u64, detail
     disk.prune(detail)
     before = world.bytes()
     for _ in 0..world.rng.below(12) {
-      if world.rng.below(4) == 0 { world.write() } else { world.move() }
+      if world.rng.below(4) == 0 { world.write() } else { _ = world.move() }
     }
 
     disk.record(day, world.listing())

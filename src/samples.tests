@@ -2,6 +2,7 @@
 import ./disk { Disk }
 import ./listing { Listing }
 import ./routine { Step }
+import ./state { State }
 
 // Reads a listing that's written for short, as in "5 a/x, ? b".
 pub fn listed(entries: Str) -> Listing {
@@ -15,6 +16,13 @@ pub fn disk_with(first: Listing) -> Disk {
   var made = Disk.empty(0)
   made.record(0, first)
   made
+}
+
+// The disk as it's read back from a state with this limit.
+pub fn saved_within(limit: Int, recorded: Disk) -> Disk {
+  var current = State { limit, disks: Map.of_pairs([("tank", recorded)]) }
+  saved = state.decode(current.encode_within_limit()) else panic("it was just encoded")
+  saved.disks["tank"]
 }
 
 // One step for each of the days from 1 to `count`.

@@ -2,8 +2,13 @@
 import ./folders
 import ./moves { Renames }
 
-// Pooled bytes that went out of sight when these folders became unreadable.
+// Pooled bytes that went out of sight when these folders became unreadable. A group with no bytes
+// records a guess: what's counted in one of these folders may really be in another.
 pub data Hidden { behind: List<Text>, bytes: Int } where behind.size > 0
+
+pub fn Hidden.renamed(self, renames: Renames) -> Hidden {
+  Hidden { ..self, behind: @behind.map(path => renames.apply(path)) }
+}
 
 // An unreadable folder that may hold some of a pool's bytes.
 pub data Suspect { pool: Text, path: Text }
@@ -29,6 +34,15 @@ fn Unreadable.parts_of(self, wholes: [Text]) -> List<Text> {
     .filter(path => folders.nearest(path, folder => readable.has(folder)) is not none)
 }
 
+// If a guess can be partly checked tonight, returns the folders in which its bytes may still be.
+pub fn Unreadable.left_of_guesses(self, was_hidden: [Hidden], renames: Renames) -> List<Text> {
+  was_hidden
+    .filter(group => group.bytes == 0)
+    .map(group => group.renamed(renames))
+    .filter(group => not group.behind.all(path => @covers(path)))
+    .flat_map(group => @parts_of(group.behind))
+}
+
 // Corrects the change that was seen in each pool for what went out of sight or came back into it,
 // and returns what's hidden now. Nobody knows how much of a pool was in a folder that has just
 // become unreadable, so all that the pool lost that night is taken to be there.
@@ -52,7 +66,7 @@ pub fn Unreadable.hide(
   // A group that has come partly or wholly into sight is given back, and may be hidden again below.
   for group in was_hidden {
     if group.behind.all(path => @covers(path)) {
-      hidden.push(group)
+      if group.bytes != 0 or not hidden.has(group) { hidden.push(group) }
       continue
     }
 

@@ -32,13 +32,32 @@ pub fn World.delete(edit self) {
   @files.retain(file => not file.path.starts_with(folder))
 }
 
-pub fn World.move(edit self) {
+pub data Route { from: Text, to: Text }
+
+pub fn Route.apply(self, path: Str) -> Text {
+  if path.strip_prefix(@from) is some(rest) { @to + rest } else { path }
+}
+
+// Locks stay at their paths, as if they were changed along with the move.
+pub fn World.move(edit self) -> Route? {
+  route = try @any_route()
+  for edit file in @files { file.path = route.apply(file.path) }
+  route
+}
+
+pub fn World.move_with_locks(edit self) -> Route? {
+  route = try @any_route()
+  if @locked.any(folder => folder.starts_with(route.to)) { return none }
+  for edit file in @files { file.path = route.apply(file.path) }
+  @locked = @locked.map(folder => route.apply(folder))
+  route
+}
+
+fn World.any_route(edit self) -> Route? {
   from = @any_folder()
   to = @any_folder()
-  if to.starts_with(from) or @files.any(file => file.path.starts_with(to)) { return }
-  for edit file in @files {
-    if file.path.strip_prefix(from) is some(rest) { file.path = to + rest }
-  }
+  if to.starts_with(from) or @files.any(file => file.path.starts_with(to)) { return none }
+  Route { from, to }
 }
 
 pub fn World.change_locks(edit self) {
