@@ -285,7 +285,7 @@ type Habits = List<Habit> where it.size <= 3
 type Nights = Int where 8 <= it <= 24
 type Pace = Int where 1 <= it <= 200
 
-fn listings_of(habits: Habits, nights: Nights, edit rng: random.Rng) -> List<Listing> {
+fn listings_of(habits: Habits, nights: Int, edit rng: random.Rng) -> List<Listing> {
   var entries: List<Text> = List.filled(nights, "5 notes")
   for folder, habit in habits {
     pace = 1 + rng.below(200)
@@ -307,9 +307,12 @@ fn listings_of(habits: Habits, nights: Nights, edit rng: random.Rng) -> List<Lis
   entries.map(tonight => listed(tonight))
 }
 
-// Records one night a day from day 0, and gives --free unless that's none.
-fn disk_of(listings: [Listing], free: fn(Int) -> Int?) -> Disk {
-  var current = State {}
+// With the tight ones, detail and old nights are given up along the way.
+type Limit = Int where 600 <= it <= 2048 or it == 4 << 20
+
+// Records and saves one night a day from day 0, and gives --free unless that's none.
+fn disk_of(listings: [Listing], limit: Limit, free: fn(Int) -> Int?) -> Disk {
+  var current = State { limit }
   for day, tonight in listings {
     room = free(day).map(bytes => Amount { bytes })
     capacity: Amount? = if day == 0 and room is none { Amount { bytes: gib } } else { none }
@@ -319,6 +322,8 @@ fn disk_of(listings: [Listing], free: fn(Int) -> Int?) -> Disk {
       limit: none,
       null: false,
     })
+
+    current = decode_state(current.encode_within_limit())
   }
 
   current.disks["tank"]
@@ -329,6 +334,7 @@ test "whatever the listings show, room that's steadily running out is never said
   nights: Nights,
   pace: Pace,
   days_left: Nights,
+  limit: Limit,
   seed: u64,
 ) {
   var rng = random.new(seed)
@@ -336,7 +342,7 @@ test "whatever the listings show, room that's steadily running out is never said
   today = nights - 1
   interval = 1 + rng.below(2)
   first = rng.below(nights - 3 * interval)
-  recorded = disk_of(listings, day => {
+  recorded = disk_of(listings, limit, day => {
     is_given = day >= first and (day - first) % interval == 0
     if is_given { pace * (today + days_left - day) } else { none }
   })
@@ -349,6 +355,7 @@ test "whatever the free room does, it never makes the forecast more hopeful" (
   unlisted: Habits,
   nights: Nights,
   trip: Nights,
+  limit: Limit,
   seed: u64,
 ) {
   var rng = random.new(seed)
@@ -356,13 +363,13 @@ test "whatever the free room does, it never makes the forecast more hopeful" (
   taken = listings_of(unlisted, nights, edit rng).map(unseen => unseen.bytes)
   today = nights - 1
   room = 1 + rng.below(5000)
-  watched = disk_of(listings, day => if day % 5 == 3 {
+  watched = disk_of(listings, limit, day => if day % 5 == 3 {
     none
   } else {
     Size.of(room + taken[today] - taken[day])
   })
 
-  unwatched = Disk { ..disk_of(listings, _ => none), capacity: watched.capacity }
+  unwatched = Disk { ..disk_of(listings, limit, _ => none), capacity: watched.capacity }
 
   found = forecast.outlook(watched, today, trip)
   baseline = forecast.outlook(unwatched, today, trip)

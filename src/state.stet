@@ -1,7 +1,7 @@
 // The saved state, and how it's kept within its size limit.
 import bytes { Bytes }
 import crc
-import ./amounts { ByteCount }
+import ./amounts { ByteCount, max_bytes }
 import ./disk { Detail, Disk }
 
 pub data State { limit: ByteCount = 4 << 20, disks: Map<Text, Disk> = Map() }
@@ -17,15 +17,26 @@ pub fn State.encode_within_limit(edit self) -> List<u8> {
   claim if succeeds { result.size <= old @limit }
   claim @limit == old @limit
 
-  var encoded = @encode()
   for detail in Detail.all {
-    if encoded.size <= @limit { break }
+    if @size_with_every_reading() <= @limit { break }
     for _, edit each_disk in @disks { each_disk.prune(detail) }
-    encoded = @encode()
   }
 
+  encoded = @encode()
   if encoded.size > @limit { fail OverLimit { needed: encoded.size } }
   encoded
+}
+
+// Room is set aside for the free room of every night, whether it was given or not. Otherwise giving
+// it could push out a folder's history, and leave a more hopeful forecast.
+fn State.size_with_every_reading(self) -> Int {
+  var padded = copy self
+  for _, edit each_disk in padded.disks {
+    each_disk.capacity = max_bytes
+    for edit night in each_disk.history.nights { night.measured_capacity = max_bytes }
+  }
+
+  padded.encode().size
 }
 
 fn State.encode(self) -> List<u8> {

@@ -67,3 +67,14 @@ test "nights with --free are kept within the limit too" {
   expect saved.size <= state.limit and decode(saved) == state
   expect state.disks["tank"].history.latest().measured_capacity == tank.capacity
 }
+
+test "giving the free room never costs any other detail" {
+  var without = State { ..busy_state(), limit: each(600, 800, 1000, 1500, 3000, 5000) }
+  var given = copy without
+  for edit night in given.disks["tank"].history.nights { night.measured_capacity = 1 << 40 }
+  _ = without.encode_within_limit()
+  _ = given.encode_within_limit()
+
+  for edit night in given.disks["tank"].history.nights { night.measured_capacity = none }
+  expect given == without
+}
