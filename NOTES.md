@@ -34,7 +34,7 @@ A listing has only names and sizes, so some events look alike. Rules 2 and 3 are
 - Growth is charged to the folder where the bytes first appeared. A folder with a pattern of its own takes its history along when it moves.
 - An unreadable folder is assumed to keep to its pattern.
 - A forecast that looks good is "may or may not last" if the latest night is over three days old, or a folder that held bytes can't be read. A folder that has never been read is only mentioned.
-- It's also "may or may not last" if the free room fell between each of its last four readings (or three, if that's all there are), and the slowest of those falls would use it up before I'm back. That doesn't apply if two such falls have ended before and one lasted as long, which is a cycle, or if `--free` has been left out for longer than the fall had lasted.
+- It's also "may or may not last" if the free room fell between each of its last four readings (or three, if that's all there are), and the slowest of those falls would use it up before I'm back. If two such falls have ended before and given back at least half of their room, that's a cycle, and the fall is only taken to last as long as the longest of those, unless it's already longer. None of this applies if `--free` has been left out for longer than the fall had lasted.
 - Lost room is the fall in free room between two nights with `--free`, less the listing's growth and what unreadable folders are assumed to have gained. If such a folder is read again, the nights in between count as nights without `--free`. So do nights that were saved before the program kept the free room.
 - Room that's gained outside the listing is left out of the forecast. If the free room also rises and falls in a cycle, the cycle's peaks still count.
 - When growth passes from outside the listing into it, as when a folder is read for the first time, the lost room takes the usual seven nights to be believed slower.

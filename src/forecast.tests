@@ -201,6 +201,23 @@ test "a fall in the free room is no cause for doubt if it has twice ended before
   expect outlook(recorded, today, 21).verdict == :lasts
 }
 
+// The room falls by each of these amounts in turn, and `left` is left on the last night.
+fn disk_with_falls(lost: [Int], left: Int) -> Disk {
+  disk_with_room(lost.size, _ => "5 a/x", day => left + lost[day..].sum())
+}
+
+test "falls that never gave their room back aren't a cycle" {
+  recorded = disk_with_falls([0, 0, 0, 1, 0, 0, 1, 1, 1, 1, 1, 0, 2, 1, 1, 1, 1], left: 2)
+  expect room.runs_out(recorded, 19) and outlook(recorded, 17, 2).verdict != :lasts
+}
+
+test "a cycle is no comfort if the room runs out before it's due to be cleared" {
+  cycle: List<Int> = [10, 10, 10, 10, 10, 10, -60]
+  lost = cycle + cycle + [0, 30, 0, 10, 10, 10]
+  expect room.runs_out(disk_with_falls(lost, left: 30), 41)
+  expect not room.runs_out(disk_with_falls(lost, left: 31), 41)
+}
+
 test "a fall in the free room is no cause for doubt long after it was last given" {
   recorded = disk_with_room(
     20,

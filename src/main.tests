@@ -350,6 +350,46 @@ test "whatever the listings show, room that's steadily running out is never said
   expect forecast.outlook(recorded, today, days_left).verdict != :lasts
 }
 
+type Days = Int where 1 <= it <= 12
+type LongEnough = Int where 3 <= it <= 12
+
+// The room falls for some days, and then rests for some. It may first get back what it lost.
+data Fall { days: Days, rest: Days, is_returned: Bool }
+type Falls = List<Fall> where it.size <= 4
+
+test "after earlier falls, room that's running out is only said to last if it's a safe cycle" (
+  habits: Habits,
+  earlier: Falls,
+  current: LongEnough,
+  days_left: Days,
+  pace: Pace,
+  limit: Limit,
+  seed: u64,
+) {
+  var lost: List<Int> = [0, 0, 0, 0], returned = List<(Day, Days)>()
+  for fall in earlier {
+    lost.grow_by(fall.days, pace)
+    if fall.is_returned { returned.push((lost.size - 1, fall.days)) }
+    lost.push(only_if(fall.is_returned, -pace * fall.days))
+    lost.grow_by(fall.rest - 1, 0)
+  }
+
+  // There has to have been room for the earlier falls, so that's taken in one go if need be.
+  deepest = returned.map(((_, length)) => length).max() else 0
+  if deepest > current + days_left { lost += [pace * (deepest - current - days_left), 0] }
+  lost.grow_by(current, pace)
+
+  var rng = random.new(seed)
+  listings = listings_of(habits, lost.size, edit rng)
+  recorded = disk_of(listings, limit, day => pace * days_left + lost[day + 1..].sum())
+
+  // Only the nights that the limit has left count.
+  oldest = recorded.history.nights[0].day
+  cycles = returned.map(((last, length)) => min(length, last - oldest)).filter(length => length > 0)
+  is_safe_cycle = cycles.size >= 2 and current <= (cycles.max() else 0) < current + days_left
+  expect is_safe_cycle or forecast.outlook(recorded, lost.size - 1, days_left).verdict != :lasts
+}
+
 test "whatever the free room does, it never makes the forecast more hopeful" (
   habits: Habits,
   unlisted: Habits,

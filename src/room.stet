@@ -32,18 +32,31 @@ pub fn runs_out(disk: Disk, day: Day) -> Bool {
   pace = ranked(steps.last_items(min_recurrences).map(step => step.per_day()), percent: 0)
   if pace <= 0.0 { return false }
 
-  // The days that each fall at about this pace has lasted. The last one is still going on.
-  var spells = steps
-    .chunks_by(step => step.per_day() > pace / 2.0)
-    .filter(spell => spell[0].per_day() > pace / 2.0)
-    .map(spell => routine.span(spell))
-  current = spells.pop() else panic("the latest steps are a fall")
+  // Falls at about this pace take turns with the spells between them. The last is still going on.
+  var spells = steps.chunks_by(step => step.per_day() > pace / 2.0).map(spell => copy spell)
+  current = routine.span(spells.pop() else panic("the latest steps are a fall"))
+  if disk.history.latest().day - last.day > current { return false }
 
-  // A fall is part of a cycle if two have ended before, and it isn't yet the longest.
-  is_routine = spells.size >= 2 and spells.any(earlier => earlier >= current)
-  is_stale = disk.history.latest().day - last.day > current
-  left = disk.capacity - last.used
-  not is_routine and not is_stale and pace * F64(day - last.day) >= F64(left)
+  // A fall that's part of a cycle is only taken to go on for as long as the longest one did.
+  var days_to_go = day - last.day
+  if longest_cycle(spells) is some(longest) and longest >= current {
+    days_to_go = min(days_to_go, longest - current)
+  }
+
+  pace * F64(days_to_go) >= F64(disk.capacity - last.used)
+}
+
+// Returns the days that the longest fall lasted, of those that gave back at least half of their
+// room afterward. It takes two to make a cycle. The last of the spells isn't a fall.
+fn longest_cycle(spells: [List<Step>]) -> Int? {
+  var cycles = List<Int>()
+  for at in spells.size % 2..spells.size by 2 {
+    taken = spells[at].sum(step => step.bytes)
+    returned = -spells[at + 1].sum(step => step.bytes)
+    if 2 * returned >= taken { cycles.push(routine.span(spells[at])) }
+  }
+
+  if cycles.size >= 2 { cycles.max() } else { none }
 }
 
 // An amount of room on one night.
