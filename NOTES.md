@@ -25,7 +25,7 @@ A listing has only names and sizes, so some events look alike. Rules 2 and 3 are
 - A second listing on one day brings that night up to date, and keeps its `--free` unless it gives another. An earlier day, a future day and an empty listing are refused.
 - A disk holds at most 8 PiB, and a forecast looks at most ten years ahead.
 - History covers 124 days, for up to 400 folders that hold 1% of the bytes in use or change by about 0.001% in a night.
-- To fit the limit, small folders go first, then folders' histories, and last the oldest nights, down to 15 days. If that's not enough, the night is refused. About 10 bytes a night are set aside for `--free`, whether it's given or not, so that giving it costs no detail.
+- To fit the limit, small folders go first, then folders' histories, and last the oldest nights, down to 15 days. If that's not enough, the night is refused. The last four readings of `--free` are kept however old they are. About 10 bytes a night and 100 a disk are set aside for `--free`, whether it's given or not, so that giving it costs no detail.
 - A damaged state is reported and never overwritten.
 - A cycle may repeat every 2 to 42 days, or on a day of the month. A folder that has been cleared three times at no regular interval is assumed to peak on any day, and to go on being cleared.
 - If a cleanup is overdue, its folder is assumed to go on filling.

@@ -85,6 +85,7 @@ fn disk_with_room(nights: Int, entries: fn(Int) -> Text, free: fn(Int) -> Int?) 
 fn without_readings(take disk: Disk) -> Disk {
   var made = disk
   for edit night in made.history.nights { night.measured_capacity = none }
+  made.history.earlier_readings.clear()
   made
 }
 
@@ -216,6 +217,15 @@ test "a cycle is no comfort if the room runs out before it's due to be cleared" 
   lost = cycle + cycle + [0, 30, 0, 10, 10, 10]
   expect room.runs_out(disk_with_falls(lost, left: 30), 41)
   expect not room.runs_out(disk_with_falls(lost, left: 31), 41)
+}
+
+test "the last four readings of the free room outlive the nights that they were given on" {
+  var recorded =
+    disk_with_room(45, _ => "5 a/x", day => if day % 10 == 0 { 60 - day } else { none })
+  recorded.prune(:least)
+  recorded.record(46, listed("5 a/x"))
+  expect recorded.history.readings().map(night => night.day) == [10, 20, 30, 40]
+  expect room.runs_out(recorded, 60) and not room.runs_out(recorded, 59)
 }
 
 test "a fall in the free room is no cause for doubt long after it was last given" {

@@ -24,7 +24,16 @@ pub data Track {
 
 pub fn Track.change_on(self, day: Day) -> Int { @changes.get(day) else 0 }
 
-pub data History { nights: List<Night>, tracks: Map<Text, Track> = Map() } where nights.size > 0
+// It takes this many nights with the free room to see that it keeps falling.
+pub const kept_readings = 4
+
+pub data History {
+  nights: List<Night>,
+  tracks: Map<Text, Track> = Map(),
+
+  // Those of the latest few nights with the free room that are too old to be among `nights`.
+  earlier_readings: List<Night> = [],
+} where nights.size > 0
 
 // A folder is large if it has a hundredth of the bytes in use. A night's change counts for this
 // many times as much as bytes that just sit there.
@@ -37,6 +46,11 @@ pub fn History.latest(self) -> read Night { @nights[@nights.size - 1] }
 // first.
 pub fn History.night_before(self, count: Size) -> Size {
   @nights.find_last_where(night => @latest().day - night.day >= count) else 0
+}
+
+// The nights on which the free room was given.
+pub fn History.readings(self) -> List<Night> {
+  @earlier_readings + @nights.filter(night => night.measured_capacity is not none)
 }
 
 // A second listing on the same day brings that night up to date.
@@ -72,8 +86,11 @@ fn History.regroup(edit self, new_path: fn(Str) -> Text) {
 // The oldest night that's kept becomes the baseline, which has no changes.
 pub fn History.keep_days(edit self, count: Size) {
   oldest = @latest().day - count
+  latest_readings = copy @readings().last_items(kept_readings)
   @nights = @nights.filter(night => night.day >= oldest)
   baseline = @nights[0].day
+  @earlier_readings =
+    latest_readings.filter(night => night.day < baseline).map(night => Night { ..night, moves: [] })
   for _, edit track in @tracks {
     track.changes.retain((day, bytes) => day > baseline and bytes != 0)
     track.unread_days.retain(day => day >= baseline)

@@ -350,6 +350,25 @@ test "whatever the listings show, room that's steadily running out is never said
   expect forecast.outlook(recorded, today, days_left).verdict != :lasts
 }
 
+type Interval = Int where 3 <= it <= 14
+
+test "room that's running out is never said to last, though it's seldom given" (
+  habits: Habits,
+  interval: Interval,
+  pace: Pace,
+  days_left: Nights,
+  limit: Limit,
+  seed: u64,
+) {
+  var rng = random.new(seed)
+  today = 3 * interval + rng.below(interval)
+  recorded = disk_of(listings_of(habits, today + 1, edit rng), limit, day => {
+    if day % interval == 0 { pace * (today + days_left - day) } else { none }
+  })
+
+  expect forecast.outlook(recorded, today, days_left).verdict != :lasts
+}
+
 type Days = Int where 1 <= it <= 12
 type LongEnough = Int where 3 <= it <= 12
 

@@ -17,7 +17,7 @@ pub fn lost(history: History, listed: [SizedSource]) -> Source? {
 
   // Where room is gained on the whole, all that counts is a cycle that shows in the free room too.
   // If that only ever falls, it's just falling more slowly than the listing grows.
-  is_returned = free_room_falls(history).any(step => step.bytes < 0)
+  is_returned = free_room_falls(history.nights).any(step => step.bytes < 0)
   counts = found.rate > 0.0 or (found.swing is not none and (found.rate > -1.0 or is_returned))
   if counts { Source { path: unlisted, tracks: [], pattern: found } } else { none }
 }
@@ -25,9 +25,9 @@ pub fn lost(history: History, listed: [SizedSource]) -> Source? {
 // Whether the free room keeps falling at a pace that uses it up by `day`, whatever takes it. The
 // patterns of the folders and of lost room are each an estimate, and their sum can miss that.
 pub fn runs_out(disk: Disk, day: Day) -> Bool {
-  last =
-    disk.history.nights.last_where(night => night.measured_capacity is not none) else return false
-  steps = free_room_falls(disk.history)
+  readings = disk.history.readings()
+  last = readings.last() else return false
+  steps = free_room_falls(readings)
   if steps.size < 2 { return false }
   pace = ranked(steps.last_items(min_recurrences).map(step => step.per_day()), percent: 0)
   if pace <= 0.0 { return false }
@@ -70,8 +70,8 @@ fn room_for(listed: [SizedSource], history: History, night: Night) -> Reading? {
   Reading { day: night.day, bytes }
 }
 
-fn free_room_falls(history: History) -> List<Step> {
-  falls(history.nights.filter_map(night => {
+fn free_room_falls(nights: [Night]) -> List<Step> {
+  falls(nights.filter_map(night => {
     Reading { day: night.day, bytes: (try night.measured_capacity) - night.used }
   }))
 }

@@ -3,6 +3,7 @@ import bytes { Bytes }
 import crc
 import ./amounts { ByteCount, max_bytes }
 import ./disk { Detail, Disk }
+import ./history { Night, kept_readings }
 
 pub data State { limit: ByteCount = 4 << 20, disks: Map<Text, Disk> = Map() }
 pub State is Bytes { is_saved = true }
@@ -34,6 +35,8 @@ fn State.size_with_every_reading(self) -> Int {
   for _, edit each_disk in padded.disks {
     each_disk.capacity = max_bytes
     for edit night in each_disk.history.nights { night.measured_capacity = max_bytes }
+    earlier = Night { ..each_disk.history.latest(), used: max_bytes, moves: [] }
+    each_disk.history.earlier_readings = List.filled(kept_readings, earlier)
   }
 
   padded.encode().size
