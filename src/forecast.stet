@@ -37,18 +37,74 @@ pub data Outlook {
   remainder: Int,  // What all other folders add by then.
 }
 
+// The bytes that are expected to be in use on a day, from the latest night on.
+spec fn level_on(disk: Disk, parts: [SizedSource], day: Int) -> Int {
+  latest = disk.history.nights[disk.history.nights.size - 1]
+  if day > latest.day and Day.of(day) is some(later) {
+    latest.used + parts.sum(part => part.rise(later))
+  } else {
+    latest.used
+  }
+}
+
+// What's reported is true of the levels that these parts give.
+spec fn describes(found: Outlook, disk: Disk, parts: [SizedSource], today: Day) -> Bool {
+  first = disk.history.nights[disk.history.nights.size - 1].day
+  (every day in first..=found.return_day { level_on(disk, parts, day) <= found.peak })
+    and (any day in first..=found.return_day { level_on(disk, parts, day) == found.peak })
+    and (found.verdict is :fills) == (found.peak >= disk.capacity)
+    and match found.full_on {
+      some(full) => first <= full <= today + horizon_days
+        and level_on(disk, parts, full) >= disk.capacity
+        and every day in first..full { level_on(disk, parts, day) < disk.capacity }
+      none => every day in first..=today + horizon_days {
+        level_on(disk, parts, day) < disk.capacity
+      }
+    }
+}
+
 pub fn outlook(disk: Disk, today: Day, trip: TripDays) -> Outlook {
   require today >= disk.history.latest().day
   claim result.return_day == today + trip
+  claim describes(result, disk, with_lost_room(disk.history, sized_sources(disk)), today)
 
   // Nobody is reassured about a disk that's full, or that's expected to fill before they're back.
   claim if result.verdict is :lasts { disk.used() < disk.capacity and result.peak < disk.capacity }
   claim (result.verdict is :fills) == (result.full_on is some(day) and day <= today + trip)
 
+  // Nor about one whose free room is running out.
+  claim if result.verdict is :lasts { not room.runs_out(disk, today + trip) }
+
+  // It's never more hopeful than the forecast from the listings alone.
+  claim if project(disk, sized_sources(disk), doubt(disk, today), today, trip) returns listed {
+    result.peak >= listed.peak
+      and (if listed.full_on is some(day) { result.full_on is some(sooner) and sooner <= day })
+      and (if listed.verdict is :fills { result.verdict is :fills })
+      and (if result.verdict is :lasts { listed.verdict is :lasts })
+  }
+
+  var doubted = doubt(disk, today)
+  if doubted is none and room.runs_out(disk, today + trip) { doubted = :room_running_out }
+  project(disk, with_lost_room(disk.history, sized_sources(disk)), doubted, today, trip)
+}
+
+fn project(
+  disk: Disk,
+  parts: [SizedSource],
+  doubted: Doubt?,
+  today: Day,
+  trip: TripDays,
+) -> Outlook {
+  require today >= disk.history.latest().day
+  claim result.return_day == today + trip and describes(result, disk, parts, today)
+  claim (result.verdict is :lasts) == (doubted is none and result.peak < disk.capacity)
+
   latest = disk.history.latest().day
-  parts = with_lost_room(disk.history, sized_sources(disk))
   var levels: List<Int> = [disk.used()]
-  for day in latest + 1..=today + horizon_days {
+  for day in latest + 1..today + horizon_days + 1 {
+    invariant levels.size == day - latest
+    invariant every at, level in levels { level == level_on(disk, parts, latest + at) }
+
     levels.push(disk.used() + parts.sum(part => part.rise(day)))
   }
 
@@ -58,7 +114,7 @@ pub fn outlook(disk: Disk, today: Day, trip: TripDays) -> Outlook {
   worst_day = if full_on is some(day) and day > latest { day } else { latest + peak_at }
   named = if worst_day > latest { culprits(parts, worst_day) } else { [] }
   Outlook {
-    verdict: judge(away, disk.capacity, doubt(disk, today, trip)),
+    verdict: judge(away, disk.capacity, doubted),
     return_day: today + trip,
     full_on,
     peak: away[peak_at],
@@ -88,14 +144,14 @@ fn judge(levels: [Int], capacity: Int, doubted: Doubt?) -> Verdict {
 }
 
 // A folder that has never been read, such as lost+found, is only mentioned.
-fn doubt(disk: Disk, today: Day, trip: TripDays) -> Doubt? {
+fn doubt(disk: Disk, today: Day) -> Doubt? {
   if disk.history.nights.size < min_nights { return :too_few_nights }
   if today - disk.history.latest().day > max_age_days { return :out_of_date }
   if disk.snapshot.unreadable_sizes().any((path, bytes) => bytes > 0 or path == folders.top) {
     return :unreadable
   }
 
-  if room.runs_out(disk, today + trip) { :room_running_out } else { none }
+  none
 }
 
 fn sized_sources(disk: Disk) -> List<SizedSource> {

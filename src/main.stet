@@ -134,6 +134,15 @@ fn record(edit current: State, name: Str, day: Day, tonight: Listing, options: R
 }
 
 fn print_report(disks: [(Text, Disk)], today: Day, trip: TripDays) -> u8 {
+  claim if succeeds {
+    every (_, recorded) in disks {
+      if forecast.outlook(recorded, today, trip) returns expected {
+        (result != 0 or expected.verdict is :lasts)
+          and (result == 1 or expected.verdict is not :fills)
+      }
+    }
+  }
+
   var sections = List<Text>(), verdicts = List<Verdict>()
   for (name, recorded) in disks {
     latest = recorded.history.latest().day
@@ -149,6 +158,8 @@ fn print_report(disks: [(Text, Disk)], today: Day, trip: TripDays) -> u8 {
 
 fn exit_code(verdicts: [Verdict]) -> u8 {
   claim (result == 0) == verdicts.all(verdict => verdict is :lasts)
+  claim (result == 1) == verdicts.any(verdict => verdict is :fills)
+  claim result == 0 or result == 1 or result == 3
 
   if verdicts.any(verdict => verdict is :fills) { return fills_code }
   if verdicts.any(verdict => verdict is :unsure(_)) { unsure_code } else { 0 }

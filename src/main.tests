@@ -147,6 +147,22 @@ test "the report gives a verdict, in words and as its exit code" with scenarios 
   })
 }
 
+test "the exit code is that of the worst disk" with scenarios {
+  // These are a disk that lasts, one that's full and one that's too new to tell.
+  (names, code): (Str, u8) =
+    each(("old", 0), ("new old", 3), ("full new old", 1), ("old full", 1), ("new full", 1))
+  with_no_disks(() => {
+    for name in names.words() {
+      options = if name == "full" { "--free 0" } else { "--free 1K" }
+      for day in (if name == "new" { 8 } else { 1 })..=8 {
+        _ = run_command("--date 2024-03-0{day} record {name} {options}", input: "5\ta/x")
+      }
+    }
+
+    expect run_command("--date 2024-03-08 report").exit_code == code
+  })
+}
+
 test "two commands at once act as if one ran after the other" with scenarios {
   second = each("record usb small --free 1K", "record tank small", "forget tank", "changes")
   with_tool(() => scenarios.check_concurrent("record tank large", second))

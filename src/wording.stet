@@ -29,6 +29,9 @@ pub fn outlook(name: Str, disk: Disk, expected: Outlook) -> Text {
 }
 
 fn headline(disk: Disk, expected: Outlook) -> Text {
+  claim result.starts_with("will last") == (expected.verdict is :lasts)
+  claim result.starts_with("will NOT last") == (expected.verdict is :fills)
+
   until = date(expected.return_day)
   match expected.verdict {
     :lasts => "will last until {until}."
