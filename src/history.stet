@@ -35,6 +35,23 @@ pub data History {
   earlier_readings: List<Night> = [],
 } where nights.size > 0
 
+// All that the folders gained or lost on one night.
+pub spec fn History.change_on(self, day: Day) -> Int {
+  @tracks.entry_list().sum(entry => entry.value.change_on(day))
+}
+
+// The folders' changes add up to each night's change in the bytes in use.
+pub spec fn History.adds_up(self) -> Bool {
+  nights = @nights
+  (every i in 0..nights.size {
+    every j in i + 1..nights.size { nights[i].day < nights[j].day }
+  })
+    and (every at in 1..nights.size {
+      @change_on(nights[at].day) == nights[at].used - nights[at - 1].used
+    })
+    and (every day: Day { day <= nights[nights.size - 1].day or @change_on(day) == 0 })
+}
+
 // A folder is large if it has a hundredth of the bytes in use. A night's change counts for this
 // many times as much as bytes that just sit there.
 const large_share = 100.0
@@ -56,6 +73,11 @@ pub fn History.readings(self) -> List<Night> {
 // A second listing on the same day brings that night up to date.
 pub fn History.add(edit self, take night: Night, changes: Map<Text, Int>) {
   require night.day >= @latest().day
+  claim @latest().used == (old night).used
+  claim if (old self).adds_up()
+      and changes.values().sum() == (old night).used - (old self).latest().used {
+    @adds_up()
+  }
 
   day = night.day
   if day == @latest().day {
@@ -68,36 +90,88 @@ pub fn History.add(edit self, take night: Night, changes: Map<Text, Int>) {
     @nights.push(night)
   }
 
+  @count(day, changes)
+}
+
+fn History.count(edit self, day: Day, changes: Map<Text, Int>) {
+  claim identical(@nights, old @nights)
+  claim @change_on(day) == (old self).change_on(day) + changes.values().sum()
+  claim every other: Day {
+    other == day or @change_on(other) == (old self).change_on(other)
+  }
+
   for path, bytes in changes {
     @tracks.get_or_insert(path, Track {}).changes.get_or_insert(day, 0) += bytes
   }
 }
 
-pub fn History.rename(edit self, renames: Renames) { @regroup(path => renames.apply(path)) }
+pub fn History.rename(edit self, renames: Renames) {
+  claim identical(@nights, old @nights)
+  claim if (old self).adds_up() { @adds_up() }
+
+  @regroup(path => renames.apply(path))
+}
 
 fn History.regroup(edit self, new_path: fn(Str) -> Text) {
-  for path, track in replace(edit @tracks, Map()) {
-    edit merged = @tracks.get_or_insert(new_path(path), Track {})
-    for day, bytes in track.changes { merged.changes.get_or_insert(day, 0) += bytes }
-    merged.unread_days.add_all(track.unread_days)
+  claim identical(@nights, old @nights)
+  claim every day: Day { @change_on(day) == (old self).change_on(day) }
+
+  tracks = replace(edit @tracks, Map()).into_list()
+  for at, (path, track) in tracks {
+    invariant every day: Day {
+      @change_on(day) == tracks[..at].sum(entry => entry.1.change_on(day))
+    }
+
+    @tracks.get_or_insert(new_path(path), Track {}).absorb(track)
   }
+}
+
+fn Track.absorb(edit self, other: Track) {
+  claim every day: Day {
+    @change_on(day) == (old self).change_on(day) + other.change_on(day)
+  }
+
+  for day, bytes in other.changes { @changes.get_or_insert(day, 0) += bytes }
+  @unread_days.add_all(other.unread_days)
 }
 
 // The oldest night that's kept becomes the baseline, which has no changes.
 pub fn History.keep_days(edit self, count: Size) {
+  claim @latest().used == (old self).latest().used
+  claim if (old self).adds_up() { @adds_up() }
+
   oldest = @latest().day - count
   latest_readings = copy @readings().last_items(kept_readings)
-  @nights = @nights.filter(night => night.day >= oldest)
+  first = @nights.find_where(night => night.day >= oldest) else panic("the latest night is kept")
+  @nights.remove_range(0, first)
   baseline = @nights[0].day
   @earlier_readings =
     latest_readings.filter(night => night.day < baseline).map(night => Night { ..night, moves: [] })
-  for _, edit track in @tracks {
-    track.changes.retain((day, bytes) => day > baseline and bytes != 0)
-    track.unread_days.retain(day => day >= baseline)
+  @forget_until(baseline)
+}
+
+fn History.forget_until(edit self, baseline: Day) {
+  claim identical(@nights, old @nights)
+  claim every day: Day {
+    day <= baseline or @change_on(day) == (old self).change_on(day)
   }
+
+  for _, edit track in @tracks { track.forget_until(baseline) }
+}
+
+fn Track.forget_until(edit self, baseline: Day) {
+  claim every day: Day {
+    day <= baseline or @change_on(day) == (old self).change_on(day)
+  }
+
+  @changes.retain((day, bytes) => day > baseline and bytes != 0)
+  @unread_days.retain(day => day >= baseline)
 }
 
 pub fn History.keep_moves(edit self, per_night: Size) {
+  claim @latest().used == (old self).latest().used
+  claim if (old self).adds_up() { @adds_up() }
+
   for edit night in @nights {
     night.moves.sort_by(move => -move.bytes)
     night.moves.truncate(per_night)
@@ -107,6 +181,9 @@ pub fn History.keep_moves(edit self, per_night: Size) {
 // Keeps a track for the top, and for at most `max_tracks` folders that are large or changing. Every
 // other track is added to the nearest one above it.
 pub fn History.prune(edit self, sizes: Map<Text, Int>, max_tracks: Size) {
+  claim identical(@nights, old @nights)
+  claim if (old self).adds_up() { @adds_up() }
+
   var weights = Map<Text, F64>()
   for path, bytes in folders.totals_within(sizes) { weights[path] = F64(bytes) }
 

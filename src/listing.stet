@@ -11,6 +11,7 @@ pub type Listing {
   pub readonly unreadable: Set<Text> = Set(),
   pub readonly bytes: ByteCount = 0,
 }
+  claim @bytes == @by_folder.values().sum(files => files.bytes)
 
 pub table Problem | message: Str {
   malformed       | "expected a size in bytes, a tab and a path"
@@ -41,6 +42,8 @@ pub fn Listing.add(edit self, entry: [u8]) {
 
 // Returns the folders that have files directly in them, the largest first.
 pub fn Listing.folders(self) -> List<Folder> {
+  claim result.sum(folder => folder.contents.bytes) == @bytes
+
   var all = @by_folder.map((path, files) => Folder { path, contents: files })
   contents.sort_largest_first(edit all)
   all

@@ -34,7 +34,15 @@ pub fn Snapshot.unreadable_sizes(self) -> Map<Text, Int> {
   Map.of(@unreadable.paths.keys(), path => (path, totals[path]))
 }
 
+pub spec fn Snapshot.total(self) -> Int {
+  @landmarks.sum(folder => folder.contents.bytes)
+    + @pools.values().sum()
+    + @hidden.sum(group => group.bytes)
+}
+
 pub fn Snapshot.bytes(self) -> Int {
+  claim result == @total()
+
   @landmarks.sum(folder => folder.contents.bytes)
     + @pools.values().sum()
     + @hidden.sum(group => group.bytes)
@@ -44,12 +52,21 @@ pub fn Snapshot.bytes(self) -> Int {
 // many. Each pool's largest folder stays a landmark, so that it's noticed when the whole pool
 // moves.
 pub fn Snapshot.prune(edit self, tree: [Text], max_landmarks: Int, min_bytes: Int) {
+  claim @total() == (old self).total()
+
   var pools: Map<Text, Int> = Map.of(tree, path => (path, 0))
   pools[folders.top] = 0
+  prove pools.values().sum() == 0
   for path, bytes in @pools { pools[folders.owner(path, pools)] += bytes }
+  prove pools.values().sum() == @pools.values().sum()
 
   var represented = Set<Text>(), out_of_sight = Map<Text, Int>()
   for rank, folder in replace(edit @landmarks, []) {
+    invariant @landmarks.sum(kept => kept.contents.bytes)
+        + pools.values().sum()
+        + out_of_sight.values().sum()
+      == (old @landmarks)[..rank].sum(seen => seen.contents.bytes) + @pools.values().sum()
+
     bytes = folder.contents.bytes
     if bytes == 0 { continue }
     pool = folders.owner(folder.path, pools)
@@ -67,6 +84,6 @@ pub fn Snapshot.prune(edit self, tree: [Text], max_landmarks: Int, min_bytes: In
     }
   }
 
-  for path, bytes in out_of_sight { @hidden.push(Hidden { behind: [path], bytes }) }
+  @hidden += out_of_sight.map((path, bytes) => Hidden { behind: [path], bytes })
   @pools = pools
 }
