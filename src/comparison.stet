@@ -1,5 +1,6 @@
 // Compares tonight's listing with last night's snapshot, and separates real changes from moves and
 // from folders that couldn't be read.
+import ./amounts { ByteCount }
 import ./contents { Folder }
 import ./folders
 import ./listing { Listing }
@@ -19,8 +20,9 @@ pub type Comparison {
   // Every folder that's in tonight's listing, or above one that is.
   present: Set<Text>,
 
-  // The position of each of tonight's folders that hasn't been paired with one of last night's.
-  unpaired: Map<Text, Int> = Map(),
+  // The position of each of tonight's folders, and its bytes until it's paired with an earlier one.
+  positions: Map<Text, Int>,
+  unpaired: List<ByteCount?>,
 
   // Last night's paths of the folders that seem to have moved to where they can't be read.
   moved_out_of_sight: List<Text> = [],
@@ -40,7 +42,26 @@ data Hideouts {
   is_guess: Bool,   // Some bytes that are counted in one of them may really be in another.
 }
 
+// The bytes of tonight's snapshot that haven't been counted as a change.
+spec fn Comparison.unchanged(self) -> Int { @tonight.total() - @changes.values().sum() }
+
+spec fn Comparison.unpaired_bytes(self) -> Int { @unpaired.sum(bytes => bytes else 0) }
+
+spec fn Comparison.knows_unpaired(self) -> Bool {
+  @unpaired.size <= @tonight.landmarks.size and every at, bytes in @unpaired {
+    bytes is none or bytes == @tonight.landmarks[at].contents.bytes
+  }
+}
+
+spec fn bytes_in(all: [Folder]) -> Int { all.sum(folder => folder.contents.bytes) }
+
+spec fn Fates.bytes(self) -> Int {
+  @paired.sum(pair => pair.0.contents.bytes) + bytes_in(@missing)
+}
+
 pub fn compare(before: Snapshot, listing: Listing) -> Comparison {
+  claim result.changes.values().sum() == result.tonight.total() - before.total()
+
   var comparison = Comparison.of(listing)
   var fates = comparison.pair_landmarks(before, Renames {})
 
@@ -75,26 +96,36 @@ pub fn compare(before: Snapshot, listing: Listing) -> Comparison {
 }
 
 fn Comparison.of(listing: Listing) -> Comparison {
+  claim result.changes.is_empty() and result.knows_unpaired()
+  claim result.tonight.total() == listing.bytes and result.unpaired_bytes() == listing.bytes
+
   tonight = Snapshot {
     landmarks: listing.folders(),
     unreadable: Unreadable { paths: listing.unreadable },
   }
 
   present = folders.with_ancestors(tonight.sizes().keys())
-  var unpaired = Map<Text, Int>()
-  for position, folder in tonight.landmarks { unpaired[folder.path] = position }
-  Comparison { tonight, present, unpaired }
+  var positions = Map<Text, Int>()
+  for position, folder in tonight.landmarks { positions[folder.path] = position }
+  unpaired: List<ByteCount?> = tonight.landmarks.map(folder => some(folder.contents.bytes))
+  Comparison { tonight, present, positions, unpaired }
 }
 
 fn Comparison.pair_landmarks(edit self, before: Snapshot, expected: Renames) -> Fates {
+  claim result.bytes() == bytes_in(before.landmarks)
+
   var fates = Fates {}, visible = List<Folder>()
-  for was in before.landmarks {
+  for at, was in before.landmarks {
+    invariant fates.bytes() + bytes_in(visible) == bytes_in(before.landmarks[..at])
+
     is_out_of_sight = @tonight.unreadable.covers(expected.apply(was.path))
     if is_out_of_sight { fates.missing.push(was) } else { visible.push(was) }
   }
 
   partners = matching.pair_up(visible, @tonight.landmarks)
   for from, was in visible {
+    invariant fates.bytes() + bytes_in(visible[from..]) == bytes_in(before.landmarks)
+
     if partners[from] is some(to) {
       now = @tonight.landmarks[to]
       if was.path != now.path { fates.moved.push(move_between(was, now)) }
@@ -199,12 +230,20 @@ fn Comparison.has_vanished(self, old_path: Str) -> Bool {
 }
 
 fn Comparison.count(edit self, path: Str, bytes: Int) {
+  claim @changes.values().sum() == (old @changes).values().sum() + bytes
+
   if bytes != 0 { @changes.get_or_insert(path, 0) += bytes }
 }
 
 fn Comparison.count_paired(edit self, was: Folder, position: Int) {
+  require @unpaired[position] is not none
+  proved require @knows_unpaired()
+  claim @knows_unpaired()
+  claim @unchanged() - @unpaired_bytes()
+    == (old self).unchanged() - (old self).unpaired_bytes() + was.contents.bytes
+
   path = @tonight.landmarks[position].path
-  @unpaired.swap_remove(path)
+  @unpaired[position] = none
 
   // A folder that was only partly read may have grown, but can't be known to have shrunk.
   edit now = @tonight.landmarks[position].contents
@@ -217,8 +256,19 @@ fn Comparison.count_paired(edit self, was: Folder, position: Int) {
 // Returns the landmarks that are gone. If `is_wary`, those include any that has none of its files
 // left, since another may have been made in its place.
 fn Comparison.count_landmarks(edit self, fates: Fates, is_wary: Bool) -> List<Folder> {
+  proved require @knows_unpaired()
+  claim @unchanged() - @unpaired_bytes() + bytes_in(result)
+    == (old self).unchanged() - (old self).unpaired_bytes() + fates.bytes()
+
   var missing = copy fates.missing, gone = List<Folder>()
-  for (was, position) in fates.paired {
+  for at, (was, position) in fates.paired {
+    invariant @knows_unpaired()
+    invariant @unchanged() - @unpaired_bytes() + bytes_in(missing)
+      == (old self).unchanged()
+        - (old self).unpaired_bytes()
+        + bytes_in(fates.missing)
+        + fates.paired[..at].sum(pair => pair.0.contents.bytes)
+
     if is_wary and @is_replaced(was, position) {
       missing.push(was)
     } else {
@@ -226,9 +276,15 @@ fn Comparison.count_landmarks(edit self, fates: Fates, is_wary: Bool) -> List<Fo
     }
   }
 
-  for was in missing {
+  for at, was in missing {
+    invariant @knows_unpaired()
+    invariant @unchanged() - @unpaired_bytes() + bytes_in(gone) + bytes_in(missing[at..])
+      == (old self).unchanged() - (old self).unpaired_bytes() + fates.bytes()
+
     path = @renames.apply(was.path)
-    if @unpaired.get(path) is some(position) and not (is_wary and @is_replaced(was, position)) {
+    if @positions.get(path) is some(position)
+        and @unpaired[position] is not none
+        and not (is_wary and @is_replaced(was, position)) {
       @count_paired(was, position)
     } else if @tonight.unreadable.covers(path) {
       @tonight.landmarks.push(Folder { path, contents: was.contents })
@@ -270,6 +326,8 @@ fn Comparison.may_have_become(
 }
 
 fn Comparison.count_deleted(edit self, gone: [Folder], found: [Move]) {
+  claim @unchanged() == (old self).unchanged() + bytes_in(gone)
+
   var origins: Map<Text, Text> = Map.of(found, move => (move.to, move.from))
   for was in gone {
     // In a rotation, each backup moves over the next, and a new one takes the first name. The one
@@ -283,6 +341,8 @@ fn Comparison.count_deleted(edit self, gone: [Folder], found: [Move]) {
 
 // Takes the folders that are gone to have been moved into this unreadable one.
 fn Comparison.keep_out_of_sight(edit self, gone: [Folder], hideout: Str) {
+  claim @unchanged() == (old self).unchanged() + bytes_in(gone)
+
   var guessed = Map<Text, Move>()
   for was in gone {
     path = @renames.apply(was.path)
@@ -300,30 +360,53 @@ fn Comparison.keep_out_of_sight(edit self, gone: [Folder], hideout: Str) {
 // A folder that's left unpaired is either new or was pooled. A small one is set against its pool.
 // Most of a larger one is new for certain, since no pooled folder was larger than the grain.
 fn Comparison.count_unpaired(edit self, grain: Int, edit pool_changes: Map<Text, Int>) {
+  claim @changes.values().sum() + pool_changes.values().sum()
+    == (old @changes).values().sum() + (old pool_changes).values().sum() + @unpaired_bytes()
+
   small = 2 * grain  // This leaves a pooled folder room to grow.
-  sizes = @unpaired.map((path, position) => (path, @tonight.landmarks[position].contents.bytes))
-  for (path, bytes) in sizes {
-    if bytes <= small {
+  for at, unpaired in @unpaired {
+    invariant pool_changes.values().sum()
+      == (old pool_changes).values().sum()
+        + @unpaired[..at].sum(each => if each is some(bytes) and bytes <= small {
+          bytes
+        } else {
+          0
+        })
+
+    if unpaired is some(bytes) and bytes <= small {
+      path = @tonight.landmarks[at].path
       pool_changes.get_or_insert(folders.owner(path, pool_changes), 0) += bytes
     }
   }
 
   doubtful = min(grain, pool_changes.values().sum(change => max(-change, 0)))
-  for (path, bytes) in sizes {
-    if bytes <= small { continue }
-    pool_changes.get_or_insert(folders.owner(path, pool_changes), 0) += doubtful
-    @count(path, bytes - doubtful)
+  spec so_far = @changes.values().sum() + pool_changes.values().sum()
+  for at in 0..@unpaired.size {
+    invariant @changes.values().sum() + pool_changes.values().sum()
+      == so_far
+        + @unpaired[..at].sum(each => if each is some(bytes) and bytes > small { bytes } else { 0 })
+
+    if @unpaired[at] is some(bytes) and bytes > small {
+      path = @tonight.landmarks[at].path
+      pool_changes.get_or_insert(folders.owner(path, pool_changes), 0) += doubtful
+      @count(path, bytes - doubtful)
+    }
   }
 }
 
 // Returns whether any pooled bytes went out of sight.
 fn Comparison.count_pools(edit self, before: Snapshot) -> Bool {
+  claim @unchanged()
+    == (old self).unchanged() - @unpaired_bytes() + before.total() - bytes_in(before.landmarks)
+
   var pools = Map<Text, Int>()
   for path, bytes in before.pools { pools.get_or_insert(@renames.apply(path), 0) -= bytes }
+  prove pools.values().sum() == -before.pools.values().sum()
   @count_unpaired(before.grain, edit pools)
 
   was_unreadable = before.unreadable.renamed(@renames)
   was_hidden = before.hidden.map(group => group.renamed(@renames))
+  prove was_hidden.sum(group => group.bytes) == before.hidden.sum(group => group.bytes)
 
   // If an assumed move is wrong, the unreadable folder was there all along, in the pool around it.
   departed = @moved_out_of_sight.flat_map(from => {
@@ -334,11 +417,17 @@ fn Comparison.count_pools(edit self, before: Snapshot) -> Bool {
     })
   })
 
-  @tonight.hidden = @tonight.unreadable.hide(was_unreadable, was_hidden, departed, edit pools)
-  if not @tonight.hidden.is_empty() { @tonight.grain = before.grain }
+  hidden = @tonight.unreadable.hide(was_unreadable, was_hidden, departed, edit pools)
+  if not hidden.is_empty() { @tonight.grain = before.grain }
+  @tonight.hidden += hidden
+  @count_beyond_moves(pools)
+  hidden.any(group => not was_hidden.has(group))
+}
+
+fn Comparison.count_beyond_moves(edit self, pools: Map<Text, Int>) {
+  claim @changes.values().sum() == (old @changes).values().sum() + pools.values().sum()
 
   certain = moves.beyond_moves(pools.values())
   for position, bytes in certain { @count(pools.key_at(position), bytes) }
   @count(folders.top, pools.values().sum() - certain.sum())
-  @tonight.hidden.any(group => not was_hidden.has(group))
 }

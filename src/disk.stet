@@ -27,10 +27,17 @@ pub table Detail | landmarks: Size | tracks: Size | moves_per_night: Size | days
 // A folder with less than a millionth of the bytes in use is pooled, however much room there is.
 const landmark_share = 1_000_000
 
+// Each night's changes add up, and the latest night's bytes are those of the snapshot.
+pub spec fn Disk.adds_up(self) -> Bool {
+  @history.adds_up() and @history.nights[@history.nights.size - 1].used == @snapshot.total()
+}
+
 pub type Problem = before_latest(Day) | too_large
 
 // The listing for `first_day` becomes the baseline, so none of it counts as growth.
 pub fn Disk.empty(first_day: Day) -> Disk {
+  claim result.adds_up()
+
   Disk {
     capacity: 0,
     history: History { nights: [Night { day: first_day, used: 0 }] },
@@ -41,6 +48,8 @@ pub fn Disk.empty(first_day: Day) -> Disk {
 pub fn Disk.used(self) -> ByteCount { @history.latest().used }
 
 pub fn Disk.record(edit self, day: Day, listing: Listing) {
+  claim if (old self).adds_up() { @adds_up() }
+
   if day < @history.latest().day { fail Problem.before_latest(@history.latest().day) }
   found = comparison.compare(@snapshot, listing)
   used = ByteCount.of(found.tonight.bytes()) else fail Problem.too_large
@@ -49,17 +58,13 @@ pub fn Disk.record(edit self, day: Day, listing: Listing) {
   @history.add(Night { day, used, moves: found.moves }, found.changes)
   @snapshot = take found.tonight
   @prune(:full)
-  for path, edit track in @history.tracks {
-    if @snapshot.unreadable.covers(path) {
-      track.unread_days.add(day)
-    } else {
-      track.unread_days.swap_remove(day)
-    }
-  }
+  @history.mark_unread(@snapshot.unreadable)
 }
 
 // Takes the room that was left on the latest night.
 pub fn Disk.record_free(edit self, free: ByteCount) {
+  claim if (old self).adds_up() { @adds_up() }
+
   @capacity = ByteCount.of(@used() + free) else fail Problem.too_large
   @history.nights[@history.nights.size - 1].measured_capacity = @capacity
 }
@@ -73,6 +78,8 @@ fn Disk.renames_of_sources(self, renames: Renames) -> Renames {
 }
 
 pub fn Disk.prune(edit self, detail: Detail) {
+  claim if (old self).adds_up() { @adds_up() }
+
   @history.keep_days(detail.days)
   @history.keep_moves(detail.moves_per_night)
   @history.prune(@snapshot.sizes(), detail.tracks)

@@ -3,6 +3,7 @@ import ./amounts { ByteCount }
 import ./days { Day }
 import ./folders
 import ./moves { Move, Renames }
+import ./unreadable { Unreadable }
 
 // Long enough to see a monthly cycle four times.
 pub const max_days = 124
@@ -102,6 +103,21 @@ fn History.count(edit self, day: Day, changes: Map<Text, Int>) {
 
   for path, bytes in changes {
     @tracks.get_or_insert(path, Track {}).changes.get_or_insert(day, 0) += bytes
+  }
+}
+
+// Notes which tracks couldn't be read on the latest night.
+pub fn History.mark_unread(edit self, unreadable: Unreadable) {
+  claim identical(@nights, old @nights)
+  claim if (old self).adds_up() { @adds_up() }
+
+  day = @latest().day
+  for path, edit track in @tracks {
+    if unreadable.covers(path) {
+      track.unread_days.add(day)
+    } else {
+      track.unread_days.swap_remove(day)
+    }
   }
 }
 

@@ -114,6 +114,8 @@ fn update_state(folder: Path, change: pure fn(edit State) fails Refusal) {
 }
 
 fn record(edit current: State, name: Str, day: Day, tonight: Listing, options: Record) {
+  claim if (old current).adds_up() { current.adds_up() }
+
   if not current.disks.has(name) and options.capacity is none and options.free is none {
     fail Refusal { message: "{name} is a new disk, so it needs --capacity or --free" }
   }

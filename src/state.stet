@@ -8,6 +8,10 @@ import ./history { Night, kept_readings }
 pub data State { limit: ByteCount = 4 << 20, disks: Map<Text, Disk> = Map() }
 pub State is Bytes { is_saved = true }
 
+pub spec fn State.adds_up(self) -> Bool {
+  every _, each_disk in @disks { each_disk.adds_up() }
+}
+
 // Even with the least detail, the state would take this many bytes.
 pub data OverLimit { needed: Int }
 
@@ -17,6 +21,7 @@ const checksum_bytes = 4
 pub fn State.encode_within_limit(edit self) -> List<u8> {
   claim if succeeds { result.size <= old @limit }
   claim @limit == old @limit
+  claim if (old self).adds_up() { @adds_up() }
 
   for detail in Detail.all {
     if @size_with_every_reading() <= @limit { break }

@@ -7,6 +7,8 @@ import ./moves { Renames }
 pub data Hidden { behind: List<Text>, bytes: Int } where behind.size > 0
 
 pub fn Hidden.renamed(self, renames: Renames) -> Hidden {
+  claim result.bytes == @bytes
+
   Hidden { ..self, behind: @behind.map(path => renames.apply(path)) }
 }
 
@@ -53,18 +55,19 @@ pub fn Unreadable.hide(
   departed: [Suspect],  // These moved away from their pools tonight.
   edit pool_changes: Map<Text, Int>,
 ) -> List<Hidden> {
-  var hidden = List<Hidden>(), doubtful_pools = Set.of(departed.map(suspect => suspect.pool))
+  claim pool_changes.values().sum() - (old pool_changes).values().sum()
+    == result.sum(group => group.bytes) - was_hidden.sum(group => group.bytes)
+
+  var hidden = @hide_whole_pools(edit pool_changes)
+  var doubtful_pools = Set.of(departed.map(suspect => suspect.pool))
   var behind = @paths.keys().filter(path => not before.covers(path))
   behind += departed.map(suspect => suspect.path)
-  for pool, edit change in pool_changes {
-    if @covers(pool) and change < 0 {
-      hidden.push(Hidden { behind: [pool], bytes: -change })
-      change = 0
-    }
-  }
 
   // A group that has come partly or wholly into sight is given back, and may be hidden again below.
-  for group in was_hidden {
+  for at, group in was_hidden {
+    invariant pool_changes.values().sum() - (old pool_changes).values().sum()
+      == hidden.sum(each => each.bytes) - was_hidden[..at].sum(each => each.bytes)
+
     if group.behind.all(path => @covers(path)) {
       if group.bytes != 0 or not hidden.has(group) { hidden.push(group) }
       continue
@@ -81,20 +84,39 @@ pub fn Unreadable.hide(
   if behind.is_empty() { return hidden }
 
   // Bytes that came into sight may mask others that left it, so tonight's folders make one group.
-  var bytes = 0
+  bytes = take_back_losses(doubtful_pools, edit pool_changes)
+  if bytes > 0 { hidden.push(Hidden { behind: Set.of(behind).keys(), bytes }) }
+  hidden
+}
+
+// Hides all that's missing from the pools that are within unreadable folders.
+fn Unreadable.hide_whole_pools(self, edit pool_changes: Map<Text, Int>) -> List<Hidden> {
+  claim pool_changes.values().sum()
+    == (old pool_changes).values().sum() + result.sum(group => group.bytes)
+
+  var hidden = List<Hidden>()
   for pool, edit change in pool_changes {
-    if doubtful_pools.has(pool) and change < 0 {
-      bytes -= change
+    if @covers(pool) and change < 0 {
+      hidden.push(Hidden { behind: [pool], bytes: -change })
       change = 0
     }
+  }
+
+  hidden
+}
+
+// Returns the bytes that the pools are no longer taken to have lost.
+fn take_back_losses(doubtful_pools: Set<Text>, edit pool_changes: Map<Text, Int>) -> Int {
+  claim result >= 0 and pool_changes.values().sum() == (old pool_changes).values().sum() + result
+
+  seen = pool_changes.values().sum()
+  for pool, edit change in pool_changes {
+    if doubtful_pools.has(pool) and change < 0 { change = 0 }
   }
 
   // A small folder may have moved in from any other pool, and masked the loss or gone out of sight
   // itself. So the pools don't lose anything on the whole.
   shortfall = max(-pool_changes.values().sum(), 0)
   pool_changes.get_or_insert(folders.top, 0) += shortfall
-  bytes += shortfall
-
-  if bytes > 0 { hidden.push(Hidden { behind: Set.of(behind).keys(), bytes }) }
-  hidden
+  pool_changes.values().sum() - seen
 }
