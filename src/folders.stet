@@ -7,8 +7,23 @@ pub fn normalize(path: Str) -> Text {
   path.split('/').filter(name => name != "" and name != ".").join("/")
 }
 
+// Whether `path` is this folder, or is somewhere below it.
+pub spec fn lies_in(path: [u8], folder: [u8]) -> Bool {
+  folder.size == 0
+    or path == folder
+    or (path.size > folder.size and path[..folder.size] == folder and path[folder.size] == '/')
+}
+
+pub proof fn lies_in_outer(path: [u8], inner: [u8], outer: [u8]) {
+  claim if lies_in(path, inner) and lies_in(inner, outer) { lies_in(path, outer) }
+}
+
 // The top is its own parent.
 pub fn parent(path: Str) -> Str {
+  claim every folder: Text {
+    lies_in(path, folder) == (path == folder or lies_in(result, folder))
+  }
+
   (before, after) = path.cut_last('/')
   if after is none { top } else { before }
 }
@@ -26,8 +41,19 @@ pub fn rebase(path: Str, from: Str, to: Str) -> Text { normalize("{to}/{path[fro
 
 // Returns the deepest folder that's wanted, among this one and those above it.
 pub fn nearest(path: Str, is_wanted: fn(Str) -> Bool) -> Text? {
+  claim if result is some(found) { lies_in(path, found) and is_wanted(found) }
+  claim if result is none {
+    every folder: Text { not (lies_in(path, folder) and is_wanted(folder)) }
+  }
+
   var folder = path[..]
   while not is_wanted(folder) {
+    invariant lies_in(path, folder)
+    invariant every other: Text {
+      if lies_in(path, other) and is_wanted(other) { lies_in(folder, other) }
+    }
+
+    proof lies_in_outer(path, folder, parent(folder))
     if folder == top { return none }
     folder = parent(folder)
   }
@@ -37,6 +63,8 @@ pub fn nearest(path: Str, is_wanted: fn(Str) -> Bool) -> Text? {
 
 // In a pruned tree, a folder's bytes belong to the nearest folder that was kept.
 pub fn owner<T>(path: Str, kept: Map<Text, T>) -> Text {
+  claim lies_in(path, result)
+
   nearest(path, folder => kept.has(folder)) else top
 }
 

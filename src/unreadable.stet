@@ -20,10 +20,20 @@ pub data Unreadable { paths: Set<Text> = Set() }
 
 // Returns the unreadable folder that `path` is in, if there is one.
 pub fn Unreadable.around(self, path: Str) -> Text? {
+  claim (result is not none) == @hides(path)
+
   folders.nearest(path, folder => @paths.has(folder))
 }
 
-pub fn Unreadable.covers(self, path: Str) -> Bool { @around(path) is not none }
+pub spec fn Unreadable.hides(self, path: [u8]) -> Bool {
+  any folder in @paths { folders.lies_in(path, folder) }
+}
+
+pub fn Unreadable.covers(self, path: Str) -> Bool {
+  claim result == @hides(path)
+
+  @around(path) is not none
+}
 
 pub fn Unreadable.renamed(self, renames: Renames) -> Unreadable {
   Unreadable { paths: Set.of(@paths.map(path => renames.apply(path))) }
