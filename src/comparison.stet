@@ -7,7 +7,7 @@ import ./listing { Listing }
 import ./matching
 import ./moves { Move, Renames }
 import ./snapshot { Snapshot }
-import ./unreadable { Hidden, Suspect, Unreadable }
+import ./unreadable { Hidden, Unreadable }
 
 pub type Comparison {
   pub tonight: Snapshot,  // It isn't pruned yet.
@@ -59,8 +59,78 @@ spec fn Fates.bytes(self) -> Int {
   @paired.sum(pair => pair.0.contents.bytes) + bytes_in(@missing)
 }
 
+spec fn Fates.are_among(self, earlier: [Folder]) -> Bool {
+  (every pair in @paired { earlier.has(pair.0) }) and every was in @missing { earlier.has(was) }
+}
+
+spec fn Comparison.frees(self, path: Text) -> Bool { (@changes.get(path) else 0) < 0 }
+
+// Whether a remembered folder is listed again with fewer bytes, and was or is at this path.
+spec fn has_shrunk(earlier: [Folder], listed: [Folder], renames: Renames, path: Text) -> Bool {
+  any was in earlier {
+    any now in listed {
+      was.contents.shares_any_name_with(now.contents)
+        and now.contents.bytes < was.contents.bytes
+        and (path == now.path or path == renames.apply(was.path))
+    }
+  }
+}
+
+spec fn Comparison.frees_only_shrunk(
+  self,
+  earlier: [Folder],
+  listed: [Folder],
+  is_wary: Bool,
+) -> Bool {
+  every path: Text {
+    not @frees(path)
+      or (not @tonight.unreadable.hides(path)
+        and (not is_wary or has_shrunk(earlier, listed, @renames, path)))
+  }
+}
+
+spec fn Comparison.keeps_unpaired(self, listed: [Folder]) -> Bool {
+  @unpaired.size <= listed.size
+    and @unpaired.size <= @tonight.landmarks.size
+    and every at, bytes in @unpaired {
+      bytes is none or identical(@tonight.landmarks[at], listed[at])
+    }
+}
+
+spec fn Comparison.frees_no_more_than(self, before: Comparison) -> Bool {
+  every path: Text { not @frees(path) or before.frees(path) }
+}
+
+spec fn Comparison.frees_no_more_unread(self, before: Comparison) -> Bool {
+  every path: Text {
+    not @frees(path) or before.frees(path) or not @tonight.unreadable.hides(path)
+  }
+}
+
+spec fn has_turned_unreadable(was: Folder, before: Snapshot, tonight: Unreadable) -> Bool {
+  tonight.hides(was.path) and not before.unreadable.hides(was.path)
+}
+
 pub fn compare(before: Snapshot, listing: Listing) -> Comparison {
   claim result.changes.values().sum() == result.tonight.total() - before.total()
+  claim if listing.unreadable.is_empty() { result.tonight.total() == listing.bytes }
+
+  // Nothing in an unreadable folder is counted as freed.
+  claim identical(result.tonight.unreadable.paths, listing.unreadable)
+  claim every path: Text {
+    not (result.frees(path) and result.tonight.unreadable.hides(path))
+  }
+
+  // Nor is anything that may have gone out of sight along with a folder that's remembered. On that
+  // night, a folder has to be seen to have shrunk.
+  claim if any was in before.landmarks {
+    has_turned_unreadable(was, before, result.tonight.unreadable)
+  } {
+    every path: Text {
+      not result.frees(path)
+        or has_shrunk(before.landmarks, listing.folders(), result.renames, path)
+    }
+  }
 
   var comparison = Comparison.of(listing)
   var fates = comparison.pair_landmarks(before, Renames {})
@@ -72,10 +142,14 @@ pub fn compare(before: Snapshot, listing: Listing) -> Comparison {
   }
 
   hideouts = comparison.find_hideouts(before, fates.missing)
-  gone = comparison.count_landmarks(fates, is_wary: not hideouts.paths.is_empty())
+  gone = comparison.count_landmarks(
+    fates,
+    proof_only(before.landmarks),
+    is_wary: not hideouts.paths.is_empty(),
+  )
 
   // A pooled folder that turns unreadable only shows by the bytes that it hides.
-  has_hidden_more = comparison.count_pools(before)
+  has_hidden_more = comparison.count_pools(before, hideouts.paths)
   is_out_of_sight = not hideouts.paths.is_empty()
     and (hideouts.is_likely
       or has_hidden_more
@@ -98,6 +172,9 @@ pub fn compare(before: Snapshot, listing: Listing) -> Comparison {
 fn Comparison.of(listing: Listing) -> Comparison {
   claim result.changes.is_empty() and result.knows_unpaired()
   claim result.tonight.total() == listing.bytes and result.unpaired_bytes() == listing.bytes
+  claim identical(result.tonight.landmarks, listing.folders())
+  claim identical(result.tonight.unreadable.paths, listing.unreadable)
+  claim result.moved_out_of_sight.is_empty()
 
   tonight = Snapshot {
     landmarks: listing.folders(),
@@ -113,10 +190,13 @@ fn Comparison.of(listing: Listing) -> Comparison {
 
 fn Comparison.pair_landmarks(edit self, before: Snapshot, expected: Renames) -> Fates {
   claim result.bytes() == bytes_in(before.landmarks)
+  claim result.are_among(before.landmarks)
 
   var fates = Fates {}, visible = List<Folder>()
   for at, was in before.landmarks {
     invariant fates.bytes() + bytes_in(visible) == bytes_in(before.landmarks[..at])
+    invariant fates.are_among(before.landmarks)
+      and every each in visible { before.landmarks.has(each) }
 
     is_out_of_sight = @tonight.unreadable.covers(expected.apply(was.path))
     if is_out_of_sight { fates.missing.push(was) } else { visible.push(was) }
@@ -125,6 +205,7 @@ fn Comparison.pair_landmarks(edit self, before: Snapshot, expected: Renames) -> 
   partners = matching.pair_up(visible, @tonight.landmarks)
   for from, was in visible {
     invariant fates.bytes() + bytes_in(visible[from..]) == bytes_in(before.landmarks)
+    invariant fates.are_among(before.landmarks)
 
     if partners[from] is some(to) {
       now = @tonight.landmarks[to]
@@ -167,6 +248,17 @@ fn Comparison.find_moves(edit self, before: Snapshot, found: [Move]) {
 // that's partly in sight again. Any other can't be one, or nothing could be deleted on a disk that
 // has a lost+found.
 fn Comparison.find_hideouts(edit self, before: Snapshot, missing: [Folder]) -> Hideouts {
+  claim if any was in before.landmarks { has_turned_unreadable(was, before, @tonight.unreadable) } {
+    result.is_likely and not result.paths.is_empty()
+  }
+
+  claim if @tonight.unreadable.paths.is_empty() and (old @moved_out_of_sight).is_empty() {
+    result.paths.is_empty()
+  }
+
+  swallowed = before.landmarks
+    .filter(was => not before.unreadable.covers(was.path))
+    .filter_map(was => @tonight.unreadable.around(was.path))
   was_unreadable = before.unreadable.renamed(@renames)
   closed = @tonight.unreadable.paths.keys().filter(path => not was_unreadable.covers(path)).sorted()
   known = folders.with_ancestors(before.sizes().keys().map(path => @renames.apply(path)))
@@ -180,8 +272,9 @@ fn Comparison.find_hideouts(edit self, before: Snapshot, missing: [Folder]) -> H
   )
 
   Hideouts {
-    paths: Set.of(closed + reopened + assumed).keys(),
-    is_likely: closed.any(path => known.has(path))
+    paths: Set.of(closed + reopened + assumed + swallowed).keys(),
+    is_likely: not swallowed.is_empty()
+      or closed.any(path => known.has(path))
       or not reopened.is_empty()
       or @moved_out_of_sight.any(from => not before.unreadable.covers(from)),
     is_guess: not reopened.is_empty() or @moved_out_of_sight.any(from => holders.has(from)),
@@ -197,6 +290,8 @@ fn Comparison.find_moves_out_of_sight(
   missing: [Folder],
   known: Set<Text>,
 ) {
+  claim if @tonight.unreadable.paths.is_empty() { @moved_out_of_sight == old @moved_out_of_sight }
+
   strangers = @tonight.unreadable.paths.keys().filter(path => not known.has(path)).sorted()
   if strangers.is_empty() { return }
   by_name: Map<Text, Text> = Map.of(strangers, path => (folders.name(path), path))
@@ -231,6 +326,9 @@ fn Comparison.has_vanished(self, old_path: Str) -> Bool {
 
 fn Comparison.count(edit self, path: Str, bytes: Int) {
   claim @changes.values().sum() == (old @changes).values().sum() + bytes
+  claim every other: Text {
+    not @frees(other) or (old self).frees(other) or (other == path and bytes < 0)
+  }
 
   if bytes != 0 { @changes.get_or_insert(path, 0) += bytes }
 }
@@ -241,6 +339,23 @@ fn Comparison.count_paired(edit self, was: Folder, position: Int) {
   claim @knows_unpaired()
   claim @unchanged() - @unpaired_bytes()
     == (old self).unchanged() - (old self).unpaired_bytes() + was.contents.bytes
+  claim if @tonight.unreadable.paths.is_empty() { @tonight.total() == (old @tonight).total() }
+  claim @tonight.landmarks.size == old @tonight.landmarks.size
+  claim every at, bytes in @unpaired {
+    bytes is none
+      or (old @unpaired)[at] is not none
+        and identical(@tonight.landmarks[at], (old @tonight.landmarks)[at])
+  }
+
+  claim every path: Text {
+    listed = (old @tonight.landmarks)[position]
+    not @frees(path)
+      or (old self).frees(path)
+      or (not @tonight.unreadable.hides(path)
+        and not @tonight.unreadable.hides(listed.path)
+        and listed.contents.bytes < was.contents.bytes
+        and (path == listed.path or path == @renames.apply(was.path)))
+  }
 
   path = @tonight.landmarks[position].path
   @unpaired[position] = none
@@ -250,19 +365,31 @@ fn Comparison.count_paired(edit self, was: Folder, position: Int) {
   if now.bytes < was.contents.bytes and @tonight.unreadable.covers(path) { now = was.contents }
 
   change = now.bytes - was.contents.bytes
-  if change > 0 { @count(path, change) } else { @count(@renames.apply(was.path), change) }
+  origin = @renames.apply(was.path)
+  @count(if change < 0 and not @tonight.unreadable.covers(origin) { origin } else { path }, change)
 }
 
 // Returns the landmarks that are gone. If `is_wary`, those include any that has none of its files
 // left, since another may have been made in its place.
-fn Comparison.count_landmarks(edit self, fates: Fates, is_wary: Bool) -> List<Folder> {
-  proved require @knows_unpaired()
+fn Comparison.count_landmarks(
+  edit self,
+  fates: Fates,
+  earlier: ProofOnly<[Folder]>,
+  is_wary: Bool,
+) -> List<Folder> {
+  proved require @knows_unpaired() and @changes.is_empty() and fates.are_among(earlier)
+  claim @frees_only_shrunk(earlier, old @tonight.landmarks, is_wary)
+  claim every was in result { not @tonight.unreadable.hides(@renames.apply(was.path)) }
+  claim if @tonight.unreadable.paths.is_empty() { @tonight.total() == (old @tonight).total() }
   claim @unchanged() - @unpaired_bytes() + bytes_in(result)
     == (old self).unchanged() - (old self).unpaired_bytes() + fates.bytes()
 
   var missing = copy fates.missing, gone = List<Folder>()
   for at, (was, position) in fates.paired {
-    invariant @knows_unpaired()
+    invariant @knows_unpaired() and @keeps_unpaired(old @tonight.landmarks)
+    invariant @frees_only_shrunk(earlier, old @tonight.landmarks, is_wary)
+    invariant if @tonight.unreadable.paths.is_empty() { @tonight.total() == (old @tonight).total() }
+    invariant every each in missing { earlier.has(each) }
     invariant @unchanged() - @unpaired_bytes() + bytes_in(missing)
       == (old self).unchanged()
         - (old self).unpaired_bytes()
@@ -277,7 +404,10 @@ fn Comparison.count_landmarks(edit self, fates: Fates, is_wary: Bool) -> List<Fo
   }
 
   for at, was in missing {
-    invariant @knows_unpaired()
+    invariant @knows_unpaired() and @keeps_unpaired(old @tonight.landmarks)
+    invariant @frees_only_shrunk(earlier, old @tonight.landmarks, is_wary)
+    invariant if @tonight.unreadable.paths.is_empty() { @tonight.total() == (old @tonight).total() }
+    invariant every each in missing { earlier.has(each) }
     invariant @unchanged() - @unpaired_bytes() + bytes_in(gone) + bytes_in(missing[at..])
       == (old self).unchanged() - (old self).unpaired_bytes() + fates.bytes()
 
@@ -326,6 +456,8 @@ fn Comparison.may_have_become(
 }
 
 fn Comparison.count_deleted(edit self, gone: [Folder], found: [Move]) {
+  proved require every was in gone { not @tonight.unreadable.hides(@renames.apply(was.path)) }
+  claim @frees_no_more_unread(old self)
   claim @unchanged() == (old self).unchanged() + bytes_in(gone)
 
   var origins: Map<Text, Text> = Map.of(found, move => (move.to, move.from))
@@ -335,7 +467,8 @@ fn Comparison.count_deleted(edit self, gone: [Folder], found: [Move]) {
     path = @renames.apply(was.path)
     var first = copy path
     while origins.swap_remove(first) is some(origin) { first = origin }
-    @count(if @present.has(first) { first } else { path }, -was.contents.bytes)
+    is_listed = @present.has(first) and not @tonight.unreadable.covers(first)
+    @count(if is_listed { first } else { path }, -was.contents.bytes)
   }
 }
 
@@ -360,6 +493,7 @@ fn Comparison.keep_out_of_sight(edit self, gone: [Folder], hideout: Str) {
 // A folder that's left unpaired is either new or was pooled. A small one is set against its pool.
 // Most of a larger one is new for certain, since no pooled folder was larger than the grain.
 fn Comparison.count_unpaired(edit self, grain: Int, edit pool_changes: Map<Text, Int>) {
+  claim @frees_no_more_than(old self)
   claim @changes.values().sum() + pool_changes.values().sum()
     == (old @changes).values().sum() + (old pool_changes).values().sum() + @unpaired_bytes()
 
@@ -395,7 +529,13 @@ fn Comparison.count_unpaired(edit self, grain: Int, edit pool_changes: Map<Text,
 }
 
 // Returns whether any pooled bytes went out of sight.
-fn Comparison.count_pools(edit self, before: Snapshot) -> Bool {
+fn Comparison.count_pools(edit self, before: Snapshot, hideouts: [Text]) -> Bool {
+  claim @frees_no_more_unread(old self)
+  claim hideouts.is_empty() or @frees_no_more_than(old self)
+  claim if @tonight.unreadable.paths.is_empty() and hideouts.is_empty() {
+    @tonight.total() == (old @tonight).total()
+  }
+
   claim @unchanged()
     == (old self).unchanged() - @unpaired_bytes() + before.total() - bytes_in(before.landmarks)
 
@@ -409,15 +549,11 @@ fn Comparison.count_pools(edit self, before: Snapshot) -> Bool {
   prove was_hidden.sum(group => group.bytes) == before.hidden.sum(group => group.bytes)
 
   // If an assumed move is wrong, the unreadable folder was there all along, in the pool around it.
-  departed = @moved_out_of_sight.flat_map(from => {
-    to = @renames.apply(from)
-    [from, to].map(path => Suspect {
-      pool: @renames.apply(folders.owner(path, before.pools)),
-      path: to,
-    })
+  left_pools = @moved_out_of_sight.flat_map(from => {
+    [from, @renames.apply(from)].map(path => @renames.apply(folders.owner(path, before.pools)))
   })
 
-  hidden = @tonight.unreadable.hide(was_unreadable, was_hidden, departed, edit pools)
+  hidden = @tonight.unreadable.hide(was_unreadable, was_hidden, hideouts, left_pools, edit pools)
   if not hidden.is_empty() { @tonight.grain = before.grain }
   @tonight.hidden += hidden
   @count_beyond_moves(pools)
@@ -425,6 +561,9 @@ fn Comparison.count_pools(edit self, before: Snapshot) -> Bool {
 }
 
 fn Comparison.count_beyond_moves(edit self, pools: Map<Text, Int>) {
+  proved require @tonight.unreadable.spares(pools)
+  claim @frees_no_more_unread(old self)
+  claim pools.values().sum() < 0 or @frees_no_more_than(old self)
   claim @changes.values().sum() == (old @changes).values().sum() + pools.values().sum()
 
   certain = moves.beyond_moves(pools.values())

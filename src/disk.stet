@@ -48,6 +48,7 @@ pub fn Disk.empty(first_day: Day) -> Disk {
 pub fn Disk.used(self) -> ByteCount { @history.latest().used }
 
 pub fn Disk.record(edit self, day: Day, listing: Listing) {
+  claim if succeeds and listing.unreadable.is_empty() { @used() == listing.bytes }
   claim if (old self).adds_up() { @adds_up() }
 
   if day < @history.latest().day { fail Problem.before_latest(@history.latest().day) }
@@ -78,6 +79,7 @@ fn Disk.renames_of_sources(self, renames: Renames) -> Renames {
 }
 
 pub fn Disk.prune(edit self, detail: Detail) {
+  claim @used() == (old self).used()
   claim if (old self).adds_up() { @adds_up() }
 
   @history.keep_days(detail.days)

@@ -70,6 +70,10 @@ pub fn beyond_moves(changes: [Int]) -> List<Int> {
   // Growth is counted in full when no pool lost anything.
   claim if changes.all(change => change >= 0) { result == changes }
 
+  // Nothing is freed from a pool that lost nothing, or from any if they lost nothing on the whole.
+  claim every at, change in result { change >= 0 or (changes[at] < 0 and changes.sum() < 0) }
+  claim if changes.sum() >= 0 { result.sum() <= changes.sum() }
+
   gained = changes.sum(change => max(change, 0))
   lost = changes.sum(change => max(-change, 0))
   changes.map(change => if change > 0 { max(change - lost, 0) } else { min(change + gained, 0) })

@@ -12,9 +12,6 @@ pub fn Hidden.renamed(self, renames: Renames) -> Hidden {
   Hidden { ..self, behind: @behind.map(path => renames.apply(path)) }
 }
 
-// An unreadable folder that may hold some of a pool's bytes.
-pub data Suspect { pool: Text, path: Text }
-
 // The folders that couldn't be read on one night.
 pub data Unreadable { paths: Set<Text> = Set() }
 
@@ -41,6 +38,12 @@ pub fn Unreadable.renamed(self, renames: Renames) -> Unreadable {
 
 // Returns as much of these folders as is unreadable.
 fn Unreadable.parts_of(self, wholes: [Text]) -> List<Text> {
+  claim if result.is_empty() {
+    every whole in wholes { not @hides(whole) }
+  }
+
+  claim if @paths.is_empty() { result.is_empty() }
+
   readable = Set.of(wholes.filter(whole => not @covers(whole)))
   wholes.filter(whole => @covers(whole)) + @paths.keys()
     .filter(path => folders.nearest(path, folder => readable.has(folder)) is not none)
@@ -48,11 +51,18 @@ fn Unreadable.parts_of(self, wholes: [Text]) -> List<Text> {
 
 // If a guess can be partly checked tonight, returns the folders in which its bytes may still be.
 pub fn Unreadable.left_of_guesses(self, was_hidden: [Hidden], renames: Renames) -> List<Text> {
+  claim if @paths.is_empty() { result.is_empty() }
+
   was_hidden
     .filter(group => group.bytes == 0)
     .map(group => group.renamed(renames))
     .filter(group => not group.behind.all(path => @covers(path)))
     .flat_map(group => @parts_of(group.behind))
+}
+
+// No pool within an unreadable folder is taken to have lost anything.
+pub spec fn Unreadable.spares(self, pool_changes: Map<Text, Int>) -> Bool {
+  every pool, change in pool_changes { change >= 0 or not @hides(pool) }
 }
 
 // Corrects the change that was seen in each pool for what went out of sight or came back into it,
@@ -62,21 +72,32 @@ pub fn Unreadable.hide(
   self,
   before: Unreadable,
   was_hidden: [Hidden],
-  departed: [Suspect],  // These moved away from their pools tonight.
+  hideouts: [Text],    // Whatever is gone tonight may be in these.
+  left_pools: [Text],  // Something may have moved out of sight from these.
   edit pool_changes: Map<Text, Int>,
 ) -> List<Hidden> {
   claim pool_changes.values().sum() - (old pool_changes).values().sum()
     == result.sum(group => group.bytes) - was_hidden.sum(group => group.bytes)
+  claim @spares(pool_changes)
+  claim hideouts.is_empty() or pool_changes.values().sum() >= 0
+  claim if @paths.is_empty() and hideouts.is_empty() { result.is_empty() }
 
   var hidden = @hide_whole_pools(edit pool_changes)
-  var doubtful_pools = Set.of(departed.map(suspect => suspect.pool))
-  var behind = @paths.keys().filter(path => not before.covers(path))
-  behind += departed.map(suspect => suspect.path)
+  var doubtful_pools = Set.of(left_pools)
+  var behind = @paths.keys().filter(path => not before.covers(path)) + hideouts
 
   // A group that has come partly or wholly into sight is given back, and may be hidden again below.
   for at, group in was_hidden {
     invariant pool_changes.values().sum() - (old pool_changes).values().sum()
       == hidden.sum(each => each.bytes) - was_hidden[..at].sum(each => each.bytes)
+    invariant every pool, change in pool_changes {
+      change >= 0 or not @hides(pool) or (doubtful_pools.has(pool) and not behind.is_empty())
+    }
+
+    invariant hideouts.is_empty() or not behind.is_empty()
+    invariant if @paths.is_empty() and hideouts.is_empty() {
+      hidden.is_empty() and behind.is_empty()
+    }
 
     if group.behind.all(path => @covers(path)) {
       if group.bytes != 0 or not hidden.has(group) { hidden.push(group) }
@@ -85,6 +106,12 @@ pub fn Unreadable.hide(
 
     still_unreadable = @parts_of(group.behind)
     pool = folders.owner(still_unreadable.first() else group.behind[0], pool_changes)
+    prove if still_unreadable.is_empty() { not @hides(pool) } by {
+      prove every folder in @paths { not folders.lies_in(pool, folder) } by {
+        folders.lies_in_outer(group.behind[0], pool, folder)
+      }
+    }
+
     pool_changes.get_or_insert(pool, 0) -= group.bytes
     doubtful_pools.add(pool)
     behind += still_unreadable
@@ -103,6 +130,8 @@ pub fn Unreadable.hide(
 fn Unreadable.hide_whole_pools(self, edit pool_changes: Map<Text, Int>) -> List<Hidden> {
   claim pool_changes.values().sum()
     == (old pool_changes).values().sum() + result.sum(group => group.bytes)
+  claim @spares(pool_changes)
+  claim if @paths.is_empty() { result.is_empty() }
 
   var hidden = List<Hidden>()
   for pool, edit change in pool_changes {
@@ -118,6 +147,10 @@ fn Unreadable.hide_whole_pools(self, edit pool_changes: Map<Text, Int>) -> List<
 // Returns the bytes that the pools are no longer taken to have lost.
 fn take_back_losses(doubtful_pools: Set<Text>, edit pool_changes: Map<Text, Int>) -> Int {
   claim result >= 0 and pool_changes.values().sum() == (old pool_changes).values().sum() + result
+  claim pool_changes.values().sum() >= 0
+  claim every pool, change in pool_changes {
+    change >= 0 or (not doubtful_pools.has(pool) and ((old pool_changes).get(pool) else 0) < 0)
+  }
 
   seen = pool_changes.values().sum()
   for pool, edit change in pool_changes {
