@@ -19,12 +19,20 @@ pub fn account(history: History, start: Size, max_rows: Size) -> Account {
   claim result.total == history.nights[history.nights.size - 1].used - history.nights[start].used
   claim result.rows.sum(row => row.bytes) + result.remainder == result.total
 
-  from = history.nights[start].day
-  all = sources.find(history).flat_map(source => rows_of(source, history, from))
-  rows = most_notable(all, max_rows)
+  // The remainder is a difference, so it would absorb a mistake in any row. But each row is one of
+  // those that add up, and the remainder is just what the others come to.
+  claim if ranked_rows(history, start) returns all {
+    result.rows.size <= all.size
+      and identical(result.rows, all[..result.rows.size])
+      and if history.adds_up() and history.can_compare_with(start) {
+        result.remainder == all[result.rows.size..].sum(row => row.bytes)
+      }
+  }
+
+  rows = most_notable(ranked_rows(history, start), max_rows)
   total = history.latest().used - history.nights[start].used
   Account {
-    from,
+    from: history.nights[start].day,
     to: history.latest().day,
     rows,
     remainder: total - rows.sum(row => row.bytes),
@@ -32,7 +40,44 @@ pub fn account(history: History, start: Size, max_rows: Size) -> Account {
   }
 }
 
+// Returns the rows of every source, the weightiest first.
+fn ranked_rows(history: History, start: Size) -> List<Row> {
+  require start < history.nights.size
+  claim if history.adds_up() and history.can_compare_with(start) {
+    result.sum(row => row.bytes)
+      == history.nights[history.nights.size - 1].used - history.nights[start].used
+  }
+
+  found = sources.find(history)
+  var rows = List<Row>()
+  for at, source in found {
+    invariant if history.can_compare_with(start) {
+      rows.sum(row => row.bytes)
+        == found[..at].sum(each => sources.change_since(history, each.tracks, start))
+    }
+
+    rows += rows_of(source, history, history.nights[start].day)
+  }
+
+  proof nights_add_up(history, start)
+  rows.sort_by(row => (-row.weight(), row.path[..]))
+  rows
+}
+
+proof fn nights_add_up(history: History, start: Int) {
+  require 0 <= start < history.nights.size
+  decreases history.nights.size - start
+  claim if history.adds_up() {
+    history.nights[start + 1..].sum(night => history.change_on(night.day))
+      == history.nights[history.nights.size - 1].used - history.nights[start].used
+  }
+
+  if start + 1 < history.nights.size { nights_add_up(history, start + 1) }
+}
+
 fn rows_of(source: Source, history: History, from: Day) -> List<Row> {
+  claim result.sum(row => row.bytes) == source.pattern.change_after(from)
+
   splits = source.pattern.splits.filter(split => split.day > from)
   var rows: List<Row> = [
     Row {
@@ -47,7 +92,14 @@ fn rows_of(source: Source, history: History, from: Day) -> List<Row> {
     },
   ]
 
-  for split in splits {
+  prove splits.sum(split => split.bytes())
+    == splits.sum(split => split.steady)
+      + splits.sum(split => split.cycle)
+      + splits.sum(split => split.jump)
+  for at, split in splits {
+    invariant rows.sum(row => row.bytes) + splits[at..].sum(each => each.jump)
+      == source.pattern.change_after(from)
+
     if split.jump == 0 { continue }
     path = source.site_of(history, split.day, split.jump)
     rows.push(Row { kind: :jump(split.day), path, bytes: split.jump })
@@ -56,9 +108,13 @@ fn rows_of(source: Source, history: History, from: Day) -> List<Row> {
   rows
 }
 
-fn most_notable(rows: [Row], max_rows: Size) -> List<Row> {
-  ranked = rows.sorted_by(row => (-row.weight(), row.path[..]))
-  ranked.first_items(max_rows).filter(row => notable_share * row.weight() > ranked[0].weight())
+fn most_notable(ranked: [Row], max_rows: Size) -> List<Row> {
+  claim result.size <= min(max_rows, ranked.size) and identical(result, ranked[..result.size])
+
+  first = ranked.first_items(max_rows)
+  shown =
+    first.find_where(row => notable_share * row.weight() <= ranked[0].weight()) else first.size
+  first[..shown]
 }
 
 // A cycle is worth showing even when it ends where it began.

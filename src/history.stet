@@ -41,12 +41,29 @@ pub spec fn History.change_on(self, day: Day) -> Int {
   @tracks.entry_list().sum(entry => entry.value.change_on(day))
 }
 
+// What these tracks gained or lost on one night.
+pub spec fn History.change_in(self, paths: [Text], day: Day) -> Int {
+  paths.sum(path => if @tracks.get(path) is some(track) { track.change_on(day) } else { 0 })
+}
+
+pub spec fn History.is_in_order(self) -> Bool {
+  every i in 0..@nights.size {
+    every j in i + 1..@nights.size { @nights[i].day < @nights[j].day }
+  }
+}
+
+// Whether every track could be read on both the night at `start` and the latest.
+pub spec fn History.can_compare_with(self, start: Int) -> Bool {
+  0 <= start < @nights.size and @is_in_order() and every _, track in @tracks {
+    not track.unread_days.has(@nights[start].day)
+      and not track.unread_days.has(@nights[@nights.size - 1].day)
+  }
+}
+
 // The folders' changes add up to each night's change in the bytes in use.
 pub spec fn History.adds_up(self) -> Bool {
   nights = @nights
-  (every i in 0..nights.size {
-    every j in i + 1..nights.size { nights[i].day < nights[j].day }
-  })
+  @is_in_order()
     and (every at in 1..nights.size {
       @change_on(nights[at].day) == nights[at].used - nights[at - 1].used
     })

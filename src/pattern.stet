@@ -22,6 +22,20 @@ pub data Pattern {
   last_day: Day,
 }
 
+pub spec fn Split.bytes(self) -> Int { @steady + @cycle + @jump }
+
+// All that it changed by in the steps that ended after this day.
+pub spec fn Pattern.change_after(self, day: Day) -> Int {
+  @splits.filter(split => split.day > day).sum(split => split.bytes())
+}
+
+// Each step is split into parts that add up to it.
+pub spec fn Pattern.divides(self, steps: [Step]) -> Bool {
+  @splits.size == steps.size and every at, step in steps {
+    @splits[at].day == step.to and @splits[at].bytes() == step.bytes
+  }
+}
+
 data Level { day: Day, bytes: F64 }
 
 // How far above its last known size the folder may be on a later day.
@@ -32,6 +46,7 @@ pub fn Pattern.rise(self, day: Day) -> F64 {
 // The steps have to follow on from each other.
 pub fn fit(steps: [Step]) -> Pattern {
   require steps.size > 0
+  claim result.divides(steps)
 
   usual = routine.find(steps)
   stall = find_stall(steps, usual) else return fit_unbroken(steps, usual)
@@ -76,6 +91,8 @@ fn find_clears(steps: [Step], rhythm: Rhythm) -> List<Int> {
 }
 
 fn fit_unbroken(steps: [Step], usual: Routine) -> Pattern {
+  claim result.divides(steps)
+
   rhythm = usual.rhythm
   calm = without(steps, at => jump_at(usual, at))
   clears = if routine.rises_and_falls(calm) { find_clears(calm, rhythm) } else { [] }
@@ -111,7 +128,7 @@ fn fit_unbroken(steps: [Step], usual: Routine) -> Pattern {
 
 // `trend` is the growth beneath a cycle, or none if there's no cycle.
 fn split(step: Step, jump: Int, trend: Int?) -> Split {
-  claim result.steady + result.cycle + result.jump == step.bytes
+  claim result.steady + result.cycle + result.jump == step.bytes and result.day == step.to
 
   steady = trend else (step.bytes - jump)
   Split { day: step.to, steady, cycle: step.bytes - jump - steady, jump }

@@ -29,14 +29,105 @@ const tolerance = 0.1
 // A folder is the site of a jump if it accounts for this much of it.
 const site_share = 0.8
 
+// What these tracks gained or lost since the night at `start`.
+pub spec fn change_since(history: History, tracks: [Text], start: Int) -> Int {
+  if 0 <= start < history.nights.size {
+    history.nights[start + 1..].sum(night => history.change_in(tracks, night.day))
+  } else {
+    0
+  }
+}
+
+// Its pattern accounts for all that its tracks gained or lost since the night at `start`.
+pub spec fn Source.explains(self, history: History, start: Int) -> Bool {
+  0 <= start < history.nights.size
+    and @pattern.change_after(history.nights[start].day) == change_since(history, @tracks, start)
+}
+
 // A source that hasn't been read on two nights has no pattern, and is left out.
 pub fn find(history: History) -> List<Source> {
+  claim every start in 0..history.nights.size {
+    if history.can_compare_with(start) {
+      every source in result { source.explains(history, start) }
+    }
+  }
+
+  claim every start in 0..history.nights.size {
+    if history.can_compare_with(start) {
+      result.sum(source => change_since(history, source.tracks, start))
+        == history.nights[start + 1..].sum(night => history.change_on(night.day))
+    }
+  }
+
+  groups = group_tracks(history).into_list()
+  var found = List<Source>()
+  for at, (path, tracks) in groups {
+    invariant every start in 0..history.nights.size {
+      if history.can_compare_with(start) {
+        (every source in found { source.explains(history, start) })
+          and found.sum(source => change_since(history, source.tracks, start))
+            == groups[..at].sum(group => change_since(history, group.1, start))
+      }
+    }
+
+    if source_of(history, path, tracks) is some(source) { found.push(source) }
+  }
+
+  prove every start in 0..history.nights.size {
+    groups.sum(group => change_since(history, group.1, start))
+      == history.nights[start + 1..].sum(night => history.change_on(night.day))
+  } by {
+    sum_by_rows_or_columns(
+      groups,
+      history.nights[start + 1..],
+      (group, night) => history.change_in(group.1, night.day),
+      group => change_since(history, group.1, start),
+      night => history.change_on(night.day),
+    )
+  }
+
+  found
+}
+
+fn group_tracks(history: History) -> Map<Text, List<Text>> {
+  claim every day: Day {
+    change_in_groups(history, result, day) == history.change_on(day)
+  }
+
   heads = divide(history)
   var groups = history.tracks.keys().group_by(path => folders.owner(path, heads))
+  prove every day: Day {
+    change_in_groups(history, groups, day) == history.change_on(day)
+  } by {
+    sum_by_groups(
+      history.tracks.keys(),
+      path => folders.owner(path, heads),
+      groups,
+      path => if history.tracks.get(path) is some(track) { track.change_on(day) } else { 0 },
+    )
+  }
+
   join_pipelines(history, edit groups)
-  groups.filter_map((path, tracks) => {
-    Source { path, tracks, pattern: try pattern_of(history, path, series_of(history, tracks)) }
-  })
+  groups
+}
+
+spec fn change_in_groups(history: History, groups: Map<Text, List<Text>>, day: Day) -> Int {
+  groups.entry_list().sum(group => history.change_in(group.value, day))
+}
+
+fn source_of(history: History, path: Str, tracks: [Text]) -> Source? {
+  claim if result is some(source) { source.tracks == tracks }
+  claim every start in 0..history.nights.size {
+    if history.can_compare_with(start) {
+      if result is some(source) {
+        source.explains(history, start)
+      } else {
+        start == history.nights.size - 1
+      }
+    }
+  }
+
+  Source { path, tracks, pattern: try pattern_of(history, path, series_of(history, tracks)) }
 }
 
 // Returns the deepest folder that accounts for a jump.
@@ -92,6 +183,10 @@ fn divide(history: History) -> Map<Text, Series> {
 // If folders are written in one place, and keep being moved to another where they're deleted, the
 // first isn't growing and the second isn't shrinking. They're judged as one.
 fn join_pipelines(history: History, edit groups: Map<Text, List<Text>>) {
+  claim every day: Day {
+    change_in_groups(history, groups, day) == change_in_groups(history, old groups, day)
+  }
+
   for path in groups.keys() {
     own = pattern_of(history, path, series_of(history, groups[path])) else continue
     if own.rate >= 0.0 { continue }
@@ -106,8 +201,8 @@ fn join_pipelines(history: History, edit groups: Map<Text, List<Text>>) {
 
     if nights_fed.into_list().max_by(((_, count)) => count) is some((feeder, count))
         and count >= 2 {
-      groups[feeder] += copy groups[path]
-      groups.swap_remove(path)
+      joined = groups.swap_remove(path) else panic("a group is only joined in its own turn")
+      groups[feeder] += joined
     }
   }
 }
@@ -122,13 +217,40 @@ fn source_at(history: History, groups: Map<Text, List<Text>>, path: Str) -> Text
 }
 
 fn series_of(history: History, tracks: [Text]) -> Series {
+  claim result.size == history.nights.size
+  claim every at, night in history.nights { result[at] == history.change_in(tracks, night.day) }
+
   history.nights.map(night => tracks.sum(path => history.tracks[path].change_on(night.day)))
+}
+
+spec fn bytes_after(steps: [Step], day: Day) -> Int {
+  steps.filter(step => step.to > day).sum(step => step.bytes)
 }
 
 // A night on which the folder couldn't be read is treated like one with no listing at all.
 fn steps_of(history: History, path: Str, series: Series) -> List<Step> {
+  claim every start in 0..history.nights.size {
+    if history.can_compare_with(start) and series.size == history.nights.size {
+      bytes_after(result, history.nights[start].day) == series[start + 1..].sum()
+        and (not result.is_empty() or start == history.nights.size - 1)
+    }
+  }
+
   var steps = List<Step>(), last_read: Day? = none, bytes = 0
   for at, night in history.nights {
+    invariant every step in steps {
+      any earlier in 0..at { step.to == history.nights[earlier].day }
+    }
+
+    invariant every start in 0..at {
+      if history.can_compare_with(start) and series.size == history.nights.size {
+        last_read is not none
+          and bytes_after(steps, history.nights[start].day) + bytes == series[start + 1..at].sum()
+          and (at < history.nights.size
+            or (bytes == 0 and (start == at - 1 or not steps.is_empty())))
+      }
+    }
+
     bytes += series[at]
     if history.tracks[path].unread_days.has(night.day) { continue }
     if last_read is some(from) { steps.push(Step { from, to: night.day, bytes }) }
@@ -140,6 +262,16 @@ fn steps_of(history: History, path: Str, series: Series) -> List<Step> {
 }
 
 fn pattern_of(history: History, path: Str, series: Series) -> Pattern? {
+  claim every start in 0..history.nights.size {
+    if history.can_compare_with(start) and series.size == history.nights.size {
+      if result is some(found) {
+        found.change_after(history.nights[start].day) == series[start + 1..].sum()
+      } else {
+        start == history.nights.size - 1
+      }
+    }
+  }
+
   steps = steps_of(history, path, series)
   if steps.is_empty() { none } else { pattern.fit(steps) }
 }
