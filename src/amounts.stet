@@ -25,7 +25,16 @@ pub fn rounded(bytes: Int) -> Text { printf.format_size(bytes, :binary) }
 
 pub fn signed(bytes: Int) -> Text { "{plus(bytes)}{rounded(bytes)}" }
 
-pub fn exact(bytes: Int) -> Text { "{plus(bytes)}{bytes.with_commas()}" }
+// A number of bytes in full, with its sign.
+pub spec fn spells(text: [u8], bytes: Int) -> Bool {
+  text == if bytes > 0 { ['+'] + decimal_with_commas(bytes) } else { decimal_with_commas(bytes) }
+}
+
+pub fn exact(bytes: Int) -> Text {
+  claim spells(result, bytes)
+
+  "{plus(bytes)}{bytes.with_commas()}"
+}
 
 fn plus(bytes: Int) -> Str {
   if bytes > 0 { "+" } else { "" }

@@ -1,6 +1,8 @@
 import random
+import ./disk { Detail }
 import ./samples { disk_with, home_server, listed }
 import ./wording
+import ./worlds { World }
 
 test "each kind of change is told apart" {
   server = home_server(30)
@@ -37,4 +39,36 @@ test "before any row is left out, there's no remainder" (seed: u64) {
   first = past.nights[rng.below(past.nights.size)]
   rows = sources.find(past).flat_map(source => rows_of(source, past, first.day))
   expect rows.sum(row => row.bytes) == recorded.used() - first.used
+}
+
+// Reads the column of exact bytes back from the lines of a printed account that have these kinds.
+fn printed_bytes(printed: Str, kinds: [Str]) -> List<Int> {
+  printed.lines().filter_map(line => {
+    words = line.words().list()
+    if not kinds.has(words[0]) { return none }
+    words[1].replace(",", "").to_int()
+  })
+}
+
+test "what's printed adds up to the true change, whatever happened in between" (
+  seed: u64,
+  detail: Detail,
+  max_rows: u8,
+) {
+  var world = World(seed), recorded = disk_with(world.listing())
+  at_first = world.bytes()
+  for day in 1..=10 {
+    for _ in 0..world.rng.below(8) { world.change_anything() }
+    if day == 10 { world.locked.clear() }
+    recorded.record(day, world.listing())
+    recorded.prune(detail)
+  }
+
+  found = account(recorded.history, 0, max_rows)
+  printed = wording.account("tank", recorded, found)
+  rows = printed_bytes(printed, ["steady", "cycle", "jump"])
+  change = world.bytes() - at_first
+  expect rows == found.rows.map(row => row.bytes)
+  expect printed_bytes(printed, ["remainder", "total"]) == [change - rows.sum(), change]
+  expect ranked_rows(recorded.history, 0).sum(row => row.bytes) == change
 }

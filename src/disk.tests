@@ -9,15 +9,7 @@ fn Disk.changes_on(self, day: Day) -> List<Int> {
 test "whatever happens, each night's changes add up" (seed: u64, detail: Detail) {
   var world = World(seed), disk = disk_with(world.listing())
   for day in 1..=6 {
-    for _ in 0..world.rng.below(8) {
-      match world.rng.below(5) {
-        0 => world.write()
-        1 => world.delete()
-        2 => world.change_locks()
-        else => _ = world.move()
-      }
-    }
-
+    for _ in 0..world.rng.below(8) { world.change_anything() }
     disk.record(day, world.listing())
     disk.prune(detail)
     expect disk.snapshot.bytes() == disk.used()

@@ -1,7 +1,7 @@
 // Puts results into words.
 import printf
 import unicode
-import ./amounts { exact, rounded, signed }
+import ./amounts { exact, rounded, signed, spells }
 import ./changes { Account, Row }
 import ./days { date }
 import ./disk { Disk }
@@ -69,16 +69,50 @@ fn culprit_cells(culprit: Culprit) -> List<Text> {
 }
 
 pub fn account(name: Str, disk: Disk, changed: Account) -> Text {
-  var rows = changed.rows.map(row => cells(row))
-  rows.push(amount_cells("remainder", changed.remainder))
-  rows.push(amount_cells("total", changed.total))
-  header: List<Text> = ["", "kind", "bytes", "about", "folder"]
-  "{safe(name)}, from {date(changed.from)} to {date(changed.to)}\n"
-    + unicode.format_table([header] + rows, [:left, :left, :right, :right])
+  claim result.starts_with(heading(name, changed) + aligned(account_cells(changed)))
+
+  heading(name, changed)
+    + aligned(account_cells(changed))
     + indented(move_notes(disk, changed) + unreadable_notes(disk))
 }
 
+fn heading(name: Str, changed: Account) -> Text {
+  "{safe(name)}, from {date(changed.from)} to {date(changed.to)}\n"
+}
+
+fn aligned(lines: [List<Text>]) -> Text {
+  unicode.format_table(lines, [:left, :left, :right, :right])
+}
+
+// Whether a line of the table has this kind and this many bytes.
+spec fn shows(line: [Text], kind: Str, bytes: Int) -> Bool {
+  line.size >= 3 and line[1] == kind and spells(line[2], bytes)
+}
+
+spec fn shows_row(line: [Text], row: Row) -> Bool {
+  line.size == 6 and line[4] == source_name(row.path) and match row.kind {
+    :steady(_) => shows(line, "steady", row.bytes)
+    :cycle(_) => shows(line, "cycle", row.bytes)
+    :jump(_) => shows(line, "jump", row.bytes)
+  }
+}
+
+fn account_cells(changed: Account) -> List<List<Text>> {
+  claim result.size == changed.rows.size + 3
+  claim every at, row in changed.rows { shows_row(result[at + 1], row) }
+  claim shows(result[result.size - 2], "remainder", changed.remainder)
+  claim shows(result[result.size - 1], "total", changed.total)
+
+  var lines: List<List<Text>> = [["", "kind", "bytes", "about", "folder"]]
+  for row in changed.rows { lines.push(cells(row)) }
+  lines.push(amount_cells("remainder", changed.remainder))
+  lines.push(amount_cells("total", changed.total))
+  lines
+}
+
 fn cells(row: Row) -> List<Text> {
+  claim shows_row(result, row)
+
   (kind, detail): (Str, Text) = match row.kind {
     :steady(found) => ("steady", growth(found))
     :cycle(found) => ("cycle", cycle(found) else "the cycle has ended")

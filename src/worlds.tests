@@ -69,6 +69,15 @@ pub fn World.change_locks(edit self) {
   }
 }
 
+pub fn World.change_anything(edit self) {
+  match @rng.below(5) {
+    0 => @write()
+    1 => @delete()
+    2 => @change_locks()
+    else => _ = @move()
+  }
+}
+
 pub fn World.listing(self) -> Listing {
   visible = @files.filter(file => not @locked.any(folder => file.path.starts_with(folder)))
   listed(
