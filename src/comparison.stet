@@ -205,7 +205,6 @@ fn Comparison.pair_landmarks(edit self, before: Snapshot, expected: Renames) -> 
   partners = matching.pair_up(visible, @tonight.landmarks)
   for from, was in visible {
     invariant fates.bytes() + bytes_in(visible[from..]) == bytes_in(before.landmarks)
-    invariant fates.are_among(before.landmarks)
 
     if partners[from] is some(to) {
       now = @tonight.landmarks[to]

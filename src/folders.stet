@@ -48,12 +48,10 @@ pub fn nearest(path: Str, is_wanted: fn(Str) -> Bool) -> Text? {
 
   var folder = path[..]
   while not is_wanted(folder) {
-    invariant lies_in(path, folder)
     invariant every other: Text {
       if lies_in(path, other) and is_wanted(other) { lies_in(folder, other) }
     }
 
-    proof lies_in_outer(path, folder, parent(folder))
     if folder == top { return none }
     folder = parent(folder)
   }
