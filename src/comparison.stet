@@ -1,5 +1,7 @@
 // Compares tonight's listing with last night's snapshot, and separates real changes from moves and
 // from folders that couldn't be read.
+part proofs/comparison
+
 import ./amounts { ByteCount }
 import ./contents { Folder }
 import ./folders
@@ -42,27 +44,7 @@ data Hideouts {
   is_guess: Bool,   // Some bytes that are counted in one of them may really be in another.
 }
 
-// The bytes of tonight's snapshot that haven't been counted as a change.
-spec fn Comparison.unchanged(self) -> Int { @tonight.total() - @changes.values().sum() }
-
-spec fn Comparison.unpaired_bytes(self) -> Int { @unpaired.sum(bytes => bytes else 0) }
-
-spec fn Comparison.knows_unpaired(self) -> Bool {
-  @unpaired.size <= @tonight.landmarks.size and every at, bytes in @unpaired {
-    bytes is none or bytes == @tonight.landmarks[at].contents.bytes
-  }
-}
-
-spec fn bytes_in(all: [Folder]) -> Int { all.sum(folder => folder.contents.bytes) }
-
-spec fn Fates.bytes(self) -> Int {
-  @paired.sum(pair => pair.0.contents.bytes) + bytes_in(@missing)
-}
-
-spec fn Fates.are_among(self, earlier: [Folder]) -> Bool {
-  (every pair in @paired { earlier.has(pair.0) }) and every was in @missing { earlier.has(was) }
-}
-
+// Whether bytes are counted as freed at this path.
 spec fn Comparison.frees(self, path: Text) -> Bool { (@changes.get(path) else 0) < 0 }
 
 // Whether a remembered folder is listed again with fewer bytes, and was or is at this path.
@@ -73,37 +55,6 @@ spec fn has_shrunk(earlier: [Folder], listed: [Folder], renames: Renames, path: 
         and now.contents.bytes < was.contents.bytes
         and (path == now.path or path == renames.apply(was.path))
     }
-  }
-}
-
-spec fn Comparison.frees_only_shrunk(
-  self,
-  earlier: [Folder],
-  listed: [Folder],
-  is_wary: Bool,
-) -> Bool {
-  every path: Text {
-    not @frees(path)
-      or (not @tonight.unreadable.hides(path)
-        and (not is_wary or has_shrunk(earlier, listed, @renames, path)))
-  }
-}
-
-spec fn Comparison.keeps_unpaired(self, listed: [Folder]) -> Bool {
-  @unpaired.size <= listed.size
-    and @unpaired.size <= @tonight.landmarks.size
-    and every at, bytes in @unpaired {
-      bytes is none or identical(@tonight.landmarks[at], listed[at])
-    }
-}
-
-spec fn Comparison.frees_no_more_than(self, before: Comparison) -> Bool {
-  every path: Text { not @frees(path) or before.frees(path) }
-}
-
-spec fn Comparison.frees_no_more_unread(self, before: Comparison) -> Bool {
-  every path: Text {
-    not @frees(path) or before.frees(path) or not @tonight.unreadable.hides(path)
   }
 }
 
@@ -255,16 +206,20 @@ fn Comparison.find_hideouts(edit self, before: Snapshot, missing: [Folder]) -> H
     result.paths.is_empty()
   }
 
+  was_unreadable = before.unreadable.renamed(@renames)
+  closed = @tonight.unreadable.paths.keys().filter(path => not was_unreadable.covers(path)).sorted()
+
+  // These held a remembered folder last night, whatever has moved to their paths since.
   swallowed = before.landmarks
     .filter(was => not before.unreadable.covers(was.path))
     .filter_map(was => @tonight.unreadable.around(was.path))
-  was_unreadable = before.unreadable.renamed(@renames)
-  closed = @tonight.unreadable.paths.keys().filter(path => not was_unreadable.covers(path)).sorted()
+
   known = folders.with_ancestors(before.sizes().keys().map(path => @renames.apply(path)))
   @find_moves_out_of_sight(before, missing, known)
   assumed = @moved_out_of_sight.map(from => @renames.apply(from))
   reopened = @tonight.unreadable.left_of_guesses(before.hidden, @renames)
 
+  // A wrong guess only matters for a folder that may hold some bytes.
   holders = folders.with_ancestors(
     before.sizes().filter((_, bytes) => bytes > 0).keys()
       + before.hidden.flat_map(group => group.behind)
