@@ -229,7 +229,6 @@ fn Comparison.find_hideouts(edit self, before: Snapshot, missing: [Folder]) -> H
     paths: Set.of(closed + reopened + assumed + swallowed).keys(),
     is_likely: not swallowed.is_empty()
       or closed.any(path => known.has(path))
-      or not reopened.is_empty()
       or @moved_out_of_sight.any(from => not before.unreadable.covers(from)),
     is_guess: not reopened.is_empty() or @moved_out_of_sight.any(from => holders.has(from)),
   }

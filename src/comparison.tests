@@ -210,3 +210,34 @@ test "unreadable folders that come and go every night don't hold on to what's de
   last = after(nights.map(entries => entries[..]))
   expect last.tonight.bytes() == 70 and last.tonight.hidden.is_empty()
 }
+
+test "a folder may be moved into one that only held an unreadable one" {
+  expect after(["20 a/x, 50 a/inbox/y, ? p/u", "20 a/x, ? p"]).tonight.bytes() == 70
+}
+
+test "a guess is kept while the folders are read one after another" {
+  last = after([
+    "50 inbox/x, 20 p/y, 30 q/z, 40 r/w",
+    "? p, ? q, ? r",
+    "? p, 30 q/z, ? r",
+    "20 p/y, 30 q/z, ? r",
+  ])
+
+  expect last.tonight.bytes() == 140
+}
+
+test "a folder that's deleted on the night that a guess is confirmed is freed" {
+  last = after([
+    "50 inbox/x, 20 p/y, 30 q/z, 15 a/x, 40 a/old/w",
+    "? p, ? q, 15 a/x, 40 a/old/w",
+    "50 p/inbox/x, 20 p/y, ? q, 15 a/x",
+  ])
+
+  expect last.summary() == "/a/old -40"
+}
+
+test "guesses don't pile up when unreadable folders are renamed every night" {
+  nights = List.filled_by(12, day => "? u{day}, ? v{day}")
+  last = after(["50 u0/x, 20 v0/y"] + nights.map(entries => entries[..]))
+  expect last.tonight.bytes() == 70 and last.tonight.hidden.size <= 2
+}

@@ -78,3 +78,13 @@ test "giving the free room never costs any other detail" {
   for edit night in given.disks["tank"].history.nights { night.measured_capacity = none }
   expect given == without
 }
+
+test "as much room is set aside for the free room however it was given" {
+  without = busy_state()
+  var given = copy without
+  edit past = given.disks["tank"].history
+  past.nights[3].measured_capacity = 1 << 40
+  past.earlier_readings.push(Night { day: -200, used: 5, measured_capacity: 9 })
+  expect given.size_with_every_reading() == without.size_with_every_reading()
+  expect given.encode().size <= given.size_with_every_reading()
+}
