@@ -209,6 +209,10 @@ fn Comparison.find_hideouts(edit self, before: Snapshot, missing: [Folder]) -> H
   was_unreadable = before.unreadable.renamed(@renames)
   closed = @tonight.unreadable.paths.keys().filter(path => not was_unreadable.covers(path)).sorted()
 
+  // One that seems to have moved with its parent may be a small folder that was there all along.
+  arrived =
+    @tonight.unreadable.paths.keys().filter(path => not before.unreadable.covers(path)).sorted()
+
   // These held a remembered folder last night, whatever has moved to their paths since.
   swallowed = before.landmarks
     .filter(was => not before.unreadable.covers(was.path))
@@ -226,7 +230,7 @@ fn Comparison.find_hideouts(edit self, before: Snapshot, missing: [Folder]) -> H
   )
 
   Hideouts {
-    paths: Set.of(closed + reopened + assumed + swallowed).keys(),
+    paths: Set.of(closed + reopened + assumed + swallowed + arrived).keys(),
     is_likely: not swallowed.is_empty()
       or closed.any(path => known.has(path))
       or @moved_out_of_sight.any(from => not before.unreadable.covers(from)),
@@ -399,8 +403,9 @@ fn Comparison.may_have_become(
     was.path == @tonight.landmarks[position].path and not @is_replaced(was, position)
   })
 
-  emptied = folders.with_ancestors(gone.map(was => was.path))
+  var emptied = folders.with_ancestors(gone.map(was => was.path))
     .difference(folders.with_ancestors(stayed.map(((was, _)) => was.path)))
+  emptied.extend(gone.map(was => was.path).filter(path => path != folders.top))
   names = Set.of(hideouts.map(path => folders.name(path)))
   parents = Set.of(hideouts.map(path => folders.parent(path)))
   emptied.any(path => {

@@ -195,6 +195,7 @@ test "small folders keep their bytes when it isn't known where their unreadable 
 
 test "a folder keeps its bytes if it's renamed and locked, and another takes its place" {
   expect after(["20 x, 50 a/s/y", "20 x, ? a.old, 30 a/z"]).tonight.bytes() == 100
+  expect after(["50 a/x, 30 a/s/y", "? a.old, 30 a/s/y"]).tonight.bytes() == 80
   expect after(["20 x, 50 a/u/y", "20 x, ? a/u", "20 x, ? b/w, 30 a/u/z"]).tonight.bytes() == 100
 }
 
@@ -240,4 +241,9 @@ test "guesses don't pile up when unreadable folders are renamed every night" {
   nights = List.filled_by(12, day => "? u{day}, ? v{day}")
   last = after(["50 u0/x, 20 v0/y"] + nights.map(entries => entries[..]))
   expect last.tonight.bytes() == 70 and last.tonight.hidden.size <= 2
+}
+
+test "a small folder keeps its bytes when it's mistaken for an unreadable one that moved" {
+  last = after(["50 x, 4 c/u/y, 90 d/z, ? d/u", "50 x, 90 c/z, ? c/u"])
+  expect last.tonight.bytes() == 144
 }

@@ -68,6 +68,17 @@ fn Turn.is_taken_as_copied(self, at: Int) -> Bool {
   @has_moved(at) and (not @was_listed(at) or is_locked(@after.locked, @before.files[at].path))
 }
 
+// Growth in a folder that's remembered, and is where it was, can't mask anything.
+fn Turn.is_in_remembered_folder(self, at: Int) -> Bool {
+  folder = folders.parent(@after.files[at].path)
+  List.filled_by(@before.files.size, other => other).any(other => {
+    folders.parent(@before.files[other].path) == folder
+      and @was_listed(other)
+      and not @has_moved(other)
+      and @was_remembered(other)
+  })
+}
+
 fn Turn.bytes_where(self, is_wanted: fn(Int) -> Bool) -> Int {
   List
     .filled_by(@after.files.size, at => if is_wanted(at) { @after.files[at].bytes } else { 0 })
@@ -100,6 +111,9 @@ fn Turn.is_let_go(self, at: Int, growth: Int) -> Bool {
 
   // It went into a folder that was already unreadable, or from one unreadable folder to another.
   if is_locked(@before.locked, to) or is_locked(@after.locked, from) { return true }
+  left =
+    @old_locks.filter(old_lock => from.starts_with(old_lock.from) and old_lock.apply(from) != to)
+  if left.any(old_lock => is_locked(@after.locked, old_lock.to)) { return true }
   entered = @old_locks.filter(old_lock => to.starts_with(old_lock.to))
   if entered.any(old_lock => not from.starts_with(old_lock.from) or old_lock.apply(from) != to) {
     return true
@@ -122,7 +136,9 @@ fn Debt.follow(edit self, turn: Turn) {
   // What wasn't counted looks like growth, as does what's taken as copied out of an unreadable
   // folder.
   growth = @masked + turn.bytes_where(at => {
-    turn.is_listed(at) and (was_owed.get(at) != true or turn.is_taken_as_copied(at))
+    turn.is_listed(at)
+      and (was_owed.get(at) != true or turn.is_taken_as_copied(at))
+      and not turn.is_in_remembered_folder(at)
   })
 
   @is_owed = List.filled_by(turn.after.files.size, at => {
