@@ -1,6 +1,8 @@
 # Notes
 
 ## Open questions
+- **Should there be a way to say that a folder was really deleted?** One that vanishes on the night that another turns unreadable stays counted, since rule 3 allows nothing else. If the unreadable folder is never read again, that's for good, and the disk is never said to last. A disk that gets a new unreadable folder every night can pile up such bytes.
+- **Is a known cycle an exception to rule 7?** Read strictly, the filling half of any cycle breaks it. It's taken as one, but only if the room has come back twice, and would outlast the longest fall so far.
 - **Should a growing folder that can't be read be credited with the room that it has already taken?** Its assumed growth is counted from the night that it was last read, though tonight's `--free` already reflects those nights. So the day comes early by about as many days as it has been unreadable. It's left so, since rule 8 forbids a more hopeful forecast.
 - **Should a new `--capacity` end the forecast of lost room?** It's taken to say nothing about lost room, which is still counted from the last night with `--free`, until those nights leave the history.
 
@@ -17,9 +19,9 @@
 A listing has only names and sizes, so some events look alike. Rules 2 and 3 are read this way:
 - **The contents of an unreadable folder show up elsewhere.** Rules 2 and 3 conflict here. They're taken as copied and not moved, since that makes the disk look fuller.
 - **A folder vanishes on the night that another turns unreadable.** It's taken as moved into that one, and isn't freed until every folder that turned unreadable that night has been read or removed. A folder counts as vanished if none of its files is left.
-- **A folder is moved into one that was already unreadable,** or is moved, renamed and made unreadable all on one night. It's taken as deleted. Otherwise nothing could be deleted on a disk that has a lost+found.
-- **A folder is moved, and most of its files are replaced on the same night.** It's taken as one folder deleted and another written. So are single files that go into another folder. The disk's total doesn't grow.
-- **Some folders are too small to remember one by one** (under a millionth of the bytes in use, beyond the largest 5,000, or more under a tight limit). Only their sum under each larger folder is known. What one sum loses and another gains is taken as a move, and what a sum loses as part of it becomes unreadable is taken to be still there. Growth in the same sum on that very night can mask either.
+- **A folder is moved into one that was already unreadable,** or is moved, renamed and made unreadable all on one night. It's taken as deleted. Otherwise nothing could be deleted on a disk that has a lost+found. The first gives the same listings as a move from one unreadable folder to another, and the second as a move into an unreadable folder that nothing shows to have been there before.
+- **A folder is moved, and most of its files are replaced on the same night.** It's taken as one folder deleted and another written. So are single files that go into another folder. The disk's total doesn't grow, unless a folder turns unreadable that night.
+- **Some folders are too small to remember one by one** (under a millionth of the bytes in use, beyond the largest 5,000, or more under a tight limit). Only their sum under each larger folder is known. What one sum loses and another gains is taken as a move, and what a sum loses as part of it becomes unreadable is taken to be still there. Growth in such sums on that very night can mask either, by as much as it adds, and can make the unreadable folder look new.
 
 ## Other rules
 - A second listing on one day brings that night up to date, and keeps its `--free` unless it gives another. An earlier day, a future day and an empty listing are refused.
