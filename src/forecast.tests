@@ -267,3 +267,17 @@ test "a monthly job is foreseen after 93 nights, and to the day after four month
   found = outlook(disk_with_monthly_job(first, today), today, 21)
   expect found.full_on is some(day) and next_run <= day <= next_run + days_late
 }
+
+// A weekly backup takes 100 for one night, on days 3, 10 and so on.
+fn backup_on(day: Int) -> Int { only_if(day % 7 == 3, 100) }
+
+test "a weekly job that was skipped once is still expected" {
+  recorded = disk_of(51, 62, day => "{1 + only_if(day != 59, backup_on(day))} backups/x")
+  expect outlook(recorded, 62, 21).full_on == 66
+}
+
+test "a cache that's emptied by hand is expected to fill again" {
+  recorded = disk_of(51, 61, day => "{1 + only_if(day < 61, 10 * (day % 7))} cache/x")
+  found = outlook(recorded, 61, 21)
+  expect found.verdict == :fills and found.peak == 61
+}
