@@ -281,3 +281,49 @@ test "a cache that's emptied by hand is expected to fill again" {
   found = outlook(recorded, 61, 21)
   expect found.verdict == :fills and found.peak == 61
 }
+
+// A job adds 1,000 on each of some nights, keeps it for some more, and then clears it all.
+data Job { filling: Phase, holding: Rest, resting: Phase }
+type Phase = Int where 1 <= it <= 5
+type Rest = Int where 0 <= it <= 2
+type Rounds = Int where 4 <= it <= 7
+type Trickle = Int where 0 <= it <= 20
+
+fn Job.length(self) -> Int { 1 + @filling + @holding + @resting }
+
+// The bytes that it holds on a day. Each round begins and ends with none.
+fn Job.level(self, day: Int) -> Int {
+  phase = day % @length()
+  only_if(phase <= @filling + @holding, 1000 * min(phase, @filling))
+}
+
+// Records a folder of these sizes, and compares the forecast for three weeks with what it then
+// does. The forecast may be a hundredth of a night's filling short.
+fn expect_peak_foreseen(today: Int, size: fn(Int) -> Int) {
+  recorded = disk_of(1 << 40, today, day => "{size(day)} job/x")
+  true_peak = List.filled_by(22, ahead => size(today + ahead)).max() else 0
+  expect outlook(recorded, today, 21).peak + 10 >= true_peak
+}
+
+type Mishap = skipped | late | emptied(u8)
+
+test "whatever befalls one round of a known cycle, its later peaks are foreseen" (
+  job: Job,
+  growth: Trickle,
+  rounds: Rounds,
+  mishap: Mishap,
+  since: u8,
+) {
+  start = rounds * job.length()
+  expect_peak_foreseen(start + Int(since) % (2 * job.length()), day => {
+    if day / job.length() != rounds { return 1 + growth * day + job.level(day) }
+    1 + growth * day + match mishap {
+      :skipped => 0
+      :late => job.level(day - 1)
+      :emptied(drawn) => {
+        emptied_on = start + Int(drawn) % job.length()
+        max(job.level(day) - only_if(day >= emptied_on, job.level(emptied_on)), 0)
+      }
+    }
+  })
+}
