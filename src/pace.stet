@@ -30,8 +30,7 @@ fn clearest_split(values: [F64]) -> Int? {
   for split in nights_to_speed_up..values.size {
     extra = shift(values, split)
     later = values.size - split
-    needed = if extra > 0.0 { nights_to_speed_up } else { nights_to_slow_down }
-    if later < needed { continue }
+    if not has_lasted(values, split) { continue }
 
     explained = extra * extra * F64(split * later) / F64(values.size)
     variance = (scatter(values[..split]) + scatter(values[split..])) / F64(values.size - 2)
@@ -42,6 +41,14 @@ fn clearest_split(values: [F64]) -> Int? {
   }
 
   best
+}
+
+// A few very low nights can pull down the average of a whole week, so those are counted one by one.
+fn has_lasted(values: [F64], split: Int) -> Bool {
+  extra = shift(values, split)
+  if extra > 0.0 { return values.size - split >= nights_to_speed_up }
+  halfway = mean(values[..split]) + extra / 2.0
+  values[split..].count(value => value < halfway) >= nights_to_slow_down
 }
 
 fn shift(values: [F64], split: Int) -> F64 { mean(values[split..]) - mean(values[..split]) }

@@ -2,7 +2,7 @@
 // carries the first two into the future.
 import ./days { Day }
 import ./pace { PaceChange }
-import ./routine { Rhythm, Routine, Step, min_recurrences, nightly, ranked }
+import ./routine { Rhythm, Routine, Step, longest_rhythm, min_recurrences, nightly, ranked }
 
 // One step's change, by its kind.
 pub data Split { day: Day, steady: Int, cycle: Int, jump: Int }
@@ -20,7 +20,13 @@ pub data Pattern {
   // For each phase, the highest recent level apart from growth, relative to that on `last_day`.
   crests: List<F64>,
   last_day: Day,
+
+  // Other readings of the same nights that may yet prove right. The forecast is never below them.
+  floors: List<Course> = [],
 }
+
+// The part of a pattern that carries it into the future.
+pub data Course { rate: F64, rhythm: Rhythm, crests: List<F64> }
 
 pub spec fn Split.bytes(self) -> Int { @steady + @cycle + @jump }
 
@@ -40,7 +46,38 @@ data Level { day: Day, bytes: F64 }
 
 // How far above its last known size the folder may be on a later day.
 pub fn Pattern.rise(self, day: Day) -> F64 {
-  @rate * F64(day - @last_day) + @crests[@rhythm.phase(day)]
+  var highest = @course().rise(@last_day, day)
+  for floor in @floors { highest = max(highest, floor.rise(@last_day, day)) }
+  highest
+}
+
+fn Pattern.course(self) -> Course { Course { rate: @rate, rhythm: @rhythm, crests: @crests } }
+
+fn Course.rise(self, from: Day, to: Day) -> F64 {
+  @rate * F64(to - from) + @crests[@rhythm.phase(to)]
+}
+
+// How far it rises in the time that it takes for any cycle to come round.
+fn Pattern.peak(self) -> F64 {
+  ranked(List.filled_by(longest_rhythm, ahead => @rise(@last_day + 1 + ahead)), percent: 100)
+}
+
+// Forecasts the higher of the two on each day, and is described as the one that peaks higher.
+fn Pattern.or_worse(self, other: Pattern) -> Pattern {
+  claim identical(result.splits, @splits)
+
+  (worse, better) = if other.peak() > @peak() { (other, self) } else { (self, other) }
+  Pattern { ..worse, splits: @splits, floors: worse.floors + better.floors + [better.course()] }
+}
+
+// Takes a cycle to be this many bytes ahead of or behind its usual round, and to get back to it.
+// It can't be emptier than its trough, so any further fall is something else, and for good.
+fn Pattern.displace(edit self, bytes: F64) {
+  claim identical(@splits, old @splits)
+
+  swing = @swing else return
+  offset = max(bytes, ranked(@crests, percent: 100) - swing)
+  for edit crest in @crests { crest -= offset }
 }
 
 // The steps have to follow on from each other.
@@ -50,16 +87,27 @@ pub fn fit(steps: [Step]) -> Pattern {
 
   usual = routine.find(steps)
   stall = find_stall(steps, usual) else return fit_unbroken(steps, usual)
-  earlier = fit_unbroken(steps[..stall], routine.find(steps[..stall]))
-  var pattern = fit(steps[stall..])
+  (before, since) = (steps[..stall.at], steps[stall.at..])
+  var earlier = fit_unbroken(before, routine.find(before)), pattern = fit(since)
   pattern.splits = earlier.splits + pattern.splits
-  pattern.rate_since = pattern.rate_since else steps[stall].from
+  pattern.rate_since = pattern.rate_since else since[0].from
   pattern.is_stalled = pattern.swing is none and pattern.rate > 0.0
-  pattern
+
+  // A job that has missed a round or two may well run again.
+  waited = routine.span(since)
+  if earlier.swing is none or waited >= min_recurrences * stall.round { return pattern }
+  earlier.displace(F64(since.sum(step => step.bytes)) - earlier.rate * F64(waited))
+  earlier.last_day = pattern.last_day
+  pattern.or_worse(earlier)
 }
 
-// If a cleanup is overdue, returns the position of the first step after the last one.
-fn find_stall(steps: [Step], usual: Routine) -> Int? {
+// A cleanup that's overdue.
+data Stall {
+  at: Int,     // The position of the first step after the last cleanup.
+  round: Int,  // The most days that there used to be between two.
+}
+
+fn find_stall(steps: [Step], usual: Routine) -> Stall? {
   if not routine.rises_and_falls(without(steps, at => jump_at(usual, at))) { return none }
 
   // A cleanup that was missed looks like a jump up, so only jumps down are taken out.
@@ -67,16 +115,16 @@ fn find_stall(steps: [Step], usual: Routine) -> Int? {
   clears = find_clears(actual, usual.rhythm)
   last = try clears.last()
   waited = routine.span(steps[last + 1..])
-  is_overdue = if usual.rhythm == nightly {
+  if usual.rhythm == nightly {
     gaps = List.filled_by(clears.size - 1, at => steps[clears[at + 1]].to - steps[clears[at]].to)
-    gaps.all(gap => 2 * waited > 3 * gap)
-  } else {
-    cleared = F64(-actual[last].bytes)
-    waited >= usual.rhythm.shortest_length()
-      and usual.surprises[last + 1..].any(surprise => cleared / 2.0 <= surprise <= cleared * 2.5)
+    round = gaps.max() else panic("a cycle has several cleanups")
+    return if 2 * waited > 3 * round { Stall { at: last + 1, round } } else { none }
   }
 
-  if is_overdue { last + 1 } else { none }
+  cleared = F64(-actual[last].bytes)
+  is_overdue = waited >= usual.rhythm.shortest_length()
+    and usual.surprises[last + 1..].any(surprise => cleared / 2.0 <= surprise <= cleared * 2.5)
+  if is_overdue { Stall { at: last + 1, round: usual.rhythm.length() } } else { none }
 }
 
 // Returns the position at which each large drop begins, or nothing if they're too few for a cycle.
@@ -112,7 +160,7 @@ fn fit_unbroken(steps: [Step], usual: Routine) -> Pattern {
   heights = recent.map(level => level.bytes)
   swing = ranked(heights, percent: 100) - ranked(heights, percent: 0)
 
-  Pattern {
+  var pattern = Pattern {
     splits: List.filled_by(steps.size, at => {
       trend = (rate - pace_gained_after(steps[at], pace_changes)) * F64(steps[at].days())
       split(steps[at], jump_at(usual, at), if has_cycle { whole_bytes(trend) } else { none })
@@ -124,6 +172,13 @@ fn fit_unbroken(steps: [Step], usual: Routine) -> Pattern {
     crests: crests(recent, rhythm),
     last_day: steps[steps.size - 1].to,
   }
+
+  // A drop since the last cleanup may only be the next one come early.
+  if clears.last() is some(last) {
+    pattern.displace(F64(min(pattern.splits[last + 1..].sum(found => found.jump), 0)))
+  }
+
+  pattern
 }
 
 // `trend` is the growth beneath a cycle, or none if there's no cycle.
@@ -166,7 +221,10 @@ fn growth_rate(levels: [Level], rhythm: Rhythm, clears: [Int]) -> F64 {
   overall = slope_within_phases(levels, rhythm)
   if clears.size < min_recurrences { return overall }
   of_peaks = median_slope(clears.map(at => levels[at]))
-  if rhythm == nightly { of_peaks } else { max(overall, of_peaks) }
+  if rhythm == nightly { return of_peaks }
+
+  // A round that's cut short lowers both of those, but not the troughs.
+  max(max(overall, of_peaks), median_slope(clears.map(at => levels[at + 1])))
 }
 
 // Compares Mondays with Mondays, so that a cycle adds nothing wherever the history starts and ends.

@@ -46,7 +46,7 @@ pub data Routine {
   is_jump: List<Bool>,
 }
 
-const longest_rhythm = 42
+pub const longest_rhythm = 42
 
 // Something that has happened this often isn't a one-time event.
 pub const min_recurrences = 3
