@@ -327,3 +327,10 @@ test "whatever befalls one round of a known cycle, its later peaks are foreseen"
     }
   })
 }
+
+test "weekly backups that are no longer cleared are expected to pile up" {
+  today = each(61, 65)
+  recorded =
+    disk_of(251, today, day => "{1 + if day < 59 { backup_on(day) } else { 100 }} backups/x")
+  expect outlook(recorded, today, 21).full_on == 73
+}
