@@ -334,3 +334,16 @@ test "weekly backups that are no longer cleared are expected to pile up" {
     disk_of(251, today, day => "{1 + if day < 59 { backup_on(day) } else { 100 }} backups/x")
   expect outlook(recorded, today, 21).full_on == 73
 }
+
+test "once a cleanup has been missed, all that its job will add is foreseen" (
+  job: Job,
+  growth: Trickle,
+  rounds: Rounds,
+  since: u8,
+) {
+  missed = rounds * job.length() + job.filling + job.holding + 1
+  expect_peak_foreseen(missed + Int(since) % (4 * job.length()), day => {
+    uncleared = max((day - missed).floor_div(job.length()) + 1, 0)
+    1 + growth * day + job.level(day) + 1000 * job.filling * uncleared
+  })
+}
