@@ -30,7 +30,7 @@ A listing has only names and sizes, so some events look alike. Rules 2 and 3 are
 - To fit the limit, small folders go first, then folders' histories, and last the oldest nights, down to 15 days. If that's not enough, the night is refused. The last four readings of `--free` are kept however old they are. About 10 bytes a night and 100 a disk are set aside for `--free`, whether it's given or not, so that giving it costs no detail.
 - A damaged state is reported and never overwritten.
 - A cycle may repeat every 2 to 42 days, or on a day of the month. A folder that has been cleared three times at no regular interval is assumed to peak on any day, and to go on being cleared.
-- If a cleanup is overdue, its folder is assumed to go on filling.
+- If a cleanup is overdue, its folder is assumed to go on filling as it used to.
 - A cycle's peaks are still expected until it has missed three rounds.
 - Emptying a folder in the middle of its cycle doesn't lower its later peaks. Until its next cleanup, a deletion there only counts beyond what the cycle was holding, and the day that's given may be up to a round early.
 - Three jumps of a like size count as growth, and are charged to the folder that holds them all.

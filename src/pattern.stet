@@ -90,21 +90,48 @@ pub fn fit(steps: [Step]) -> Pattern {
   (before, since) = (steps[..stall.at], steps[stall.at..])
   var earlier = fit_unbroken(before, routine.find(before)), pattern = fit(since)
   pattern.splits = earlier.splits + pattern.splits
-  pattern.rate_since = pattern.rate_since else since[0].from
-  pattern.is_stalled = pattern.swing is none and pattern.rate > 0.0
+  pattern.mark_stalled(since[0].from)
 
-  // A job that has missed a round or two may well run again.
+  // Until a few rounds have passed, the job's past says more about it than the nights since.
   waited = routine.span(since)
-  if earlier.swing is none or waited >= min_recurrences * stall.round { return pattern }
-  earlier.displace(F64(since.sum(step => step.bytes)) - earlier.rate * F64(waited))
-  earlier.last_day = pattern.last_day
-  pattern.or_worse(earlier)
+  swing = earlier.swing else return pattern
+  if waited >= min_recurrences * stall.round { return pattern }
+  left_over = F64(since.sum(step => step.bytes)) - earlier.rate * F64(waited)
+  if left_over < swing / 2.0 {
+    // It has only missed a run, or has been cleared after all.
+    earlier.displace(left_over)
+    earlier.last_day = pattern.last_day
+    return pattern.or_worse(earlier)
+  }
+
+  fills = without_clears(steps, stall.cleared)
+  var piling_up = fit_unbroken(fills, routine.find(fills))
+  piling_up.mark_stalled(since[0].from)
+  pattern.or_worse(piling_up)
+}
+
+fn Pattern.mark_stalled(edit self, last_cleared: Day) {
+  claim identical(@splits, old @splits)
+
+  @rate_since = @rate_since else last_cleared
+  @is_stalled = @swing is none and @rate > 0.0
+}
+
+// The steps as they'd have been with no cleanup, whose nights are taken to be like the quietest.
+fn without_clears(steps: [Step], cleared: Int) -> List<Step> {
+  quietest = steps.map(step => step.bytes).filter(bytes => bytes >= 0).min() else 0
+  steps.map(step => if 3 * step.bytes <= -cleared {
+    Step { ..step, bytes: quietest }
+  } else {
+    step
+  })
 }
 
 // A cleanup that's overdue.
 data Stall {
-  at: Int,     // The position of the first step after the last cleanup.
-  round: Int,  // The most days that there used to be between two.
+  at: Int,       // The position of the first step after the last cleanup.
+  round: Int,    // The most days that there used to be between two.
+  cleared: Int,  // The bytes that the last one freed.
 }
 
 fn find_stall(steps: [Step], usual: Routine) -> Stall? {
@@ -115,16 +142,18 @@ fn find_stall(steps: [Step], usual: Routine) -> Stall? {
   clears = find_clears(actual, usual.rhythm)
   last = try clears.last()
   waited = routine.span(steps[last + 1..])
-  if usual.rhythm == nightly {
-    gaps = List.filled_by(clears.size - 1, at => steps[clears[at + 1]].to - steps[clears[at]].to)
-    round = gaps.max() else panic("a cycle has several cleanups")
-    return if 2 * waited > 3 * round { Stall { at: last + 1, round } } else { none }
+  cleared = -actual[last].bytes
+  is_missed = usual.rhythm != nightly
+    and waited >= usual.rhythm.shortest_length()
+    and usual.surprises[last + 1..].any(surprise => 0.5 <= surprise / F64(cleared) <= 2.5)
+  if is_missed {
+    return Stall { at: last + 1, round: usual.rhythm.length(), cleared }
   }
 
-  cleared = F64(-actual[last].bytes)
-  is_overdue = waited >= usual.rhythm.shortest_length()
-    and usual.surprises[last + 1..].any(surprise => cleared / 2.0 <= surprise <= cleared * 2.5)
-  if is_overdue { Stall { at: last + 1, round: usual.rhythm.length() } } else { none }
+  // A cleanup that has no rhythm, or has been missed as often as not, is no surprise on any night.
+  gaps = List.filled_by(clears.size - 1, at => steps[clears[at + 1]].to - steps[clears[at]].to)
+  round = gaps.max() else panic("a cycle has several cleanups")
+  if 2 * waited > 3 * round { Stall { at: last + 1, round, cleared } } else { none }
 }
 
 // Returns the position at which each large drop begins, or nothing if they're too few for a cycle.
