@@ -347,3 +347,15 @@ test "once a cleanup has been missed, all that its job will add is foreseen" (
     1 + growth * day + job.level(day) + 1000 * job.filling * uncleared
   })
 }
+
+test "making room on three evenings doesn't stop a camera from filling the disk" {
+  (nights, evenings): (Int, [Int; 3]) =
+    each((30, [24, 26, 29]), (30, [28, 29, 30]), (60, [33, 42, 58]), (8, [4, 5, 8]))
+  (from_camera, from_films) = each((60, 0), (0, 60))
+  recorded = disk_of(840 + 2 * nights, nights, day => {
+    done = evenings.count(evening => evening <= day)
+    "{500 + 2 * day - from_camera * done} camera/x, {500 - from_films * done} films/y"
+  })
+
+  expect outlook(recorded, nights, 21).full_on == nights + 10
+}
