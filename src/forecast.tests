@@ -359,3 +359,24 @@ test "making room on three evenings doesn't stop a camera from filling the disk"
 
   expect outlook(recorded, nights, 21).full_on == nights + 10
 }
+
+type Month = Int where 20 <= it <= 50
+type Deletion = Int where 0 <= it <= 5000
+
+test "whatever is deleted in the last six nights, growth is expected to go on" (
+  growth: Rate,
+  today: Month,
+  deletions: [Deletion?; 6],
+  is_from_camera: Bool,
+) {
+  recorded = disk_of(1 << 40, today, day => {
+    done = deletions[..max(day - (today - 6), 0)]
+
+    // One that's less than a night's growth would only be a slower night.
+    deleted = done.sum(drawn => if drawn is some(bytes) { growth + 1 + bytes } else { 0 })
+    camera = 50_000 + growth * day - only_if(is_from_camera, deleted)
+    "{camera} camera/x, {50_000 - only_if(not is_from_camera, deleted)} films/y"
+  })
+
+  expect outlook(recorded, today, 21).peak == recorded.used() + 21 * growth
+}
