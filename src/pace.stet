@@ -1,14 +1,10 @@
 // Notices when growth has sped up or slowed down. An average over months would hide a log that
 // began to run away last week.
 import ./days { Day }
-import ./routine { Routine, Step }
+import ./routine { Routine, Step, nights_to_slow_down, nights_to_speed_up }
 
 // From `day` on, a folder has grown by `extra` more bytes a day than it did before.
 pub data PaceChange { day: Day, extra: F64 }
-
-// Good news takes longer to be believed than bad.
-const nights_to_speed_up = 3
-const nights_to_slow_down = 7
 
 // The square of the t statistic that a change has to reach. Noise very seldom does.
 const min_significance = 20.0

@@ -80,6 +80,12 @@ fn Pattern.displace(edit self, bytes: F64) {
   for edit crest in @crests { crest -= offset }
 }
 
+// The bytes that it lost in jumps, if there were too many of those for chance.
+pub fn Pattern.often_deleted(self) -> Int {
+  drops = @splits.filter(found => found.jump < 0)
+  if drops.size >= min_recurrences { -drops.sum(found => found.jump) } else { 0 }
+}
+
 // The steps have to follow on from each other.
 pub fn fit(steps: [Step]) -> Pattern {
   require steps.size > 0
@@ -250,7 +256,9 @@ fn growth_rate(levels: [Level], rhythm: Rhythm, clears: [Int]) -> F64 {
   overall = slope_within_phases(levels, rhythm)
   if clears.size < min_recurrences { return overall }
   of_peaks = median_slope(clears.map(at => levels[at]))
-  if rhythm == nightly { return of_peaks }
+
+  // A few peaks that are close together can fall far faster than the folder ever has.
+  if rhythm == nightly { return max(of_peaks, min(overall, 0.0)) }
 
   // A round that's cut short lowers both of those, but not the troughs.
   max(max(overall, of_peaks), median_slope(clears.map(at => levels[at + 1])))

@@ -54,6 +54,13 @@ pub const min_recurrences = 3
 // Surprises are alike if neither is more than this many times the other.
 const likeness = 3.0
 
+// A jump is this many times the noise.
+const beyond_noise = 5.0
+
+// Good news takes longer to be believed than bad.
+pub const nights_to_speed_up = 3
+pub const nights_to_slow_down = 7
+
 // Tries every rhythm that has had time to repeat. To be believed, one has to leave under half the
 // surprises that the best shorter one does, since a weekly folder also repeats every two weeks.
 pub fn find(steps: [Step]) -> Routine {
@@ -76,11 +83,17 @@ pub fn find(steps: [Step]) -> Routine {
     }
   }
 
+  for at in best.deletions_by_hand(steps) { best.is_jump[at] = true }
   best
 }
 
 // The bytes that the routine doesn't explain.
 pub fn Routine.misfit(self) -> F64 { @surprises.sum(surprise => surprise.abs()) }
+
+// What each step would have been if it were usual.
+fn Routine.expected(self, steps: [Step]) -> List<F64> {
+  List.filled_by(steps.size, at => F64(steps[at].bytes) - @surprises[at])
+}
 
 // Compares this routine's surprises with the plain one's. A phase that was seen once fits whatever
 // happened, so it's no evidence, and one step of every other phase is discounted too.
@@ -102,8 +115,7 @@ fn Routine.share_unexplained(self, plain: Routine, steps: [Step]) -> F64? {
 // Among so many rhythms, one may fit most of a few irregular cleanups by chance. So only one
 // cleanup in every four rounds may come when it isn't expected.
 fn Routine.misses_clears(self, steps: [Step]) -> Bool {
-  expected = List.filled_by(steps.size, at => F64(steps[at].bytes) - @surprises[at])
-  deepest = ranked(expected, percent: 0)
+  deepest = ranked(@expected(steps), percent: 0)
   strays = @surprises.count(surprise => 2.0 * deepest < surprise < deepest / 2.0)
   4 * strays * @rhythm.length() > span(steps)
 }
@@ -120,7 +132,7 @@ fn routine_with(rhythm: Rhythm, steps: [Step]) -> Routine {
   // A jump is far beyond the noise, and is several nights' worth of ordinary change.
   noise = ranked(surprises.map(surprise => surprise.abs()), percent: 75)
   ordinary = ranked(steps.map(step => step.per_day().abs()), percent: 50)
-  threshold = max(5.0 * noise, 3.0 * ordinary)
+  threshold = max(beyond_noise * noise, 3.0 * ordinary)
   is_jump =
     surprises.map(surprise => surprise.abs() > threshold and is_one_time(surprise, surprises))
   Routine { rhythm, surprises, is_jump }
@@ -159,9 +171,57 @@ pub fn ranked(values: [F64], percent: Int) -> F64 {
 
 // Nights in a row are one event, as when a large copy takes days, unless it may still be going on.
 fn is_one_time(surprise: F64, surprises: [F64]) -> Bool {
-  alike = surprises.map(other => 1.0 / likeness <= other / surprise <= likeness)
-  events = alike.chunks_by(is_alike => is_alike).filter(run => run[0]).size
-  is_ongoing = alike.count(is_alike => is_alike) >= min_recurrences
-    and alike.last_items(min_recurrences).has(true)
-  events < min_recurrences and not is_ongoing
+  alike = surprises.map(other => is_alike(other, surprise))
+  is_ongoing =
+    alike.count(is_so => is_so) >= min_recurrences and alike.last_items(min_recurrences).has(true)
+  runs(alike).size < min_recurrences and not is_ongoing
+}
+
+fn is_alike(one: F64, other: F64) -> Bool { 1.0 / likeness <= one / other <= likeness }
+
+// The positions of each stretch of steps for which something holds.
+fn runs(holds: [Bool]) -> List<List<Int>> {
+  var found = List<List<Int>>()
+  for at, is_so in holds {
+    if not is_so { continue }
+    if at == 0 or not holds[at - 1] { found.push([]) }
+    found[found.size - 1].push(at)
+  }
+
+  found
+}
+
+// Someone who makes room before a trip won't go on doing so while they're away, however often
+// they've done it. So a drop that isn't usual is one-time, unless it's the work of a job.
+fn Routine.deletions_by_hand(self, steps: [Step]) -> List<Int> {
+  rises = @surprises.filter(surprise => surprise >= 0.0)
+  if rises.is_empty() { return [] }
+
+  // A drop that's no deeper than the usual cleanup may be that cleanup come early.
+  expected = @expected(steps)
+  threshold = max(beyond_noise * ranked(rises, percent: 75), -ranked(expected, percent: 0))
+  is_drop = List.filled_by(steps.size, at => {
+    steps[at].bytes < 0 and expected[at] >= 0.0 and -@surprises[at] > threshold
+  })
+
+  runs(is_drop)
+    .filter(run => run.size < nights_to_slow_down)
+    .flat_map(run => run.filter(at => not @keeps_being_cleared(steps, @surprises[at])))
+}
+
+// Whether there have been several drops like this one, and the folder has filled up between them.
+fn Routine.keeps_being_cleared(self, steps: [Step], drop: F64) -> Bool {
+  drops = runs(@surprises.map(surprise => is_alike(surprise, drop)))
+  if drops.size < min_recurrences { return false }
+
+  // It takes a week to believe that the usual growth is being cleared.
+  is_settled = steps.size - drops[1][0] >= nights_to_slow_down
+  usual_pace = @expected(steps).sum() / F64(span(steps))
+  var filled = 0.0, cleared = 0.0
+  for at in drops[0][drops[0].size - 1] + 1..=drops[drops.size - 1][0] {
+    change = @surprises[at] + if is_settled { usual_pace * F64(steps[at].days()) } else { 0.0 }
+    if is_alike(@surprises[at], drop) { cleared -= change } else { filled += change }
+  }
+
+  filled >= cleared / 2.0
 }

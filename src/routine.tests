@@ -49,3 +49,10 @@ test "a copy that takes days is a jump, but only once it has ended" {
 test "jumps that keep coming aren't one-time" {
   expect jump_days(nightly_steps(40, day => only_if(day is 4 | 15 | 31, 500))).is_empty()
 }
+
+test "deleting is only a routine after a week, or if the folder fills up again" {
+  expect jump_days(nightly_steps(30, day => only_if(day > 24, -500))).size == 6
+  expect jump_days(nightly_steps(30, day => only_if(day > 23, -500))).is_empty()
+  expect jump_days(nightly_steps(40, day => only_if(day is 4 | 15 | 31, -500))) == [4, 15, 31]
+  expect jump_days(nightly_steps(40, day => 40 + only_if(day is 4 | 15 | 31, -500))).is_empty()
+}

@@ -165,7 +165,8 @@ fn divide(history: History) -> Map<Text, Series> {
   var heads: Map<Text, Series> = Map.of_pairs([(folders.top, series_of(history, paths))])
   for (path, series) in candidates {
     own = pattern_of(history, path, series) else continue
-    routine_bytes = own.splits.sum(split => F64((split.steady + split.cycle).abs()))
+    routine_bytes =
+      own.splits.sum(split => F64((split.steady + split.cycle).abs())) + F64(own.often_deleted())
     if routine_bytes == 0.0 { continue }
 
     owner = folders.owner(path, heads)
@@ -189,7 +190,7 @@ fn join_pipelines(history: History, edit groups: Map<Text, List<Text>>) {
 
   for path in groups.keys() {
     own = pattern_of(history, path, series_of(history, groups[path])) else continue
-    if own.rate >= 0.0 { continue }
+    if own.rate >= 0.0 and own.often_deleted() == 0 { continue }
 
     var nights_fed = Map<Text, Int>()
     for night in history.nights {

@@ -56,3 +56,18 @@ test "what's written in one folder and deleted in another isn't growth" {
 
   expect rates(made) == "inbox 5"
 }
+
+test "nor is it growth if it's deleted there at odd times" {
+  purged = [0, 5, 14, 20, 31, 38]
+  var made = history_of(40, day => {
+    waited = if purged.find(day) is some(at) { day - purged[at - 1] } else { 0 }
+    [("inbox", 100), ("archive", -100 * waited)]
+  })
+
+  for edit night in made.nights {
+    night.moves.push(Move { from: "inbox/x", to: "archive/x", bytes: 100, is_certain: true })
+  }
+
+  expect rates(made).starts_with("inbox") and not rates(made).contains(",")
+  expect find(made).all(source => source.pattern.rate < 10.0)
+}
