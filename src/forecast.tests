@@ -380,3 +380,9 @@ test "whatever is deleted in the last six nights, growth is expected to go on" (
 
   expect outlook(recorded, today, 21).peak == recorded.used() + 21 * growth
 }
+
+test "a log that began to run away in the middle of a day is believed after three nights" {
+  gains = [5, 20, 18]
+  recorded = disk_of(144, 60, day => "{1 + gains[..max(day - 57, 0)].sum()} log/x")
+  expect outlook(recorded, 60, 21).full_on == 67
+}
