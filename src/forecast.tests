@@ -386,3 +386,21 @@ test "a log that began to run away in the middle of a day is believed after thre
   recorded = disk_of(144, 60, day => "{1 + gains[..max(day - 57, 0)].sum()} log/x")
   expect outlook(recorded, 60, 21).full_on == 67
 }
+
+type Gain = Int where 100 <= it <= 10_000
+type Surge = List<Gain> where 3 <= it.size <= 6
+type QuietNights = Int where 4 <= it <= 60
+
+test "a surge of three nights or more is expected to go on, however uneven it is" (
+  growth: Trickle,
+  quiet: QuietNights,
+  surge: Surge,
+) {
+  today = quiet + surge.size
+  recorded = disk_of(1 << 40, today, day => {
+    "{1 + growth * day + surge[..max(day - quiet, 0)].sum()} log/x"
+  })
+
+  rise = outlook(recorded, today, 21).peak - recorded.used()
+  expect 21 * (growth + (surge.min() else 0)) <= rise <= 24 * (growth + (surge.max() else 0))
+}
