@@ -34,7 +34,8 @@ A listing has only names and sizes, so some events look alike. Rules 2 and 3 are
 - A cycle's peaks are still expected until it has missed three rounds.
 - Emptying a folder in the middle of its cycle doesn't lower its later peaks. Until its next cleanup, a deletion there only counts beyond what the cycle was holding, and the day that's given may be up to a round early.
 - Three jumps up of a like size count as growth, and are charged to the folder that holds them all. Deletions that keep no rhythm stay one-time however many there are, unless the folder refills between them and the second is a week old.
-- Faster growth is believed after three nights, and slower growth after seven. A folder that shrinks on most nights, to a rhythm or for seven nights running is assumed to go on until it's empty.
+- Faster growth is believed after three nights, even uneven ones if each gained over three times what any ordinary night has. Slower growth is believed after seven, and is averaged in until then.
+- A folder that shrinks on most nights, to a rhythm or for seven nights running is assumed to go on until it's empty.
 - Growth is charged to the folder where the bytes first appeared. A folder with a pattern of its own takes its history along when it moves.
 - An unreadable folder is assumed to keep to its pattern.
 - A forecast that looks good is "may or may not last" if the latest night is over three days old, or a folder that held bytes can't be read. A folder that has never been read is only mentioned.

@@ -15,7 +15,15 @@ pub fn changes(steps: [Step], usual: Routine) -> List<PaceChange> {
   var found = List<PaceChange>()
   loop {
     surprises = ordinary.map(at => usual.surprises[at] / F64(steps[at].days()))
-    split = clearest_split(surprises) else return found
+
+    // A surge is a change of pace, even if it's too uneven to pass for one.
+    calm = ordinary.count(at => at < (usual.surge_from else 0))
+    split = if calm > 0 {
+      clearest_split(surprises[..calm]) else calm
+    } else {
+      clearest_split(surprises) else return found
+    }
+
     found.push(PaceChange { day: steps[ordinary[split]].from, extra: shift(surprises, split) })
     ordinary = ordinary.split_off(split)
   }

@@ -44,6 +44,8 @@ pub data Routine {
   rhythm: Rhythm,
   surprises: List<F64>,  // How far each step is from what's usual for its days.
   is_jump: List<Bool>,
+  // If the latest steps all gained far more than usual, the first of them.
+  surge_from: Int? = none,
 }
 
 pub const longest_rhythm = 42
@@ -84,6 +86,7 @@ pub fn find(steps: [Step]) -> Routine {
   }
 
   for at in best.deletions_by_hand(steps) { best.is_jump[at] = true }
+  best.note_surge(steps)
   best
 }
 
@@ -224,4 +227,32 @@ fn Routine.keeps_being_cleared(self, steps: [Step], drop: F64) -> Bool {
   }
 
   filled >= cleared / 2.0
+}
+
+// Returns the first of the latest steps, if they all gained far more than any ordinary one before.
+fn Routine.find_surge(self, steps: [Step]) -> Int? {
+  var fastest = 0.0
+  for from in 0..=steps.size - nights_to_speed_up {
+    if from >= min_recurrences and steps[from..].all(step => step.per_day() > likeness * fastest) {
+      return from
+    }
+
+    if not @is_jump[from] { fastest = max(fastest, steps[from].per_day()) }
+  }
+
+  none
+}
+
+// A folder that's running away seldom gains the same on each night, so its nights needn't be alike.
+// Only one that dwarfs the rest has a jump, by as much as it's above them.
+fn Routine.note_surge(edit self, steps: [Step]) {
+  from = @find_surge(steps) else return
+  @surge_from = from
+  typical = ranked(steps[from..].map(step => step.per_day()), percent: 50)
+  for at in from..steps.size {
+    @is_jump[at] = steps[at].per_day() > likeness * likeness * typical
+    if @is_jump[at] {
+      @surprises[at] = F64(steps[at].bytes) - typical * F64(steps[at].days())
+    }
+  }
 }

@@ -56,3 +56,8 @@ test "deleting is only a routine after a week, or if the folder fills up again" 
   expect jump_days(nightly_steps(40, day => only_if(day is 4 | 15 | 31, -500))) == [4, 15, 31]
   expect jump_days(nightly_steps(40, day => 40 + only_if(day is 4 | 15 | 31, -500))).is_empty()
 }
+
+test "a large copy is a jump, though it follows two small ones" {
+  gains = [3, 1, 500_000]
+  expect jump_days(nightly_steps(30, day => gains.get(day - 28) else 0)) == [30]
+}
