@@ -404,3 +404,11 @@ test "a surge of three nights or more is expected to go on, however uneven it is
   rise = outlook(recorded, today, 21).peak - recorded.used()
   expect 21 * (growth + (surge.min() else 0)) <= rise <= 24 * (growth + (surge.max() else 0))
 }
+
+test "a folder that grew faster for a while isn't expected to shrink" {
+  recorded = disk_of(1800, 70, day => {
+    "{10 * day} camera/x, {1 + 2 * day + 40 * (day.clamp(40, 60) - 40)} scans/y"
+  })
+
+  expect outlook(recorded, 70, 21).full_on == 84
+}
