@@ -95,3 +95,16 @@ test "any history is split without losing a byte, and has a forecast" (
     == steps.map(step => step.bytes)
   expect pattern.rise(pattern.last_day + 1).abs() < F64.infinity()
 }
+
+type Pace = Int where 0 <= it <= 9
+type Spell = Int where 10 <= it <= 30
+
+test "whatever paces came before, the rate is that of the nights since it last changed" (
+  spells: [(Pace, Spell); 3],
+) {
+  // These are too close for any night to be a jump.
+  gains = spells.flat_map(((pace, nights)) => List.filled(nights, 100 + 20 * pace))
+  pattern = fit(nightly_steps(gains.size, day => gains[day - 1]))
+  since = gains[(pattern.rate_since else 0)..]
+  expect is_near(pattern.rate * F64(since.size), since.sum())
+}
