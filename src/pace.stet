@@ -11,21 +11,29 @@ const min_significance = 20.0
 
 // Returns the changes from the earliest to the latest.
 pub fn changes(steps: [Step], usual: Routine) -> List<PaceChange> {
-  var ordinary = List.filled_by(steps.size, at => at).filter(at => not usual.is_jump[at])
-  var found = List<PaceChange>()
-  loop {
-    surprises = ordinary.map(at => usual.surprises[at] / F64(steps[at].days()))
+  ordinary = List.filled_by(steps.size, at => at).filter(at => not usual.is_jump[at])
+  surprises = ordinary.map(at => usual.surprises[at] / F64(steps[at].days()))
 
+  // Each spell of one pace begins at a bound, and ends at the next.
+  var bounds: List<Int> = [0]
+  if usual.surge_from is some(from) {
     // A surge is a change of pace, even if it's too uneven to pass for one.
-    calm = ordinary.count(at => at < (usual.surge_from else 0))
-    split = if calm > 0 {
-      clearest_split(surprises[..calm]) else calm
-    } else {
-      clearest_split(surprises) else return found
-    }
+    divide_until(ordinary.count(at => at < from), surprises, edit bounds)
+  }
 
-    found.push(PaceChange { day: steps[ordinary[split]].from, extra: shift(surprises, split) })
-    ordinary = ordinary.split_off(split)
+  divide_until(ordinary.size, surprises, edit bounds)
+  List.filled_by(max(bounds.size - 2, 0), at => PaceChange {
+    day: steps[ordinary[bounds[at + 1]]].from,
+    extra: shift(surprises[bounds[at]..bounds[at + 2]], bounds[at + 1] - bounds[at]),
+  })
+}
+
+// Adds a bound for each change between the last bound and `end`, and then one for `end` itself.
+fn divide_until(end: Int, values: [F64], edit bounds: List<Int>) {
+  var start = bounds[bounds.size - 1]
+  while start < end {
+    start = if clearest_split(values[start..end]) is some(split) { start + split } else { end }
+    bounds.push(start)
   }
 }
 
