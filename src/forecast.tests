@@ -412,3 +412,14 @@ test "a folder that grew faster for a while isn't expected to shrink" {
 
   expect outlook(recorded, 70, 21).full_on == 84
 }
+
+test "a weekly backup that's new, or has grown, is expected once it has run twice" {
+  before = each(0, 1)
+  recorded = disk_of(201, 90, day => "{1 + backup_on(day) * if day < 77 { before } else { 3 }} a/x")
+  expect outlook(recorded, 90, 21).full_on == 94
+}
+
+test "a new weekly job that clears nothing is expected once it has run three times" {
+  recorded = disk_of(361, 110, day => "{1 + 70 * max(day / 7 - 12, 0)} dumps/x")
+  expect outlook(recorded, 110, 21).full_on == 126
+}
