@@ -423,3 +423,22 @@ test "a new weekly job that clears nothing is expected once it has run three tim
   recorded = disk_of(361, 110, day => "{1 + 70 * max(day / 7 - 12, 0)} dumps/x")
   expect outlook(recorded, 110, 21).full_on == 126
 }
+
+type LeadIn = Int where 0 <= it <= 60
+type Repeats = Int where 2 <= it <= 4
+
+test "however late a job begins, it's foreseen once it has been seen often enough" (
+  job: Job,
+  growth: Trickle,
+  lead_in: LeadIn,
+  repeats: Repeats,
+  is_cleared: Bool,
+  since: u8,
+) {
+  rounds = if is_cleared { repeats } else { repeats + 1 }
+  expect_peak_foreseen(lead_in + rounds * job.length() + Int(since) % job.length(), day => {
+    age = max(day - lead_in, 0)
+    kept = job.filling * (age / job.length()) + min(age % job.length(), job.filling)
+    1 + growth * day + if is_cleared { job.level(age) } else { 1000 * kept }
+  })
+}
