@@ -31,6 +31,7 @@ A listing has only names and sizes, so some events look alike. Rules 2 and 3 are
 - A damaged state is reported and never overwritten.
 - A cycle may repeat every 2 to 42 days, or on a day of the month. A folder that has been cleared three times at no regular interval is assumed to peak on any day, and to go on being cleared.
 - If a cleanup is overdue, its folder is assumed to go on filling as it used to.
+- A job that began or grew lately is judged from its first round, if it keeps a rhythm and stands out from its folder's noise. One that keeps none is averaged over the whole history.
 - A cycle's peaks are still expected until it has missed three rounds.
 - Emptying a folder in the middle of its cycle doesn't lower its later peaks. Until its next cleanup, a deletion there only counts beyond what the cycle was holding, and the day that's given may be up to a round early.
 - Three jumps up of a like size count as growth, and are charged to the folder that holds them all. Deletions that keep no rhythm stay one-time however many there are, unless the folder refills between them and the second is a week old.

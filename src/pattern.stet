@@ -1,6 +1,7 @@
 // Splits a folder's history into steady growth, a fill-and-clear cycle and one-time jumps, and
 // carries the first two into the future.
 import ./days { Day }
+import ./onset
 import ./pace { PaceChange }
 import ./routine { Rhythm, Routine, Step, longest_rhythm, min_recurrences, nightly, ranked }
 
@@ -63,8 +64,8 @@ fn Pattern.peak(self) -> F64 {
 }
 
 // Forecasts the higher of the two on each day, and is described as the one that peaks higher.
-fn Pattern.or_worse(self, other: Pattern) -> Pattern {
-  claim identical(result.splits, @splits)
+fn Pattern.or_worse(take self, other: Pattern) -> Pattern {
+  claim identical(result.splits, old @splits)
 
   (worse, better) = if other.peak() > @peak() { (other, self) } else { (self, other) }
   Pattern { ..worse, splits: @splits, floors: worse.floors + better.floors + [better.course()] }
@@ -92,6 +93,38 @@ pub fn fit(steps: [Step]) -> Pattern {
   claim result.divides(steps)
 
   usual = routine.find(steps)
+  var pattern = fit_routine(steps, usual)
+  for start in onset.candidates(steps, usual) {
+    invariant pattern.divides(steps)
+
+    job = fit_new_job(steps, start) else continue
+    pattern = if job.peak() > pattern.peak() {
+      job.or_worse(pattern)
+    } else {
+      pattern.or_worse(job)
+    }
+  }
+
+  pattern
+}
+
+// A job that began lately is judged as if the history began with it, if it then has a rhythm.
+fn fit_new_job(steps: [Step], start: Int) -> Pattern? {
+  claim if result is some(found) { found.divides(steps) }
+
+  (before, since) = (steps[..start], steps[start..])
+  usual = routine.find(since)
+  if usual.rhythm == nightly { return none }
+  var job = fit_routine(since, usual)
+  job.splits = fit_unbroken(before, routine.find(before)).splits + job.splits
+  job.rate_since = job.rate_since else since[0].from
+  job
+}
+
+// Allows for a cleanup that's overdue.
+fn fit_routine(steps: [Step], usual: Routine) -> Pattern {
+  claim result.divides(steps)
+
   stall = find_stall(steps, usual) else return fit_unbroken(steps, usual)
   (before, since) = (steps[..stall.at], steps[stall.at..])
   var earlier = fit_unbroken(before, routine.find(before)), pattern = fit(since)

@@ -57,7 +57,7 @@ pub const min_recurrences = 3
 const likeness = 3.0
 
 // A jump is this many times the noise.
-const beyond_noise = 5.0
+pub const beyond_noise = 5.0
 
 // Good news takes longer to be believed than bad.
 pub const nights_to_speed_up = 3
@@ -180,10 +180,10 @@ fn is_one_time(surprise: F64, surprises: [F64]) -> Bool {
   runs(alike).size < min_recurrences and not is_ongoing
 }
 
-fn is_alike(one: F64, other: F64) -> Bool { 1.0 / likeness <= one / other <= likeness }
+pub fn is_alike(one: F64, other: F64) -> Bool { 1.0 / likeness <= one / other <= likeness }
 
 // The positions of each stretch of steps for which something holds.
-fn runs(holds: [Bool]) -> List<List<Int>> {
+pub fn runs(holds: [Bool]) -> List<List<Int>> {
   var found = List<List<Int>>()
   for at, is_so in holds {
     if not is_so { continue }
