@@ -442,3 +442,21 @@ test "however late a job begins, it's foreseen once it has been seen often enoug
     1 + growth * day + if is_cleared { job.level(age) } else { 1000 * kept }
   })
 }
+
+test "a cycle that's seen poorly isn't taken for growth" {
+  // These are two backups in ten nights, and a cache that's cleared too unevenly to show a rhythm.
+  levels: [Int; 11] =
+    each([0, 0, 198, 0, 0, 0, 0, 0, 0, 184, 0], [0, 17, 47, 0, 15, 28, 0, 15, 30, 0, 16])
+  expect outlook(disk_of(250, 10, day => "{1 + levels[day]} a/x"), 10, 21).verdict == :lasts
+}
+
+test "a cleanup isn't overdue because there was no listing to show it" {
+  var recorded = Disk { ..Disk.empty(0), capacity: 102 }
+  for day in 0..=45 {
+    if day != 38 {
+      recorded.record(day, listed("{1 + backup_on(day)} backups/x"))
+    }
+  }
+
+  expect outlook(recorded, 45, 21).verdict == :lasts
+}

@@ -192,7 +192,10 @@ fn find_stall(steps: [Step], usual: Routine) -> Stall? {
   // A cleanup that has no rhythm, or has been missed as often as not, is no surprise on any night.
   gaps = List.filled_by(clears.size - 1, at => steps[clears[at + 1]].to - steps[clears[at]].to)
   round = gaps.max() else panic("a cycle has several cleanups")
-  if 2 * waited > 3 * round { Stall { at: last + 1, round, cleared } } else { none }
+
+  // With a rhythm, one long wait only means that a night without a listing hid the cleanup.
+  is_overdue = if usual.rhythm == nightly { 2 * waited > 3 * round } else { waited >= 2 * round }
+  if is_overdue { Stall { at: last + 1, round, cleared } } else { none }
 }
 
 // Returns the position at which each large drop begins, or nothing if they're too few for a cycle.

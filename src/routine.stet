@@ -209,7 +209,15 @@ fn Routine.deletions_by_hand(self, steps: [Step]) -> List<Int> {
 
   runs(is_drop)
     .filter(run => run.size < nights_to_slow_down)
-    .flat_map(run => run.filter(at => not @keeps_being_cleared(steps, @surprises[at])))
+    .flat_map(run => run)
+    .filter(at => not @undoes_gain(at) and not @keeps_being_cleared(steps, @surprises[at]))
+}
+
+// If the gain isn't a jump, then neither is the drop, or the two would add up to growth.
+fn Routine.undoes_gain(self, drop_at: Int) -> Bool {
+  List.filled_by(drop_at, at => at).any(at => {
+    not @is_jump[at] and is_alike(@surprises[at], -@surprises[drop_at])
+  })
 }
 
 // Whether there have been several drops like this one, and the folder has filled up between them.
@@ -217,8 +225,9 @@ fn Routine.keeps_being_cleared(self, steps: [Step], drop: F64) -> Bool {
   drops = runs(@surprises.map(surprise => is_alike(surprise, drop)))
   if drops.size < min_recurrences { return false }
 
-  // It takes a week to believe that the usual growth is being cleared.
-  is_settled = steps.size - drops[1][0] >= nights_to_slow_down
+  // It takes a week to believe that the usual growth is being cleared, unless it always has been.
+  is_settled =
+    steps.size - drops[1][0] >= nights_to_slow_down or drops[0][0] <= drops[2][0] - drops[0][0]
   usual_pace = @expected(steps).sum() / F64(span(steps))
   var filled = 0.0, cleared = 0.0
   for at in drops[0][drops[0].size - 1] + 1..=drops[drops.size - 1][0] {
