@@ -460,3 +460,8 @@ test "a cleanup isn't overdue because there was no listing to show it" {
 
   expect outlook(recorded, 45, 21).verdict == :lasts
 }
+
+test "a backup is a cycle after two runs, though they differ in size" {
+  recorded = disk_of(150, 40, day => "{1 + only_if(day == 13, 190) + only_if(day == 27, 180)} a/x")
+  expect outlook(recorded, 40, 21).full_on == 41
+}
