@@ -465,3 +465,19 @@ test "a backup is a cycle after two runs, though they differ in size" {
   recorded = disk_of(150, 40, day => "{1 + only_if(day == 13, 190) + only_if(day == 27, 180)} a/x")
   expect outlook(recorded, 40, 21).full_on == 41
 }
+
+type Percent = Int where 100 <= it <= 150
+
+test "a cycle whose rounds differ is expected to reach the lowest of them" (
+  job: Job,
+  lead_in: LeadIn,
+  sizes: [Percent; 2],
+  since: u8,
+) {
+  today = lead_in + 2 * job.length() + Int(since) % job.length()
+  expect_peak_foreseen(today, day => {
+    age = max(day - lead_in, 0)
+    percent = sizes.get(age / job.length()) else min(sizes[0], sizes[1])
+    1 + job.level(age) * percent / 100
+  })
+}
