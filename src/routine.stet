@@ -101,7 +101,10 @@ fn Routine.expected(self, steps: [Step]) -> List<F64> {
 // Compares this routine's surprises with the plain one's. A phase that was seen once fits whatever
 // happened, so it's no evidence, and one step of every other phase is discounted too.
 fn Routine.share_unexplained(self, plain: Routine, steps: [Step]) -> F64? {
-  evidence = List.filled_by(steps.size, at => at).filter(at => not @is_jump[at])
+  // Among quiet nights any miss is a jump, but a near miss is still evidence.
+  evidence = List
+    .filled_by(steps.size, at => at)
+    .filter(at => not @is_jump[at] or 2.0 * @surprises[at].abs() < plain.surprises[at].abs())
   var left = 0.0, whole = 0.0, count = 0, phases = 0
   for _, group in evidence.group_by(at => @rhythm.phase(steps[at].to)) {
     if group.size < 2 { continue }
