@@ -481,3 +481,12 @@ test "a cycle whose rounds differ is expected to reach the lowest of them" (
     1 + job.level(age) * percent / 100
   })
 }
+
+test "a folder that was shrinking when it turned unreadable makes no room" {
+  recorded = disk_of(300, 20, day => {
+    "{1 + 2 * day} camera/x, " + if day < 20 { "{300 - 3 * day} queue/y" } else { "? queue" }
+  })
+
+  found = outlook(recorded, 20, 21)
+  expect found.verdict == :fills and found.full_on == 28
+}
