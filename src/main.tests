@@ -452,3 +452,26 @@ test "whatever the free room does, it never makes the forecast more hopeful" (
   if baseline.full_on is some(day) { expect found.full_on is some(sooner) and sooner <= day }
   if found.verdict is :lasts { expect baseline.verdict is :lasts }
 }
+
+test "whatever an unreadable folder used to do, the forecast frees none of it" (
+  habits: Habits,
+  nights: Nights,
+  locked_nights: Days,
+  pace: Pace,
+  seed: u64,
+) {
+  var rng = random.new(seed)
+  listings = listings_of(habits, nights, edit rng) + List.filled(locked_nights, listed("? ."))
+  var recorded = Disk.empty(0)
+  for day, hidden in listings {
+    var tonight = listed("{1 + pace * day} camera/x")
+    for path in hidden.unreadable { tonight.add("?\tshared/{path}") }
+    for folder in hidden.folders() {
+      tonight.add("{folder.contents.bytes}\tshared/{folder.path}/{folder.path}.dat")
+    }
+
+    recorded.record(day, tonight)
+  }
+
+  expect forecast.outlook(recorded, listings.size - 1, 21).peak >= recorded.used() + 21 * pace
+}
