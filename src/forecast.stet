@@ -155,10 +155,17 @@ fn doubt(disk: Disk, today: Day) -> Doubt? {
 }
 
 fn sized_sources(disk: Disk) -> List<SizedSource> {
-  var sizes: Map<Text, Int> = Map.of(disk.history.tracks.keys(), path => (path, 0))
-  for path, bytes in disk.snapshot.sizes() { sizes[folders.owner(path, sizes)] += bytes }
-  sources.find(disk.history).map(source => {
-    SizedSource { source, bytes: source.tracks.sum(path => sizes[path]) }
+  var readable: Map<Text, Int> = Map.of(disk.history.tracks.keys(), path => (path, 0))
+  var unreadable = copy readable
+  for path, bytes in disk.snapshot.sizes() {
+    edit sizes = if disk.snapshot.unreadable.covers(path) { unreadable } else { readable }
+    sizes[folders.owner(path, sizes)] += bytes
+  }
+
+  sources.find(disk.history).map(source => SizedSource {
+    source,
+    readable_bytes: source.tracks.sum(path => readable[path]),
+    unreadable_bytes: source.tracks.sum(path => unreadable[path]),
   })
 }
 
@@ -171,7 +178,7 @@ fn with_lost_room(history: History, listed: [SizedSource]) -> List<SizedSource> 
   var parts = copy listed
 
   // Lost room is given no bytes that it could free.
-  if room.lost(history, listed) is some(source) { parts.push(SizedSource { source, bytes: 0 }) }
+  if room.lost(history, listed) is some(source) { parts.push(SizedSource { source }) }
   parts
 }
 

@@ -13,11 +13,14 @@ pub data Source {
   pattern: Pattern,
 }
 
-pub data SizedSource { source: Source, bytes: Int }
+pub data SizedSource { source: Source, readable_bytes: Int = 0, unreadable_bytes: Int = 0 }
 
-// A shrinking folder can't free more than it holds, and past any capacity the amount is moot.
-pub fn SizedSource.rise(self, day: Day) -> Int {
-  @source.pattern.rise(day).round().to_int_clamped(-@bytes, max_bytes)
+// A shrinking folder can't be counted on to free more than it's seen to hold.
+pub fn SizedSource.rise(self, day: Day) -> Int { @rise_freeing(@readable_bytes, day) }
+
+// Past any capacity the amount is moot.
+fn SizedSource.rise_freeing(self, most_freed: Int, day: Day) -> Int {
+  @source.pattern.rise(day).round().to_int_clamped(-most_freed, max_bytes)
 }
 
 // The change on each of a history's nights.
@@ -149,7 +152,7 @@ pub fn SizedSource.unseen_on(self, history: History, day: Day) -> Int? {
     history.tracks[path].changes.filter((on, _) => last_read < on <= day).values().sum()
   })
 
-  @rise(day) - listed
+  @rise_freeing(@readable_bytes + @unreadable_bytes, day) - listed
 }
 
 // Works down from the top, and makes a folder a source if it has a routine, and what it leaves
