@@ -93,3 +93,14 @@ test "an archive that folders are moved into isn't growing" {
 
   expect growing(disk) == ["cam 100"]
 }
+
+test "a film isn't growth if it's moved, and its small files come or go that night" {
+  (junk, thumbnails) = each((0, 200), (3, 0))
+  var first = listed("50000 inbox/film/film.mkv"), second = listed("50000 library/film/film.mkv")
+  for at in 0..junk { first.add("1\tinbox/film/{at}.txt") }
+  for at in 0..thumbnails { second.add("1\tlibrary/film/{at}.jpg") }
+
+  var disk = disk_with(first)
+  disk.record(1, second)
+  expect disk.changes_on(1).sum(bytes => bytes.abs()) == junk + thumbnails
+}
