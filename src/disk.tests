@@ -1,4 +1,5 @@
 // These tests record a random world night by night, with any level of detail.
+import random
 import ./samples { disk_with, listed }
 import ./worlds { World }
 
@@ -103,4 +104,24 @@ test "a film isn't growth if it's moved, and its small files come or go that nig
   var disk = disk_with(first)
   disk.record(1, second)
   expect disk.changes_on(1).sum(bytes => bytes.abs()) == junk + thumbnails
+}
+
+type FileCount = Int where 1 <= it <= 40
+type NewFileCount = Int where 0 <= it <= 400
+
+test "however much is added to a folder as it moves, only that is growth" (
+  old_files: FileCount,
+  new_files: NewFileCount,
+  seed: u64,
+) {
+  var rng = random.new(seed), first = listed("7 other/x"), second = copy first
+  for at in 0..old_files + new_files {
+    bytes = 1 + rng.below(10.pow(1 + rng.below(9)))
+    if at < old_files { first.add("{bytes}\tinbox/{seed}-{at}") }
+    second.add("{bytes}\tphotos/trip/{seed}-{at}")
+  }
+
+  var disk = disk_with(first)
+  disk.record(1, second)
+  expect disk.changes_on(1).sum(bytes => bytes.abs()) == second.bytes - first.bytes
 }
