@@ -20,7 +20,7 @@ A listing has only names and sizes, so some events look alike. Rules 2 and 3 are
 - **The contents of an unreadable folder show up elsewhere.** Rules 2 and 3 conflict here. They're taken as copied and not moved, since that makes the disk look fuller.
 - **A folder vanishes on the night that another turns unreadable.** It's taken as moved into that one, and isn't freed until every folder that turned unreadable that night has been read or removed. A folder counts as vanished if none of its files is left.
 - **A folder is moved into one that was already unreadable,** or is moved, renamed and made unreadable all on one night. It's taken as deleted. Otherwise nothing could be deleted on a disk that has a lost+found. The first gives the same listings as a move from one unreadable folder to another, and the second as a move into an unreadable folder that nothing shows to have been there before.
-- **A folder is moved, and most of its files are replaced on the same night.** It's taken as one folder deleted and another written. So are single files that go into another folder. The disk's total doesn't grow, unless a folder turns unreadable that night.
+- **A folder is moved, and most of its files are replaced or deleted on the same night.** It's taken as one folder deleted and another written. So are single files that go into another folder, and a folder that's merged into one that's there already. The disk's total doesn't grow, unless a folder turns unreadable that night.
 - **Some folders are too small to remember one by one** (under a millionth of the bytes in use, beyond the largest 5,000, or more under a tight limit). Only their sum under each larger folder is known. What one sum loses and another gains is taken as a move, and what a sum loses as part of it becomes unreadable is taken to be still there. Growth in such sums on that very night can mask either, by as much as it adds, and can make the unreadable folder look new.
 
 ## Other rules

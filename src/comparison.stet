@@ -84,12 +84,12 @@ pub fn compare(before: Snapshot, listing: Listing) -> Comparison {
   }
 
   var comparison = Comparison.of(listing)
-  var fates = comparison.pair_landmarks(before, Renames {})
+  var fates = comparison.pair_landmarks(before, listing, Renames {})
 
   // A tree that moved may have taken unreadable folders along, which mustn't be paired with
   // lookalikes. That's only known once the move has been found.
   if not listing.unreadable.is_empty() and not comparison.renames.targets.is_empty() {
-    fates = comparison.pair_landmarks(before, comparison.renames.outermost())
+    fates = comparison.pair_landmarks(before, listing, comparison.renames.outermost())
   }
 
   hideouts = comparison.find_hideouts(before, fates.missing)
@@ -139,7 +139,12 @@ fn Comparison.of(listing: Listing) -> Comparison {
   Comparison { tonight, present, positions, unpaired }
 }
 
-fn Comparison.pair_landmarks(edit self, before: Snapshot, expected: Renames) -> Fates {
+fn Comparison.pair_landmarks(
+  edit self,
+  before: Snapshot,
+  listing: Listing,
+  expected: Renames,
+) -> Fates {
   claim result.bytes() == bytes_in(before.landmarks)
   claim result.are_among(before.landmarks)
 
@@ -153,7 +158,7 @@ fn Comparison.pair_landmarks(edit self, before: Snapshot, expected: Renames) -> 
     if is_out_of_sight { fates.missing.push(was) } else { visible.push(was) }
   }
 
-  partners = matching.pair_up(visible, @tonight.landmarks)
+  partners = matching.pair_up(visible, @tonight.landmarks, listing)
   for from, was in visible {
     invariant fates.bytes() + bytes_in(visible[from..]) == bytes_in(before.landmarks)
 

@@ -24,15 +24,19 @@ pub data Folder { path: Text, contents: Contents }
 
 pub fn Contents.new() -> Contents { Contents {} }
 
+pub fn SampledFile.new(name: Str, bytes: ByteCount) -> SampledFile {
+  SampledFile { name_hash: xxh.xxh32(name), bytes }
+}
+
 pub fn Contents.add(edit self, name: Str, bytes: ByteCount) {
   @bytes += bytes
   @digest = @digest +% xxh.xxh64(name, seed: u64(bytes))
 
-  name_hash = xxh.xxh32(name)
-  position = @sample.partition_point(file => file.name_hash < name_hash)
+  added = SampledFile(name, bytes)
+  position = @sample.partition_point(file => file.name_hash < added.name_hash)
   if position < sample_size {
     @sample.truncate(sample_size - 1)
-    @sample.insert(position, SampledFile { name_hash, bytes })
+    @sample.insert(position, added)
   }
 }
 
@@ -51,6 +55,11 @@ pub fn Contents.shares_any_name_with(self, later: Contents) -> Bool {
 pub fn Contents.resembles(self, later: Contents) -> Bool {
   is_near_in_size = @bytes <= 2 * later.bytes and later.bytes <= 2 * @bytes
   @shares_names_with(later) and (is_near_in_size or @sample.any(file => later.sample.has(file)))
+}
+
+// Whether these of its sampled files are most of them, or hold at least half of its bytes.
+pub fn Contents.is_mostly(self, files: [SampledFile]) -> Bool {
+  2 * files.size > @sample.size or 2 * files.sum(file => file.bytes) >= @bytes
 }
 
 fn Contents.would_sample(self, file: SampledFile) -> Bool {

@@ -2,16 +2,20 @@
 // couldn't be read has "?" for its size.
 import system
 import ./amounts { ByteCount }
-import ./contents { Contents, Folder }
+import ./contents { Contents, Folder, SampledFile }
 import ./folders
+
+// Only the summary is saved. The whole list lets last night's samples be found among any number of
+// new files.
+data Files { contents: Contents = Contents.new(), all: List<SampledFile> = [] }
 
 pub type Listing {
   // The files that are directly in each folder.
-  by_folder: Map<Text, Contents> = Map(),
+  by_folder: Map<Text, Files> = Map(),
   pub readonly unreadable: Set<Text> = Set(),
   pub readonly bytes: ByteCount = 0,
 }
-  claim @bytes == @by_folder.values().sum(files => files.bytes)
+  claim @bytes == @by_folder.values().sum(files => files.contents.bytes)
 
 pub table Problem | message: Str {
   malformed       | "expected a size in bytes, a tab and a path"
@@ -37,14 +41,19 @@ pub fn Listing.add(edit self, entry: [u8]) {
   number = size.to_u64() else fail Problem.malformed
   bytes = ByteCount.of(number) else fail Problem.too_large
   @bytes = ByteCount.of(@bytes + bytes) else fail Problem.too_large
-  @by_folder.get_or_insert(folders.parent(path), Contents.new()).add(folders.name(path), bytes)
+  edit files = @by_folder.get_or_insert(folders.parent(path), Files {})
+  files.contents.add(folders.name(path), bytes)
+  files.all.push(SampledFile(folders.name(path), bytes))
 }
+
+// The folder has to be one of `folders`.
+pub fn Listing.files_in(self, folder: Str) -> [SampledFile] { @by_folder[folder].all }
 
 // Returns the folders that have files directly in them, the largest first.
 pub fn Listing.folders(self) -> List<Folder> {
   claim result.sum(folder => folder.contents.bytes) == @bytes
 
-  var all = @by_folder.map((path, files) => Folder { path, contents: files })
+  var all = @by_folder.map((path, files) => Folder { path, contents: files.contents })
   contents.sort_largest_first(edit all)
   all
 }

@@ -1,16 +1,18 @@
 // Works out which of tonight's folders each of last night's has become.
-import ./contents { Contents, Folder }
+import ./contents { Contents, Folder, SampledFile }
 import ./folders
+import ./listing { Listing }
 
 // A name such as cover.jpg is in thousands of folders, and only this many are compared by it.
 const max_candidates = 64
 
 data Pairing { partners: List<Int?>, is_taken: List<Bool> }
 
-// Returns, for each folder in `before`, its position in `after`, or none if it's gone.
+// Returns, for each folder in `before`, its position in `after`, or none if it's gone. The folders
+// in `after` are those of the listing.
 // The strongest evidence goes first. Contents count for more than a path does, since a folder may
 // be moved away and another made in its place.
-pub fn pair_up(before: [Folder], after: [Folder]) -> List<Int?> {
+pub fn pair_up(before: [Folder], after: [Folder], listing: Listing) -> List<Int?> {
   var pairing = Pairing {
     partners: List.filled(before.size, none),
     is_taken: List.filled(after.size, false),
@@ -20,6 +22,7 @@ pub fn pair_up(before: [Folder], after: [Folder]) -> List<Int?> {
   pairing.pair_identical(before, after)
   pairing.pair_in_place(before, after, (was, now) => was.resembles(now))
   pairing.pair_similar(before, after)
+  pairing.pair_by_intact_files(before, after, listing)
   pairing.pair_in_place(before, after, (_, _) => true)
   pairing.partners
 }
@@ -87,6 +90,48 @@ fn Pairing.holders_by_name(self, before: [Folder], after: [Folder]) -> Map<u32, 
     if @is_taken[to] { continue }
     for file in now.contents.sample {
       if edit holders.get(file.name_hash) is some(positions) { positions.push(to) }
+    }
+  }
+
+  holders
+}
+
+// Two samples may have nothing in common if many files were added. So this looks for the files of
+// last night's sample, by name and size, among all of tonight's.
+fn Pairing.pair_by_intact_files(edit self, before: [Folder], after: [Folder], listing: Listing) {
+  holders = @holders_by_file(before, after, listing)
+  for from, was in before {
+    if @partners[from] is not none { continue }
+    var intact = Map<Int, List<SampledFile>>()
+    for file in was.contents.sample {
+      for to in @first_untaken(holders[file]) { intact.get_or_insert(to, []).push(file) }
+    }
+
+    best = intact
+      .filter((_, files) => was.contents.is_mostly(files))
+      .keys()
+      .min_by(to => (after[to].path != was.path, distance(was, after[to])))
+    if best is some(to) { @pair(from, to) }
+  }
+}
+
+fn Pairing.holders_by_file(
+  self,
+  before: [Folder],
+  after: [Folder],
+  listing: Listing,
+) -> Map<SampledFile, List<Int>> {
+  var holders = Map<SampledFile, List<Int>>()
+  for from, was in before {
+    if @partners[from] is not none { continue }
+    for file in was.contents.sample { holders[file] = [] }
+  }
+
+  if holders.is_empty() { return holders }
+  for to, now in after {
+    if @is_taken[to] { continue }
+    for file in listing.files_in(now.path) {
+      if edit holders.get(file) is some(positions) { positions.push(to) }
     }
   }
 

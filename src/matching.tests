@@ -4,7 +4,7 @@ fn pairs(last_night: Str, tonight: Str) -> Text {
   before = listed(last_night).folders()
   after = listed(tonight).folders()
   var found = List<Text>()
-  for from, partner in pair_up(before, after) {
+  for from, partner in pair_up(before, after, listed(tonight)) {
     if partner is some(to) { found.push("{before[from].path}>{after[to].path}") }
   }
 
@@ -31,6 +31,10 @@ test "contents count for more than a path" {
 }
 
 test "a copy isn't a move" { expect pairs("5 b/x", "5 a/x, 5 b/x") == "b>b" }
+
+test "nor is it if the original has gained many files" {
+  expect pairs("5 b/x", "{photos("a", 0, 90)}, 5 a/x, {photos("b", 100, 400)}, 5 b/x") == "b>b"
+}
 
 test "unrelated folders aren't paired" {
   expect pairs("5 a/x", "5 b/y") == ""
