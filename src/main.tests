@@ -475,3 +475,10 @@ test "whatever an unreadable folder used to do, the forecast frees none of it" (
 
   expect forecast.outlook(recorded, listings.size - 1, 21).peak >= recorded.used() + 21 * pace
 }
+
+test "changes aren't shown as of a day before the latest night" with scenarios {
+  with_tool(() => {
+    _ = run_command("record tank large --date 2020-01-05")
+    expect_refusal("changes --date 2020-01-03", "tank already has a later night, 2020-01-05")
+  })
+}
