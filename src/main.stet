@@ -87,7 +87,14 @@ fn decode_state(saved: [u8]) -> State {
 fn state_path(folder: Path) -> Path { "{folder}/disklast.state" }
 
 // Returns the disk with this name, or all of them in order.
-fn load_disks(folder: Path, wanted: Text?) -> List<(Text, Disk)> {
+fn load_disks(folder: Path, wanted: Text?, today: Day) -> List<(Text, Disk)> {
+  // No command is given a night from after the day that it's run as.
+  claim if succeeds {
+    every (_, recorded) in result {
+      recorded.history.nights[recorded.history.nights.size - 1].day <= today
+    }
+  }
+
   saved = decode_state(io.read(state_path(folder))) catch io.Error { reason: :missing, .. } {
     State {}
   }
@@ -203,8 +210,8 @@ fn run(options: Options) -> u8 {
       tonight = read_listing(file?.path(), if how.null { 0 } else { '\n' })
       update_state(folder, (edit current) => record(edit current, name, today, tonight, how))
     }
-    :report(name, how) => return print_report(load_disks(folder, name), today, how.days)
-    :changes(name, how) => print_changes(load_disks(folder, name), how)
+    :report(name, how) => return print_report(load_disks(folder, name, today), today, how.days)
+    :changes(name, how) => print_changes(load_disks(folder, name, today), how)
     :forget(name) => update_state(folder, (edit current) => {
       if current.disks.swap_remove(name) is none { fail unknown_disk(name) }
     })
