@@ -99,12 +99,19 @@ fn load_disks(folder: Path, wanted: Text?, today: Day) -> List<(Text, Disk)> {
     State {}
   }
 
-  if wanted is some(name) {
-    return [(name, saved.disks.get(name) else fail unknown_disk(name))]
+  disks: List<(Text, Disk)> = if wanted is some(name) {
+    [(name, saved.disks.get(name) else fail unknown_disk(name))]
+  } else {
+    saved.disks.into_list().sorted_by(((name, _)) => name[..])
   }
 
-  if saved.disks.is_empty() { fail Refusal { message: "no disk has been recorded yet" } }
-  saved.disks.into_list().sorted_by(((name, _)) => name[..])
+  if disks.is_empty() { fail Refusal { message: "no disk has been recorded yet" } }
+  for (name, recorded) in disks {
+    latest = recorded.history.latest().day
+    if today < latest { fail has_later_night(name, latest) }
+  }
+
+  disks
 }
 
 fn update_state(folder: Path, change: pure fn(edit State) fails Refusal) {
@@ -154,8 +161,6 @@ fn print_report(disks: [(Text, Disk)], today: Day, trip: TripDays) -> u8 {
 
   var sections = List<Text>(), verdicts = List<Verdict>()
   for (name, recorded) in disks {
-    latest = recorded.history.latest().day
-    if today < latest { fail has_later_night(name, latest) }
     expected = forecast.outlook(recorded, today, trip)
     sections.push(wording.outlook(name, recorded, expected))
     verdicts.push(expected.verdict)
