@@ -125,3 +125,16 @@ test "however much is added to a folder as it moves, only that is growth" (
   disk.record(1, second)
   expect disk.changes_on(1).sum(bytes => bytes.abs()) == second.bytes - first.bytes
 }
+
+// Beside this film, any folder of under a million bytes is too small to remember.
+const film = "1000000000000 films/a.mkv"
+
+test "a camera is named though each of its folders is too small to remember" {
+  var disk = disk_with(listed("{film}, 990000 scans/1/a, 900000 scans/2/b"))
+  for day in 1..=20 {
+    clips = List.filled_by(20 * day, at => "900000 cam/{at}/{at}.mp4").join(",")
+    disk.record(day, listed("{film}, 990000 scans/1/a, 900000 scans/2/b, {clips}"))
+  }
+
+  expect growing(disk) == ["cam 18000000"]
+}
