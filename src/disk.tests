@@ -138,3 +138,32 @@ test "a camera is named though each of its folders is too small to remember" {
 
   expect growing(disk) == ["cam 18000000"]
 }
+
+type Depth = Int where 0 <= it <= 3
+type ClipsPerNight = Int where 15 <= it <= 30
+
+test "small folders that pile up are traced to where they are, and ones that move aren't" (
+  depth: Depth,
+  clips: ClipsPerNight,
+  seed: u64,
+) {
+  var world = World(seed)
+  for edit file in world.files { file.bytes = 1 + file.bytes % 20_000 }
+  camera = "{"0/".repeat(depth)}cam"
+  var disk = Disk.empty(0)
+  for day in 0..=8 {
+    var tonight = world.listing()
+    tonight.add(film.replace(" ", "\t"))
+    for at in 0..(day + 1) * clips { tonight.add("900000\t{camera}/{at}/{at}.mp4") }
+    disk.record(day, tonight)
+    _ = world.move()
+  }
+
+  // A move may mask some of the growth, by as much as it moves.
+  found = sources.find(disk.history).max_by(source => source.pattern.rate)
+  expect found?.path == camera
+  for path, track in disk.history.tracks {
+    is_on_the_way = folders.is_within(camera, path) or folders.is_within(path, camera)
+    expect is_on_the_way or track.changes.all((_, bytes) => bytes <= 0)
+  }
+}
