@@ -27,7 +27,8 @@ A listing has only names and sizes, so some events look alike. Rules 2 and 3 are
 - A second listing on one day brings that night up to date, and keeps its `--free` unless it gives another. An earlier day, a future day and an empty listing are refused.
 - A disk holds at most 8 PiB, and a forecast looks at most ten years ahead.
 - History covers 124 days, for up to 400 folders that hold 1% of the bytes in use or change by about 0.001% in a night.
-- To fit the limit, small folders go first, then folders' histories, and last the oldest nights, down to 15 days. If that's not enough, the night is refused. The last four readings of `--free` are kept however old they are. About 10 bytes a night and 100 a disk are set aside for `--free`, whether it's given or not, so that giving it costs no detail.
+- Growth in folders that are too small to remember is traced to the 2,000 largest folders that hold them, and otherwise to the nearest with a history, or to `(elsewhere)`.
+- To fit the limit, that tracing goes first, then small folders, then folders' histories, and last the oldest nights, down to 15 days. If that's not enough, the night is refused. The last four readings of `--free` are kept however old they are. About 10 bytes a night and 100 a disk are set aside for `--free`, whether it's given or not, so that giving it costs no detail.
 - A damaged state is reported and never overwritten.
 - A cycle may repeat every 2 to 42 days, or on a day of the month. A folder that has been cleared three times at no regular interval is assumed to peak on any day, and to go on being cleared.
 - If a cleanup is overdue, its folder is assumed to go on filling as it used to.

@@ -3,6 +3,7 @@
 part proofs/comparison
 
 import ./amounts { ByteCount }
+import ./branches
 import ./contents { Folder }
 import ./folders
 import ./listing { Listing }
@@ -453,6 +454,9 @@ fn Comparison.keep_out_of_sight(edit self, gone: [Folder], hideout: Str) {
   @moves += guessed.values()
 }
 
+// This leaves a pooled folder room to grow.
+fn poolable_size(grain: Int) -> Int { 2 * grain }
+
 // A folder that's left unpaired is either new or was pooled. A small one is set against its pool.
 // Most of a larger one is new for certain, since no pooled folder was larger than the grain.
 fn Comparison.count_unpaired(edit self, grain: Int, edit pool_changes: Map<Text, Int>) {
@@ -460,7 +464,7 @@ fn Comparison.count_unpaired(edit self, grain: Int, edit pool_changes: Map<Text,
   claim @changes.values().sum() + pool_changes.values().sum()
     == (old @changes).values().sum() + (old pool_changes).values().sum() + @unpaired_bytes()
 
-  small = 2 * grain  // This leaves a pooled folder room to grow.
+  small = poolable_size(grain)
   for at, unpaired in @unpaired {
     invariant pool_changes.values().sum()
       == (old pool_changes).values().sum()
@@ -519,17 +523,61 @@ fn Comparison.count_pools(edit self, before: Snapshot, hideouts: [Text]) -> Bool
   hidden = @tonight.unreadable.hide(was_unreadable, was_hidden, hideouts, left_pools, edit pools)
   if not hidden.is_empty() { @tonight.grain = before.grain }
   @tonight.hidden += hidden
-  @count_beyond_moves(pools)
+  small = @small_unpaired(before.grain)
+  @count_beyond_moves(pools, before.branches.changes_by_pool(@renames, small, pools))
   hidden.any(group => not was_hidden.has(group))
 }
 
-fn Comparison.count_beyond_moves(edit self, pools: Map<Text, Int>) {
+// The bytes of each of tonight's folders that was set against its pool.
+fn Comparison.small_unpaired(self, grain: Int) -> Map<Text, Int> {
+  var small = Map<Text, Int>()
+  for at, unpaired in @unpaired {
+    if unpaired is some(bytes) and bytes <= poolable_size(grain) {
+      small[@tonight.landmarks[at].path] = bytes
+    }
+  }
+
+  small
+}
+
+fn Comparison.count_beyond_moves(
+  edit self,
+  pools: Map<Text, Int>,
+  branch_changes: Map<Text, Map<Text, Int>>,
+) {
   proved require @tonight.unreadable.spares(pools)
   claim @frees_no_more_unread(old self)
   claim pools.values().sum() < 0 or @frees_no_more_than(old self)
   claim @changes.values().sum() == (old @changes).values().sum() + pools.values().sum()
 
   certain = moves.beyond_moves(pools.values())
-  for position, bytes in certain { @count(pools.key_at(position), bytes) }
+  for position, bytes in certain {
+    invariant @changes.values().sum() == (old @changes).values().sum() + certain[..position].sum()
+
+    pool = pools.key_at(position)
+    if bytes > 0 and branch_changes.get(pool) is some(within) {
+      @count_growth(pool, bytes, branches.gains(within, pools[pool], growth: bytes))
+    } else {
+      @count(pool, bytes)
+    }
+  }
+
   @count(folders.top, pools.values().sum() - certain.sum())
+}
+
+// Charges a pool's growth to the branches that gained it, and the rest to the pool.
+fn Comparison.count_growth(edit self, pool: Str, growth: Int, gains: [(Text, Int)]) {
+  proved require growth > 0
+  claim @frees_no_more_than(old self)
+  claim @changes.values().sum() == (old @changes).values().sum() + growth
+
+  var left = growth
+  for (branch, gain) in gains {
+    if 0 < gain <= left {
+      @count(branch, gain)
+      left -= gain
+    }
+  }
+
+  @count(pool, left)
 }

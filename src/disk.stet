@@ -59,6 +59,7 @@ pub fn Disk.record(edit self, day: Day, listing: Listing) {
   @history.add(Night { day, used, moves: found.moves }, found.changes)
   @snapshot = take found.tonight
   @prune(:full)
+  @snapshot.note_branches(listing.folders())
   @history.mark_unread(@snapshot.unreadable)
 }
 

@@ -1,4 +1,5 @@
 // What's remembered of the latest listing, so that the next one can be compared with it.
+import ./branches { Branches }
 import ./contents { Folder }
 import ./folders
 import ./unreadable { Hidden, Unreadable }
@@ -14,6 +15,7 @@ pub data Snapshot {
   grain: Int = 0,
   unreadable: Unreadable = Unreadable {},
   hidden: List<Hidden> = [],
+  branches: Branches = Branches {},
 }
 
 // The bytes that are known to be at each path, not counting those at the paths below it.
@@ -50,7 +52,7 @@ pub fn Snapshot.bytes(self) -> Int {
 
 // Leaves one pool for each folder of `tree`, and pools the landmarks that are too small or too
 // many. Each pool's largest folder stays a landmark, so that it's noticed when the whole pool
-// moves.
+// moves. The branches are given up, since they no longer match the pools.
 pub fn Snapshot.prune(edit self, tree: [Text], max_landmarks: Int, min_bytes: Int) {
   claim @total() == (old self).total()
 
@@ -86,4 +88,15 @@ pub fn Snapshot.prune(edit self, tree: [Text], max_landmarks: Int, min_bytes: In
 
   @hidden += out_of_sight.map((path, bytes) => Hidden { behind: [path], bytes })
   @pools = pools
+  @branches = Branches {}
+}
+
+// Notes where in their pools tonight's folders went, once the snapshot has been pruned.
+pub fn Snapshot.note_branches(edit self, listed: [Folder]) {
+  claim @total() == (old self).total()
+
+  remembered = contents.sizes(@landmarks)
+  pooled = contents.sizes(listed)
+    .filter((path, _) => not remembered.has(path) and not @unreadable.covers(path))
+  @branches = branches.largest(pooled, @pools)
 }
