@@ -276,6 +276,11 @@ test "a weekly job that was skipped once is still expected" {
   expect outlook(recorded, 62, 21).full_on == 66
 }
 
+test "a job that runs again after a skipped round isn't piling up" {
+  recorded = disk_of(102, 66, day => "{1 + only_if(day != 59, backup_on(day))} backups/x")
+  expect outlook(recorded, 66, 21).verdict == :lasts
+}
+
 test "a cache that's emptied by hand is expected to fill again" {
   recorded = disk_of(51, 61, day => "{1 + only_if(day < 61, 10 * (day % 7))} cache/x")
   found = outlook(recorded, 61, 21)

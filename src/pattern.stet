@@ -135,10 +135,14 @@ fn fit_routine(steps: [Step], usual: Routine) -> Pattern {
   waited = routine.span(since)
   swing = earlier.swing else return pattern
   if waited >= min_recurrences * stall.round { return pattern }
-  left_over = F64(since.sum(step => step.bytes)) - earlier.rate * F64(waited)
-  if left_over < swing / 2.0 {
-    // It has only missed a run, or has been cleared after all.
-    earlier.displace(left_over)
+  held = levels_at_current_pace(since, []).map(level => {
+    Level { ..level, bytes: level.bytes - earlier.rate * F64(level.day - since[0].from) }
+  })
+
+  // If it hasn't stayed full since the cleanup was due, it has only missed a run or been late.
+  due = since[0].from + min(stall.round, waited)
+  if held.any(level => level.day >= due and level.bytes < swing / 2.0) {
+    earlier.displace(held[held.size - 1].bytes)
     earlier.last_day = pattern.last_day
     return pattern.or_worse(earlier)
   }
