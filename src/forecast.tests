@@ -365,6 +365,12 @@ test "making room on three evenings doesn't stop a camera from filling the disk"
   expect outlook(recorded, nights, 21).full_on == nights + 10
 }
 
+test "deleting on every other night isn't a new job with peaks to come" {
+  deletions = [0, 2, 0, 148, 0, 176]
+  recorded = disk_of(1 << 40, 20, day => "{500 + day - deletions[..max(day - 14, 0)].sum()} a/x")
+  expect outlook(recorded, 20, 21).peak == recorded.used() + 21
+}
+
 type Month = Int where 20 <= it <= 50
 type Deletion = Int where 0 <= it <= 5000
 

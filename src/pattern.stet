@@ -116,6 +116,7 @@ fn fit_new_job(steps: [Step], start: Int) -> Pattern? {
   usual = routine.find(since)
   if usual.rhythm == nightly { return none }
   var job = fit_routine(since, usual)
+  if job.swing is none and job.rate <= 0.0 { return none }  // It only deletes.
   job.splits = fit_unbroken(before, routine.find(before)).splits + job.splits
   job.rate_since = job.rate_since else since[0].from
   job
