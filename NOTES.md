@@ -1,6 +1,12 @@
 # Notes
 
 ## Open questions
+The first four can each give a wrong "will last".
+- **Should a large deletion be doubted while a folder can't be read?** A folder that's moved into one that was already unreadable counts as freed. With `--free`, tonight's room is still right. With `--capacity`, the disk looks that much emptier. The alternative is "may or may not last" after any large deletion on a disk that has a lost+found.
+- **Should a listing that suddenly loses most of the disk be refused?** Only an empty one is. One that's cut short, or lacks a disk that's mounted inside, counts as a deletion, with the same effect under `--capacity`. Refusing it would need a flag for real deletions.
+- **Should cleanups at no regular interval be counted on while I'm away?** If a folder has refilled and been cleared three times, they are, though I may have done them by hand. The alternative is a false alarm for every cache that's cleared when it reaches a size.
+- **Should the report warn when the limit has cost history?** At `--limit 1K` a monthly cycle is forgotten, and nothing says so.
+- **Should a deletion in a cycling folder count at once?** It looks the same as an early cleanup, so up to one round's bytes aren't counted as freed until the next cleanup. That can give a wrong "will NOT last" for that long.
 - **Should there be a way to say that a folder was really deleted?** One that vanishes on the night that another turns unreadable stays counted, since rule 3 allows nothing else. If the unreadable folder is never read again, that's for good, and the disk is never said to last. A disk that gets a new unreadable folder every night can pile up such bytes.
 - **Is a known cycle an exception to rule 7?** Read strictly, the filling half of any cycle breaks it. It's taken as one, but only if the room has come back twice, and would outlast the longest fall so far.
 - **Should a growing folder that can't be read be credited with the room that it has already taken?** Its assumed growth is counted from the night that it was last read, though tonight's `--free` already reflects those nights. So the day comes early by about as many days as it has been unreadable. It's left so, since rule 8 forbids a more hopeful forecast.
