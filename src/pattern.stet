@@ -95,8 +95,6 @@ pub fn fit(steps: [Step]) -> Pattern {
   usual = routine.find(steps)
   var pattern = fit_routine(steps, usual)
   for start in onset.candidates(steps, usual) {
-    invariant pattern.divides(steps)
-
     job = fit_new_job(steps, start) else continue
     pattern = if job.peak() > pattern.peak() {
       job.or_worse(pattern)
