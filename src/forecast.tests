@@ -404,16 +404,31 @@ type QuietNights = Int where 4 <= it <= 60
 
 test "a surge of three nights or more is expected to go on, however uneven it is" (
   growth: Trickle,
+  idle: Rest,
   quiet: QuietNights,
   surge: Surge,
 ) {
-  today = quiet + surge.size
+  // Even its ordinary growth may have begun after the first nights.
+  start = 5 * idle
+  today = start + quiet + surge.size
   recorded = disk_of(1 << 40, today, day => {
-    "{1 + growth * day + surge[..max(day - quiet, 0)].sum()} log/x"
+    "{1 + growth * max(day - start, 0) + surge[..max(day - start - quiet, 0)].sum()} log/x"
   })
 
   rise = outlook(recorded, today, 21).peak - recorded.used()
   expect 21 * (growth + (surge.min() else 0)) <= rise <= 24 * (growth + (surge.max() else 0))
+}
+
+test "a jump doesn't slow a pace that began after the first nights" {
+  gains = [1503, 100, 909, 100]
+  recorded =
+    disk_of(1 << 40, 18, day => "{1 + max(day - 10, 0) + gains[..max(day - 14, 0)].sum()} a/x")
+  expect outlook(recorded, 18, 21).peak == recorded.used() + 21 * 101
+}
+
+test "weekly gains still count in a folder that began to grow after the first nights" {
+  recorded = disk_of(9000, 60, day => "{1 + 10 * max(day - 3, 0) + 700 * (day / 7)} a/x")
+  expect outlook(recorded, 60, 28).verdict == :fills
 }
 
 test "a folder that grew faster for a while isn't expected to shrink" {

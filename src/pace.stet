@@ -28,6 +28,15 @@ pub fn changes(steps: [Step], usual: Routine) -> List<PaceChange> {
   })
 }
 
+// How much more than usual the folder has gained a day since its pace last changed.
+pub fn above_usual(steps: [Step], usual: Routine, found: [PaceChange]) -> F64 {
+  latest = found.last() else return 0.0
+  since = List
+    .filled_by(steps.size, at => at)
+    .filter(at => steps[at].from >= latest.day and not usual.is_jump[at])
+  mean(since.map(at => usual.surprises[at] / F64(steps[at].days())))
+}
+
 // Adds a bound for each change between the last bound and `end`, and then one for `end` itself.
 fn divide_until(end: Int, values: [F64], edit bounds: List<Int>) {
   var start = bounds[bounds.size - 1]

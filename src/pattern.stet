@@ -134,9 +134,7 @@ fn fit_routine(steps: [Step], usual: Routine) -> Pattern {
   waited = routine.span(since)
   swing = earlier.swing else return pattern
   if waited >= min_recurrences * stall.round { return pattern }
-  held = levels_at_current_pace(since, []).map(level => {
-    Level { ..level, bytes: level.bytes - earlier.rate * F64(level.day - since[0].from) }
-  })
+  held = levels_of(since, _ => -earlier.rate)
 
   // If it hasn't stayed full since the cleanup was due, it has only missed a run or been late.
   due = since[0].from + min(stall.round, waited)
@@ -220,7 +218,13 @@ fn fit_unbroken(steps: [Step], usual: Routine) -> Pattern {
   clears = if routine.rises_and_falls(calm) { find_clears(calm, rhythm) } else { [] }
   has_cycle = not clears.is_empty()
   pace_changes = pace.changes(steps, usual)
-  levels = levels_at_current_pace(calm, pace_changes)
+
+  // These are as if it had always grown as it does now. A jump's night is left as a usual one.
+  above_usual = pace.above_usual(steps, usual, pace_changes)
+  levels = levels_of(calm, at => {
+    if usual.is_jump[at] { above_usual } else { pace_gained_after(steps[at], pace_changes) }
+  })
+
   rate = growth_rate(levels, rhythm, clears)
 
   is_irregular = has_cycle and rhythm == nightly
@@ -279,11 +283,11 @@ fn pace_gained_after(step: Step, pace_changes: [PaceChange]) -> F64 {
   pace_changes.filter(change => change.day >= step.to).sum(change => change.extra)
 }
 
-// The level before each step and after the last, as if the folder had always grown as it does now.
-fn levels_at_current_pace(steps: [Step], pace_changes: [PaceChange]) -> List<Level> {
+// The level before each step and after the last, if each had gained this much more a day.
+fn levels_of(steps: [Step], extra: fn(Int) -> F64) -> List<Level> {
   var levels: List<Level> = [Level { day: steps[0].from, bytes: 0.0 }], bytes = 0.0
-  for step in steps {
-    bytes += F64(step.bytes) + pace_gained_after(step, pace_changes) * F64(step.days())
+  for at, step in steps {
+    bytes += F64(step.bytes) + extra(at) * F64(step.days())
     levels.push(Level { day: step.to, bytes })
   }
 

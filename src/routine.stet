@@ -242,29 +242,27 @@ fn Routine.keeps_being_cleared(self, steps: [Step], drop: F64) -> Bool {
 }
 
 // Returns the first of the latest steps, if they all gained far more than any ordinary one before.
+// One surge may follow on another, and the last is the one that counts.
 fn Routine.find_surge(self, steps: [Step]) -> Int? {
-  var fastest = 0.0
+  var fastest = 0.0, found: Int? = none
   for from in 0..=steps.size - nights_to_speed_up {
     if from >= min_recurrences and steps[from..].all(step => step.per_day() > likeness * fastest) {
-      return from
+      found = from
     }
 
     if not @is_jump[from] { fastest = max(fastest, steps[from].per_day()) }
   }
 
-  none
+  found
 }
 
 // A folder that's running away seldom gains the same on each night, so its nights needn't be alike.
-// Only one that dwarfs the rest has a jump, by as much as it's above them.
+// A jump among them only stays one if it dwarfs the rest.
 fn Routine.note_surge(edit self, steps: [Step]) {
   from = @find_surge(steps) else return
   @surge_from = from
   typical = ranked(steps[from..].map(step => step.per_day()), percent: 50)
   for at in from..steps.size {
-    @is_jump[at] = steps[at].per_day() > likeness * likeness * typical
-    if @is_jump[at] {
-      @surprises[at] = F64(steps[at].bytes) - typical * F64(steps[at].days())
-    }
+    @is_jump[at] = @is_jump[at] and steps[at].per_day() > likeness * likeness * typical
   }
 }
