@@ -482,3 +482,45 @@ test "changes aren't shown as of a day before the latest night" with scenarios {
     expect_refusal("changes --date 2020-01-03", "tank already has a later night, 2020-01-05")
   })
 }
+
+// Runs a command as of this many days after 2025-01-01.
+fn run_in_2025(day: Int, arguments: Str, input: Str = "") -> CommandResult {
+  run_command("--date {days.date(20_089 + day)} {arguments}", input: input)
+}
+
+// Each of these folders gains a file of this many GiB a day, and is emptied by hand five times.
+fn record_downloads(paces: [(Str, Int)], capacity: Str) {
+  var emptied = 0
+  for day in 0..=46 {
+    if day is 6 | 17 | 21 | 35 | 44 { emptied = day }
+    var entries = "{100 * gib}\tfilms/a.mkv\n"
+    for (folder, pace) in paces {
+      for made in emptied..=day { entries.add("{pace * gib}\t{folder}/{folder}{made}\n") }
+    }
+
+    expect run_in_2025(day, "record tank --capacity {capacity}", entries) == CommandResult {}
+  }
+}
+
+test "my own cleanups aren't counted on while I'm away" with scenarios {
+  with_no_disks(() => {
+    record_downloads([("downloads", 2)], "135G")
+    expect run_in_2025(46, "report") == CommandResult {
+      exit_code: 3,
+      stdout: """
+        tank may or may not last until 2025-03-09: it relies on downloads/ being cleared.
+          106.0 GiB of 135.0 GiB was in use on 2025-02-16.
+          Its highest peak while you're away is expected to be 133.2 GiB.
+          Its peaks reach capacity on 2025-03-21.
+          What's added by 2025-03-21:
+            +29.1 GiB  downloads/  fills and clears 27.6 GiB at irregular times, and +161.7 MiB a day
+
+        """,
+    }
+
+    // It would fill on 2025-03-03.
+    expect run_in_2025(46, "report --days 14").exit_code == 0
+    expect run_in_2025(46, "report --days 15").exit_code == 3
+    expect run_in_2025(50, "report").stdout.lines()[0].ends_with("it hasn't been recorded lately.")
+  })
+}
