@@ -1,4 +1,6 @@
+import ./changes
 import ./samples { home_server, listed, only_if }
+import ./wording
 
 fn disk_of(capacity: Int, nights: Int, entries: fn(Int) -> Text) -> Disk {
   var made = Disk { ..Disk.empty(0), capacity }
@@ -515,4 +517,59 @@ test "a folder that was shrinking when it turned unreadable makes no room" {
 
   found = outlook(recorded, 20, 21)
   expect found.verdict == :fills and found.full_on == 28
+}
+
+type Wait = Int where 2 <= it <= 12
+type Trip = Int where 1 <= it <= 40
+
+// A folder begins after `lead_in` nights, gains `pace` a night, and is emptied after each wait.
+data Chore { lead_in: LeadIn, pace: Rate, waits: [Wait; 5], since: Rest }
+
+fn Chore.today(self) -> Int { @lead_in + @waits.sum() + @since }
+
+// Nobody empties it after today.
+fn Chore.level(self, day: Int) -> Int {
+  var emptied = @lead_in
+  for wait in @waits {
+    if emptied + wait > day { break }
+    emptied += wait
+  }
+
+  @pace * max(day - emptied, 0)
+}
+
+fn is_reported_as_irregular(recorded: Disk, today: Day, name: Str) -> Bool {
+  printed = wording.outlook("tank", recorded, outlook(recorded, today, 21))
+    + wording.account("tank", recorded, changes.account(recorded.history, 0, 10))
+  printed.lines().any(line => line.contains(name) and line.contains("at irregular times"))
+}
+
+test "a disk is only said to last if it would with no more irregular cleanups" (
+  chore: Chore,
+  growth: Trickle,
+  trip: Trip,
+  is_listed: Bool,
+) {
+  today = chore.today()
+
+  // A backup's day is only known after a few rounds.
+  backups = List.filled_by(today + trip + 1, day => 1 + only_if(today >= 21, backup_on(day)))
+  others = List.filled_by(backups.size, day => 1 + growth * day + backups[day])
+  var recorded = disk_with_room(
+    today,
+    day => "{1 + growth * day} camera/x, {backups[day]} backups/y, "
+      + "{only_if(is_listed, chore.level(day))} downloads/z",
+    day => if is_listed { none } else { 1_000_000 - others[day] - chore.level(day) },
+  )
+
+  name = if is_listed { "downloads/" } else { "(not in the listing)" }
+  if not is_reported_as_irregular(recorded, today, name) { return }
+
+  // It's the smallest disk that would last, and then one that's a byte too small.
+  levels = List.filled_by(trip + 1, ahead => others[today + ahead] + chore.level(today + ahead))
+  recorded.capacity = 1 + (levels.max() else 0) - only_if(not is_listed, chore.level(today))
+  expect outlook(recorded, today, trip).verdict is :lasts | :fills
+    or room.runs_out(recorded, today + trip)
+  recorded.capacity -= 1
+  expect outlook(recorded, today, trip).verdict != :lasts
 }
