@@ -2,9 +2,9 @@
 
 ## Open questions
 The first four can each give a wrong "will last".
+- **Which are the "other nights" of a folder that's cleared at irregular times?** They're taken to be all on which it didn't shrink, one-time jumps included. Idle nights at the start of the history are left out if it was never idle for so long again, or a new folder would seem to fill slowly. One that has lately sped up is still averaged with its slower nights, so it may fill sooner than is supposed.
 - **Should a large deletion be doubted while a folder can't be read?** A folder that's moved into one that was already unreadable counts as freed. With `--free`, tonight's room is still right. With `--capacity`, the disk looks that much emptier. The alternative is "may or may not last" after any large deletion on a disk that has a lost+found.
 - **Should a listing that suddenly loses most of the disk be refused?** Only an empty one is. One that's cut short, or lacks a disk that's mounted inside, counts as a deletion, with the same effect under `--capacity`. Refusing it would need a flag for real deletions.
-- **Should cleanups at no regular interval be counted on while I'm away?** If a folder has refilled and been cleared three times, they are, though I may have done them by hand. The alternative is a false alarm for every cache that's cleared when it reaches a size.
 - **Should the report warn when the limit has cost history?** At `--limit 1K` a monthly cycle is forgotten, and nothing says so.
 - **Should a deletion in a cycling folder count at once?** It looks the same as an early cleanup, so up to one round's bytes aren't counted as freed until the next cleanup. That can give a wrong "will NOT last" for that long.
 - **Should there be a way to say that a folder was really deleted?** One that vanishes on the night that another turns unreadable stays counted, since rule 3 allows nothing else. If the unreadable folder is never read again, that's for good, and the disk is never said to last. A disk that gets a new unreadable folder every night can pile up such bytes.
@@ -21,6 +21,7 @@ The first four can each give a wrong "will last".
 6. A bad listing, a crash or two runs at once never cost me the nights that I've recorded.
 7. If the free room that I give keeps falling, at a steady pace that uses it up before I'm back, I'm never told that the disk will last.
 8. Room that's lost or gained outside the listing never makes the forecast more hopeful than it is for the same listings and the same room left.
+9. I'm never told that a disk will last if that depends on a folder that's reported as cleared at irregular times being cleared again.
 
 A listing has only names and sizes, so some events look alike. Rules 2 and 3 are read this way:
 - **The contents of an unreadable folder show up elsewhere.** Rules 2 and 3 conflict here. They're taken as copied and not moved, since that makes the disk look fuller.
@@ -36,7 +37,7 @@ A listing has only names and sizes, so some events look alike. Rules 2 and 3 are
 - Growth in folders that are too small to remember is traced to the 2,000 largest folders that hold them, and otherwise to the nearest with a history, or to `(elsewhere)`.
 - To fit the limit, that tracing goes first, then small folders, then folders' histories, and last the oldest nights, down to 15 days. If that's not enough, the night is refused. The last four readings of `--free` are kept however old they are. About 10 bytes a night and 100 a disk are set aside for `--free`, whether it's given or not, so that giving it costs no detail.
 - A damaged state is reported and never overwritten.
-- A cycle may repeat every 2 to 42 days, or on a day of the month. A folder that has been cleared three times at no regular interval is assumed to peak on any day, and to go on being cleared.
+- A cycle may repeat every 2 to 42 days, or on a day of the month. A folder that has been cleared three times at no regular interval is assumed to peak on any day. The peak and the day that are reported assume that it goes on being cleared.
 - If a cleanup is overdue, its folder is assumed to go on filling as it used to.
 - A job that began or grew lately is judged from its first round, if it keeps a rhythm and stands out from its folder's noise. One that keeps none is averaged over the whole history.
 - A cycle's peaks are still expected until it has missed three rounds.
@@ -48,6 +49,7 @@ A listing has only names and sizes, so some events look alike. Rules 2 and 3 are
 - An unreadable folder is assumed to keep to its pattern, but never to hold less than it last did.
 - A forecast that looks good is "may or may not last" if the latest night is over three days old, or a folder that held bytes can't be read. A folder that has never been read is only mentioned.
 - It's also "may or may not last" if the free room fell between each of its last four readings (or three, if that's all there are), and the slowest of those falls would use it up before I'm back. If two such falls have ended before and given back at least half of their room, that's a cycle, and the fall is only taken to last as long as the longest of those, unless it's already longer. None of this applies if `--free` has been left out for longer than the fall had lasted.
+- Those doubts come before the one about irregular cleanups. If two such folders would add the same, it names the first by name.
 - Lost room is the fall in free room between two nights with `--free`, less the listing's growth and what unreadable folders are assumed to have gained. If such a folder is read again, the nights in between count as nights without `--free`. So do nights that were saved before the program kept the free room.
 - Room that's gained outside the listing is left out of the forecast. If the free room also rises and falls in a cycle, the cycle's peaks still count.
 - When growth passes from outside the listing into it, as when a folder is read for the first time, the lost room takes the usual seven nights to be believed slower.

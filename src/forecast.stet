@@ -5,6 +5,7 @@ import ./folders
 import ./history { History }
 import ./room
 import ./sources { SizedSource, Source }
+import ./wording
 
 pub const horizon_days = 3650
 
@@ -19,7 +20,12 @@ const max_culprits = 5
 const culprit_share = 20
 
 // Why a forecast that looks good can't be relied on.
-pub type Doubt = too_few_nights | out_of_date | unreadable | room_running_out
+pub type Doubt =
+  | too_few_nights
+  | out_of_date
+  | unreadable
+  | room_running_out
+  | relies_on_clearing(Text)  // This is the path of a source that's cleared at irregular times.
 
 pub type Verdict = lasts | fills | unsure(Doubt)
 
@@ -75,6 +81,15 @@ pub fn outlook(disk: Disk, today: Day, trip: TripDays) -> Outlook {
   // Nor about one whose free room is running out.
   claim if result.verdict is :lasts { not room.runs_out(disk, today + trip) }
 
+  // Nor about one that would fill unless somebody cleared it.
+  claim if with_lost_room(disk.history, sized_sources(disk)) returns all
+      and result.verdict is :lasts
+      and all.any(part => part.needs_tending()) {
+    every day in disk.history.latest().day..=today + trip {
+      level_on(disk, untended(all), day) < disk.capacity
+    }
+  }
+
   // It's never more hopeful than the forecast from the listings alone.
   claim if project(disk, sized_sources(disk), doubt(disk, today), today, trip) returns listed {
     result.peak >= listed.peak
@@ -83,9 +98,56 @@ pub fn outlook(disk: Disk, today: Day, trip: TripDays) -> Outlook {
       and (if result.verdict is :lasts { listed.verdict is :lasts })
   }
 
+  parts = with_lost_room(disk.history, sized_sources(disk))
   var doubted = doubt(disk, today)
   if doubted is none and room.runs_out(disk, today + trip) { doubted = :room_running_out }
-  project(disk, with_lost_room(disk.history, sized_sources(disk)), doubted, today, trip)
+  if doubted is none and most_relied_on(disk, parts, today + trip) is some(path) {
+    doubted = :relies_on_clearing(path)
+  }
+
+  project(disk, parts, doubted, today, trip)
+}
+
+// If the disk would fill by `until` with no more irregular cleanups, returns the source that would
+// add most for want of them.
+fn most_relied_on(disk: Disk, parts: [SizedSource], until: Day) -> Text? {
+  require until >= disk.history.latest().day
+  claim if result is none and parts.any(part => part.needs_tending()) {
+    every day in disk.history.latest().day..=until {
+      level_on(disk, untended(parts), day) < disk.capacity
+    }
+  }
+
+  cleared = parts.filter(part => part.needs_tending())
+  worst = try cleared.min_by(part => {
+    name = wording.source_name(part.source.path)
+    (-part.untended().rise(until), copy name.trim_suffix("/"))
+  })
+
+  _ = try first_full(levels_until(disk, untended(parts), until), disk.capacity)
+  worst.source.path
+}
+
+fn untended(parts: [SizedSource]) -> List<SizedSource> { parts.map(part => part.untended()) }
+
+// Returns the level on each day from the latest night on.
+fn levels_until(disk: Disk, parts: [SizedSource], until: Day) -> List<Int> {
+  require until >= disk.history.latest().day
+  claim result.size == until - disk.history.latest().day + 1
+  claim every at, level in result {
+    level == level_on(disk, parts, disk.history.latest().day + at)
+  }
+
+  latest = disk.history.latest().day
+  var levels: List<Int> = [disk.used()]
+  for day in latest + 1..until + 1 {
+    invariant levels.size == day - latest
+    invariant every at, level in levels { level == level_on(disk, parts, latest + at) }
+
+    levels.push(disk.used() + parts.sum(part => part.rise(day)))
+  }
+
+  levels
 }
 
 fn project(
@@ -100,14 +162,7 @@ fn project(
   claim (result.verdict is :lasts) == (doubted is none and result.peak < disk.capacity)
 
   latest = disk.history.latest().day
-  var levels: List<Int> = [disk.used()]
-  for day in latest + 1..today + horizon_days + 1 {
-    invariant levels.size == day - latest
-    invariant every at, level in levels { level == level_on(disk, parts, latest + at) }
-
-    levels.push(disk.used() + parts.sum(part => part.rise(day)))
-  }
-
+  levels = levels_until(disk, parts, today + horizon_days)
   away = levels[..today + trip - latest + 1]
   full_on: Day? = first_full(levels, disk.capacity).map(offset => latest + offset)
   peak_at = away.find_max_by(level => level) else panic("the latest night is always there")

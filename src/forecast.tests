@@ -473,9 +473,12 @@ test "however late a job begins, it's foreseen once it has been seen often enoug
 
 test "a cycle that's seen poorly isn't taken for growth" {
   // These are two backups in ten nights, and a cache that's cleared too unevenly to show a rhythm.
-  levels: [Int; 11] =
-    each([0, 0, 198, 0, 0, 0, 0, 0, 0, 184, 0], [0, 17, 47, 0, 15, 28, 0, 15, 30, 0, 16])
-  expect outlook(disk_of(250, 10, day => "{1 + levels[day]} a/x"), 10, 21).verdict == :lasts
+  (levels, verdict): ([Int; 11], Verdict) = each(
+    ([0, 0, 198, 0, 0, 0, 0, 0, 0, 184, 0], :lasts),
+    ([0, 17, 47, 0, 15, 28, 0, 15, 30, 0, 16], :unsure(:relies_on_clearing("a"))),
+  )
+
+  expect outlook(disk_of(250, 10, day => "{1 + levels[day]} a/x"), 10, 21).verdict == verdict
 }
 
 test "a cleanup isn't overdue because there was no listing to show it" {

@@ -524,3 +524,31 @@ test "my own cleanups aren't counted on while I'm away" with scenarios {
     expect run_in_2025(50, "report").stdout.lines()[0].ends_with("it hasn't been recorded lately.")
   })
 }
+
+test "of the folders that need clearing, the one that would add most is named" with scenarios {
+  (paces, capacity, name): (List<(Str, Int)>, Str, Str) = each(
+    ([("cache", 1), ("downloads", 2)], "160G", "downloads/"),
+    ([("tv", 2), ("downloads-old", 2), ("downloads", 2)], "220G", "downloads/"),
+  )
+
+  with_no_disks(() => {
+    record_downloads(paces, capacity)
+    expect run_in_2025(46, "report").stdout.lines()[0]
+      == "tank may or may not last until 2025-03-09: it relies on {name} being cleared."
+  })
+}
+
+test "nor are irregular cleanups outside the listing counted on" with scenarios {
+  with_no_disks(() => {
+    var emptied = 0
+    for day in 0..=46 {
+      if day is 6 | 17 | 21 | 35 | 44 { emptied = day }
+      free = 33 - 2 * (day - emptied)
+      _ = run_in_2025(day, "record tank --free {free}G", "{100 * gib}\tfilms/a.mkv\n")
+    }
+
+    expect run_in_2025(46, "report").stdout.lines()[0]
+      == "tank may or may not last until 2025-03-09: "
+        + "it relies on (not in the listing) being cleared."
+  })
+}

@@ -24,6 +24,7 @@ pub data Pattern {
 
   // Other readings of the same nights that may yet prove right. The forecast is never below them.
   floors: List<Course> = [],
+  fill_rate: F64 = 0.0,  // The bytes that it has gained in a day, on average, between cleanups.
 }
 
 // The part of a pattern that carries it into the future.
@@ -50,6 +51,13 @@ pub fn Pattern.rise(self, day: Day) -> F64 {
   var highest = @course().rise(@last_day, day)
   for floor in @floors { highest = max(highest, floor.rise(@last_day, day)) }
   highest
+}
+
+pub fn Pattern.is_cleared_irregularly(self) -> Bool { @swing is not none and @rhythm == nightly }
+
+// As it would go on if it were never cleared again.
+pub fn Pattern.uncleared(self) -> Pattern {
+  Pattern { ..self, rate: @fill_rate, swing: none, rhythm: nightly, crests: [0.0], floors: [] }
 }
 
 fn Pattern.course(self) -> Course { Course { rate: @rate, rhythm: @rhythm, crests: @crests } }
@@ -103,7 +111,18 @@ pub fn fit(steps: [Step]) -> Pattern {
     }
   }
 
+  pattern.fill_rate = fill_rate(steps)
   pattern
+}
+
+// Any drop counts as a cleanup here, since one that comes soon after the last is a small one.
+fn fill_rate(steps: [Step]) -> F64 {
+  // If it was never again idle for as long as it was at first, it hadn't begun yet.
+  idle = routine.runs(steps.map(step => step.bytes == 0))
+  is_late = steps[0].bytes == 0 and idle[1..].all(spell => spell.size < idle[0].size)
+  fills = steps[if is_late { idle[0].size } else { 0 }..].filter(step => step.bytes >= 0)
+  if fills.is_empty() { return 0.0 }
+  F64(fills.sum(step => step.bytes)) / F64(routine.span(fills))
 }
 
 // A job that began lately is judged as if the history began with it, if it then has a rhythm.

@@ -18,6 +18,15 @@ pub data SizedSource { source: Source, readable_bytes: Int = 0, unreadable_bytes
 // A shrinking folder can't be counted on to free more than it's seen to hold.
 pub fn SizedSource.rise(self, day: Day) -> Int { @rise_freeing(@readable_bytes, day) }
 
+// A listing can't show who clears a folder. If that's done at irregular times, it may be the owner.
+pub fn SizedSource.needs_tending(self) -> Bool { @source.pattern.is_cleared_irregularly() }
+
+// As it would go on with nobody at home.
+pub fn SizedSource.untended(self) -> SizedSource {
+  if not @needs_tending() { return self }
+  SizedSource { ..self, source: Source { ..@source, pattern: @source.pattern.uncleared() } }
+}
+
 // Past any capacity the amount is moot.
 fn SizedSource.rise_freeing(self, most_freed: Int, day: Day) -> Int {
   @source.pattern.rise(day).round().to_int_clamped(-most_freed, max_bytes)

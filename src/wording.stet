@@ -47,6 +47,7 @@ fn doubt(disk: Disk, reason: Doubt) -> Text {
     :out_of_date => "it hasn't been recorded lately"
     :unreadable => "part of it couldn't be read"
     :room_running_out => "its free room has been falling fast enough to run out"
+    :relies_on_clearing(path) => "it relies on {source_name(path)} being cleared"
   }
 }
 
@@ -175,7 +176,7 @@ fn first_few(notes: [Text], subject: Str) -> List<Text> {
 fn indented(lines: [Text]) -> Text { lines.map(line => "  {line}\n").join("") }
 
 // The top of a disk stands for whatever isn't traced to a folder below it.
-fn source_name(path: Str) -> Text {
+pub fn source_name(path: Str) -> Text {
   if path == room.unlisted { return "(not in the listing)" }
   if path == folders.top { "(elsewhere)" } else { folder(path) }
 }
