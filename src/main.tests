@@ -552,3 +552,19 @@ test "nor are irregular cleanups outside the listing counted on" with scenarios 
         + "it relies on (not in the listing) being cleared."
   })
 }
+
+test "a drive that's sold as 4 TB is full when it holds that much" with scenarios {
+  with_no_disks(() => {
+    arguments = "--date 2024-03-01 record usb --capacity 4TB"
+    expect run_command(arguments, input: "4000000000000\tfilms/a.mkv\n") == CommandResult {}
+    expect run_command("--date 2024-03-01 report") == CommandResult {
+      exit_code: 1,
+      stdout: """
+        usb will NOT last until 2024-03-22.
+          3.6 TiB of 3.6 TiB was in use on 2024-03-01.
+          It's already full.
+
+        """,
+    }
+  })
+}
