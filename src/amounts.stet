@@ -7,7 +7,8 @@ pub const max_bytes = 1 << 53
 
 pub type ByteCount = Int where 0 <= it <= max_bytes
 
-// A size as a person types it, such as 4T or 1.5GiB. Units are powers of 1,024, as in df -h.
+// A size as a person types it. 4T and 4TiB are powers of 1,024, as in df -h, and 4TB is a power of
+// 1,000, as on a drive's label.
 pub data Amount { bytes: ByteCount }
 
 pub Amount is Shown {
@@ -17,7 +18,9 @@ pub Amount is Shown {
 pub Amount is FromText {
   misfit = "must be a size such as 500G, of at most 8 PiB"
   fn read(text: Str) -> Amount? {
-    Amount { bytes: try ByteCount.of(try settings.SizeBase.binary.parse_size(text)) }
+    // A unit with an i is binary in either base.
+    base: settings.SizeBase = if text.lower_ascii().ends_with("b") { :decimal } else { :binary }
+    Amount { bytes: try ByteCount.of(try base.parse_size(text)) }
   }
 }
 
