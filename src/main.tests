@@ -568,3 +568,46 @@ test "a drive that's sold as 4 TB is full when it holds that much" with scenario
     }
   })
 }
+
+// A camera gains 2 GiB a day, and is unreadable when the free room is given again ten days later.
+fn record_locked_camera() {
+  for day in 1..=3 {
+    entries = "{100 * gib}\tfilms/a.mkv\n{2 * day * gib}\tcamera/door.mp4\n"
+    record_in_march(day, entries, "--free {50 - 2 * day}G")
+  }
+
+  record_in_march(13, "{100 * gib}\tfilms/a.mkv\n?\tcamera\n", "--free 24G")
+}
+
+test "the free room already allows for what an unreadable folder has taken" with scenarios {
+  (trip, exit_code, headline, peak): (Str, u8, Str, Int) = each(
+    ("", 1, "will NOT last until 2024-04-03", 148),
+    ("--days 11", 3, "may or may not last until 2024-03-24: it has 4 of the 8 nights needed", 128),
+  )
+
+  with_no_disks(() => {
+    record_locked_camera()
+    expect run_command("--date 2024-03-13 report {trip}") == CommandResult {
+      exit_code,
+      stdout: """
+        tank {headline}.
+          106.0 GiB of 130.0 GiB was in use on 2024-03-13.
+          Its highest peak while you're away is expected to be {peak}.0 GiB.
+          Its peaks reach capacity on 2024-03-25.
+          What's added by 2024-03-25:
+            +24.0 GiB  camera/  +2.0 GiB a day
+          Couldn't read camera/. Its last known 6.0 GiB is still counted.
+
+        """,
+    }
+  })
+}
+
+test "a capacity doesn't allow for it, even one that equals what --free gave" with scenarios {
+  day = each(13, 14)
+  with_no_disks(() => {
+    record_locked_camera()
+    record_in_march(day, "{100 * gib}\tfilms/a.mkv\n?\tcamera\n", "--capacity 130G")
+    expect run_command("--date 2024-03-14 report").stdout.contains("capacity on 2024-03-15.")
+  })
+}
