@@ -576,3 +576,25 @@ test "a disk is only said to last if it would with no more irregular cleanups" (
   recorded.capacity -= 1
   expect outlook(recorded, today, trip).verdict != :lasts
 }
+
+type LockedNights = Int where 1 <= it <= 20
+
+test "the day is the one on which an unreadable folder would really fill the disk" (
+  growth: Rate,
+  fill: u8,
+  length: Length,
+  locked_nights: LockedNights,
+  nights_since_free: LockedNights?,
+) {
+  today = 25 + locked_nights
+  taken = List.filled_by(1000, day => 1 + growth * day + fill * (day % length))
+  size = 60 * growth + fill * length
+  recorded = disk_with_room(
+    today,
+    day => if day <= 25 { "{taken[day]} a/x" } else { "? a" },
+    day => if day <= today - (nights_since_free else 0) { size - taken[day] } else { none },
+  )
+
+  expect recorded.used() == taken[25]
+  expect outlook(recorded, today, 21).full_on == taken.find_where(bytes => bytes >= size)
+}
