@@ -9,8 +9,8 @@ The first four can each give a wrong "will last".
 - **Should a deletion in a cycling folder count at once?** It looks the same as an early cleanup, so up to one round's bytes aren't counted as freed until the next cleanup. That can give a wrong "will NOT last" for that long.
 - **Should there be a way to say that a folder was really deleted?** One that vanishes on the night that another turns unreadable stays counted, since rule 3 allows nothing else. If the unreadable folder is never read again, that's for good, and the disk is never said to last. A disk that gets a new unreadable folder every night can pile up such bytes.
 - **Is a known cycle an exception to rule 7?** Read strictly, the filling half of any cycle breaks it. It's taken as one, but only if the room has come back twice, and would outlast the longest fall so far.
-- **Should a growing folder that can't be read be credited with the room that it has already taken?** Its assumed growth is counted from the night that it was last read, though tonight's `--free` already reflects those nights. So the day comes early by about as many days as it has been unreadable. It's left so, since rule 8 forbids a more hopeful forecast.
 - **Should a new `--capacity` end the forecast of lost room?** It's taken to say nothing about lost room, which is still counted from the last night with `--free`, until those nights leave the history.
+- **Should reading a folder again correct a capacity from `--free`?** If `--free` was last given while the folder was unreadable, what it had gained by then comes off that room a second time once it's listed. The day is early until `--free` is given again. It's left so, since the ticket only covers growth that's assumed.
 
 ## Rules that must always hold
 1. The changes that I'm shown, with the remainder, add up to the exact change in bytes.
@@ -20,7 +20,7 @@ The first four can each give a wrong "will last".
 5. I'm never told that a disk will last if its forecast peaks reach capacity while I'm away.
 6. A bad listing, a crash or two runs at once never cost me the nights that I've recorded.
 7. If the free room that I give keeps falling, at a steady pace that uses it up before I'm back, I'm never told that the disk will last.
-8. Room that's lost or gained outside the listing never makes the forecast more hopeful than it is for the same listings and the same room left.
+8. Room that's lost or gained outside the listing never makes the forecast more hopeful than it is for the same listings with only the latest `--free`.
 9. I'm never told that a disk will last if that depends on a folder that's reported as cleared at irregular times being cleared again.
 
 A listing has only names and sizes, so some events look alike. Rules 2 and 3 are read this way:
@@ -46,7 +46,7 @@ A listing has only names and sizes, so some events look alike. Rules 2 and 3 are
 - Faster growth is believed after three nights, even uneven ones if each gained over three times what any ordinary night has. Slower growth is believed after seven, and is averaged in until then.
 - A folder that shrinks on most nights, to a rhythm or for seven nights running is assumed to go on until it's empty.
 - Growth is charged to the folder where the bytes first appeared. A folder with a pattern of its own takes its history along when it moves.
-- An unreadable folder is assumed to keep to its pattern, but never to hold less than it last did.
+- An unreadable folder is assumed to keep to its pattern, but never to free any room. Its growth counts from the night that it was last read, or from a later `--free` if no `--capacity` has been given since. So a cycle that should be at its trough on the night of that `--free` has its whole rise still to come. One with no rhythm is never taken to have peaked already.
 - A forecast that looks good is "may or may not last" if the latest night is over three days old, or a folder that held bytes can't be read. A folder that has never been read is only mentioned.
 - It's also "may or may not last" if the free room fell between each of its last four readings (or three, if that's all there are), and the slowest of those falls would use it up before I'm back. If two such falls have ended before and given back at least half of their room, that's a cycle, and the fall is only taken to last as long as the longest of those, unless it's already longer. None of this applies if `--free` has been left out for longer than the fall had lasted.
 - Those doubts come before the one about irregular cleanups. If two such folders would add the same, it names the first by name.

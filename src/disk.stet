@@ -9,7 +9,12 @@ import ./moves { Renames }
 import ./snapshot { Snapshot }
 import ./sources
 
-pub data Disk { capacity: ByteCount, history: History, snapshot: Snapshot }
+pub data Disk {
+  capacity: ByteCount,
+  history: History,
+  snapshot: Snapshot,
+  is_capacity_stated: Bool = false,  // It was given as such, since the free room last was.
+}
 
 // How much is kept. A lower level is only used when the state wouldn't fit in its limit.
 pub table Detail | landmarks: Size | tracks: Size | moves_per_night: Size | days: Size {
@@ -68,7 +73,25 @@ pub fn Disk.record_free(edit self, free: ByteCount) {
   claim if (old self).adds_up() { @adds_up() }
 
   @capacity = ByteCount.of(@used() + free) else fail Problem.too_large
+  @is_capacity_stated = false
   @history.nights[@history.nights.size - 1].measured_capacity = @capacity
+}
+
+pub fn Disk.state_capacity(edit self, capacity: ByteCount) {
+  claim if (old self).adds_up() { @adds_up() }
+
+  @capacity = capacity
+  @is_capacity_stated = true
+}
+
+// If the capacity comes from the free room, returns the night on which that was given.
+pub fn Disk.measured_on(self) -> Day? {
+  if @is_capacity_stated { return none }
+  readings = @history.readings()
+  last = try readings.last()
+
+  // In a state from before that field was saved, only the amount shows where it came from.
+  if last.measured_capacity == @capacity { last.day } else { none }
 }
 
 // A folder that has its own pattern takes its history with it. Any other leaves it behind, or

@@ -217,10 +217,12 @@ fn sized_sources(disk: Disk) -> List<SizedSource> {
     sizes[folders.owner(path, sizes)] += bytes
   }
 
+  measured_on = disk.measured_on()
   sources.find(disk.history).map(source => SizedSource {
     source,
     readable_bytes: source.tracks.sum(path => readable[path]),
     unreadable_bytes: source.tracks.sum(path => unreadable[path]),
+    measured_on,
   })
 }
 

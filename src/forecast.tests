@@ -86,7 +86,11 @@ fn disk_with_room(nights: Int, entries: fn(Int) -> Text, free: fn(Int) -> Int?) 
 // The same listings and the same room left, with nothing known of the room on earlier nights.
 fn without_readings(take disk: Disk) -> Disk {
   var made = disk
-  for edit night in made.history.nights { night.measured_capacity = none }
+  latest = made.history.latest().day
+  for edit night in made.history.nights {
+    if night.day < latest { night.measured_capacity = none }
+  }
+
   made.history.earlier_readings.clear()
   made
 }
@@ -597,4 +601,20 @@ test "the day is the one on which an unreadable folder would really fill the dis
 
   expect recorded.used() == taken[25]
   expect outlook(recorded, today, 21).full_on == taken.find_where(bytes => bytes >= size)
+}
+
+test "an unreadable folder that's cleared at irregular times may still have its peak to come" {
+  chore = Chore { lead_in: 0, pace: 10, waits: [9, 3, 9, 5, 9], since: 2 }
+  recorded =
+    disk_with_room(45, day => if day <= 37 { "{chore.level(day)} a/x" } else { "? a" }, _ => 500)
+  expect outlook(recorded, 45, 21).peak == 80
+}
+
+test "a capacity that an earlier version saved isn't taken for the free room" {
+  var recorded = disk_with_room(20, day => locked_folder(day, 999, day > 10), day => 500 - 10 * day)
+  expect outlook(recorded, 20, 21).full_on == 50
+
+  // This is the disk's true size, which doesn't allow for the ten nights unseen.
+  recorded.capacity = 506
+  expect outlook(recorded, 20, 21).full_on == 50
 }

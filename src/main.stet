@@ -143,7 +143,7 @@ fn record(edit current: State, name: Str, day: Day, tonight: Listing, options: R
   }
 
   if options.limit is some(limit) { current.limit = limit.bytes }
-  if options.capacity is some(capacity) { recorded.capacity = capacity.bytes }
+  if options.capacity is some(capacity) { recorded.state_capacity(capacity.bytes) }
   if options.free is some(free) {
     recorded.record_free(free.bytes) catch _ { fail too_large() }
   }

@@ -425,7 +425,7 @@ test "after earlier falls, room that's running out is only said to last if it's 
   expect is_safe_cycle or forecast.outlook(recorded, lost.size - 1, days_left).verdict != :lasts
 }
 
-test "whatever the free room does, it never makes the forecast more hopeful" (
+test "whatever the free room did before its last reading, it never makes the forecast more hopeful" (
   habits: Habits,
   unlisted: Habits,
   nights: Nights,
@@ -438,13 +438,15 @@ test "whatever the free room does, it never makes the forecast more hopeful" (
   taken = listings_of(unlisted, nights, edit rng).map(unseen => unseen.bytes)
   today = nights - 1
   room = 1 + rng.below(5000)
-  watched = disk_of(listings, limit, day => if day % 5 == 3 {
+  free: List<Int?> = List.filled_by(nights, day => if day % 5 == 3 {
     none
   } else {
     Size.of(room + taken[today] - taken[day])
   })
 
-  unwatched = Disk { ..disk_of(listings, limit, _ => none), capacity: watched.capacity }
+  watched = disk_of(listings, limit, day => free[day])
+  last_given = free.find_last_where(bytes => bytes is not none)
+  unwatched = disk_of(listings, limit, day => if day == last_given { free[day] } else { none })
 
   found = forecast.outlook(watched, today, trip)
   baseline = forecast.outlook(unwatched, today, trip)
@@ -458,6 +460,7 @@ test "whatever an unreadable folder used to do, the forecast frees none of it" (
   nights: Nights,
   locked_nights: Days,
   pace: Pace,
+  is_free_given: Bool,
   seed: u64,
 ) {
   var rng = random.new(seed)
@@ -471,6 +474,7 @@ test "whatever an unreadable folder used to do, the forecast frees none of it" (
     }
 
     recorded.record(day, tonight)
+    if is_free_given { recorded.record_free(gib) }
   }
 
   expect forecast.outlook(recorded, listings.size - 1, 21).peak >= recorded.used() + 21 * pace

@@ -47,9 +47,15 @@ pub spec fn Pattern.divides(self, steps: [Step]) -> Bool {
 data Level { day: Day, bytes: F64 }
 
 // How far above its last known size the folder may be on a later day.
-pub fn Pattern.rise(self, day: Day) -> F64 {
-  var highest = @course().rise(@last_day, day)
-  for floor in @floors { highest = max(highest, floor.rise(@last_day, day)) }
+pub fn Pattern.rise(self, day: Day) -> F64 { @rise_after(@last_day, day) }
+
+// The same, apart from what it's taken to have gained or lost unseen by `start`.
+pub fn Pattern.rise_after(self, start: Day, day: Day) -> F64 {
+  var highest = @course().rise_after(@last_day, start, day)
+  for floor in @floors {
+    highest = max(highest, floor.rise_after(@last_day, start, day))
+  }
+
   highest
 }
 
@@ -62,8 +68,12 @@ pub fn Pattern.uncleared(self) -> Pattern {
 
 fn Pattern.course(self) -> Course { Course { rate: @rate, rhythm: @rhythm, crests: @crests } }
 
-fn Course.rise(self, from: Day, to: Day) -> F64 {
-  @rate * F64(to - from) + @crests[@rhythm.phase(to)]
+fn Course.rise_after(self, last_seen: Day, start: Day, day: Day) -> F64 {
+  rise = @rate * F64(day - max(start, last_seen)) + @crests[@rhythm.phase(day)]
+
+  // With no rhythm it may peak on any day, so its peak can't be taken to have come already.
+  if start <= last_seen or @rhythm == nightly { return rise }
+  rise - @crests[@rhythm.phase(start)]
 }
 
 // How far it rises in the time that it takes for any cycle to come round.

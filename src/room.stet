@@ -63,7 +63,7 @@ fn longest_cycle(spells: [List<Step>]) -> Int? {
 data Reading { day: Day, bytes: Int }
 
 // The room that the listed folders had, whether they used it or not. That includes what the
-// unreadable ones are assumed to have taken, since the forecast has that already.
+// unreadable ones are assumed to have taken, since that's their growth and not lost room.
 fn room_for(listed: [SizedSource], history: History, night: Night) -> Reading? {
   var bytes: Int = try night.measured_capacity
   for part in listed { bytes += try part.unseen_on(history, night.day) }

@@ -13,10 +13,20 @@ pub data Source {
   pattern: Pattern,
 }
 
-pub data SizedSource { source: Source, readable_bytes: Int = 0, unreadable_bytes: Int = 0 }
+pub data SizedSource {
+  source: Source,
+  readable_bytes: Int = 0,
+  unreadable_bytes: Int = 0,
+
+  // The capacity already allows for all that it had taken by this night, whether seen or not.
+  measured_on: Day? = none,
+}
 
 // A shrinking folder can't be counted on to free more than it's seen to hold.
-pub fn SizedSource.rise(self, day: Day) -> Int { @rise_freeing(@readable_bytes, day) }
+pub fn SizedSource.rise(self, day: Day) -> Int {
+  start = @measured_on else @source.pattern.last_day
+  bounded(@source.pattern.rise_after(start, day), most_freed: @readable_bytes)
+}
 
 // A listing can't show who clears a folder. If that's done at irregular times, it may be the owner.
 pub fn SizedSource.needs_tending(self) -> Bool { @source.pattern.is_cleared_irregularly() }
@@ -28,8 +38,8 @@ pub fn SizedSource.untended(self) -> SizedSource {
 }
 
 // Past any capacity the amount is moot.
-fn SizedSource.rise_freeing(self, most_freed: Int, day: Day) -> Int {
-  @source.pattern.rise(day).round().to_int_clamped(-most_freed, max_bytes)
+fn bounded(rise: F64, most_freed: Int) -> Int {
+  rise.round().to_int_clamped(-most_freed, max_bytes)
 }
 
 // The change on each of a history's nights.
@@ -161,7 +171,7 @@ pub fn SizedSource.unseen_on(self, history: History, day: Day) -> Int? {
     history.tracks[path].changes.filter((on, _) => last_read < on <= day).values().sum()
   })
 
-  @rise_freeing(@readable_bytes + @unreadable_bytes, day) - listed
+  bounded(@source.pattern.rise(day), most_freed: @readable_bytes + @unreadable_bytes) - listed
 }
 
 // Works down from the top, and makes a folder a source if it has a routine, and what it leaves

@@ -38,7 +38,7 @@ pub fn State.encode_within_limit(edit self) -> List<u8> {
 fn State.size_with_every_reading(self) -> Int {
   var padded = copy self
   for _, edit each_disk in padded.disks {
-    each_disk.capacity = max_bytes
+    each_disk.state_capacity(max_bytes)
     for edit night in each_disk.history.nights { night.measured_capacity = max_bytes }
     earlier = Night { ..each_disk.history.latest(), used: max_bytes, moves: [] }
     each_disk.history.earlier_readings = List.filled(kept_readings, earlier)
