@@ -615,3 +615,46 @@ test "a capacity doesn't allow for it, even one that equals what --free gave" wi
     expect run_command("--date 2024-03-14 report").stdout.contains("capacity on 2024-03-15.")
   })
 }
+
+test "an inbox that's renamed into an archive every week is named" with scenarios {
+  with_no_disks(() => {
+    for day in 0..=40 {
+      var entries = "{100 * gib}\tfilms/a.mkv\n"
+      for made in 0..=day {
+        week = made / 7 + 1
+        folder: Text = if day >= 7 * week - 1 { "archive/week{week}" } else { "inbox" }
+        if made % 7 != 6 { entries.add("{2 * gib}\t{folder}/{made}.mkv\n") }
+      }
+
+      expect run_in_2025(day, "record tank --capacity 200G", entries) == CommandResult {}
+    }
+
+    expect run_in_2025(40, "report") == CommandResult {
+      exit_code: 1,
+      stdout: """
+        tank will NOT last until 2025-03-03.
+          172.0 GiB of 200.0 GiB was in use on 2025-02-10.
+          Its highest peak while you're away is expected to be 208.0 GiB.
+          Its peaks reach capacity on 2025-02-27.
+          What's added by 2025-02-27:
+            +28.0 GiB  inbox/  +1.7 GiB a day
+
+        """,
+    }
+
+    expect run_in_2025(40, "changes") == CommandResult {
+      stdout: """
+        tank, from 2025-01-11 to 2025-02-10
+          kind                 bytes      about  folder
+          steady     +55,834,574,848  +52.0 GiB  inbox/  +1.7 GiB a day
+          remainder                0        0 B
+          total      +55,834,574,848  +52.0 GiB
+          Not growth: inbox/ moved to archive/week2/ on 2025-01-14 (12.0 GiB).
+          Not growth: inbox/ moved to archive/week3/ on 2025-01-21 (12.0 GiB).
+          Not growth: inbox/ moved to archive/week4/ on 2025-01-28 (12.0 GiB).
+          Not growth: inbox/ moved to archive/week5/ on 2025-02-04 (12.0 GiB).
+
+        """,
+    }
+  })
+}
