@@ -658,3 +658,47 @@ test "an inbox that's renamed into an archive every week is named" with scenario
     }
   })
 }
+
+type Absence = Int where 1 <= it <= 3
+
+// An inbox gains a file on each of some nights, is renamed, and is made again some nights later.
+data Filing {
+  filling: LongEnough,
+  absence: Absence,
+  has_subfolders: Bool,
+  is_filled_as_it_moves: Bool,
+}
+
+fn Filing.length(self) -> Int { @filling + @absence }
+
+fn Filing.entries(self, day: Int, inbox: Str, archive: Str) -> Text {
+  var entries = ""
+  for made in 0..=day {
+    (round, phase) = (made / @length(), made % @length())
+    if phase >= @filling + only_if(@is_filled_as_it_moves, 1) { continue }
+    is_filed = day >= round * @length() + @filling
+    folder: Text = if is_filed { "{archive}{round}" } else { inbox }
+    entries.add("{gib}\t{folder}{if @has_subfolders { "/{made}" } else { "" }}/{made}.mkv\n")
+  }
+
+  entries
+}
+
+test "once a renamed folder has come back, its growth is charged to it alone" (
+  filing: Filing,
+  since: Nights,
+  is_beside_archive: Bool,
+) with scenarios {
+  (inbox, archive) = if is_beside_archive { ("mail/new", "mail/old") } else { ("inbox", "old/") }
+  today = filing.length() + since - 8
+  with_no_disks(() => {
+    for day in 0..=today {
+      entries = "{100 * gib}\tfilms/a.mkv\n" + filing.entries(day, inbox, archive)
+      expect run_in_2025(day, "record tank --capacity 200G", entries) == CommandResult {}
+    }
+
+    printed = run_in_2025(today, "report").stdout + run_in_2025(today, "changes").stdout
+    rows = printed.lines().filter(line => line.contains(" a day") or line.contains("  jump "))
+    expect rows.size >= 2 and rows.all(row => row.contains("  {inbox}/"))
+  })
+}
