@@ -2,6 +2,7 @@
 import ./amounts { ByteCount }
 import ./comparison
 import ./days { Day }
+import ./filing
 import ./folders
 import ./history { History, Night }
 import ./listing { Listing }
@@ -60,11 +61,15 @@ pub fn Disk.record(edit self, day: Day, listing: Listing) {
   found = comparison.compare(@snapshot, listing)
   used = ByteCount.of(found.tonight.bytes()) else fail Problem.too_large
 
-  @history.rename(@renames_of_sources(found.renames))
+  filed = filing.habitual(@history, found.renames)
+  @history.rename(@renames_of_sources(found.renames, filed))
+  unfiling = filing.ways_back(@history, filed)
   @history.add(Night { day, used, moves: found.moves }, found.changes)
+  if not unfiling.targets.is_empty() { @history.rename(unfiling) }
   @snapshot = take found.tonight
   @prune(:full)
   @snapshot.note_branches(listing.folders())
+  filing.return_histories(edit @history, @snapshot)
   @history.mark_unread(@snapshot.unreadable)
 }
 
@@ -94,12 +99,15 @@ pub fn Disk.measured_on(self) -> Day? {
   if last.measured_capacity == @capacity { last.day } else { none }
 }
 
-// A folder that has its own pattern takes its history with it. Any other leaves it behind, or
-// filing last week's recordings in an archive would make the archive seem to have been growing.
-fn Disk.renames_of_sources(self, renames: Renames) -> Renames {
+// A folder that has its own pattern takes its history with it, unless it's only being filed away.
+// Any other leaves it behind, or filing last week's recordings in an archive would make the archive
+// seem to have been growing.
+fn Disk.renames_of_sources(self, renames: Renames, filed: Renames) -> Renames {
   if renames.targets.is_empty() { return renames }
   holders = folders.with_ancestors(sources.find(@history).map(source => source.path))
-  Renames { targets: renames.targets.filter((from, _) => holders.has(from)) }
+  Renames {
+    targets: renames.targets.filter((from, _) => holders.has(from) and not filed.targets.has(from)),
+  }
 }
 
 pub fn Disk.prune(edit self, detail: Detail) {

@@ -81,6 +81,61 @@ test "a growing folder takes its history to its new name" {
   expect growing(disk) == ["video/door 10"]
 }
 
+test "it keeps that history if it goes on growing, whatever is made at its old path" {
+  (stray, pace) = each((1, 0), (500, 0), (1, 10))
+  var disk = disk_with(listed("1000 cam/x"))
+  for day in 1..=30 {
+    folder = if day < 15 { "cam" } else { "video/door" }
+    others = if day < 16 { "" } else { ", {stray + pace * (day - 16)} cam/notes" }
+    disk.record(day, listed("{1000 + 10 * day} {folder}/x{others}"))
+  }
+
+  expect disk.history.tracks["video/door"].changes.values().sum() == 300
+}
+
+test "a weekly job keeps its history between runs, though a note is left at its old path" {
+  var disk = disk_with(listed("1000 dumps/x"))
+  for day in 1..=26 {
+    folder = if day < 23 { "dumps" } else { "db/dumps" }
+    note = if day < 24 { "" } else { ", 5 dumps/moved.txt" }
+    disk.record(day, listed("{1000 + 70 * (day / 7)} {folder}/x{note}"))
+  }
+
+  expect growing(disk) == ["db/dumps 10"]
+}
+
+test "a folder that's moved back and forth takes its history each time" {
+  var disk = disk_with(listed("1000 cam/x"))
+  for day in 1..=19 {
+    disk.record(day, listed("{1000 + 10 * day} {if day / 5 % 2 == 0 { "cam" } else { "door" }}/x"))
+  }
+
+  expect growing(disk) == ["door 10"]
+}
+
+test "a folder that used to be filed away takes its history to a new name" {
+  var disk = Disk.empty(0)
+  for day in 0..=20 {
+    folder = if day < 15 { "inbox" } else { "incoming" }
+    first = if day < 5 { "{100 + 10 * day} inbox/x" } else { "140 archive/1/x" }
+    second = if day < 6 { "" } else { ", {10 * (day - 5)} {folder}/y" }
+    disk.record(day, listed(first + second))
+  }
+
+  expect growing(disk) == ["incoming 10"]
+}
+
+test "a folder that comes back takes no history from those that its files joined" {
+  var disk = Disk.empty(0)
+  for day in 0..=12 {
+    loose = if day < 10 { "900 inbox/x" } else { "900 photos/x" }
+    fresh = if day < 11 { "" } else { ", 50 inbox/z" }
+    disk.record(day, listed("{10 + 10 * min(day, 8)} photos/2024/y, {loose}{fresh}"))
+  }
+
+  expect disk.history.tracks["photos/2024"].changes.values().sum() == 80
+}
+
 test "an archive that folders are moved into isn't growing" {
   var disk = disk_with(listed("5 cam/x, 5 archive/y"))
   for day in 1..=20 {

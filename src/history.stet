@@ -145,6 +145,31 @@ pub fn History.rename(edit self, renames: Renames) {
   @regroup(path => renames.apply(path))
 }
 
+// Charges what was recorded within one folder, up to this day, to the same paths within another.
+pub fn History.transfer(edit self, from: Str, to: Str, until: Day) {
+  claim identical(@nights, old @nights)
+  claim every day: Day { @change_on(day) == (old self).change_on(day) }
+
+  for path in @tracks.keys().filter(path => folders.is_within(path, from)) {
+    earlier = @tracks[path].split_off(until)
+    @tracks.get_or_insert(folders.rebase(path, from, to), Track {}).absorb(earlier)
+  }
+}
+
+// Removes and returns all that it has up to this day.
+fn Track.split_off(edit self, until: Day) -> Track {
+  claim every day: Day {
+    @change_on(day) + result.change_on(day) == (old self).change_on(day)
+  }
+
+  var earlier = copy self
+  earlier.changes.retain((day, _) => day <= until)
+  earlier.unread_days.retain(day => day <= until)
+  @changes.retain((day, _) => day > until)
+  @unread_days.retain(day => day > until)
+  earlier
+}
+
 fn History.regroup(edit self, new_path: fn(Str) -> Text) {
   claim identical(@nights, old @nights)
   claim every day: Day { @change_on(day) == (old self).change_on(day) }

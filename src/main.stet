@@ -9,6 +9,7 @@ import ./amounts { Amount }
 import ./changes
 import ./days { Day }
 import ./disk { Disk }
+import ./filing
 import ./forecast { TripDays, Verdict }
 import ./listing { Listing }
 import ./state { State }
@@ -99,13 +100,19 @@ fn load_disks(folder: Path, wanted: Text?, today: Day) -> List<(Text, Disk)> {
     State {}
   }
 
-  disks: List<(Text, Disk)> = if wanted is some(name) {
+  var disks: List<(Text, Disk)> = if wanted is some(name) {
     [(name, saved.disks.get(name) else fail unknown_disk(name))]
   } else {
     saved.disks.into_list().sorted_by(((name, _)) => name[..])
   }
 
   if disks.is_empty() { fail Refusal { message: "no disk has been recorded yet" } }
+
+  // An earlier version left these in the archives that their folders were filed in.
+  for edit entry in disks {
+    filing.return_histories(edit entry.1.history, entry.1.snapshot)
+  }
+
   for (name, recorded) in disks {
     latest = recorded.history.latest().day
     if today < latest { fail has_later_night(name, latest) }

@@ -1,4 +1,5 @@
 // These tests run the real main on a simulated machine.
+import codec
 import random
 import server/scenarios { CommandResult, read_file_bytes, run_command, write_file }
 import ./samples { listed, only_if }
@@ -700,5 +701,31 @@ test "once a renamed folder has come back, its growth is charged to it alone" (
     printed = run_in_2025(today, "report").stdout + run_in_2025(today, "changes").stdout
     rows = printed.lines().filter(line => line.contains(" a day") or line.contains("  jump "))
     expect rows.size >= 2 and rows.all(row => row.contains("  {inbox}/"))
+  })
+}
+
+// An earlier version saved this, after an inbox had taken its history into three archives.
+const scattered_history =
+  "25299b2e82f31feeeb624474616e6b832ea191a5aecb8606072107b368767b3cd72ce181b5b56060816146606e"
+    + "4566696c6d730049617263686976652f3000400047617263686976650049617263686976652f32004961726368"
+    + "6976652f310045696e626f7800a502ed82b1c9834414f9acb5b5a102f4a6b5b51b56740d5518641fdd86156a6f"
+    + "1fd1b818644566696c6d73834414f9acb5b5a302f4a6b5b51b3463430c141bb24c4548141bb2c8ecb6141f577e"
+    + "8ca176cecb21183c49617263686976652f30834414f9acb5b5a302f4a6b5b51b6fe6e706141bf351571c141b36"
+    + "afd96d141f708051ffefd70b59183c49617263686976652f31834414f9acb5b5a302f4a6b5b51b53cb6e1d141b"
+    + "956a9144141b25f0fc68141f2666c90c048ae6e5183c49617263686976652f32834414f9acb5b5a102f4a6b5b5"
+    + "1baf8935d4141f826d7d2b752dd39b1445696e626f780019e803837aadecd022eb606e4566696c6d7382b01a63"
+    + "ec606049617263686976652f3082b01a63ec6064197a4e14197b4e144082b01a63ec6060476172636869766582"
+    + "b01a63ec606049617263686976652f3282b01a63ec606c197d4e14197e4e14197f4e1419814e1419824e141983"
+    + "4e1449617263686976652f3182b01a63ec606045696e626f7882b01a63ec606219854e14ad04c8043407288eb2"
+    + "c5187860e019794e188c60e0197a4e18a060e0197b4e18a0a104610ab815b5b555e749617263686976652f3045"
+    + "696e626f78183c01e0197c4e18b460e0197d4e18c860e0197e4e18dc60e0197f4e18dca104610ab815b5b555e7"
+    + "49617263686976652f3145696e626f78183c01e019804e18f060e019814e19040160e019824e19180160e01983"
+    + "4e191801a104610ab815b5b555e749617263686976652f3245696e626f78183c01e019844e192c0160e019854e"
+    + "1a000040"
+
+test "an inbox is named in nights that were saved before that was so" with scenarios {
+  with_tool(() => {
+    write_file(state_file, codec.from_hex(scattered_history) else panic("it's hex"))
+    expect run_in_2025(12, "report").stdout.contains("  inbox/  +15 B a day")
   })
 }

@@ -54,7 +54,7 @@ pub const longest_rhythm = 42
 pub const min_recurrences = 3
 
 // Surprises are alike if neither is more than this many times the other.
-const likeness = 3.0
+pub const likeness = 3.0
 
 // A jump is this many times the noise.
 pub const beyond_noise = 5.0
