@@ -7,7 +7,6 @@ The first four can each give a wrong "will last".
 - **Should a listing that suddenly loses most of the disk be refused?** Only an empty one is. One that's cut short, or lacks a disk that's mounted inside, counts as a deletion, with the same effect under `--capacity`. Refusing it would need a flag for real deletions.
 - **Should the report warn when the limit has cost history?** At `--limit 1K` a monthly cycle is forgotten, and nothing says so.
 - **Should a deletion in a cycling folder count at once?** It looks the same as an early cleanup, so up to one round's bytes aren't counted as freed until the next cleanup. That can give a wrong "will NOT last" for that long.
-- **Should there be a way to say that a folder was really deleted?** One that vanishes on the night that another turns unreadable stays counted, since rule 3 allows nothing else. If the unreadable folder is never read again, that's for good, and the disk is never said to last. A disk that gets a new unreadable folder every night can pile up such bytes.
 - **Is a known cycle an exception to rule 7?** Read strictly, the filling half of any cycle breaks it. It's taken as one, but only if the room has come back twice, and would outlast the longest fall so far.
 - **Should a new `--capacity` end the forecast of lost room?** It's taken to say nothing about lost room, which is still counted from the last night with `--free`, until those nights leave the history.
 - **Should reading a folder again correct a capacity from `--free`?** If `--free` was last given while the folder was unreadable, what it had gained by then comes off that room a second time once it's listed. The day is early until `--free` is given again. It's left so, since the ticket only covers growth that's assumed.
@@ -25,7 +24,7 @@ The first four can each give a wrong "will last".
 
 A listing has only names and sizes, so some events look alike. Rules 2 and 3 are read this way:
 - **The contents of an unreadable folder show up elsewhere.** Rules 2 and 3 conflict here. They're taken as copied and not moved, since that makes the disk look fuller.
-- **A folder vanishes on the night that another turns unreadable.** It's taken as moved into that one, and isn't freed until every folder that turned unreadable that night has been read or removed. A folder counts as vanished if none of its files is left.
+- **A folder vanishes on the night that another turns unreadable.** It's taken as moved into that one, and isn't freed until every folder that turned unreadable that night has been read or left out of a listing. A folder counts as vanished if none of its files is left.
 - **A folder is moved into one that was already unreadable,** or is moved, renamed and made unreadable all on one night. It's taken as deleted. Otherwise nothing could be deleted on a disk that has a lost+found. The first gives the same listings as a move from one unreadable folder to another, and the second as a move into an unreadable folder that nothing shows to have been there before.
 - **A folder is moved, and most of its files are replaced or deleted on the same night.** It's taken as one folder deleted and another written. So are single files that go into another folder, and a folder that's merged into one that's there already. The disk's total doesn't grow, unless a folder turns unreadable that night.
 - **Some folders are too small to remember one by one** (under a millionth of the bytes in use, beyond the largest 5,000, or more under a tight limit). Only their sum under each larger folder is known. What one sum loses and another gains is taken as a move, and what a sum loses as part of it becomes unreadable is taken to be still there. Growth in such sums on that very night can mask either, by as much as it adds, and can make the unreadable folder look new.

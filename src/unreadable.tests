@@ -3,7 +3,7 @@
 // written out here from what really happened, which the program never sees.
 import ./contents { Folder }
 import ./disk { Detail, Disk }
-import ./samples { disk_with, saved_within }
+import ./samples { disk_with, listed, saved_within }
 import ./worlds { Route, World }
 
 // What has to be counted.
@@ -194,4 +194,27 @@ test "amid moves and writes, no unreadable bytes are lost under a tight limit" (
   for offset in 0..worlds_per_seed {
     check_nights(seed +% offset, (edit disk) => disk = saved_within(limit, disk))
   }
+}
+
+test "deleted bytes that are counted in an unreadable folder are released by one listing" {
+  (detail, others) = (each(Detail.all), each("1 other/c", "1 other/c, ? lost+found"))
+  (private, left) = each((", 10 private/b", 11), ("", 1))
+  var disk = disk_with(listed("50 old/a, 10 private/b, {others}"))
+  for day in 1..=4 {
+    disk.prune(detail)
+    disk.record(day, listed(if day == 3 { "{others}{private}" } else { "{others}, ? private" }))
+    expect disk.used() == if day < 3 { 61 } else { left }
+  }
+}
+
+test "if two folders turned unreadable as they were deleted, it takes both to release them" {
+  (first, second) = each(("a", "b"), ("b", "a"))
+  var disk = disk_with(listed("50 old/x, 1 a/a, 1 b/b"))
+  disk.record(1, listed("? a, ? b"))
+  disk.record(2, listed("1 {first}/{first}, ? {second}"))
+  expect disk.used() == 52
+  disk.record(3, listed("? {first}, 1 {second}/{second}"))
+  expect disk.used() == 52
+  disk.record(4, listed("1 a/a, 1 b/b"))
+  expect disk.used() == 2
 }

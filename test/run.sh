@@ -34,3 +34,18 @@ expect_line 'camera/ +\+1.0 MiB a day'
 "$PROGRAM" changes > out
 expect_line 'total +\+15,728,640 '
 expect_line 'inbox/ moved to videos/ on 2024-03-12'
+
+# Deleted bytes that are counted in an unreadable folder are released as README.md shows.
+printf '50\told/a\00010\tprivate/b\0001\tother/c\0' > usb.list
+"$PROGRAM" record usb usb.list --null --capacity 1K --date 2024-03-01
+printf '?\tprivate\0001\tother/c\0' > usb.list
+"$PROGRAM" record usb usb.list --null --date 2024-03-02
+"$PROGRAM" changes usb > out
+expect_line 'Its last known 60 B is still counted'
+
+grep -zvxF "$(printf '?\tprivate')" usb.list |
+  "$PROGRAM" record usb --null --free 900 --date 2024-03-02
+"$PROGRAM" record usb usb.list --null --date 2024-03-03
+"$PROGRAM" changes usb > out
+expect_line 'total +-60 '
+expect_line "Couldn't read private/. Its size isn't known"
