@@ -1,14 +1,7 @@
 # Notes
 
 ## Open questions
-The first four can each give a wrong "will last".
-- **Which are the "other nights" of a folder that's cleared at irregular times?** They're taken to be all on which it didn't shrink, one-time jumps included. Idle nights at the start of the history are left out if it was never idle for so long again, or a new folder would seem to fill slowly. One that has lately sped up is still averaged with its slower nights, so it may fill sooner than is supposed.
-- **Should a large deletion be doubted while a folder can't be read?** A folder that's moved into one that was already unreadable counts as freed. With `--free`, tonight's room is still right. With `--capacity`, the disk looks that much emptier. The alternative is "may or may not last" after any large deletion on a disk that has a lost+found.
-- **Should a listing that suddenly loses most of the disk be refused?** Only an empty one is. One that's cut short, or lacks a disk that's mounted inside, counts as a deletion, with the same effect under `--capacity`. Refusing it would need a flag for real deletions.
-- **Should the report warn when the limit has cost history?** At `--limit 1K` a monthly cycle is forgotten, and nothing says so.
-- **Should a deletion in a cycling folder count at once?** It looks the same as an early cleanup, so up to one round's bytes aren't counted as freed until the next cleanup. That can give a wrong "will NOT last" for that long.
-- **Is a known cycle an exception to rule 7?** Read strictly, the filling half of any cycle breaks it. It's taken as one, but only if the room has come back twice, and would outlast the longest fall so far.
-- **Should a new `--capacity` end the forecast of lost room?** It's taken to say nothing about lost room, which is still counted from the last night with `--free`, until those nights leave the history.
+- **Which are the "other nights" of a folder that's cleared at irregular times?** They're taken to be all on which it didn't shrink, one-time jumps included. Idle nights at the start of the history are left out if it was never idle for so long again, or a new folder would seem to fill slowly. One that has lately sped up is still averaged with its slower nights, which can give a wrong "will last".
 - **Should reading a folder again correct a capacity from `--free`?** If `--free` was last given while the folder was unreadable, what it had gained by then comes off that room a second time once it's listed. The day is early until `--free` is given again. It's left so, since the ticket only covers growth that's assumed.
 
 ## Rules that must always hold
@@ -18,7 +11,7 @@ The first four can each give a wrong "will last".
 4. The saved state is never larger than its limit.
 5. I'm never told that a disk will last if its forecast peaks reach capacity while I'm away.
 6. A bad listing, a crash or two runs at once never cost me the nights that I've recorded.
-7. If the free room that I give keeps falling, at a steady pace that uses it up before I'm back, I'm never told that the disk will last.
+7. If the free room that I give keeps falling, at a steady pace that uses it up before I'm back, I'm never told that the disk will last. The exception is a known cycle, whose room has come back twice, and would outlast its longest fall so far.
 8. Room that's lost or gained outside the listing never makes the forecast more hopeful than it is for the same listings with only the latest `--free`.
 9. I'm never told that a disk will last if that depends on a folder that's reported as cleared at irregular times being cleared again.
 
@@ -30,11 +23,11 @@ A listing has only names and sizes, so some events look alike. Rules 2 and 3 are
 - **Some folders are too small to remember one by one** (under a millionth of the bytes in use, beyond the largest 5,000, or more under a tight limit). Only their sum under each larger folder is known. What one sum loses and another gains is taken as a move, and what a sum loses as part of it becomes unreadable is taken to be still there. Growth in such sums on that very night can mask either, by as much as it adds, and can make the unreadable folder look new.
 
 ## Other rules
-- A second listing on one day brings that night up to date, and keeps its `--free` unless it gives another. An earlier day, a future day and an empty listing are refused.
+- A second listing on one day brings that night up to date, and keeps its `--free` unless it gives another. An earlier day, a future day and an empty listing are refused. Whatever any other listing lacks counts as deleted, however much that is.
 - A disk holds at most 8 PiB, and a forecast looks at most ten years ahead.
 - History covers 124 days, for up to 400 folders that hold 1% of the bytes in use or change by about 0.001% in a night.
 - Growth in folders that are too small to remember is traced to the 2,000 largest folders that hold them, and otherwise to the nearest with a history, or to `(elsewhere)`.
-- To fit the limit, that tracing goes first, then small folders, then folders' histories, and last the oldest nights, down to 15 days. If that's not enough, the night is refused. The last four readings of `--free` are kept however old they are. About 10 bytes a night and 100 a disk are set aside for `--free`, whether it's given or not, so that giving it costs no detail.
+- To fit the limit, that tracing goes first, then small folders, then folders' histories, and last the oldest nights, down to 15 days. If that's not enough, the night is refused. The report doesn't say when history was given up. The last four readings of `--free` are kept however old they are. About 10 bytes a night and 100 a disk are set aside for `--free`, whether it's given or not, so that giving it costs no detail.
 - A damaged state is reported and never overwritten.
 - A cycle may repeat every 2 to 42 days, or on a day of the month. A folder that has been cleared three times at no regular interval is assumed to peak on any day. The peak and the day that are reported assume that it goes on being cleared.
 - If a cleanup is overdue, its folder is assumed to go on filling as it used to.
@@ -51,5 +44,6 @@ A listing has only names and sizes, so some events look alike. Rules 2 and 3 are
 - It's also "may or may not last" if the free room fell between each of its last four readings (or three, if that's all there are), and the slowest of those falls would use it up before I'm back. If two such falls have ended before and given back at least half of their room, that's a cycle, and the fall is only taken to last as long as the longest of those, unless it's already longer. None of this applies if `--free` has been left out for longer than the fall had lasted.
 - Those doubts come before the one about irregular cleanups. If two such folders would add the same, it names the first by name.
 - Lost room is the fall in free room between two nights with `--free`, less the listing's growth and what unreadable folders are assumed to have gained. If such a folder is read again, the nights in between count as nights without `--free`. So do nights that were saved before the program kept the free room.
+- A new `--capacity` doesn't end lost room. That's still counted from the last night with `--free`, until those nights leave the history.
 - Room that's gained outside the listing is left out of the forecast. If the free room also rises and falls in a cycle, the cycle's peaks still count.
 - When growth passes from outside the listing into it, as when a folder is read for the first time, the lost room takes the usual seven nights to be believed slower.

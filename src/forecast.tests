@@ -153,6 +153,13 @@ test "nights without the free room say nothing about it" {
   expect outlook(recorded, 20, 21).full_on == 30
 }
 
+test "a new capacity doesn't end lost room" {
+  var recorded = disk_with_room(10, _ => "5 a/x", day => 40 - 2 * day)
+  recorded.record(11, listed("5 a/x"))
+  recorded.state_capacity(105)
+  expect outlook(recorded, 11, 21).full_on == 60
+}
+
 test "a second listing on one day keeps that night's room, unless it gives its own" {
   var recorded = disk_with_room(10, _ => "5 a/x", day => if day < 10 { 40 - 2 * day } else { 999 })
   recorded.record(10, listed("5 a/x"))
