@@ -108,3 +108,18 @@ test "whatever paces came before, the rate is that of the nights since it last c
   since = gains[(pattern.rate_since else 0)..]
   expect is_near(pattern.rate * F64(since.size), since.sum())
 }
+
+test "a folder fills at its average on the days when it didn't shrink, once it has begun" {
+  (changes, rate): (List<Int>, Int) = each(
+    ([1, 9, 2, -12, 0, 6, -1, 6], 4),
+    ([0, 6, 6, -12, 0, 6, -1, 6], 4),
+    ([0, 0, 0, 6, 6, -12, 0, 8], 5),
+  )
+
+  var steps = nightly_steps(changes.size, day => changes[day - 1])
+  expect is_near(fit(steps).fill_rate, rate)
+
+  // A step over missed nights counts for each of them.
+  steps.push(Step { from: changes.size, to: changes.size + 3, bytes: 3 * rate })
+  expect is_near(fit(steps).fill_rate, rate)
+}
