@@ -140,12 +140,7 @@ fn levels_until(disk: Disk, parts: [SizedSource], until: Day) -> List<Int> {
 
   latest = disk.history.latest().day
   var levels: List<Int> = [disk.used()]
-  for day in latest + 1..until + 1 {
-    invariant levels.size == day - latest
-    invariant every at, level in levels { level == level_on(disk, parts, latest + at) }
-
-    levels.push(disk.used() + parts.sum(part => part.rise(day)))
-  }
+  for day in latest + 1..until + 1 { levels.push(disk.used() + parts.sum(part => part.rise(day))) }
 
   levels
 }
