@@ -1,19 +1,20 @@
 # Notes
 
 ## Open questions
-- **Which are the "other nights" of a folder that's cleared at irregular times?** They're taken to be all on which it didn't shrink, one-time jumps included. Idle nights at the start of the history are left out if it was never idle for so long again, or a new folder would seem to fill slowly. One that has lately sped up is still averaged with its slower nights, which can give a wrong "will last".
-- **Should reading a folder again correct a capacity from `--free`?** If `--free` was last given while the folder was unreadable, what it had gained by then comes off that room a second time once it's listed. The day is early until `--free` is given again. It's left so, since the ticket only covers growth that's assumed.
+- **Should a deletion count in full if the cycle around it is paused, or is supposed never to be cleared again?** It only counts beyond what the cycle was holding, there too. So `plan` may ask for up to that much more than is needed.
 
 ## Rules that must always hold
 1. The changes that I'm shown, with the remainder, add up to the exact change in bytes.
 2. A folder that I move within one disk never counts as growth.
-3. A folder that couldn't be read never counts as freed space.
+3. A folder that couldn't be read never counts as freed space, even if I tell `plan` to delete it.
 4. The saved state is never larger than its limit.
 5. I'm never told that a disk will last if its forecast peaks reach capacity while I'm away.
 6. A bad listing, a crash or two runs at once never cost me the nights that I've recorded.
-7. If the free room that I give keeps falling, at a steady pace that uses it up before I'm back, I'm never told that the disk will last. The exception is a known cycle, whose room has come back twice, and would outlast its longest fall so far.
+7. If the free room that I give keeps falling, at a steady pace that uses it up before I'm back, I'm never told that the disk will last. The exception is a known cycle, whose room has come back twice, and would outlast its longest fall so far. `plan` first allows for the bytes that my steps free and the growth that they stop.
 8. Room that's lost or gained outside the listing never makes the forecast more hopeful than it is for the same listings with only the latest `--free`.
 9. I'm never told that a disk will last if that depends on a folder that's reported as cleared at irregular times being cleared again.
+10. Any one line of `plan`'s advice is enough. With it done, the forecast stays under capacity, with my spare room left, until I'm back, even if no irregular cleanup happens.
+11. With no steps, `plan` gives `report`'s verdict. It never changes the saved state.
 
 A listing has only names and sizes, so some events look alike. Rules 2 and 3 are read this way:
 - **The contents of an unreadable folder show up elsewhere.** Rules 2 and 3 conflict here. They're taken as copied and not moved, since that makes the disk look fuller.
@@ -30,6 +31,7 @@ A listing has only names and sizes, so some events look alike. Rules 2 and 3 are
 - To fit the limit, that tracing goes first, then small folders, then folders' histories, and last the oldest nights, down to 15 days. If that's not enough, the night is refused. The report doesn't say when history was given up. The last four readings of `--free` are kept however old they are. About 10 bytes a night and 100 a disk are set aside for `--free`, whether it's given or not, so that giving it costs no detail.
 - A damaged state is reported and never overwritten.
 - A cycle may repeat every 2 to 42 days, or on a day of the month. A folder that has been cleared three times at no regular interval is assumed to peak on any day. The peak and the day that are reported assume that it goes on being cleared.
+- Such a folder's "other nights" are all on which it didn't shrink, one-time jumps included. Idle nights at the start of the history are left out if it was never idle for so long again.
 - If a cleanup is overdue, its folder is assumed to go on filling as it used to.
 - A job that began or grew lately is judged from its first round, if it keeps a rhythm and stands out from its folder's noise. One that keeps none is averaged over the whole history.
 - A cycle's peaks are still expected until it has missed three rounds.
@@ -40,6 +42,7 @@ A listing has only names and sizes, so some events look alike. Rules 2 and 3 are
 - Growth is charged to the folder where the bytes first appeared. A folder with a pattern of its own takes its history along when it moves.
 - If its growth then goes on at the old path and not the new, by a third of a usual gain, the old path gets that history back. From then on the history stays put whenever the folder goes to such a place again, which means into the same folder, apart from any digits. A folder that's unreadable, or that joined or replaced others, keeps what it took.
 - An unreadable folder is assumed to keep to its pattern, but never to free any room. Its growth counts from the night that it was last read, or from a later `--free` if no `--capacity` has been given since. So a cycle that should be at its trough on the night of that `--free` has its whole rise still to come. One with no rhythm is never taken to have peaked already.
+- If `--free` was last given while a folder was unreadable, what it had gained by then comes off that room a second time once it's listed. The day is early until `--free` is given again.
 - A forecast that looks good is "may or may not last" if the latest night is over three days old, or a folder that held bytes can't be read. A folder that has never been read is only mentioned.
 - It's also "may or may not last" if the free room fell between each of its last four readings (or three, if that's all there are), and the slowest of those falls would use it up before I'm back. If two such falls have ended before and given back at least half of their room, that's a cycle, and the fall is only taken to last as long as the longest of those, unless it's already longer. None of this applies if `--free` has been left out for longer than the fall had lasted.
 - Those doubts come before the one about irregular cleanups. If two such folders would add the same, it names the first by name.
@@ -47,3 +50,11 @@ A listing has only names and sizes, so some events look alike. Rules 2 and 3 are
 - A new `--capacity` doesn't end lost room. That's still counted from the last night with `--free`, until those nights leave the history.
 - Room that's gained outside the listing is left out of the forecast. If the free room also rises and falls in a cycle, the cycle's peaks still count.
 - When growth passes from outside the listing into it, as when a folder is read for the first time, the lost room takes the usual seven nights to be believed slower.
+- `plan` knows a folder that's remembered one by one, has a history or couldn't be read, and any folder around one of those. `/` is the whole listing. A folder's remembered bytes leave out small folders that are only known as part of a sum further up.
+- `plan` lists deletions and then pauses, each by name. It leaves out a step that's repeated, a pause within a folder that's paused or deleted, and a deletion within another.
+- A step only stops what's charged to its folder or to one within it. So pausing one day's folder of a camera stops nothing, and nor does pausing an archive whose cleanups are charged to the inbox that feeds it.
+- Deleting a folder that couldn't be read is listed as a deletion of 0 B, and acts as a pause.
+- What a cycle was holding is how far it stood above its trough on the latest night. All the deletions within it count beyond that together. `(elsewhere)` can be such a cycle, but a folder with a pattern of its own isn't part of the one around it. A folder that's shrinking only goes on to free what my deletions leave in it.
+- In the doubt about falling free room, the growth that a step stops is what its folders gained between the same readings. The fall is only slowed by the least that they gained, and is faster if they were shrinking.
+- In the doubt about irregular cleanups, a paused folder is supposed to go uncleared until today.
+- The amount to free is rounded up in its last digit, but the pauses are chosen and ranked by exact bytes. A folder is only offered if it's expected to rise before I'm back, apart from any folders within it that have patterns of their own.
