@@ -98,14 +98,21 @@ pub fn outlook(disk: Disk, today: Day, trip: TripDays) -> Outlook {
       and (if result.verdict is :lasts { listed.verdict is :lasts })
   }
 
-  parts = with_lost_room(disk.history, sized_sources(disk))
-  var doubted = doubt(disk, today)
-  if doubted is none and room.runs_out(disk, today + trip) { doubted = :room_running_out }
-  if doubted is none and most_relied_on(disk, parts, today + trip) is some(path) {
-    doubted = :relies_on_clearing(path)
-  }
+  parts = parts_of(disk)
+  project(disk, parts, first_doubt(disk, parts, today, trip), today, trip)
+}
 
-  project(disk, parts, doubted, today, trip)
+// Returns all that's expected to take room or give it back, whether it's listed or not.
+pub fn parts_of(disk: Disk) -> List<SizedSource> {
+  with_lost_room(disk.history, sized_sources(disk))
+}
+
+pub fn first_doubt(disk: Disk, parts: [SizedSource], today: Day, trip: TripDays) -> Doubt? {
+  require today >= disk.history.latest().day
+
+  if doubt(disk, today) is some(reason) { return reason }
+  if room.runs_out(disk, today + trip) { return :room_running_out }
+  :relies_on_clearing(try most_relied_on(disk, parts, today + trip))
 }
 
 // If the disk would fill by `until` with no more irregular cleanups, returns the source that would
@@ -131,7 +138,7 @@ fn most_relied_on(disk: Disk, parts: [SizedSource], until: Day) -> Text? {
 fn untended(parts: [SizedSource]) -> List<SizedSource> { parts.map(part => part.untended()) }
 
 // Returns the level on each day from the latest night on.
-fn levels_until(disk: Disk, parts: [SizedSource], until: Day) -> List<Int> {
+pub fn levels_until(disk: Disk, parts: [SizedSource], until: Day) -> List<Int> {
   require until >= disk.history.latest().day
   claim result.size == until - disk.history.latest().day + 1
   claim every at, level in result {
@@ -183,7 +190,7 @@ fn first_full(levels: [Int], capacity: Int) -> Int? {
   levels.find_where(level => level >= capacity)
 }
 
-fn judge(levels: [Int], capacity: Int, doubted: Doubt?) -> Verdict {
+pub fn judge(levels: [Int], capacity: Int, doubted: Doubt?) -> Verdict {
   claim (result is :lasts) == (doubted is none and every level in levels { level < capacity })
 
   // No doubt ever softens a warning.

@@ -12,6 +12,7 @@ import ./disk { Disk }
 import ./filing
 import ./forecast { TripDays, Verdict }
 import ./listing { Listing }
+import ./plan
 import ./state { State }
 import ./wording
 
@@ -25,6 +26,7 @@ data Options {
 type Command =
   | record(disk: DiskName, listing: cli.FileOrDash?, Record)  // add a listing of SIZE<tab>PATH
   | report(disk: DiskName?, Report)  // say whether each disk will last
+  | plan(disk: DiskName, Trial)  // try out what would make a disk last
   | changes(disk: DiskName?, Changes)  // account for every byte gained or lost
   | forget(disk: DiskName)  // remove a disk and its history
 
@@ -36,6 +38,10 @@ data Record {
 } where capacity is none or free is none, "give --capacity or --free, but not both"
 
 data Report {
+  days: TripDays = 21,  // how long from today until you're back
+}
+
+data Trial {
   days: TripDays = 21,  // how long from today until you're back
 }
 
@@ -177,6 +183,13 @@ fn print_report(disks: [(Text, Disk)], today: Day, trip: TripDays) -> u8 {
   exit_code(verdicts)
 }
 
+fn print_plan(folder: Path, name: Text, today: Day, options: Trial) -> u8 {
+  [(_, recorded)] = load_disks(folder, name, today) else panic("one disk was asked for")
+  tried = plan.try_out(recorded, today, options.days)
+  io.with_stdout(print => print(wording.trial(name, recorded, tried)))
+  exit_code([tried.verdict])
+}
+
 fn exit_code(verdicts: [Verdict]) -> u8 {
   claim (result == 0) == verdicts.all(verdict => verdict is :lasts)
   claim (result == 1) == verdicts.any(verdict => verdict is :fills)
@@ -223,6 +236,7 @@ fn run(options: Options) -> u8 {
       update_state(folder, (edit current) => record(edit current, name, today, tonight, how))
     }
     :report(name, how) => return print_report(load_disks(folder, name, today), today, how.days)
+    :plan(name, how) => return print_plan(folder, name, today, how)
     :changes(name, how) => print_changes(load_disks(folder, name, today), how)
     :forget(name) => update_state(folder, (edit current) => {
       if current.disks.swap_remove(name) is none { fail unknown_disk(name) }

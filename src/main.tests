@@ -729,3 +729,34 @@ test "an inbox is named in nights that were saved before that was so" with scena
     expect run_in_2025(12, "report").stdout.contains("  inbox/  +15 B a day")
   })
 }
+
+test "plan gives report's verdict, always with the peak, and saves nothing" with scenarios {
+  with_tool(() => {
+    expect run_command("plan tank --date 2020-01-01") == CommandResult {
+      exit_code: 3,
+      stdout: """
+        tank may or may not last until 2020-01-22: it has 1 of the 8 nights needed.
+          Its highest peak while you're away is expected to be 100 B.
+
+        """,
+    }
+
+    for day in 2..=8 {
+      _ = run_command("record tank --date 2020-01-0{day}", input: "{50 + 50 * day}\ta/x")
+    }
+
+    before = read_file_bytes(state_file)
+    expect run_command("plan tank --date 2020-01-08 --days 12").exit_code == 1
+    expect run_command("plan tank --date 2020-01-08 --days 11") == CommandResult {
+      stdout: """
+        tank will last until 2020-01-19.
+          Its highest peak while you're away is expected to be 1000 B.
+
+        """,
+    }
+
+    expect read_file_bytes(state_file) == before
+    expect_refusal("plan usb", "there's no disk named usb")
+    expect_refusal("plan tank --date 2020-01-07", "tank already has a later night, 2020-01-08")
+  })
+}

@@ -3,11 +3,12 @@ import printf
 import unicode
 import ./amounts { exact, rounded, signed, spells }
 import ./changes { Account, Row }
-import ./days { date }
+import ./days { Day, date }
 import ./disk { Disk }
 import ./folders
-import ./forecast { Culprit, Doubt, Outlook }
+import ./forecast { Culprit, Doubt, Outlook, Verdict }
 import ./pattern { Pattern }
+import ./plan { Plan }
 import ./room
 
 // The most moves or unreadable folders that are listed.
@@ -16,8 +17,8 @@ const max_listed = 5
 pub fn outlook(name: Str, disk: Disk, expected: Outlook) -> Text {
   latest = disk.history.latest()
   usage = "{rounded(latest.used)} of {rounded(disk.capacity)} was in use on {date(latest.day)}."
-  var text =
-    "{safe(name)} {headline(disk, expected)}\n" + indented([usage] + prospects(disk, expected))
+  var text = "{safe(name)} {headline(disk, expected.verdict, expected.return_day)}\n"
+    + indented([usage] + prospects(disk, expected))
   if not expected.culprits.is_empty() {
     text.add("  What's added by {date(expected.worst_day)}:\n")
     var rows = expected.culprits.map(culprit => culprit_cells(culprit))
@@ -28,12 +29,12 @@ pub fn outlook(name: Str, disk: Disk, expected: Outlook) -> Text {
   text + indented(unreadable_notes(disk))
 }
 
-fn headline(disk: Disk, expected: Outlook) -> Text {
-  claim result.starts_with("will last") == (expected.verdict is :lasts)
-  claim result.starts_with("will NOT last") == (expected.verdict is :fills)
+fn headline(disk: Disk, verdict: Verdict, return_day: Day) -> Text {
+  claim result.starts_with("will last") == (verdict is :lasts)
+  claim result.starts_with("will NOT last") == (verdict is :fills)
 
-  until = date(expected.return_day)
-  match expected.verdict {
+  until = date(return_day)
+  match verdict {
     :lasts => "will last until {until}."
     :fills => "will NOT last until {until}."
     :unsure(reason) => "may or may not last until {until}: {doubt(disk, reason)}."
@@ -54,9 +55,13 @@ fn doubt(disk: Disk, reason: Doubt) -> Text {
 fn prospects(disk: Disk, expected: Outlook) -> List<Text> {
   if disk.used() >= disk.capacity { return ["It's already full."] }
   if disk.history.nights.size == 1 { return [] }
-  peak = "Its highest peak while you're away is expected to be {rounded(expected.peak)}."
+  peak = highest_peak(expected.peak)
   day = expected.full_on else return [peak, "Its peaks don't reach capacity within ten years."]
   [peak, "Its peaks reach capacity on {date(day)}."]
+}
+
+fn highest_peak(bytes: Int) -> Text {
+  "Its highest peak while you're away is expected to be {rounded(bytes)}."
 }
 
 fn culprit_cells(culprit: Culprit) -> List<Text> {
@@ -67,6 +72,11 @@ fn culprit_cells(culprit: Culprit) -> List<Text> {
   }
 
   ["  ", signed(culprit.rise), source_name(culprit.source.path), reason]
+}
+
+pub fn trial(name: Str, disk: Disk, tried: Plan) -> Text {
+  "{safe(name)} {headline(disk, tried.verdict, tried.return_day)}\n"
+    + indented([highest_peak(tried.peak)] + unreadable_notes(disk))
 }
 
 pub fn account(name: Str, disk: Disk, changed: Account) -> Text {
