@@ -111,7 +111,7 @@ pub fn first_doubt(disk: Disk, parts: [SizedSource], today: Day, trip: TripDays)
   require today >= disk.history.latest().day
 
   if doubt(disk, today) is some(reason) { return reason }
-  if room.runs_out(disk, today + trip) { return :room_running_out }
+  if room.runs_out(disk, today + trip, parts) { return :room_running_out }
   :relies_on_clearing(try most_relied_on(disk, parts, today + trip))
 }
 

@@ -14,6 +14,7 @@ import ./forecast { TripDays, Verdict }
 import ./listing { Listing }
 import ./plan
 import ./state { State }
+import ./steps
 import ./wording
 
 // Records folder sizes each night, and predicts whether each disk will last while you're away.
@@ -43,6 +44,7 @@ data Report {
 
 data Trial {
   days: TripDays = 21,  // how long from today until you're back
+  pause: List<Text>,    // suppose that this folder stops changing today
 }
 
 data Changes {
@@ -59,6 +61,8 @@ Options is cli.Cli {
 Record is cli.Cli {
   capacity as "--capacity SIZE", free as "--free SIZE", limit as "--limit SIZE", null as "-0 --null"
 }
+
+Trial is cli.Cli { pause as "--pause FOLDER" }
 
 // Why a command wasn't carried out, in the user's words.
 data Refusal { message: Text }
@@ -185,8 +189,14 @@ fn print_report(disks: [(Text, Disk)], today: Day, trip: TripDays) -> u8 {
 
 fn print_plan(folder: Path, name: Text, today: Day, options: Trial) -> u8 {
   [(_, recorded)] = load_disks(folder, name, today) else panic("one disk was asked for")
-  tried = plan.try_out(recorded, today, options.days)
-  io.with_stdout(print => print(wording.trial(name, recorded, tried)))
+  chosen = steps.choose(recorded, options.pause) catch unknown {
+    fail Refusal {
+      message: "{name} has no folder named {unknown.typed}, or it's too small to be remembered",
+    }
+  }
+
+  tried = plan.try_out(recorded, chosen, today, options.days)
+  io.with_stdout(print => print(wording.trial(name, recorded, chosen, tried)))
   exit_code([tried.verdict])
 }
 

@@ -760,3 +760,40 @@ test "plan gives report's verdict, always with the peak, and saves nothing" with
     expect_refusal("plan tank --date 2020-01-07", "tank already has a later night, 2020-01-08")
   })
 }
+
+// Three folders grow by 3.5 GiB a day, 1 GiB more is lost, and some old films turn unreadable.
+fn with_growing_tank(scene: fn()) {
+  with_no_disks(() => {
+    for at, free in ["59G", "55808M", "50G"] {
+      day = at + 1
+      entries = "{80 * gib}\tfilms/new/a.mkv\n{10 * gib}\tfilms/old/b.mkv\n"
+        + (if day < 3 { "{5 * gib}\tfilms/old/private/c.mkv\n" } else { "?\tfilms/old/private\n" })
+        + "{2 * day * gib}\tcamera/door.mp4\n{day * gib}\tlogs/app.log\n{day * gib / 2}\tmail/box\n"
+      record_in_march(day, entries, "--free {free}")
+    }
+
+    before = read_file_bytes(state_file)
+    scene()
+    expect read_file_bytes(state_file) == before
+  })
+}
+
+test "a plan supposes that a folder is paused today" with scenarios {
+  with_growing_tank(() => {
+    expect run_command("--date 2024-03-05 plan tank --days 10 --pause camera") == CommandResult {
+      exit_code: 3,
+      stdout: """
+        tank may or may not last until 2024-03-15: it has 3 of the 8 nights needed.
+          Supposing that camera/ is paused.
+          Its highest peak while you're away is expected to be 139.5 GiB.
+          Couldn't read films/old/private/. Its last known 5.0 GiB is still counted.
+
+        """,
+    }
+
+    expect_refusal(
+      "--date 2024-03-03 plan tank --pause film",
+      "tank has no folder named film, or it's too small to be remembered",
+    )
+  })
+}

@@ -2,6 +2,7 @@
 import ./days { Day }
 import ./disk { Disk }
 import ./forecast { TripDays, Verdict }
+import ./steps { Steps }
 
 pub data Plan {
   verdict: Verdict,
@@ -9,10 +10,10 @@ pub data Plan {
   peak: Int,  // The highest level up to the return day.
 }
 
-pub fn try_out(disk: Disk, today: Day, trip: TripDays) -> Plan {
+pub fn try_out(disk: Disk, chosen: Steps, today: Day, trip: TripDays) -> Plan {
   require today >= disk.history.latest().day
 
-  parts = forecast.parts_of(disk)
+  parts = chosen.apply(forecast.parts_of(disk), today)
   levels = forecast.levels_until(disk, parts, today + trip)
   doubted = forecast.first_doubt(disk, parts, today, trip)
   Plan {

@@ -1,5 +1,6 @@
 import random
 import ./folders
+import ./room
 import ./samples { listed, only_if }
 
 // Gives the free room on each night for which that isn't none.
@@ -81,7 +82,128 @@ fn Scene.entries(self, day: Int, sizes: [List<Int>]) -> Text {
 
 test "with no steps, the verdict and the peak are the report's" (scene: Scene) {
   recorded = scene.disk()
-  tried = try_out(recorded, scene.today(), scene.trip)
+  tried = try_out(recorded, Steps {}, scene.today(), scene.trip)
   reported = forecast.outlook(recorded, scene.today(), scene.trip)
   expect tried.verdict == reported.verdict and tried.peak == reported.peak
+}
+
+// It has plenty of room, which is only given on the first night.
+fn roomy_disk(nights: Int, entries: fn(Int) -> Text) -> Disk {
+  disk_of(nights, entries, day => if day == 0 { 1_000_000 } else { none })
+}
+
+// How far the peak of a three-week trip is above the bytes in use.
+fn rise_with(recorded: Disk, chosen: Steps, delay: Int = 0) -> Int {
+  try_out(recorded, chosen, recorded.history.latest().day + delay, 21).peak - recorded.used()
+}
+
+test "a pause stops a folder and those within it, and no other" {
+  recorded = roomy_disk(10, day => "{day} a/x, {10 * day} a/b/y, {100 * day} a-z/z, 5 d/w")
+  (path, pace) = each(("a", 100), ("a/b", 101), ("a-z", 11), ("d", 111), (folders.top, 0))
+  expect rise_with(recorded, Steps { paused: [path] }) == 21 * pace
+}
+
+test "a paused folder goes on until today" {
+  recorded = roomy_disk(28, day => "{10 * day} camera/x, {1 + 100 * (day % 7)} backups/y")
+  delay = each(0..7)
+  expect rise_with(recorded, Steps { paused: ["backups", "camera"] }, delay) == 110 * delay
+}
+
+test "a pause stops cleanups too" {
+  recorded = roomy_disk(27, day => {
+    "{10 * day} camera/x, {1 + 100 * (day % 7)} backups/y, {900 - 4 * day} queue/z"
+  })
+
+  expect rise_with(recorded, Steps {}, delay: 1) == 21 * 6
+  expect rise_with(recorded, Steps { paused: ["queue"] }) == 21 * 10
+  expect try_out(recorded, Steps {}, 27, 3).peak == recorded.used()
+  expect try_out(recorded, Steps { paused: ["backups"] }, 27, 3).peak == recorded.used() + 3 * 6
+}
+
+test "a paused folder keeps what it has gained while it couldn't be read" {
+  (last_free, unseen) = each((0, 80), (15, 50), (20, 0))
+  recorded = disk_of(
+    20,
+    day => if day <= 12 { "{10 * day} a/x" } else { "? a" },
+    day => if day <= last_free { 1000 - 10 * day } else { none },
+  )
+
+  paused = Steps { paused: ["a"] }
+  expect rise_with(recorded, paused) == unseen and rise_with(recorded, paused, 2) == unseen + 20
+  expect try_out(recorded, paused, 20, 21).verdict == :unsure(:unreadable)
+}
+
+test "room that's lost outside the listing goes on being lost" {
+  recorded = disk_of(10, day => "{5 * day} a/x", day => 1000 - 7 * day)
+  expect rise_with(recorded, Steps { paused: [each("a", folders.top)] }) == 21 * 2
+}
+
+test "pausing the only folder that changes saves the disk" (
+  habit: Habit,
+  nights: Nights,
+  interval: Delay,
+  seed: u64,
+) {
+  var rng = random.new(seed)
+  today = 8 + nights
+  sizes = habit.sizes(today, edit rng)
+  size = 1 + (sizes.max() else 0)
+  recorded = disk_of(
+    today,
+    day => "{sizes[day]} a/x",
+    day => if (today - day) % (1 + interval) == 0 { size - sizes[day] } else { none },
+  )
+
+  expect try_out(recorded, Steps { paused: ["a"] }, today, 21).verdict == :lasts
+}
+
+// The free room falls by 3 a day, and 30 is left. A camera takes 1 of those. The films' two gains
+// are taken for one-time jumps, so the forecast misses some of the rest.
+fn disk_with_falling_room() -> Disk {
+  disk_of(
+    9,
+    day => "{100 + only_if(day >= 2, 2) + only_if(day >= 7, 2)} films/x, {1 + day} camera/y",
+    day => 57 - 3 * day,
+  )
+}
+
+test "the doubt about falling room allows for the growth that's stopped, and no more" {
+  (paused, today, last_day): (List<Text>, Day, Day) =
+    each(([], 9, 19), (["films"], 9, 19), (["camera"], 9, 24), (["camera"], 11, 23))
+  recorded = disk_with_falling_room()
+  expect try_out(recorded, Steps { paused }, today, last_day - today).verdict
+    == :unsure(:room_running_out)
+  expect try_out(recorded, Steps { paused }, today, last_day - today - 1).verdict == :lasts
+}
+
+test "growth is stopped though it was unseen, or the nights that showed it are gone" {
+  (locked_from, locked_until) = each((99, 99), (35, 99), (35, 42))
+  var recorded = disk_of(
+    45,
+    day => if locked_from <= day < locked_until { "? a" } else { "{10 * day} a/x" },
+    day => if day % 10 == 0 { 600 - 10 * day } else { none },
+  )
+
+  recorded.history.keep_days(each(15, 124))
+  parts = Steps { paused: ["a"] }.apply(forecast.parts_of(recorded), 45)
+  expect room.runs_out(recorded, 66) and not room.runs_out(recorded, 66, parts)
+}
+
+// The downloads gain this much a day, and are emptied by hand five times in 46 nights.
+fn downloaded(day: Int, pace: Int) -> Int {
+  emptied = [0, 6, 17, 21, 35, 44].filter(cleanup => cleanup <= day).max() else 0
+  pace * (1 + day - emptied)
+}
+
+test "the doubt about irregular cleanups allows for a pause" {
+  var recorded = roomy_disk(46, day => "{downloaded(day, 20)} tv/x, {downloaded(day, 10)} cache/y")
+  (paused, capacity, verdict): (List<Text>, Int, Verdict) = each(
+    ([], 720, :unsure(:relies_on_clearing("tv"))),
+    (["tv"], 300, :unsure(:relies_on_clearing("cache"))),
+    (["tv"], 301, :lasts),
+    (["cache", "tv"], 91, :lasts),
+  )
+
+  recorded.state_capacity(capacity)
+  expect try_out(recorded, Steps { paused }, 46, 21).verdict == verdict
 }

@@ -1,4 +1,5 @@
 // What the free room shows that the listings don't, such as file system snapshots piling up.
+import ./amounts { max_bytes }
 import ./days { Day }
 import ./disk { Disk }
 import ./history { History, Night }
@@ -24,18 +25,25 @@ pub fn lost(history: History, listed: [SizedSource]) -> Source? {
 
 // Whether the free room keeps falling at a pace that uses it up by `day`, whatever takes it. The
 // patterns of the folders and of lost room are each an estimate, and their sum can miss that.
-pub fn runs_out(disk: Disk, day: Day) -> Bool {
+pub fn runs_out(disk: Disk, day: Day, parts: [SizedSource] = []) -> Bool {
+  level_reached(disk, day, parts) is some(level) and level >= disk.capacity
+}
+
+// If the free room keeps falling, returns the most bytes that its pace puts in use by `day`. Any of
+// the parts that stop take their share of the pace with them.
+pub fn level_reached(disk: Disk, day: Day, parts: [SizedSource]) -> Int? {
   readings = disk.history.readings()
-  last = readings.last() else return false
+  last = try readings.last()
   steps = free_room_falls(readings)
-  if steps.size < 2 { return false }
-  pace = ranked(steps.last_items(min_recurrences).map(step => step.per_day()), percent: 0)
-  if pace <= 0.0 { return false }
+  if steps.size < 2 { return none }
+  recent = steps.last_items(min_recurrences)
+  pace = pace_without([], disk.history, recent)
+  if pace <= 0.0 { return none }
 
   // Falls at about this pace take turns with the spells between them. The last is still going on.
   var spells = steps.chunks_by(step => step.per_day() > pace / 2.0).map(spell => copy spell)
   current = routine.span(spells.pop() else panic("the latest steps are a fall"))
-  if disk.history.latest().day - last.day > current { return false }
+  if disk.history.latest().day - last.day > current { return none }
 
   // A fall that's part of a cycle is only taken to go on for as long as the longest one did.
   var days_to_go = day - last.day
@@ -43,7 +51,32 @@ pub fn runs_out(disk: Disk, day: Day) -> Bool {
     days_to_go = min(days_to_go, longest - current)
   }
 
-  pace * F64(days_to_go) >= F64(disk.capacity - last.used)
+  last.used + most_taken(disk.history, recent, parts, last.day, last.day + days_to_go)
+}
+
+// Returns the most room that's gone on any day, if the recent falls go on from `start` to `end`.
+fn most_taken(history: History, recent: [Step], parts: [SizedSource], start: Day, end: Day) -> Int {
+  stops = Set.of(parts.filter_map(part => part.stops_on)).keys().filter(day => day < end)
+  var taken = 0.0, most = 0.0, since = start, stopped = List<SizedSource>()
+  for day in stops.sorted() + [end] {
+    taken += pace_without(stopped, history, recent) * F64(day - since)
+    most = max(most, taken)
+    since = day
+    stopped += parts.filter(part => part.stops_on == day)
+  }
+
+  // Past any capacity, and all that could be freed, the amount is moot.
+  most.to_int_clamped(0, 2 * max_bytes)
+}
+
+// Returns the slowest of these falls, as it would have been if these parts had kept their sizes.
+fn pace_without(stopped: [SizedSource], history: History, recent: [Step]) -> F64 {
+  gains = recent.map(step => stopped.sum(part => part.pace_between(history, step.from, step.to)))
+
+  // One night's jump doesn't explain a fall that went on every night.
+  steady = max(ranked(gains, percent: 0), 0.0)
+  paces = List.filled_by(recent.size, at => recent[at].per_day() - min(gains[at], steady))
+  ranked(paces, percent: 0)
 }
 
 // Returns the days that the longest fall lasted, of those that gave back at least half of their

@@ -20,12 +20,19 @@ pub data SizedSource {
 
   // The capacity already allows for all that it had taken by this night, whether seen or not.
   measured_on: Day? = none,
+
+  // A plan supposes that it keeps the size that it has on this day.
+  stops_on: Day? = none,
 }
 
 // A shrinking folder can't be counted on to free more than it's seen to hold.
 pub fn SizedSource.rise(self, day: Day) -> Int {
   start = @measured_on else @source.pattern.last_day
-  bounded(@source.pattern.rise_after(start, day), most_freed: @readable_bytes)
+  until = min(day, @stops_on else day)
+
+  // If it stops at a size that's already known, it won't reach the peak that it might have.
+  if until < day and until <= max(start, @source.pattern.last_day) { return 0 }
+  bounded(@source.pattern.rise_after(start, until), most_freed: @readable_bytes)
 }
 
 // A listing can't show who clears a folder. If that's done at irregular times, it may be the owner.
@@ -172,6 +179,23 @@ pub fn SizedSource.unseen_on(self, history: History, day: Day) -> Int? {
   })
 
   bounded(@source.pattern.rise(day), most_freed: @readable_bytes + @unreadable_bytes) - listed
+}
+
+// Returns what it gained in a day between two nights. If the history can't show that, it's taken to
+// have kept to its pattern.
+pub fn SizedSource.pace_between(self, history: History, from: Day, to: Day) -> F64 {
+  (some(before), some(after)) =
+    (@gained_by(history, from), @gained_by(history, to)) else return @source.pattern.rate
+  F64(after - before) / F64(to - from)
+}
+
+// All that it has gained from the history's first night to this one, whether seen or not.
+fn SizedSource.gained_by(self, history: History, day: Day) -> Int? {
+  if day < history.nights[0].day { return none }
+  unseen = try @unseen_on(history, day)
+  unseen + @source.tracks.sum(path => {
+    history.tracks[path].changes.filter((on, _) => on <= day).values().sum()
+  })
 }
 
 // Works down from the top, and makes a folder a source if it has a routine, and what it leaves

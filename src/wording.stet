@@ -10,6 +10,7 @@ import ./forecast { Culprit, Doubt, Outlook, Verdict }
 import ./pattern { Pattern }
 import ./plan { Plan }
 import ./room
+import ./steps { Steps }
 
 // The most moves or unreadable folders that are listed.
 const max_listed = 5
@@ -74,9 +75,13 @@ fn culprit_cells(culprit: Culprit) -> List<Text> {
   ["  ", signed(culprit.rise), source_name(culprit.source.path), reason]
 }
 
-pub fn trial(name: Str, disk: Disk, tried: Plan) -> Text {
+pub fn trial(name: Str, disk: Disk, chosen: Steps, tried: Plan) -> Text {
   "{safe(name)} {headline(disk, tried.verdict, tried.return_day)}\n"
-    + indented([highest_peak(tried.peak)] + unreadable_notes(disk))
+    + indented(suppositions(chosen) + [highest_peak(tried.peak)] + unreadable_notes(disk))
+}
+
+fn suppositions(chosen: Steps) -> List<Text> {
+  chosen.paused.map(path => "Supposing that {folder(path)} is paused.")
 }
 
 pub fn account(name: Str, disk: Disk, changed: Account) -> Text {
