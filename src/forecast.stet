@@ -99,7 +99,7 @@ pub fn outlook(disk: Disk, today: Day, trip: TripDays) -> Outlook {
   }
 
   parts = parts_of(disk)
-  project(disk, parts, first_doubt(disk, parts, today, trip), today, trip)
+  project(disk, parts, first_doubt(disk, parts, freed: 0, today, trip), today, trip)
 }
 
 // Returns all that's expected to take room or give it back, whether it's listed or not.
@@ -107,21 +107,28 @@ pub fn parts_of(disk: Disk) -> List<SizedSource> {
   with_lost_room(disk.history, sized_sources(disk))
 }
 
-pub fn first_doubt(disk: Disk, parts: [SizedSource], today: Day, trip: TripDays) -> Doubt? {
+// A plan may suppose that some bytes are freed on the latest night.
+pub fn first_doubt(
+  disk: Disk,
+  parts: [SizedSource],
+  freed: Int,
+  today: Day,
+  trip: TripDays,
+) -> Doubt? {
   require today >= disk.history.latest().day
 
   if doubt(disk, today) is some(reason) { return reason }
-  if room.runs_out(disk, today + trip, parts) { return :room_running_out }
-  :relies_on_clearing(try most_relied_on(disk, parts, today + trip))
+  if room.runs_out(disk, today + trip, parts, freed) { return :room_running_out }
+  :relies_on_clearing(try most_relied_on(disk, parts, freed, today + trip))
 }
 
 // If the disk would fill by `until` with no more irregular cleanups, returns the source that would
 // add most for want of them.
-fn most_relied_on(disk: Disk, parts: [SizedSource], until: Day) -> Text? {
+fn most_relied_on(disk: Disk, parts: [SizedSource], freed: Int, until: Day) -> Text? {
   require until >= disk.history.latest().day
   claim if result is none and parts.any(part => part.needs_tending()) {
     every day in disk.history.latest().day..=until {
-      level_on(disk, untended(parts), day) < disk.capacity
+      level_on(disk, untended(parts), day) - freed < disk.capacity
     }
   }
 
@@ -131,7 +138,7 @@ fn most_relied_on(disk: Disk, parts: [SizedSource], until: Day) -> Text? {
     (-part.untended().rise(until), copy name.trim_suffix("/"))
   })
 
-  _ = try first_full(levels_until(disk, untended(parts), until), disk.capacity)
+  _ = try first_full(levels_until(disk, untended(parts), until), disk.capacity + freed)
   worst.source.path
 }
 

@@ -44,6 +44,7 @@ data Report {
 
 data Trial {
   days: TripDays = 21,  // how long from today until you're back
+  delete: List<Text>,   // suppose that this folder is deleted
   pause: List<Text>,    // suppose that this folder stops changing today
 }
 
@@ -62,7 +63,7 @@ Record is cli.Cli {
   capacity as "--capacity SIZE", free as "--free SIZE", limit as "--limit SIZE", null as "-0 --null"
 }
 
-Trial is cli.Cli { pause as "--pause FOLDER" }
+Trial is cli.Cli { delete as "--delete FOLDER", pause as "--pause FOLDER" }
 
 // Why a command wasn't carried out, in the user's words.
 data Refusal { message: Text }
@@ -189,7 +190,7 @@ fn print_report(disks: [(Text, Disk)], today: Day, trip: TripDays) -> u8 {
 
 fn print_plan(folder: Path, name: Text, today: Day, options: Trial) -> u8 {
   [(_, recorded)] = load_disks(folder, name, today) else panic("one disk was asked for")
-  chosen = steps.choose(recorded, options.pause) catch unknown {
+  chosen = steps.choose(recorded, options.delete, options.pause) catch unknown {
     fail Refusal {
       message: "{name} has no folder named {unknown.typed}, or it's too small to be remembered",
     }

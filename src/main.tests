@@ -797,3 +797,28 @@ test "a plan supposes that a folder is paused today" with scenarios {
     )
   })
 }
+
+test "a plan lists its deletions, with the bytes that could be read" with scenarios {
+  with_growing_tank(() => {
+    steps_taken = "--pause logs/ --delete films/old --delete camera/ --pause camera --pause logs"
+    expect run_command("--date 2024-03-03 plan tank {steps_taken}") == CommandResult {
+      exit_code: 3,
+      stdout: """
+        tank may or may not last until 2024-03-24: it has 3 of the 8 nights needed.
+          Supposing that camera/ is deleted (6.0 GiB).
+          Supposing that films/old/ is deleted (10.0 GiB).
+          Supposing that logs/ is paused.
+          Its highest peak while you're away is expected to be 121.0 GiB.
+          Couldn't read films/old/private/. Its last known 5.0 GiB is still counted.
+
+        """,
+    }
+
+    expect run_command("--date 2024-03-03 plan tank --delete films/old/private").stdout.lines()[1]
+      == "  Supposing that films/old/private/ is deleted (0 B)."
+    expect_refusal(
+      "--date 2024-03-03 plan tank --delete film",
+      "tank has no folder named film, or it's too small to be remembered",
+    )
+  })
+}

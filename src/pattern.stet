@@ -61,6 +61,12 @@ pub fn Pattern.rise_after(self, start: Day, day: Day) -> F64 {
 
 pub fn Pattern.is_cleared_irregularly(self) -> Bool { @swing is not none and @rhythm == nightly }
 
+// If it has a cycle, how far above its trough it was on `last_day`.
+pub fn Pattern.held(self) -> Int {
+  swing = @swing else return 0
+  whole_bytes(swing - ranked(@crests, percent: 100))
+}
+
 // As it would go on if it were never cleared again.
 pub fn Pattern.uncleared(self) -> Pattern {
   Pattern { ..self, rate: @fill_rate, swing: none, rhythm: nightly, crests: [0.0], floors: [] }

@@ -2,7 +2,7 @@
 import ./days { Day }
 import ./disk { Disk }
 import ./forecast { TripDays, Verdict }
-import ./steps { Steps }
+import ./steps { Effect, Steps }
 
 pub data Plan {
   verdict: Verdict,
@@ -13,9 +13,9 @@ pub data Plan {
 pub fn try_out(disk: Disk, chosen: Steps, today: Day, trip: TripDays) -> Plan {
   require today >= disk.history.latest().day
 
-  parts = chosen.apply(forecast.parts_of(disk), today)
-  levels = forecast.levels_until(disk, parts, today + trip)
-  doubted = forecast.first_doubt(disk, parts, today, trip)
+  Effect { parts, freed } = chosen.apply(disk, forecast.parts_of(disk), today)
+  levels = forecast.levels_until(disk, parts, today + trip).map(level => level - freed)
+  doubted = forecast.first_doubt(disk, parts, freed, today, trip)
   Plan {
     verdict: forecast.judge(levels, disk.capacity, doubted),
     return_day: today + trip,

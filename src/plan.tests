@@ -185,7 +185,7 @@ test "growth is stopped though it was unseen, or the nights that showed it are g
   )
 
   recorded.history.keep_days(each(15, 124))
-  parts = Steps { paused: ["a"] }.apply(forecast.parts_of(recorded), 45)
+  parts = Steps { paused: ["a"] }.apply(recorded, forecast.parts_of(recorded), 45).parts
   expect room.runs_out(recorded, 66) and not room.runs_out(recorded, 66, parts)
 }
 
@@ -206,4 +206,75 @@ test "the doubt about irregular cleanups allows for a pause" {
 
   recorded.state_capacity(capacity)
   expect try_out(recorded, Steps { paused }, 46, 21).verdict == verdict
+}
+
+test "a deletion takes its bytes and its growth from the latest night on" {
+  recorded = roomy_disk(10, day => "{day} a/x, {10 * day} a/b/y, 500 a/old/z, {100 * day} d/w")
+  (path, bytes, pace) = each(("a", 610, 100), ("a/b", 100, 101), ("a/old", 500, 111))
+  delay = each(0, 3)
+  expect rise_with(recorded, Steps { deleted: [path] }, delay) == (21 + delay) * pace - bytes
+}
+
+test "a deletion can save a disk that's full, even on its first night" {
+  recorded = disk_of(each(0, 7), _ => "5 a/x, 7 b/y", _ => 0)
+  today = recorded.history.latest().day
+  tried = try_out(recorded, Steps { deleted: ["a"] }, today, 21)
+  expect tried.peak == 7
+  expect tried.verdict == if today == 0 { :unsure(:too_few_nights) } else { :lasts }
+}
+
+test "within a cycle, deletions only count beyond what it was holding" {
+  today = each(28..35)
+  recorded = roomy_disk(today, day => {
+    "{1 + 100 * (day % 7)} backups/x, 250 backups/old/y, 150 backups/older/z, 70 films/w"
+  })
+
+  held = 100 * (today % 7)
+  (deleted, counted): (List<Text>, Int) = each(
+    (["backups/old"], max(250 - held, 0)),
+    (["backups/old", "backups/older"], max(400 - held, 0)),
+    (["films"], 70),
+  )
+
+  expect rise_with(recorded, Steps { deleted }) == 600 - held - counted
+  expect rise_with(recorded, Steps { deleted: ["backups"] }) == -401 - held
+}
+
+test "a folder that's shrinking can't free what's been deleted from it" {
+  recorded = roomy_disk(10, day => "{200 - 10 * day} queue/x, 60 queue/old/y, {20 * day} camera/z")
+  expect rise_with(recorded, Steps { deleted: [each("queue", "queue/old")] }) == 21 * 20 - 160
+}
+
+test "what couldn't be read frees nothing, and is only paused" {
+  recorded = disk_of(
+    20,
+    day => "{day} a/x, " + if day < 20 { "{10 * day} a/b/y" } else { "? a/b" },
+    day => 1000 - 11 * day,
+  )
+
+  (path, rise) = each(("a", 2 * 10 - 20), ("a/b", 2 * 10 + 23))
+  expect rise_with(recorded, Steps { deleted: [path] }, delay: 2) == rise
+  expect try_out(recorded, Steps { deleted: [path] }, 22, 21).verdict == :unsure(:unreadable)
+}
+
+test "the doubt about falling room allows for the bytes that are freed" {
+  // The camera holds 10, and the films 104.
+  (path, last_day) = each(("camera", 29), ("films", 54))
+  recorded = disk_with_falling_room()
+  today = each(9, 11)
+  chosen = Steps { deleted: [path] }
+  expect try_out(recorded, chosen, today, last_day - today).verdict == :unsure(:room_running_out)
+  expect try_out(recorded, chosen, today, last_day - today - 1).verdict == :lasts
+}
+
+test "the doubt about irregular cleanups allows for a deletion" {
+  var recorded = roomy_disk(46, day => "{downloaded(day, 20)} tv/x, 100 films/y")
+  (path, capacity, verdict): (Text, Int, Verdict) = each(
+    ("films", 480, :unsure(:relies_on_clearing("tv"))),
+    ("films", 481, :lasts),
+    ("tv", 101, :lasts),
+  )
+
+  recorded.state_capacity(capacity)
+  expect try_out(recorded, Steps { deleted: [path] }, 46, 21).verdict == verdict
 }

@@ -25,8 +25,8 @@ pub fn lost(history: History, listed: [SizedSource]) -> Source? {
 
 // Whether the free room keeps falling at a pace that uses it up by `day`, whatever takes it. The
 // patterns of the folders and of lost room are each an estimate, and their sum can miss that.
-pub fn runs_out(disk: Disk, day: Day, parts: [SizedSource] = []) -> Bool {
-  level_reached(disk, day, parts) is some(level) and level >= disk.capacity
+pub fn runs_out(disk: Disk, day: Day, parts: [SizedSource] = [], freed: Int = 0) -> Bool {
+  level_reached(disk, day, parts) is some(level) and level - freed >= disk.capacity
 }
 
 // If the free room keeps falling, returns the most bytes that its pace puts in use by `day`. Any of

@@ -3,21 +3,28 @@ import ./days { Day }
 import ./disk { Disk }
 import ./folders
 import ./room
+import ./snapshot { Snapshot }
 import ./sources { SizedSource }
 
-pub data Steps { paused: List<Text> = [] }
+pub data Steps { deleted: List<Text> = [], paused: List<Text> = [] }
+
+pub data Effect {
+  parts: List<SizedSource>,
+  freed: Int,  // The bytes that come off the level on every day, from the latest night on.
+}
 
 pub data UnknownFolder { typed: Text }
 
 // Takes the folders as they were typed. Sorts them, and leaves out any step that another covers.
-pub fn choose(disk: Disk, to_pause: [Text]) -> Steps {
+pub fn choose(disk: Disk, to_delete: [Text], to_pause: [Text]) -> Steps {
   // A folder with a history may be empty tonight, as a cache is after its cleanup.
   known = folders.with_ancestors(disk.snapshot.sizes().keys() + disk.history.tracks.keys())
-  for typed in to_pause {
+  for typed in to_delete + to_pause {
     if typed == "" or not known.has(folders.normalize(typed)) { fail UnknownFolder { typed } }
   }
 
-  Steps { paused: outermost(to_pause) }
+  deleted = outermost(to_delete)
+  Steps { deleted, paused: outermost(to_pause).filter(path => not is_within_any(path, deleted)) }
 }
 
 fn outermost(typed: [Text]) -> List<Text> {
@@ -37,10 +44,41 @@ fn is_within_any(path: Str, outer: [Text]) -> Bool {
 }
 
 // Returns the parts of a forecast as they'd go on with these steps taken.
-pub fn Steps.apply(self, parts: [SizedSource], today: Day) -> List<SizedSource> {
-  parts.map(part => if is_within_any(part.source.path, @paused) {
-    SizedSource { ..part, stops_on: today }
-  } else {
-    part
+pub fn Steps.apply(self, disk: Disk, parts: [SizedSource], today: Day) -> Effect {
+  gone = deletable(disk.snapshot, @deleted)
+  var by_track: Map<Text, Int> = Map.of(disk.history.tracks.keys(), path => (path, 0))
+  for path, bytes in gone { by_track[folders.owner(path, by_track)] += bytes }
+
+  var effect = Effect { parts, freed: gone.values().sum() }
+  for edit part in effect.parts {
+    part.stops_on = @stopping_day(disk, part.source.path, today)
+    bytes = part.source.tracks.sum(path => by_track[path])
+
+    // A cycle would have cleared what it was holding anyway, and will fill as far again.
+    is_gone = @removes(disk, part.source.path)
+    held = if is_gone { 0 } else { min(bytes, part.source.pattern.held()) }
+    effect.freed -= held
+
+    // What's deleted isn't there to be freed again as the folder shrinks.
+    part.readable_bytes -= bytes - held
+  }
+
+  effect
+}
+
+// Whatever couldn't be read is only paused.
+fn Steps.removes(self, disk: Disk, path: Str) -> Bool {
+  is_within_any(path, @deleted) and not disk.snapshot.unreadable.covers(path)
+}
+
+fn Steps.stopping_day(self, disk: Disk, path: Str, today: Day) -> Day? {
+  if @removes(disk, path) { return disk.history.latest().day }
+  if is_within_any(path, @deleted) or is_within_any(path, @paused) { today } else { none }
+}
+
+// Returns the remembered bytes at each path that deleting these folders would take away.
+pub fn deletable(snapshot: Snapshot, deleted: [Text]) -> Map<Text, Int> {
+  snapshot.sizes().filter((path, _) => {
+    is_within_any(path, deleted) and not snapshot.unreadable.covers(path)
   })
 }

@@ -77,11 +77,16 @@ fn culprit_cells(culprit: Culprit) -> List<Text> {
 
 pub fn trial(name: Str, disk: Disk, chosen: Steps, tried: Plan) -> Text {
   "{safe(name)} {headline(disk, tried.verdict, tried.return_day)}\n"
-    + indented(suppositions(chosen) + [highest_peak(tried.peak)] + unreadable_notes(disk))
+    + indented(suppositions(disk, chosen) + [highest_peak(tried.peak)] + unreadable_notes(disk))
 }
 
-fn suppositions(chosen: Steps) -> List<Text> {
-  chosen.paused.map(path => "Supposing that {folder(path)} is paused.")
+fn suppositions(disk: Disk, chosen: Steps) -> List<Text> {
+  deletions: List<Text> = chosen.deleted.map(path => {
+    bytes = steps.deletable(disk.snapshot, [path]).values().sum()
+    "Supposing that {folder(path)} is deleted ({rounded(bytes)})."
+  })
+
+  deletions + chosen.paused.map(path => "Supposing that {folder(path)} is paused.")
 }
 
 pub fn account(name: Str, disk: Disk, changed: Account) -> Text {
