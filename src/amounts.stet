@@ -26,6 +26,14 @@ pub Amount is FromText {
 
 pub fn rounded(bytes: Int) -> Text { printf.format_size(bytes, :binary) }
 
+// It's never shown as less than it is.
+pub fn rounded_up(bytes: Int) -> Text {
+  var unit = 1
+  while bytes / unit >= 1024 { unit *= 1024 }
+  tenths = bytes.mul_div(10, unit, :ceiling) else panic("it's under 1,024 units")
+  rounded(tenths.mul_div(unit, 10, :ceiling) else panic("it's at most a tenth of a unit more"))
+}
+
 pub fn signed(bytes: Int) -> Text { "{plus(bytes)}{rounded(bytes)}" }
 
 // A number of bytes in full, with its sign.

@@ -142,7 +142,7 @@ fn most_relied_on(disk: Disk, parts: [SizedSource], freed: Int, until: Day) -> T
   worst.source.path
 }
 
-fn untended(parts: [SizedSource]) -> List<SizedSource> { parts.map(part => part.untended()) }
+pub fn untended(parts: [SizedSource]) -> List<SizedSource> { parts.map(part => part.untended()) }
 
 // Returns the level on each day from the latest night on.
 pub fn levels_until(disk: Disk, parts: [SizedSource], until: Day) -> List<Int> {

@@ -46,6 +46,7 @@ data Trial {
   days: TripDays = 21,  // how long from today until you're back
   delete: List<Text>,   // suppose that this folder is deleted
   pause: List<Text>,    // suppose that this folder stops changing today
+  spare: Amount?,       // the room that the advice should leave free
 }
 
 data Changes {
@@ -63,7 +64,9 @@ Record is cli.Cli {
   capacity as "--capacity SIZE", free as "--free SIZE", limit as "--limit SIZE", null as "-0 --null"
 }
 
-Trial is cli.Cli { delete as "--delete FOLDER", pause as "--pause FOLDER" }
+Trial is cli.Cli {
+  delete as "--delete FOLDER", pause as "--pause FOLDER", spare as "--spare SIZE"
+}
 
 // Why a command wasn't carried out, in the user's words.
 data Refusal { message: Text }
@@ -196,7 +199,7 @@ fn print_plan(folder: Path, name: Text, today: Day, options: Trial) -> u8 {
     }
   }
 
-  tried = plan.try_out(recorded, chosen, today, options.days)
+  tried = plan.try_out(recorded, chosen, today, options.days, options.spare?.bytes else 0)
   io.with_stdout(print => print(wording.trial(name, recorded, chosen, tried)))
   exit_code([tried.verdict])
 }

@@ -822,3 +822,19 @@ test "a plan lists its deletions, with the bytes that could be read" with scenar
     )
   })
 }
+
+test "a plan says how much to free, with room to spare if that's asked for" with scenarios {
+  with_tool(() => {
+    expect run_command("plan tank --date 2020-01-01 --spare 923").stdout.lines().size == 2
+    expect run_command("plan tank --date 2020-01-01 --spare 2K") == CommandResult {
+      exit_code: 3,
+      stdout: """
+        tank may or may not last until 2020-01-22: it has 1 of the 8 nights needed.
+          Its highest peak while you're away is expected to be 100 B.
+          To make room, do one of these:
+            Free 1.1 KiB.
+
+        """,
+    }
+  })
+}

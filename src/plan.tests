@@ -278,3 +278,70 @@ test "the doubt about irregular cleanups allows for a deletion" {
   recorded.state_capacity(capacity)
   expect try_out(recorded, Steps { deleted: [path] }, 46, 21).verdict == verdict
 }
+
+// What's done to each of the places.
+type Choice = leave | delete | pause
+
+fn steps_of(recorded: Disk, choices: [Choice; 5]) -> Steps {
+  var deleted = List<Text>(), paused = List<Text>()
+  for at, place in places {
+    // One that's in a folder that has never been read isn't known.
+    _ = steps.choose(recorded, [place], []) catch _ { continue }
+    if choices[at] is :delete { deleted.push(place) }
+    if choices[at] is :pause { paused.push(place) }
+  }
+
+  steps.choose(recorded, deleted, paused) catch _ { panic("each is known") }
+}
+
+// Whether the disk would fill or have either doubt that room can end, if it had this much more.
+fn is_at_risk(recorded: Disk, chosen: Steps, scene: Scene, extra: Int) -> Bool {
+  Effect { parts, freed } = chosen.apply(recorded, forecast.parts_of(recorded), scene.today())
+  capacity = recorded.capacity + freed + extra
+  latest = recorded.history.latest().day
+  return_day = scene.today() + scene.trip
+  for day in latest + 1..=return_day {
+    if recorded.used() + parts.sum(part => part.rise(day)) >= capacity { return true }
+    if recorded.used() + parts.sum(part => part.untended().rise(day)) >= capacity { return true }
+  }
+
+  recorded.used() >= capacity or room.runs_out(recorded, return_day, parts, freed + extra)
+}
+
+test "the amount to free is just enough, and spare room changes nothing else" (
+  scene: Scene,
+  choices: [Choice; 5],
+  spare: u16?,
+) {
+  recorded = scene.disk()
+  chosen = steps_of(recorded, choices)
+  kept = Int(spare else 0)
+  tried = try_out(recorded, chosen, scene.today(), scene.trip, kept)
+  expect not is_at_risk(recorded, chosen, scene, tried.to_free - kept)
+  expect tried.to_free == 0 or is_at_risk(recorded, chosen, scene, tried.to_free - kept - 1)
+
+  plain = try_out(recorded, chosen, scene.today(), scene.trip)
+  expect tried.verdict == plain.verdict and tried.peak == plain.peak
+}
+
+test "once that much has really been freed, the report has neither doubt" {
+  recorded = disk_of(
+    46,
+    day => "{downloaded(day, 20)} tv/x, {3 * day} camera/y, 5000 films/z",
+    day => 600 - downloaded(day, 20) - 4 * day,
+  )
+
+  to_free = try_out(recorded, Steps {}, 46, 21).to_free
+  (freed, verdict): (Int, Verdict) =
+    each((to_free, :lasts), (to_free - 1, :unsure(:relies_on_clearing("tv"))))
+  var after = copy recorded
+  after.record(46, listed("{downloaded(46, 20)} tv/x, {3 * 46} camera/y, {5000 - freed} films/z"))
+  expect forecast.outlook(after, 46, 21).verdict == verdict
+}
+
+test "the amount to free ends the doubt about falling room" {
+  recorded = disk_with_falling_room()
+  expect try_out(recorded, Steps {}, 9, 21).to_free == 21 * 3 - 30 + 1
+  expect try_out(recorded, Steps { paused: ["camera"] }, 9, 21).to_free == 21 * 2 - 30 + 1
+  expect try_out(recorded, Steps {}, 9, 9).to_free == 0
+}

@@ -1,7 +1,7 @@
 // Puts results into words.
 import printf
 import unicode
-import ./amounts { exact, rounded, signed, spells }
+import ./amounts { exact, rounded, rounded_up, signed, spells }
 import ./changes { Account, Row }
 import ./days { Day, date }
 import ./disk { Disk }
@@ -77,7 +77,8 @@ fn culprit_cells(culprit: Culprit) -> List<Text> {
 
 pub fn trial(name: Str, disk: Disk, chosen: Steps, tried: Plan) -> Text {
   "{safe(name)} {headline(disk, tried.verdict, tried.return_day)}\n"
-    + indented(suppositions(disk, chosen) + [highest_peak(tried.peak)] + unreadable_notes(disk))
+    + indented(suppositions(disk, chosen) + [highest_peak(tried.peak)])
+    + indented(advice(tried) + unreadable_notes(disk))
 }
 
 fn suppositions(disk: Disk, chosen: Steps) -> List<Text> {
@@ -87,6 +88,11 @@ fn suppositions(disk: Disk, chosen: Steps) -> List<Text> {
   })
 
   deletions + chosen.paused.map(path => "Supposing that {folder(path)} is paused.")
+}
+
+fn advice(tried: Plan) -> List<Text> {
+  if tried.to_free == 0 { return [] }
+  ["To make room, do one of these:", "  Free {rounded_up(tried.to_free)}."]
 }
 
 pub fn account(name: Str, disk: Disk, changed: Account) -> Text {
