@@ -838,3 +838,55 @@ test "a plan says how much to free, with room to spare if that's asked for" with
     }
   })
 }
+
+test "a plan advises what to free, or what to pause instead" with scenarios {
+  with_growing_tank(() => {
+    steps_taken = "--pause logs/ --delete films/old --pause logs"
+    expect run_command("--date 2024-03-03 plan tank {steps_taken}") == CommandResult {
+      exit_code: 1,
+      stdout: """
+        tank will NOT last until 2024-03-24.
+          Supposing that films/old/ is deleted (10.0 GiB).
+          Supposing that logs/ is paused.
+          Its highest peak while you're away is expected to be 169.0 GiB.
+          To make room, do one of these:
+            Free 13.6 GiB.
+            Pause camera/.
+            Pause mail/ and free 3.1 GiB.
+          Couldn't read films/old/private/. Its last known 5.0 GiB is still counted.
+
+        """,
+    }
+
+    expect run_command("--date 2024-03-03 plan tank") == CommandResult {
+      exit_code: 1,
+      stdout: """
+        tank will NOT last until 2024-03-24.
+          Its highest peak while you're away is expected to be 200.0 GiB.
+          To make room, do one of these:
+            Free 44.6 GiB.
+            Pause camera/ and free 2.6 GiB.
+            Pause logs/ and free 23.6 GiB.
+            Pause mail/ and free 34.1 GiB.
+          Couldn't read films/old/private/. Its last known 5.0 GiB is still counted.
+
+        """,
+    }
+
+    with_spare = "--delete camera --pause camera --spare 10G"
+    expect run_command("--date 2024-03-03 plan tank {with_spare}") == CommandResult {
+      exit_code: 3,
+      stdout: """
+        tank may or may not last until 2024-03-24: it has 3 of the 8 nights needed.
+          Supposing that camera/ is deleted (6.0 GiB).
+          Its highest peak while you're away is expected to be 152.0 GiB.
+          To make room, do one of these:
+            Free 6.6 GiB.
+            Pause logs/.
+            Pause mail/.
+          Couldn't read films/old/private/. Its last known 5.0 GiB is still counted.
+
+        """,
+    }
+  })
+}

@@ -2,15 +2,25 @@
 import ./amounts { ByteCount }
 import ./days { Day }
 import ./disk { Disk }
+import ./folders
 import ./forecast { TripDays, Verdict }
 import ./room
+import ./sources { SizedSource }
 import ./steps { Effect, Steps }
+
+// A pause is offered if it's among this many, and cuts the amount to free by a twentieth.
+const max_offers = 5
+const offer_share = 20
+
+// A folder that could be paused as well, and what would then be left to free.
+pub data Offer { path: Text, left: Int }
 
 pub data Plan {
   verdict: Verdict,
   return_day: Day,
   peak: Int,     // The highest level up to the return day.
   to_free: Int,  // The least that has to be freed beyond the steps.
+  offers: List<Offer>,
 }
 
 pub fn try_out(
@@ -23,15 +33,39 @@ pub fn try_out(
   require today >= disk.history.latest().day
 
   return_day = today + trip
-  effect = chosen.apply(disk, forecast.parts_of(disk), today)
+  parts = forecast.parts_of(disk)
+  effect = chosen.apply(disk, parts, today)
   levels = forecast.levels_until(disk, effect.parts, return_day).map(level => level - effect.freed)
   doubted = forecast.first_doubt(disk, effect.parts, effect.freed, today, trip)
+  to_free = shortfall(disk, effect, return_day, spare)
+
+  var offers = List<Offer>()
+  for part in parts {
+    if to_free == 0 or not can_offer(part, disk, return_day) { continue }
+    path = part.source.path
+    left = shortfall(disk, chosen.and_pause(path).apply(disk, parts, today), return_day, spare)
+    if to_free - left >= to_free.ceil_div(offer_share) { offers.push(Offer { path, left }) }
+  }
+
+  offers.sort_by(offer => (offer.left, offer.path[..]))
+  offers.truncate(max_offers)
   Plan {
     verdict: forecast.judge(levels, disk.capacity, doubted),
     return_day,
     peak: highest(levels),
-    to_free: shortfall(disk, effect, return_day, spare),
+    to_free,
+    offers,
   }
+}
+
+// A report only names a folder for what it adds itself, and not for the folders within it.
+fn can_offer(part: SizedSource, disk: Disk, until: Day) -> Bool {
+  if part.source.path == folders.top or part.source.path == room.unlisted { return false }
+  for day in disk.history.latest().day + 1..=until {
+    if part.rise(day) > 0 { return true }
+  }
+
+  part.needs_tending() and part.untended().rise(until) > 0
 }
 
 // Returns the least that has to be freed as well, for the disk to stay under capacity with room to

@@ -345,3 +345,61 @@ test "the amount to free ends the doubt about falling room" {
   expect try_out(recorded, Steps { paused: ["camera"] }, 9, 21).to_free == 21 * 2 - 30 + 1
   expect try_out(recorded, Steps {}, 9, 9).to_free == 0
 }
+
+fn Plan.offered(self) -> List<Text> { @offers.map(offer => "{offer.path} {offer.left}") }
+
+test "each offer is just enough, and is what a plan with that pause would ask for" (
+  scene: Scene,
+  choices: [Choice; 5],
+  spare: u16?,
+) {
+  recorded = scene.disk()
+  chosen = steps_of(recorded, choices)
+  kept = Int(spare else 0)
+  for offer in try_out(recorded, chosen, scene.today(), scene.trip, kept).offers {
+    expect places.has(offer.path)
+    more = steps.choose(recorded, chosen.deleted, chosen.paused + [offer.path])
+    expect more != chosen and not is_at_risk(recorded, more, scene, offer.left - kept)
+    expect offer.left == try_out(recorded, more, scene.today(), scene.trip, kept).to_free
+  }
+}
+
+test "five pauses are offered, by what's left and then by name" {
+  recorded = disk_of(
+    10,
+    day => "{3 * day} a/x, {9 * day} b-z/y, {8 * day} b/z, {4 * day} d/u, {4 * day} c/v, {5 * day} e/w",
+    day => 581 - 33 * day,
+  )
+
+  tried = try_out(recorded, Steps {}, 10, 10)
+  expect tried.to_free == 80 and tried.offered() == ["b 0", "b-z 0", "e 30", "c 40", "d 40"]
+}
+
+test "a pause is only offered if it cuts the amount by a twentieth" {
+  recorded = disk_of(10, day => "{100 * day} a/x, {day} b/y", day => 1821 - 101 * day)
+  expect try_out(recorded, Steps {}, 10, 10).offered() == ["a 0", "b 190"]
+  expect try_out(recorded, Steps {}, 10, 10, spare: 1).offered() == ["a 0"]
+}
+
+test "only folders that a report could name are offered" {
+  recorded = disk_of(
+    10,
+    day => "{10 * day} log.txt, {20 * day} media/camera/x, 500 media/films/y",
+    day => 700 - 60 * day,
+  )
+
+  expect try_out(recorded, Steps {}, 10, 10).offered() == ["media/camera 301"]
+}
+
+test "a folder is offered if the disk relies on its being cleared" {
+  var recorded = roomy_disk(46, day => "{downloaded(day, 20)} tv/x")
+  recorded.state_capacity(400)
+  tried = try_out(recorded, Steps {}, 46, 21)
+  expect tried.verdict == :unsure(:relies_on_clearing("tv"))
+  expect tried.to_free == 81 and tried.offered() == ["tv 0"]
+}
+
+test "no pause alone is offered for a disk that would fill before today" {
+  recorded = disk_of(10, day => "{10 * day} a/x", day => 115 - 10 * day)
+  expect try_out(recorded, Steps {}, 12, 21).offered() == ["a 6"]
+}

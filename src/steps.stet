@@ -43,6 +43,8 @@ fn is_within_any(path: Str, outer: [Text]) -> Bool {
   path != room.unlisted and outer.any(folder => folders.is_within(path, folder))
 }
 
+pub fn Steps.and_pause(self, path: Str) -> Steps { Steps { ..self, paused: @paused + [path] } }
+
 // Returns the parts of a forecast as they'd go on with these steps taken.
 pub fn Steps.apply(self, disk: Disk, parts: [SizedSource], today: Day) -> Effect {
   gone = deletable(disk.snapshot, @deleted)

@@ -92,7 +92,12 @@ fn suppositions(disk: Disk, chosen: Steps) -> List<Text> {
 
 fn advice(tried: Plan) -> List<Text> {
   if tried.to_free == 0 { return [] }
-  ["To make room, do one of these:", "  Free {rounded_up(tried.to_free)}."]
+  pauses: List<Text> = tried.offers.map(offer => {
+    if offer.left == 0 { return "  Pause {folder(offer.path)}." }
+    "  Pause {folder(offer.path)} and free {rounded_up(offer.left)}."
+  })
+
+  ["To make room, do one of these:", "  Free {rounded_up(tried.to_free)}."] + pauses
 }
 
 pub fn account(name: Str, disk: Disk, changed: Account) -> Text {
