@@ -44,7 +44,7 @@ pub data Outlook {
 }
 
 // The bytes that are expected to be in use on a day, from the latest night on.
-spec fn level_on(disk: Disk, parts: [SizedSource], day: Int) -> Int {
+pub spec fn level_on(disk: Disk, parts: [SizedSource], day: Int) -> Int {
   latest = disk.history.nights[disk.history.nights.size - 1]
   if day > latest.day and Day.of(day) is some(later) {
     latest.used + parts.sum(part => part.rise(later))
@@ -99,6 +99,10 @@ pub fn outlook(disk: Disk, today: Day, trip: TripDays) -> Outlook {
   }
 
   parts = parts_of(disk)
+  prove every day in disk.history.latest().day..=today + horizon_days {
+    level_on(disk, parts, day) >= level_on(disk, sized_sources(disk), day)
+  }
+
   project(disk, parts, first_doubt(disk, parts, freed: 0, today, trip), today, trip)
 }
 
@@ -116,9 +120,20 @@ pub fn first_doubt(
   trip: TripDays,
 ) -> Doubt? {
   require today >= disk.history.latest().day
+  claim if result is none { doubt(disk, today) is none }
+  claim if result is none and freed == 0 and parts.all(part => part.stops_on is none) {
+    not room.runs_out(disk, today + trip)
+  }
+
+  claim if result is none and parts.any(part => part.needs_tending()) {
+    every day in disk.history.latest().day..=today + trip {
+      level_on(disk, untended(parts), day) - freed < disk.capacity
+    }
+  }
 
   if doubt(disk, today) is some(reason) { return reason }
-  if room.runs_out(disk, today + trip, parts, freed) { return :room_running_out }
+  stopping = parts.filter(part => part.stops_on is not none)
+  if room.runs_out(disk, today + trip, stopping, freed) { return :room_running_out }
   :relies_on_clearing(try most_relied_on(disk, parts, freed, today + trip))
 }
 
@@ -219,6 +234,8 @@ fn doubt(disk: Disk, today: Day) -> Doubt? {
 }
 
 fn sized_sources(disk: Disk) -> List<SizedSource> {
+  claim result.all(part => part.stops_on is none)
+
   var readable: Map<Text, Int> = Map.of(disk.history.tracks.keys(), path => (path, 0))
   var unreadable = copy readable
   for path, bytes in disk.snapshot.sizes() {
@@ -240,6 +257,8 @@ fn with_lost_room(history: History, listed: [SizedSource]) -> List<SizedSource> 
   claim every day: Day {
     result.sum(part => part.rise(day)) >= listed.sum(part => part.rise(day))
   }
+
+  claim if listed.all(part => part.stops_on is none) { result.all(part => part.stops_on is none) }
 
   var parts = copy listed
 

@@ -239,6 +239,8 @@ fn chosen_day(date: time.Date?) -> Day {
 }
 
 fn run(options: Options) -> u8 {
+  claim if options.command is :plan(_, _) { update_state never called }
+
   folder = options.state?.path()
     else settings.path("XDG_STATE_HOME/disklast")
     else settings.path("HOME/.local/state/disklast")

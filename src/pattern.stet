@@ -63,8 +63,10 @@ pub fn Pattern.is_cleared_irregularly(self) -> Bool { @swing is not none and @rh
 
 // If it has a cycle, how far above its trough it was on `last_day`.
 pub fn Pattern.held(self) -> Int {
+  claim result >= 0
+
   swing = @swing else return 0
-  whole_bytes(swing - ranked(@crests, percent: 100))
+  max(whole_bytes(swing - ranked(@crests, percent: 100)), 0)
 }
 
 // As it would go on if it were never cleared again.

@@ -3,7 +3,7 @@ import ./amounts { ByteCount }
 import ./days { Day }
 import ./disk { Disk }
 import ./folders
-import ./forecast { TripDays, Verdict }
+import ./forecast { TripDays, Verdict, level_on }
 import ./room
 import ./sources { SizedSource }
 import ./steps { Effect, Steps }
@@ -23,6 +23,18 @@ pub data Plan {
   offers: List<Offer>,
 }
 
+// Whether the forecast stays under this level, even if no irregular cleanup happens, and so does
+// the pace at which the free room is falling.
+spec fn stays_under(limit: Int, disk: Disk, effect: Effect, until: Day) -> Bool {
+  (every day in disk.history.latest().day..=until {
+    level_on(disk, effect.parts, day) - effect.freed < limit
+      and level_on(disk, forecast.untended(effect.parts), day) - effect.freed < limit
+  })
+    and if room.level_reached(disk, until, effect.parts) is some(level) {
+      level - effect.freed < limit
+    }
+}
+
 pub fn try_out(
   disk: Disk,
   chosen: Steps,
@@ -31,6 +43,26 @@ pub fn try_out(
   spare: ByteCount = 0,
 ) -> Plan {
   require today >= disk.history.latest().day
+  claim if chosen == Steps {} and forecast.outlook(disk, today, trip) returns reported {
+    result.verdict == reported.verdict and result.peak == reported.peak
+  }
+
+  // The amount to free is enough, and a byte less wouldn't be.
+  claim if chosen.apply(disk, forecast.parts_of(disk), today) returns effect {
+    limit = disk.capacity - spare + result.to_free
+    stays_under(limit, disk, effect, today + trip)
+      and (result.to_free == 0 or not stays_under(limit - 1, disk, effect, today + trip))
+  }
+
+  // So is each pause, with what it leaves to free.
+  claim every offer in result.offers {
+    if chosen.and_pause(offer.path).apply(disk, forecast.parts_of(disk), today) returns effect {
+      stays_under(disk.capacity - spare + offer.left, disk, effect, today + trip)
+    }
+  }
+
+  // Nobody is told that their disk won't last, and left with no advice.
+  claim if result.verdict is :fills { result.to_free > 0 }
 
   return_day = today + trip
   parts = forecast.parts_of(disk)
@@ -72,6 +104,8 @@ fn can_offer(part: SizedSource, disk: Disk, until: Day) -> Bool {
 // spare. That's by the forecast, with no irregular cleanups, and at the pace that its room falls.
 fn shortfall(disk: Disk, effect: Effect, until: Day, spare: ByteCount) -> Int {
   require until >= disk.history.latest().day
+  claim result >= 0 and stays_under(disk.capacity - spare + result, disk, effect, until)
+  claim result == 0 or not stays_under(disk.capacity - spare + result - 1, disk, effect, until)
 
   var worst = max(
     highest(forecast.levels_until(disk, effect.parts, until)),

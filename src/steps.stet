@@ -47,13 +47,24 @@ pub fn Steps.and_pause(self, path: Str) -> Steps { Steps { ..self, paused: @paus
 
 // Returns the parts of a forecast as they'd go on with these steps taken.
 pub fn Steps.apply(self, disk: Disk, parts: [SizedSource], today: Day) -> Effect {
+  claim if self == Steps {} { result.freed == 0 and identical(result.parts, parts) }
+  claim if deletable(disk.snapshot, @deleted) returns sizes { result.freed <= sizes.values().sum() }
+
   gone = deletable(disk.snapshot, @deleted)
   var by_track: Map<Text, Int> = Map.of(disk.history.tracks.keys(), path => (path, 0))
   for path, bytes in gone { by_track[folders.owner(path, by_track)] += bytes }
 
   var effect = Effect { parts, freed: gone.values().sum() }
+  prove if self == Steps {} {
+    gone.is_empty() and every _, bytes in by_track { bytes == 0 }
+  }
+
+  prove every _, bytes in by_track { bytes >= 0 }
   for edit part in effect.parts {
-    part.stops_on = @stopping_day(disk, part.source.path, today)
+    invariant effect.freed <= gone.values().sum()
+    invariant if self == Steps {} { effect.freed == 0 and identical(effect.parts, parts) }
+
+    if @stopping_day(disk, part.source.path, today) is some(day) { part.stops_on = day }
     bytes = part.source.tracks.sum(path => by_track[path])
 
     // A cycle would have cleared what it was holding anyway, and will fill as far again.
@@ -80,7 +91,14 @@ fn Steps.stopping_day(self, disk: Disk, path: Str, today: Day) -> Day? {
 
 // Returns the remembered bytes at each path that deleting these folders would take away.
 pub fn deletable(snapshot: Snapshot, deleted: [Text]) -> Map<Text, Int> {
-  snapshot.sizes().filter((path, _) => {
-    is_within_any(path, deleted) and not snapshot.unreadable.covers(path)
+  claim every path, bytes in result {
+    bytes > 0
+      and snapshot.sizes().get(path) == bytes
+      and not snapshot.unreadable.hides(path)
+      and any folder in deleted { folders.lies_in(path, folder) }
+  }
+
+  snapshot.sizes().filter((path, bytes) => {
+    bytes > 0 and is_within_any(path, deleted) and not snapshot.unreadable.covers(path)
   })
 }
