@@ -403,3 +403,65 @@ test "no pause alone is offered for a disk that would fill before today" {
   recorded = disk_of(10, day => "{10 * day} a/x", day => 115 - 10 * day)
   expect try_out(recorded, Steps {}, 12, 21).offered() == ["a 6"]
 }
+
+type Rate = Int where 1 <= it <= 300
+type Length = Int where 2 <= it <= 8
+
+// A disk whose future is known, so that a plan can be carried out on it.
+data Server { growth: Rate, fill: Rate, length: Length, shrinkage: Rate, lost: u8, room: u16 }
+
+const server_folders: List<Text> = ["backups", "camera", "films", "queue"]
+const server_nights = 30
+
+fn Server.bytes_in(self, folder: Str, day: Int) -> Int {
+  match folder {
+    "backups" => @fill * (day % @length)
+    "camera" => @growth * day
+    "films" => 900
+    else => @shrinkage * max(server_nights + 10 - day, 0)
+  }
+}
+
+fn Server.taken(self, chosen: Steps, today: Day, day: Day) -> Int {
+  @lost * day + server_folders.sum(folder => {
+    if chosen.deleted.has(folder) { return 0 }
+    @bytes_in(folder, if chosen.paused.has(folder) { min(day, today) } else { day })
+  })
+}
+
+// The most that's taken from the latest night until three weeks from today.
+fn Server.true_peak(self, chosen: Steps, today: Day) -> Int {
+  days = today + 21 - server_nights
+  highest(List.filled_by(days + 1, ahead => @taken(chosen, today, server_nights + ahead)))
+}
+
+test "any line of advice, really carried out, leaves the spare room" (
+  server: Server,
+  choices: [Choice; 4],
+  delay: Delay,
+  spare: u16,
+) {
+  taken = List.filled_by(server_nights + 1, day => server.taken(Steps {}, day, day))
+  size = highest(taken) + server.room
+  recorded = disk_of(
+    server_nights,
+    day => server_folders
+      .map(folder => "{server.bytes_in(folder, day)} {folder}/{folder}")
+      .join(","),
+    day => size - taken[day],
+  )
+
+  var chosen = Steps {}
+  for at, folder in server_folders {
+    if choices[at] is :delete { chosen.deleted.push(folder) }
+    if choices[at] is :pause { chosen.paused.push(folder) }
+  }
+
+  today = server_nights + delay
+  tried = try_out(recorded, chosen, today, 21, spare)
+  expect tried.peak + Int(server.lost) * server_nights == server.true_peak(chosen, today)
+  expect server.true_peak(chosen, today) - tried.to_free + spare < size
+  for offer in tried.offers {
+    expect server.true_peak(chosen.and_pause(offer.path), today) - offer.left + spare < size
+  }
+}
