@@ -322,6 +322,10 @@ test "the amount to free is just enough, and spare room changes nothing else" (
 
   plain = try_out(recorded, chosen, scene.today(), scene.trip)
   expect tried.verdict == plain.verdict and tried.peak == plain.peak
+
+  // The other doubts come first, so they can't show whether there's room enough.
+  if plain.verdict is :unsure(:too_few_nights | :out_of_date | :unreadable) { return }
+  expect (plain.verdict is :lasts) == (plain.to_free == 0)
 }
 
 test "once that much has really been freed, the report has neither doubt" {
