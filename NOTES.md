@@ -1,10 +1,10 @@
 # Notes
 
 ## Open questions
-- **Should a deletion count in full if the cycle around it is paused, or is supposed never to be cleared again?** It only counts beyond what the cycle was holding, there too. So `plan` may ask for up to that much more than is needed.
+- **Should the total of `changes --in` count what was moved into or out of the folder?** It doesn't, since a move is never growth, and the move is noted under the table. So after a move, the total isn't the difference between the folder's two sizes.
 
 ## Rules that must always hold
-1. The changes that I'm shown, with the remainder, add up to the exact change in bytes.
+1. The changes that I'm shown, with the remainder, add up to the exact change in bytes. With `--in`, that's the folder's change, apart from moves.
 2. A folder that I move within one disk never counts as growth.
 3. A folder that couldn't be read never counts as freed space, even if I tell `plan` to delete it.
 4. The saved state is never larger than its limit.
@@ -50,11 +50,16 @@ A listing has only names and sizes, so some events look alike. Rules 2 and 3 are
 - A new `--capacity` doesn't end lost room. That's still counted from the last night with `--free`, until those nights leave the history.
 - Room that's gained outside the listing is left out of the forecast. If the free room also rises and falls in a cycle, the cycle's peaks still count.
 - When growth passes from outside the listing into it, as when a folder is read for the first time, the lost room takes the usual seven nights to be believed slower.
-- `plan` knows a folder that's remembered one by one, has a history or couldn't be read, and any folder around one of those. `/` is the whole listing. A folder's remembered bytes leave out small folders that are only known as part of a sum further up.
+- `plan` and `changes --in` know a folder that's remembered one by one, has a history or couldn't be read, and any folder around one of those. `/` is the whole listing. A folder's remembered bytes leave out small folders that are only known as part of a sum further up.
 - `plan` lists deletions and then pauses, each by name. It leaves out a step that's repeated, a pause within a folder that's paused or deleted, and a deletion within another.
 - A step only stops what's charged to its folder or to one within it. So pausing one day's folder of a camera stops nothing, and nor does pausing an archive whose cleanups are charged to the inbox that feeds it.
 - Deleting a folder that couldn't be read is listed as a deletion of 0 B, and acts as a pause.
-- What a cycle was holding is how far it stood above its trough on the latest night. All the deletions within it count beyond that together. `(elsewhere)` can be such a cycle, but a folder with a pattern of its own isn't part of the one around it. A folder that's shrinking only goes on to free what my deletions leave in it.
+- What a cycle was holding is how far it stood above its trough on the latest night. All the deletions within it count beyond that together, even if it's paused or is supposed never to be cleared again. `(elsewhere)` can be such a cycle, but a folder with a pattern of its own isn't part of the one around it. A folder that's shrinking only goes on to free what my deletions leave in it.
 - In the doubt about falling free room, the growth that a step stops is what its folders gained between the same readings. The fall is only slowed by the least that they gained, and is faster if they were shrinking.
 - In the doubt about irregular cleanups, a paused folder is supposed to go uncleared until today.
 - The amount to free is rounded up in its last digit, but the pauses are chosen and ranked by exact bytes. A folder is only offered if it's expected to rise before I'm back, apart from any folders within it that have patterns of their own.
+- `changes --in` judges the folder as if it were a disk of its own, so a row's kind may differ from the whole disk's table. What isn't traced to a folder within it is charged to the folder itself. A history that a folder took along when it moved counts at its new path.
+- Its notes are the moves and unreadable folders that are at, within or around the folder. Moving the files at the top of a disk doesn't concern any folder.
+- It refuses a folder that has no history, or whose changes in those days may be in the history of a folder around it. Those are the nights before its own began on which the outer one changed. If the folder was new, only the nights on which the outer one lost something count.
+- When each history began is saved only if it fits in the limit at no other cost. Where it wasn't saved, a history is taken to have begun with its first change, and a night on which the outer one came out even or ahead is taken to have lost nothing.
+- `--in` with no disk's name is refused even for `/`.
