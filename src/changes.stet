@@ -1,5 +1,6 @@
 // Accounts for the change in a disk's size over its latest nights.
 import ./days { Day }
+import ./folders
 import ./history { History }
 import ./pattern { Pattern }
 import ./sources { Source }
@@ -8,7 +9,14 @@ pub type Kind = steady(Pattern) | cycle(Pattern) | jump(Day)
 
 pub data Row { kind: Kind, path: Text, bytes: Int }
 
-pub data Account { from: Day, to: Day, rows: List<Row>, remainder: Int, total: Int }
+pub data Account {
+  folder: Text = folders.top,
+  from: Day,
+  to: Day,
+  rows: List<Row>,
+  remainder: Int,
+  total: Int,
+}
 
 // A row with less than a thousandth of the largest one's weight goes in the remainder.
 const notable_share = 1000.0
@@ -35,6 +43,24 @@ pub fn account(history: History, start: Size, max_rows: Size) -> Account {
     from: history.nights[start].day,
     to: history.latest().day,
     rows,
+    remainder: total - rows.sum(row => row.bytes),
+    total,
+  }
+}
+
+// The same for one folder that has a track. It's judged as if it were a disk of its own, since its
+// changes may otherwise be part of a pattern that belongs to a folder outside it.
+pub fn account_in(history: History, folder: Str, start: Size, max_rows: Size) -> Account {
+  require start < history.nights.size and history.tracks.has(folder)
+
+  inner = history.of_folder(folder)
+  rows = most_notable(ranked_rows(inner, start), max_rows)
+  total = inner.change_since(start)
+  Account {
+    folder,
+    from: history.nights[start].day,
+    to: history.latest().day,
+    rows: rows.map(row => Row { ..row, path: folders.join(folder, row.path) }),
     remainder: total - rows.sum(row => row.bytes),
     total,
   }

@@ -72,3 +72,37 @@ test "what's printed adds up to the true change, whatever happened in between" (
   expect printed_bytes(printed, ["remainder", "total"]) == [change - rows.sum(), change]
   expect ranked_rows(recorded.history, 0).sum(row => row.bytes) == change
 }
+
+test "a folder that's part of a pattern further up has rows of its own" {
+  server = home_server(30)
+  expect wording.account("tank", server, account_in(server.history, "camera/12", 0, 10)) == """
+    tank, in camera/12/, from 1970-01-01 to 1970-01-31
+      kind                bytes     about  folder
+      jump       +2,147,483,648  +2.0 GiB  camera/12/  on 1970-01-13
+      remainder               0       0 B
+      total      +2,147,483,648  +2.0 GiB
+
+    """
+}
+
+// Each night's file is written in one folder, moved to the other and deleted there a night later.
+fn with_pipeline(inbox: Str, archive: Str) -> History {
+  var recorded = disk_with(listed("1000 {inbox}/0/file0, 5000 kept/x"))
+  for day in 1..=12 {
+    written = "{1000 + day} {inbox}/{day}/file{day}"
+    recorded.record(
+      day,
+      listed("{written}, {999 + day} {archive}/{day}/file{day - 1}, 5000 kept/x"),
+    )
+  }
+
+  recorded.history
+}
+
+test "an archive is only judged with its inbox if both are in the folder" {
+  both = account_in(with_pipeline("cam/inbox", "cam/archive"), "cam", 2, 10)
+  expect both.rows.map(row => (row.path, row.bytes)) == [("cam/inbox", 20)] and both.total == 20
+
+  archive = account_in(with_pipeline("inbox", "archive"), "archive", 2, 10)
+  expect archive.rows.map(row => (row.path, row.bytes)) == [("archive", -10_055)]
+}

@@ -40,6 +40,8 @@ pub spec fn Disk.adds_up(self) -> Bool {
 
 pub type Problem = before_latest(Day) | too_large
 
+pub data UnknownFolder { typed: Text }
+
 // The listing for `first_day` becomes the baseline, so none of it counts as growth.
 pub fn Disk.empty(first_day: Day) -> Disk {
   claim result.adds_up()
@@ -52,6 +54,15 @@ pub fn Disk.empty(first_day: Day) -> Disk {
 }
 
 pub fn Disk.used(self) -> ByteCount { @history.latest().used }
+
+// Takes the folders as they were typed, and fails at the first that isn't remembered.
+pub fn Disk.check_known(self, named: [Text]) {
+  // A folder with a history may be empty tonight, as a cache is after its cleanup.
+  known = folders.with_ancestors(@snapshot.sizes().keys() + @history.tracks.keys())
+  for typed in named {
+    if typed == "" or not known.has(folders.normalize(typed)) { fail UnknownFolder { typed } }
+  }
+}
 
 pub fn Disk.record(edit self, day: Day, listing: Listing) {
   claim if succeeds and listing.unreadable.is_empty() { @used() == listing.bytes }

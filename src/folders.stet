@@ -36,8 +36,20 @@ pub fn is_within(path: Str, folder: Str) -> Bool {
   path.strip_prefix(folder) is some(rest) and (rest == "" or rest.starts_with("/"))
 }
 
+pub fn overlap(one: Str, other: Str) -> Bool { is_within(one, other) or is_within(other, one) }
+
 // Returns where a path within `from` ends up if that folder is moved to `to`.
 pub fn rebase(path: Str, from: Str, to: Str) -> Text { normalize("{to}/{path[from.size..]}") }
+
+// Returns a path within `folder` as it would be if that were the top.
+pub fn below(path: Str, folder: Str) -> Text { rebase(path, folder, top) }
+
+// The reverse of `below`, for a folder that isn't the top.
+pub fn join(folder: Str, path: Str) -> Text {
+  claim lies_in(result, folder)
+
+  if path == top { folder } else { "{folder}/{path}" }
+}
 
 // Returns the deepest folder that's wanted, among this one and those above it.
 pub fn nearest(path: Str, is_wanted: fn(Str) -> Bool) -> Text? {

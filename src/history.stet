@@ -83,9 +83,28 @@ pub fn History.night_before(self, count: Size) -> Size {
   @nights.find_last_where(night => @latest().day - night.day >= count) else 0
 }
 
+// All that the tracks gained or lost since the night at `start`.
+pub fn History.change_since(self, start: Size) -> Int {
+  require start < @nights.size
+
+  @nights[start + 1..].sum(night => @tracks.map((_, track) => track.change_on(night.day)).sum())
+}
+
 // The nights on which the free room was given.
 pub fn History.readings(self) -> List<Night> {
   @earlier_readings + @nights.filter(night => night.measured_capacity is not none)
+}
+
+// Returns a folder's tracks and the moves within it, as if it were the top. The nights keep the
+// whole disk's bytes in use.
+pub fn History.of_folder(self, folder: Str) -> History {
+  var inner = History {
+    nights: @nights.map(night => Night { ..night, moves: moves.within(night.moves, folder) }),
+    tracks: @tracks.filter((path, _) => folders.is_within(path, folder)),
+  }
+
+  inner.regroup(path => folders.below(path, folder))
+  inner
 }
 
 // A second listing on the same day brings that night up to date.

@@ -6,10 +6,11 @@ import system
 import time
 import zone
 import ./amounts { Amount }
-import ./changes
+import ./changes { Account }
 import ./days { Day }
 import ./disk { Disk }
 import ./filing
+import ./folders
 import ./forecast { TripDays, Verdict }
 import ./listing { Listing }
 import ./plan
@@ -52,6 +53,7 @@ data Trial {
 data Changes {
   days: Size = 30,  // how far to look back from the latest night
   top: Size = 10,   // the most rows to show before the remainder
+  folder: Text?,    // only account for this folder and all that's within it
 }
 
 type DiskName = Text where not it.is_blank(), "a disk needs a name"
@@ -67,6 +69,8 @@ Record is cli.Cli {
 Trial is cli.Cli {
   delete as "--delete FOLDER", pause as "--pause FOLDER", spare as "--spare SIZE"
 }
+
+Changes is cli.Cli { folder as "--in FOLDER" }
 
 // Why a command wasn't carried out, in the user's words.
 data Refusal { message: Text }
@@ -194,9 +198,7 @@ fn print_report(disks: [(Text, Disk)], today: Day, trip: TripDays) -> u8 {
 fn print_plan(folder: Path, name: Text, today: Day, options: Trial) -> u8 {
   [(_, recorded)] = load_disks(folder, name, today) else panic("one disk was asked for")
   chosen = steps.choose(recorded, options.delete, options.pause) catch unknown {
-    fail Refusal {
-      message: "{name} has no folder named {unknown.typed}, or it's too small to be remembered",
-    }
+    fail unknown_folder(name, unknown.typed)
   }
 
   tried = plan.try_out(recorded, chosen, today, options.days, options.spare?.bytes else 0)
@@ -214,12 +216,23 @@ fn exit_code(verdicts: [Verdict]) -> u8 {
 }
 
 fn print_changes(disks: [(Text, Disk)], options: Changes) {
-  sections = disks.map(((name, recorded)) => {
-    start = recorded.history.night_before(options.days)
-    wording.account(name, recorded, changes.account(recorded.history, start, options.top))
-  })
-
+  sections = disks.map(
+    ((name, recorded)) => wording.account(name, recorded, account(name, recorded, options))
+  )
   io.with_stdout(print => print(sections.join("\n")))
+}
+
+fn account(name: Str, recorded: Disk, options: Changes) -> Account {
+  start = recorded.history.night_before(options.days)
+  typed = options.folder else "/"
+  recorded.check_known([typed]) catch _ { fail unknown_folder(name, typed) }
+  folder = folders.normalize(typed)
+  if folder == folders.top { return changes.account(recorded.history, start, options.top) }
+  if not recorded.history.tracks.has(folder) {
+    fail Refusal { message: "too little is remembered about {folder}/ on {name}" }
+  }
+
+  changes.account_in(recorded.history, folder, start, options.top)
 }
 
 fn has_later_night(name: Str, latest: Day) -> Refusal {
@@ -229,6 +242,10 @@ fn has_later_night(name: Str, latest: Day) -> Refusal {
 fn too_large() -> Refusal { Refusal { message: listing.Problem.too_large.message } }
 
 fn unknown_disk(name: Str) -> Refusal { Refusal { message: "there's no disk named {name}" } }
+
+fn unknown_folder(name: Str, typed: Str) -> Refusal {
+  Refusal { message: "{name} has no folder named {typed}, or it's too small to be remembered" }
+}
 
 // A night in the future would push out the real ones, and block those to come.
 fn chosen_day(date: time.Date?) -> Day {
@@ -253,6 +270,9 @@ fn run(options: Options) -> u8 {
     }
     :report(name, how) => return print_report(load_disks(folder, name, today), today, how.days)
     :plan(name, how) => return print_plan(folder, name, today, how)
+    :changes(none, how) if how.folder is not none => fail Refusal {
+      message: "--in needs the name of a disk",
+    }
     :changes(name, how) => print_changes(load_disks(folder, name, today), how)
     :forget(name) => update_state(folder, (edit current) => {
       if current.disks.swap_remove(name) is none { fail unknown_disk(name) }

@@ -890,3 +890,113 @@ test "a plan advises what to free, or what to pause instead" with scenarios {
     }
   })
 }
+
+// Records the nights from 1 March on. Their entries are written for short, as in "5 a/x, ? b".
+fn with_nights(count: Int, entries: fn(Int) -> Text, scene: fn()) {
+  with_no_disks(() => {
+    for day in 1..=count {
+      record_in_march(day, entries(day).replace(", ", "\n").replace(" ", "\t"), "--capacity 500G")
+    }
+
+    scene()
+  })
+}
+
+fn with_media(scene: fn()) {
+  with_nights(3, day => {
+    "{80 * gib} films/a.mkv, {(3 + day) * gib} media/camera/door.mp4, "
+      + "{gib + ((day - 1) << 22)} media/photos/lib.db, {10 * gib} media/music/all.flac, "
+      + "{2 * day * gib} media2/b.mkv, {(8 * day - 7) * gib} logs/app.log, ? lost+found"
+  }, scene)
+}
+
+test "changes are shown for one folder" with scenarios {
+  with_media(() => {
+    expect run_command("changes tank --in media") == CommandResult {
+      stdout: """
+        tank, in media/, from 2024-03-01 to 2024-03-03
+          kind                bytes     about  folder
+          steady     +2,147,483,648  +2.0 GiB  media/camera/  +1.0 GiB a day
+          steady         +8,388,608  +8.0 MiB  media/photos/  +4.0 MiB a day
+          remainder               0       0 B
+          total      +2,155,872,256  +2.0 GiB
+
+        """,
+    }
+
+    expect run_command("changes tank --in media/ --top 1 --days 1") == CommandResult {
+      stdout: """
+        tank, in media/, from 2024-03-02 to 2024-03-03
+          kind                bytes     about  folder
+          steady     +1,073,741,824  +1.0 GiB  media/camera/  +1.0 GiB a day
+          remainder      +4,194,304  +4.0 MiB
+          total      +1,077,936,128  +1.0 GiB
+
+        """,
+    }
+
+    expect run_command("changes tank --in films") == CommandResult {
+      stdout: """
+        tank, in films/, from 2024-03-01 to 2024-03-03
+          kind       bytes  about  folder
+          remainder      0    0 B
+          total          0    0 B
+
+        """,
+    }
+  })
+}
+
+test "the folder is written as for plan, and needs a disk" with scenarios {
+  with_media(() => {
+    expect run_command("changes tank --in /") == run_command("changes tank")
+    expect run_command("changes tank --in ./media//") == run_command("changes tank --in media")
+    expect_refusal(
+      "changes tank --in medi",
+      "tank has no folder named medi, or it's too small to be remembered",
+    )
+    expect_refusal(
+      "changes tank --in=",
+      "tank has no folder named , or it's too small to be remembered",
+    )
+    expect_refusal("changes --in media", "--in needs the name of a disk")
+    expect_refusal("changes --in /", "--in needs the name of a disk")
+    expect_refusal(
+      "changes tank --in lost+found",
+      "too little is remembered about lost+found/ on tank",
+    )
+  })
+}
+
+test "a folder's notes are the moves and unreadable folders that concern it" with scenarios {
+  with_nights(
+    2,
+    day => {
+      others = List.filled_by(6, at => "{900 + at} other/{day}{at}/file{at}, ? other/locked{at}")
+      mine = if day == 1 {
+        "500 inbox/trip/a, 400 media/old/b, 300 media/private/deep/c, 200 loose"
+      } else {
+        "500 media/new/trip/a, 400 attic/b, ? media/private, 200 tidied/loose"
+      }
+
+      "{others.join(", ")}, 700 media/kept/d, {mine}"
+    },
+    () => {
+      expect run_command("changes tank --in media").stdout == """
+        tank, in media/, from 2024-03-01 to 2024-03-02
+          kind       bytes  about  folder
+          remainder      0    0 B
+          total          0    0 B
+          Not growth: inbox/ moved to media/new/ on 2024-03-02 (500 B).
+          Not growth: media/old/ moved to attic/ on 2024-03-02 (400 B).
+          Couldn't read media/private/. Its last known 300 B is still counted.
+
+        """
+      expect run_command("changes tank --in media/new/trip").stdout.lines()[4..]
+        == ["  Not growth: inbox/ moved to media/new/ on 2024-03-02 (500 B)."]
+      expect run_command("changes tank --in media/private/deep").stdout.lines()[4..]
+        == ["  Couldn't read media/private/. Its last known 300 B is still counted."]
+      expect run_command("changes tank --in media/kept").stdout.lines().size == 4
+    },
+  )
+}

@@ -11,6 +11,11 @@ pub data Move {
   is_certain: Bool,
 }
 
+// A move from or to the top is only of the files that are directly in it.
+pub fn Move.concerns(self, folder: Str) -> Bool {
+  [@from, @to].any(end => end != folders.top and folders.overlap(end, folder))
+}
+
 // The folders that went somewhere as a whole, and left nothing behind.
 pub data Renames { targets: Map<Text, Text> = Map() }
 
@@ -27,6 +32,15 @@ pub fn Renames.outermost(self) -> Renames {
       folders.nearest(folders.parent(from), folder => @targets.has(folder)) is none
     }),
   }
+}
+
+// Returns the moves that stayed within a folder, as if it were the top.
+pub fn within(all: [Move], folder: Str) -> List<Move> {
+  all
+    .filter(move => folders.is_within(move.from, folder) and folders.is_within(move.to, folder))
+    .map(move => {
+      Move { ..move, from: folders.below(move.from, folder), to: folders.below(move.to, folder) }
+    })
 }
 
 // Joins a/1 to b/1 and a/2 to b/2 into one move of a to b, if a is gone and b is new.

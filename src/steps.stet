@@ -13,16 +13,9 @@ pub data Effect {
   freed: Int,  // The bytes that come off the level on every day, from the latest night on.
 }
 
-pub data UnknownFolder { typed: Text }
-
 // Takes the folders as they were typed. Sorts them, and leaves out any step that another covers.
 pub fn choose(disk: Disk, to_delete: [Text], to_pause: [Text]) -> Steps {
-  // A folder with a history may be empty tonight, as a cache is after its cleanup.
-  known = folders.with_ancestors(disk.snapshot.sizes().keys() + disk.history.tracks.keys())
-  for typed in to_delete + to_pause {
-    if typed == "" or not known.has(folders.normalize(typed)) { fail UnknownFolder { typed } }
-  }
-
+  disk.check_known(to_delete + to_pause)
   deleted = outermost(to_delete)
   Steps { deleted, paused: outermost(to_pause).filter(path => not is_within_any(path, deleted)) }
 }

@@ -12,8 +12,8 @@ test "steps are sorted by name, without those that are repeated or covered" {
 test "a folder that isn't remembered is refused, even if another step covers it" {
   recorded = disk_with(listed("9000000000 films/x, 500 films/notes/y"))
   typed = each("film", "films/x", "films/notes/", "", "(elsewhere)", room.unlisted)
-  expect choose(recorded, [], ["films", typed]) fails UnknownFolder { typed }
-  expect choose(recorded, ["films", typed], []) fails UnknownFolder { typed }
+  expect choose(recorded, [], ["films", typed]) fails disk.UnknownFolder { typed }
+  expect choose(recorded, ["films", typed], []) fails disk.UnknownFolder { typed }
 }
 
 test "a folder is remembered while it's unreadable, or empty after a cleanup" {

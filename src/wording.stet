@@ -105,11 +105,12 @@ pub fn account(name: Str, disk: Disk, changed: Account) -> Text {
 
   heading(name, changed)
     + aligned(account_cells(changed))
-    + indented(move_notes(disk, changed) + unreadable_notes(disk))
+    + indented(move_notes(disk, changed) + unreadable_notes(disk, changed.folder))
 }
 
 fn heading(name: Str, changed: Account) -> Text {
-  "{safe(name)}, from {date(changed.from)} to {date(changed.to)}\n"
+  scope: Text = if changed.folder == folders.top { "" } else { ", in {folder(changed.folder)}" }
+  "{safe(name)}{scope}, from {date(changed.from)} to {date(changed.to)}\n"
 }
 
 fn aligned(lines: [List<Text>]) -> Text {
@@ -178,6 +179,7 @@ fn move_notes(disk: Disk, changed: Account) -> List<Text> {
   notes = disk.history.nights
     .filter(night => night.day > changed.from)
     .flat_map(night => night.moves.map(move => (night.day, move)))
+    .filter(((_, move)) => move.concerns(changed.folder))
     .sorted_by(((_, move)) => (not move.is_certain, -move.bytes))
     .map(((day, move)) => {
       verb = if move.is_certain { "moved" } else { "may have moved" }
@@ -188,8 +190,11 @@ fn move_notes(disk: Disk, changed: Account) -> List<Text> {
   first_few(notes, "moves")
 }
 
-fn unreadable_notes(disk: Disk) -> List<Text> {
-  sizes = disk.snapshot.unreadable_sizes().into_list().sorted_by(((_, bytes)) => -bytes)
+fn unreadable_notes(disk: Disk, about: Str = folders.top) -> List<Text> {
+  sizes = disk.snapshot.unreadable_sizes()
+    .filter((path, _) => folders.overlap(path, about))
+    .into_list()
+    .sorted_by(((_, bytes)) => -bytes)
   notes: List<Text> = sizes.map(((path, bytes)) => {
     if bytes == 0 { return "Couldn't read {folder(path)}. Its size isn't known." }
     "Couldn't read {folder(path)}. Its last known {rounded(bytes)} is still counted."
