@@ -2,7 +2,7 @@
 // should take its history along, since growth is charged to where the bytes first appear.
 import ./days { Day }
 import ./folders
-import ./history { History }
+import ./history { Change, History }
 import ./moves { Move, Renames }
 import ./routine { likeness, ranked }
 import ./snapshot { Snapshot }
@@ -52,9 +52,9 @@ pub fn return_histories(edit history: History, snapshot: Snapshot) {
 // Whether a folder took its history along, and its growth has gone on at the old path and not the
 // new.
 fn has_come_back(history: History, move: Move, moved_on: Day, bytes_there: Int) -> Bool {
-  here = changes_within(history, move.from)
+  here = history.changes_within(move.from)
   if here.is_empty() or here.any(change => change.day < moved_on) { return false }
-  there = changes_within(history, move.to)
+  there = history.changes_within(move.to)
   gains = there.filter(change => change.day < moved_on and change.bytes > 0)
   if gains.is_empty() { return false }
 
@@ -70,19 +70,6 @@ fn has_come_back(history: History, move: Move, moved_on: Day, bytes_there: Int) 
   // A note that's left in either place isn't its growth.
   enough = ranked(gains.map(change => F64(change.bytes)), percent: 50) / likeness
   F64(gained(since)) < enough <= F64(gained(here))
-}
-
-data Change { day: Day, bytes: Int }
-
-fn changes_within(history: History, folder: Str) -> List<Change> {
-  var found = List<Change>()
-  for path, track in history.tracks {
-    if folders.is_within(path, folder) {
-      found += track.changes.map((day, bytes) => Change { day, bytes })
-    }
-  }
-
-  found
 }
 
 fn gained(changes: [Change]) -> Int { changes.sum(change => max(change.bytes, 0)) }

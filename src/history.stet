@@ -90,6 +90,19 @@ pub fn History.change_since(self, start: Size) -> Int {
   @nights[start + 1..].sum(night => @tracks.map((_, track) => track.change_on(night.day)).sum())
 }
 
+pub data Change { day: Day, bytes: Int }
+
+pub fn History.changes_within(self, folder: Str) -> List<Change> {
+  var found = List<Change>()
+  for path, track in @tracks {
+    if folders.is_within(path, folder) {
+      found += track.changes.map((day, bytes) => Change { day, bytes })
+    }
+  }
+
+  found
+}
+
 // The nights on which the free room was given.
 pub fn History.readings(self) -> List<Night> {
   @earlier_readings + @nights.filter(night => night.measured_capacity is not none)

@@ -7,6 +7,7 @@ import time
 import zone
 import ./amounts { Amount }
 import ./changes { Account }
+import ./coverage
 import ./days { Day }
 import ./disk { Disk }
 import ./filing
@@ -228,11 +229,19 @@ fn account(name: Str, recorded: Disk, options: Changes) -> Account {
   recorded.check_known([typed]) catch _ { fail unknown_folder(name, typed) }
   folder = folders.normalize(typed)
   if folder == folders.top { return changes.account(recorded.history, start, options.top) }
-  if not recorded.history.tracks.has(folder) {
-    fail Refusal { message: "too little is remembered about {folder}/ on {name}" }
-  }
-
+  check_remembered(name, recorded, folder, from: recorded.history.nights[start].day)
   changes.account_in(recorded.history, folder, start, options.top)
+}
+
+fn check_remembered(name: Str, recorded: Disk, folder: Str, from: Day) {
+  too_little = "too little is remembered about {folder}/ on {name}"
+  since = coverage.whole_since(recorded.history, recorded.snapshot, folder)
+    else fail Refusal { message: too_little }
+  if since <= from { return }
+
+  known_days = recorded.history.latest().day - since
+  hint: Text = if known_days > 0 { ". Try --days {known_days}" } else { "" }
+  fail Refusal { message: "{too_little} before {days.date(since)}{hint}" }
 }
 
 fn has_later_night(name: Str, latest: Day) -> Refusal {

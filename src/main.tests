@@ -1000,3 +1000,28 @@ test "a folder's notes are the moves and unreadable folders that concern it" wit
     },
   )
 }
+
+test "a folder is refused for the days on which it had no history of its own" with scenarios {
+  with_nights(
+    6,
+    day => {
+      docs = (1 << 20) + 100 * min(day, 3) + only_if(day >= 5, gib)
+      "{80 * gib} films/a.mkv, {docs} docs/report, {1 << 20} notes/todo"
+    },
+    () => {
+      expect_refusal("changes tank --in notes", "too little is remembered about notes/ on tank")
+      expect_refusal(
+        "changes tank --in docs --days 4",
+        "too little is remembered about docs/ on tank before 2024-03-03. Try --days 3",
+      )
+      expect run_command("changes tank --in docs --days 3").stdout == """
+        tank, in docs/, from 2024-03-03 to 2024-03-06
+          kind                bytes     about  folder
+          jump       +1,073,741,824  +1.0 GiB  docs/   on 2024-03-05
+          remainder               0       0 B
+          total      +1,073,741,824  +1.0 GiB
+
+        """
+    },
+  )
+}
