@@ -1,5 +1,7 @@
+import random
+import ./changes
 import ./disk { Disk }
-import ./samples { disk_with, listed }
+import ./samples { disk_with, listed, only_if }
 
 // Beside these films, a folder gets a track when it changes by more than 100,000 bytes.
 const films = "10000000000 films/all"
@@ -12,6 +14,13 @@ fn disk_of(last_day: Int, entries: fn(Int) -> Text) -> Disk {
 
 fn Disk.whole_since(self, folder: Str) -> Day? { whole_since(@history, @snapshot, folder) }
 
+// As an earlier version would have saved it.
+fn Disk.unnoted(self) -> Disk {
+  var bare = copy self
+  bare.history.forget_coverage()
+  bare
+}
+
 const jump = 5_000_000
 
 test "a folder that's small and quiet has no history" {
@@ -20,12 +29,12 @@ test "a folder that's small and quiet has no history" {
 
 test "a history that began late lacks the changes before it" {
   made = disk_of(9, day => "{50_000 + min(day, 3) + if day >= 6 { jump } else { 0 }} home/docs/a")
-  expect made.whole_since(each("home", "home/docs")) == 3
+  expect each(made, made.unnoted()).whole_since(each("home", "home/docs")) == 3
 }
 
 test "it lacks nothing if the folder around it didn't change" {
   made = disk_of(9, day => "{50_000 + if day >= 6 { jump } else { 0 }} docs/a")
-  expect made.whole_since("docs") == 0
+  expect each(made, made.unnoted()).whole_since("docs") == 0
 }
 
 test "a folder that's new or renamed lacks nothing, though small ones grew beside it" {
@@ -34,11 +43,95 @@ test "a folder that's new or renamed lacks nothing, though small ones grew besid
       + if day < 6 { "900000000 inbox/trip/b" } else { "900000000 photos/trip/b, {jump} iso/c" }
   })
 
-  expect made.whole_since(each("iso", "photos", "photos/trip")) == 0
+  expect each(made, made.unnoted()).whole_since(each("iso", "photos", "photos/trip")) == 0
 }
 
 test "a folder that's made again lacks its deletion" {
   made =
     disk_of(9, day => if day < 2 { "50000 tmp/a" } else if day < 6 { "" } else { "{jump} tmp/b" })
+  expect each(made, made.unnoted()).whole_since("tmp") == 2
+}
+
+test "it does even if another small folder gained more on that night" {
+  made = disk_of(9, day => {
+    "{20_000 + only_if(day >= 2, 30_000)} notes/a, "
+      + if day < 2 { "20000 tmp/a" } else if day < 6 { "" } else { "{jump} tmp/b" }
+  })
+
   expect made.whole_since("tmp") == 2
+}
+
+test "a large folder that's quiet lacks nothing, if that was noted" {
+  var made = disk_of(5, day => "{50_000 + day} notes/a")
+  expect made.whole_since("films") == 0
+
+  // Otherwise it's only known from then on.
+  made = made.unnoted()
+  expect made.whole_since("films") == 5
+  for day in 6..=9 { made.record(day, listed("{films}, {50_000 + day} notes/a")) }
+  expect made.whole_since("films") == 6
+}
+
+test "a large folder lacks what it gained before it was crowded out" {
+  var made = disk_of(3, day => "{200_000_000 + 1000 * min(day, 2)} docs/a")
+  made.history.prune(made.snapshot.sizes(), max_tracks: 1)
+  made.record(4, listed("{films}, 200002000 docs/a"))
+  expect made.whole_since("docs") == 2
+}
+
+test "a history that began with a night's second listing lacks the first" {
+  var made = disk_of(3, day => "{50_000 + only_if(day == 3, 7)} docs/a")
+  made.record(3, listed("{films}, {jump} docs/a"))
+  expect made.whole_since("docs") == 3
+}
+
+test "a history that's brought by a move says nothing of the folder that it joins" {
+  made = disk_of(9, day => {
+    camera = if day < 7 { "camera" } else { "home/camera" }
+    "{50_000 + min(day, 4)} home/a, {(10 + day) * jump} {camera}/door"
+  })
+
+  expect made.whole_since("home") == 4 and made.whole_since("home/camera") == 0
+}
+
+// Nothing is moved, and every folder is remembered one by one, but few have room for a track.
+test "whenever a folder's history is said to be whole, its total is the true change" (seed: u64) {
+  paths: List<Text> = ["a", "a/x", "a/x/p", "a/y", "ab", "c/z"]
+  var rng = random.new(seed), recorded = Disk.empty(0), day = 0
+  var sizes = List.filled(paths.size, 0), by_day = Map<Int, List<Int>>()
+  for _ in 0..16 {
+    for edit bytes in sizes {
+      match rng.below(10) {
+        0 => bytes = 0
+        1 | 2 => bytes = 20_000 + rng.below(10.pow(4 + rng.below(6)))
+        else => {}
+      }
+    }
+
+    entries: List<Text> = List.filled_by(paths.size, at => {
+      if sizes[at] == 0 { "" } else { "{sizes[at]} {paths[at]}/file{at}" }
+    })
+
+    recorded.record(day, listed("{films}, {entries.join(",")}"))
+    if rng.below(4) == 0 {
+      recorded.history.prune(recorded.snapshot.sizes(), rng.below(5))
+    }
+
+    by_day[day] = sizes
+    day += rng.below(3)
+  }
+
+  for folder in paths + ["c"] {
+    since = recorded.whole_since(folder) else continue
+    for start, night in recorded.history.nights {
+      if night.day < since { continue }
+      gained = List.filled_by(paths.size, at => {
+        only_if(folders.is_within(paths[at], folder), sizes[at] - by_day[night.day][at])
+      })
+
+      found = changes.account_in(recorded.history, folder, start, 100)
+      expect found.total == gained.sum()
+      expect found.rows.all(row => folders.is_within(row.path, folder))
+    }
+  }
 }

@@ -1,6 +1,7 @@
 // All that's known about one disk, and how a night's listing is added to it.
 import ./amounts { ByteCount }
 import ./comparison
+import ./coverage
 import ./days { Day }
 import ./filing
 import ./folders
@@ -69,6 +70,7 @@ pub fn Disk.record(edit self, day: Day, listing: Listing) {
   claim if (old self).adds_up() { @adds_up() }
 
   if day < @history.latest().day { fail Problem.before_latest(@history.latest().day) }
+  is_repeat = day == @history.latest().day
   found = comparison.compare(@snapshot, listing)
   used = ByteCount.of(found.tonight.bytes()) else fail Problem.too_large
 
@@ -82,6 +84,7 @@ pub fn Disk.record(edit self, day: Day, listing: Listing) {
   @snapshot.note_branches(listing.folders())
   filing.return_histories(edit @history, @snapshot)
   @history.mark_unread(@snapshot.unreadable)
+  coverage.note(edit @history, @snapshot, is_repeat)
 }
 
 // Takes the room that was left on the latest night.

@@ -1,6 +1,7 @@
 // The pruned tree of one disk's folders, with how much each changed on each night.
+import bytes { Bytes }
 import ./amounts { ByteCount }
-import ./days { Day }
+import ./days { Day, later }
 import ./folders
 import ./moves { Move, Renames }
 import ./unreadable { Unreadable }
@@ -21,6 +22,15 @@ pub data Night {
 pub data Track {
   changes: Map<Day, Int> = Map(),  // A night with no change is left out.
   unread_days: Set<Day> = Set(),
+  coverage: Coverage = Coverage {},
+}
+
+// Even an empty field takes room, so the state saves this apart from the tracks, if it fits.
+pub Track is Bytes { skip coverage }
+
+pub data Coverage {
+  whole_since: Day? = none,  // None of the folder's later changes are in a track around it.
+  masked_on: Day? = none,    // The latest night on which a gain and a loss were added together.
 }
 
 pub fn Track.change_on(self, day: Day) -> Int { @changes.get(day) else 0 }
@@ -150,9 +160,7 @@ fn History.count(edit self, day: Day, changes: Map<Text, Int>) {
     other == day or @change_on(other) == (old self).change_on(other)
   }
 
-  for path, bytes in changes {
-    @tracks.get_or_insert(path, Track {}).changes.get_or_insert(day, 0) += bytes
-  }
+  for path, bytes in changes { @tracks.get_or_insert(path, Track {}).add(day, bytes) }
 }
 
 // Notes which tracks couldn't be read on the latest night.
@@ -221,8 +229,27 @@ fn Track.absorb(edit self, other: Track) {
     @change_on(day) == (old self).change_on(day) + other.change_on(day)
   }
 
-  for day, bytes in other.changes { @changes.get_or_insert(day, 0) += bytes }
+  for day, bytes in other.changes { @add(day, bytes) }
   @unread_days.add_all(other.unread_days)
+  @coverage = Coverage {
+    whole_since: later(@coverage.whole_since, other.coverage.whole_since),
+    masked_on: later(@coverage.masked_on, other.coverage.masked_on),
+  }
+}
+
+fn Track.add(edit self, day: Day, bytes: Int) {
+  edit change = @changes.get_or_insert(day, 0)
+  is_masked = change.sign() * bytes.sign() < 0
+  change += bytes
+  if is_masked { @coverage.masked_on = later(@coverage.masked_on, day) }
+}
+
+// Leaves coverage to work out what it can from the changes alone.
+pub fn History.forget_coverage(edit self) {
+  claim identical(@nights, old @nights)
+  claim if (old self).adds_up() { @adds_up() }
+
+  for _, edit track in @tracks { track.coverage = Coverage {} }
 }
 
 // The oldest night that's kept becomes the baseline, which has no changes.
@@ -295,7 +322,10 @@ pub fn History.prune(edit self, sizes: Map<Text, Int>, max_tracks: Size) {
   kept[folders.top] = 0.0
 
   for path, edit track in @tracks {
-    if not kept.has(path) { track.unread_days = Set() }
+    if not kept.has(path) {
+      track.unread_days = Set()
+      track.coverage.whole_since = none
+    }
   }
 
   @regroup(path => folders.owner(path, kept))

@@ -3,10 +3,15 @@ import bytes { Bytes }
 import crc
 import ./amounts { ByteCount, max_bytes }
 import ./disk { Detail, Disk }
-import ./history { Night, kept_readings }
+import ./history { Coverage, Night, kept_readings }
 
 pub data State { limit: ByteCount = 4 << 20, disks: Map<Text, Disk> = Map() }
 pub State is Bytes { is_saved = true }
+
+// The coverage of each disk's tracks, in their order. It follows the state, in room that's left
+// over, so that it never costs a forecast any detail.
+data Appendix { disks: List<List<Coverage>> }
+Appendix is Bytes { is_saved = true }
 
 pub spec fn State.adds_up(self) -> Bool {
   every _, each_disk in @disks { each_disk.adds_up() }
@@ -23,12 +28,20 @@ pub fn State.encode_within_limit(edit self) -> List<u8> {
   claim @limit == old @limit
   claim if (old self).adds_up() { @adds_up() }
 
+  var size = @size_with_every_reading()
   for detail in Detail.all {
-    if @size_with_every_reading() <= @limit { break }
+    if size <= @limit { break }
     for _, edit each_disk in @disks { each_disk.prune(detail) }
+    size = @size_with_every_reading()
   }
 
-  encoded = @encode()
+  var appendix = bytes.encode(@appendix())
+  if size + appendix.size > @limit {
+    for _, edit each_disk in @disks { each_disk.history.forget_coverage() }
+    appendix.clear()
+  }
+
+  encoded = @encode(appendix)
   if encoded.size > @limit { fail OverLimit { needed: encoded.size } }
   encoded
 }
@@ -47,8 +60,14 @@ fn State.size_with_every_reading(self) -> Int {
   padded.encode().size
 }
 
-fn State.encode(self) -> List<u8> {
-  body = bytes.encode(self)
+fn State.appendix(self) -> Appendix {
+  Appendix {
+    disks: @disks.map((_, each_disk) => each_disk.history.tracks.map((_, track) => track.coverage)),
+  }
+}
+
+fn State.encode(self, appendix: [u8] = []) -> List<u8> {
+  body = concat([bytes.encode(self), appendix])
   concat([crc.crc32(0, body).be_bytes(), body])
 }
 
@@ -57,5 +76,15 @@ pub fn decode(saved: [u8]) -> State? {
   checksum = try saved.be32(0)
   body = saved[checksum_bytes..]
   if crc.crc32(0, body) != checksum { return none }
-  bytes.try_decode<State>(body)
+  var end = 0, found = try bytes.try_decode_at<State>(body, edit end)
+  if end == body.size { return found }
+
+  appendix = try bytes.try_decode<Appendix>(body[end..])
+  for at, name in found.disks.keys() {
+    edit tracks = found.disks[name].history.tracks
+    noted = try appendix.disks.get(at)
+    for position, path in tracks.keys() { tracks[path].coverage = try noted.get(position) }
+  }
+
+  found
 }

@@ -34,7 +34,8 @@ test "a limit that can't be met is refused" {
 }
 
 test "damage is noticed" (position: u16, is_cut: Bool) {
-  var saved = State { disks: Map.of_pairs([("tank", disk_with(listed("5 a/x")))]) }.encode()
+  var state = State { disks: Map.of_pairs([("tank", disk_with(listed("5 a/x")))]) }
+  var saved = state.encode_within_limit()
   at = Int(position) % saved.size
   if is_cut { saved.truncate(at) } else { saved[at] = ~saved[at] }
   expect decode(saved) is none
@@ -87,4 +88,13 @@ test "as much room is set aside for the free room however it was given" {
   past.earlier_readings.push(Night { day: -200, used: 5, measured_capacity: 9 })
   expect given.size_with_every_reading() == without.size_with_every_reading()
   expect given.encode().size <= given.size_with_every_reading()
+}
+
+test "coverage is the first thing to go, and takes no room once it has" {
+  var bare = State { ..busy_state(), limit: 1000 }
+  bare.disks["tank"].history.forget_coverage()
+  bare.limit = bare.size_with_every_reading()
+  var noted = State { ..busy_state(), limit: bare.limit }
+  expect noted != bare
+  expect noted.encode_within_limit() == bare.encode() and noted == bare
 }
