@@ -52,6 +52,17 @@ pub fn account(history: History, start: Size, max_rows: Size) -> Account {
 // changes may otherwise be part of a pattern that belongs to a folder outside it.
 pub fn account_in(history: History, folder: Str, start: Size, max_rows: Size) -> Account {
   require start < history.nights.size and history.tracks.has(folder)
+  claim result.total
+    == history.nights[start + 1..].sum(night => history.change_within(folder, night.day))
+  claim result.rows.sum(row => row.bytes) + result.remainder == result.total
+  claim every row in result.rows { folders.lies_in(row.path, folder) }
+  claim if history.of_folder(folder) returns own and ranked_rows(own, start) returns all {
+    result.rows.size <= min(all.size, max_rows)
+      and (every at, row in result.rows { row.bytes == all[at].bytes })
+      and if own.can_compare_with(start) {
+        result.remainder == all[result.rows.size..].sum(row => row.bytes)
+      }
+  }
 
   inner = history.of_folder(folder)
   rows = most_notable(ranked_rows(inner, start), max_rows)
@@ -72,6 +83,11 @@ fn ranked_rows(history: History, start: Size) -> List<Row> {
   claim if history.adds_up() and history.can_compare_with(start) {
     result.sum(row => row.bytes)
       == history.nights[history.nights.size - 1].used - history.nights[start].used
+  }
+
+  claim if history.can_compare_with(start) {
+    result.sum(row => row.bytes)
+      == history.nights[start + 1..].sum(night => history.change_on(night.day))
   }
 
   found = sources.find(history)

@@ -106,3 +106,38 @@ test "an archive is only judged with its inbox if both are in the folder" {
   archive = account_in(with_pipeline("inbox", "archive"), "archive", 2, 10)
   expect archive.rows.map(row => (row.path, row.bytes)) == [("archive", -10_055)]
 }
+
+test "a folder's printed rows are its own and add up, whatever happened" (
+  seed: u64,
+  detail: Detail,
+) {
+  var world = World(seed), recorded = disk_with(world.listing())
+  for day in 1..=10 {
+    for _ in 0..world.rng.below(8) { world.change_anything() }
+    recorded.record(day, world.listing())
+    recorded.prune(detail)
+  }
+
+  for folder in recorded.history.tracks.keys().filter(path => path != folders.top) {
+    found = account_in(recorded.history, folder, 0, 3)
+    printed = wording.account("tank", recorded, found)
+    change = recorded.history.changes_within(folder).sum(each => each.bytes)
+    rows = printed_bytes(printed, ["steady", "cycle", "jump"])
+    expect printed_bytes(printed, ["remainder", "total"]) == [change - rows.sum(), change]
+    expect printed.lines()[2..2 + rows.size].all(line => line.contains("  {folder}/"))
+  }
+}
+
+test "a move is no folder's growth or loss" (seed: u64, detail: Detail) {
+  var world = World(seed), recorded = disk_with(world.listing())
+  for day in 1..=5 {
+    _ = world.move()
+    recorded.record(day, world.listing())
+    recorded.prune(detail)
+  }
+
+  for folder in recorded.history.tracks.keys().filter(path => path != folders.top) {
+    found = account_in(recorded.history, folder, 0, 10)
+    expect found.rows.is_empty() and found.total == 0
+  }
+}

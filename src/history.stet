@@ -51,6 +51,13 @@ pub spec fn History.change_on(self, day: Day) -> Int {
   @tracks.entry_list().sum(entry => entry.value.change_on(day))
 }
 
+// All that was gained or lost on one night in a folder's track and those within it.
+pub spec fn History.change_within(self, folder: [u8], day: Day) -> Int {
+  @tracks.entry_list()
+    .filter(entry => folders.lies_in(entry.key, folder))
+    .sum(entry => entry.value.change_on(day))
+}
+
 // What these tracks gained or lost on one night.
 pub spec fn History.change_in(self, paths: [Text], day: Day) -> Int {
   paths.sum(path => if @tracks.get(path) is some(track) { track.change_on(day) } else { 0 })
@@ -96,6 +103,7 @@ pub fn History.night_before(self, count: Size) -> Size {
 // All that the tracks gained or lost since the night at `start`.
 pub fn History.change_since(self, start: Size) -> Int {
   require start < @nights.size
+  claim result == @nights[start + 1..].sum(night => @change_on(night.day))
 
   @nights[start + 1..].sum(night => @tracks.map((_, track) => track.change_on(night.day)).sum())
 }
@@ -121,6 +129,10 @@ pub fn History.readings(self) -> List<Night> {
 // Returns a folder's tracks and the moves within it, as if it were the top. The nights keep the
 // whole disk's bytes in use.
 pub fn History.of_folder(self, folder: Str) -> History {
+  claim result.nights.size == @nights.size
+  claim every at, night in @nights { result.nights[at].day == night.day }
+  claim every day: Day { result.change_on(day) == @change_within(folder, day) }
+
   var inner = History {
     nights: @nights.map(night => Night { ..night, moves: moves.within(night.moves, folder) }),
     tracks: @tracks.filter((path, _) => folders.is_within(path, folder)),
