@@ -2,6 +2,7 @@
 
 ## Open questions
 - **Should the total of `changes --in` count what was moved into or out of the folder?** It doesn't, since a move is never growth, and the move is noted under the table. So after a move, the total isn't the difference between the folder's two sizes.
+- **Should `changes --in` refuse a folder that holds some that are too small to remember one by one?** It answers, since nearly every large folder does. What those gain can be taken as moved from small ones elsewhere, as it is for the whole disk, and the folder's total is then off by that much.
 
 ## Rules that must always hold
 1. The changes that I'm shown, with the remainder, add up to the exact change in bytes. With `--in`, that's the folder's change, apart from moves.
@@ -60,6 +61,6 @@ A listing has only names and sizes, so some events look alike. Rules 2 and 3 are
 - The amount to free is rounded up in its last digit, but the pauses are chosen and ranked by exact bytes. A folder is only offered if it's expected to rise before I'm back, apart from any folders within it that have patterns of their own.
 - `changes --in` judges the folder as if it were a disk of its own, so a row's kind may differ from the whole disk's table. What isn't traced to a folder within it is charged to the folder itself. A history that a folder took along when it moved counts at its new path.
 - Its notes are the moves and unreadable folders that are at, within or around the folder. Moving the files at the top of a disk doesn't concern any folder.
-- It refuses a folder that has no history, or whose changes in those days may be in the history of a folder around it. Those are the nights before its own began on which the outer one changed. If the folder was new, only the nights on which the outer one lost something count.
+- It refuses a folder that has no history, or whose changes in those days may be in the history of a folder around it. Those are the nights before its own began on which the outer one changed. If the folder was new, only the nights on which the outer one lost something count. A night on which a gain hid a loss there counts too, and so do all before it.
 - When each history began is saved only if it fits in the limit at no other cost. Where it wasn't saved, a history is taken to have begun with its first change, and a night on which the outer one came out even or ahead is taken to have lost nothing.
 - `--in` with no disk's name is refused even for `/`.

@@ -26,3 +26,8 @@ cat out
 grep -qE 'total +0 ' out
 grep -q 'music/ moved to audio/' out
 if grep -qE '^  (steady|cycle|jump) ' out; then exit 1; fi
+
+"$PROGRAM" --state state changes tank --in tunes > out
+grep -qE 'total +0 ' out
+grep -q 'audio/ moved to tunes/' out
+if grep -q 'music/' out; then exit 1; fi
