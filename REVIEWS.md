@@ -49,3 +49,77 @@ README.md or NOTES.md allows each of these. All were tried, and each could hurt.
 - 17 kinds of daily, weekly and monthly job, on up to 40 disks each that were bound to fill. Apart from bug 2, "will last" was only said for five disks with random bursts, and for one with a weekly job and a monthly cleanup, whose forecast peak was 0.5G under capacity.
 - 300,000 folders moved at once, 20,000 unreadable folders, paths 1,900 deep, and 380 histories of 124 nights. Each command took under 3 s, apart from a ten-year `plan` at 10 s.
 - 20 runs at once, a state that's cut short, empty or behind a link, names with control characters or bad UTF-8, a report piped into `record`, and a gap of 200 days.
+
+## 2027-01-09, a second review, at 2537cfd
+Six more bugs were found, and they're numbered on from the first review's. The disk, the nights and G are as above.
+
+### Bugs, worst first
+
+**4. A peak on the last day of each month gives a wrong "will last".**
+Record nights 0 to 112 (2024-06-21) with `--capacity 120G`. `films/a` is 80G, and `films/b` adds 20G from night 95 on. `dump/x` is 30G, and is only there on each month's last day (03-31, 04-30 and 05-31).
+
+- Right answer: "will NOT last", since the disk needs 130G on 06-30. The cycle has been seen three times, in more than the 93 nights that README.md asks for.
+- What it did: `report` says "tank will last until 2024-07-12", with a peak of 107.7 GiB, and exits with 0. It says that `dump/` "fills and clears 48.7 GiB every month, and -374.6 MiB a day". `plan` agrees, and so does `report` with `--free` given every night.
+- More history doesn't help. Over a year with all 124 days recorded, the forecast was over 10G too low on 124 of the 246 nights that had a peak due within the trip. That never happened with a peak on the 1st, 15th, 28th, 29th or 30th.
+
+**5. A nightly backup is taken for a move, so the original is blamed, and `plan`'s advice doesn't save the disk.**
+`docs/` is copied just after each listing, and has one small edit during the day. Nothing is ever moved or deleted. On each night n from 0 to 13, record this with `--capacity 750G`:
+
+| Path | Size | For each day d |
+|-|-|-|
+| `films/a.mkv` | 500G | |
+| `docs/big.db` | 10G | |
+| `docs/notes.txt` | 1000 + n bytes | |
+| `backups/DATE-OF-d/big.db` | 10G | from −1 to n − 1 |
+| `backups/DATE-OF-d/notes.txt` | 1000 + d bytes | from −1 to n − 1 |
+
+- Right answer: `backups/` gained 130G, and `docs/` 13 bytes. Pausing `backups/` saves the disk, and with `docs/` paused it still fills on 03-24. SPEC.md asks for the folders responsible, and rules 1 and 10 in NOTES.md for a folder's exact change and for advice that's enough.
+- What it did: `report` names only `docs/`, at +10.0 GiB a day. `plan tank` advises "Pause docs/.". With `--pause docs` it says "will last" and exits with 0, and with `--pause backups` it says "will NOT last". `changes tank --in docs` totals +130.0 GiB, and `--in backups` 0. The notes say that `docs/` "moved" each night, and not that it may have.
+- Unlike bug 1, it needs no deletion, and one copy is enough. Copy `photos/` (100 files of 1G) to `copy/`, and add a 1 MiB file to `photos/`. `changes` then shows +100.0 GiB at `photos/`, and "photos/ moved to copy/".
+
+**6. After two small moves and three deletions, a folder's growth is charged to the folder that the moves came from.**
+Record nights 0 to 29 with `--capacity 750G`:
+
+| Path | Size | When |
+|-|-|-|
+| `films/a.mkv` | 500G | always |
+| `cam/video` | (n + 10) × 5G | always |
+| `dl/log` | (n + 10) × 100 MiB | always |
+| `cam/old0/x0.mp4`, `cam/old1/x1.mp4`, `cam/old2/x2.mp4` | 10G, 40G, 150G | before nights 5, 16 and 24 |
+| `dl/clip0/c0.mp4`, `dl/clip1/c1.mp4` | 1G each | their folders move into `cam/` on nights 8 and 19 |
+
+- Right answer: `cam/` at +5.0 GiB a day, and advice to pause it. NOTES.md charges growth "to the folder where the bytes first appeared". With `dl/` paused, the disk still fills on 04-09. With only `clip0`, `report` does name `cam/`.
+- What it did: `report` names only `dl/`, at +5.1 GiB a day. `plan tank` advises "Pause dl/.". With `--pause dl` it says "will last" and exits with 0, and `--pause cam` changes nothing. `changes tank` shows +147.8 GiB at `dl/`, while `--in dl` gives the true +2.8 GiB.
+- With the nights chosen at random, and three or four deletions of 5G to 150G, `--pause dl` gave that wrong "will last" on 27 disks of 40.
+
+**7. Nights on which nothing could be read count toward the eight that are needed.**
+With `--capacity 600G`, nights 0 to 6 have only the entry `?`, a tab and no path, which is what README.md's `find` prints for a disk that it can't read. The permissions are then mended, and night 7 has `cam/f` of 570G, which gains 10G a night.
+
+- Right answer: "may or may not last", since the disk has been seen once. README.md says that it "needs 8 nights to say that a disk will last". It's full three days later.
+- What it did: "tank will last until 2024-03-29" and "Its peaks don't reach capacity within ten years", with exit 0 and no mention of anything unreadable. It's the same if only `cam/` was unreadable, beside a 1G `films/a`. With `--free` every night, the verdict is right.
+
+**8. After one short listing, old folders that never change are taken to be growing, for seven weeks.**
+Record nights 0 to 35 with `--capacity 1100G`. `films/a.mkv` is 500G, and there's a 10G `cam/DATE-OF-d/d.mp4` for each d from 0 to n. Night 28's listing lacks `cam/`, and all the others are whole.
+
+- Right answer: "will last", with a peak of 1,070G, as it says if night 28 is whole. README.md has a short listing look like a deletion, but all of it came back the next night.
+- What it did: "will NOT last", with a peak of 1.5 TiB, also with `--free` every night. `plan` advises "Free 400.1 GiB", or pausing days that are long over, such as `cam/2024-03-21/`. `changes tank --in cam/2024-03-26` shows +30.0 GiB of steady growth in a folder that never held over 10G, and a jump of −10.0 GiB on 04-03, when nothing happened there.
+- With 240G kept free each night, of which the trip needs 210G, `report` didn't say "will last" again until night 81.
+
+**9. One missed night can turn a weekly cycle into steady growth.**
+Record nights 0 to 27, apart from night 21, with `--capacity 560G`. `films/a` is 500G. `job/f` is 0 on every seventh night, from night 0. On the others it gains 5G if n mod 3 is 2, and otherwise 4G.
+
+- Right answer: "will last", with a peak of 526G. Two cleanups were seen, and night 22 shows that the third happened too.
+- What it did: "will NOT last", with a peak of 617.0 GiB, and `job/` at "+4.3 GiB a day since 2024-03-15". The verdict was wrong on each of nights 22 to 27.
+- With nine weeks of history and gains that vary by a fifth, missing one of the last two cleanup nights gave that false alarm in 7 tries of 40. With no night missed, it never did.
+
+### For the owner to decide
+README.md or NOTES.md allows these, or is silent. Each was tried.
+- **Three small deletions by hand are counted on to continue.** Take bug 6's disk with no clips, deletions of 8G each and `--capacity 795G`. `cam/` is forecast at +4.2 GiB a day, and not 5. `report` says "will last" with no doubt about cleanups, though the disk fills on 04-18, two days before you're back.
+- **Growth that keeps speeding up is forecast too low.** For a 50G folder that grows by 4% a night, the peak in three weeks was 27G too low, of 64G to come. README.md doesn't list this as a wrong "will last".
+- **A path that's listed twice counts twice,** with no warning, as when `find` appends to last night's listing.
+
+### Also tried, with no bug found
+- 11 kinds of growing, cycling and shrinking folder, each renamed, wrapped, moved up, moved back or swapped on eight different nights. In 968 cases, the peak was never over 1G too low, and was over 8G too high in two.
+- 960 cases of a folder or a whole disk that's unreadable for a while, a gap of nine nights, a short listing, or a bad listing that's mended the same day. Apart from bugs 7 and 8, the peak was only over 16G off where a weekly job's folder had been read on 15 nights or fewer.
+- 27 kinds of job, such as rotated logs, full and incremental backups, and folders by month, recorded every night, on weekdays, or with nights missed. The peaks that were far too low were those above, and jobs on a month's first Sunday, as in bug 2. Those that were too high weren't looked into, apart from bug 9.
+- Eight disks of 54,000 files in one state, `forget`, dates back to year 0, options out of range, and README.md's `find` on real files with a link and a line break in a name.
