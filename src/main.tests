@@ -1025,3 +1025,45 @@ test "a folder is refused for the days on which it had no history of its own" wi
     },
   )
 }
+
+const march_2024 = 19_783
+
+// Records the nights from 0, which is on `first`, to `last`. Their entries are written for short.
+fn with_history(first: Day, last: Int, capacity: Str, entries: fn(Int) -> Text, scene: fn()) {
+  with_no_disks(() => {
+    for night in 0..=last {
+      arguments = "--date {days.date(first + night)} record tank --capacity {capacity}"
+      input = entries(night).replace(", ", "\n").replace(" ", "\t")
+      expect run_command(arguments, input: input) == CommandResult {}
+    }
+
+    scene()
+  })
+}
+
+test "a dump on each month's last day is foreseen" with scenarios {
+  with_history(
+    march_2024,
+    112,
+    "120G",
+    night => {
+      is_last_day = days.date(march_2024 + night + 1).day == 1
+      "{80 * gib} films/a, {only_if(night >= 95, 20 * gib)} films/b"
+        + if is_last_day { ", {30 * gib} dump/x" } else { "" }
+    },
+    () => {
+      expect run_command("--date 2024-06-21 report") == CommandResult {
+        exit_code: 1,
+        stdout: """
+          tank will NOT last until 2024-07-12.
+            100.0 GiB of 120.0 GiB was in use on 2024-06-21.
+            Its highest peak while you're away is expected to be 130.0 GiB.
+            Its peaks reach capacity on 2024-06-30.
+            What's added by 2024-06-30:
+              +30.0 GiB  dump/  fills and clears 30.0 GiB every month
+
+          """,
+      }
+    },
+  )
+}
