@@ -123,3 +123,66 @@ test "a folder fills at its average on the days when it didn't shrink, once it h
   steps.push(Step { from: changes.size, to: changes.size + 3, bytes: 3 * rate })
   expect is_near(fit(steps).fill_rate, rate)
 }
+
+// What a monthly job does on its day. A dump is kept for that many nights.
+type Work = dumps(Kept) | clears | adds
+type Kept = Int where 1 <= it <= 20
+
+// The days of four years from 2024, and the nights that README.md asks for.
+type Start = Int where 19_723 <= it < 19_723 + 1461
+type Months = Int where 93 <= it <= 124
+
+// The folder's size on each of `count` days. It was last left empty by a run before the first.
+fn Work.sizes(self, first: Day, count: Int, runs_on: fn(Day) -> Bool) -> List<Int> {
+  var sizes = List<Int>(), age = 0, runs = 0
+  for day in first - 35..first + count {
+    age += 1
+    if runs_on(day) {
+      age = 0
+      runs += 1
+    }
+
+    if day < first { continue }
+    sizes.push(match self {
+      :dumps(kept) => only_if(age < kept, 30_000)
+      :clears => 1000 * age
+      :adds => 30_000 * runs
+    })
+  }
+
+  sizes
+}
+
+// Returns how far the peak that's forecast for each trip of up to five weeks is above the true one.
+fn errors(work: Work, first: Day, nights: Int, growth: Int, runs_on: fn(Day) -> Bool) -> List<Int> {
+  sizes = work.sizes(first, nights + 35, runs_on)
+  last = nights - 1
+  pattern = fit(List.filled_by(last, at => {
+    Step { from: first + at, to: first + at + 1, bytes: growth + sizes[at + 1] - sizes[at] }
+  }))
+
+  var found = List<Int>(), expected = 0, actual = 0
+  for ahead in 1..=35 {
+    expected = max(expected, whole_bytes(pattern.rise(first + last + ahead)))
+    actual = max(actual, growth * ahead + sizes[last + ahead] - sizes[last])
+    found.push(expected - actual)
+  }
+
+  found
+}
+
+type LastWeek = Int where 1 <= it <= 7
+type Trickle = Int where 0 <= it <= 50
+
+test "a job that's counted from the month's end has its true peak foreseen, for any trip" (
+  work: Work,
+  before_next_month: LastWeek,
+  first: Start,
+  nights: Months,
+  growth: Trickle,
+) {
+  found = errors(work, first, nights, growth, day => days.date(day + before_next_month).day == 1)
+
+  // What's never cleared is forecast as growth by the day, and months differ by three days.
+  expect found.all(error => error.abs() <= if work is :adds { 4000 } else { 10 })
+}
