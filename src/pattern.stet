@@ -119,7 +119,7 @@ pub fn fit(steps: [Step]) -> Pattern {
   claim result.divides(steps)
 
   usual = routine.find(steps)
-  var pattern = fit_routine(steps, usual)
+  var pattern = fit_with_rivals(steps, usual)
   for start in onset.candidates(steps, usual) {
     job = fit_new_job(steps, start) else continue
     pattern = if job.peak() > pattern.peak() {
@@ -150,11 +150,23 @@ fn fit_new_job(steps: [Step], start: Int) -> Pattern? {
   (before, since) = (steps[..start], steps[start..])
   usual = routine.find(since)
   if usual.rhythm == nightly { return none }
-  var job = fit_routine(since, usual)
+  var job = fit_with_rivals(since, usual)
   if job.swing is none and job.rate <= 0.0 { return none }  // It only deletes.
   job.splits = fit_unbroken(before, routine.find(before)).splits + job.splits
   job.rate_since = job.rate_since else since[0].from
   job
+}
+
+// A few rounds can't show whether a job goes by the calendar, so it's expected either way.
+fn fit_with_rivals(steps: [Step], usual: Routine) -> Pattern {
+  claim result.divides(steps)
+
+  var pattern = fit_routine(steps, usual)
+  for rival in routine.rivals(steps, usual) {
+    pattern = pattern.or_worse(fit_unbroken(steps, rival))
+  }
+
+  pattern
 }
 
 // Allows for a cleanup that's overdue.
@@ -335,13 +347,20 @@ fn levels_of(steps: [Step], extra: fn(Int) -> F64) -> List<Level> {
 fn growth_rate(levels: [Level], rhythm: Rhythm, clears: [Int]) -> F64 {
   overall = slope_within_phases(levels, rhythm)
   if clears.size < min_recurrences { return overall }
-  of_peaks = median_slope(clears.map(at => levels[at]))
+  of_peaks = median_slope(clears.map(at => comparable_peak(levels[..at + 1], rhythm)))
 
   // A few peaks that are close together can fall far faster than the folder ever has.
   if rhythm == nightly { return max(of_peaks, min(overall, 0.0)) }
 
   // A round that's cut short lowers both of those, but not the troughs.
   max(max(overall, of_peaks), median_slope(clears.map(at => levels[at + 1])))
+}
+
+// Takes the levels up to a cleanup. A round that's only longer than the others isn't growth.
+fn comparable_peak(levels: [Level], rhythm: Rhythm) -> Level {
+  last = levels[levels.size - 1]
+  if rhythm is not :on(_) { return last }
+  levels.last_where(level => rhythm.phase(level.day) < rhythm.shortest_length()) else last
 }
 
 // Compares Mondays with Mondays, so that a cycle adds nothing wherever the history starts and ends.

@@ -1,4 +1,5 @@
 // Finds what a folder does on an ordinary night, and the one-time jumps that stand out from that.
+import ./calendar { Occasion }
 import ./days { Day }
 
 // The change between two nights on which a folder was read.
@@ -17,7 +18,9 @@ pub fn rises_and_falls(steps: [Step]) -> Bool {
   lost > gained / 10 and gained > lost / 2
 }
 
-pub type Rhythm = fixed(Int) | monthly
+pub type Rhythm = fixed(Int) | monthly | on(Occasion)
+
+pub const shortest_month = 28
 
 // The rhythm of a folder whose nights are all alike.
 pub const nightly = Rhythm.fixed(1)
@@ -25,18 +28,19 @@ pub const nightly = Rhythm.fixed(1)
 pub fn Rhythm.length(self) -> Int {
   match self {
     :fixed(length) => length
-    :monthly => 31
+    :monthly | :on(_) => 31
   }
 }
 
 pub fn Rhythm.shortest_length(self) -> Int {
-  if self is :monthly { 28 } else { @length() }
+  if self is :fixed(length) { length } else { shortest_month }
 }
 
 pub fn Rhythm.phase(self, day: Day) -> Int {
   match self {
     :fixed(length) => day.floor_mod(length)
     :monthly => days.date(day).day - 1
+    :on(occasion) => occasion.days_before(day)
   }
 }
 
@@ -85,9 +89,29 @@ pub fn find(steps: [Step]) -> Routine {
     }
   }
 
-  for at in best.deletions_by_hand(steps) { best.is_jump[at] = true }
-  best.note_surge(steps)
+  for sighting in calendar.sightings(steps) {
+    if not sighting.is_certain { continue }
+    candidate = routine_with(:on(sighting.occasion), steps)
+    if candidate.misfit() < best.misfit() { best = candidate }
+  }
+
+  best.settle_jumps(steps)
   best
+}
+
+// Returns the routine of each monthly job that the steps may also be the work of.
+pub fn rivals(steps: [Step], usual: Routine) -> List<Routine> {
+  calendar.sightings(steps).filter_map(sighting => {
+    if usual.rhythm == :on(sighting.occasion) { return none }
+    var rival = routine_with(:on(sighting.occasion), steps)
+    rival.settle_jumps(steps)
+    rival
+  })
+}
+
+fn Routine.settle_jumps(edit self, steps: [Step]) {
+  for at in @deletions_by_hand(steps) { @is_jump[at] = true }
+  @note_surge(steps)
 }
 
 // The bytes that the routine doesn't explain.
@@ -130,6 +154,11 @@ fn routine_with(rhythm: Rhythm, steps: [Step]) -> Routine {
   if steps.is_empty() { return Routine { rhythm, surprises: [], is_jump: [] } }
   usual = usual_changes(rhythm, steps)
   surprises = steps.map(step => {
+    // The rounds differ in length, so a cleanup frees however much there is.
+    if rhythm is :on(occasion) and usual[0] < 0.0 and step.bytes < 0 and occasion.falls_in(step) {
+      return 0.0
+    }
+
     var surprise = F64(step.bytes)
     for day in step.from + 1..=step.to { surprise -= usual[rhythm.phase(day)] }
     surprise.round()

@@ -169,7 +169,7 @@ fn cycle(found: Pattern) -> Text? {
   how_often: Text = match found.rhythm {
     :fixed(1) => "at irregular times"
     :fixed(length) => "every {length} days"
-    :monthly => "every month"
+    :monthly | :on(_) => "every month"
   }
 
   "fills and clears {rounded(swing)} {how_often}"

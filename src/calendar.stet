@@ -1,0 +1,73 @@
+// Finds jobs that run once a month, but not on the same date in each.
+import time
+import ./days { Day }
+import ./routine { Step, likeness, min_recurrences, ranked, runs }
+
+// The day that's this many before a month's last.
+pub type Occasion = before_end(Int)
+
+// An occasion on which a folder's largest changes came.
+pub data Sighting {
+  occasion: Occasion,
+  is_certain: Bool,  // They were too many for chance.
+}
+
+// Returns its day in the month that begins on `first`.
+fn Occasion.within(self, first: Int, length: Int) -> Int {
+  match self {
+    :before_end(count) => first + length - 1 - count
+  }
+}
+
+// It's 0 on the occasion itself.
+pub fn Occasion.days_before(self, day: Day) -> Int {
+  date = days.date(day)
+  first = day - date.day + 1
+  due = @within(first, time.days_in_month(date.year, date.month))
+  if due <= day { return day - due }
+
+  previous = if date.month == 1 { 31 } else { time.days_in_month(date.year, date.month - 1) }
+  day - @within(first - previous, previous)
+}
+
+pub fn Occasion.falls_in(self, step: Step) -> Bool { @days_before(step.to) < step.days() }
+
+fn occasions_on(day: Day) -> List<Occasion> {
+  date = days.date(day)
+  left = time.days_in_month(date.year, date.month) - date.day
+  if left < 7 { [:before_end(left)] } else { [] }
+}
+
+// A job goes by its gains if those stand out, since its cleanup may only be what follows them.
+pub fn sightings(steps: [Step]) -> List<Sighting> {
+  if routine.span(steps) + 1 < 2 * routine.shortest_month { return [] }
+  ordinary = ranked(steps.map(step => step.per_day()), percent: 50)
+  gains = steps.map(step => F64(step.bytes) - ordinary * F64(step.days()))
+
+  // Two equal gains may be chance, but filling and clearing twice alike hardly is.
+  needed = if routine.rises_and_falls(steps) { 2 } else { min_recurrences }
+  by_gains = sightings_by(steps, gains, needed)
+  if by_gains.is_empty() { sightings_by(steps, gains.map(gain => -gain), needed) } else { by_gains }
+}
+
+fn sightings_by(steps: [Step], changes: [F64], needed: Int) -> List<Sighting> {
+  // The very largest may be a one-time jump.
+  typical = changes.sorted_by(change => -change).get(1) else return []
+  events = runs(changes.map(change => change > 0.0 and likeness * change >= typical))
+    .map(run => steps[run[0]])
+
+  var found = List<Sighting>()
+  for occasion in Set.of(events.last_items(2).flat_map(event => occasions_on(event.to))) {
+    kept = events.filter(event => occasion.falls_in(event))
+    if kept.size < needed { continue }
+    skipped = List.filled_by(steps.size, at => at).count(at => {
+      changes[at] <= 0.0 and steps[at].days() == 1 and occasion.falls_in(steps[at])
+    })
+
+    // One round in four may go wrong.
+    if 3 * (skipped + events.size - kept.size) > kept.size { continue }
+    found.push(Sighting { occasion, is_certain: kept.size >= min_recurrences })
+  }
+
+  found
+}
