@@ -1067,3 +1067,30 @@ test "a dump on each month's last day is foreseen" with scenarios {
     },
   )
 }
+
+test "a cleanup on each month's first Sunday is expected to take five weeks at times"
+    with scenarios {
+  with_history(
+    march_2024,
+    112,
+    "130G",
+    night => {
+      cleared = [2, 37, 65, 93].last_where(sunday => sunday <= night) else -1
+      "{90 * gib} films/a, {only_if(night >= 70, 10 * gib)} films/b, {(night - cleared) * gib} backups/f"
+    },
+    () => {
+      expect run_command("--date 2024-06-21 report") == CommandResult {
+        exit_code: 1,
+        stdout: """
+          tank will NOT last until 2024-07-12.
+            119.0 GiB of 130.0 GiB was in use on 2024-06-21.
+            Its highest peak while you're away is expected to be 134.0 GiB.
+            Its peaks reach capacity on 2024-07-02.
+            What's added by 2024-07-02:
+              +11.0 GiB  backups/  fills and clears 34.0 GiB every month
+
+          """,
+      }
+    },
+  )
+}
