@@ -183,6 +183,9 @@ test "a job that's counted from the month's end has its true peak foreseen, for 
 ) {
   found = errors(work, first, nights, growth, day => days.date(day + before_next_month).day == 1)
 
-  // What's never cleared is forecast as growth by the day, and months differ by three days.
-  expect found.all(error => error.abs() <= if work is :adds { 4000 } else { 10 })
+  // What's never cleared is forecast as growth by the day, and months differ by three days. After
+  // two rounds of 31 days, the same peak may also come up to three days later.
+  expect found.all(error => {
+    if work is :adds { error.abs() <= 4000 } else { -10 <= error <= 10 + 3 * growth }
+  })
 }
