@@ -189,3 +189,55 @@ test "a job that's counted from the month's end has its true peak foreseen, for 
     if work is :adds { error.abs() <= 4000 } else { -10 <= error <= 10 + 3 * growth }
   })
 }
+
+// A weekday, from 1 for Monday, in the first to fourth week of each month. The fifth means its
+// last.
+data Weekday { number: LastWeek, week: Week }
+type Week = Int where 1 <= it <= 5
+
+fn Weekday.is_on(self, day: Day) -> Bool {
+  date = days.date(day)
+  date.weekday() == @number
+    and if @week == 5 {
+      days.date(day + 7).month != date.month
+    } else {
+      (date.day + 6) / 7 == @week
+    }
+}
+
+test "a job on any weekday of the month is never forecast below its true peak, for any trip" (
+  dump: Kept?,
+  weekday: Weekday,
+  first: Start,
+  nights: Months,
+  growth: Trickle,
+) {
+  work: Work = if dump is some(kept) { :dumps(kept) } else { :clears }
+  found = errors(work, first, nights, growth, day => weekday.is_on(day))
+  expect found.all(error => error >= -10)
+
+  // Until it has had a long round, it may also be one that runs every 28 days and is overdue. Even
+  // then, a month's fourth week may so far have been its last.
+  runs = List.filled_by(nights - 1, at => first + 1 + at).filter(day => weekday.is_on(day))
+  if runs[1..].any(day => (day - runs[1]) % 28 != 0) and weekday.week <= 3 {
+    expect found.all(error => error <= 10)
+  }
+}
+
+test "a job that runs every 28 days is forecast as such, once the calendar can't explain it" (
+  dump: Kept?,
+  first: Start,
+  offset: u8,
+  growth: Trickle,
+) {
+  // Either its runs or its cleanups may happen to keep to a weekday of the month.
+  for lag in [0, dump else 0] {
+    runs = List.filled_by(123, at => first + 1 + at).filter(day => (day + offset - lag) % 28 == 0)
+    number = days.date(runs[0]).weekday()
+    if [1, 2, 3, 4, 5].any(week => runs.all(day => Weekday { number, week }.is_on(day))) { return }
+  }
+
+  work: Work = if dump is some(kept) { :dumps(kept) } else { :clears }
+  found = errors(work, first, 124, growth, day => (day + offset) % 28 == 0)
+  expect found.all(error => error.abs() <= 10)
+}
