@@ -31,7 +31,7 @@ A listing has only names and sizes, so some events look alike. Rules 2 and 3 are
 - Growth in folders that are too small to remember is traced to the 2,000 largest folders that hold them, and otherwise to the nearest with a history, or to `(elsewhere)`.
 - To fit the limit, that tracing goes first, then small folders, then folders' histories, and last the oldest nights, down to 15 days. If that's not enough, the night is refused. The report doesn't say when history was given up. The last four readings of `--free` are kept however old they are. About 10 bytes a night and 100 a disk are set aside for `--free`, whether it's given or not, so that giving it costs no detail.
 - A damaged state is reported and never overwritten.
-- A cycle may repeat every 2 to 42 days, or on a day of the month, which may be counted back from its end if it's among the last seven. A folder that has been cleared three times at no regular interval is assumed to peak on any day. The peak and the day that are reported assume that it goes on being cleared.
+- A cycle may repeat every 2 to 42 days, or on a day of the month, which may be counted back from its end if it's among the last seven, or be a weekday such as its first or last Sunday. One such round in four may go wrong. While the nights fit several of these, or 28 days as well, the forecast takes the highest on each day. A folder that has been cleared three times at no regular interval is assumed to peak on any day. The peak and the day that are reported assume that it goes on being cleared.
 - Such a folder's "other nights" are all on which it didn't shrink, one-time jumps included. Idle nights at the start of the history are left out if it was never idle for so long again.
 - If a cleanup is overdue, its folder is assumed to go on filling as it used to.
 - A job that began or grew lately is judged from its first round, if it keeps a rhythm and stands out from its folder's noise. One that keeps none is averaged over the whole history.

@@ -3,20 +3,30 @@ import time
 import ./days { Day }
 import ./routine { Step, likeness, min_recurrences, ranked, runs }
 
-// The day that's this many before a month's last.
-pub type Occasion = before_end(Int)
+// A weekday is a day's number, modulo 7.
+pub type Occasion =
+  | before_end(Int)  // This many days before a month's last.
+  | weekday(weekday: Int, weeks_in: Int)
+  | last_weekday(Int)
 
 // An occasion on which a folder's largest changes came.
 pub data Sighting {
   occasion: Occasion,
-  is_certain: Bool,  // They were too many for chance.
+  is_certain: Bool,  // They were too many for chance, and not just four weeks apart.
 }
 
 // Returns its day in the month that begins on `first`.
 fn Occasion.within(self, first: Int, length: Int) -> Int {
   match self {
     :before_end(count) => first + length - 1 - count
+    :weekday(weekday, weeks_in) => first + 7 * weeks_in + (weekday - first).floor_mod(7)
+    :last_weekday(weekday) => first + length - 7 + (weekday - first - length).floor_mod(7)
   }
+}
+
+// The most days from one to the next.
+pub fn Occasion.longest_round(self) -> Int {
+  if self is :before_end(_) { 31 } else { 35 }
 }
 
 // It's 0 on the occasion itself.
@@ -35,7 +45,13 @@ pub fn Occasion.falls_in(self, step: Step) -> Bool { @days_before(step.to) < ste
 fn occasions_on(day: Day) -> List<Occasion> {
   date = days.date(day)
   left = time.days_in_month(date.year, date.month) - date.day
-  if left < 7 { [:before_end(left)] } else { [] }
+  var found = List<Occasion>()
+  if date.day <= 28 { found.push(:weekday(day.floor_mod(7), (date.day - 1) / 7)) }
+  if left < 7 {
+    found += [:before_end(left), :last_weekday(day.floor_mod(7))]
+  }
+
+  found
 }
 
 // A job goes by its gains if those stand out, since its cleanup may only be what follows them.
@@ -64,9 +80,17 @@ fn sightings_by(steps: [Step], changes: [F64], needed: Int) -> List<Sighting> {
       changes[at] <= 0.0 and steps[at].days() == 1 and occasion.falls_in(steps[at])
     })
 
-    // One round in four may go wrong.
-    if 3 * (skipped + events.size - kept.size) > kept.size { continue }
-    found.push(Sighting { occasion, is_certain: kept.size >= min_recurrences })
+    // One round in four may go wrong, but a stray that keeps to the weekday shows a count of weeks.
+    strays = events.filter(event => not occasion.falls_in(event))
+    if 3 * (skipped + strays.size) > kept.size { continue }
+    dates = kept.map(event => event.to - occasion.days_before(event.to))
+    if strays.any(stray => (stray.to - dates[0]).floor_mod(7) < stray.days()) { continue }
+
+    is_four_weekly = dates.all(date => (date - dates[0]) % 28 == 0)
+    found.push(Sighting {
+      occasion,
+      is_certain: kept.size >= min_recurrences and not is_four_weekly,
+    })
   }
 
   found

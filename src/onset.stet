@@ -4,12 +4,10 @@ import ./routine { Rhythm, Routine, Step, beyond_noise, is_alike, longest_rhythm
 // Returns the steps with which a job's first round may have begun. It shows by its cleanups or by
 // its gains, but those are no surprise once it has run for half of the history.
 pub fn candidates(steps: [Step], usual: Routine) -> Set<Int> {
-  signs = [
-    usual.surprises.map(surprise => -surprise),
-    usual.surprises,
-    steps.map(step => step.per_day()),
-  ]
+  var signs: List<List<F64>> = [usual.surprises.map(surprise => -surprise), usual.surprises]
 
+  // A job that has kept to the calendar all along would seem to begin again after each long round.
+  if usual.rhythm is not :on(_) { signs.push(steps.map(step => step.per_day())) }
   Set.of(signs.filter_map(changes => find_by(steps, changes)))
 }
 

@@ -284,8 +284,8 @@ fn fit_unbroken(steps: [Step], usual: Routine) -> Pattern {
   }
 
   recent = recent_without_growth(levels, rate, recent_days)
-  heights = recent.map(level => level.bytes)
-  swing = ranked(heights, percent: 100) - ranked(heights, percent: 0)
+  highest = crests(recent, rhythm)
+  swing = ranked(highest, percent: 100) - ranked(recent.map(level => level.bytes), percent: 0)
 
   var pattern = Pattern {
     splits: List.filled_by(steps.size, at => {
@@ -296,7 +296,7 @@ fn fit_unbroken(steps: [Step], usual: Routine) -> Pattern {
     rate_since: pace_changes.last()?.day,
     swing: if has_cycle { swing } else { none },
     rhythm,
-    crests: crests(recent, rhythm),
+    crests: highest,
     last_day: steps[steps.size - 1].to,
   }
 
@@ -353,7 +353,8 @@ fn growth_rate(levels: [Level], rhythm: Rhythm, clears: [Int]) -> F64 {
   if rhythm == nightly { return max(of_peaks, min(overall, 0.0)) }
 
   // A round that's cut short lowers both of those, but not the troughs.
-  max(max(overall, of_peaks), median_slope(clears.map(at => levels[at + 1])))
+  of_cleanups = max(of_peaks, median_slope(clears.map(at => levels[at + 1])))
+  if rhythm is :on(_) { of_cleanups } else { max(overall, of_cleanups) }
 }
 
 // Takes the levels up to a cleanup. A round that's only longer than the others isn't growth.
@@ -395,9 +396,18 @@ fn recent_without_growth(levels: [Level], rate: F64, recent_days: Int) -> List<L
 
 // A phase that hasn't been seen lately is taken to be as high as any.
 fn crests(recent: [Level], rhythm: Rhythm) -> List<F64> {
-  List.filled_by(rhythm.length(), phase => {
-    is_seen = recent.any(level => rhythm.phase(level.day) == phase)
-    alike = recent.filter(level => not is_seen or rhythm.phase(level.day) == phase)
-    ranked(alike.map(level => level.bytes), percent: 100)
-  })
+  by_phase = recent.group_by(level => rhythm.phase(level.day))
+  var found = List<F64>()
+  for phase in 0..rhythm.length() {
+    if not by_phase.has(phase) and rhythm is :on(_) and phase >= rhythm.shortest_length() {
+      // A round that's longer than any so far goes on filling as it did in the weeks before.
+      weekly = min(found[phase - 7] - found[phase - 14], found[phase - 14] - found[phase - 21])
+      found.push(max(found[phase - 7] + weekly, found[phase - 1]))
+    } else {
+      alike = if by_phase.get(phase) is some(seen) { seen[..] } else { recent }
+      found.push(ranked(alike.map(level => level.bytes), percent: 100))
+    }
+  }
+
+  found
 }

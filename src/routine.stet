@@ -28,7 +28,8 @@ pub const nightly = Rhythm.fixed(1)
 pub fn Rhythm.length(self) -> Int {
   match self {
     :fixed(length) => length
-    :monthly | :on(_) => 31
+    :monthly => 31
+    :on(occasion) => occasion.longest_round()
   }
 }
 
