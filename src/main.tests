@@ -1094,3 +1094,26 @@ test "a cleanup on each month's first Sunday is expected to take five weeks at t
     },
   )
 }
+
+test "a nightly backup is the one that's named, though its original is edited" with scenarios {
+  with_history(
+    march_2024,
+    13,
+    "750G",
+    night => {
+      backups = List.filled_by(night + 1, at => {
+        folder = "backups/{days.date(march_2024 + at - 1)}"
+        "{10 * gib} {folder}/big.db, {999 + at} {folder}/notes.txt"
+      })
+
+      "{500 * gib} films/a.mkv, {10 * gib} docs/big.db, {1000 + night} docs/notes.txt, "
+        + backups.join(", ")
+    },
+    () => {
+      expect run_command("--date 2024-03-14 report").stdout.lines()[5..]
+        == ["    +100.0 GiB  backups/  +10.0 GiB a day"]
+      expect run_command("--date 2024-03-14 plan tank --pause docs").exit_code == 1
+      expect run_command("--date 2024-03-14 plan tank --pause backups").exit_code == 0
+    },
+  )
+}
