@@ -1,7 +1,7 @@
 // These tests record a random world night by night, with any level of detail.
 import random
 import ./samples { disk_with, listed }
-import ./worlds { World }
+import ./worlds { File, World }
 
 fn Disk.changes_on(self, day: Day) -> List<Int> {
   @history.tracks.map((_, track) => track.change_on(day))
@@ -221,4 +221,51 @@ test "small folders that pile up are traced to where they are, and ones that mov
     is_on_the_way = folders.is_within(camera, path) or folders.is_within(path, camera)
     expect is_on_the_way or track.changes.all((_, bytes) => bytes <= 0)
   }
+}
+
+// What each folder with a history gained on one night, with all that's within it.
+fn Disk.gained_within(self, folder: Str, day: Day) -> Int {
+  @history.changes_within(folder).filter(change => change.day == day).sum(change => change.bytes)
+}
+
+test "if folders are only copied and added to, each byte is charged to where it was written" (
+  seed: u64,
+) {
+  var world = World(seed)
+  for edit file in world.files { file.bytes = 1_000_000 + file.bytes % 1_000_000 }
+  var disk = disk_with(world.listing())
+  for day in 1..=4 {
+    before = copy world.files
+    original = "{world.rng.below(3)}/"
+    for edit file in world.files {
+      if world.rng.below(3) == 0 { file.bytes += 10_000 + world.rng.below(3_000_000) }
+    }
+
+    world.files += before
+      .filter(file => file.path.starts_with(original))
+      .map(file => File { ..file, path: "backups/{day}/{file.path}" })
+    disk.record(day, world.listing())
+    expect disk.history.latest().moves.is_empty()
+    for folder in ["0", "1", "2", "backups"] {
+      (was, now) = (bytes_within(before, folder), bytes_within(world.files, folder))
+      expect disk.gained_within(folder, day) == now - was
+    }
+  }
+}
+
+fn bytes_within(files: [File], folder: Str) -> Int {
+  files.filter(file => folders.is_within(file.path, folder)).sum(file => file.bytes)
+}
+
+type Order = [u8; 4]
+
+test "folders that have the same file names aren't growth when they take each other's places" (
+  order: Order,
+  vacated: Bool,
+) {
+  places =
+    List.filled_by(4, at => at + if vacated { 1 } else { 0 }).sorted_by(place => order[place % 4])
+  var disk = disk_with(listed(List.filled_by(4, at => "{50 + at} {at}/db").join(",")))
+  disk.record(1, listed(List.filled_by(4, at => "{50 + at} {places[at]}/db").join(",")))
+  expect disk.changes_on(1).all(bytes => bytes == 0)
 }
