@@ -53,7 +53,7 @@ test "a folder's contents may move to the top of the disk" {
 
 test "rotated backups grow by the newest less the oldest" {
   expect after(["52 d0/x, 51 d1/x, 50 d2/x", "53 d0/x, 52 d1/x, 51 d2/x"]).summary()
-    == "/d0 3, d0>d1 52, d1>d2 51, d2>d0 50?"
+    == "/d0 1, /d1 1, /d2 1"
   expect after(["52 d0/c, 51 d1/b, 50 d2/a", "53 d0/d, 52 d1/c, 51 d2/b"]).summary()
     == "/d0 3, d0>d1 52, d1>d2 51"
 }

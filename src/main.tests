@@ -1110,8 +1110,9 @@ test "a nightly backup is the one that's named, though its original is edited" w
         + backups.join(", ")
     },
     () => {
-      expect run_command("--date 2024-03-14 report").stdout.lines()[5..]
-        == ["    +100.0 GiB  backups/  +10.0 GiB a day"]
+      printed = run_command("--date 2024-03-14 report").stdout
+      expect printed.contains("+100.0 GiB  backups/   +10.0 GiB a day")
+        and not printed.contains("docs/")
       expect run_command("--date 2024-03-14 plan tank --pause docs").exit_code == 1
       expect run_command("--date 2024-03-14 plan tank --pause backups").exit_code == 0
     },

@@ -11,7 +11,8 @@ data Pairing { partners: List<Int?>, is_taken: List<Bool> }
 // Returns, for each folder in `before`, its position in `after`, or none if it's gone. The folders
 // in `after` are those of the listing.
 // The strongest evidence goes first. Contents count for more than a path does, since a folder may
-// be moved away and another made in its place.
+// be moved away and another made in its place. But one that has only been added to is still there,
+// whatever copies of it turn up.
 pub fn pair_up(before: [Folder], after: [Folder], listing: Listing) -> List<Int?> {
   var pairing = Pairing {
     partners: List.filled(before.size, none),
@@ -19,7 +20,12 @@ pub fn pair_up(before: [Folder], after: [Folder], listing: Listing) -> List<Int?
   }
 
   pairing.pair_in_place(before, after, (was, now) => was == now)
-  pairing.pair_identical(before, after)
+  stayers = pairing.find_stayers(before, after, listing)
+  pairing.pair_identical(before, after, stayers)
+  for to, from in stayers {
+    if not pairing.is_taken[to] { pairing.pair(from, to) }
+  }
+
   pairing.pair_in_place(before, after, (was, now) => was.resembles(now))
   pairing.pair_similar(before, after)
   pairing.pair_by_intact_files(before, after, listing)
@@ -40,27 +46,61 @@ fn Pairing.pair_in_place(
   after: [Folder],
   agree: fn(Contents, Contents) -> Bool,
 ) {
-  var unpaired = Map<Text, Int>()
-  for from, was in before {
-    if @partners[from] is none { unpaired[was.path] = from }
-  }
-
+  unpaired = @unpaired_by_path(before)
   for to, now in after {
     from = unpaired.get(now.path) else continue
     if not @is_taken[to] and agree(before[from].contents, now.contents) { @pair(from, to) }
   }
 }
 
-fn Pairing.pair_identical(edit self, before: [Folder], after: [Folder]) {
-  var unpaired = Map<(u64, Int), List<Int>>()
-  for from, was in reverse before {
-    if @partners[from] is none { unpaired.get_or_insert(identity(was), []).push(from) }
+fn Pairing.unpaired_by_path(self, before: [Folder]) -> Map<Text, Int> {
+  var unpaired = Map<Text, Int>()
+  for from, was in before {
+    if @partners[from] is none { unpaired[was.path] = from }
   }
 
+  unpaired
+}
+
+// Finds the unpaired folders that still have their files in place, and are no smaller. Returns the
+// position that each had last night, by the one that it has tonight.
+fn Pairing.find_stayers(
+  self,
+  before: [Folder],
+  after: [Folder],
+  listing: Listing,
+) -> Map<Int, Int> {
+  unpaired = @unpaired_by_path(before)
+  var stayers = Map<Int, Int>()
   for to, now in after {
-    if @is_taken[to] { continue }
-    edit twins = unpaired.get(identity(now)) else continue
-    if twins.pop() is some(from) { @pair(from, to) }
+    from = unpaired.get(now.path) else continue
+    was = before[from].contents
+    files = listing.files_in(now.path)
+    has_files = was.sample.all(sampled => files.any(file => file.name_hash == sampled.name_hash))
+    if has_files and now.contents.bytes >= was.bytes { stayers[to] = from }
+  }
+
+  stayers
+}
+
+// A stayer has only left if a folder that's known to have left has taken its place.
+fn Pairing.pair_identical(edit self, before: [Folder], after: [Folder], stayers: Map<Int, Int>) {
+  staying = Set.of(stayers.values())
+  var twins = Map<(u64, Int), List<Int>>(), leaving = Deque<Int>()
+  for from, was in before {
+    if @partners[from] is not none { continue }
+    twins[identity(was)] = []
+    if not staying.has(from) { leaving.push_back(from) }
+  }
+
+  for to, now in reverse after {
+    if not @is_taken[to] and edit twins.get(identity(now)) is some(positions) { positions.push(to) }
+  }
+
+  while leaving.pop_front() is some(from) {
+    to = twins[identity(before[from])].pop() else continue
+    @pair(from, to)
+    if stayers.get(to) is some(displaced) { leaving.push_back(displaced) }
   }
 }
 

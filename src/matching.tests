@@ -36,6 +36,16 @@ test "nor is it if the original has gained many files" {
   expect pairs("5 b/x", "{photos("a", 0, 90)}, 5 a/x, {photos("b", 100, 400)}, 5 b/x") == "b>b"
 }
 
+test "nor if the original has been edited since, unless it has shrunk or lost a file" {
+  expect pairs("5 b/x", "5 a/x, 6 b/x") == "b>b"
+  expect pairs("5 b/x", "5 a/x, 4 b/x") == "b>a"
+  expect pairs("5 b/x, 1 b/y", "5 a/x, 1 a/y, 9 b/z, 1 b/y") == "b>a"
+}
+
+test "a folder has moved if another is known to have taken its place" {
+  expect pairs("5 site/x, 6 next/x", "5 old/x, 6 site/x") == "next>site site>old"
+}
+
 test "unrelated folders aren't paired" {
   expect pairs("5 a/x", "5 b/y") == ""
   expect pairs("500 a/data", "3 b/data") == ""
