@@ -1118,3 +1118,28 @@ test "a nightly backup is the one that's named, though its original is edited" w
     },
   )
 }
+
+test "of two cameras with the same file names, the one that keeps everything is named"
+    with scenarios {
+  with_history(
+    march_2024,
+    13,
+    "900G",
+    night => {
+      var entries = "{500 * gib} films/a.mkv"
+      for day in -6..=night {
+        file = "{days.date(march_2024 + day)}/video.mp4"
+        entries.add(", {10 * gib + ((day + 5) << 20)} yard/{file}")
+        if day >= night - 6 { entries.add(", {10 * gib + ((day + 10) << 20)} door/{file}") }
+      }
+
+      entries
+    },
+    () => {
+      printed = run_command("--date 2024-03-14 report").stdout
+      expect printed.contains("  yard/  ") and not printed.contains("door/")
+      expect run_command("--date 2024-03-14 plan tank --pause door").exit_code == 1
+      expect run_command("--date 2024-03-14 plan tank --pause yard").exit_code == 0
+    },
+  )
+}
