@@ -1,6 +1,6 @@
 // These tests record a random world night by night, with any level of detail.
 import random
-import ./samples { disk_with, listed }
+import ./samples { disk_with, listed, only_if }
 import ./worlds { File, World }
 
 fn Disk.changes_on(self, day: Day) -> List<Int> {
@@ -268,4 +268,34 @@ test "folders that have the same file names aren't growth when they take each ot
   var disk = disk_with(listed(List.filled_by(4, at => "{50 + at} {at}/db").join(",")))
   disk.record(1, listed(List.filled_by(4, at => "{50 + at} {places[at]}/db").join(",")))
   expect disk.changes_on(1).all(bytes => bytes == 0)
+}
+
+// How many days each camera keeps.
+type Cameras = List<Retention> where 2 <= it.size <= 4
+type Retention = Int where 1 <= it <= 12
+
+test "cameras that use the same file names are each charged their own change" (
+  cameras: Cameras,
+  files: FileCount,
+  seed: u64,
+) {
+  var rng = random.new(seed), disk = Disk.empty(0), recorded = List<File>()
+  for day in 0..=8 {
+    before = copy recorded
+    for camera, kept in cameras {
+      recorded.retain(file => not folders.is_within(file.path, "cam{camera}/{day - kept}"))
+      for hour in 0..files {
+        // No two days come to the same size.
+        bytes = 100 * (400_000_000 + rng.below(90_000_000)) + only_if(hour == 0, 4 * day + camera)
+        recorded.push(File { path: "cam{camera}/{day}/{hour}.mp4", bytes })
+      }
+    }
+
+    disk.record(day, listed(recorded.map(file => "{file.bytes} {file.path}").join(",")))
+    if day == 0 { continue }
+    for camera in 0..cameras.size {
+      (was, now) = (bytes_within(before, "cam{camera}"), bytes_within(recorded, "cam{camera}"))
+      expect disk.gained_within("cam{camera}", day) == now - was
+    }
+  }
 }
