@@ -23,6 +23,7 @@ A listing has only names and sizes, so some events look alike. Rules 2 and 3 are
 - **A folder is moved into one that was already unreadable,** or is moved, renamed and made unreadable all on one night. It's taken as deleted. Otherwise nothing could be deleted on a disk that has a lost+found. The first gives the same listings as a move from one unreadable folder to another, and the second as a move into an unreadable folder that nothing shows to have been there before.
 - **A folder is moved, and most of its files are replaced or deleted on the same night.** It's taken as one folder deleted and another written. So are single files that go into another folder, and a folder that's merged into one that's there already. The disk's total doesn't grow, unless a folder turns unreadable that night.
 - **A folder is moved, and one with all its file names and no fewer bytes is written in its place.** It's taken to have stayed and been copied, unless what's in its place is exactly another folder that has left its own.
+- **A folder vanishes, and could be any of several new ones.** One with the same parent is preferred, unless one has exactly its size. So that a move isn't growth, one that has its name and most of its sampled bytes in unchanged files counts as having its size.
 - **Some folders are too small to remember one by one** (under a millionth of the bytes in use, beyond the largest 5,000, or more under a tight limit). Only their sum under each larger folder is known. What one sum loses and another gains is taken as a move, and what a sum loses as part of it becomes unreadable is taken to be still there. Growth in such sums on that very night can mask either, by as much as it adds, and can make the unreadable folder look new.
 
 ## Other rules

@@ -110,11 +110,10 @@ fn Pairing.pair_similar(edit self, before: [Folder], after: [Folder]) {
   holders = @holders_by_name(before, after)
   for from, was in before {
     if @partners[from] is not none { continue }
-    best = was.contents.sample
+    candidates = was.contents.sample
       .flat_map(file => @first_untaken(holders[file.name_hash]))
       .filter(to => may_have_become(was, after[to]))
-      .min_by(to => distance(was, after[to]))
-    if best is some(to) { @pair(from, to) }
+    if likeliest(was, candidates, after) is some(to) { @pair(from, to) }
   }
 }
 
@@ -147,10 +146,9 @@ fn Pairing.pair_by_intact_files(edit self, before: [Folder], after: [Folder], li
       for to in @first_untaken(holders[file]) { intact.get_or_insert(to, []).push(file) }
     }
 
-    best = intact
-      .filter((_, files) => was.contents.is_mostly(files))
-      .keys()
-      .min_by(to => (after[to].path != was.path, distance(was, after[to])))
+    candidates = intact.filter((_, files) => was.contents.is_mostly(files)).keys()
+    best = candidates.first_where(to => after[to].path == was.path)
+      else likeliest(was, candidates, after)
     if best is some(to) { @pair(from, to) }
   }
 }
@@ -192,6 +190,24 @@ fn may_have_become(was: Folder, now: Folder) -> Bool {
   is_namesake = was.path != now.path and has_same_name(was, now)
   was.contents.resembles(now.contents)
     or (is_namesake and was.contents.shares_names_with(now.contents))
+}
+
+// Cameras use the same file names, so unless sizes show where a folder went, it's taken to have
+// been replaced by one beside it.
+fn likeliest(was: Folder, candidates: [Int], after: [Folder]) -> Int? {
+  is_evident = candidates.any(to => is_shown_by_sizes(was, after[to]))
+  candidates.min_by(to => {
+    is_beside = folders.parent(after[to].path) == folders.parent(was.path)
+    (not is_evident and not is_beside, distance(was, after[to]))
+  })
+}
+
+// Whether it has exactly the same size, or the same name and most of the bytes in unchanged files.
+fn is_shown_by_sizes(was: Folder, now: Folder) -> Bool {
+  intact = was.contents.sample.filter(file => now.contents.sample.has(file))
+  was.contents.bytes == now.contents.bytes
+    or (has_same_name(was, now)
+      and 2 * intact.sum(file => file.bytes) > was.contents.sample.sum(file => file.bytes))
 }
 
 fn distance(was: Folder, now: Folder) -> (Bool, Int) {

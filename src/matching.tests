@@ -46,6 +46,12 @@ test "a folder has moved if another is known to have taken its place" {
   expect pairs("5 site/x, 6 next/x", "5 old/x, 6 site/x") == "next>site site>old"
 }
 
+test "a folder that could be any of several is taken for the one beside it, unless sizes show better" {
+  expect pairs("50 door/1/x", "60 door/2/x, 51 yard/1/x") == "door/1>door/2"
+  expect pairs("50 door/1/x, 2 door/1/y", "60 door/2/x, 49 yard/2/x, 3 yard/2/y") == "door/1>yard/2"
+  expect pairs("50 door/1/x", "51 door/2/x, 50 old/1/x, 3 old/1/note") == "door/1>old/1"
+}
+
 test "unrelated folders aren't paired" {
   expect pairs("5 a/x", "5 b/y") == ""
   expect pairs("500 a/data", "3 b/data") == ""
