@@ -1143,3 +1143,31 @@ test "of two cameras with the same file names, the one that keeps everything is 
     },
   )
 }
+
+test "a camera is named for its growth, though two clips were moved into it" with scenarios {
+  with_history(
+    march_2024,
+    29,
+    "750G",
+    night => {
+      var entries = "{500 * gib} films/a.mkv, {(night + 10) * 5 * gib} cam/video, "
+        + "{(night + 10) * (100 << 20)} dl/log"
+      for at, (bytes, deleted_on) in [(10, 5), (40, 16), (150, 24)] {
+        if night < deleted_on { entries.add(", {bytes * gib} cam/old{at}/x{at}.mp4") }
+      }
+
+      for at, moved_on in [8, 19] {
+        entries.add(", {gib} {if night < moved_on { "dl" } else { "cam" }}/clip{at}/c{at}.mp4")
+      }
+
+      entries
+    },
+    () => {
+      printed = run_command("--date 2024-03-30 report").stdout
+      expect printed.contains("  cam/       +5.0 GiB a day") and not printed.contains("dl/")
+      advice = run_command("--date 2024-03-30 plan tank").stdout
+      expect advice.contains("Pause cam/.") and not advice.contains("dl/")
+      expect run_command("--date 2024-03-30 plan tank --pause dl").exit_code == 1
+    },
+  )
+}
