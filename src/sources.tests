@@ -71,3 +71,43 @@ test "nor is it growth if it's deleted there at odd times" {
   expect rates(made).starts_with("inbox") and not rates(made).contains(",")
   expect find(made).all(source => source.pattern.rate < 10.0)
 }
+
+type Night30 = Int where 1 <= it <= 30
+type Bytes = Int where 1 <= it <= 20_000
+type Events = List<(Night30, Bytes)> where 2 <= it.size <= 5
+type Pace = Int where 50 <= it <= 200
+
+fn History.with_moves(take self, moved: [(Night30, Bytes)]) -> History {
+  var made = self
+  for (night, bytes) in moved {
+    made.nights[night].moves.push(Move { from: "dl/x", to: "cam/x", bytes, is_certain: true })
+  }
+
+  made
+}
+
+test "what's written in a folder is charged to it, whatever is moved in or deleted there" (
+  pace: Pace,
+  other_pace: u8,
+  deletions: Events,
+  moved: Events,
+) {
+  made = history_of(30, day => [
+    ("cam", pace - deletions.sum(((night, bytes)) => only_if(night == day, bytes))),
+    ("dl", other_pace),
+  ])
+
+  expect find(made.with_moves(moved)) == find(made)
+}
+
+type Crumb = Int where 1 <= it <= 25
+type Crumbs = List<(Night30, Crumb)> where 2 <= it.size <= 5
+
+test "a few small moves don't set one folder's shrinking against another's growth" (
+  pace: Pace,
+  other_pace: Pace,
+  moved: Crumbs,
+) {
+  made = history_of(30, _ => [("cam", -pace), ("dl", other_pace)])
+  expect find(made.with_moves(moved.map(((night, bytes)) => (night, bytes)))) == find(made)
+}
