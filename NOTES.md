@@ -43,7 +43,8 @@ A listing has only names and sizes, so some events look alike. Rules 2 and 3 are
 - Faster growth is believed after three nights, even uneven ones if each gained over three times what any ordinary night has. Slower growth is believed after seven, and is averaged in until then.
 - A folder that shrinks on most nights, to a rhythm or for seven nights running is assumed to go on until it's empty.
 - Growth is charged to the folder where the bytes first appeared. A folder with a pattern of its own takes its history along when it moves.
-- If its growth then goes on at the old path and not the new, by a third of a usual gain, the old path gets that history back. From then on the history stays put whenever the folder goes to such a place again, which means into the same folder, apart from any digits. A folder that's unreadable, or that joined or replaced others, keeps what it took.
+- An archive that loses bytes is judged together with an inbox that fed it on two nights or more, under the inbox's name. The moves have to come to a tenth of what the inbox gained or the archive lost, and what's written in the archive itself to no more than a tenth of them. Otherwise the inbox counts as growing, and the archive as shrinking only until it's empty.
+- If a moved folder's growth then goes on at the old path and not the new, by a third of a usual gain, the old path gets that history back. From then on the history stays put whenever the folder goes to such a place again, which means into the same folder, apart from any digits. A folder that's unreadable, or that joined or replaced others, keeps what it took.
 - An unreadable folder is assumed to keep to its pattern, but never to free any room. Its growth counts from the night that it was last read, or from a later `--free` if no `--capacity` has been given since. So a cycle that should be at its trough on the night of that `--free` has its whole rise still to come. One with no rhythm is never taken to have peaked already.
 - If `--free` was last given while a folder was unreadable, what it had gained by then comes off that room a second time once it's listed. The day is early until `--free` is given again.
 - A forecast that looks good is "may or may not last" if the latest night is over three days old, or a folder that held bytes can't be read. A folder that has never been read is only mentioned.

@@ -20,8 +20,8 @@ pub data Disk {
 
 // How much is kept. A lower level is only used when the state wouldn't fit in its limit.
 pub table Detail | landmarks: Size | tracks: Size | moves_per_night: Size | days: Size {
-  full           | 5000            | 400          | 10                    | history.max_days
-  high           | 2000            | 300          | 10                    | history.max_days
+  full           | 5000            | 400          | history.max_moves     | history.max_days
+  high           | 2000            | 300          | history.max_moves     | history.max_days
   good           | 800             | 200          | 5                     | history.max_days
   fair           | 300             | 100          | 3                     | history.max_days
   modest         | 100             | 40           | 2                     | history.max_days

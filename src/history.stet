@@ -9,6 +9,9 @@ import ./unreadable { Unreadable }
 // Long enough to see a monthly cycle four times.
 pub const max_days = 124
 
+// The most moves that are noted for a night.
+pub const max_moves = 10
+
 pub data Night {
   day: Day,
   used: ByteCount,

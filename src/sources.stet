@@ -3,7 +3,7 @@
 import ./amounts { max_bytes }
 import ./days { Day }
 import ./folders
-import ./history { History }
+import ./history { History, max_moves }
 import ./pattern { Pattern }
 import ./routine { Step }
 
@@ -54,6 +54,9 @@ type Series = List<Int>
 
 // Taking a folder out of a source may add this much misfit, for each byte of the folder's routine.
 const tolerance = 0.1
+
+// Beside what passes from an inbox to its archive, this share of it is next to nothing.
+const minor_share = 0.1
 
 // A folder is the site of a jump if it accounts for this much of it.
 const site_share = 0.8
@@ -238,20 +241,47 @@ fn join_pipelines(history: History, edit groups: Map<Text, List<Text>>) {
     own = pattern_of(history, path, series_of(history, groups[path])) else continue
     if own.rate >= 0.0 and own.often_deleted() == 0 { continue }
 
-    var nights_fed = Map<Text, Int>()
-    for night in history.nights {
-      arrivals = night.moves.filter(move => source_at(history, groups, move.to) == path)
-      for from in Set.of(arrivals.map(move => source_at(history, groups, move.from))) {
-        if from != path { nights_fed.increment(from) }
-      }
-    }
-
-    if nights_fed.into_list().max_by(((_, count)) => count) is some((feeder, count))
-        and count >= 2 {
+    feeds = feeds_of(history, groups, path).into_list()
+    (feeder, feed) = feeds.max_by(((_, feed)) => feed.nights) else continue
+    if feed.nights >= 2 and is_archive(own, feed, series_of(history, groups[feeder])) {
       joined = groups.swap_remove(path) else panic("a group is only joined in its own turn")
       groups[feeder] += joined
     }
   }
+}
+
+// What was moved from one source to another.
+data Feed {
+  nights: Int = 0,
+  bytes: F64 = 0.0,
+  may_be_more: Bool = false,  // On some night, there wasn't room to note any more arrivals.
+}
+
+// Returns what was moved into this source from each of the others.
+fn feeds_of(history: History, groups: Map<Text, List<Text>>, path: Str) -> Map<Text, Feed> {
+  var feeds = Map<Text, Feed>()
+  for night in history.nights {
+    arrivals = night.moves.filter(move => source_at(history, groups, move.to) == path)
+    for from, moved in arrivals.group_by(move => source_at(history, groups, move.from)) {
+      if from == path { continue }
+      edit feed = feeds.get_or_insert(from, Feed {})
+      feed.nights += 1
+      feed.bytes += moved.sum(move => F64(move.bytes))
+      if arrivals.size >= max_moves { feed.may_be_more = true }
+    }
+  }
+
+  feeds
+}
+
+// Whether the moves are large enough to link a feeder's gains with this folder's losses, and next
+// to nothing is written here that would then be charged to the feeder.
+fn is_archive(own: Pattern, feed: Feed, feeder: Series) -> Bool {
+  gained = feeder.sum(bytes => F64(max(bytes, 0)))
+  fed = if feed.may_be_more { gained } else { min(feed.bytes, gained) }
+  lost = own.splits.sum(split => F64(max(-split.steady - split.cycle - split.jump, 0)))
+  written = own.splits.sum(split => F64(max(split.steady + split.cycle, 0)))
+  fed >= minor_share * min(gained, lost) and written <= minor_share * fed
 }
 
 fn source_at(history: History, groups: Map<Text, List<Text>>, path: Str) -> Text {

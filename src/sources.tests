@@ -57,6 +57,16 @@ test "what's written in one folder and deleted in another isn't growth" {
   expect rates(made) == "inbox 5"
 }
 
+test "nor is it if the moves are too many to note, or a little is written there too" {
+  (notes, bytes) = each((1, 100), (10, 0))
+  var made = history_of(35, day => [("inbox", 100), ("archive", 2 - only_if(day % 7 == 0, 714))])
+  for edit night in made.nights {
+    night.moves.grow_by(notes, Move { from: "inbox/x", to: "archive/x", bytes, is_certain: true })
+  }
+
+  expect rates(made) == "inbox 0"
+}
+
 test "nor is it growth if it's deleted there at odd times" {
   purged = [0, 5, 14, 20, 31, 38]
   var made = history_of(40, day => {
