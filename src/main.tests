@@ -1171,3 +1171,28 @@ test "a camera is named for its growth, though two clips were moved into it" wit
     },
   )
 }
+
+test "a folder that's moved out of sight isn't taken for a small lookalike" with scenarios {
+  with_history(
+    march_2024,
+    1,
+    "1T",
+    night => {
+      "{gib} other/c, 1024 other/inbox/a.mkv, "
+        + if night == 0 { "{50 * gib} inbox/a.mkv, {10 * gib} private/b" } else { "? private" }
+    },
+    () => {
+      expect run_command("--date 2024-03-02 changes tank") == CommandResult {
+        stdout: """
+          tank, from 2024-03-01 to 2024-03-02
+            kind       bytes  about  folder
+            remainder      0    0 B
+            total          0    0 B
+            Not growth: inbox/ may have moved to private/inbox/ on 2024-03-02 (50.0 GiB).
+            Couldn't read private/. Its last known 60.0 GiB is still counted.
+
+          """,
+      }
+    },
+  )
+}
