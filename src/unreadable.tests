@@ -218,3 +218,33 @@ test "if two folders turned unreadable as they were deleted, it takes both to re
   disk.record(4, listed("1 a/a, 1 b/b"))
   expect disk.used() == 2
 }
+
+// A folder that has some of the same file names as the inbox.
+data Lookalike { place: Place, film: Size50, has_cover: Bool }
+type Place = Int where 0 <= it <= 2
+type Size50 = Int where 1 <= it <= 50
+type Lookalikes = List<Lookalike> where 1 <= it.size <= 4
+
+test "whatever looks like it, a folder that's moved out of sight frees nothing" (
+  lookalikes: Lookalikes,
+  is_new: Bool,
+  detail: Detail,
+) {
+  inbox = "{1 << 40} inbox/a.mkv, 900 inbox/cover.jpg, 30 inbox/a.nfo"
+  others = List.filled_by(lookalikes.size, at => {
+    Lookalike { place, film, has_cover } = lookalikes[at]
+    folder = ["other/{at}/inbox", "inbox{at}", "other/{at}/misc"][place]
+
+    // One that's written that night may be the inbox itself, if it has half as many bytes.
+    "{(1 << (film % if is_new { 39 } else { 41 })) + at} {folder}/a.mkv"
+      + if has_cover { ", 900 {folder}/cover.jpg, 30 {folder}/a.nfo" } else { "" }
+  })
+
+  rest = "{1 << 42} other/c, {others.join(", ")}"
+  first = listed("{inbox}, {1 << 41} private/b, {if is_new { "{1 << 42} other/c" } else { rest }}")
+  var disk = disk_with(first)
+  disk.prune(detail)
+  disk.record(1, listed("? private, {rest}"))
+  expect disk.used() >= first.bytes
+  if not is_new { expect disk.used() == first.bytes }
+}
