@@ -19,7 +19,7 @@
 
 A listing has only names and sizes, so some events look alike. Rules 2 and 3 are read this way:
 - **The contents of an unreadable folder show up elsewhere.** Rules 2 and 3 conflict here. They're taken as copied and not moved, since that makes the disk look fuller.
-- **A folder vanishes on the night that another turns unreadable.** It's taken as moved into that one, and isn't freed until every folder that turned unreadable that night has been read or left out of a listing. A folder counts as vanished if none of its files is left.
+- **A folder vanishes on the night that another turns unreadable.** It's taken as moved into that one, and isn't freed until every folder that turned unreadable that night has been read or left out of a listing. A folder counts as vanished if none of its files is left. One elsewhere with the same file names and fewer bytes doesn't count if it has under half as many, or is small enough to have been there unremembered.
 - **A folder is moved into one that was already unreadable,** or is moved, renamed and made unreadable all on one night. It's taken as deleted. Otherwise nothing could be deleted on a disk that has a lost+found. The first gives the same listings as a move from one unreadable folder to another, and the second as a move into an unreadable folder that nothing shows to have been there before.
 - **A folder is moved, and most of its files are replaced or deleted on the same night.** It's taken as one folder deleted and another written. So are single files that go into another folder, and a folder that's merged into one that's there already. The disk's total doesn't grow, unless a folder turns unreadable that night.
 - **A folder is moved, and one with all its file names and no fewer bytes is written in its place.** It's taken to have stayed and been copied, unless what's in its place is exactly another folder that has left its own.

@@ -160,10 +160,13 @@ fn Comparison.pair_landmarks(
   }
 
   partners = matching.pair_up(visible, @tonight.landmarks, listing)
+  have_locks_changed =
+    not @tonight.unreadable.paths.is_empty() and @tonight.unreadable != before.unreadable
   for from, was in visible {
     invariant fates.bytes() + bytes_in(visible[from..]) == bytes_in(before.landmarks)
 
-    if partners[from] is some(to) {
+    if partners[from] is some(to)
+        and not (have_locks_changed and is_lookalike(was, @tonight.landmarks[to], before.grain)) {
       now = @tonight.landmarks[to]
       if was.path != now.path { fates.moved.push(move_between(was, now)) }
       fates.paired.push((was, to))
@@ -174,6 +177,13 @@ fn Comparison.pair_landmarks(
 
   @find_moves(before, fates.moved)
   fates
+}
+
+// A folder may have gone out of sight. So it isn't taken for a smaller one elsewhere that has lost
+// most of its bytes, or that may have been there all along, too small to remember.
+fn is_lookalike(was: Folder, now: Folder, grain: Int) -> Bool {
+  (before, after) = (was.contents.bytes, now.contents.bytes)
+  was.path != now.path and after < before and (2 * after < before or after <= poolable_size(grain))
 }
 
 fn move_between(was: Folder, now: Folder) -> Move {
