@@ -1196,3 +1196,26 @@ test "a folder that's moved out of sight isn't taken for a small lookalike" with
     },
   )
 }
+
+const january_2025 = 20_089
+
+test "a deletion doesn't change which folder a cycle belongs to" with scenarios {
+  with_history(
+    january_2025,
+    85,
+    "1100G",
+    night => {
+      date = days.date(january_2025 + night)
+      "{5 * gib * (1 + (date.weekday() + 1) % 7)} backups/b, {4 * gib * date.day} snap/s, "
+        + "{800 * gib} films/a, {(200 - only_if(night == 85, 60)) * gib} films/b"
+    },
+    () => {
+      outcome = run_command("--date 2025-03-27 report")
+      expect outcome.exit_code == 0 and not outcome.stdout.contains("(elsewhere)")
+      expect outcome.stdout.contains("  backups/  fills and clears 30.0 GiB every 7 days")
+      expect run_command("--date 2025-03-27 plan tank --spare {13 * gib - 1}").stdout.lines().size
+        == 2
+      expect run_command("--date 2025-03-27 plan tank --spare 13G").stdout.contains("Free 1 B.")
+    },
+  )
+}
