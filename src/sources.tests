@@ -121,3 +121,54 @@ test "a few small moves don't set one folder's shrinking against another's growt
   made = history_of(30, _ => [("cam", -pace), ("dl", other_pace)])
   expect find(made.with_moves(moved.map(((night, bytes)) => (night, bytes)))) == find(made)
 }
+
+type Job =
+  | grows
+  | weekly(Phase)
+  | weekly_dump(Phase)
+  | every_ten_days(Phase)
+  | monthly
+  | monthly_dump(Phase)
+
+type Phase = Int where 0 <= it < 20
+type Scale = Int where 1 <= it <= 8
+type Jobs = List<(Job, Scale)> where 2 <= it.size <= 3
+type Season = Int where 64 <= it <= 100
+type Jump = Int where -40 <= it <= 40
+
+fn Job.level(self, day: Int) -> Int {
+  match self {
+    :grows => day
+    :weekly(phase) => (day + phase) % 7
+    :weekly_dump(phase) => only_if((day + phase) % 7 == 0, 6)
+    :every_ten_days(phase) => (day + phase) % 10
+    :monthly => days.date(day).day
+    :monthly_dump(phase) => only_if(days.date(day).day == 1 + phase, 20)
+  }
+}
+
+test "a one-time change in one folder leaves every other folder's pattern as it was" (
+  jobs: Jobs,
+  nights: Season,
+  jump: Jump,
+  nights_ago: u8,
+  is_nested: Bool,
+) {
+  patterns = [0, 500 * jump].map(bytes => {
+    made = history_of(nights, day => {
+      var tonight: List<(Text, Int)> = List.filled_by(jobs.size, at => {
+        (job, scale) = jobs[at]
+        path: Text = if is_nested { "{at % 2}/job{at}" } else { "job{at}" }
+        (path, 100 * scale * (job.level(day) - job.level(day - 1)))
+      })
+
+      tonight.push(("0/films", only_if(day == nights - Int(nights_ago) % nights, bytes)))
+      tonight
+    })
+
+    find(made).filter(source => source.path.contains("job")).sorted_by(source => source.path[..])
+  })
+
+  expect patterns[1].map(source => source.path) == patterns[0].map(source => source.path)
+  expect patterns[1] == patterns[0]
+}
