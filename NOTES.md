@@ -39,6 +39,7 @@ A listing has only names and sizes, so some events look alike. Rules 2 and 3 are
 - A job that began or grew lately is judged from its first round, if it keeps a rhythm and stands out from its folder's noise. One that keeps none is averaged over the whole history.
 - A cycle's peaks are still expected until it has missed three rounds.
 - Emptying a folder in the middle of its cycle doesn't lower its later peaks. Until its next cleanup, a deletion there only counts beyond what the cycle was holding, and the day that's given may be up to a round early.
+- A one-time change in a folder that has no pattern doesn't affect which other folders are found to have one.
 - Three jumps up of a like size count as growth, and are charged to the folder that holds them all. Deletions that keep no rhythm stay one-time however many there are, unless the folder refills between them. If it was never cleared before, that takes a week to be believed.
 - Faster growth is believed after three nights, even uneven ones if each gained over three times what any ordinary night has. Slower growth is believed after seven, and is averaged in until then.
 - A folder that shrinks on most nights, to a rhythm or for seven nights running is assumed to go on until it's empty.

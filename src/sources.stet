@@ -5,7 +5,7 @@ import ./days { Day }
 import ./folders
 import ./history { History, max_moves }
 import ./pattern { Pattern }
-import ./routine { Step }
+import ./routine { Routine, Step }
 
 pub data Source {
   path: Text,
@@ -201,33 +201,78 @@ fn SizedSource.gained_by(self, history: History, day: Day) -> Int? {
   })
 }
 
-// Works down from the top, and makes a folder a source if it has a routine, and what it leaves
-// behind is no harder to explain without it. Returns each source's series.
-fn divide(history: History) -> Map<Text, Series> {
+// The folders that have been taken out of those around them.
+data Division {
+  parts: Map<Text, Part>,
+
+  // These only had one-time jumps. They're no sources, but mustn't hide another folder's rhythm.
+  set_aside: Set<Text> = Set(),
+}
+
+data Part { series: Series, usual: Routine }
+
+// Works down from the top, and returns the folders that are sources.
+fn divide(history: History) -> Map<Text, Part> {
   paths = history.tracks.keys()
-  var candidates = paths.filter(path => path != folders.top).map(path => {
-    (path, series_of(history, paths.filter(other => folders.is_within(other, path))))
+  whole = Part.of(history, folders.top, series_of(history, paths))
+  var division = Division { parts: Map.of_pairs([(folders.top, whole)]) }
+  var waiting = paths.filter(path => path != folders.top).sorted_by(path => {
+    (path.count("/"), -division.series_within(history, path).sum(bytes => bytes.abs()))
   })
 
-  candidates.sort_by(((path, series)) => (path.count("/"), -series.sum(bytes => bytes.abs())))
-
-  var heads: Map<Text, Series> = Map.of_pairs([(folders.top, series_of(history, paths))])
-  for (path, series) in candidates {
-    own = pattern_of(history, path, series) else continue
-    routine_bytes =
-      own.splits.sum(split => F64((split.steady + split.cycle).abs())) + F64(own.often_deleted())
-    if routine_bytes == 0.0 { continue }
-
-    owner = folders.owner(path, heads)
-    rest = List.filled_by(series.size, at => heads[owner][at] - series[at])
-    added_misfit = misfit(history, owner, rest) - misfit(history, owner, heads[owner])
-    if added_misfit <= tolerance * routine_bytes {
-      heads[owner] = rest
-      heads[path] = series
-    }
+  // What kept a folder from being taken out may be taken out after it.
+  loop {
+    before = division.parts.size
+    waiting = waiting.filter(path => not division.settle(history, path))
+    if division.parts.size == before { break }
   }
 
-  heads
+  division.parts.filter((path, _) => not division.set_aside.has(path))
+}
+
+fn Part.of(history: History, path: Str, series: Series) -> Part {
+  Part { series, usual: routine.find(steps_of(history, path, series)) }
+}
+
+// What changed within a folder, apart from the folders that have been taken out of it.
+fn Division.series_within(self, history: History, path: Str) -> Series {
+  owner = folders.owner(path, @parts)
+  series_of(history, history.tracks.keys().filter(other => {
+    folders.is_within(other, path) and folders.owner(other, @parts) == owner
+  }))
+}
+
+// Makes a folder a source if it has a routine, and what it leaves behind is no harder to explain
+// without it. Returns false if it's worth trying again later.
+fn Division.settle(edit self, history: History, path: Str) -> Bool {
+  series = @series_within(history, path)
+  own = pattern_of(history, path, series) else return true
+  routine_bytes =
+    own.splits.sum(split => F64((split.steady + split.cycle).abs())) + F64(own.often_deleted())
+
+  owner = folders.owner(path, @parts)
+  around = @parts[owner]
+  if routine_bytes == 0.0 and not are_surprises(steps_of(history, owner, series), around.usual) {
+    return true
+  }
+
+  rest = Part.of(history, owner, List.filled_by(series.size, at => around.series[at] - series[at]))
+  if routine_bytes == 0.0 {
+    @set_aside.add(path)
+  } else if rest.usual.misfit() - around.usual.misfit() > tolerance * routine_bytes {
+    return false
+  }
+
+  @parts[owner] = rest
+  @parts[path] = Part.of(history, path, series)
+  true
+}
+
+// Whether these changes, which are part of what a routine describes, are mostly what it didn't
+// expect.
+fn are_surprises(steps: [Step], usual: Routine) -> Bool {
+  left = List.filled_by(steps.size, at => (usual.surprises[at] - F64(steps[at].bytes)).abs())
+  left.sum() < usual.misfit()
 }
 
 // If folders are written in one place, and keep being moved to another where they're deleted, the
@@ -351,8 +396,4 @@ fn pattern_of(history: History, path: Str, series: Series) -> Pattern? {
 
   steps = steps_of(history, path, series)
   if steps.is_empty() { none } else { pattern.fit(steps) }
-}
-
-fn misfit(history: History, path: Str, series: Series) -> F64 {
-  routine.find(steps_of(history, path, series)).misfit()
 }
