@@ -1219,3 +1219,19 @@ test "a deletion doesn't change which folder a cycle belongs to" with scenarios 
     },
   )
 }
+
+test "a folder isn't said to have gone uncleared since before its last cleanup" with scenarios {
+  with_history(
+    january_2025,
+    35,
+    "130G",
+    night => {
+      emptied = [5, 14, 20, 32].last_where(cleanup => cleanup <= night) else 0
+      "{100 * gib} films/a.mkv, {2 * gib * (night - emptied)} downloads/d"
+    },
+    () => {
+      printed = run_command("--date 2025-02-05 report").stdout
+      expect printed.contains("downloads/  +2.0 GiB a day, not cleared since 2025-02-02\n")
+    },
+  )
+}
