@@ -625,3 +625,17 @@ test "a capacity that an earlier version saved isn't taken for the free room" {
   recorded.capacity = 506
   expect outlook(recorded, 20, 21).full_on == 50
 }
+
+test "the day since which a folder is said not to have been cleared is that of its last cleanup" (
+  chore: Chore,
+  idle: u8,
+) {
+  emptied = chore.today() - chore.since
+  today = emptied + Int(idle) % 30
+  recorded = disk_of(1 << 20, today, day => "{1 + chore.level(day)} downloads/z")
+  printed = wording.outlook("tank", recorded, outlook(recorded, today, 21))
+    + wording.account("tank", recorded, changes.account(recorded.history, 0, 10))
+  for line in printed.lines().filter(line => line.contains("not cleared")) {
+    expect line.ends_with("not cleared since {days.date(emptied)}")
+  }
+}
