@@ -35,7 +35,7 @@ A listing has only names and sizes, so some events look alike. Rules 2 and 3 are
 - A damaged state is reported and never overwritten.
 - A cycle may repeat every 2 to 42 days, or on a day of the month, which may be counted back from its end if it's among the last seven, or be a weekday such as its first or last Sunday. One such round in four may go wrong. While the nights fit several of these, or 28 days as well, the forecast takes the highest on each day. A folder that has been cleared three times at no regular interval is assumed to peak on any day. The peak and the day that are reported assume that it goes on being cleared.
 - Such a folder's "other nights" are all on which it didn't shrink, one-time jumps included. Idle nights at the start of the history are left out if it was never idle for so long again.
-- If a cleanup is overdue, its folder is assumed to go on filling as it used to.
+- If a cleanup is overdue, its folder is assumed to go on filling as it used to. The date after "not cleared since" is that of the last drop, expected or not, that freed a third of a usual cleanup or half of what had built up.
 - A job that began or grew lately is judged from its first round, if it keeps a rhythm and stands out from its folder's noise. One that keeps none is averaged over the whole history.
 - A cycle's peaks are still expected until it has missed three rounds.
 - Emptying a folder in the middle of its cycle doesn't lower its later peaks. Until its next cleanup, a deletion there only counts beyond what the cycle was holding, and the day that's given may be up to a round early.

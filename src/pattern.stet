@@ -10,10 +10,10 @@ pub data Split { day: Day, steady: Int, cycle: Int, jump: Int }
 
 pub data Pattern {
   splits: List<Split>,
-  rate: F64,                 // The bytes that it now gains in a day, on average.
-  rate_since: Day?,          // If the rate has changed, when it did.
-  swing: F64?,               // If it has a cycle, the distance from trough to peak.
-  is_stalled: Bool = false,  // It used to be cleared, and no longer is.
+  rate: F64,                   // The bytes that it now gains in a day, on average.
+  rate_since: Day?,            // If the rate has changed, when it did.
+  swing: F64?,                 // If it has a cycle, the distance from trough to peak.
+  stalled_since: Day? = none,  // If it used to be cleared and no longer is, when it last was.
 
   // A cycle whose rhythm is nightly is cleared at no regular time.
   rhythm: Rhythm,
@@ -177,7 +177,7 @@ fn fit_routine(steps: [Step], usual: Routine) -> Pattern {
   (before, since) = (steps[..stall.at], steps[stall.at..])
   var earlier = fit_unbroken(before, routine.find(before)), pattern = fit(since)
   pattern.splits = earlier.splits + pattern.splits
-  pattern.mark_stalled(since[0].from)
+  pattern.mark_stalled(since, stall.cleared)
 
   // Until a few rounds have passed, the job's past says more about it than the nights since.
   waited = routine.span(since)
@@ -195,15 +195,33 @@ fn fit_routine(steps: [Step], usual: Routine) -> Pattern {
 
   fills = without_clears(steps, stall.cleared)
   var piling_up = fit_unbroken(fills, routine.find(fills))
-  piling_up.mark_stalled(since[0].from)
+  piling_up.mark_stalled(since, stall.cleared)
   pattern.or_worse(piling_up)
 }
 
-fn Pattern.mark_stalled(edit self, last_cleared: Day) {
+// Takes the steps since the last usual cleanup, and the bytes that it freed.
+fn Pattern.mark_stalled(edit self, since: [Step], cleared: Int) {
   claim identical(@splits, old @splits)
 
-  @rate_since = @rate_since else last_cleared
-  @is_stalled = @swing is none and @rate > 0.0
+  @rate_since = @rate_since else since[0].from
+  @stalled_since = if @swing is none and @rate > 0.0 { last_cleanup(since, cleared) } else { none }
+}
+
+// A drop that's forecast as one-time was still a cleanup, if it was like the usual one or took half
+// of what had built up.
+fn last_cleanup(since: [Step], cleared: Int) -> Day {
+  var day = since[0].from, held = 0
+  for step in since {
+    freed = -step.bytes
+    if freed > 0 and (3 * freed >= cleared or 2 * freed >= held) {
+      day = step.to
+      held = 0
+    } else {
+      held += step.bytes
+    }
+  }
+
+  day
 }
 
 // The steps as they'd have been with no cleanup, whose nights are taken to be like the quietest.

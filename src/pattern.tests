@@ -49,7 +49,7 @@ test "a folder whose cleanup has stopped grows as fast as it fills" {
     only_if(day == 3, old_jump) + if day <= 28 { sawtooth(day, 7, 100) } else { 100 }
   }))
 
-  expect is_near(pattern.rate, 100) and pattern.is_stalled and pattern.rate_since == 28
+  expect is_near(pattern.rate, 100) and pattern.stalled_since == 28 and pattern.rate_since == 28
 }
 
 test "a folder that's cleared at odd times may peak on any day" {

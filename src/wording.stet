@@ -159,8 +159,12 @@ fn amount_cells(kind: Str, bytes: Int) -> List<Text> { ["", kind, exact(bytes), 
 
 fn growth(found: Pattern) -> Text {
   var text = "{signed(pattern.whole_bytes(found.rate))} a day"
-  if found.is_stalled { text.add(", not cleared") }
-  if found.rate_since is some(day) { text.add(" since {date(day)}") }
+  if found.rate_since is some(day)
+      and not (found.stalled_since is some(cleared) and cleared >= day) {
+    text.add(" since {date(day)}")
+  }
+
+  if found.stalled_since is some(day) { text.add(", not cleared since {date(day)}") }
   text
 }
 
