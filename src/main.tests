@@ -1235,3 +1235,98 @@ test "a folder isn't said to have gone uncleared since before its last cleanup" 
     },
   )
 }
+
+test "a folder's total is its change in size, with a row for what moved" with scenarios {
+  with_history(
+    march_2024,
+    30,
+    "1T",
+    night => {
+      episodes = List.filled_by(night + 1, at => {
+        "{5 * gib} {if at == night { "dl" } else { "media/tv" }}/show{at}/episode{at}.mkv"
+      })
+
+      "{500 * gib} films/a.mkv, {20 * gib} media/music/all.flac, {episodes.join(", ")}"
+    },
+    () => {
+      expect run_command("changes tank --in media --top 0").stdout.lines()[..5] == [
+        "tank, in media/, from 2024-03-01 to 2024-03-31",
+        "  kind                  bytes       about  folder",
+        "  moved      +161,061,273,600  +150.0 GiB",
+        "  remainder                 0         0 B",
+        "  total      +161,061,273,600  +150.0 GiB",
+      ]
+    },
+  )
+}
+
+// One folder leaves media/ on the night that ten larger ones are renamed.
+fn crowded_night(night: Int) -> Text {
+  (letter, place) = if night == 0 { ("d", "media") } else { ("e", "old") }
+  renamed = List.filled_by(10, at => "{(20 + at) * gib} a/{letter}{at}/f{at}")
+  "{renamed.join(", ")}, {10 * gib} {place}/x/x.mkv, {10 * gib} media/y/y.mkv"
+}
+
+test "a move counts in a folder's total, though there was no room to note it" with scenarios {
+  with_history(march_2024, 1, "1T", crowded_night, () => {
+    expect run_command("changes tank --in media").stdout == """
+      tank, in media/, from 2024-03-01 to 2024-03-02
+        kind                 bytes      about  folder
+        moved      -10,737,418,240  -10.0 GiB
+        remainder                0        0 B
+        total      -10,737,418,240  -10.0 GiB
+        Other moves aren't listed.
+
+      """
+    expect run_command("changes tank --in media/y").stdout.lines().size == 4
+  })
+}
+
+test "a copy, two cameras and a move are each shown in their own folder" with scenarios {
+  with_history(
+    march_2024,
+    1,
+    "1T",
+    night => {
+      photos = List.filled_by(5, at => "{20 * gib} photos/{at}.jpg").join(", ")
+      "{500 * gib} films/a.mkv, {photos}, {11 * gib} old/notes.txt, "
+        + "10746855424 door/2024-03-01/video.mp4, 10758389760 yard/2024-02-29/video.mp4, "
+        + "10768875520 yard/2024-03-01/video.mp4, "
+        + if night == 0 {
+          "10740563968 door/2024-02-29/video.mp4, {12 * gib} media/x/x.mkv, {15 * gib} media/y/y.mkv"
+        } else {
+          "{photos.replace("photos/", "copy/")}, {64 << 20} photos/new.jpg, "
+            + "10747904000 door/2024-03-02/video.mp4, 10742661120 yard/2024-03-02/video.mp4, "
+            + "{12 * gib} old/x/x.mkv, {17 * gib} media/y/y.mkv"
+        }
+    },
+    () => {
+      expect run_command("changes tank --in photos").stdout == """
+        tank, in photos/, from 2024-03-01 to 2024-03-02
+          kind             bytes      about  folder
+          steady     +67,108,864  +64.0 MiB  photos/  +64.0 MiB a day
+          remainder            0        0 B
+          total      +67,108,864  +64.0 MiB
+
+        """
+      expect run_command("changes tank --in yard").stdout == """
+        tank, in yard/, from 2024-03-01 to 2024-03-02
+          kind                 bytes      about  folder
+          steady     +10,742,661,120  +10.0 GiB  yard/2024-03-02/  +10.0 GiB a day
+          remainder                0        0 B
+          total      +10,742,661,120  +10.0 GiB
+
+        """
+      expect run_command("changes tank --in media --top 1").stdout == """
+        tank, in media/, from 2024-03-01 to 2024-03-02
+          kind                 bytes      about  folder
+          steady      +2,147,483,648   +2.0 GiB  media/y/  +2.0 GiB a day
+          moved      -12,884,901,888  -12.0 GiB
+          remainder                0        0 B
+          total      -10,737,418,240  -10.0 GiB
+          Not growth: media/x/ moved to old/x/ on 2024-03-02 (12.0 GiB).
+
+        """
+    },
+  )
+}
