@@ -14,6 +14,7 @@ pub data Account {
   from: Day,
   to: Day,
   rows: List<Row>,
+  moved: Int = 0,  // What was moved into the folder, less what was moved out.
   remainder: Int,
   total: Int,
 }
@@ -25,7 +26,7 @@ const notable_share = 1000.0
 pub fn account(history: History, start: Size, max_rows: Size) -> Account {
   require start < history.nights.size
   claim result.total == history.nights[history.nights.size - 1].used - history.nights[start].used
-  claim result.rows.sum(row => row.bytes) + result.remainder == result.total
+  claim result.rows.sum(row => row.bytes) + result.remainder == result.total and result.moved == 0
 
   // The remainder is a difference, so it would absorb a mistake in any row. But each row is one of
   // those that add up, and the remainder is just what the others come to.
@@ -50,11 +51,18 @@ pub fn account(history: History, start: Size, max_rows: Size) -> Account {
 
 // The same for one folder that has a track. It's judged as if it were a disk of its own, since its
 // changes may otherwise be part of a pattern that belongs to a folder outside it.
-pub fn account_in(history: History, folder: Str, start: Size, max_rows: Size) -> Account {
+pub fn account_in(
+  history: History,
+  folder: Str,
+  start: Size,
+  max_rows: Size,
+  moved: Int,
+) -> Account {
   require start < history.nights.size and history.tracks.has(folder)
-  claim result.total
-    == history.nights[start + 1..].sum(night => history.change_within(folder, night.day))
-  claim result.rows.sum(row => row.bytes) + result.remainder == result.total
+  claim result.moved == moved
+    and result.total
+      == moved + history.nights[start + 1..].sum(night => history.change_within(folder, night.day))
+  claim result.rows.sum(row => row.bytes) + result.moved + result.remainder == result.total
   claim every row in result.rows { folders.lies_in(row.path, folder) }
   claim if history.of_folder(folder) returns own and ranked_rows(own, start) returns all {
     result.rows.size <= min(all.size, max_rows)
@@ -66,14 +74,15 @@ pub fn account_in(history: History, folder: Str, start: Size, max_rows: Size) ->
 
   inner = history.of_folder(folder)
   rows = most_notable(ranked_rows(inner, start), max_rows)
-  total = inner.change_since(start)
+  written = inner.change_since(start)
   Account {
     folder,
     from: history.nights[start].day,
     to: history.latest().day,
     rows: rows.map(row => Row { ..row, path: folders.join(folder, row.path) }),
-    remainder: total - rows.sum(row => row.bytes),
-    total,
+    moved,
+    remainder: written - rows.sum(row => row.bytes),
+    total: written + moved,
   }
 }
 

@@ -75,14 +75,15 @@ test "what's printed adds up to the true change, whatever happened in between" (
 
 test "a folder that's part of a pattern further up has rows of its own" {
   server = home_server(30)
-  expect wording.account("tank", server, account_in(server.history, "camera/12", 0, 10)) == """
-    tank, in camera/12/, from 1970-01-01 to 1970-01-31
-      kind                bytes     about  folder
-      jump       +2,147,483,648  +2.0 GiB  camera/12/  on 1970-01-13
-      remainder               0       0 B
-      total      +2,147,483,648  +2.0 GiB
+  expect wording.account("tank", server, account_in(server.history, "camera/12", 0, 10, moved: 0))
+    == """
+      tank, in camera/12/, from 1970-01-01 to 1970-01-31
+        kind                bytes     about  folder
+        jump       +2,147,483,648  +2.0 GiB  camera/12/  on 1970-01-13
+        remainder               0       0 B
+        total      +2,147,483,648  +2.0 GiB
 
-    """
+      """
 }
 
 // Each night's file is written in one folder, moved to the other and deleted there a night later.
@@ -100,10 +101,10 @@ fn with_pipeline(inbox: Str, archive: Str) -> History {
 }
 
 test "an archive is only judged with its inbox if both are in the folder" {
-  both = account_in(with_pipeline("cam/inbox", "cam/archive"), "cam", 2, 10)
+  both = account_in(with_pipeline("cam/inbox", "cam/archive"), "cam", 2, 10, moved: 0)
   expect both.rows.map(row => (row.path, row.bytes)) == [("cam/inbox", 20)] and both.total == 20
 
-  archive = account_in(with_pipeline("inbox", "archive"), "archive", 2, 10)
+  archive = account_in(with_pipeline("inbox", "archive"), "archive", 2, 10, moved: 0)
   expect archive.rows.map(row => (row.path, row.bytes)) == [("archive", -10_055)]
 }
 
@@ -119,7 +120,7 @@ test "a folder's printed rows are its own and add up, whatever happened" (
   }
 
   for folder in recorded.history.tracks.keys().filter(path => path != folders.top) {
-    found = account_in(recorded.history, folder, 0, 3)
+    found = account_in(recorded.history, folder, 0, 3, moved: 0)
     printed = wording.account("tank", recorded, found)
     change = recorded.history.changes_within(folder).sum(each => each.bytes)
     rows = printed_bytes(printed, ["steady", "cycle", "jump"])
@@ -137,7 +138,7 @@ test "a move is no folder's growth or loss" (seed: u64, detail: Detail) {
   }
 
   for folder in recorded.history.tracks.keys().filter(path => path != folders.top) {
-    found = account_in(recorded.history, folder, 0, 10)
+    found = account_in(recorded.history, folder, 0, 10, moved: 0)
     expect found.rows.is_empty() and found.total == 0
   }
 }

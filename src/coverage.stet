@@ -8,7 +8,13 @@ import ./snapshot { Snapshot }
 // Returns the night after which all of a folder's changes are in its own tracks, if it has any.
 pub fn whole_since(history: History, snapshot: Snapshot, folder: Str) -> Day? {
   if not history.tracks.has(folder) { return none }
-  work_out(history, folders.totals_within(snapshot.sizes()), folder, is_repeat: false)
+  would_be_whole_since(history, folders.totals_within(snapshot.sizes()), folder)
+}
+
+// The same for any folder, as if it were given a track now. Takes each folder's size with all
+// that's within it.
+pub fn would_be_whole_since(history: History, sizes: Map<Text, Int>, folder: Str) -> Day {
+  work_out(history, sizes, folder, is_repeat: false)
 }
 
 // Notes that night in each track that lacks it. Later on, a folder that was quiet couldn't be told
@@ -27,7 +33,7 @@ pub fn note(edit history: History, snapshot: Snapshot, is_repeat: Bool) {
 }
 
 fn work_out(history: History, sizes: Map<Text, Int>, folder: Str, is_repeat: Bool) -> Day {
-  if history.tracks[folder].coverage.whole_since is some(noted) { return noted }
+  if history.tracks.get(folder)?.coverage.whole_since is some(noted) { return noted }
   if folder == folders.top { return history.nights[0].day }
 
   // It has had a track at least since its first change. One that's noted was brought by a move.

@@ -129,7 +129,7 @@ test "whenever a folder's history is said to be whole, its total is the true cha
         only_if(folders.is_within(paths[at], folder), sizes[at] - by_day[night.day][at])
       })
 
-      found = changes.account_in(recorded.history, folder, start, 100)
+      found = changes.account_in(recorded.history, folder, start, 100, moved: 0)
       expect found.total == gained.sum()
       expect found.rows.all(row => folders.is_within(row.path, folder))
     }

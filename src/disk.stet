@@ -1,4 +1,5 @@
 // All that's known about one disk, and how a night's listing is added to it.
+import bytes { Bytes }
 import ./amounts { ByteCount }
 import ./comparison
 import ./coverage
@@ -6,17 +7,23 @@ import ./days { Day }
 import ./filing
 import ./folders
 import ./history { History, Night }
+import ./ledger { Entry, Ledger }
 import ./listing { Listing }
 import ./moves { Renames }
 import ./snapshot { Snapshot }
 import ./sources
+import ./tally { Tally }
 
 pub data Disk {
   capacity: ByteCount,
   history: History,
   snapshot: Snapshot,
   is_capacity_stated: Bool = false,  // It was given as such, since the free room last was.
+  ledger: Ledger = Ledger {},
 }
+
+// The state saves the ledger apart from the disk, if it fits.
+pub Disk is Bytes { skip ledger }
 
 // How much is kept. A lower level is only used when the state wouldn't fit in its limit.
 pub table Detail | landmarks: Size | tracks: Size | moves_per_night: Size | days: Size {
@@ -65,6 +72,8 @@ pub fn Disk.check_known(self, named: [Text]) {
   }
 }
 
+pub fn Disk.tally_of(self, folder: Str) -> Tally { @ledger.tally_of(@history, @snapshot, folder) }
+
 pub fn Disk.record(edit self, day: Day, listing: Listing) {
   claim if succeeds and listing.unreadable.is_empty() { @used() == listing.bytes }
   claim if (old self).adds_up() { @adds_up() }
@@ -74,17 +83,25 @@ pub fn Disk.record(edit self, day: Day, listing: Listing) {
   found = comparison.compare(@snapshot, listing)
   used = ByteCount.of(found.tonight.bytes()) else fail Problem.too_large
 
+  entry = Entry.of(day, found)
+  earlier = copy @history
   filed = filing.habitual(@history, found.renames)
   @history.rename(@renames_of_sources(found.renames, filed))
   unfiling = filing.ways_back(@history, filed)
   @history.add(Night { day, used, moves: found.moves }, found.changes)
   if not unfiling.targets.is_empty() { @history.rename(unfiling) }
-  @snapshot = take found.tonight
+  before = replace(edit @snapshot, take found.tonight)
   @prune(:full)
   @snapshot.note_branches(listing.folders())
   filing.return_histories(edit @history, @snapshot)
   @history.mark_unread(@snapshot.unreadable)
   coverage.note(edit @history, @snapshot, is_repeat)
+
+  // The first night has nothing to be compared with.
+  if day > earlier.nights[0].day {
+    @ledger.add(earlier, before, entry, @history.tracks.keys(), max_others: Detail.full.tracks)
+    @ledger.prune(@history, max_others: Detail.full.tracks)
+  }
 }
 
 // Takes the room that was left on the latest night.
@@ -129,7 +146,9 @@ pub fn Disk.prune(edit self, detail: Detail) {
   claim if (old self).adds_up() { @adds_up() }
 
   @history.keep_days(detail.days)
+  @ledger.note_crowded(@history, detail.moves_per_night)
   @history.keep_moves(detail.moves_per_night)
   @history.prune(@snapshot.sizes(), detail.tracks)
+  @ledger.prune(@history, max_others: detail.tracks)
   @snapshot.prune(@history.tracks.keys(), detail.landmarks, @used() / landmark_share)
 }

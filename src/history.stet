@@ -124,6 +124,12 @@ pub fn History.changes_within(self, folder: Str) -> List<Change> {
   found
 }
 
+// The nights on which anything changed in a folder, or in the track that it's part of.
+pub fn History.days_changed_at(self, folder: Str) -> Set<Day> {
+  around = @tracks[folders.owner(folder, @tracks)]
+  Set.of(@changes_within(folder).map(change => change.day) + around.changes.keys())
+}
+
 // The nights on which the free room was given.
 pub fn History.readings(self) -> List<Night> {
   @earlier_readings + @nights.filter(night => night.measured_capacity is not none)
@@ -252,7 +258,7 @@ fn Track.absorb(edit self, other: Track) {
   }
 }
 
-fn Track.add(edit self, day: Day, bytes: Int) {
+pub fn Track.add(edit self, day: Day, bytes: Int) {
   edit change = @changes.get_or_insert(day, 0)
   is_masked = change.sign() * bytes.sign() < 0
   change += bytes

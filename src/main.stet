@@ -17,6 +17,7 @@ import ./listing { Listing }
 import ./plan
 import ./state { State }
 import ./steps
+import ./tally { Tally }
 import ./wording
 
 // Records folder sizes each night, and predicts whether each disk will last while you're away.
@@ -229,15 +230,20 @@ fn account(name: Str, recorded: Disk, options: Changes) -> Account {
   recorded.check_known([typed]) catch _ { fail unknown_folder(name, typed) }
   folder = folders.normalize(typed)
   if folder == folders.top { return changes.account(recorded.history, start, options.top) }
-  check_remembered(name, recorded, folder, from: recorded.history.nights[start].day)
-  changes.account_in(recorded.history, folder, start, options.top)
+  from = recorded.history.nights[start].day
+  counted = tally_since(name, recorded, folder, from)
+  written = recorded.ledger.as_written(recorded.history, folder)
+  changes.account_in(written, folder, start, options.top, counted.moved_after(from))
 }
 
-fn check_remembered(name: Str, recorded: Disk, folder: Str, from: Day) {
+// Fails unless all of a folder's changes and moves after this night are known.
+fn tally_since(name: Str, recorded: Disk, folder: Str, from: Day) -> Tally {
   too_little = "too little is remembered about {folder}/ on {name}"
-  since = coverage.whole_since(recorded.history, recorded.snapshot, folder)
+  whole_since = coverage.whole_since(recorded.history, recorded.snapshot, folder)
     else fail Refusal { message: too_little }
-  if since <= from { return }
+  counted = recorded.tally_of(folder)
+  since = max(whole_since, counted.since)
+  if since <= from { return counted }
 
   known_days = recorded.history.latest().day - since
   hint: Text = if known_days > 0 { ". Try --days {known_days}" } else { "" }

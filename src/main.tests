@@ -985,16 +985,19 @@ test "a folder's notes are the moves and unreadable folders that concern it" wit
     () => {
       expect run_command("changes tank --in media").stdout == """
         tank, in media/, from 2024-03-01 to 2024-03-02
-          kind       bytes  about  folder
-          remainder      0    0 B
-          total          0    0 B
+          kind       bytes   about  folder
+          moved       +100  +100 B
+          remainder      0     0 B
+          total       +100  +100 B
           Not growth: inbox/ moved to media/new/ on 2024-03-02 (500 B).
           Not growth: media/old/ moved to attic/ on 2024-03-02 (400 B).
           Couldn't read media/private/. Its last known 300 B is still counted.
 
         """
-      expect run_command("changes tank --in media/new/trip").stdout.lines()[4..]
-        == ["  Not growth: inbox/ moved to media/new/ on 2024-03-02 (500 B)."]
+      expect run_command("changes tank --in media/new/trip").stdout.lines()[4..] == [
+        "  total       +500  +500 B",
+        "  Not growth: inbox/ moved to media/new/ on 2024-03-02 (500 B).",
+      ]
       expect run_command("changes tank --in media/private/deep").stdout.lines()[4..]
         == ["  Couldn't read media/private/. Its last known 300 B is still counted."]
       expect run_command("changes tank --in media/kept").stdout.lines().size == 4

@@ -16,6 +16,27 @@ pub fn Move.concerns(self, folder: Str) -> Bool {
   [@from, @to].any(end => end != folders.top and folders.overlap(end, folder))
 }
 
+// Whether it may have taken bytes into or out of a folder.
+pub fn Move.crosses(self, folder: Str) -> Bool {
+  @concerns(folder) and not (folders.is_within(@from, folder) and folders.is_within(@to, folder))
+}
+
+// Whether it's from or to a folder further up, so that only part of it can be this one's.
+pub fn Move.is_around(self, folder: Str) -> Bool {
+  [@from, @to].any(end => end != folders.top and end != folder and folders.is_within(folder, end))
+}
+
+// Whether a folder is part of what arrived.
+pub fn Move.brings(self, folder: Str) -> Bool {
+  @to != folders.top and folders.is_within(folder, @to)
+}
+
+// What a folder gained by it, unless it's around that folder.
+pub fn Move.bytes_into(self, folder: Str) -> Int {
+  (if folders.is_within(@to, folder) { @bytes } else { 0 })
+    - (if folders.is_within(@from, folder) { @bytes } else { 0 })
+}
+
 // The folders that went somewhere as a whole, and left nothing behind.
 pub data Renames { targets: Map<Text, Text> = Map() }
 

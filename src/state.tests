@@ -90,11 +90,21 @@ test "as much room is set aside for the free room however it was given" {
   expect given.encode().size <= given.size_with_every_reading()
 }
 
-test "coverage is the first thing to go, and takes no room once it has" {
+test "the ledger and coverage are the first things to go, and take no room once they have" {
   var bare = State { ..busy_state(), limit: 1000 }
   bare.disks["tank"].history.forget_coverage()
   bare.limit = bare.size_with_every_reading()
+  bare.forget_ledgers()
   var noted = State { ..busy_state(), limit: bare.limit }
   expect noted != bare
   expect noted.encode_within_limit() == bare.encode() and noted == bare
+}
+
+test "the ledger goes before coverage does, and its quiet folders go first" {
+  var whole = busy_state()
+  whole.disks["tank"].ledger.tallies["7"].moved[3] = 5
+  var tight = State { ..whole, limit: whole.size_with_every_reading() + 1000 }
+  expect decode(tight.encode_within_limit()) == tight
+  expect tight.disks["tank"].history == whole.disks["tank"].history
+  expect tight.disks["tank"].ledger.tallies.keys() == ["7"]
 }

@@ -131,13 +131,17 @@ spec fn shows_row(line: [Text], row: Row) -> Bool {
 }
 
 fn account_cells(changed: Account) -> List<List<Text>> {
-  claim result.size == changed.rows.size + 3
+  claim result.size == changed.rows.size + if changed.moved == 0 { 3 } else { 4 }
   claim every at, row in changed.rows { shows_row(result[at + 1], row) }
+  claim changed.moved == 0
+    or (shows(result[result.size - 3], "moved", changed.moved)
+      and result[result.size - 3].size == 4)
   claim shows(result[result.size - 2], "remainder", changed.remainder)
   claim shows(result[result.size - 1], "total", changed.total)
 
   var lines: List<List<Text>> = [["", "kind", "bytes", "about", "folder"]]
   for row in changed.rows { lines.push(cells(row)) }
+  if changed.moved != 0 { lines.push(amount_cells("moved", changed.moved)) }
   lines.push(amount_cells("remainder", changed.remainder))
   lines.push(amount_cells("total", changed.total))
   lines
@@ -191,7 +195,9 @@ fn move_notes(disk: Disk, changed: Account) -> List<Text> {
       "Not growth: {route} on {date(day)} ({rounded(move.bytes)})."
     })
 
-  first_few(notes, "moves")
+  lacks_some = changed.folder != folders.top
+    and disk.tally_of(changed.folder).lacks_notes(disk.history, changed.folder, changed.from)
+  first_few(notes, "moves", lacks_some)
 }
 
 fn unreadable_notes(disk: Disk, about: Str = folders.top) -> List<Text> {
@@ -207,9 +213,9 @@ fn unreadable_notes(disk: Disk, about: Str = folders.top) -> List<Text> {
   first_few(notes, "unreadable folders")
 }
 
-fn first_few(notes: [Text], subject: Str) -> List<Text> {
+fn first_few(notes: [Text], subject: Str, lacks_some: Bool = false) -> List<Text> {
   var lines = copy notes.first_items(max_listed)
-  if notes.size > max_listed { lines.push("Other {subject} aren't listed.") }
+  if lacks_some or notes.size > max_listed { lines.push("Other {subject} aren't listed.") }
   lines
 }
 
