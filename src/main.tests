@@ -2,6 +2,7 @@
 import codec
 import random
 import server/scenarios { CommandResult, read_file_bytes, run_command, write_file }
+import ./ledger
 import ./samples { listed, only_if, saved_within }
 import ./worlds { File, World }
 
@@ -1430,4 +1431,172 @@ test "whatever is written, deleted or moved, a folder's table adds up to its cha
   (recorded, tales) =
     random_nights(seed, is_mixed, (_, edit saved) => saved = saved_within(4 << 20, saved))
   expect check_folder_accounts(recorded, tales, knows_moved: not is_mixed) >= 8
+}
+
+type Night8 = Int where 0 <= it <= 8
+
+fn check_upgrade(seed: u64, is_mixed: Bool, upgraded_on: Night8) {
+  (recorded, tales) = random_nights(seed, is_mixed, (day, edit saved) => {
+    if day <= upgraded_on { saved.ledger = ledger.missing(saved.history, caps: [10]) }
+  })
+
+  _ = check_folder_accounts(recorded, tales, knows_moved: false)
+}
+
+test "nights that were saved without a ledger give a folder's true change, or are refused" (
+  seed: u64,
+  is_mixed: Bool,
+  upgraded_on: Night8,
+) {
+  check_upgrade(seed, is_mixed, upgraded_on)
+}
+
+test "so do those on which a history was given back, with another folder's" {
+  check_upgrade(1041, false, 6)
+  check_upgrade(2186, true, 8)
+}
+
+type FewTracks = Int where 1 <= it <= 12
+type FewNotes = Int where 0 <= it <= 3
+
+fn check_squeezed(seed: u64, is_mixed: Bool, tracks: FewTracks, notes: FewNotes) {
+  (recorded, tales) = random_nights(seed, is_mixed, (_, edit saved) => {
+    saved.ledger.note_crowded(saved.history, notes)
+    saved.history.keep_moves(notes)
+    saved.history.prune(saved.snapshot.sizes(), tracks)
+    saved.ledger.prune(saved.history, max_others: tracks)
+  })
+
+  _ = check_folder_accounts(recorded, tales, knows_moved: not is_mixed)
+}
+
+test "with little room for histories and notes, a folder's total is still true, or is refused" (
+  seed: u64,
+  is_mixed: Bool,
+  tracks: FewTracks,
+  notes: FewNotes,
+) {
+  check_squeezed(seed, is_mixed, tracks, notes)
+}
+
+test "a folder isn't taken to be new because it holds as much as was once moved in" {
+  check_squeezed(4175, false, 6, 3)
+  check_squeezed(4966, true, 9, 3)
+}
+
+// An earlier version saved these four nights. On the second, media/x/ left amid ten larger moves.
+// On the fourth, 400 bytes came in. media/cam/ gains 10 a night.
+const without_ledger =
+  "98f28c8982f31feeeb624474616e6b84e75e2ea191a5aecb018606072107b368767b3cd72ce181b5b560608161"
+    + "466078244566696c6d7300496d656469612f63616d004161004000456d656469610044612f65390044612f6538"
+    + "0044612f65370044612f65360044612f65350044612f65340044612f65330044612f65320044612f6531004461"
+    + "2f653000436f6c6400456f6c642f7800476d656469612f7900ae02ed82b1c9834414f9acb5b5a102f4a6b5b51b"
+    + "56740d551988131f8c04508804768e511988134566696c6d73834414f9acb5b5a102f4a6b5b51b466e144b1906"
+    + "041f32c66367b7cbf060190604496d656469612f63616d834414f9acb5b5a102f4a6b5b51baffa603c198d031f"
+    + "47ae5a22410a9a4e198d0344612f6539834414f9acb5b5a102f4a6b5b51b02443726198c031fe9d20ff46605ad"
+    + "6b198c0344612f6538834414f9acb5b5a102f4a6b5b51bfa6c51c0198b031fa98ae941d1a3454e198b0344612f"
+    + "6537834414f9acb5b5a102f4a6b5b51ba05815ac198a031f426637fb84c0b59e198a0344612f6536834414f9ac"
+    + "b5b5a102f4a6b5b51bef928fff1989031fdf4741d9c687dee119890344612f6535834414f9acb5b5a102f4a6b5"
+    + "b51b0ca561071988031f31d9de67689b5eda19880344612f6534834414f9acb5b5a102f4a6b5b51b0511757019"
+    + "87031fa2933ad9c0f4d97519870344612f6533834414f9acb5b5a102f4a6b5b51bb3f7a97c1986031f819e69b0"
+    + "6048f5c119860344612f6532834414f9acb5b5a102f4a6b5b51b8832aa321985031f4b806727dcce7830198503"
+    + "44612f6531834414f9acb5b5a102f4a6b5b51b78b290f31984031f35bf4e79b9f13f9c19840344612f65308344"
+    + "14f9acb5b5a102f4a6b5b51b37a833b01990011f65548617046d7060199001476d656469612f79834414f9acb5"
+    + "b5a102f4a6b5b51bea30c42e192c011fbcfaf64e1be148fa192c01456f6c642f78001a000010837aadecd022eb"
+    + "6078244566696c6d7382b01a63ec6060496d656469612f63616d82b01a63ec606619484d0a19494d0a194a4d0a"
+    + "416182b01a63ec60604082b01a63ec6060456d6564696182b01a63ec606044612f653982b01a63ec606044612f"
+    + "653882b01a63ec606044612f653782b01a63ec606044612f653682b01a63ec606044612f653582b01a63ec6060"
+    + "44612f653482b01a63ec606044612f653382b01a63ec606044612f653282b01a63ec606044612f653182b01a63"
+    + "ec606044612f653082b01a63ec6060436f6c6482b01a63ec6060456f6c642f7882b01a63ec6060476d65646961"
+    + "2f7982b01a63ec6060a404c8043407288eb2c519813d60e019474d198b3daa04610ab815b5b555e744612f6539"
+    + "44612f6439198d030144612f653844612f6438198c030144612f653744612f6437198b030144612f653644612f"
+    + "6436198a030144612f653544612f64351989030144612f653444612f64341988030144612f653344612f643319"
+    + "87030144612f653244612f64321986030144612f653144612f64311985030144612f653044612f643019840301"
+    + "e019484d19953d60e019494d199f3da104610ab815b5b555e7476d656469612f7944646c2f7919900101e0194a"
+    + "4d1a00004081f31f61b202027a5b91e019474de019474de019474de019474de019474de019474de019474de019"
+    + "474de019474de019474de019474de019474de019474de019474de019474de019474de019474de019474d"
+
+test "nights from an earlier version are answered for if their notes show what moved"
+    with scenarios {
+  with_tool(() => {
+    write_file(state_file, codec.from_hex(without_ledger) else panic("it's hex"))
+    expect run_command("changes tank").stdout.starts_with("tank, from 2024-03-01 to 2024-03-04\n")
+    expect_refusal(
+      "changes tank --in media",
+      "too little is remembered about media/ on tank before 2024-03-02. Try --days 2",
+    )
+    printed = run_command("changes tank --in media --days 2").stdout
+    expect printed_sum(printed, ["moved"]) == 400 and printed_sum(printed, ["total"]) == 420
+
+    record_in_march(5, "5000\tfilms/a\n1040\tmedia/cam/v\n400\tseen/y/y\n", "")
+    expect run_command("changes tank").stdout.starts_with("tank, from 2024-03-01 to 2024-03-05\n")
+    expect run_command("changes tank --in media").exit_code == 2
+    later = run_command("changes tank --in media --days 3").stdout
+    expect not later.contains("  moved  ") and printed_sum(later, ["total"]) == 30
+  })
+}
+
+test "what a folder had gained before it moved is growth where it was, and not where it went"
+    with scenarios {
+  with_nights(
+    20,
+    day => {
+      "900 home/notes, 800 video/old, {1000 + 10 * day} {if day <= 12 { "home" } else { "video" }}/cam/x"
+    },
+    () => {
+      (folder, grown, moved) =
+        each(("home", 110, -1120), ("video", 80, 1120), ("video/cam", 80, 1120))
+      printed = run_command("changes tank --in {folder}").stdout
+      expect printed_sum(printed, ["steady"]) == grown and printed_sum(printed, ["moved"]) == moved
+      expect printed_sum(printed, ["total"]) == grown + moved
+    },
+  )
+}
+
+test "a folder that's moved within the one that's asked about keeps its one row" with scenarios {
+  with_nights(
+    20,
+    day => "{1000 + 10 * day} home/{if day <= 12 { "cam" } else { "door" }}/x",
+    () => {
+      expect run_command("changes tank --in home").stdout.lines()[2..5] == [
+        "  steady      +190  +190 B  home/door/  +10 B a day",
+        "  remainder      0     0 B",
+        "  total       +190  +190 B",
+      ]
+    },
+  )
+}
+
+test "a move of a folder that's too small to remember counts, and is said to have no note"
+    with scenarios {
+  with_nights(
+    2,
+    day => {
+      "{80 * gib} films/a, {80 * gib} media/b, 700 {if day == 1 { "films" } else { "media" }}/subs/c"
+    },
+    () => {
+      printed = run_command("changes tank --in media").stdout
+      expect printed_sum(printed, ["moved"]) == 700 and printed_sum(printed, ["total"]) == 700
+      expect printed.ends_with("  Other moves aren't listed.\n")
+    },
+  )
+}
+
+test "a folder that's filled by many small moves is answered for from before it had a history"
+    with scenarios {
+  with_nights(
+    9,
+    day => {
+      clips = List.filled_by(
+        240,
+        at => "{20 << 20} {if at < 30 * (day - 1) { "media" } else { "dl" }}/{at}/{at}.mp4",
+      )
+      "{200 * gib} films/a, 9000000 media/index, 9000000 dl/index, {clips.join(", ")}"
+    },
+    () => {
+      printed = run_command("changes tank --in media").stdout
+      expect printed_sum(printed, ["moved"]) == 4800 << 20
+        and printed_sum(printed, ["total"]) == 4800 << 20
+    },
+  )
 }
