@@ -28,6 +28,8 @@ grep -q 'music/ moved to audio/' out
 if grep -qE '^  (steady|cycle|jump) ' out; then exit 1; fi
 
 "$PROGRAM" --state state changes tank --in tunes > out
-grep -qE 'total +0 ' out
+grep -qE 'moved +\+4,500,423,000,000 ' out
+grep -qE 'total +\+4,500,423,000,000 ' out
+if grep -qE '^  (steady|cycle|jump) ' out; then exit 1; fi
 grep -q 'audio/ moved to tunes/' out
 if grep -q 'music/' out; then exit 1; fi
