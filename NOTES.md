@@ -1,16 +1,15 @@
 # Notes
 
 ## Open questions
-- **Should the total of `changes --in` count what was moved into or out of the folder?** It doesn't, since a move is never growth, and the move is noted under the table. So after a move, the total isn't the difference between the folder's two sizes.
-- **Should `changes --in` refuse a folder that holds some that are too small to remember one by one?** It answers, since nearly every large folder does. What those gain can be taken as moved from small ones elsewhere, as it is for the whole disk, and the folder's total is then off by that much.
+- **Should `changes --in` refuse a folder that holds some that are too small to remember one by one?** It answers, since nearly every large folder does. What those gain can be taken as moved from small ones elsewhere, as it is for the whole disk, and is then in the `moved` row. For nights without the folder's tally, or before it had a history, its total can be off by that much.
 
 ## Rules that must always hold
-1. The changes that I'm shown, with the remainder, add up to the exact change in bytes. With `--in`, that's the folder's change, apart from moves.
+1. The changes that I'm shown, with the remainder, add up to the exact change in bytes. With `--in`, that's the difference between the folder's sizes on the two nights.
 2. A folder that I move within one disk never counts as growth.
 3. A folder that couldn't be read never counts as freed space, even if I tell `plan` to delete it.
 4. The saved state is never larger than its limit.
 5. I'm never told that a disk will last if its forecast peaks reach capacity while I'm away.
-6. A bad listing, a crash or two runs at once never cost me the nights that I've recorded.
+6. A bad listing, a crash or two runs at once never cost me the nights that I've recorded. Nor does a new version: a state that's already saved still opens, with all of its nights.
 7. If the free room that I give keeps falling, at a steady pace that uses it up before I'm back, I'm never told that the disk will last. The exception is a known cycle, whose room has come back twice, and would outlast its longest fall so far. `plan` first allows for the bytes that my steps free and the growth that they stop.
 8. Room that's lost or gained outside the listing never makes the forecast more hopeful than it is for the same listings with only the latest `--free`.
 9. I'm never told that a disk will last if that depends on a folder that's reported as cleared at irregular times being cleared again.
@@ -63,8 +62,10 @@ A listing has only names and sizes, so some events look alike. Rules 2 and 3 are
 - In the doubt about falling free room, the growth that a step stops is what its folders gained between the same readings. The fall is only slowed by the least that they gained, and is faster if they were shrinking.
 - In the doubt about irregular cleanups, a paused folder is supposed to go uncleared until today.
 - The amount to free is rounded up in its last digit, but the pauses are chosen and ranked by exact bytes. A folder is only offered if it's expected to rise before I'm back, apart from any folders within it that have patterns of their own.
-- `changes --in` judges the folder as if it were a disk of its own, so a row's kind may differ from the whole disk's table. What isn't traced to a folder within it is charged to the folder itself. A history that a folder took along when it moved counts at its new path.
-- Its notes are the moves and unreadable folders that are at, within or around the folder. Moving the files at the top of a disk doesn't concern any folder.
+- `changes --in` judges the folder as if it were a disk of its own, so a row's kind may differ from the whole disk's table. What isn't traced to a folder within it is charged to the folder itself. A history that a folder took along counts at its new path if it moved within the folder, and otherwise where it was written. On nights that have both kinds, it all counts where it was written.
+- Its notes are the moves and unreadable folders that are at, within or around the folder. Moving the files at the top of a disk doesn't concern any folder. It says "Other moves aren't listed." if over five concern it, if one was crowded out of its night's notes, or if bytes were moved in or out on a night with no note of that.
 - It refuses a folder that has no history, or whose changes in those days may be in the history of a folder around it. Those are the nights before its own began on which the outer one changed. If the folder was new, only the nights on which the outer one lost something count. A night on which a gain hid a loss there counts too, and so do all before it.
 - When each history began is saved only if it fits in the limit at no other cost. Where it wasn't saved, a history is taken to have begun with its first change, and a night on which the outer one came out even or ahead is taken to have lost nothing.
+- What's written and moved is tallied each night for every folder with a history, and for the 400 others into or out of which the most was moved. The tallies are only saved in room that's left after all else. Those with no moves go first.
+- Nights without a tally are worked out from the notes of moves. They're refused up to the last night that may have lost a note, which is one with ten, or with 1, 2, 3 or 5 if a state with no record of that takes over a quarter of its limit. They're also refused up to a move that was around the folder, or that went in or out and may have lost bytes or taken a history along. A folder that moved and turned unreadable at once has no note, and is missed on such nights.
 - `--in` with no disk's name is refused even for `/`.

@@ -1,5 +1,7 @@
 # Reviews
 
+Bugs 1 to 6 below have since been fixed, and 7 to 9 haven't.
+
 ## 2027-01-09, at 1d057af
 Three bugs were found. Every case is a disk named `tank`, with one `record` a night from 2024-03-01, which is night 0. Commands are run on the last night, and G is GiB.
 
