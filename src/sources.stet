@@ -223,7 +223,10 @@ fn divide(history: History) -> Map<Text, Part> {
   // What kept a folder from being taken out may be taken out after it.
   loop {
     before = division.parts.size
-    waiting = waiting.filter(path => not division.settle(history, path))
+    for path in replace(edit waiting, []) {
+      if not division.settle(history, path) { waiting.push(path) }
+    }
+
     if division.parts.size == before { break }
   }
 
