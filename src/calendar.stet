@@ -72,10 +72,17 @@ fn sightings_by(steps: [Step], changes: [F64], needed: Int) -> List<Sighting> {
   events = runs(changes.map(change => change > 0.0 and likeness * change >= typical))
     .map(run => steps[run[0]])
 
+  candidates = events.last_items(2).flat_map(event => {
+    List.filled_by(event.days(), back => occasions_on(event.to - back)).flat_map(all => all)
+  })
+
   var found = List<Sighting>()
-  for occasion in Set.of(events.last_items(2).flat_map(event => occasions_on(event.to))) {
+  for occasion in Set.of(candidates) {
     kept = events.filter(event => occasion.falls_in(event))
-    if kept.size < needed { continue }
+
+    // If nights were missed, two have to have been seen as long after it, or any day would fit.
+    delays = Set.of(kept.map(event => occasion.days_before(event.to)))
+    if kept.size < needed or delays.size == kept.size { continue }
     skipped = List.filled_by(steps.size, at => at).count(at => {
       changes[at] <= 0.0 and steps[at].days() == 1 and occasion.falls_in(steps[at])
     })

@@ -364,8 +364,10 @@ fn levels_of(steps: [Step], extra: fn(Int) -> F64) -> List<Level> {
 // Peaks may grow while troughs don't, and it's the peaks that fill a disk.
 fn growth_rate(levels: [Level], rhythm: Rhythm, clears: [Int]) -> F64 {
   overall = slope_within_phases(levels, rhythm)
-  if clears.size < min_recurrences { return overall }
-  of_peaks = median_slope(clears.map(at => comparable_peak(levels[..at + 1], rhythm)))
+  var peaks = clears.map(at => comparable_peak(levels[..at + 1], rhythm))
+  peaks.dedup_by(peak => peak.day)
+  if peaks.size < min_recurrences { return overall }
+  of_peaks = median_slope(peaks)
 
   // A few peaks that are close together can fall far faster than the folder ever has.
   if rhythm == nightly { return max(of_peaks, min(overall, 0.0)) }

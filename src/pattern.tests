@@ -241,3 +241,56 @@ test "a job that runs every 28 days is forecast as such, once the calendar can't
   found = errors(work, first, 124, growth, day => (day + offset) % 28 == 0)
   expect found.all(error => error.abs() <= 10)
 }
+
+// Gains 1,000 a day, and is emptied on its weekday and by hand. Only some nights are recorded.
+fn disturbed(
+  weekday: Weekday,
+  first: Day,
+  by_hand: [Int],
+  is_recorded: fn(Int) -> Bool,
+) -> List<Step> {
+  var steps = List<Step>(), from = first, held = 0, seen = 0
+  for night in 1..124 {
+    held = if weekday.is_on(first + night) or by_hand.has(night) { 0 } else { held + 1000 }
+    if night < 123 and not is_recorded(night) { continue }
+    steps.push(Step { from, to: first + night, bytes: held - seen })
+    from = first + night
+    seen = held
+  }
+
+  steps
+}
+
+type Night = Int where 1 <= it < 124
+type Nights = List<Night> where it.size <= 3
+
+test "a job on a weekday of the month has a forecast, whatever is emptied or missed" (
+  weekday: Weekday,
+  first: Start,
+  by_hand: Nights,
+  interval: Length,
+  is_missed: Bool,
+) {
+  pattern = fit(disturbed(weekday, first, by_hand, night => (night % interval == 0) != is_missed))
+  expect pattern.rise(pattern.last_day + 1).abs() < F64.infinity()
+}
+
+test "so has one that's emptied by hand in its fifth week, or is seldom recorded" {
+  first_sunday = Weekday { number: 7, week: 1 }
+  (by_hand, interval) = each((each(28..37), 1), (0, each(2..40)))
+  pattern = fit(disturbed(first_sunday, 19_783, [by_hand], night => night % interval == 0))
+  expect pattern.rise(pattern.last_day + 1).abs() < F64.infinity()
+}
+
+test "a long round is foreseen though the job's weekday is never recorded" {
+  (week, first) = (each(1..=5), 19_783 + 7 * each(0..52))
+  sunday = Weekday { number: 7, week }
+  steps = disturbed(sunday, first, [], night => days.date(first + night).weekday() <= 5)
+  pattern = fit(steps)
+  var rise = 0
+  while not sunday.is_on(pattern.last_day + rise + 1) { rise += 1 }
+  highest = List.filled_by(rise + 1, ahead => pattern.rise(pattern.last_day + ahead))
+
+  // The last two days of each round are never seen.
+  expect ranked(highest, percent: 100) >= F64(1000 * (rise - 1)) - 10.0
+}

@@ -180,6 +180,13 @@ fn usual_changes(rhythm: Rhythm, steps: [Step]) -> List<F64> {
   var exact = List.filled(rhythm.length(), List<F64>()), spread = copy exact
   for step in steps {
     edit samples = if step.days() == 1 { exact } else { spread }
+
+    // But a monthly job's change is put down to its own day.
+    if rhythm is :on(occasion) and occasion.falls_in(step) {
+      samples[0].push(step.per_day())
+      continue
+    }
+
     for day in step.from + 1..=step.to { samples[rhythm.phase(day)].push(step.per_day()) }
   }
 
