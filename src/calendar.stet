@@ -40,6 +40,9 @@ pub fn Occasion.days_before(self, day: Day) -> Int {
   day - @within(first - previous, previous)
 }
 
+// The length of the latest round that has ended by this day.
+pub fn Occasion.round_until(self, day: Day) -> Int { @days_before(day - @days_before(day) - 1) + 1 }
+
 pub fn Occasion.falls_in(self, step: Step) -> Bool { @days_before(step.to) < step.days() }
 
 fn occasions_on(day: Day) -> List<Occasion> {

@@ -419,14 +419,19 @@ fn crests(recent: [Level], rhythm: Rhythm) -> List<F64> {
   by_phase = recent.group_by(level => rhythm.phase(level.day))
   var found = List<F64>()
   for phase in 0..rhythm.length() {
-    if not by_phase.has(phase) and rhythm is :on(_) and phase >= rhythm.shortest_length() {
-      // A round that's longer than any so far goes on filling as it did in the weeks before.
-      weekly = min(found[phase - 7] - found[phase - 14], found[phase - 14] - found[phase - 21])
-      found.push(max(found[phase - 7] + weekly, found[phase - 1]))
-    } else {
-      alike = if by_phase.get(phase) is some(seen) { seen[..] } else { recent }
-      found.push(ranked(alike.map(level => level.bytes), percent: 100))
+    alike = if by_phase.get(phase) is some(seen) { seen[..] } else { recent }
+    crest = ranked(alike.map(level => level.bytes), percent: 100)
+    if rhythm is not :on(_) or phase < rhythm.shortest_length() {
+      found.push(crest)
+      continue
     }
+
+    // Long rounds are few, and the last may have been cut short. So the next is taken to go on
+    // filling as it did in the weeks before.
+    weekly = min(found[phase - 7] - found[phase - 14], found[phase - 14] - found[phase - 21])
+    found.push(
+      max(found[phase - 7] + weekly, if by_phase.has(phase) { crest } else { found[phase - 1] })
+    )
   }
 
   found

@@ -294,3 +294,23 @@ test "a long round is foreseen though the job's weekday is never recorded" {
   // The last two days of each round are never seen.
   expect ranked(highest, percent: 100) >= F64(1000 * (rise - 1)) - 10.0
 }
+
+fn expect_round_foreseen(weekday: Weekday, first: Day, by_hand: [Int]) {
+  pattern = fit(disturbed(weekday, first, by_hand, _ => true))
+  var days_left = 0
+  while not weekday.is_on(pattern.last_day + days_left + 1) { days_left += 1 }
+  highest = List.filled_by(days_left + 1, ahead => pattern.rise(pattern.last_day + ahead))
+  expect ranked(highest, percent: 100) >= F64(1000 * days_left) - 10.0
+}
+
+test "a long round is foreseen though the job began in the middle of one" (
+  weekday: Weekday,
+  first: Start,
+) {
+  expect_round_foreseen(weekday, first, by_hand: [])
+}
+
+test "it's also foreseen if the last long one was emptied by hand" {
+  // The history begins on a first Sunday, and its long round is from night 56 to night 91.
+  expect_round_foreseen(Weekday { number: 7, week: 1 }, 19_820, by_hand: [each(57..91)])
+}

@@ -1,6 +1,7 @@
 // Finds what a folder does on an ordinary night, and the one-time jumps that stand out from that.
 import ./calendar { Occasion }
 import ./days { Day }
+import ./pattern
 
 // The change between two nights on which a folder was read.
 pub data Step { from: Day, to: Day, bytes: Int } where from < to
@@ -153,13 +154,14 @@ fn Routine.misses_clears(self, steps: [Step]) -> Bool {
 
 fn routine_with(rhythm: Rhythm, steps: [Step]) -> Routine {
   if steps.is_empty() { return Routine { rhythm, surprises: [], is_jump: [] } }
-  usual = usual_changes(rhythm, steps)
-  surprises = steps.map(step => {
-    // The rounds differ in length, so a cleanup frees however much there is.
-    if rhythm is :on(occasion) and usual[0] < 0.0 and step.bytes < 0 and occasion.falls_in(step) {
-      return 0.0
-    }
+  evened: List<Step> = if rhythm is :on(occasion) {
+    with_even_rounds(occasion, steps)
+  } else {
+    steps
+  }
 
+  usual = usual_changes(rhythm, evened)
+  surprises = evened.map(step => {
     var surprise = F64(step.bytes)
     for day in step.from + 1..=step.to { surprise -= usual[rhythm.phase(day)] }
     surprise.round()
@@ -174,6 +176,16 @@ fn routine_with(rhythm: Rhythm, steps: [Step]) -> Routine {
   Routine { rhythm, surprises, is_jump }
 }
 
+// A cleanup frees more after a longer round. Returns the steps with each as if after four weeks.
+fn with_even_rounds(occasion: Occasion, steps: [Step]) -> List<Step> {
+  usual = usual_changes(:on(occasion), steps)
+  steps.map(step => {
+    if usual[0] >= 0.0 or not occasion.falls_in(step) { return step }
+    extra = usual[shortest_month..occasion.round_until(step.to)].sum()
+    Step { ..step, bytes: step.bytes + pattern.whole_bytes(extra) }
+  })
+}
+
 // Returns the median change for each phase. If nights were missed, nobody knows on which of them a
 // change came, so such a step is only used for a phase that has nothing better.
 fn usual_changes(rhythm: Rhythm, steps: [Step]) -> List<F64> {
@@ -183,7 +195,7 @@ fn usual_changes(rhythm: Rhythm, steps: [Step]) -> List<F64> {
 
     // But a monthly job's change is put down to its own day.
     if rhythm is :on(occasion) and occasion.falls_in(step) {
-      samples[0].push(step.per_day())
+      samples[0].push(F64(step.bytes))
       continue
     }
 
