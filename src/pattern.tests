@@ -314,3 +314,9 @@ test "it's also foreseen if the last long one was emptied by hand" {
   // The history begins on a first Sunday, and its long round is from night 56 to night 91.
   expect_round_foreseen(Weekday { number: 7, week: 1 }, 19_820, by_hand: [each(57..91)])
 }
+
+test "growth in a long round doesn't make its cleanup look like a surge" {
+  third_sunday = Weekday { number: 7, week: 3 }
+  found = errors(:clears, 20_470, 93, each(1, 300), day => third_sunday.is_on(day))
+  expect found.all(error => error.abs() <= 10)
+}

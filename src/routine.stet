@@ -157,7 +157,7 @@ fn routine_with(rhythm: Rhythm, steps: [Step]) -> Routine {
   evened: List<Step> = if rhythm is :on(occasion) {
     with_even_rounds(occasion, steps)
   } else {
-    steps
+    copy steps
   }
 
   usual = usual_changes(rhythm, evened)
@@ -179,9 +179,17 @@ fn routine_with(rhythm: Rhythm, steps: [Step]) -> Routine {
 // A cleanup frees more after a longer round. Returns the steps with each as if after four weeks.
 fn with_even_rounds(occasion: Occasion, steps: [Step]) -> List<Step> {
   usual = usual_changes(:on(occasion), steps)
+
+  // What a whole round gains is growth, which no cleanup frees.
+  cleanups = List.filled_by(steps.size, at => at).filter(at => occasion.falls_in(steps[at]))
+  growth = median_toward(0.0, List.filled_by(cleanups.size - 1, at => {
+    round = steps[cleanups[at] + 1..cleanups[at + 1] + 1]
+    F64(round.sum(step => step.bytes)) / F64(span(round))
+  }))
+
   steps.map(step => {
     if usual[0] >= 0.0 or not occasion.falls_in(step) { return step }
-    extra = usual[shortest_month..occasion.round_until(step.to)].sum()
+    extra = usual[shortest_month..occasion.round_until(step.to)].sum(gain => gain - growth)
     Step { ..step, bytes: step.bytes + pattern.whole_bytes(extra) }
   })
 }
