@@ -245,24 +245,26 @@ fn Division.series_within(self, history: History, path: Str) -> Series {
   }))
 }
 
-// Makes a folder a source if it has a routine, and what it leaves behind is no harder to explain
-// without it. Returns false if it's worth trying again later.
+// Takes a folder out if what it leaves behind is no harder to explain without it. It's then a
+// source if it has a routine. Returns false if it's worth trying again later.
 fn Division.settle(edit self, history: History, path: Str) -> Bool {
   series = @series_within(history, path)
+  if series.all(bytes => bytes == 0) { return true }
   own = pattern_of(history, path, series) else return true
   routine_bytes =
     own.splits.sum(split => F64((split.steady + split.cycle).abs())) + F64(own.often_deleted())
 
   owner = folders.owner(path, @parts)
   around = @parts[owner]
-  if routine_bytes == 0.0 and not are_surprises(steps_of(history, owner, series), around.usual) {
-    return true
-  }
-
   rest = Part.of(history, owner, List.filled_by(series.size, at => around.series[at] - series[at]))
+  fits = rest.usual.misfit() - around.usual.misfit() <= tolerance * routine_bytes
   if routine_bytes == 0.0 {
+    if not fits and not are_surprises(steps_of(history, owner, series), around.usual) {
+      return true
+    }
+
     @set_aside.add(path)
-  } else if rest.usual.misfit() - around.usual.misfit() > tolerance * routine_bytes {
+  } else if not fits {
     return false
   }
 

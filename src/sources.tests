@@ -172,3 +172,29 @@ test "a one-time change in one folder leaves every other folder's pattern as it 
   expect patterns[1].map(source => source.path) == patterns[0].map(source => source.path)
   expect patterns[1] == patterns[0]
 }
+
+test "a jump on a date that has only come once isn't taken for part of a monthly cycle beside it" {
+  dump = Job.monthly_dump(6)
+  made = history_of(64, day => [
+    ("dumps", 100 * (dump.level(day) - dump.level(day - 1))),
+    ("log", 100),
+    ("films", only_if(day == 30, 1000)),
+  ])
+
+  expect rates(made) == "dumps 0, log 100"
+}
+
+test "a deletion is set aside though the cycles around it happen to fit better with it" {
+  made = history_of(87, day => {
+    monthly = Job.monthly.level(day) - Job.monthly.level(day - 1)
+    weekly = Job.weekly_dump(12).level(day) - Job.weekly_dump(12).level(day - 1)
+    [
+      ("a", 500 * monthly),
+      ("b", 200 * weekly),
+      ("c", 300 * monthly),
+      ("d", only_if(day == 9, -12_000)),
+    ]
+  })
+
+  expect find(made).map(source => source.path).sorted() == ["", "a", "b", "c"]
+}
