@@ -1,8 +1,5 @@
 # Notes
 
-## Open questions
-- **Should `changes --in` refuse a folder that holds some that are too small to remember one by one?** It answers, since nearly every large folder does. What those gain can be taken as moved from small ones elsewhere, as it is for the whole disk, and is then in the `moved` row. For nights without the folder's tally, or before it had a history, its total can be off by that much.
-
 ## Rules that must always hold
 1. The changes that I'm shown, with the remainder, add up to the exact change in bytes. With `--in`, that's the difference between the folder's sizes on the two nights.
 2. A folder that I move within one disk never counts as growth.
@@ -68,4 +65,5 @@ A listing has only names and sizes, so some events look alike. Rules 2 and 3 are
 - When each history began is saved only if it fits in the limit at no other cost. Where it wasn't saved, a history is taken to have begun with its first change, and a night on which the outer one came out even or ahead is taken to have lost nothing.
 - What's written and moved is tallied each night for every folder with a history, and for the 400 others into or out of which the most was moved. The tallies are only saved in room that's left after all else. Those with no moves go first.
 - Nights without a tally are worked out from the notes of moves. They're refused up to the last night that may have lost a note, which is one with ten, or with 1, 2, 3 or 5 if a state with no record of that takes over a quarter of its limit. They're also refused up to a move that was around the folder, or that went in or out and may have lost bytes or taken a history along. A folder that moved and turned unreadable at once has no note, and is missed on such nights.
+- `--in` answers for a folder that holds some that are too small to remember, since nearly every large folder does.
 - `--in` with no disk's name is refused even for `/`.
