@@ -1600,3 +1600,40 @@ test "a folder that's filled by many small moves is answered for from before it 
     },
   )
 }
+
+test "a night can be recorded twice, beside another disk that's then forgotten" with scenarios {
+  usb = """
+    usb may or may not last until 2024-03-23: it has 2 of the 8 nights needed.
+      6.0 GiB of 100.0 GiB was in use on 2024-03-02.
+      Its highest peak while you're away is expected to be 27.0 GiB.
+      Its peaks reach capacity on 2024-06-04.
+      What's added by 2024-06-04:
+        +94.0 GiB  music/  +1.0 GiB a day
+
+    """
+  tank = """
+    tank will NOT last until 2024-03-23.
+      100.0 GiB of 100.0 GiB was in use on 2024-03-02.
+      It's already full.
+
+    """
+
+  with_no_disks(() => {
+    for (day, music, options) in [(1, 1, "--capacity 100G"), (2, 9, ""), (2, 2, "")] {
+      entries = "{4 * gib}\tfilms/a\nb.mkv\u{0}{music * gib}\tmusic/c.flac\u{0}"
+      expect run_command("--date 2024-03-0{day} record usb --null {options}", input: entries)
+        == CommandResult {}
+    }
+
+    expect_refusal(
+      "--date 2024-03-02 record usb",
+      "entry 2 of the listing: expected a size in bytes, a tab and a path",
+      input: "12\tmusic/c.flac\nno size here\n",
+    )
+    record_in_march(2, "{100 * gib}\tfilms/a.mkv\n", "--free 0")
+    expect run_command("--date 2024-03-02 report")
+      == CommandResult { exit_code: 1, stdout: "{tank}\n{usb}" }
+    expect run_command("--date 2024-03-02 forget tank") == CommandResult {}
+    expect run_command("--date 2024-03-02 report") == CommandResult { exit_code: 3, stdout: usb }
+  })
+}
