@@ -1,4 +1,5 @@
-// Accounts for the change in a disk's size over its latest nights.
+// Accounts for the change in a disk's size over its latest nights. folder_account.stet does the
+// same for one folder.
 import ./days { Day }
 import ./folders
 import ./history { History }
@@ -17,6 +18,7 @@ pub data Account {
   moved: Int = 0,  // What was moved into the folder, less what was moved out.
   remainder: Int,
   total: Int,
+  lacks_notes: Bool = false,  // Some move that concerned the folder has no note.
 }
 
 // A row with less than a thousandth of the largest one's weight goes in the remainder.
@@ -49,45 +51,8 @@ pub fn account(history: History, start: Size, max_rows: Size) -> Account {
   }
 }
 
-// The same for one folder that has a track. It's judged as if it were a disk of its own, since its
-// changes may otherwise be part of a pattern that belongs to a folder outside it.
-pub fn account_in(
-  history: History,
-  folder: Str,
-  start: Size,
-  max_rows: Size,
-  moved: Int,
-) -> Account {
-  require start < history.nights.size and history.tracks.has(folder)
-  claim result.moved == moved
-    and result.total
-      == moved + history.nights[start + 1..].sum(night => history.change_within(folder, night.day))
-  claim result.rows.sum(row => row.bytes) + result.moved + result.remainder == result.total
-  claim every row in result.rows { folders.lies_in(row.path, folder) }
-  claim if history.of_folder(folder) returns own and ranked_rows(own, start) returns all {
-    result.rows.size <= min(all.size, max_rows)
-      and (every at, row in result.rows { row.bytes == all[at].bytes })
-      and if own.can_compare_with(start) {
-        result.remainder == all[result.rows.size..].sum(row => row.bytes)
-      }
-  }
-
-  inner = history.of_folder(folder)
-  rows = most_notable(ranked_rows(inner, start), max_rows)
-  written = inner.change_since(start)
-  Account {
-    folder,
-    from: history.nights[start].day,
-    to: history.latest().day,
-    rows: rows.map(row => Row { ..row, path: folders.join(folder, row.path) }),
-    moved,
-    remainder: written - rows.sum(row => row.bytes),
-    total: written + moved,
-  }
-}
-
 // Returns the rows of every source, the weightiest first.
-fn ranked_rows(history: History, start: Size) -> List<Row> {
+pub fn ranked_rows(history: History, start: Size) -> List<Row> {
   require start < history.nights.size
   claim if history.adds_up() and history.can_compare_with(start) {
     result.sum(row => row.bytes)
@@ -159,7 +124,7 @@ fn rows_of(source: Source, history: History, from: Day) -> List<Row> {
   rows
 }
 
-fn most_notable(ranked: [Row], max_rows: Size) -> List<Row> {
+pub fn most_notable(ranked: [Row], max_rows: Size) -> List<Row> {
   claim result.size <= min(max_rows, ranked.size) and identical(result, ranked[..result.size])
 
   first = ranked.first_items(max_rows)

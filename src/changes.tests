@@ -1,6 +1,6 @@
 import random
 import ./disk { Detail }
-import ./samples { disk_with, home_server, listed }
+import ./samples { disk_with, home_server, listed, printed_bytes }
 import ./wording
 import ./worlds { World }
 
@@ -41,15 +41,6 @@ test "before any row is left out, there's no remainder" (seed: u64) {
   expect rows.sum(row => row.bytes) == recorded.used() - first.used
 }
 
-// Reads the column of exact bytes back from the lines of a printed account that have these kinds.
-fn printed_bytes(printed: Str, kinds: [Str]) -> List<Int> {
-  printed.lines().filter_map(line => {
-    words = line.words().list()
-    if not kinds.has(words[0]) { return none }
-    words[1].replace(",", "").to_int()
-  })
-}
-
 test "what's printed adds up to the true change, whatever happened in between" (
   seed: u64,
   detail: Detail,
@@ -71,74 +62,4 @@ test "what's printed adds up to the true change, whatever happened in between" (
   expect rows == found.rows.map(row => row.bytes)
   expect printed_bytes(printed, ["remainder", "total"]) == [change - rows.sum(), change]
   expect ranked_rows(recorded.history, 0).sum(row => row.bytes) == change
-}
-
-test "a folder that's part of a pattern further up has rows of its own" {
-  server = home_server(30)
-  expect wording.account("tank", server, account_in(server.history, "camera/12", 0, 10, moved: 0))
-    == """
-      tank, in camera/12/, from 1970-01-01 to 1970-01-31
-        kind                bytes     about  folder
-        jump       +2,147,483,648  +2.0 GiB  camera/12/  on 1970-01-13
-        remainder               0       0 B
-        total      +2,147,483,648  +2.0 GiB
-
-      """
-}
-
-// Each night's file is written in one folder, moved to the other and deleted there a night later.
-fn with_pipeline(inbox: Str, archive: Str) -> History {
-  var recorded = disk_with(listed("1000 {inbox}/0/file0, 5000 kept/x"))
-  for day in 1..=12 {
-    written = "{1000 + day} {inbox}/{day}/file{day}"
-    recorded.record(
-      day,
-      listed("{written}, {999 + day} {archive}/{day}/file{day - 1}, 5000 kept/x"),
-    )
-  }
-
-  recorded.history
-}
-
-test "an archive is only judged with its inbox if both are in the folder" {
-  both = account_in(with_pipeline("cam/inbox", "cam/archive"), "cam", 2, 10, moved: 0)
-  expect both.rows.map(row => (row.path, row.bytes)) == [("cam/inbox", 20)] and both.total == 20
-
-  archive = account_in(with_pipeline("inbox", "archive"), "archive", 2, 10, moved: 0)
-  expect archive.rows.map(row => (row.path, row.bytes)) == [("archive", -10_055)]
-}
-
-test "a folder's printed rows are its own and add up, whatever happened" (
-  seed: u64,
-  detail: Detail,
-) {
-  var world = World(seed), recorded = disk_with(world.listing())
-  for day in 1..=10 {
-    for _ in 0..world.rng.below(8) { world.change_anything() }
-    recorded.record(day, world.listing())
-    recorded.prune(detail)
-  }
-
-  for folder in recorded.history.tracks.keys().filter(path => path != folders.top) {
-    found = account_in(recorded.history, folder, 0, 3, moved: 0)
-    printed = wording.account("tank", recorded, found)
-    change = recorded.history.changes_within(folder).sum(each => each.bytes)
-    rows = printed_bytes(printed, ["steady", "cycle", "jump"])
-    expect printed_bytes(printed, ["remainder", "total"]) == [change - rows.sum(), change]
-    expect printed.lines()[2..2 + rows.size].all(line => line.contains("  {folder}/"))
-  }
-}
-
-test "a move is no folder's growth or loss" (seed: u64, detail: Detail) {
-  var world = World(seed), recorded = disk_with(world.listing())
-  for day in 1..=5 {
-    _ = world.move()
-    recorded.record(day, world.listing())
-    recorded.prune(detail)
-  }
-
-  for folder in recorded.history.tracks.keys().filter(path => path != folders.top) {
-    found = account_in(recorded.history, folder, 0, 10, moved: 0)
-    expect found.rows.is_empty() and found.total == 0
-  }
 }

@@ -1,10 +1,8 @@
-import random
-import ./changes
 import ./disk { Disk }
 import ./samples { disk_with, listed, only_if }
 
 // Beside these films, a folder gets a track when it changes by more than 100,000 bytes.
-const films = "10000000000 films/all"
+pub const films = "10000000000 films/all"
 
 fn disk_of(last_day: Int, entries: fn(Int) -> Text) -> Disk {
   var made = disk_with(listed("{films}, {entries(0)}"))
@@ -92,46 +90,4 @@ test "a history that's brought by a move says nothing of the folder that it join
   })
 
   expect made.whole_since("home") == 4 and made.whole_since("home/camera") == 0
-}
-
-// Nothing is moved, and every folder is remembered one by one, but few have room for a track.
-test "whenever a folder's history is said to be whole, its total is the true change" (seed: u64) {
-  paths: List<Text> = ["a", "a/x", "a/x/p", "a/y", "ab", "c/z"]
-  var rng = random.new(seed), recorded = Disk.empty(0), day = 0
-  var sizes = List.filled(paths.size, 0), by_day = Map<Int, List<Int>>()
-  for _ in 0..16 {
-    for edit bytes in sizes {
-      match rng.below(10) {
-        0 => bytes = 0
-        1 | 2 => bytes = 20_000 + rng.below(10.pow(4 + rng.below(6)))
-        else => {}
-      }
-    }
-
-    entries: List<Text> = List.filled_by(paths.size, at => {
-      if sizes[at] == 0 { "" } else { "{sizes[at]} {paths[at]}/file{at}" }
-    })
-
-    recorded.record(day, listed("{films}, {entries.join(",")}"))
-    if rng.below(4) == 0 {
-      recorded.history.prune(recorded.snapshot.sizes(), rng.below(5))
-    }
-
-    by_day[day] = sizes
-    day += rng.below(3)
-  }
-
-  for folder in paths + ["c"] {
-    since = recorded.whole_since(folder) else continue
-    for start, night in recorded.history.nights {
-      if night.day < since { continue }
-      gained = List.filled_by(paths.size, at => {
-        only_if(folders.is_within(paths[at], folder), sizes[at] - by_day[night.day][at])
-      })
-
-      found = changes.account_in(recorded.history, folder, start, 100, moved: 0)
-      expect found.total == gained.sum()
-      expect found.rows.all(row => folders.is_within(row.path, folder))
-    }
-  }
 }

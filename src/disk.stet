@@ -12,7 +12,6 @@ import ./listing { Listing }
 import ./moves { Renames }
 import ./snapshot { Snapshot }
 import ./sources
-import ./tally { Tally }
 
 pub data Disk {
   capacity: ByteCount,
@@ -71,8 +70,6 @@ pub fn Disk.check_known(self, named: [Text]) {
     if typed == "" or not known.has(folders.normalize(typed)) { fail UnknownFolder { typed } }
   }
 }
-
-pub fn Disk.tally_of(self, folder: Str) -> Tally { @ledger.tally_of(@history, @snapshot, folder) }
 
 pub fn Disk.record(edit self, day: Day, listing: Listing) {
   claim if succeeds and listing.unreadable.is_empty() { @used() == listing.bytes }

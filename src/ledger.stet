@@ -112,26 +112,3 @@ pub fn Ledger.prune(edit self, history: History, max_others: Size) {
   others = Set.of(largest(traffic, max_others))
   @tallies.retain((folder, _) => history.tracks.has(folder) or others.has(folder))
 }
-
-// A folder may take its history along when it moves. If that was into or out of this one, what it
-// had gained by then is put back where it was written, since it's among the bytes that were moved.
-pub fn Ledger.as_written(self, history: History, folder: Str) -> History {
-  var restored = copy history
-  inner = @tallies.filter((path, _) => history.tracks.has(path) and folders.is_within(path, folder))
-  own = inner.get(folder) else return restored
-  for night in history.nights[1..] {
-    day = night.day
-    recorded = folders.totals_within(
-      Map.of_pairs(history.tracks.map((path, track) => (path, track.change_on(day))))
-    )
-    if recorded[folder] == own.written_on(day) { continue }
-    for path, counted in inner {
-      brought = recorded[path] - counted.written_on(day)
-      if brought == 0 { continue }
-      restored.tracks[path].add(day, -brought)
-      restored.tracks[folders.owner(folders.parent(path), history.tracks)].add(day, brought)
-    }
-  }
-
-  restored
-}

@@ -7,17 +7,16 @@ import time
 import zone
 import ./amounts { Amount }
 import ./changes { Account }
-import ./coverage
 import ./days { Day }
 import ./disk { Disk }
 import ./filing
+import ./folder_account
 import ./folders
 import ./forecast { TripDays, Verdict }
 import ./listing { Listing }
 import ./plan
 import ./state { State }
 import ./steps
-import ./tally { Tally }
 import ./wording
 
 // Records folder sizes each night, and predicts whether each disk will last while you're away.
@@ -230,24 +229,16 @@ fn account(name: Str, recorded: Disk, options: Changes) -> Account {
   recorded.check_known([typed]) catch _ { fail unknown_folder(name, typed) }
   folder = folders.normalize(typed)
   if folder == folders.top { return changes.account(recorded.history, start, options.top) }
-  from = recorded.history.nights[start].day
-  counted = tally_since(name, recorded, folder, from)
-  written = recorded.ledger.as_written(recorded.history, folder)
-  changes.account_in(written, folder, start, options.top, counted.moved_after(from))
+  folder_account.account(recorded, folder, start, options.top) catch problem {
+    fail too_little(name, folder, problem.known_since, recorded.history.latest().day)
+  }
 }
 
-// Fails unless all of a folder's changes and moves after this night are known.
-fn tally_since(name: Str, recorded: Disk, folder: Str, from: Day) -> Tally {
-  too_little = "too little is remembered about {folder}/ on {name}"
-  whole_since = coverage.whole_since(recorded.history, recorded.snapshot, folder)
-    else fail Refusal { message: too_little }
-  counted = recorded.tally_of(folder)
-  since = max(whole_since, counted.since)
-  if since <= from { return counted }
-
-  known_days = recorded.history.latest().day - since
-  hint: Text = if known_days > 0 { ". Try --days {known_days}" } else { "" }
-  fail Refusal { message: "{too_little} before {days.date(since)}{hint}" }
+fn too_little(name: Str, folder: Str, known_since: Day?, latest: Day) -> Refusal {
+  message = "too little is remembered about {folder}/ on {name}"
+  since = known_since else return Refusal { message }
+  hint: Text = if since < latest { ". Try --days {latest - since}" } else { "" }
+  Refusal { message: "{message} before {days.date(since)}{hint}" }
 }
 
 fn has_later_night(name: Str, latest: Day) -> Refusal {

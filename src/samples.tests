@@ -56,3 +56,13 @@ pub fn home_server(nights: Int) -> Disk {
 
   server
 }
+
+// Reads the column of exact bytes back from the lines of a printed account that have these kinds.
+pub fn printed_bytes(printed: Str, kinds: [Str]) -> List<Int> {
+  printed.lines()
+    .map(line => line.words().list())
+    .filter(words => kinds.has(words[0]))
+    .map(words => {
+      words[1].replace(",", "").to_int() else panic("it's a number")
+    })
+}

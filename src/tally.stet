@@ -85,14 +85,3 @@ pub fn Tally.written_on(self, day: Day) -> Int { @written.get(day) else 0 }
 pub fn Tally.moved_after(self, from: Day) -> Int {
   @moved.filter((day, _) => day > from).values().sum()
 }
-
-// Whether the history has no note of some move that concerned the folder after this night.
-pub fn Tally.lacks_notes(self, history: History, folder: Str, from: Day) -> Bool {
-  history.nights.filter(night => night.day > from).any(night => {
-    noted = night.moves.filter(move => move.concerns(folder))
-
-    // Folders that are too small to remember never have one.
-    noted.size < (@moves.get(night.day) else 0)
-      or ((@moved.get(night.day) else 0) != 0 and not noted.any(move => move.crosses(folder)))
-  })
-}

@@ -195,9 +195,7 @@ fn move_notes(disk: Disk, changed: Account) -> List<Text> {
       "Not growth: {route} on {date(day)} ({rounded(move.bytes)})."
     })
 
-  lacks_some = changed.folder != folders.top
-    and disk.tally_of(changed.folder).lacks_notes(disk.history, changed.folder, changed.from)
-  first_few(notes, "moves", lacks_some)
+  first_few(notes, "moves", changed.lacks_notes)
 }
 
 fn unreadable_notes(disk: Disk, about: Str = folders.top) -> List<Text> {
