@@ -29,14 +29,19 @@ pub fn account(disk: Disk, folder: Str, start: Size, max_rows: Size) -> Account 
       and every row in result.rows { folders.lies_in(row.path, folder) }
   }
 
-  tracked_since = coverage.whole_since(disk.history, disk.snapshot, folder)
-    else fail TooLittle { known_since: none }
-  counted = disk.ledger.tally_of(disk.history, disk.snapshot, folder)
-
-  // Each record may have begun later than the other, and an answer needs both.
-  known_since = max(tracked_since, counted.since)
-  if known_since > disk.history.nights[start].day { fail TooLittle { known_since } }
+  (counted, since) = what_is_known(disk, folder) else fail TooLittle { known_since: none }
+  if since > disk.history.nights[start].day { fail TooLittle { known_since: since } }
   draw_up(disk, folder, counted, start, max_rows)
+}
+
+// Returns the folder's tally, and the night since which its account is known, or none if it has no
+// track. The rows need its tracks to be whole, and the total needs its tally to balance. Either may
+// have begun later, since a folder can lose its track or its tally and keep the other.
+fn what_is_known(disk: Disk, folder: Str) -> (Tally, Day)? {
+  rows_since = try coverage.whole_since(disk.history, disk.snapshot, folder)
+  counted = disk.ledger.tally_of(disk.history, disk.snapshot, folder)
+  since = max(rows_since, counted.balanced_since)
+  (counted, since)
 }
 
 fn draw_up(disk: Disk, folder: Str, counted: Tally, start: Size, max_rows: Size) -> Account {

@@ -1,18 +1,23 @@
-// Accounts for one folder's size from night to night. Its history can't do that alone, since that
-// leaves out moves, and may have been brought along from another folder.
+// Counts what was written in one folder and what was moved in or out, night by night.
+// folder_account.stet says why the history can't do that alone.
+import bytes { Bytes }
 import ./coverage
 import ./days { Day }
 import ./folders
 import ./history { History, Night }
 import ./moves { Move }
 
-// A night on which there's nothing to count is left out of each of these.
+// A night on which there's nothing to count is left out of each of the maps.
 pub data Tally {
-  since: Day,  // Each later night's change in size is what was written plus what was moved.
+  // Each later night's change in size is what was written plus what was moved. This is about the
+  // totals alone: a tally goes on while its folder loses a track and gains another.
+  balanced_since: Day,
   written: Map<Day, Int> = Map(),  // Deletions count against it.
-  moved: Map<Day, Int> = Map(),  // What came in, less what went out.
-  moves: Map<Day, Int> = Map(),  // How many moves concerned it.
+  moved: Map<Day, Int> = Map(),    // What came in, less what went out.
+  moves: Map<Day, Int> = Map(),    // How many moves concerned it.
 }
+
+pub Tally is Bytes { balanced_since as "since" }
 
 // Works out as much as the history and its notes of moves show. They may lack some moves on the
 // nights that are `unnoted`. Takes each folder's size with all that's within it.
@@ -22,7 +27,7 @@ pub fn from_notes(
   unnoted: Set<Day>,
   folder: Str,
 ) -> Tally {
-  var tally = Tally { since: coverage.would_be_whole_since(history, sizes, folder) }
+  var tally = Tally { balanced_since: coverage.would_be_whole_since(history, sizes, folder) }
   for change in history.changes_within(folder) {
     count(edit tally.written, change.day, change.bytes)
   }
@@ -36,14 +41,16 @@ pub fn from_notes(
       moves: noted.size,
     )
     if unnoted.has(night.day) or noted.any(move => not shows_effect(history, night, move, folder)) {
-      tally.since = max(tally.since, night.day)
+      tally.balanced_since = max(tally.balanced_since, night.day)
     }
   }
 
   // If it has no track, whatever it holds that wasn't moved in may be among the changes around it.
   if not history.tracks.has(folder)
-      and (sizes.get(folder) else 0) != tally.moved_after(tally.since) {
-    for day in history.days_changed_at(folder) { tally.since = max(tally.since, day) }
+      and (sizes.get(folder) else 0) != tally.moved_after(tally.balanced_since) {
+    for day in history.days_changed_at(folder) {
+      tally.balanced_since = max(tally.balanced_since, day)
+    }
   }
 
   tally
