@@ -71,34 +71,74 @@ pub fn Disk.check_known(self, named: [Text]) {
   }
 }
 
+// The history changes first, since it decides which folders are worth a track. The snapshot is then
+// pruned to match those, and the ledger comes last, since it needs to know which they are.
 pub fn Disk.record(edit self, day: Day, listing: Listing) {
   claim if succeeds and listing.unreadable.is_empty() { @used() == listing.bytes }
   claim if (old self).adds_up() { @adds_up() }
 
   if day < @history.latest().day { fail Problem.before_latest(@history.latest().day) }
-  is_repeat = day == @history.latest().day
   found = comparison.compare(@snapshot, listing)
   used = ByteCount.of(found.tonight.bytes()) else fail Problem.too_large
 
+  // The ledger compares the two nights, each as it was before tonight's pruning.
   entry = Entry.of(day, found)
   earlier = copy @history
-  filed = filing.habitual(@history, found.renames)
-  @history.rename(@renames_of_sources(found.renames, filed))
-  unfiling = filing.ways_back(@history, filed)
-  @history.add(Night { day, used, moves: found.moves }, found.changes)
-  if not unfiling.targets.is_empty() { @history.rename(unfiling) }
+
+  @add_night(Night { day, used, moves: found.moves }, found.changes, found.renames)
   before = replace(edit @snapshot, take found.tonight)
   @prune(:full)
-  @snapshot.note_branches(listing.folders())
-  filing.return_histories(edit @history, @snapshot)
-  @history.mark_unread(@snapshot.unreadable)
-  coverage.note(edit @history, @snapshot, is_repeat)
+  @annotate(listing, is_repeat: day == earlier.latest().day)
 
   // The first night has nothing to be compared with.
   if day > earlier.nights[0].day {
     @ledger.add(earlier, before, entry, @history.tracks.keys(), max_others: Detail.full.tracks)
     @ledger.prune(@history, max_others: Detail.full.tracks)
   }
+}
+
+// Tonight's changes are at tonight's paths, so the tracks are moved there before they're added.
+fn Disk.add_night(edit self, take night: Night, changes: Map<Text, Int>, renames: Renames) {
+  require night.day >= @history.latest().day
+  claim @used() == (old night).used
+  claim if (old @history).adds_up()
+      and changes.values().sum() == (old night).used - (old self).used() {
+    @history.adds_up()
+  }
+
+  // A habit has to show in the earlier nights, so tonight's moves mustn't be among them yet.
+  filed = filing.habitual(@history, renames)
+  @history.rename(@renames_of_sources(renames, filed))
+
+  // This goes by which places have no track, and adding the changes would give them one.
+  unfiling = filing.ways_back(@history, filed)
+  @history.add(night, changes)
+  if not unfiling.targets.is_empty() { @history.rename(unfiling) }
+}
+
+// A folder that has its own pattern takes its history with it, unless it's only being filed away.
+// Any other leaves it behind, or filing last week's recordings in an archive would make the archive
+// seem to have been growing.
+fn Disk.renames_of_sources(self, renames: Renames, filed: Renames) -> Renames {
+  if renames.targets.is_empty() { return renames }
+  holders = folders.with_ancestors(sources.find(@history).map(source => source.path))
+  Renames {
+    targets: renames.targets.filter((from, _) => holders.has(from) and not filed.targets.has(from)),
+  }
+}
+
+// Adds what depends on which pools and tracks are left, so it has to follow the pruning.
+// `is_repeat` says that the latest night had an earlier listing too.
+fn Disk.annotate(edit self, listing: Listing, is_repeat: Bool) {
+  claim @used() == (old self).used()
+  claim if (old self).adds_up() { @adds_up() }
+
+  @snapshot.note_branches(listing.folders())
+
+  // Giving a history back can make a track, which has to be marked like the others.
+  filing.return_histories(edit @history, @snapshot)
+  @history.mark_unread(@snapshot.unreadable)
+  coverage.note(edit @history, @snapshot, is_repeat)
 }
 
 // Takes the room that was left on the latest night.
@@ -125,17 +165,6 @@ pub fn Disk.measured_on(self) -> Day? {
 
   // In a state from before that field was saved, only the amount shows where it came from.
   if last.measured_capacity == @capacity { last.day } else { none }
-}
-
-// A folder that has its own pattern takes its history with it, unless it's only being filed away.
-// Any other leaves it behind, or filing last week's recordings in an archive would make the archive
-// seem to have been growing.
-fn Disk.renames_of_sources(self, renames: Renames, filed: Renames) -> Renames {
-  if renames.targets.is_empty() { return renames }
-  holders = folders.with_ancestors(sources.find(@history).map(source => source.path))
-  Renames {
-    targets: renames.targets.filter((from, _) => holders.has(from) and not filed.targets.has(from)),
-  }
 }
 
 pub fn Disk.prune(edit self, detail: Detail) {
