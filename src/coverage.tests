@@ -1,13 +1,11 @@
 import ./disk { Disk }
-import ./samples { disk_with, listed, only_if }
+import ./samples { disk_with_room, listed, only_if }
 
 // Beside these films, a folder gets a track when it changes by more than 100,000 bytes.
 pub const films = "10000000000 films/all"
 
-fn disk_of(last_day: Int, entries: fn(Int) -> Text) -> Disk {
-  var made = disk_with(listed("{films}, {entries(0)}"))
-  for day in 1..=last_day { made.record(day, listed("{films}, {entries(day)}")) }
-  made
+fn beside_films(last_day: Int, entries: fn(Int) -> Text) -> Disk {
+  disk_with_room(last_day, day => "{films}, {entries(day)}", _ => none)
 }
 
 fn Disk.whole_since(self, folder: Str) -> Day? { whole_since(@history, @snapshot, folder) }
@@ -22,21 +20,22 @@ fn Disk.unnoted(self) -> Disk {
 const jump = 5_000_000
 
 test "a folder that's small and quiet has no history" {
-  expect disk_of(5, day => "{50_000 + day} docs/a").whole_since("docs") is none
+  expect beside_films(5, day => "{50_000 + day} docs/a").whole_since("docs") is none
 }
 
 test "a history that began late lacks the changes before it" {
-  made = disk_of(9, day => "{50_000 + min(day, 3) + if day >= 6 { jump } else { 0 }} home/docs/a")
+  made =
+    beside_films(9, day => "{50_000 + min(day, 3) + if day >= 6 { jump } else { 0 }} home/docs/a")
   expect each(made, made.unnoted()).whole_since(each("home", "home/docs")) == 3
 }
 
 test "it lacks nothing if the folder around it didn't change" {
-  made = disk_of(9, day => "{50_000 + if day >= 6 { jump } else { 0 }} docs/a")
+  made = beside_films(9, day => "{50_000 + if day >= 6 { jump } else { 0 }} docs/a")
   expect each(made, made.unnoted()).whole_since("docs") == 0
 }
 
 test "a folder that's new or renamed lacks nothing, though small ones grew beside it" {
-  made = disk_of(9, day => {
+  made = beside_films(9, day => {
     "{50_000 + day} notes/a, "
       + if day < 6 { "900000000 inbox/trip/b" } else { "900000000 photos/trip/b, {jump} iso/c" }
   })
@@ -45,13 +44,19 @@ test "a folder that's new or renamed lacks nothing, though small ones grew besid
 }
 
 test "a folder that's made again lacks its deletion" {
-  made =
-    disk_of(9, day => if day < 2 { "50000 tmp/a" } else if day < 6 { "" } else { "{jump} tmp/b" })
+  made = beside_films(9, day => if day < 2 {
+    "50000 tmp/a"
+  } else if day < 6 {
+    ""
+  } else {
+    "{jump} tmp/b"
+  })
+
   expect each(made, made.unnoted()).whole_since("tmp") == 2
 }
 
 test "it does even if another small folder gained more on that night" {
-  made = disk_of(9, day => {
+  made = beside_films(9, day => {
     "{20_000 + only_if(day >= 2, 30_000)} notes/a, "
       + if day < 2 { "20000 tmp/a" } else if day < 6 { "" } else { "{jump} tmp/b" }
   })
@@ -60,7 +65,7 @@ test "it does even if another small folder gained more on that night" {
 }
 
 test "a large folder that's quiet lacks nothing, if that was noted" {
-  var made = disk_of(5, day => "{50_000 + day} notes/a")
+  var made = beside_films(5, day => "{50_000 + day} notes/a")
   expect made.whole_since("films") == 0
 
   // Otherwise it's only known from then on.
@@ -71,20 +76,20 @@ test "a large folder that's quiet lacks nothing, if that was noted" {
 }
 
 test "a large folder lacks what it gained before it was crowded out" {
-  var made = disk_of(3, day => "{200_000_000 + 1000 * min(day, 2)} docs/a")
+  var made = beside_films(3, day => "{200_000_000 + 1000 * min(day, 2)} docs/a")
   made.history.prune(made.snapshot.sizes(), max_tracks: 1)
   made.record(4, listed("{films}, 200002000 docs/a"))
   expect made.whole_since("docs") == 2
 }
 
 test "a history that began with a night's second listing lacks the first" {
-  var made = disk_of(3, day => "{50_000 + only_if(day == 3, 7)} docs/a")
+  var made = beside_films(3, day => "{50_000 + only_if(day == 3, 7)} docs/a")
   made.record(3, listed("{films}, {jump} docs/a"))
   expect made.whole_since("docs") == 3
 }
 
 test "a history that's brought by a move says nothing of the folder that it joins" {
-  made = disk_of(9, day => {
+  made = beside_films(9, day => {
     camera = if day < 7 { "camera" } else { "home/camera" }
     "{50_000 + min(day, 4)} home/a, {(10 + day) * jump} {camera}/door"
   })

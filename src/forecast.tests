@@ -1,12 +1,6 @@
 import ./changes
-import ./samples { home_server, listed, only_if }
+import ./samples { disk_with_capacity, disk_with_room, home_server, listed, only_if }
 import ./wording
-
-fn disk_of(capacity: Int, nights: Int, entries: fn(Int) -> Text) -> Disk {
-  var made = Disk { ..Disk.empty(0), capacity }
-  for day in 0..=nights { made.record(day, listed(entries(day))) }
-  made
-}
 
 test "a disk fills at a peak, long before its average does" {
   server = home_server(30)
@@ -30,7 +24,7 @@ test "the day is the one on which the disk would really fill" (
 ) {
   sizes = List.filled_by(1000, day => [growth * day, fill * (day % first), 300 * (day % second)])
   capacity = 60 * growth + fill * first + 300 * second
-  recorded = disk_of(capacity, 25, day => {
+  recorded = disk_with_capacity(capacity, 25, day => {
     "{sizes[day][0]} log/a, {sizes[day][1]} cache/b, {sizes[day][2]} backup/c"
   })
 
@@ -38,49 +32,45 @@ test "the day is the one on which the disk would really fill" (
 }
 
 test "a one-time jump isn't projected" {
-  recorded = disk_of(1000, 20, day => if day < 19 { "5 a/x" } else { "5 a/x, 900 b/y" })
+  recorded = disk_with_capacity(1000, 20, day => if day < 19 { "5 a/x" } else { "5 a/x, 900 b/y" })
   found = outlook(recorded, 20, 21)
   expect found.verdict == :lasts and found.full_on is none and found.peak == 905
 }
 
 test "a shrinking folder only offsets growth until it's empty" {
-  recorded = disk_of(400, 20, day => "{10 * day} a/x, {250 - 10 * day} b/y")
+  recorded = disk_with_capacity(400, 20, day => "{10 * day} a/x, {250 - 10 * day} b/y")
   expect outlook(recorded, 20, 21).full_on == 40
 }
 
 test "a good forecast is doubted if its evidence is poor" {
-  expect outlook(disk_of(99, each(0, 6), _ => "5 a/x"), 6, 21).verdict == :unsure(:too_few_nights)
-  expect outlook(disk_of(99, 7, _ => "5 a/x, ? lost+found"), 10, 21).verdict == :lasts
-  expect outlook(disk_of(99, 7, _ => "5 a/x"), 11, 21).verdict == :unsure(:out_of_date)
-  expect outlook(disk_of(99, 7, _ => "? ."), 7, 21).verdict == :unsure(:unreadable)
-  expect outlook(disk_of(99, 7, day => if day < 7 { "5 a/x" } else { "? a" }), 7, 21).verdict
-    == :unsure(:unreadable)
+  expect outlook(disk_with_capacity(99, each(0, 6), _ => "5 a/x"), 6, 21).verdict
+    == :unsure(:too_few_nights)
+  expect outlook(disk_with_capacity(99, 7, _ => "5 a/x, ? lost+found"), 10, 21).verdict == :lasts
+  expect outlook(disk_with_capacity(99, 7, _ => "5 a/x"), 11, 21).verdict == :unsure(:out_of_date)
+  expect outlook(disk_with_capacity(99, 7, _ => "? ."), 7, 21).verdict == :unsure(:unreadable)
+  expect outlook(
+    disk_with_capacity(99, 7, day => if day < 7 { "5 a/x" } else { "? a" }),
+    7,
+    21,
+  ).verdict == :unsure(:unreadable)
 }
 
 test "an unreadable folder is taken to have kept growing" {
-  recorded = disk_of(300, 20, day => if day <= 12 { "{10 * day} a/x" } else { "? a" })
+  recorded = disk_with_capacity(300, 20, day => if day <= 12 { "{10 * day} a/x" } else { "? a" })
   found = outlook(recorded, 20, 21)
   expect found.full_on == 30 and found.verdict == :fills
 }
 
 test "only a few folders are named, and the rest are the remainder" {
-  recorded =
-    disk_of(840, 10, day => List.filled_by(7, at => "{(at + 1) * day} {at}/{at}").join(","))
+  recorded = disk_with_capacity(
+    840,
+    10,
+    day => List.filled_by(7, at => "{(at + 1) * day} {at}/{at}").join(","),
+  )
   found = outlook(recorded, 10, 21)
   expect found.full_on == 30
   expect found.culprits.map(culprit => culprit.rise) == [140, 120, 100, 80, 60]
   expect found.remainder == 60
-}
-
-// Gives the free room on each night for which that isn't none.
-fn disk_with_room(nights: Int, entries: fn(Int) -> Text, free: fn(Int) -> Int?) -> Disk {
-  var made = Disk.empty(0)
-  for day in 0..=nights {
-    made.record(day, listed(entries(day)))
-    if free(day) is some(bytes) { made.record_free(bytes) }
-  }
-
-  made
 }
 
 // The same listings and the same room left, with nothing known of the room on earlier nights.
@@ -285,17 +275,18 @@ test "a monthly job is foreseen after 93 nights, and to the day after four month
 fn backup_on(day: Int) -> Int { only_if(day % 7 == 3, 100) }
 
 test "a weekly job that was skipped once is still expected" {
-  recorded = disk_of(51, 62, day => "{1 + only_if(day != 59, backup_on(day))} backups/x")
+  recorded = disk_with_capacity(51, 62, day => "{1 + only_if(day != 59, backup_on(day))} backups/x")
   expect outlook(recorded, 62, 21).full_on == 66
 }
 
 test "a job that runs again after a skipped round isn't piling up" {
-  recorded = disk_of(102, 66, day => "{1 + only_if(day != 59, backup_on(day))} backups/x")
+  recorded =
+    disk_with_capacity(102, 66, day => "{1 + only_if(day != 59, backup_on(day))} backups/x")
   expect outlook(recorded, 66, 21).verdict == :lasts
 }
 
 test "a cache that's emptied by hand is expected to fill again" {
-  recorded = disk_of(51, 61, day => "{1 + only_if(day < 61, 10 * (day % 7))} cache/x")
+  recorded = disk_with_capacity(51, 61, day => "{1 + only_if(day < 61, 10 * (day % 7))} cache/x")
   found = outlook(recorded, 61, 21)
   expect found.verdict == :fills and found.peak == 61
 }
@@ -318,7 +309,7 @@ fn Job.level(self, day: Int) -> Int {
 // Records a folder of these sizes, and compares the forecast for three weeks with what it then
 // does. The forecast may be a hundredth of a night's filling short.
 fn expect_peak_foreseen(today: Int, size: fn(Int) -> Int) {
-  recorded = disk_of(1 << 40, today, day => "{size(day)} job/x")
+  recorded = disk_with_capacity(1 << 40, today, day => "{size(day)} job/x")
   true_peak = List.filled_by(22, ahead => size(today + ahead)).max() else 0
   expect outlook(recorded, today, 21).peak + 10 >= true_peak
 }
@@ -348,8 +339,11 @@ test "whatever befalls one round of a known cycle, its later peaks are foreseen"
 
 test "weekly backups that are no longer cleared are expected to pile up" {
   today = each(61, 65)
-  recorded =
-    disk_of(251, today, day => "{1 + if day < 59 { backup_on(day) } else { 100 }} backups/x")
+  recorded = disk_with_capacity(
+    251,
+    today,
+    day => "{1 + if day < 59 { backup_on(day) } else { 100 }} backups/x",
+  )
   expect outlook(recorded, today, 21).full_on == 73
 }
 
@@ -370,7 +364,7 @@ test "making room on three evenings doesn't stop a camera from filling the disk"
   (nights, evenings): (Int, [Int; 3]) =
     each((30, [24, 26, 29]), (30, [28, 29, 30]), (60, [33, 42, 58]), (8, [4, 5, 8]))
   (from_camera, from_films) = each((60, 0), (0, 60))
-  recorded = disk_of(840 + 2 * nights, nights, day => {
+  recorded = disk_with_capacity(840 + 2 * nights, nights, day => {
     done = evenings.count(evening => evening <= day)
     "{500 + 2 * day - from_camera * done} camera/x, {500 - from_films * done} films/y"
   })
@@ -380,7 +374,8 @@ test "making room on three evenings doesn't stop a camera from filling the disk"
 
 test "deleting on every other night isn't a new job with peaks to come" {
   deletions = [0, 2, 0, 148, 0, 176]
-  recorded = disk_of(1 << 40, 20, day => "{500 + day - deletions[..max(day - 14, 0)].sum()} a/x")
+  recorded =
+    disk_with_capacity(1 << 40, 20, day => "{500 + day - deletions[..max(day - 14, 0)].sum()} a/x")
   expect outlook(recorded, 20, 21).peak == recorded.used() + 21
 }
 
@@ -393,7 +388,7 @@ test "whatever is deleted in the last six nights, growth is expected to go on" (
   deletions: [Deletion?; 6],
   is_from_camera: Bool,
 ) {
-  recorded = disk_of(1 << 40, today, day => {
+  recorded = disk_with_capacity(1 << 40, today, day => {
     done = deletions[..max(day - (today - 6), 0)]
 
     // One that's less than a night's growth would only be a slower night.
@@ -407,7 +402,7 @@ test "whatever is deleted in the last six nights, growth is expected to go on" (
 
 test "a log that began to run away in the middle of a day is believed after three nights" {
   gains = [5, 20, 18]
-  recorded = disk_of(144, 60, day => "{1 + gains[..max(day - 57, 0)].sum()} log/x")
+  recorded = disk_with_capacity(144, 60, day => "{1 + gains[..max(day - 57, 0)].sum()} log/x")
   expect outlook(recorded, 60, 21).full_on == 67
 }
 
@@ -424,7 +419,7 @@ test "a surge of three nights or more is expected to go on, however uneven it is
   // Even its ordinary growth may have begun after the first nights.
   start = 5 * idle
   today = start + quiet + surge.size
-  recorded = disk_of(1 << 40, today, day => {
+  recorded = disk_with_capacity(1 << 40, today, day => {
     "{1 + growth * max(day - start, 0) + surge[..max(day - start - quiet, 0)].sum()} log/x"
   })
 
@@ -434,18 +429,21 @@ test "a surge of three nights or more is expected to go on, however uneven it is
 
 test "a jump doesn't slow a pace that began after the first nights" {
   gains = [1503, 100, 909, 100]
-  recorded =
-    disk_of(1 << 40, 18, day => "{1 + max(day - 10, 0) + gains[..max(day - 14, 0)].sum()} a/x")
+  recorded = disk_with_capacity(
+    1 << 40,
+    18,
+    day => "{1 + max(day - 10, 0) + gains[..max(day - 14, 0)].sum()} a/x",
+  )
   expect outlook(recorded, 18, 21).peak == recorded.used() + 21 * 101
 }
 
 test "weekly gains still count in a folder that began to grow after the first nights" {
-  recorded = disk_of(9000, 60, day => "{1 + 10 * max(day - 3, 0) + 700 * (day / 7)} a/x")
+  recorded = disk_with_capacity(9000, 60, day => "{1 + 10 * max(day - 3, 0) + 700 * (day / 7)} a/x")
   expect outlook(recorded, 60, 28).verdict == :fills
 }
 
 test "a folder that grew faster for a while isn't expected to shrink" {
-  recorded = disk_of(1800, 70, day => {
+  recorded = disk_with_capacity(1800, 70, day => {
     "{10 * day} camera/x, {1 + 2 * day + 40 * (day.clamp(40, 60) - 40)} scans/y"
   })
 
@@ -454,12 +452,16 @@ test "a folder that grew faster for a while isn't expected to shrink" {
 
 test "a weekly backup that's new, or has grown, is expected once it has run twice" {
   before = each(0, 1)
-  recorded = disk_of(201, 90, day => "{1 + backup_on(day) * if day < 77 { before } else { 3 }} a/x")
+  recorded = disk_with_capacity(
+    201,
+    90,
+    day => "{1 + backup_on(day) * if day < 77 { before } else { 3 }} a/x",
+  )
   expect outlook(recorded, 90, 21).full_on == 94
 }
 
 test "a new weekly job that clears nothing is expected once it has run three times" {
-  recorded = disk_of(361, 110, day => "{1 + 70 * max(day / 7 - 12, 0)} dumps/x")
+  recorded = disk_with_capacity(361, 110, day => "{1 + 70 * max(day / 7 - 12, 0)} dumps/x")
   expect outlook(recorded, 110, 21).full_on == 126
 }
 
@@ -489,7 +491,8 @@ test "a cycle that's seen poorly isn't taken for growth" {
     ([0, 17, 47, 0, 15, 28, 0, 15, 30, 0, 16], :unsure(:relies_on_clearing("a"))),
   )
 
-  expect outlook(disk_of(250, 10, day => "{1 + levels[day]} a/x"), 10, 21).verdict == verdict
+  expect outlook(disk_with_capacity(250, 10, day => "{1 + levels[day]} a/x"), 10, 21).verdict
+    == verdict
 }
 
 test "a cleanup isn't overdue because there was no listing to show it" {
@@ -504,7 +507,11 @@ test "a cleanup isn't overdue because there was no listing to show it" {
 }
 
 test "a backup is a cycle after two runs, though they differ in size" {
-  recorded = disk_of(150, 40, day => "{1 + only_if(day == 13, 190) + only_if(day == 27, 180)} a/x")
+  recorded = disk_with_capacity(
+    150,
+    40,
+    day => "{1 + only_if(day == 13, 190) + only_if(day == 27, 180)} a/x",
+  )
   expect outlook(recorded, 40, 21).full_on == 41
 }
 
@@ -525,7 +532,7 @@ test "a cycle whose rounds differ is expected to reach the lowest of them" (
 }
 
 test "a folder that was shrinking when it turned unreadable makes no room" {
-  recorded = disk_of(300, 20, day => {
+  recorded = disk_with_capacity(300, 20, day => {
     "{1 + 2 * day} camera/x, " + if day < 20 { "{300 - 3 * day} queue/y" } else { "? queue" }
   })
 
@@ -632,7 +639,7 @@ test "the day since which a folder is said not to have been cleared is that of i
 ) {
   emptied = chore.today() - chore.since
   today = emptied + Int(idle) % 30
-  recorded = disk_of(1 << 20, today, day => "{1 + chore.level(day)} downloads/z")
+  recorded = disk_with_capacity(1 << 20, today, day => "{1 + chore.level(day)} downloads/z")
   printed = wording.outlook("tank", recorded, outlook(recorded, today, 21))
     + wording.account("tank", recorded, changes.account(recorded.history, 0, 10))
   for line in printed.lines().filter(line => line.contains("not cleared")) {

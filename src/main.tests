@@ -3,7 +3,7 @@ import codec
 import random
 import server/scenarios { CommandResult, read_file_bytes, run_command, write_file }
 import ./ledger
-import ./samples { listed, only_if, saved_within }
+import ./samples { gib, listed, only_if, printed_bytes, saved_within }
 import ./worlds { File, World }
 
 const state_file = "/home/.local/state/disklast/disklast.state"
@@ -176,8 +176,6 @@ test "after a kill, a power cut or a disk fault, the state is the old or the new
     "changes",
   ]))
 }
-
-const gib = 1 << 30
 
 fn record_in_march(day: Int, entries: Str, options: Str) {
   arguments = "--date 2024-03-{day.zero_pad(2)} record tank {options}"
@@ -1366,18 +1364,6 @@ fn Tale.next(self, edit world: World, is_mixed: Bool) -> Tale {
   Tale { files: world.files, moved_in }
 }
 
-// Returns the exact bytes on each line of a printed table that has one of these kinds.
-fn printed_sum(printed: Str, kinds: [Str]) -> Int {
-  printed.lines().sum(line => {
-    words = line.words().list()
-    if kinds.has(words[0]) {
-      words[1].replace(",", "").to_int() else panic("it's a number")
-    } else {
-      0
-    }
-  })
-}
-
 // Checks every answer about any folder and any days, and returns how many there were.
 fn check_folder_accounts(recorded: Disk, tales: [Tale], knows_moved: Bool) -> Int {
   var answers = 0
@@ -1392,11 +1378,12 @@ fn check_folder_accounts(recorded: Disk, tales: [Tale], knows_moved: Bool) -> In
       printed = wording.account("tank", recorded, found)
       first = tales[found.from]
       change = latest.bytes_in(folder) - first.bytes_in(folder)
-      expect printed_sum(printed, ["total"]) == change
-      expect printed_sum(printed, ["steady", "cycle", "jump", "moved", "remainder"]) == change
+      expect printed_bytes(printed, ["total"]).sum() == change
+      expect printed_bytes(printed, ["steady", "cycle", "jump", "moved", "remainder"]).sum()
+        == change
       if knows_moved {
         moved = (latest.moved_in.get(folder) else 0) - (first.moved_in.get(folder) else 0)
-        expect printed_sum(printed, ["moved"]) == moved
+        expect printed_bytes(printed, ["moved"]).sum() == moved
         expect printed.contains("  moved  ") == (moved != 0)
         expect moved == 0 or printed.contains("moved to") or printed.contains("Other moves")
       }
@@ -1526,13 +1513,14 @@ test "nights from an earlier version are answered for if their notes show what m
       "too little is remembered about media/ on tank before 2024-03-02. Try --days 2",
     )
     printed = run_command("changes tank --in media --days 2").stdout
-    expect printed_sum(printed, ["moved"]) == 400 and printed_sum(printed, ["total"]) == 420
+    expect printed_bytes(printed, ["moved"]).sum() == 400
+      and printed_bytes(printed, ["total"]).sum() == 420
 
     record_in_march(5, "5000\tfilms/a\n1040\tmedia/cam/v\n400\tseen/y/y\n", "")
     expect run_command("changes tank").stdout.starts_with("tank, from 2024-03-01 to 2024-03-05\n")
     expect run_command("changes tank --in media").exit_code == 2
     later = run_command("changes tank --in media --days 3").stdout
-    expect not later.contains("  moved  ") and printed_sum(later, ["total"]) == 30
+    expect not later.contains("  moved  ") and printed_bytes(later, ["total"]).sum() == 30
   })
 }
 
@@ -1547,8 +1535,9 @@ test "what a folder had gained before it moved is growth where it was, and not w
       (folder, grown, moved) =
         each(("home", 110, -1120), ("video", 80, 1120), ("video/cam", 80, 1120))
       printed = run_command("changes tank --in {folder}").stdout
-      expect printed_sum(printed, ["steady"]) == grown and printed_sum(printed, ["moved"]) == moved
-      expect printed_sum(printed, ["total"]) == grown + moved
+      expect printed_bytes(printed, ["steady"]).sum() == grown
+        and printed_bytes(printed, ["moved"]).sum() == moved
+      expect printed_bytes(printed, ["total"]).sum() == grown + moved
     },
   )
 }
@@ -1576,7 +1565,8 @@ test "a move of a folder that's too small to remember counts, and is said to hav
     },
     () => {
       printed = run_command("changes tank --in media").stdout
-      expect printed_sum(printed, ["moved"]) == 700 and printed_sum(printed, ["total"]) == 700
+      expect printed_bytes(printed, ["moved"]).sum() == 700
+        and printed_bytes(printed, ["total"]).sum() == 700
       expect printed.ends_with("  Other moves aren't listed.\n")
     },
   )
@@ -1595,8 +1585,8 @@ test "a folder that's filled by many small moves is answered for from before it 
     },
     () => {
       printed = run_command("changes tank --in media").stdout
-      expect printed_sum(printed, ["moved"]) == 4800 << 20
-        and printed_sum(printed, ["total"]) == 4800 << 20
+      expect printed_bytes(printed, ["moved"]).sum() == 4800 << 20
+        and printed_bytes(printed, ["total"]).sum() == 4800 << 20
     },
   )
 }

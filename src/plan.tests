@@ -1,18 +1,7 @@
 import random
 import ./folders
 import ./room
-import ./samples { listed, only_if }
-
-// Gives the free room on each night for which that isn't none.
-fn disk_of(nights: Int, entries: fn(Int) -> Text, free: fn(Int) -> Int?) -> Disk {
-  var made = Disk.empty(0)
-  for day in 0..=nights {
-    made.record(day, listed(entries(day)))
-    if free(day) is some(bytes) { made.record_free(bytes) }
-  }
-
-  made
-}
+import ./samples { disk_with_room, listed, only_if }
 
 type Habit = stays | grows | shrinks | cycles | is_cleared_by_hand | jumps | wanders
 
@@ -64,7 +53,7 @@ fn Scene.disk(self) -> Disk {
   sizes.push(@unlisted.sizes(@nights, edit rng))
   taken = List.filled_by(@nights + 1, day => sizes.sum(each => each[day]))
   size = (taken.max() else 0) + rng.below(4000)
-  disk_of(@nights, day => @entries(day, sizes), day => size - taken[day])
+  disk_with_room(@nights, day => @entries(day, sizes), day => size - taken[day])
 }
 
 fn Scene.entries(self, day: Int, sizes: [List<Int>]) -> Text {
@@ -89,7 +78,7 @@ test "with no steps, the verdict and the peak are the report's" (scene: Scene) {
 
 // It has plenty of room, which is only given on the first night.
 fn roomy_disk(nights: Int, entries: fn(Int) -> Text) -> Disk {
-  disk_of(nights, entries, day => if day == 0 { 1_000_000 } else { none })
+  disk_with_room(nights, entries, day => if day == 0 { 1_000_000 } else { none })
 }
 
 // How far the peak of a three-week trip is above the bytes in use.
@@ -122,7 +111,7 @@ test "a pause stops cleanups too" {
 
 test "a paused folder keeps what it has gained while it couldn't be read" {
   (last_free, unseen) = each((0, 80), (15, 50), (20, 0))
-  recorded = disk_of(
+  recorded = disk_with_room(
     20,
     day => if day <= 12 { "{10 * day} a/x" } else { "? a" },
     day => if day <= last_free { 1000 - 10 * day } else { none },
@@ -134,7 +123,7 @@ test "a paused folder keeps what it has gained while it couldn't be read" {
 }
 
 test "room that's lost outside the listing goes on being lost" {
-  recorded = disk_of(10, day => "{5 * day} a/x", day => 1000 - 7 * day)
+  recorded = disk_with_room(10, day => "{5 * day} a/x", day => 1000 - 7 * day)
   expect rise_with(recorded, Steps { paused: [each("a", folders.top)] }) == 21 * 2
 }
 
@@ -148,7 +137,7 @@ test "pausing the only folder that changes saves the disk" (
   today = 8 + nights
   sizes = habit.sizes(today, edit rng)
   size = 1 + (sizes.max() else 0)
-  recorded = disk_of(
+  recorded = disk_with_room(
     today,
     day => "{sizes[day]} a/x",
     day => if (today - day) % (1 + interval) == 0 { size - sizes[day] } else { none },
@@ -160,7 +149,7 @@ test "pausing the only folder that changes saves the disk" (
 // The free room falls by 3 a day, and 30 is left. A camera takes 1 of those. The films' two gains
 // are taken for one-time jumps, so the forecast misses some of the rest.
 fn disk_with_falling_room() -> Disk {
-  disk_of(
+  disk_with_room(
     9,
     day => "{100 + only_if(day >= 2, 2) + only_if(day >= 7, 2)} films/x, {1 + day} camera/y",
     day => 57 - 3 * day,
@@ -178,7 +167,7 @@ test "the doubt about falling room allows for the growth that's stopped, and no 
 
 test "growth is stopped though it was unseen, or the nights that showed it are gone" {
   (locked_from, locked_until) = each((99, 99), (35, 99), (35, 42))
-  var recorded = disk_of(
+  var recorded = disk_with_room(
     45,
     day => if locked_from <= day < locked_until { "? a" } else { "{10 * day} a/x" },
     day => if day % 10 == 0 { 600 - 10 * day } else { none },
@@ -216,7 +205,7 @@ test "a deletion takes its bytes and its growth from the latest night on" {
 }
 
 test "a deletion can save a disk that's full, even on its first night" {
-  recorded = disk_of(each(0, 7), _ => "5 a/x, 7 b/y", _ => 0)
+  recorded = disk_with_room(each(0, 7), _ => "5 a/x, 7 b/y", _ => 0)
   today = recorded.history.latest().day
   tried = try_out(recorded, Steps { deleted: ["a"] }, today, 21)
   expect tried.peak == 7
@@ -246,7 +235,7 @@ test "a folder that's shrinking can't free what's been deleted from it" {
 }
 
 test "what couldn't be read frees nothing, and is only paused" {
-  recorded = disk_of(
+  recorded = disk_with_room(
     20,
     day => "{day} a/x, " + if day < 20 { "{10 * day} a/b/y" } else { "? a/b" },
     day => 1000 - 11 * day,
@@ -329,7 +318,7 @@ test "the amount to free is just enough, and spare room changes nothing else" (
 }
 
 test "once that much has really been freed, the report has neither doubt" {
-  recorded = disk_of(
+  recorded = disk_with_room(
     46,
     day => "{downloaded(day, 20)} tv/x, {3 * day} camera/y, 5000 films/z",
     day => 600 - downloaded(day, 20) - 4 * day,
@@ -369,7 +358,7 @@ test "each offer is just enough, and is what a plan with that pause would ask fo
 }
 
 test "five pauses are offered, by what's left and then by name" {
-  recorded = disk_of(
+  recorded = disk_with_room(
     10,
     day => "{3 * day} a/x, {9 * day} b-z/y, {8 * day} b/z, {4 * day} d/u, {4 * day} c/v, {5 * day} e/w",
     day => 581 - 33 * day,
@@ -380,13 +369,13 @@ test "five pauses are offered, by what's left and then by name" {
 }
 
 test "a pause is only offered if it cuts the amount by a twentieth" {
-  recorded = disk_of(10, day => "{100 * day} a/x, {day} b/y", day => 1821 - 101 * day)
+  recorded = disk_with_room(10, day => "{100 * day} a/x, {day} b/y", day => 1821 - 101 * day)
   expect try_out(recorded, Steps {}, 10, 10).offered() == ["a 0", "b 190"]
   expect try_out(recorded, Steps {}, 10, 10, spare: 1).offered() == ["a 0"]
 }
 
 test "only folders that a report could name are offered" {
-  recorded = disk_of(
+  recorded = disk_with_room(
     10,
     day => "{10 * day} log.txt, {20 * day} media/camera/x, 500 media/films/y",
     day => 700 - 60 * day,
@@ -404,7 +393,7 @@ test "a folder is offered if the disk relies on its being cleared" {
 }
 
 test "no pause alone is offered for a disk that would fill before today" {
-  recorded = disk_of(10, day => "{10 * day} a/x", day => 115 - 10 * day)
+  recorded = disk_with_room(10, day => "{10 * day} a/x", day => 115 - 10 * day)
   expect try_out(recorded, Steps {}, 12, 21).offered() == ["a 6"]
 }
 
@@ -447,7 +436,7 @@ test "any line of advice, really carried out, leaves the spare room" (
 ) {
   taken = List.filled_by(server_nights + 1, day => server.taken(Steps {}, day, day))
   size = highest(taken) + server.room
-  recorded = disk_of(
+  recorded = disk_with_room(
     server_nights,
     day => server_folders
       .map(folder => "{server.bytes_in(folder, day)} {folder}/{folder}")

@@ -4,6 +4,8 @@ import ./listing { Listing }
 import ./routine { Step }
 import ./state { State }
 
+pub const gib = 1 << 30
+
 // Reads a listing that's written for short, as in "5 a/x, ? b".
 pub fn listed(entries: Str) -> Listing {
   var listing = Listing.new()
@@ -16,6 +18,21 @@ pub fn disk_with(first: Listing) -> Disk {
   var made = Disk.empty(0)
   made.record(0, first)
   made
+}
+
+// Records a night on each day from 0 to `last_day`, and gives the free room unless that's none.
+pub fn disk_with_room(last_day: Int, entries: fn(Int) -> Text, free: fn(Int) -> Int?) -> Disk {
+  var made = Disk.empty(0)
+  for day in 0..=last_day {
+    made.record(day, listed(entries(day)))
+    if free(day) is some(bytes) { made.record_free(bytes) }
+  }
+
+  made
+}
+
+pub fn disk_with_capacity(capacity: Int, last_day: Int, entries: fn(Int) -> Text) -> Disk {
+  Disk { ..disk_with_room(last_day, entries, _ => none), capacity }
 }
 
 // The disk as it's read back from a state with this limit.
@@ -38,8 +55,6 @@ pub fn sawtooth(day: Int, length: Int, fill: Int) -> Int {
 pub fn only_if(condition: Bool, bytes: Int) -> Int {
   if condition { bytes } else { 0 }
 }
-
-const gib = 1 << 30
 
 // A home server of 1,000 GiB, with one of each kind of change.
 pub fn home_server(nights: Int) -> Disk {
