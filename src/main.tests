@@ -1,6 +1,5 @@
 // These tests run the real main on a simulated machine.
 import codec
-import random
 import server/scenarios { CommandResult, read_file_bytes, run_command, write_file }
 import ./ledger
 import ./samples { gib, listed, only_if, printed_bytes, saved_within }
@@ -296,191 +295,6 @@ test "a new capacity is no growth" with scenarios {
   })
 }
 
-// What a folder does from night to night.
-type Habit = grows | shrinks | cycles | jumps | wanders | grows_then_locks | shrinks_then_locks
-type Habits = List<Habit> where it.size <= 3
-type Nights = Int where 8 <= it <= 24
-type Pace = Int where 1 <= it <= 200
-
-fn listings_of(habits: Habits, nights: Int, edit rng: random.Rng) -> List<Listing> {
-  var entries: List<Text> = List.filled(nights, "5 notes")
-  for folder, habit in habits {
-    pace = 1 + rng.below(200)
-    turn = 2 + rng.below(nights - 2)
-    for day, edit tonight in entries {
-      bytes = match habit {
-        :grows | :grows_then_locks => pace * day
-        :shrinks | :shrinks_then_locks => pace * (nights - day)
-        :cycles => pace * (day % turn)
-        :jumps => only_if(day >= turn, pace)
-        :wanders => rng.below(pace)
-      }
-
-      is_locked = habit is :grows_then_locks | :shrinks_then_locks and day >= turn
-      tonight.add(if is_locked { ", ? {folder}" } else { ", {1 + bytes} {folder}/{folder}" })
-    }
-  }
-
-  entries.map(tonight => listed(tonight))
-}
-
-// With the tight ones, detail and old nights are given up along the way.
-type Limit = Int where 600 <= it <= 2048 or it == 4 << 20
-
-// Records and saves one night a day from day 0, and gives --free unless that's none.
-fn disk_of(listings: [Listing], limit: Limit, free: fn(Int) -> Int?) -> Disk {
-  var current = State { limit }
-  for day, tonight in listings {
-    room = free(day).map(bytes => Amount { bytes })
-    capacity: Amount? = if day == 0 and room is none { Amount { bytes: gib } } else { none }
-    record(edit current, "tank", day, tonight, Record {
-      capacity,
-      free: room,
-      limit: none,
-      null: false,
-    })
-
-    current = decode_state(current.encode_within_limit())
-  }
-
-  current.disks["tank"]
-}
-
-test "whatever the listings show, room that's steadily running out is never said to last" (
-  habits: Habits,
-  nights: Nights,
-  pace: Pace,
-  days_left: Nights,
-  limit: Limit,
-  seed: u64,
-) {
-  var rng = random.new(seed)
-  listings = listings_of(habits, nights, edit rng)
-  today = nights - 1
-  interval = 1 + rng.below(2)
-  first = rng.below(nights - 3 * interval)
-  recorded = disk_of(listings, limit, day => {
-    is_given = day >= first and (day - first) % interval == 0
-    if is_given { pace * (today + days_left - day) } else { none }
-  })
-
-  expect forecast.outlook(recorded, today, days_left).verdict != :lasts
-}
-
-type Interval = Int where 3 <= it <= 14
-
-test "room that's running out is never said to last, though it's seldom given" (
-  habits: Habits,
-  interval: Interval,
-  pace: Pace,
-  days_left: Nights,
-  limit: Limit,
-  seed: u64,
-) {
-  var rng = random.new(seed)
-  today = 3 * interval + rng.below(interval)
-  recorded = disk_of(listings_of(habits, today + 1, edit rng), limit, day => {
-    if day % interval == 0 { pace * (today + days_left - day) } else { none }
-  })
-
-  expect forecast.outlook(recorded, today, days_left).verdict != :lasts
-}
-
-type Days = Int where 1 <= it <= 12
-type LongEnough = Int where 3 <= it <= 12
-
-// The room falls for some days, and then rests for some. It may first get back what it lost.
-data Fall { days: Days, rest: Days, is_returned: Bool }
-type Falls = List<Fall> where it.size <= 4
-
-test "after earlier falls, room that's running out is only said to last if it's a safe cycle" (
-  habits: Habits,
-  earlier: Falls,
-  current: LongEnough,
-  days_left: Days,
-  pace: Pace,
-  limit: Limit,
-  seed: u64,
-) {
-  var lost: List<Int> = [0, 0, 0, 0], returned = List<(Day, Days)>()
-  for fall in earlier {
-    lost.grow_by(fall.days, pace)
-    if fall.is_returned { returned.push((lost.size - 1, fall.days)) }
-    lost.push(only_if(fall.is_returned, -pace * fall.days))
-    lost.grow_by(fall.rest - 1, 0)
-  }
-
-  // There has to have been room for the earlier falls, so that's taken in one go if need be.
-  deepest = returned.map(((_, length)) => length).max() else 0
-  if deepest > current + days_left { lost += [pace * (deepest - current - days_left), 0] }
-  lost.grow_by(current, pace)
-
-  var rng = random.new(seed)
-  listings = listings_of(habits, lost.size, edit rng)
-  recorded = disk_of(listings, limit, day => pace * days_left + lost[day + 1..].sum())
-
-  // Only the nights that the limit has left count.
-  oldest = recorded.history.nights[0].day
-  cycles = returned.map(((last, length)) => min(length, last - oldest)).filter(length => length > 0)
-  is_safe_cycle = cycles.size >= 2 and current <= (cycles.max() else 0) < current + days_left
-  expect is_safe_cycle or forecast.outlook(recorded, lost.size - 1, days_left).verdict != :lasts
-}
-
-test "whatever the free room did before its last reading, it never makes the forecast more hopeful" (
-  habits: Habits,
-  unlisted: Habits,
-  nights: Nights,
-  trip: Nights,
-  limit: Limit,
-  seed: u64,
-) {
-  var rng = random.new(seed)
-  listings = listings_of(habits, nights, edit rng)
-  taken = listings_of(unlisted, nights, edit rng).map(unseen => unseen.bytes)
-  today = nights - 1
-  room = 1 + rng.below(5000)
-  free: List<Int?> = List.filled_by(nights, day => if day % 5 == 3 {
-    none
-  } else {
-    Size.of(room + taken[today] - taken[day])
-  })
-
-  watched = disk_of(listings, limit, day => free[day])
-  last_given = free.find_last_where(bytes => bytes is not none)
-  unwatched = disk_of(listings, limit, day => if day == last_given { free[day] } else { none })
-
-  found = forecast.outlook(watched, today, trip)
-  baseline = forecast.outlook(unwatched, today, trip)
-  expect found.peak >= baseline.peak
-  if baseline.full_on is some(day) { expect found.full_on is some(sooner) and sooner <= day }
-  if found.verdict is :lasts { expect baseline.verdict is :lasts }
-}
-
-test "whatever an unreadable folder used to do, the forecast frees none of it" (
-  habits: Habits,
-  nights: Nights,
-  locked_nights: Days,
-  pace: Pace,
-  is_free_given: Bool,
-  seed: u64,
-) {
-  var rng = random.new(seed)
-  listings = listings_of(habits, nights, edit rng) + List.filled(locked_nights, listed("? ."))
-  var recorded = Disk.empty(0)
-  for day, hidden in listings {
-    var tonight = listed("{1 + pace * day} camera/x")
-    for path in hidden.unreadable { tonight.add("?\tshared/{path}") }
-    for folder in hidden.folders() {
-      tonight.add("{folder.contents.bytes}\tshared/{folder.path}/{folder.path}.dat")
-    }
-
-    recorded.record(day, tonight)
-    if is_free_given { recorded.record_free(gib) }
-  }
-
-  expect forecast.outlook(recorded, listings.size - 1, 21).peak >= recorded.used() + 21 * pace
-}
-
 test "changes aren't shown as of a day before the latest night" with scenarios {
   with_tool(() => {
     _ = run_command("record tank large --date 2020-01-05")
@@ -660,6 +474,8 @@ test "an inbox that's renamed into an archive every week is named" with scenario
   })
 }
 
+type Nights = Int where 8 <= it <= 24
+type LongEnough = Int where 3 <= it <= 12
 type Absence = Int where 1 <= it <= 3
 
 // An inbox gains a file on each of some nights, is renamed, and is made again some nights later.

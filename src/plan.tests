@@ -1,31 +1,13 @@
 import random
 import ./folders
+import ./habits { Habit }
 import ./room
 import ./samples { disk_with_room, listed, only_if }
 
-type Habit = stays | grows | shrinks | cycles | is_cleared_by_hand | jumps | wanders
-
-// What a folder holds on each night.
-fn Habit.sizes(self, nights: Int, edit rng: random.Rng) -> List<Int> {
-  pace = 1 + rng.below(200)
+// A cycle comes round, or a jump comes, within a week.
+fn sizes_within_a_week(habit: Habit, last_day: Int, edit rng: random.Rng) -> List<Int> {
   turn = 2 + rng.below(6)
-  var sizes = List<Int>(), emptied = 0
-  for day in 0..=nights {
-    if rng.below(4) == 0 { emptied = day }
-    sizes.push(
-      1 + match self {
-        :stays => 10 * pace
-        :grows => pace * day
-        :shrinks => pace * (nights + turn - day)
-        :cycles => pace * (day % turn)
-        :is_cleared_by_hand => pace * (day - emptied)
-        :jumps => only_if(day >= turn, pace)
-        :wanders => rng.below(pace)
-      }
-    )
-  }
-
-  sizes
+  habit.sizes(last_day, turn, edit rng)
 }
 
 const places: List<Text> = ["a", "a/b", "a/b/c", "a-z", "d"]
@@ -49,8 +31,8 @@ fn Scene.today(self) -> Day { @nights + @delay }
 
 fn Scene.disk(self) -> Disk {
   var rng = random.new(@seed), sizes = List<List<Int>>()
-  for habit in @habits { sizes.push(habit.sizes(@nights, edit rng)) }
-  sizes.push(@unlisted.sizes(@nights, edit rng))
+  for habit in @habits { sizes.push(sizes_within_a_week(habit, @nights, edit rng)) }
+  sizes.push(sizes_within_a_week(@unlisted, @nights, edit rng))
   taken = List.filled_by(@nights + 1, day => sizes.sum(each => each[day]))
   size = (taken.max() else 0) + rng.below(4000)
   disk_with_room(@nights, day => @entries(day, sizes), day => size - taken[day])
@@ -135,7 +117,7 @@ test "pausing the only folder that changes saves the disk" (
 ) {
   var rng = random.new(seed)
   today = 8 + nights
-  sizes = habit.sizes(today, edit rng)
+  sizes = sizes_within_a_week(habit, today, edit rng)
   size = 1 + (sizes.max() else 0)
   recorded = disk_with_room(
     today,
