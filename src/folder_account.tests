@@ -1,6 +1,8 @@
 import random
 import ./disk { Detail }
-import ./samples { disk_with, home_server, listed, only_if, printed_bytes }
+import ./ledger
+import ./samples { disk_with, home_server, listed, only_if, printed_bytes, saved_within }
+import ./tales { Tale, random_nights }
 import ./wording
 import ./worlds { World }
 
@@ -128,4 +130,93 @@ test "whenever a folder's history is said to be whole, its total is the true cha
       expect found.rows.all(row => folders.is_within(row.path, folder))
     }
   }
+}
+
+// Checks every answer about any folder and any days, and returns how many there were.
+fn check_folder_accounts(recorded: Disk, tales: [Tale], knows_moved: Bool) -> Int {
+  var answers = 0
+  latest = tales[tales.size - 1]
+  for folder in tracked_folders(recorded) {
+    recorded.check_known([folder])
+    for days_back in 1..tales.size {
+      start = recorded.history.night_before(days_back)
+      found = account(recorded, folder, start, 2) catch TooLittle(_) { continue }
+      printed = wording.account("tank", recorded, found)
+      first = tales[found.from]
+      change = latest.bytes_in(folder) - first.bytes_in(folder)
+      expect printed_bytes(printed, ["total"]).sum() == change
+      expect printed_bytes(printed, ["steady", "cycle", "jump", "moved", "remainder"]).sum()
+        == change
+      if knows_moved {
+        moved = (latest.moved_in.get(folder) else 0) - (first.moved_in.get(folder) else 0)
+        expect printed_bytes(printed, ["moved"]).sum() == moved
+        expect printed.contains("  moved  ") == (moved != 0)
+        expect moved == 0 or printed.contains("moved to") or printed.contains("Other moves")
+      }
+
+      answers += 1
+    }
+  }
+
+  answers
+}
+
+test "whatever is written, deleted or moved, a folder's table adds up to its change in size" (
+  seed: u64,
+  is_mixed: Bool,
+) {
+  (recorded, tales) =
+    random_nights(seed, is_mixed, (_, edit saved) => saved = saved_within(4 << 20, saved))
+  expect check_folder_accounts(recorded, tales, knows_moved: not is_mixed) >= 8
+}
+
+type Night8 = Int where 0 <= it <= 8
+
+fn check_upgrade(seed: u64, is_mixed: Bool, upgraded_on: Night8) {
+  (recorded, tales) = random_nights(seed, is_mixed, (day, edit saved) => {
+    if day <= upgraded_on { saved.ledger = ledger.missing(saved.history, caps: [10]) }
+  })
+
+  _ = check_folder_accounts(recorded, tales, knows_moved: false)
+}
+
+test "nights that were saved without a ledger give a folder's true change, or are refused" (
+  seed: u64,
+  is_mixed: Bool,
+  upgraded_on: Night8,
+) {
+  check_upgrade(seed, is_mixed, upgraded_on)
+}
+
+test "so do those on which a history was given back, with another folder's" {
+  check_upgrade(1041, false, 6)
+  check_upgrade(2186, true, 8)
+}
+
+type FewTracks = Int where 1 <= it <= 12
+type FewNotes = Int where 0 <= it <= 3
+
+fn check_squeezed(seed: u64, is_mixed: Bool, tracks: FewTracks, notes: FewNotes) {
+  (recorded, tales) = random_nights(seed, is_mixed, (_, edit saved) => {
+    saved.ledger.note_crowded(saved.history, notes)
+    saved.history.keep_moves(notes)
+    saved.history.prune(saved.snapshot.sizes(), tracks)
+    saved.ledger.prune(saved.history, max_others: tracks)
+  })
+
+  _ = check_folder_accounts(recorded, tales, knows_moved: not is_mixed)
+}
+
+test "with little room for histories and notes, a folder's total is still true, or is refused" (
+  seed: u64,
+  is_mixed: Bool,
+  tracks: FewTracks,
+  notes: FewNotes,
+) {
+  check_squeezed(seed, is_mixed, tracks, notes)
+}
+
+test "a folder isn't taken to be new because it holds as much as was once moved in" {
+  check_squeezed(4175, false, 6, 3)
+  check_squeezed(4966, true, 9, 3)
 }

@@ -1,9 +1,7 @@
 // These tests run the real main on a simulated machine.
 import codec
 import server/scenarios { CommandResult, read_file_bytes, run_command, write_file }
-import ./ledger
-import ./samples { gib, listed, only_if, printed_bytes, saved_within }
-import ./worlds { File, World }
+import ./samples { gib, only_if, printed_bytes }
 
 const state_file = "/home/.local/state/disklast/disklast.state"
 
@@ -1148,143 +1146,6 @@ test "a copy, two cameras and a move are each shown in their own folder" with sc
         """
     },
   )
-}
-
-// What a world held, and what had been moved into each folder, by the end of a night.
-data Tale { files: List<File>, moved_in: Map<Text, Int> }
-
-fn Tale.bytes_in(self, folder: Str) -> Int {
-  @files.filter(file => folders.is_within(file.path, folder)).sum(file => file.bytes)
-}
-
-// Files are written, deleted and added to on some nights, and folders are moved on the others. No
-// folder is too small to remember.
-fn Tale.next(self, edit world: World, is_mixed: Bool) -> Tale {
-  var moved_in = copy @moved_in
-  is_for_moves = world.rng.below(2) == 0
-  for _ in 0..world.rng.below(if world.rng.below(4) == 0 { 60 } else { 5 }) {
-    if (is_mixed and world.rng.below(2) == 0) or (not is_mixed and not is_for_moves) {
-      if world.rng.below(8) == 0 { world.delete() } else { world.write() }
-      for edit file in world.files { file.bytes = max(file.bytes, 10_000_000) }
-      continue
-    }
-
-    before = Tale { ..self, files: world.files }
-    _ = world.move()
-    after = Tale { ..self, files: world.files }
-    for folder in folders.with_ancestors((before.files + after.files).map(file => file.path)) {
-      moved_in.get_or_insert(folder, 0) += after.bytes_in(folder) - before.bytes_in(folder)
-    }
-  }
-
-  Tale { files: world.files, moved_in }
-}
-
-// Checks every answer about any folder and any days, and returns how many there were.
-fn check_folder_accounts(recorded: Disk, tales: [Tale], knows_moved: Bool) -> Int {
-  var answers = 0
-  latest = tales[tales.size - 1]
-  for folder in recorded.history.tracks.keys().filter(path => path != folders.top) {
-    for days_back in 1..tales.size {
-      found = account("tank", recorded, Changes { days: days_back, top: 2, folder }) catch refusal {
-        expect refusal.message.starts_with("too little is remembered")
-        continue
-      }
-
-      printed = wording.account("tank", recorded, found)
-      first = tales[found.from]
-      change = latest.bytes_in(folder) - first.bytes_in(folder)
-      expect printed_bytes(printed, ["total"]).sum() == change
-      expect printed_bytes(printed, ["steady", "cycle", "jump", "moved", "remainder"]).sum()
-        == change
-      if knows_moved {
-        moved = (latest.moved_in.get(folder) else 0) - (first.moved_in.get(folder) else 0)
-        expect printed_bytes(printed, ["moved"]).sum() == moved
-        expect printed.contains("  moved  ") == (moved != 0)
-        expect moved == 0 or printed.contains("moved to") or printed.contains("Other moves")
-      }
-
-      answers += 1
-    }
-  }
-
-  answers
-}
-
-// `after_night` may do to the disk what saving it would.
-fn random_nights(seed: u64, is_mixed: Bool, after_night: fn(Int, edit Disk)) -> (Disk, List<Tale>) {
-  var world = World(seed), recorded = Disk.empty(0)
-  for edit file in world.files { file.bytes = max(file.bytes, 10_000_000) }
-  var tales: List<Tale> = [Tale { files: world.files, moved_in: Map() }]
-  for day in 0..=8 {
-    if day > 0 { tales.push(tales[day - 1].next(edit world, is_mixed)) }
-    var tonight = world.listing()
-    tonight.add("{100 * gib}\tkept/film")
-    recorded.record(day, tonight)
-    after_night(day, edit recorded)
-  }
-
-  (recorded, tales)
-}
-
-test "whatever is written, deleted or moved, a folder's table adds up to its change in size" (
-  seed: u64,
-  is_mixed: Bool,
-) {
-  (recorded, tales) =
-    random_nights(seed, is_mixed, (_, edit saved) => saved = saved_within(4 << 20, saved))
-  expect check_folder_accounts(recorded, tales, knows_moved: not is_mixed) >= 8
-}
-
-type Night8 = Int where 0 <= it <= 8
-
-fn check_upgrade(seed: u64, is_mixed: Bool, upgraded_on: Night8) {
-  (recorded, tales) = random_nights(seed, is_mixed, (day, edit saved) => {
-    if day <= upgraded_on { saved.ledger = ledger.missing(saved.history, caps: [10]) }
-  })
-
-  _ = check_folder_accounts(recorded, tales, knows_moved: false)
-}
-
-test "nights that were saved without a ledger give a folder's true change, or are refused" (
-  seed: u64,
-  is_mixed: Bool,
-  upgraded_on: Night8,
-) {
-  check_upgrade(seed, is_mixed, upgraded_on)
-}
-
-test "so do those on which a history was given back, with another folder's" {
-  check_upgrade(1041, false, 6)
-  check_upgrade(2186, true, 8)
-}
-
-type FewTracks = Int where 1 <= it <= 12
-type FewNotes = Int where 0 <= it <= 3
-
-fn check_squeezed(seed: u64, is_mixed: Bool, tracks: FewTracks, notes: FewNotes) {
-  (recorded, tales) = random_nights(seed, is_mixed, (_, edit saved) => {
-    saved.ledger.note_crowded(saved.history, notes)
-    saved.history.keep_moves(notes)
-    saved.history.prune(saved.snapshot.sizes(), tracks)
-    saved.ledger.prune(saved.history, max_others: tracks)
-  })
-
-  _ = check_folder_accounts(recorded, tales, knows_moved: not is_mixed)
-}
-
-test "with little room for histories and notes, a folder's total is still true, or is refused" (
-  seed: u64,
-  is_mixed: Bool,
-  tracks: FewTracks,
-  notes: FewNotes,
-) {
-  check_squeezed(seed, is_mixed, tracks, notes)
-}
-
-test "a folder isn't taken to be new because it holds as much as was once moved in" {
-  check_squeezed(4175, false, 6, 3)
-  check_squeezed(4966, true, 9, 3)
 }
 
 // An earlier version saved these four nights. On the second, media/x/ left amid ten larger moves.
