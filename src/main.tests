@@ -5,6 +5,36 @@ import ./samples { gib, only_if, printed_bytes }
 
 const state_file = "/home/.local/state/disklast/disklast.state"
 
+pub const january_2025 = 20_089
+
+// A day of March 2024.
+pub fn march(day: Int) -> Day { 19_782 + day }
+
+pub fn run_on(day: Day, arguments: Str, input: Str = "") -> CommandResult {
+  run_command("--date {days.date(day)} {arguments}", input: input)
+}
+
+// Records a night of tank. Its entries may be written for short, as in "5 a/x, ? b".
+pub fn record_on(day: Day, entries: Str, options: Str) {
+  input = entries.replace(", ", "\n").replace(" ", "\t")
+  expect run_on(day, "record tank {options}", input) == CommandResult {}
+}
+
+pub fn with_no_disks(scene: fn()) {
+  scenarios.run(main, autostart: false, settings: ["HOME=/home"], scene)
+}
+
+// Starts with tank's nights from 0, which is on `first`, to `last`.
+pub fn with_nights(first: Day, last: Int, capacity: Str, entries: fn(Int) -> Text, scene: fn()) {
+  with_no_disks(() => {
+    for night in 0..=last {
+      record_on(first + night, entries(night), "--capacity {capacity}")
+    }
+
+    scene()
+  })
+}
+
 // Starts with one night of a disk named tank.
 fn with_tool(scene: fn()) {
   scenarios.run(
@@ -174,19 +204,10 @@ test "after a kill, a power cut or a disk fault, the state is the old or the new
   ]))
 }
 
-fn record_in_march(day: Int, entries: Str, options: Str) {
-  arguments = "--date 2024-03-{day.zero_pad(2)} record tank {options}"
-  expect run_command(arguments, input: entries) == CommandResult {}
-}
-
-fn with_no_disks(scene: fn()) {
-  scenarios.run(main, autostart: false, settings: ["HOME=/home"], scene)
-}
-
 test "a disk won't last if its free room runs out, though its listing stays put" with scenarios {
   with_no_disks(() => {
     for day in 1..=10 {
-      record_in_march(day, "{100 * gib}\tfilms/a.mkv\n", "--free {42 - 2 * day}G")
+      record_on(march(day), "{100 * gib}\tfilms/a.mkv\n", "--free {42 - 2 * day}G")
     }
 
     expect run_command("--date 2024-03-10 report") == CommandResult {
@@ -214,7 +235,7 @@ test "lost room is ranked among the folders, and isn't among the changes" with s
   with_no_disks(() => {
     for day in 1..=4 {
       entries = "{100 * gib}\tfilms/a.mkv\n{day * gib}\tcamera/door.mp4\n"
-      record_in_march(day, entries, "--free {48 - 3 * day}G")
+      record_on(march(day), entries, "--free {48 - 3 * day}G")
     }
 
     expect run_command("--date 2024-03-04 report {trip}") == CommandResult {
@@ -249,7 +270,7 @@ test "a good forecast is doubted if the free room alone would run out" with scen
     // The two gains in the listing are taken for one-time jumps.
     for day in 1..=10 {
       size = 100 + only_if(day >= 3, 2) + only_if(day >= 8, 2)
-      record_in_march(day, "{size * gib}\tfilms/a.mkv\n", "--free {42 - 2 * day}G")
+      record_on(march(day), "{size * gib}\tfilms/a.mkv\n", "--free {42 - 2 * day}G")
     }
 
     outcome = run_command("--date 2024-03-10 report --days 11")
@@ -264,8 +285,8 @@ test "a good forecast is doubted if the free room alone would run out" with scen
 test "a folder that's moved into one that turns unreadable isn't shown as freed" with scenarios {
   with_no_disks(() => {
     first = "{50 * gib}\tinbox/a.mkv\n{10 * gib}\tprivate/b\n{gib}\tother/c\n"
-    record_in_march(1, first, "--capacity 100G")
-    record_in_march(2, "?\tprivate\n{gib}\tother/c\n", "")
+    record_on(march(1), first, "--capacity 100G")
+    record_on(march(2), "?\tprivate\n{gib}\tother/c\n", "")
     expect run_command("--date 2024-03-02 changes") == CommandResult {
       stdout: """
         tank, from 2024-03-01 to 2024-03-02
@@ -285,7 +306,7 @@ test "a new capacity is no growth" with scenarios {
   with_no_disks(() => {
     for day in 1..=10 {
       options: Text = if day <= 3 { first_nights } else { "--capacity {200 - 9 * day}G" }
-      record_in_march(day, "{100 * gib}\tfilms/a.mkv\n", options)
+      record_on(march(day), "{100 * gib}\tfilms/a.mkv\n", options)
     }
 
     outcome = run_command("--date 2024-03-10 report")
@@ -300,11 +321,6 @@ test "changes aren't shown as of a day before the latest night" with scenarios {
   })
 }
 
-// Runs a command as of this many days after 2025-01-01.
-fn run_in_2025(day: Int, arguments: Str, input: Str = "") -> CommandResult {
-  run_command("--date {days.date(20_089 + day)} {arguments}", input: input)
-}
-
 // Each of these folders gains a file of this many GiB a day, and is emptied by hand five times.
 fn record_downloads(paces: [(Str, Int)], capacity: Str) {
   var emptied = 0
@@ -315,14 +331,14 @@ fn record_downloads(paces: [(Str, Int)], capacity: Str) {
       for made in emptied..=day { entries.add("{pace * gib}\t{folder}/{folder}{made}\n") }
     }
 
-    expect run_in_2025(day, "record tank --capacity {capacity}", entries) == CommandResult {}
+    record_on(january_2025 + day, entries, "--capacity {capacity}")
   }
 }
 
 test "my own cleanups aren't counted on while I'm away" with scenarios {
   with_no_disks(() => {
     record_downloads([("downloads", 2)], "135G")
-    expect run_in_2025(46, "report") == CommandResult {
+    expect run_on(january_2025 + 46, "report") == CommandResult {
       exit_code: 3,
       stdout: """
         tank may or may not last until 2025-03-09: it relies on downloads/ being cleared.
@@ -336,9 +352,11 @@ test "my own cleanups aren't counted on while I'm away" with scenarios {
     }
 
     // It would fill on 2025-03-03.
-    expect run_in_2025(46, "report --days 14").exit_code == 0
-    expect run_in_2025(46, "report --days 15").exit_code == 3
-    expect run_in_2025(50, "report").stdout.lines()[0].ends_with("it hasn't been recorded lately.")
+    expect run_on(january_2025 + 46, "report --days 14").exit_code == 0
+    expect run_on(january_2025 + 46, "report --days 15").exit_code == 3
+    expect run_on(january_2025 + 50, "report").stdout
+      .lines()[0]
+      .ends_with("it hasn't been recorded lately.")
   })
 }
 
@@ -350,7 +368,7 @@ test "of the folders that need clearing, the one that would add most is named" w
 
   with_no_disks(() => {
     record_downloads(paces, capacity)
-    expect run_in_2025(46, "report").stdout.lines()[0]
+    expect run_on(january_2025 + 46, "report").stdout.lines()[0]
       == "tank may or may not last until 2025-03-09: it relies on {name} being cleared."
   })
 }
@@ -361,10 +379,10 @@ test "nor are irregular cleanups outside the listing counted on" with scenarios 
     for day in 0..=46 {
       if day is 6 | 17 | 21 | 35 | 44 { emptied = day }
       free = 33 - 2 * (day - emptied)
-      _ = run_in_2025(day, "record tank --free {free}G", "{100 * gib}\tfilms/a.mkv\n")
+      record_on(january_2025 + day, "{100 * gib}\tfilms/a.mkv\n", "--free {free}G")
     }
 
-    expect run_in_2025(46, "report").stdout.lines()[0]
+    expect run_on(january_2025 + 46, "report").stdout.lines()[0]
       == "tank may or may not last until 2025-03-09: "
         + "it relies on (not in the listing) being cleared."
   })
@@ -390,10 +408,10 @@ test "a drive that's sold as 4 TB is full when it holds that much" with scenario
 fn record_locked_camera() {
   for day in 1..=3 {
     entries = "{100 * gib}\tfilms/a.mkv\n{2 * day * gib}\tcamera/door.mp4\n"
-    record_in_march(day, entries, "--free {50 - 2 * day}G")
+    record_on(march(day), entries, "--free {50 - 2 * day}G")
   }
 
-  record_in_march(13, "{100 * gib}\tfilms/a.mkv\n?\tcamera\n", "--free 24G")
+  record_on(march(13), "{100 * gib}\tfilms/a.mkv\n?\tcamera\n", "--free 24G")
 }
 
 test "the free room already allows for what an unreadable folder has taken" with scenarios {
@@ -424,7 +442,7 @@ test "a capacity doesn't allow for it, even one that equals what --free gave" wi
   day = each(13, 14)
   with_no_disks(() => {
     record_locked_camera()
-    record_in_march(day, "{100 * gib}\tfilms/a.mkv\n?\tcamera\n", "--capacity 130G")
+    record_on(march(day), "{100 * gib}\tfilms/a.mkv\n?\tcamera\n", "--capacity 130G")
     expect run_command("--date 2024-03-14 report").stdout.contains("capacity on 2024-03-15.")
   })
 }
@@ -439,10 +457,10 @@ test "an inbox that's renamed into an archive every week is named" with scenario
         if made % 7 != 6 { entries.add("{2 * gib}\t{folder}/{made}.mkv\n") }
       }
 
-      expect run_in_2025(day, "record tank --capacity 200G", entries) == CommandResult {}
+      record_on(january_2025 + day, entries, "--capacity 200G")
     }
 
-    expect run_in_2025(40, "report") == CommandResult {
+    expect run_on(january_2025 + 40, "report") == CommandResult {
       exit_code: 1,
       stdout: """
         tank will NOT last until 2025-03-03.
@@ -455,7 +473,7 @@ test "an inbox that's renamed into an archive every week is named" with scenario
         """,
     }
 
-    expect run_in_2025(40, "changes") == CommandResult {
+    expect run_on(january_2025 + 40, "changes") == CommandResult {
       stdout: """
         tank, from 2025-01-11 to 2025-02-10
           kind                 bytes      about  folder
@@ -509,10 +527,11 @@ test "once a renamed folder has come back, its growth is charged to it alone" (
   with_no_disks(() => {
     for day in 0..=today {
       entries = "{100 * gib}\tfilms/a.mkv\n" + filing.entries(day, inbox, archive)
-      expect run_in_2025(day, "record tank --capacity 200G", entries) == CommandResult {}
+      record_on(january_2025 + day, entries, "--capacity 200G")
     }
 
-    printed = run_in_2025(today, "report").stdout + run_in_2025(today, "changes").stdout
+    printed =
+      run_on(january_2025 + today, "report").stdout + run_on(january_2025 + today, "changes").stdout
     rows = printed.lines().filter(line => line.contains(" a day") or line.contains("  jump "))
     expect rows.size >= 2 and rows.all(row => row.contains("  {inbox}/"))
   })
@@ -540,7 +559,7 @@ const scattered_history =
 test "an inbox is named in nights that were saved before that was so" with scenarios {
   with_tool(() => {
     write_file(state_file, codec.from_hex(scattered_history) else panic("it's hex"))
-    expect run_in_2025(12, "report").stdout.contains("  inbox/  +15 B a day")
+    expect run_on(january_2025 + 12, "report").stdout.contains("  inbox/  +15 B a day")
   })
 }
 
@@ -583,7 +602,7 @@ fn with_growing_tank(scene: fn()) {
       entries = "{80 * gib}\tfilms/new/a.mkv\n{10 * gib}\tfilms/old/b.mkv\n"
         + (if day < 3 { "{5 * gib}\tfilms/old/private/c.mkv\n" } else { "?\tfilms/old/private\n" })
         + "{2 * day * gib}\tcamera/door.mp4\n{day * gib}\tlogs/app.log\n{day * gib / 2}\tmail/box\n"
-      record_in_march(day, entries, "--free {free}")
+      record_on(march(day), entries, "--free {free}")
     }
 
     before = read_file_bytes(state_file)
@@ -705,22 +724,11 @@ test "a plan advises what to free, or what to pause instead" with scenarios {
   })
 }
 
-// Records the nights from 1 March on. Their entries are written for short, as in "5 a/x, ? b".
-fn with_nights(count: Int, entries: fn(Int) -> Text, scene: fn()) {
-  with_no_disks(() => {
-    for day in 1..=count {
-      record_in_march(day, entries(day).replace(", ", "\n").replace(" ", "\t"), "--capacity 500G")
-    }
-
-    scene()
-  })
-}
-
 fn with_media(scene: fn()) {
-  with_nights(3, day => {
-    "{80 * gib} films/a.mkv, {(3 + day) * gib} media/camera/door.mp4, "
-      + "{gib + ((day - 1) << 22)} media/photos/lib.db, {10 * gib} media/music/all.flac, "
-      + "{2 * day * gib} media2/b.mkv, {(8 * day - 7) * gib} logs/app.log, ? lost+found"
+  with_nights(march(1), 2, "500G", night => {
+    "{80 * gib} films/a.mkv, {(4 + night) * gib} media/camera/door.mp4, "
+      + "{gib + (night << 22)} media/photos/lib.db, {10 * gib} media/music/all.flac, "
+      + "{2 * (1 + night) * gib} media2/b.mkv, {(1 + 8 * night) * gib} logs/app.log, ? lost+found"
   }, scene)
 }
 
@@ -784,10 +792,13 @@ test "the folder is written as for plan, and needs a disk" with scenarios {
 
 test "a folder's notes are the moves and unreadable folders that concern it" with scenarios {
   with_nights(
-    2,
-    day => {
-      others = List.filled_by(6, at => "{900 + at} other/{day}{at}/file{at}, ? other/locked{at}")
-      mine = if day == 1 {
+    march(1),
+    1,
+    "500G",
+    night => {
+      others =
+        List.filled_by(6, at => "{900 + at} other/{1 + night}{at}/file{at}, ? other/locked{at}")
+      mine = if night == 0 {
         "500 inbox/trip/a, 400 media/old/b, 300 media/private/deep/c, 200 loose"
       } else {
         "500 media/new/trip/a, 400 attic/b, ? media/private, 200 tidied/loose"
@@ -820,9 +831,11 @@ test "a folder's notes are the moves and unreadable folders that concern it" wit
 
 test "a folder is refused for the days on which it had no history of its own" with scenarios {
   with_nights(
-    6,
-    day => {
-      docs = (1 << 20) + 100 * min(day, 3) + only_if(day >= 5, gib)
+    march(1),
+    5,
+    "500G",
+    night => {
+      docs = (1 << 20) + 100 * min(1 + night, 3) + only_if(night >= 4, gib)
       "{80 * gib} films/a.mkv, {docs} docs/report, {1 << 20} notes/todo"
     },
     () => {
@@ -843,28 +856,13 @@ test "a folder is refused for the days on which it had no history of its own" wi
   )
 }
 
-const march_2024 = 19_783
-
-// Records the nights from 0, which is on `first`, to `last`. Their entries are written for short.
-fn with_history(first: Day, last: Int, capacity: Str, entries: fn(Int) -> Text, scene: fn()) {
-  with_no_disks(() => {
-    for night in 0..=last {
-      arguments = "--date {days.date(first + night)} record tank --capacity {capacity}"
-      input = entries(night).replace(", ", "\n").replace(" ", "\t")
-      expect run_command(arguments, input: input) == CommandResult {}
-    }
-
-    scene()
-  })
-}
-
 test "a dump on each month's last day is foreseen" with scenarios {
-  with_history(
-    march_2024,
+  with_nights(
+    march(1),
     112,
     "120G",
     night => {
-      is_last_day = days.date(march_2024 + night + 1).day == 1
+      is_last_day = days.date(march(night + 2)).day == 1
       "{80 * gib} films/a, {only_if(night >= 95, 20 * gib)} films/b"
         + if is_last_day { ", {30 * gib} dump/x" } else { "" }
     },
@@ -887,8 +885,8 @@ test "a dump on each month's last day is foreseen" with scenarios {
 
 test "a cleanup on each month's first Sunday is expected to take five weeks at times"
     with scenarios {
-  with_history(
-    march_2024,
+  with_nights(
+    march(1),
     112,
     "130G",
     night => {
@@ -913,13 +911,13 @@ test "a cleanup on each month's first Sunday is expected to take five weeks at t
 }
 
 test "a nightly backup is the one that's named, though its original is edited" with scenarios {
-  with_history(
-    march_2024,
+  with_nights(
+    march(1),
     13,
     "750G",
     night => {
       backups = List.filled_by(night + 1, at => {
-        folder = "backups/{days.date(march_2024 + at - 1)}"
+        folder = "backups/{days.date(march(at))}"
         "{10 * gib} {folder}/big.db, {999 + at} {folder}/notes.txt"
       })
 
@@ -938,14 +936,14 @@ test "a nightly backup is the one that's named, though its original is edited" w
 
 test "of two cameras with the same file names, the one that keeps everything is named"
     with scenarios {
-  with_history(
-    march_2024,
+  with_nights(
+    march(1),
     13,
     "900G",
     night => {
       var entries = "{500 * gib} films/a.mkv"
       for day in -6..=night {
-        file = "{days.date(march_2024 + day)}/video.mp4"
+        file = "{days.date(march(1 + day))}/video.mp4"
         entries.add(", {10 * gib + ((day + 5) << 20)} yard/{file}")
         if day >= night - 6 { entries.add(", {10 * gib + ((day + 10) << 20)} door/{file}") }
       }
@@ -962,8 +960,8 @@ test "of two cameras with the same file names, the one that keeps everything is 
 }
 
 test "a camera is named for its growth, though two clips were moved into it" with scenarios {
-  with_history(
-    march_2024,
+  with_nights(
+    march(1),
     29,
     "750G",
     night => {
@@ -990,8 +988,8 @@ test "a camera is named for its growth, though two clips were moved into it" wit
 }
 
 test "a folder that's moved out of sight isn't taken for a small lookalike" with scenarios {
-  with_history(
-    march_2024,
+  with_nights(
+    march(1),
     1,
     "1T",
     night => {
@@ -1014,10 +1012,8 @@ test "a folder that's moved out of sight isn't taken for a small lookalike" with
   )
 }
 
-const january_2025 = 20_089
-
 test "a deletion doesn't change which folder a cycle belongs to" with scenarios {
-  with_history(
+  with_nights(
     january_2025,
     85,
     "1100G",
@@ -1038,7 +1034,7 @@ test "a deletion doesn't change which folder a cycle belongs to" with scenarios 
 }
 
 test "a folder isn't said to have gone uncleared since before its last cleanup" with scenarios {
-  with_history(
+  with_nights(
     january_2025,
     35,
     "130G",
@@ -1054,8 +1050,8 @@ test "a folder isn't said to have gone uncleared since before its last cleanup" 
 }
 
 test "a folder's total is its change in size, with a row for what moved" with scenarios {
-  with_history(
-    march_2024,
+  with_nights(
+    march(1),
     30,
     "1T",
     night => {
@@ -1085,7 +1081,7 @@ fn crowded_night(night: Int) -> Text {
 }
 
 test "a move counts in a folder's total, though there was no room to note it" with scenarios {
-  with_history(march_2024, 1, "1T", crowded_night, () => {
+  with_nights(march(1), 1, "1T", crowded_night, () => {
     expect run_command("changes tank --in media").stdout == """
       tank, in media/, from 2024-03-01 to 2024-03-02
         kind                 bytes      about  folder
@@ -1100,8 +1096,8 @@ test "a move counts in a folder's total, though there was no room to note it" wi
 }
 
 test "a copy, two cameras and a move are each shown in their own folder" with scenarios {
-  with_history(
-    march_2024,
+  with_nights(
+    march(1),
     1,
     "1T",
     night => {
@@ -1193,7 +1189,7 @@ test "nights from an earlier version are answered for if their notes show what m
     expect printed_bytes(printed, ["moved"]).sum() == 400
       and printed_bytes(printed, ["total"]).sum() == 420
 
-    record_in_march(5, "5000\tfilms/a\n1040\tmedia/cam/v\n400\tseen/y/y\n", "")
+    record_on(march(5), "5000\tfilms/a\n1040\tmedia/cam/v\n400\tseen/y/y\n", "")
     expect run_command("changes tank").stdout.starts_with("tank, from 2024-03-01 to 2024-03-05\n")
     expect run_command("changes tank --in media").exit_code == 2
     later = run_command("changes tank --in media --days 3").stdout
@@ -1204,9 +1200,11 @@ test "nights from an earlier version are answered for if their notes show what m
 test "what a folder had gained before it moved is growth where it was, and not where it went"
     with scenarios {
   with_nights(
-    20,
-    day => {
-      "900 home/notes, 800 video/old, {1000 + 10 * day} {if day <= 12 { "home" } else { "video" }}/cam/x"
+    march(1),
+    19,
+    "500G",
+    night => {
+      "900 home/notes, 800 video/old, {1010 + 10 * night} {if night < 12 { "home" } else { "video" }}/cam/x"
     },
     () => {
       (folder, grown, moved) =
@@ -1221,8 +1219,10 @@ test "what a folder had gained before it moved is growth where it was, and not w
 
 test "a folder that's moved within the one that's asked about keeps its one row" with scenarios {
   with_nights(
-    20,
-    day => "{1000 + 10 * day} home/{if day <= 12 { "cam" } else { "door" }}/x",
+    march(1),
+    19,
+    "500G",
+    night => "{1010 + 10 * night} home/{if night < 12 { "cam" } else { "door" }}/x",
     () => {
       expect run_command("changes tank --in home").stdout.lines()[2..5] == [
         "  steady      +190  +190 B  home/door/  +10 B a day",
@@ -1236,9 +1236,11 @@ test "a folder that's moved within the one that's asked about keeps its one row"
 test "a move of a folder that's too small to remember counts, and is said to have no note"
     with scenarios {
   with_nights(
-    2,
-    day => {
-      "{80 * gib} films/a, {80 * gib} media/b, 700 {if day == 1 { "films" } else { "media" }}/subs/c"
+    march(1),
+    1,
+    "500G",
+    night => {
+      "{80 * gib} films/a, {80 * gib} media/b, 700 {if night == 0 { "films" } else { "media" }}/subs/c"
     },
     () => {
       printed = run_command("changes tank --in media").stdout
@@ -1252,11 +1254,13 @@ test "a move of a folder that's too small to remember counts, and is said to hav
 test "a folder that's filled by many small moves is answered for from before it had a history"
     with scenarios {
   with_nights(
-    9,
-    day => {
+    march(1),
+    8,
+    "500G",
+    night => {
       clips = List.filled_by(
         240,
-        at => "{20 << 20} {if at < 30 * (day - 1) { "media" } else { "dl" }}/{at}/{at}.mp4",
+        at => "{20 << 20} {if at < 30 * night { "media" } else { "dl" }}/{at}/{at}.mp4",
       )
       "{200 * gib} films/a, 9000000 media/index, 9000000 dl/index, {clips.join(", ")}"
     },
@@ -1297,7 +1301,7 @@ test "a night can be recorded twice, beside another disk that's then forgotten" 
       "entry 2 of the listing: expected a size in bytes, a tab and a path",
       input: "12\tmusic/c.flac\nno size here\n",
     )
-    record_in_march(2, "{100 * gib}\tfilms/a.mkv\n", "--free 0")
+    record_on(march(2), "{100 * gib}\tfilms/a.mkv\n", "--free 0")
     expect run_command("--date 2024-03-02 report")
       == CommandResult { exit_code: 1, stdout: "{tank}\n{usb}" }
     expect run_command("--date 2024-03-02 forget tank") == CommandResult {}
