@@ -24,6 +24,10 @@ pub Amount is FromText {
   }
 }
 
+pub fn whole_bytes(bytes: F64) -> Int {
+  bytes.round().to_int() else panic("an estimate for a recorded step is far within an Int")
+}
+
 pub fn rounded(bytes: Int) -> Text { printf.format_size(bytes, :binary) }
 
 // It's never shown as less than it is.

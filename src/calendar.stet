@@ -1,7 +1,8 @@
 // Finds jobs that run once a month, but not on the same date in each.
 import time
 import ./days { Day }
-import ./routine { Step, likeness, min_recurrences, ranked, runs }
+import ./routine { Step, likeness, min_recurrences }
+import ./statistics { ranked, runs }
 
 // A weekday is a day's number, modulo 7.
 pub type Occasion =

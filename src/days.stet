@@ -1,4 +1,4 @@
-// Days are counted from 1970, and are only turned into dates to be shown.
+// Days are counted from 1970. They're turned into dates to be shown, and to follow monthly jobs.
 import time
 
 pub type Day = time.DayNumber

@@ -4,8 +4,9 @@ import ./days { Day }
 import ./folders
 import ./history { Change, History }
 import ./moves { Move, Renames }
-import ./routine { likeness, ranked }
+import ./routine { likeness }
 import ./snapshot { Snapshot }
+import ./statistics { ranked }
 
 // Returns the renames of folders that have gone to such a place before, and were then made again
 // rather than moved back.

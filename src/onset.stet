@@ -1,5 +1,6 @@
 // Finds when a job began, if that was too late for it to be usual in the history as a whole.
-import ./routine { Rhythm, Routine, Step, beyond_noise, is_alike, longest_rhythm, ranked, runs }
+import ./routine { Rhythm, Routine, Step, beyond_noise, is_alike, longest_rhythm }
+import ./statistics { ranked, runs }
 
 // Returns the steps with which a job's first round may have begun. It shows by its cleanups or by
 // its gains, but those are no surprise once it has run for half of the history.

@@ -1,9 +1,11 @@
 // Splits a folder's history into steady growth, a fill-and-clear cycle and one-time jumps, and
 // carries the first two into the future.
+import ./amounts { whole_bytes }
 import ./days { Day }
 import ./onset
 import ./pace { PaceChange }
-import ./routine { Rhythm, Routine, Step, longest_rhythm, min_recurrences, nightly, ranked }
+import ./routine { Rhythm, Routine, Step, longest_rhythm, min_recurrences, nightly }
+import ./statistics { ranked, runs }
 
 // One step's change, by its kind.
 pub data Split { day: Day, steady: Int, cycle: Int, jump: Int }
@@ -136,7 +138,7 @@ pub fn fit(steps: [Step]) -> Pattern {
 // Any drop counts as a cleanup here, since one that comes soon after the last is a small one.
 fn fill_rate(steps: [Step]) -> F64 {
   // If it was never again idle for as long as it was at first, it hadn't begun yet.
-  idle = routine.runs(steps.map(step => step.bytes == 0))
+  idle = runs(steps.map(step => step.bytes == 0))
   is_late = steps[0].bytes == 0 and idle[1..].all(spell => spell.size < idle[0].size)
   fills = steps[if is_late { idle[0].size } else { 0 }..].filter(step => step.bytes >= 0)
   if fills.is_empty() { return 0.0 }
@@ -340,10 +342,6 @@ fn without(steps: [Step], excess: fn(Int) -> Int) -> List<Step> {
 
 fn jump_at(usual: Routine, at: Int) -> Int {
   if usual.is_jump[at] { whole_bytes(usual.surprises[at]) } else { 0 }
-}
-
-pub fn whole_bytes(bytes: F64) -> Int {
-  bytes.round().to_int() else panic("an estimate for a recorded step is far within an Int")
 }
 
 fn pace_gained_after(step: Step, pace_changes: [PaceChange]) -> F64 {

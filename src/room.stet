@@ -4,8 +4,9 @@ import ./days { Day }
 import ./disk { Disk }
 import ./history { History, Night }
 import ./pattern
-import ./routine { Step, min_recurrences, ranked }
+import ./routine { Step, min_recurrences }
 import ./sources { SizedSource, Source }
+import ./statistics { ranked }
 
 // Stands for whatever takes room outside the listing. No folder's path begins with a slash.
 pub const unlisted = "/unlisted"

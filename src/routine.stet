@@ -1,7 +1,8 @@
 // Finds what a folder does on an ordinary night, and the one-time jumps that stand out from that.
+import ./amounts { whole_bytes }
 import ./calendar { Occasion }
 import ./days { Day }
-import ./pattern
+import ./statistics { median_toward, ranked, runs }
 
 // The change between two nights on which a folder was read.
 pub data Step { from: Day, to: Day, bytes: Int } where from < to
@@ -190,7 +191,7 @@ fn with_even_rounds(occasion: Occasion, steps: [Step]) -> List<Step> {
   steps.map(step => {
     if usual[0] >= 0.0 or not occasion.falls_in(step) { return step }
     extra = usual[shortest_month..occasion.round_until(step.to)].sum(gain => gain - growth)
-    Step { ..step, bytes: step.bytes + pattern.whole_bytes(extra) }
+    Step { ..step, bytes: step.bytes + whole_bytes(extra) }
   })
 }
 
@@ -216,22 +217,6 @@ fn usual_changes(rhythm: Rhythm, steps: [Step]) -> List<F64> {
   })
 }
 
-// Where there are two middle values, this takes the one that's nearer to `guess`. So something that
-// happened once in two chances isn't taken as usual.
-fn median_toward(guess: F64, values: [F64]) -> F64 {
-  if values.is_empty() { return guess }
-  ordered = values.sorted_by(value => value)
-  low = ordered[(ordered.size - 1) / 2]
-  high = ordered[ordered.size / 2]
-  if (low - guess).abs() <= (high - guess).abs() { low } else { high }
-}
-
-pub fn ranked(values: [F64], percent: Int) -> F64 {
-  require values.size > 0
-
-  values.sorted_by(value => value)[(values.size - 1) * percent / 100]
-}
-
 // Nights in a row are one event, as when a large copy takes days, unless it may still be going on.
 fn is_one_time(surprise: F64, surprises: [F64]) -> Bool {
   alike = surprises.map(other => is_alike(other, surprise))
@@ -241,18 +226,6 @@ fn is_one_time(surprise: F64, surprises: [F64]) -> Bool {
 }
 
 pub fn is_alike(one: F64, other: F64) -> Bool { 1.0 / likeness <= one / other <= likeness }
-
-// The positions of each stretch of steps for which something holds.
-pub fn runs(holds: [Bool]) -> List<List<Int>> {
-  var found = List<List<Int>>()
-  for at, is_so in holds {
-    if not is_so { continue }
-    if at == 0 or not holds[at - 1] { found.push([]) }
-    found[found.size - 1].push(at)
-  }
-
-  found
-}
 
 // Someone who makes room before a trip won't go on doing so while they're away, however often
 // they've done it. So a drop that isn't usual is one-time, unless it's the work of a job.

@@ -1,7 +1,7 @@
 // Puts results into words.
 import printf
 import unicode
-import ./amounts { exact, rounded, rounded_up, signed, spells }
+import ./amounts { exact, rounded, rounded_up, signed, spells, whole_bytes }
 import ./changes { Account, Row }
 import ./days { Day, date }
 import ./disk { Disk }
@@ -162,7 +162,7 @@ fn cells(row: Row) -> List<Text> {
 fn amount_cells(kind: Str, bytes: Int) -> List<Text> { ["", kind, exact(bytes), signed(bytes)] }
 
 fn growth(found: Pattern) -> Text {
-  var text = "{signed(pattern.whole_bytes(found.rate))} a day"
+  var text = "{signed(whole_bytes(found.rate))} a day"
   if found.rate_since is some(day)
       and not (found.stalled_since is some(cleared) and cleared >= day) {
     text.add(" since {date(day)}")
@@ -173,7 +173,7 @@ fn growth(found: Pattern) -> Text {
 }
 
 fn cycle(found: Pattern) -> Text? {
-  swing = pattern.whole_bytes(try found.swing)
+  swing = whole_bytes(try found.swing)
   how_often: Text = match found.rhythm {
     :fixed(1) => "at irregular times"
     :fixed(length) => "every {length} days"
