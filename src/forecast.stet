@@ -3,9 +3,9 @@ import ./days { Day }
 import ./disk { Disk }
 import ./folders
 import ./history { History }
+import ./names
 import ./room
 import ./sources { SizedSource, Source }
-import ./wording
 
 pub const horizon_days = 3650
 
@@ -149,8 +149,7 @@ fn most_relied_on(disk: Disk, parts: [SizedSource], freed: Int, until: Day) -> T
 
   cleared = parts.filter(part => part.needs_tending())
   worst = try cleared.min_by(part => {
-    name = wording.source_name(part.source.path)
-    (-part.untended().rise(until), copy name.trim_suffix("/"))
+    (-part.untended().rise(until), names.sort_key(part.source.path))
   })
 
   _ = try first_full(levels_until(disk, untended(parts), until), disk.capacity + freed)

@@ -1,5 +1,4 @@
 // Puts results into words.
-import printf
 import unicode
 import ./amounts { exact, rounded, rounded_up, signed, spells, whole_bytes }
 import ./changes { Account, Row }
@@ -7,9 +6,9 @@ import ./days { Day, date }
 import ./disk { Disk }
 import ./folders
 import ./forecast { Culprit, Doubt, Outlook, Verdict }
+import ./names { folder, safe, source_name }
 import ./pattern { Pattern }
 import ./plan { Plan }
-import ./room
 import ./steps { Steps }
 
 // The most moves or unreadable folders that are listed.
@@ -218,14 +217,3 @@ fn first_few(notes: [Text], subject: Str, lacks_some: Bool = false) -> List<Text
 }
 
 fn indented(lines: [Text]) -> Text { lines.map(line => "  {line}\n").join("") }
-
-// The top of a disk stands for whatever isn't traced to a folder below it.
-pub fn source_name(path: Str) -> Text {
-  if path == room.unlisted { return "(not in the listing)" }
-  if path == folders.top { "(elsewhere)" } else { folder(path) }
-}
-
-fn folder(path: Str) -> Text { "{safe(path)}/" }
-
-// Anyone who can write to a disk chooses its names, and they mustn't control the terminal.
-fn safe(name: Str) -> Text { printf.replace_control_chars(name) }
