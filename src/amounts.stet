@@ -25,7 +25,7 @@ pub Amount is FromText {
 }
 
 pub fn whole_bytes(bytes: F64) -> Int {
-  bytes.round().to_int() else panic("an estimate for a recorded step is far within an Int")
+  bytes.round().to_int() else panic("an estimate for a recorded interval is far within an Int")
 }
 
 pub fn rounded(bytes: Int) -> Text { printf.format_size(bytes, :binary) }

@@ -1,7 +1,7 @@
 // Finds jobs that run once a month, but not on the same date in each.
 import time
 import ./days { Day }
-import ./routine { Step, likeness, min_recurrences }
+import ./routine { Interval, likeness, min_recurrences }
 import ./statistics { ranked, runs }
 
 // A weekday is a day's number, modulo 7.
@@ -44,7 +44,9 @@ pub fn Occasion.days_before(self, day: Day) -> Int {
 // The length of the latest round that has ended by this day.
 pub fn Occasion.round_until(self, day: Day) -> Int { @days_before(day - @days_before(day) - 1) + 1 }
 
-pub fn Occasion.falls_in(self, step: Step) -> Bool { @days_before(step.to) < step.days() }
+pub fn Occasion.falls_in(self, interval: Interval) -> Bool {
+  @days_before(interval.to) < interval.days()
+}
 
 fn occasions_on(day: Day) -> List<Occasion> {
   date = days.date(day)
@@ -59,22 +61,26 @@ fn occasions_on(day: Day) -> List<Occasion> {
 }
 
 // A job goes by its gains if those stand out, since its cleanup may only be what follows them.
-pub fn sightings(steps: [Step]) -> List<Sighting> {
-  if routine.span(steps) + 1 < 2 * routine.shortest_month { return [] }
-  ordinary = ranked(steps.map(step => step.per_day()), percent: 50)
-  gains = steps.map(step => F64(step.bytes) - ordinary * F64(step.days()))
+pub fn sightings(intervals: [Interval]) -> List<Sighting> {
+  if routine.span(intervals) + 1 < 2 * routine.shortest_month { return [] }
+  ordinary = ranked(intervals.map(interval => interval.per_day()), percent: 50)
+  gains = intervals.map(interval => F64(interval.bytes) - ordinary * F64(interval.days()))
 
   // Two equal gains may be chance, but filling and clearing twice alike hardly is.
-  needed = if routine.rises_and_falls(steps) { 2 } else { min_recurrences }
-  by_gains = sightings_by(steps, gains, needed)
-  if by_gains.is_empty() { sightings_by(steps, gains.map(gain => -gain), needed) } else { by_gains }
+  needed = if routine.rises_and_falls(intervals) { 2 } else { min_recurrences }
+  by_gains = sightings_by(intervals, gains, needed)
+  if by_gains.is_empty() {
+    sightings_by(intervals, gains.map(gain => -gain), needed)
+  } else {
+    by_gains
+  }
 }
 
-fn sightings_by(steps: [Step], changes: [F64], needed: Int) -> List<Sighting> {
+fn sightings_by(intervals: [Interval], changes: [F64], needed: Int) -> List<Sighting> {
   // The very largest may be a one-time jump.
   typical = changes.sorted_by(change => -change).get(1) else return []
   events = runs(changes.map(change => change > 0.0 and likeness * change >= typical))
-    .map(run => steps[run[0]])
+    .map(run => intervals[run[0]])
 
   candidates = events.last_items(2).flat_map(event => {
     List.filled_by(event.days(), back => occasions_on(event.to - back)).flat_map(all => all)
@@ -87,8 +93,8 @@ fn sightings_by(steps: [Step], changes: [F64], needed: Int) -> List<Sighting> {
     // If nights were missed, two have to have been seen as long after it, or any day would fit.
     delays = Set.of(kept.map(event => occasion.days_before(event.to)))
     if kept.size < needed or delays.size == kept.size { continue }
-    skipped = List.filled_by(steps.size, at => at).count(at => {
-      changes[at] <= 0.0 and steps[at].days() == 1 and occasion.falls_in(steps[at])
+    skipped = List.filled_by(intervals.size, at => at).count(at => {
+      changes[at] <= 0.0 and intervals[at].days() == 1 and occasion.falls_in(intervals[at])
     })
 
     // One round in four may go wrong, but a stray that keeps to the weekday shows a count of weeks.

@@ -1,36 +1,36 @@
 // Finds when a job began, if that was too late for it to be usual in the history as a whole.
-import ./routine { Rhythm, Routine, Step, beyond_noise, is_alike, longest_rhythm }
+import ./routine { Interval, Rhythm, Routine, beyond_noise, is_alike, longest_rhythm }
 import ./statistics { ranked, runs }
 
-// Returns the steps with which a job's first round may have begun. It shows by its cleanups or by
-// its gains, but those are no surprise once it has run for half of the history.
-pub fn candidates(steps: [Step], usual: Routine) -> Set<Int> {
+// Returns the intervals with which a job's first round may have begun. It shows by its cleanups or
+// by its gains, but those are no surprise once it has run for half of the history.
+pub fn candidates(intervals: [Interval], usual: Routine) -> Set<Int> {
   var signs: List<List<F64>> = [usual.surprises.map(surprise => -surprise), usual.surprises]
 
   // A job that has kept to the calendar all along would seem to begin again after each long round.
-  if usual.rhythm is not :on(_) { signs.push(steps.map(step => step.per_day())) }
-  Set.of(signs.filter_map(changes => find_by(steps, changes)))
+  if usual.rhythm is not :on(_) { signs.push(intervals.map(interval => interval.per_day())) }
+  Set.of(signs.filter_map(changes => find_by(intervals, changes)))
 }
 
-// Goes by the largest of the steps' changes that have come more than once.
-fn find_by(steps: [Step], changes: [F64]) -> Int? {
+// Goes by the largest of the intervals' changes that have come more than once.
+fn find_by(intervals: [Interval], changes: [F64]) -> Int? {
   events = try changes
     .filter(change => change > 0.0)
     .sorted_by(change => -change)
     .map(change => runs(changes.map(other => is_alike(other, change))))
     .first_where(alike => alike.size >= 2)
 
-  begun = events.map(event => steps[event[0]].to)
+  begun = events.map(event => intervals[event[0]].to)
   var first = events.size - 2
   gap = begun[first + 1] - begun[first]
   length = round_length(gap)
-  if length > longest_rhythm or steps[steps.size - 1].to - begun[first + 1] >= 2 * length {
+  if length > longest_rhythm or intervals[intervals.size - 1].to - begun[first + 1] >= 2 * length {
     return none
   }
 
   while first > 0 and round_length(begun[first] - begun[first - 1]) == length { first -= 1 }
-  ended = steps[events[first][events[first].size - 1]].to
-  start = try steps.find_last_where(step => step.from <= ended - length)
+  ended = intervals[events[first][events[first].size - 1]].to
+  start = try intervals.find_last_where(interval => interval.from <= ended - length)
   if start == 0 { return none }
 
   // Noise has its likenesses too.

@@ -1,7 +1,7 @@
 // Notices when growth has sped up or slowed down. An average over months would hide a log that
 // began to run away last week.
 import ./days { Day }
-import ./routine { Routine, Step, nights_to_slow_down, nights_to_speed_up }
+import ./routine { Interval, Routine, nights_to_slow_down, nights_to_speed_up }
 
 // From `day` on, a folder has grown by `extra` more bytes a day than it did before.
 pub data PaceChange { day: Day, extra: F64 }
@@ -10,9 +10,9 @@ pub data PaceChange { day: Day, extra: F64 }
 const min_significance = 20.0
 
 // Returns the changes from the earliest to the latest.
-pub fn changes(steps: [Step], usual: Routine) -> List<PaceChange> {
-  ordinary = List.filled_by(steps.size, at => at).filter(at => not usual.is_jump[at])
-  surprises = ordinary.map(at => usual.surprises[at] / F64(steps[at].days()))
+pub fn changes(intervals: [Interval], usual: Routine) -> List<PaceChange> {
+  ordinary = List.filled_by(intervals.size, at => at).filter(at => not usual.is_jump[at])
+  surprises = ordinary.map(at => usual.surprises[at] / F64(intervals[at].days()))
 
   // Each spell of one pace begins at a bound, and ends at the next.
   var bounds: List<Int> = [0]
@@ -23,18 +23,18 @@ pub fn changes(steps: [Step], usual: Routine) -> List<PaceChange> {
 
   divide_until(ordinary.size, surprises, edit bounds)
   List.filled_by(max(bounds.size - 2, 0), at => PaceChange {
-    day: steps[ordinary[bounds[at + 1]]].from,
+    day: intervals[ordinary[bounds[at + 1]]].from,
     extra: shift(surprises[bounds[at]..bounds[at + 2]], bounds[at + 1] - bounds[at]),
   })
 }
 
 // How much more than usual the folder has gained a day since its pace last changed.
-pub fn above_usual(steps: [Step], usual: Routine, found: [PaceChange]) -> F64 {
+pub fn above_usual(intervals: [Interval], usual: Routine, found: [PaceChange]) -> F64 {
   latest = found.last() else return 0.0
   since = List
-    .filled_by(steps.size, at => at)
-    .filter(at => steps[at].from >= latest.day and not usual.is_jump[at])
-  mean(since.map(at => usual.surprises[at] / F64(steps[at].days())))
+    .filled_by(intervals.size, at => at)
+    .filter(at => intervals[at].from >= latest.day and not usual.is_jump[at])
+  mean(since.map(at => usual.surprises[at] / F64(intervals[at].days())))
 }
 
 // Adds a bound for each change between the last bound and `end`, and then one for `end` itself.

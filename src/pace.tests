@@ -1,9 +1,9 @@
 import random
-import ./samples { nightly_steps, only_if }
+import ./samples { nightly_intervals, only_if }
 
 fn changes_in(count: Int, change: fn(Int) -> Int) -> List<PaceChange> {
-  steps = nightly_steps(count, change)
-  changes(steps, routine.find(steps))
+  intervals = nightly_intervals(count, change)
+  changes(intervals, routine.find(intervals))
 }
 
 test "three nights of faster growth are a new pace" {

@@ -4,10 +4,10 @@ import ./amounts { whole_bytes }
 import ./days { Day }
 import ./onset
 import ./pace { PaceChange }
-import ./routine { Rhythm, Routine, Step, longest_rhythm, min_recurrences, nightly }
+import ./routine { Interval, Rhythm, Routine, longest_rhythm, min_recurrences, nightly }
 import ./statistics { ranked, runs }
 
-// One step's change, by its kind.
+// One interval's change, by its kind.
 pub data Split { day: Day, steady: Int, cycle: Int, jump: Int }
 
 pub data Pattern {
@@ -34,15 +34,15 @@ pub data Course { rate: F64, rhythm: Rhythm, crests: List<F64> }
 
 pub spec fn Split.bytes(self) -> Int { @steady + @cycle + @jump }
 
-// All that it changed by in the steps that ended after this day.
+// All that it changed by in the intervals that ended after this day.
 pub spec fn Pattern.change_after(self, day: Day) -> Int {
   @splits.filter(split => split.day > day).sum(split => split.bytes())
 }
 
-// Each step is split into parts that add up to it.
-pub spec fn Pattern.divides(self, steps: [Step]) -> Bool {
-  @splits.size == steps.size and every at, step in steps {
-    @splits[at].day == step.to and @splits[at].bytes() == step.bytes
+// Each interval is split into parts that add up to it.
+pub spec fn Pattern.divides(self, intervals: [Interval]) -> Bool {
+  @splits.size == intervals.size and every at, interval in intervals {
+    @splits[at].day == interval.to and @splits[at].bytes() == interval.bytes
   }
 }
 
@@ -115,15 +115,15 @@ pub fn Pattern.often_deleted(self) -> Int {
   if drops.size >= min_recurrences { -drops.sum(found => found.jump) } else { 0 }
 }
 
-// The steps have to follow on from each other.
-pub fn fit(steps: [Step]) -> Pattern {
-  require steps.size > 0
-  claim result.divides(steps)
+// The intervals have to follow on from each other.
+pub fn fit(intervals: [Interval]) -> Pattern {
+  require intervals.size > 0
+  claim result.divides(intervals)
 
-  usual = routine.find(steps)
-  var pattern = fit_with_rivals(steps, usual)
-  for start in onset.candidates(steps, usual) {
-    job = fit_new_job(steps, start) else continue
+  usual = routine.find(intervals)
+  var pattern = fit_with_rivals(intervals, usual)
+  for start in onset.candidates(intervals, usual) {
+    job = fit_new_job(intervals, start) else continue
     pattern = if job.peak() > pattern.peak() {
       job.or_worse(pattern)
     } else {
@@ -131,25 +131,26 @@ pub fn fit(steps: [Step]) -> Pattern {
     }
   }
 
-  pattern.fill_rate = fill_rate(steps)
+  pattern.fill_rate = fill_rate(intervals)
   pattern
 }
 
 // Any drop counts as a cleanup here, since one that comes soon after the last is a small one.
-fn fill_rate(steps: [Step]) -> F64 {
+fn fill_rate(intervals: [Interval]) -> F64 {
   // If it was never again idle for as long as it was at first, it hadn't begun yet.
-  idle = runs(steps.map(step => step.bytes == 0))
-  is_late = steps[0].bytes == 0 and idle[1..].all(spell => spell.size < idle[0].size)
-  fills = steps[if is_late { idle[0].size } else { 0 }..].filter(step => step.bytes >= 0)
+  idle = runs(intervals.map(interval => interval.bytes == 0))
+  is_late = intervals[0].bytes == 0 and idle[1..].all(spell => spell.size < idle[0].size)
+  fills =
+    intervals[if is_late { idle[0].size } else { 0 }..].filter(interval => interval.bytes >= 0)
   if fills.is_empty() { return 0.0 }
-  F64(fills.sum(step => step.bytes)) / F64(routine.span(fills))
+  F64(fills.sum(interval => interval.bytes)) / F64(routine.span(fills))
 }
 
 // A job that began lately is judged as if the history began with it, if it then has a rhythm.
-fn fit_new_job(steps: [Step], start: Int) -> Pattern? {
-  claim if result is some(found) { found.divides(steps) }
+fn fit_new_job(intervals: [Interval], start: Int) -> Pattern? {
+  claim if result is some(found) { found.divides(intervals) }
 
-  (before, since) = (steps[..start], steps[start..])
+  (before, since) = (intervals[..start], intervals[start..])
   usual = routine.find(since)
   if usual.rhythm == nightly { return none }
   var job = fit_with_rivals(since, usual)
@@ -160,23 +161,23 @@ fn fit_new_job(steps: [Step], start: Int) -> Pattern? {
 }
 
 // A few rounds can't show whether a job goes by the calendar, so it's expected either way.
-fn fit_with_rivals(steps: [Step], usual: Routine) -> Pattern {
-  claim result.divides(steps)
+fn fit_with_rivals(intervals: [Interval], usual: Routine) -> Pattern {
+  claim result.divides(intervals)
 
-  var pattern = fit_routine(steps, usual)
-  for rival in routine.rivals(steps, usual) {
-    pattern = pattern.or_worse(fit_unbroken(steps, rival))
+  var pattern = fit_routine(intervals, usual)
+  for rival in routine.rivals(intervals, usual) {
+    pattern = pattern.or_worse(fit_unbroken(intervals, rival))
   }
 
   pattern
 }
 
 // Allows for a cleanup that's overdue.
-fn fit_routine(steps: [Step], usual: Routine) -> Pattern {
-  claim result.divides(steps)
+fn fit_routine(intervals: [Interval], usual: Routine) -> Pattern {
+  claim result.divides(intervals)
 
-  stall = find_stall(steps, usual) else return fit_unbroken(steps, usual)
-  (before, since) = (steps[..stall.at], steps[stall.at..])
+  stall = find_stall(intervals, usual) else return fit_unbroken(intervals, usual)
+  (before, since) = (intervals[..stall.at], intervals[stall.at..])
   var earlier = fit_unbroken(before, routine.find(before)), pattern = fit(since)
   pattern.splits = earlier.splits + pattern.splits
   pattern.mark_stalled(since, stall.cleared)
@@ -195,14 +196,14 @@ fn fit_routine(steps: [Step], usual: Routine) -> Pattern {
     return pattern.or_worse(earlier)
   }
 
-  fills = without_clears(steps, stall.cleared)
+  fills = without_clears(intervals, stall.cleared)
   var piling_up = fit_unbroken(fills, routine.find(fills))
   piling_up.mark_stalled(since, stall.cleared)
   pattern.or_worse(piling_up)
 }
 
-// Takes the steps since the last usual cleanup, and the bytes that it freed.
-fn Pattern.mark_stalled(edit self, since: [Step], cleared: Int) {
+// Takes the intervals since the last usual cleanup, and the bytes that it freed.
+fn Pattern.mark_stalled(edit self, since: [Interval], cleared: Int) {
   claim identical(@splits, old @splits)
 
   @rate_since = @rate_since else since[0].from
@@ -211,46 +212,47 @@ fn Pattern.mark_stalled(edit self, since: [Step], cleared: Int) {
 
 // A drop that's forecast as one-time was still a cleanup, if it was like the usual one or took half
 // of what had built up.
-fn last_cleanup(since: [Step], cleared: Int) -> Day {
+fn last_cleanup(since: [Interval], cleared: Int) -> Day {
   var day = since[0].from, held = 0
-  for step in since {
-    freed = -step.bytes
+  for interval in since {
+    freed = -interval.bytes
     if freed > 0 and (3 * freed >= cleared or 2 * freed >= held) {
-      day = step.to
+      day = interval.to
       held = 0
     } else {
-      held += step.bytes
+      held += interval.bytes
     }
   }
 
   day
 }
 
-// The steps as they'd have been with no cleanup, whose nights are taken to be like the quietest.
-fn without_clears(steps: [Step], cleared: Int) -> List<Step> {
-  quietest = steps.map(step => step.bytes).filter(bytes => bytes >= 0).min() else 0
-  steps.map(step => if 3 * step.bytes <= -cleared {
-    Step { ..step, bytes: quietest }
+// The intervals as they'd have been with no cleanup, whose nights are taken to be like the
+// quietest.
+fn without_clears(intervals: [Interval], cleared: Int) -> List<Interval> {
+  quietest = intervals.map(interval => interval.bytes).filter(bytes => bytes >= 0).min() else 0
+  intervals.map(interval => if 3 * interval.bytes <= -cleared {
+    Interval { ..interval, bytes: quietest }
   } else {
-    step
+    interval
   })
 }
 
 // A cleanup that's overdue.
 data Stall {
-  at: Int,       // The position of the first step after the last cleanup.
+  at: Int,       // The position of the first interval after the last cleanup.
   round: Int,    // The most days that there used to be between two.
   cleared: Int,  // The bytes that the last one freed.
 }
 
-fn find_stall(steps: [Step], usual: Routine) -> Stall? {
-  if not routine.rises_and_falls(without(steps, at => jump_at(usual, at))) { return none }
+fn find_stall(intervals: [Interval], usual: Routine) -> Stall? {
+  if not routine.rises_and_falls(without(intervals, at => jump_at(usual, at))) { return none }
 
   // A cleanup that was missed looks like a jump up, so only jumps down are taken out.
-  actual = without(steps, at => min(jump_at(usual, at), 0))
+  actual = without(intervals, at => min(jump_at(usual, at), 0))
   clears = find_clears(actual, usual.rhythm)
   last = try clears.last()
-  waited = routine.span(steps[last + 1..])
+  waited = routine.span(intervals[last + 1..])
   cleared = -actual[last].bytes
   is_missed = usual.rhythm != nightly
     and waited >= usual.rhythm.shortest_length()
@@ -260,7 +262,8 @@ fn find_stall(steps: [Step], usual: Routine) -> Stall? {
   }
 
   // A cleanup that has no rhythm, or has been missed as often as not, is no surprise on any night.
-  gaps = List.filled_by(clears.size - 1, at => steps[clears[at + 1]].to - steps[clears[at]].to)
+  gaps =
+    List.filled_by(clears.size - 1, at => intervals[clears[at + 1]].to - intervals[clears[at]].to)
   round = gaps.max() else panic("a cycle has several cleanups")
 
   // With a rhythm, one long wait only means that a night without a listing hid the cleanup.
@@ -269,36 +272,36 @@ fn find_stall(steps: [Step], usual: Routine) -> Stall? {
 }
 
 // Returns the position at which each large drop begins, or nothing if they're too few for a cycle.
-fn find_clears(steps: [Step], rhythm: Rhythm) -> List<Int> {
-  deepest = steps.map(step => step.bytes).min() else return []
-  is_drop = steps.map(step => step.bytes < 0 and 3 * step.bytes <= deepest)
+fn find_clears(intervals: [Interval], rhythm: Rhythm) -> List<Int> {
+  deepest = intervals.map(interval => interval.bytes).min() else return []
+  is_drop = intervals.map(interval => interval.bytes < 0 and 3 * interval.bytes <= deepest)
   clears = List
-    .filled_by(steps.size, at => at)
+    .filled_by(intervals.size, at => at)
     .filter(at => is_drop[at] and (at == 0 or not is_drop[at - 1]))
   needed = if rhythm == nightly { min_recurrences } else { 2 }
   if clears.size >= needed { clears } else { [] }
 }
 
-fn fit_unbroken(steps: [Step], usual: Routine) -> Pattern {
-  claim result.divides(steps)
+fn fit_unbroken(intervals: [Interval], usual: Routine) -> Pattern {
+  claim result.divides(intervals)
 
   rhythm = usual.rhythm
-  calm = without(steps, at => jump_at(usual, at))
+  calm = without(intervals, at => jump_at(usual, at))
   clears = if routine.rises_and_falls(calm) { find_clears(calm, rhythm) } else { [] }
   has_cycle = not clears.is_empty()
-  pace_changes = pace.changes(steps, usual)
+  pace_changes = pace.changes(intervals, usual)
 
   // These are as if it had always grown as it does now. A jump's night is left as a usual one.
-  above_usual = pace.above_usual(steps, usual, pace_changes)
+  above_usual = pace.above_usual(intervals, usual, pace_changes)
   levels = levels_of(calm, at => {
-    if usual.is_jump[at] { above_usual } else { pace_gained_after(steps[at], pace_changes) }
+    if usual.is_jump[at] { above_usual } else { pace_gained_after(intervals[at], pace_changes) }
   })
 
   rate = growth_rate(levels, rhythm, clears)
 
   is_irregular = has_cycle and rhythm == nightly
   recent_days = if is_irregular {
-    routine.span(steps) + 1
+    routine.span(intervals) + 1
   } else {
     min_recurrences * rhythm.length()
   }
@@ -308,16 +311,16 @@ fn fit_unbroken(steps: [Step], usual: Routine) -> Pattern {
   swing = ranked(highest, percent: 100) - ranked(recent.map(level => level.bytes), percent: 0)
 
   var pattern = Pattern {
-    splits: List.filled_by(steps.size, at => {
-      trend = (rate - pace_gained_after(steps[at], pace_changes)) * F64(steps[at].days())
-      split(steps[at], jump_at(usual, at), if has_cycle { whole_bytes(trend) } else { none })
+    splits: List.filled_by(intervals.size, at => {
+      trend = (rate - pace_gained_after(intervals[at], pace_changes)) * F64(intervals[at].days())
+      split(intervals[at], jump_at(usual, at), if has_cycle { whole_bytes(trend) } else { none })
     }),
     rate,
     rate_since: pace_changes.last()?.day,
     swing: if has_cycle { swing } else { none },
     rhythm,
     crests: highest,
-    last_day: steps[steps.size - 1].to,
+    last_day: intervals[intervals.size - 1].to,
   }
 
   // A drop since the last cleanup may only be the next one come early.
@@ -329,31 +332,34 @@ fn fit_unbroken(steps: [Step], usual: Routine) -> Pattern {
 }
 
 // `trend` is the growth beneath a cycle, or none if there's no cycle.
-fn split(step: Step, jump: Int, trend: Int?) -> Split {
-  claim result.steady + result.cycle + result.jump == step.bytes and result.day == step.to
+fn split(interval: Interval, jump: Int, trend: Int?) -> Split {
+  claim result.steady + result.cycle + result.jump == interval.bytes and result.day == interval.to
 
-  steady = trend else (step.bytes - jump)
-  Split { day: step.to, steady, cycle: step.bytes - jump - steady, jump }
+  steady = trend else (interval.bytes - jump)
+  Split { day: interval.to, steady, cycle: interval.bytes - jump - steady, jump }
 }
 
-fn without(steps: [Step], excess: fn(Int) -> Int) -> List<Step> {
-  List.filled_by(steps.size, at => Step { ..steps[at], bytes: steps[at].bytes - excess(at) })
+fn without(intervals: [Interval], excess: fn(Int) -> Int) -> List<Interval> {
+  List.filled_by(intervals.size, at => Interval {
+    ..intervals[at],
+    bytes: intervals[at].bytes - excess(at),
+  })
 }
 
 fn jump_at(usual: Routine, at: Int) -> Int {
   if usual.is_jump[at] { whole_bytes(usual.surprises[at]) } else { 0 }
 }
 
-fn pace_gained_after(step: Step, pace_changes: [PaceChange]) -> F64 {
-  pace_changes.filter(change => change.day >= step.to).sum(change => change.extra)
+fn pace_gained_after(interval: Interval, pace_changes: [PaceChange]) -> F64 {
+  pace_changes.filter(change => change.day >= interval.to).sum(change => change.extra)
 }
 
-// The level before each step and after the last, if each had gained this much more a day.
-fn levels_of(steps: [Step], extra: fn(Int) -> F64) -> List<Level> {
-  var levels: List<Level> = [Level { day: steps[0].from, bytes: 0.0 }], bytes = 0.0
-  for at, step in steps {
-    bytes += F64(step.bytes) + extra(at) * F64(step.days())
-    levels.push(Level { day: step.to, bytes })
+// The level before each interval and after the last, if each had gained this much more a day.
+fn levels_of(intervals: [Interval], extra: fn(Int) -> F64) -> List<Level> {
+  var levels: List<Level> = [Level { day: intervals[0].from, bytes: 0.0 }], bytes = 0.0
+  for at, interval in intervals {
+    bytes += F64(interval.bytes) + extra(at) * F64(interval.days())
+    levels.push(Level { day: interval.to, bytes })
   }
 
   levels

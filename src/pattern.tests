@@ -1,4 +1,4 @@
-import ./samples { nightly_steps, only_if, sawtooth }
+import ./samples { nightly_intervals, only_if, sawtooth }
 
 fn is_near(actual: F64, expected: Int) -> Bool { (actual - F64(expected)).abs() < 0.01 }
 
@@ -12,7 +12,7 @@ test "growth, a cycle and a jump are told apart, and the future is exact" (
   jump_day: Length,
 ) {
   count = 14 + 3 * length + extra
-  pattern = fit(nightly_steps(count, day => {
+  pattern = fit(nightly_intervals(count, day => {
     growth + sawtooth(day, length, 1000) + only_if(day == jump_day, 1_000_000)
   }))
 
@@ -35,17 +35,22 @@ test "growth, a cycle and a jump are told apart, and the future is exact" (
 }
 
 test "a missed night doesn't disturb a cycle" {
-  var steps = nightly_steps(35, day => 10 + sawtooth(day, 7, 100))
+  var intervals = nightly_intervals(35, day => 10 + sawtooth(day, 7, 100))
   at = each(0..34)
-  missed = steps.remove(at)
-  steps[at] = Step { from: missed.from, to: steps[at].to, bytes: missed.bytes + steps[at].bytes }
-  pattern = fit(steps)
+  missed = intervals.remove(at)
+  intervals[at] = Interval {
+    from: missed.from,
+    to: intervals[at].to,
+    bytes: missed.bytes + intervals[at].bytes,
+  }
+
+  pattern = fit(intervals)
   expect is_near(pattern.rate, 10) and is_near(pattern.rise(41), 660)
 }
 
 test "a folder whose cleanup has stopped grows as fast as it fills" {
   old_jump = each(0, 1_000_000)
-  pattern = fit(nightly_steps(each(35..70), day => {
+  pattern = fit(nightly_intervals(each(35..70), day => {
     only_if(day == 3, old_jump) + if day <= 28 { sawtooth(day, 7, 100) } else { 100 }
   }))
 
@@ -54,13 +59,13 @@ test "a folder whose cleanup has stopped grows as fast as it fills" {
 
 test "a folder that's cleared at odd times may peak on any day" {
   levels = [0, 5, 9, 0, 3, 6, 9, 0, 2, 4, 6, 8, 9, 0, 3, 6, 9, 0, 1, 3, 5, 7, 8, 9, 0, 4]
-  pattern = fit(nightly_steps(levels.size - 1, day => levels[day] - levels[day - 1]))
+  pattern = fit(nightly_intervals(levels.size - 1, day => levels[day] - levels[day - 1]))
   expect pattern.rhythm == nightly
   expect pattern.swing == 9.0 and is_near(pattern.rise(each(26..50)), 5)
 }
 
 test "peaks that grow are followed, though the troughs stay put" {
-  pattern = fit(nightly_steps(56, day => {
+  pattern = fit(nightly_intervals(56, day => {
     only_if(day % 7 == 5, 1000 + 10 * day) - only_if(day % 7 == 6, 990 + 10 * day)
   }))
 
@@ -68,12 +73,12 @@ test "peaks that grow are followed, though the troughs stay put" {
 }
 
 test "a recent surge sets the rate, and the cycle is kept" {
-  pattern = fit(nightly_steps(60, day => sawtooth(day, 7, 100) + only_if(day > 55, 150)))
+  pattern = fit(nightly_intervals(60, day => sawtooth(day, 7, 100) + only_if(day > 55, 150)))
   expect is_near(pattern.rate, 150) and pattern.rate_since == 55 and pattern.rhythm == :fixed(7)
 }
 
 test "weekly gains that are never cleared are steady growth" {
-  pattern = fit(nightly_steps(28, day => only_if(day % 7 == 1, 700)))
+  pattern = fit(nightly_intervals(28, day => only_if(day % 7 == 1, 700)))
   expect is_near(pattern.rate, 100) and pattern.swing is none and is_near(pattern.rise(29), 700)
 }
 
@@ -84,15 +89,15 @@ test "any history is split without losing a byte, and has a forecast" (
   first: (Gap, Change),
   rest: List<(Gap, Change)>,
 ) {
-  var steps: List<Step> = [Step { from: 0, to: first.0, bytes: first.1 }]
+  var intervals: List<Interval> = [Interval { from: 0, to: first.0, bytes: first.1 }]
   for (gap, bytes) in rest {
-    from = routine.span(steps)
-    steps.push(Step { from, to: from + gap, bytes })
+    from = routine.span(intervals)
+    intervals.push(Interval { from, to: from + gap, bytes })
   }
 
-  pattern = fit(steps)
+  pattern = fit(intervals)
   expect pattern.splits.map(found => found.steady + found.cycle + found.jump)
-    == steps.map(step => step.bytes)
+    == intervals.map(interval => interval.bytes)
   expect pattern.rise(pattern.last_day + 1).abs() < F64.infinity()
 }
 
@@ -104,7 +109,7 @@ test "whatever paces came before, the rate is that of the nights since it last c
 ) {
   // These are too close for any night to be a jump.
   gains = spells.flat_map(((pace, nights)) => List.filled(nights, 100 + 20 * pace))
-  pattern = fit(nightly_steps(gains.size, day => gains[day - 1]))
+  pattern = fit(nightly_intervals(gains.size, day => gains[day - 1]))
   since = gains[(pattern.rate_since else 0)..]
   expect is_near(pattern.rate * F64(since.size), since.sum())
 }
@@ -116,12 +121,12 @@ test "a folder fills at its average on the days when it didn't shrink, once it h
     ([0, 0, 0, 6, 6, -12, 0, 8], 5),
   )
 
-  var steps = nightly_steps(changes.size, day => changes[day - 1])
-  expect is_near(fit(steps).fill_rate, rate)
+  var intervals = nightly_intervals(changes.size, day => changes[day - 1])
+  expect is_near(fit(intervals).fill_rate, rate)
 
-  // A step over missed nights counts for each of them.
-  steps.push(Step { from: changes.size, to: changes.size + 3, bytes: 3 * rate })
-  expect is_near(fit(steps).fill_rate, rate)
+  // An interval over missed nights counts for each of them.
+  intervals.push(Interval { from: changes.size, to: changes.size + 3, bytes: 3 * rate })
+  expect is_near(fit(intervals).fill_rate, rate)
 }
 
 // What a monthly job does on its day. A dump is kept for that many nights.
@@ -158,7 +163,7 @@ fn errors(work: Work, first: Day, nights: Int, growth: Int, runs_on: fn(Day) -> 
   sizes = work.sizes(first, nights + 35, runs_on)
   last = nights - 1
   pattern = fit(List.filled_by(last, at => {
-    Step { from: first + at, to: first + at + 1, bytes: growth + sizes[at + 1] - sizes[at] }
+    Interval { from: first + at, to: first + at + 1, bytes: growth + sizes[at + 1] - sizes[at] }
   }))
 
   var found = List<Int>(), expected = 0, actual = 0
@@ -248,17 +253,17 @@ fn disturbed(
   first: Day,
   by_hand: [Int],
   is_recorded: fn(Int) -> Bool,
-) -> List<Step> {
-  var steps = List<Step>(), from = first, held = 0, seen = 0
+) -> List<Interval> {
+  var intervals = List<Interval>(), from = first, held = 0, seen = 0
   for night in 1..124 {
     held = if weekday.is_on(first + night) or by_hand.has(night) { 0 } else { held + 1000 }
     if night < 123 and not is_recorded(night) { continue }
-    steps.push(Step { from, to: first + night, bytes: held - seen })
+    intervals.push(Interval { from, to: first + night, bytes: held - seen })
     from = first + night
     seen = held
   }
 
-  steps
+  intervals
 }
 
 type Night = Int where 1 <= it < 124
@@ -268,25 +273,25 @@ test "a job on a weekday of the month has a forecast, whatever is emptied or mis
   weekday: Weekday,
   first: Start,
   by_hand: Nights,
-  interval: Length,
+  spacing: Length,
   is_missed: Bool,
 ) {
-  pattern = fit(disturbed(weekday, first, by_hand, night => (night % interval == 0) != is_missed))
+  pattern = fit(disturbed(weekday, first, by_hand, night => (night % spacing == 0) != is_missed))
   expect pattern.rise(pattern.last_day + 1).abs() < F64.infinity()
 }
 
 test "so has one that's emptied by hand in its fifth week, or is seldom recorded" {
   first_sunday = Weekday { number: 7, week: 1 }
-  (by_hand, interval) = each((each(28..37), 1), (0, each(2..40)))
-  pattern = fit(disturbed(first_sunday, 19_783, [by_hand], night => night % interval == 0))
+  (by_hand, spacing) = each((each(28..37), 1), (0, each(2..40)))
+  pattern = fit(disturbed(first_sunday, 19_783, [by_hand], night => night % spacing == 0))
   expect pattern.rise(pattern.last_day + 1).abs() < F64.infinity()
 }
 
 test "a long round is foreseen though the job's weekday is never recorded" {
   (week, first) = (each(1..=5), 19_783 + 7 * each(0..52))
   sunday = Weekday { number: 7, week }
-  steps = disturbed(sunday, first, [], night => days.date(first + night).weekday() <= 5)
-  pattern = fit(steps)
+  intervals = disturbed(sunday, first, [], night => days.date(first + night).weekday() <= 5)
+  pattern = fit(intervals)
   var rise = 0
   while not sunday.is_on(pattern.last_day + rise + 1) { rise += 1 }
   highest = List.filled_by(rise + 1, ahead => pattern.rise(pattern.last_day + ahead))

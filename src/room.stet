@@ -4,7 +4,7 @@ import ./days { Day }
 import ./disk { Disk }
 import ./history { History, Night }
 import ./pattern
-import ./routine { Step, min_recurrences }
+import ./routine { Interval, min_recurrences }
 import ./sources { SizedSource, Source }
 import ./statistics { ranked }
 
@@ -13,13 +13,13 @@ pub const unlisted = "/unlisted"
 
 // Returns the room that's being lost beyond what the listings explain, if any is.
 pub fn lost(history: History, listed: [SizedSource]) -> Source? {
-  steps = falls(history.nights.filter_map(night => room_for(listed, history, night)))
-  if steps.all(step => step.bytes <= 0) { return none }
-  found = pattern.fit(steps)
+  intervals = falls(history.nights.filter_map(night => room_for(listed, history, night)))
+  if intervals.all(interval => interval.bytes <= 0) { return none }
+  found = pattern.fit(intervals)
 
   // Where room is gained on the whole, all that counts is a cycle that shows in the free room too.
   // If that only ever falls, it's just falling more slowly than the listing grows.
-  is_returned = free_room_falls(history.nights).any(step => step.bytes < 0)
+  is_returned = free_room_falls(history.nights).any(interval => interval.bytes < 0)
   counts = found.rate > 0.0 or (found.swing is not none and (found.rate > -1.0 or is_returned))
   if counts { Source { path: unlisted, tracks: [], pattern: found } } else { none }
 }
@@ -35,15 +35,16 @@ pub fn runs_out(disk: Disk, day: Day, parts: [SizedSource] = [], freed: Int = 0)
 pub fn level_reached(disk: Disk, day: Day, parts: [SizedSource]) -> Int? {
   readings = disk.history.readings()
   last = try readings.last()
-  steps = free_room_falls(readings)
-  if steps.size < 2 { return none }
-  recent = steps.last_items(min_recurrences)
+  intervals = free_room_falls(readings)
+  if intervals.size < 2 { return none }
+  recent = intervals.last_items(min_recurrences)
   pace = pace_without([], disk.history, recent)
   if pace <= 0.0 { return none }
 
   // Falls at about this pace take turns with the spells between them. The last is still going on.
-  var spells = steps.chunks_by(step => step.per_day() > pace / 2.0).map(spell => copy spell)
-  current = routine.span(spells.pop() else panic("the latest steps are a fall"))
+  var spells =
+    intervals.chunks_by(interval => interval.per_day() > pace / 2.0).map(spell => copy spell)
+  current = routine.span(spells.pop() else panic("the latest intervals are a fall"))
   if disk.history.latest().day - last.day > current { return none }
 
   // A fall that's part of a cycle is only taken to go on for as long as the longest one did.
@@ -56,7 +57,13 @@ pub fn level_reached(disk: Disk, day: Day, parts: [SizedSource]) -> Int? {
 }
 
 // Returns the most room that's gone on any day, if the recent falls go on from `start` to `end`.
-fn most_taken(history: History, recent: [Step], parts: [SizedSource], start: Day, end: Day) -> Int {
+fn most_taken(
+  history: History,
+  recent: [Interval],
+  parts: [SizedSource],
+  start: Day,
+  end: Day,
+) -> Int {
   stops = Set.of(parts.filter_map(part => part.stops_on)).keys().filter(day => day < end)
   var taken = 0.0, most = 0.0, since = start, stopped = List<SizedSource>()
   for day in stops.sorted() + [end] {
@@ -71,8 +78,10 @@ fn most_taken(history: History, recent: [Step], parts: [SizedSource], start: Day
 }
 
 // Returns the slowest of these falls, as it would have been if these parts had kept their sizes.
-fn pace_without(stopped: [SizedSource], history: History, recent: [Step]) -> F64 {
-  gains = recent.map(step => stopped.sum(part => part.pace_between(history, step.from, step.to)))
+fn pace_without(stopped: [SizedSource], history: History, recent: [Interval]) -> F64 {
+  gains = recent.map(
+    interval => stopped.sum(part => part.pace_between(history, interval.from, interval.to))
+  )
 
   // One night's jump doesn't explain a fall that went on every night.
   steady = max(ranked(gains, percent: 0), 0.0)
@@ -82,11 +91,11 @@ fn pace_without(stopped: [SizedSource], history: History, recent: [Step]) -> F64
 
 // Returns the days that the longest fall lasted, of those that gave back at least half of their
 // room afterward. It takes two to make a cycle. The last of the spells isn't a fall.
-fn longest_cycle(spells: [List<Step>]) -> Int? {
+fn longest_cycle(spells: [List<Interval>]) -> Int? {
   var cycles = List<Int>()
   for at in spells.size % 2..spells.size by 2 {
-    taken = spells[at].sum(step => step.bytes)
-    returned = -spells[at + 1].sum(step => step.bytes)
+    taken = spells[at].sum(interval => interval.bytes)
+    returned = -spells[at + 1].sum(interval => interval.bytes)
     if 2 * returned >= taken { cycles.push(routine.span(spells[at])) }
   }
 
@@ -104,20 +113,20 @@ fn room_for(listed: [SizedSource], history: History, night: Night) -> Reading? {
   Reading { day: night.day, bytes }
 }
 
-fn free_room_falls(nights: [Night]) -> List<Step> {
+fn free_room_falls(nights: [Night]) -> List<Interval> {
   falls(nights.filter_map(night => {
     Reading { day: night.day, bytes: (try night.measured_capacity) - night.used }
   }))
 }
 
 // How much less room there was at each reading than at the one before.
-fn falls(readings: [Reading]) -> List<Step> {
-  var steps = List<Step>()
+fn falls(readings: [Reading]) -> List<Interval> {
+  var intervals = List<Interval>()
   for at in 1..readings.size {
     before = readings[at - 1]
     after = readings[at]
-    steps.push(Step { from: before.day, to: after.day, bytes: before.bytes - after.bytes })
+    intervals.push(Interval { from: before.day, to: after.day, bytes: before.bytes - after.bytes })
   }
 
-  steps
+  intervals
 }

@@ -53,30 +53,30 @@ test "whatever the listings show, room that's steadily running out is never said
   var rng = random.new(seed)
   listings = listings_of(drawn, nights, edit rng)
   today = nights - 1
-  interval = 1 + rng.below(2)
-  first = rng.below(nights - 3 * interval)
+  spacing = 1 + rng.below(2)
+  first = rng.below(nights - 3 * spacing)
   recorded = saved_disk(listings, limit, day => {
-    is_given = day >= first and (day - first) % interval == 0
+    is_given = day >= first and (day - first) % spacing == 0
     if is_given { pace * (today + days_left - day) } else { none }
   })
 
   expect forecast.outlook(recorded, today, days_left).verdict != :lasts
 }
 
-type Interval = Int where 3 <= it <= 14
+type Spacing = Int where 3 <= it <= 14
 
 test "room that's running out is never said to last, though it's seldom given" (
   drawn: Folders,
-  interval: Interval,
+  spacing: Spacing,
   pace: Pace,
   days_left: Nights,
   limit: Limit,
   seed: u64,
 ) {
   var rng = random.new(seed)
-  today = 3 * interval + rng.below(interval)
+  today = 3 * spacing + rng.below(spacing)
   recorded = saved_disk(listings_of(drawn, today + 1, edit rng), limit, day => {
-    if day % interval == 0 { pace * (today + days_left - day) } else { none }
+    if day % spacing == 0 { pace * (today + days_left - day) } else { none }
   })
 
   expect forecast.outlook(recorded, today, days_left).verdict != :lasts

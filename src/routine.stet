@@ -5,18 +5,18 @@ import ./days { Day }
 import ./statistics { median_toward, ranked, runs }
 
 // The change between two nights on which a folder was read.
-pub data Step { from: Day, to: Day, bytes: Int } where from < to
+pub data Interval { from: Day, to: Day, bytes: Int } where from < to
 
-pub fn Step.days(self) -> Int { @to - @from }
+pub fn Interval.days(self) -> Int { @to - @from }
 
-pub fn Step.per_day(self) -> F64 { F64(@bytes) / F64(@days()) }
+pub fn Interval.per_day(self) -> F64 { F64(@bytes) / F64(@days()) }
 
-pub fn span(steps: [Step]) -> Int { steps.sum(step => step.days()) }
+pub fn span(intervals: [Interval]) -> Int { intervals.sum(interval => interval.days()) }
 
 // Whether a fair part of what's gained is lost again, and much of what's lost comes back.
-pub fn rises_and_falls(steps: [Step]) -> Bool {
-  gained = steps.sum(step => max(step.bytes, 0))
-  lost = steps.sum(step => max(-step.bytes, 0))
+pub fn rises_and_falls(intervals: [Interval]) -> Bool {
+  gained = intervals.sum(interval => max(interval.bytes, 0))
+  lost = intervals.sum(interval => max(-interval.bytes, 0))
   lost > gained / 10 and gained > lost / 2
 }
 
@@ -49,9 +49,9 @@ pub fn Rhythm.phase(self, day: Day) -> Int {
 
 pub data Routine {
   rhythm: Rhythm,
-  surprises: List<F64>,  // How far each step is from what's usual for its days.
+  surprises: List<F64>,  // How far each interval is from what's usual for its days.
   is_jump: List<Bool>,
-  // If the latest steps all gained far more than usual, the first of them.
+  // If the latest intervals all gained far more than usual, the first of them.
   surge_from: Int? = none,
 }
 
@@ -72,17 +72,17 @@ pub const nights_to_slow_down = 7
 
 // Tries every rhythm that has had time to repeat. To be believed, one has to leave under half the
 // surprises that the best shorter one does, since a weekly folder also repeats every two weeks.
-pub fn find(steps: [Step]) -> Routine {
-  plain = routine_with(nightly, steps)
+pub fn find(intervals: [Interval]) -> Routine {
+  plain = routine_with(nightly, intervals)
 
   // Two equal gains may be chance, but filling and clearing twice alike hardly is.
-  repeats = if rises_and_falls(steps) { 2 } else { min_recurrences }
+  repeats = if rises_and_falls(intervals) { 2 } else { min_recurrences }
   var best = copy plain, bar = 0.5
   for rhythm in List.filled_by(longest_rhythm - 1, at => Rhythm.fixed(at + 2)) + [Rhythm.monthly] {
-    if span(steps) + 1 < repeats * rhythm.length() { continue }
-    candidate = routine_with(rhythm, steps)
-    if candidate.misses_clears(steps) { continue }
-    share = candidate.share_unexplained(plain, steps) else continue
+    if span(intervals) + 1 < repeats * rhythm.length() { continue }
+    candidate = routine_with(rhythm, intervals)
+    if candidate.misses_clears(intervals) { continue }
+    share = candidate.share_unexplained(plain, intervals) else continue
 
     // A rhythm that's nearly right can get a good share by passing off its misses as jumps.
     explains_jumps = share < 0.5 and 3.0 * candidate.misfit() < best.misfit()
@@ -92,48 +92,48 @@ pub fn find(steps: [Step]) -> Routine {
     }
   }
 
-  for sighting in calendar.sightings(steps) {
+  for sighting in calendar.sightings(intervals) {
     if not sighting.is_certain { continue }
-    candidate = routine_with(:on(sighting.occasion), steps)
+    candidate = routine_with(:on(sighting.occasion), intervals)
     if candidate.misfit() < best.misfit() { best = candidate }
   }
 
-  best.settle_jumps(steps)
+  best.settle_jumps(intervals)
   best
 }
 
-// Returns the routine of each monthly job that the steps may also be the work of.
-pub fn rivals(steps: [Step], usual: Routine) -> List<Routine> {
-  calendar.sightings(steps).filter_map(sighting => {
+// Returns the routine of each monthly job that the intervals may also be the work of.
+pub fn rivals(intervals: [Interval], usual: Routine) -> List<Routine> {
+  calendar.sightings(intervals).filter_map(sighting => {
     if usual.rhythm == :on(sighting.occasion) { return none }
-    var rival = routine_with(:on(sighting.occasion), steps)
-    rival.settle_jumps(steps)
+    var rival = routine_with(:on(sighting.occasion), intervals)
+    rival.settle_jumps(intervals)
     rival
   })
 }
 
-fn Routine.settle_jumps(edit self, steps: [Step]) {
-  for at in @deletions_by_hand(steps) { @is_jump[at] = true }
-  @note_surge(steps)
+fn Routine.settle_jumps(edit self, intervals: [Interval]) {
+  for at in @deletions_by_hand(intervals) { @is_jump[at] = true }
+  @note_surge(intervals)
 }
 
 // The bytes that the routine doesn't explain.
 pub fn Routine.misfit(self) -> F64 { @surprises.sum(surprise => surprise.abs()) }
 
-// What each step would have been if it were usual.
-fn Routine.expected(self, steps: [Step]) -> List<F64> {
-  List.filled_by(steps.size, at => F64(steps[at].bytes) - @surprises[at])
+// What each interval would have been if it were usual.
+fn Routine.expected(self, intervals: [Interval]) -> List<F64> {
+  List.filled_by(intervals.size, at => F64(intervals[at].bytes) - @surprises[at])
 }
 
 // Compares this routine's surprises with the plain one's. A phase that was seen once fits whatever
-// happened, so it's no evidence, and one step of every other phase is discounted too.
-fn Routine.share_unexplained(self, plain: Routine, steps: [Step]) -> F64? {
+// happened, so it's no evidence, and one interval of every other phase is discounted too.
+fn Routine.share_unexplained(self, plain: Routine, intervals: [Interval]) -> F64? {
   // Among quiet nights any miss is a jump, but a near miss is still evidence.
   evidence = List
-    .filled_by(steps.size, at => at)
+    .filled_by(intervals.size, at => at)
     .filter(at => not @is_jump[at] or 2.0 * @surprises[at].abs() < plain.surprises[at].abs())
   var left = 0.0, whole = 0.0, count = 0, phases = 0
-  for _, group in evidence.group_by(at => @rhythm.phase(steps[at].to)) {
+  for _, group in evidence.group_by(at => @rhythm.phase(intervals[at].to)) {
     if group.size < 2 { continue }
     left += group.sum(at => @surprises[at].abs())
     whole += group.sum(at => plain.surprises[at].abs())
@@ -147,71 +147,74 @@ fn Routine.share_unexplained(self, plain: Routine, steps: [Step]) -> F64? {
 
 // Among so many rhythms, one may fit most of a few irregular cleanups by chance. So only one
 // cleanup in every four rounds may come when it isn't expected.
-fn Routine.misses_clears(self, steps: [Step]) -> Bool {
-  deepest = ranked(@expected(steps), percent: 0)
+fn Routine.misses_clears(self, intervals: [Interval]) -> Bool {
+  deepest = ranked(@expected(intervals), percent: 0)
   strays = @surprises.count(surprise => 2.0 * deepest < surprise < deepest / 2.0)
-  4 * strays * @rhythm.length() > span(steps)
+  4 * strays * @rhythm.length() > span(intervals)
 }
 
-fn routine_with(rhythm: Rhythm, steps: [Step]) -> Routine {
-  if steps.is_empty() { return Routine { rhythm, surprises: [], is_jump: [] } }
-  evened: List<Step> = if rhythm is :on(occasion) {
-    with_even_rounds(occasion, steps)
+fn routine_with(rhythm: Rhythm, intervals: [Interval]) -> Routine {
+  if intervals.is_empty() { return Routine { rhythm, surprises: [], is_jump: [] } }
+  evened: List<Interval> = if rhythm is :on(occasion) {
+    with_even_rounds(occasion, intervals)
   } else {
-    copy steps
+    copy intervals
   }
 
   usual = usual_changes(rhythm, evened)
-  surprises = evened.map(step => {
-    var surprise = F64(step.bytes)
-    for day in step.from + 1..=step.to { surprise -= usual[rhythm.phase(day)] }
+  surprises = evened.map(interval => {
+    var surprise = F64(interval.bytes)
+    for day in interval.from + 1..=interval.to { surprise -= usual[rhythm.phase(day)] }
     surprise.round()
   })
 
   // A jump is far beyond the noise, and is several nights' worth of ordinary change.
   noise = ranked(surprises.map(surprise => surprise.abs()), percent: 75)
-  ordinary = ranked(steps.map(step => step.per_day().abs()), percent: 50)
+  ordinary = ranked(intervals.map(interval => interval.per_day().abs()), percent: 50)
   threshold = max(beyond_noise * noise, 3.0 * ordinary)
   is_jump =
     surprises.map(surprise => surprise.abs() > threshold and is_one_time(surprise, surprises))
   Routine { rhythm, surprises, is_jump }
 }
 
-// A cleanup frees more after a longer round. Returns the steps with each as if after four weeks.
-fn with_even_rounds(occasion: Occasion, steps: [Step]) -> List<Step> {
-  usual = usual_changes(:on(occasion), steps)
+// A cleanup frees more after a longer round. Returns the intervals with each as if after four
+// weeks.
+fn with_even_rounds(occasion: Occasion, intervals: [Interval]) -> List<Interval> {
+  usual = usual_changes(:on(occasion), intervals)
 
   // What a whole round gains is growth, which no cleanup frees.
-  cleanups = List.filled_by(steps.size, at => at).filter(at => occasion.falls_in(steps[at]))
+  cleanups = List.filled_by(intervals.size, at => at).filter(at => occasion.falls_in(intervals[at]))
   growth = median_toward(0.0, List.filled_by(cleanups.size - 1, at => {
-    round = steps[cleanups[at] + 1..cleanups[at + 1] + 1]
-    F64(round.sum(step => step.bytes)) / F64(span(round))
+    round = intervals[cleanups[at] + 1..cleanups[at + 1] + 1]
+    F64(round.sum(interval => interval.bytes)) / F64(span(round))
   }))
 
-  steps.map(step => {
-    if usual[0] >= 0.0 or not occasion.falls_in(step) { return step }
-    extra = usual[shortest_month..occasion.round_until(step.to)].sum(gain => gain - growth)
-    Step { ..step, bytes: step.bytes + whole_bytes(extra) }
+  intervals.map(interval => {
+    if usual[0] >= 0.0 or not occasion.falls_in(interval) { return interval }
+    extra = usual[shortest_month..occasion.round_until(interval.to)].sum(gain => gain - growth)
+    Interval { ..interval, bytes: interval.bytes + whole_bytes(extra) }
   })
 }
 
 // Returns the median change for each phase. If nights were missed, nobody knows on which of them a
-// change came, so such a step is only used for a phase that has nothing better.
-fn usual_changes(rhythm: Rhythm, steps: [Step]) -> List<F64> {
+// change came, so such an interval is only used for a phase that has nothing better.
+fn usual_changes(rhythm: Rhythm, intervals: [Interval]) -> List<F64> {
   var exact = List.filled(rhythm.length(), List<F64>()), spread = copy exact
-  for step in steps {
-    edit samples = if step.days() == 1 { exact } else { spread }
+  for interval in intervals {
+    edit samples = if interval.days() == 1 { exact } else { spread }
 
     // But a monthly job's change is put down to its own day.
-    if rhythm is :on(occasion) and occasion.falls_in(step) {
-      samples[0].push(F64(step.bytes))
+    if rhythm is :on(occasion) and occasion.falls_in(interval) {
+      samples[0].push(F64(interval.bytes))
       continue
     }
 
-    for day in step.from + 1..=step.to { samples[rhythm.phase(day)].push(step.per_day()) }
+    for day in interval.from + 1..=interval.to {
+      samples[rhythm.phase(day)].push(interval.per_day())
+    }
   }
 
-  overall = median_toward(0.0, steps.map(step => step.per_day()))
+  overall = median_toward(0.0, intervals.map(interval => interval.per_day()))
   List.filled_by(rhythm.length(), phase => {
     median_toward(overall, if exact[phase].is_empty() { spread[phase] } else { exact[phase] })
   })
@@ -229,21 +232,21 @@ pub fn is_alike(one: F64, other: F64) -> Bool { 1.0 / likeness <= one / other <=
 
 // Someone who makes room before a trip won't go on doing so while they're away, however often
 // they've done it. So a drop that isn't usual is one-time, unless it's the work of a job.
-fn Routine.deletions_by_hand(self, steps: [Step]) -> List<Int> {
+fn Routine.deletions_by_hand(self, intervals: [Interval]) -> List<Int> {
   rises = @surprises.filter(surprise => surprise >= 0.0)
   if rises.is_empty() { return [] }
 
   // A drop that's no deeper than the usual cleanup may be that cleanup come early.
-  expected = @expected(steps)
+  expected = @expected(intervals)
   threshold = max(beyond_noise * ranked(rises, percent: 75), -ranked(expected, percent: 0))
-  is_drop = List.filled_by(steps.size, at => {
-    steps[at].bytes < 0 and expected[at] >= 0.0 and -@surprises[at] > threshold
+  is_drop = List.filled_by(intervals.size, at => {
+    intervals[at].bytes < 0 and expected[at] >= 0.0 and -@surprises[at] > threshold
   })
 
   runs(is_drop)
     .filter(run => run.size < nights_to_slow_down)
     .flat_map(run => run)
-    .filter(at => not @undoes_gain(at) and not @keeps_being_cleared(steps, @surprises[at]))
+    .filter(at => not @undoes_gain(at) and not @keeps_being_cleared(intervals, @surprises[at]))
 }
 
 // If the gain isn't a jump, then neither is the drop, or the two would add up to growth.
@@ -254,33 +257,34 @@ fn Routine.undoes_gain(self, drop_at: Int) -> Bool {
 }
 
 // Whether there have been several drops like this one, and the folder has filled up between them.
-fn Routine.keeps_being_cleared(self, steps: [Step], drop: F64) -> Bool {
+fn Routine.keeps_being_cleared(self, intervals: [Interval], drop: F64) -> Bool {
   drops = runs(@surprises.map(surprise => is_alike(surprise, drop)))
   if drops.size < min_recurrences { return false }
 
   // It takes a week to believe that the usual growth is being cleared, unless it always has been.
   is_settled =
-    steps.size - drops[1][0] >= nights_to_slow_down or drops[0][0] <= drops[2][0] - drops[0][0]
-  usual_pace = @expected(steps).sum() / F64(span(steps))
+    intervals.size - drops[1][0] >= nights_to_slow_down or drops[0][0] <= drops[2][0] - drops[0][0]
+  usual_pace = @expected(intervals).sum() / F64(span(intervals))
   var filled = 0.0, cleared = 0.0
   for at in drops[0][drops[0].size - 1] + 1..=drops[drops.size - 1][0] {
-    change = @surprises[at] + if is_settled { usual_pace * F64(steps[at].days()) } else { 0.0 }
+    change = @surprises[at] + if is_settled { usual_pace * F64(intervals[at].days()) } else { 0.0 }
     if is_alike(@surprises[at], drop) { cleared -= change } else { filled += change }
   }
 
   filled >= cleared / 2.0
 }
 
-// Returns the first of the latest steps, if they all gained far more than any ordinary one before.
-// One surge may follow on another, and the last is the one that counts.
-fn Routine.find_surge(self, steps: [Step]) -> Int? {
+// Returns the first of the latest intervals, if they all gained far more than any ordinary one
+// before. One surge may follow on another, and the last is the one that counts.
+fn Routine.find_surge(self, intervals: [Interval]) -> Int? {
   var fastest = 0.0, found: Int? = none
-  for from in 0..=steps.size - nights_to_speed_up {
-    if from >= min_recurrences and steps[from..].all(step => step.per_day() > likeness * fastest) {
+  for from in 0..=intervals.size - nights_to_speed_up {
+    if from >= min_recurrences
+        and intervals[from..].all(interval => interval.per_day() > likeness * fastest) {
       found = from
     }
 
-    if not @is_jump[from] { fastest = max(fastest, steps[from].per_day()) }
+    if not @is_jump[from] { fastest = max(fastest, intervals[from].per_day()) }
   }
 
   found
@@ -288,11 +292,11 @@ fn Routine.find_surge(self, steps: [Step]) -> Int? {
 
 // A folder that's running away seldom gains the same on each night, so its nights needn't be alike.
 // A jump among them only stays one if it dwarfs the rest.
-fn Routine.note_surge(edit self, steps: [Step]) {
-  from = @find_surge(steps) else return
+fn Routine.note_surge(edit self, intervals: [Interval]) {
+  from = @find_surge(intervals) else return
   @surge_from = from
-  typical = ranked(steps[from..].map(step => step.per_day()), percent: 50)
-  for at in from..steps.size {
-    @is_jump[at] = @is_jump[at] and steps[at].per_day() > likeness * likeness * typical
+  typical = ranked(intervals[from..].map(interval => interval.per_day()), percent: 50)
+  for at in from..intervals.size {
+    @is_jump[at] = @is_jump[at] and intervals[at].per_day() > likeness * likeness * typical
   }
 }

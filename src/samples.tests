@@ -1,7 +1,7 @@
 // Helpers that the tests share.
 import ./disk { Disk }
 import ./listing { Listing }
-import ./routine { Step }
+import ./routine { Interval }
 import ./state { State }
 
 pub const gib = 1 << 30
@@ -42,9 +42,9 @@ pub fn saved_within(limit: Int, recorded: Disk) -> Disk {
   saved.disks["tank"]
 }
 
-// One step for each of the days from 1 to `count`.
-pub fn nightly_steps(count: Int, change: fn(Int) -> Int) -> List<Step> {
-  List.filled_by(count, at => Step { from: at, to: at + 1, bytes: change(at + 1) })
+// One interval for each of the days from 1 to `count`.
+pub fn nightly_intervals(count: Int, change: fn(Int) -> Int) -> List<Interval> {
+  List.filled_by(count, at => Interval { from: at, to: at + 1, bytes: change(at + 1) })
 }
 
 // Gains `fill` a day, and loses it all every `length` days.

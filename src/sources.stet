@@ -5,7 +5,7 @@ import ./days { Day }
 import ./folders
 import ./history { History, max_moves }
 import ./pattern { Pattern }
-import ./routine { Routine, Step }
+import ./routine { Interval, Routine }
 
 pub data Source {
   path: Text,
@@ -234,7 +234,7 @@ fn divide(history: History) -> Map<Text, Part> {
 }
 
 fn Part.of(history: History, path: Str, series: Series) -> Part {
-  Part { series, usual: routine.find(steps_of(history, path, series)) }
+  Part { series, usual: routine.find(intervals_of(history, path, series)) }
 }
 
 // What changed within a folder, apart from the folders that have been taken out of it.
@@ -259,7 +259,7 @@ fn Division.settle(edit self, history: History, path: Str) -> Bool {
   rest = Part.of(history, owner, List.filled_by(series.size, at => around.series[at] - series[at]))
   fits = rest.usual.misfit() - around.usual.misfit() <= tolerance * routine_bytes
   if routine_bytes == 0.0 {
-    if not fits and not are_surprises(steps_of(history, owner, series), around.usual) {
+    if not fits and not are_surprises(intervals_of(history, owner, series), around.usual) {
       return true
     }
 
@@ -275,8 +275,9 @@ fn Division.settle(edit self, history: History, path: Str) -> Bool {
 
 // Whether these changes, which are part of what a routine describes, are mostly what it didn't
 // expect.
-fn are_surprises(steps: [Step], usual: Routine) -> Bool {
-  left = List.filled_by(steps.size, at => (usual.surprises[at] - F64(steps[at].bytes)).abs())
+fn are_surprises(intervals: [Interval], usual: Routine) -> Bool {
+  left =
+    List.filled_by(intervals.size, at => (usual.surprises[at] - F64(intervals[at].bytes)).abs())
   left.sum() < usual.misfit()
 }
 
@@ -350,12 +351,12 @@ fn series_of(history: History, tracks: [Text]) -> Series {
   history.nights.map(night => tracks.sum(path => history.tracks[path].change_on(night.day)))
 }
 
-spec fn bytes_after(steps: [Step], day: Day) -> Int {
-  steps.filter(step => step.to > day).sum(step => step.bytes)
+spec fn bytes_after(intervals: [Interval], day: Day) -> Int {
+  intervals.filter(interval => interval.to > day).sum(interval => interval.bytes)
 }
 
 // A night on which the folder couldn't be read is treated like one with no listing at all.
-fn steps_of(history: History, path: Str, series: Series) -> List<Step> {
+fn intervals_of(history: History, path: Str, series: Series) -> List<Interval> {
   claim every start in 0..history.nights.size {
     if history.can_compare_with(start) and series.size == history.nights.size {
       bytes_after(result, history.nights[start].day) == series[start + 1..].sum()
@@ -363,29 +364,30 @@ fn steps_of(history: History, path: Str, series: Series) -> List<Step> {
     }
   }
 
-  var steps = List<Step>(), last_read: Day? = none, bytes = 0
+  var intervals = List<Interval>(), last_read: Day? = none, bytes = 0
   for at, night in history.nights {
-    invariant every step in steps {
-      any earlier in 0..at { step.to == history.nights[earlier].day }
+    invariant every interval in intervals {
+      any earlier in 0..at { interval.to == history.nights[earlier].day }
     }
 
     invariant every start in 0..at {
       if history.can_compare_with(start) and series.size == history.nights.size {
         last_read is not none
-          and bytes_after(steps, history.nights[start].day) + bytes == series[start + 1..at].sum()
+          and bytes_after(intervals, history.nights[start].day) + bytes
+            == series[start + 1..at].sum()
           and (at < history.nights.size
-            or (bytes == 0 and (start == at - 1 or not steps.is_empty())))
+            or (bytes == 0 and (start == at - 1 or not intervals.is_empty())))
       }
     }
 
     bytes += series[at]
     if history.tracks[path].unread_days.has(night.day) { continue }
-    if last_read is some(from) { steps.push(Step { from, to: night.day, bytes }) }
+    if last_read is some(from) { intervals.push(Interval { from, to: night.day, bytes }) }
     last_read = night.day
     bytes = 0
   }
 
-  steps
+  intervals
 }
 
 fn pattern_of(history: History, path: Str, series: Series) -> Pattern? {
@@ -399,6 +401,6 @@ fn pattern_of(history: History, path: Str, series: Series) -> Pattern? {
     }
   }
 
-  steps = steps_of(history, path, series)
-  if steps.is_empty() { none } else { pattern.fit(steps) }
+  intervals = intervals_of(history, path, series)
+  if intervals.is_empty() { none } else { pattern.fit(intervals) }
 }
