@@ -1,8 +1,11 @@
 // Finds jobs that run once a month, but not on the same date in each.
 import time
 import ./days { Day }
-import ./routine { Interval, likeness, min_recurrences }
+import ./evidence { likeness, min_recurrences, rounds_needed }
+import ./interval { Interval, span }
 import ./statistics { ranked, runs }
+
+pub const shortest_month = 28
 
 // A weekday is a day's number, modulo 7.
 pub type Occasion =
@@ -62,12 +65,10 @@ fn occasions_on(day: Day) -> List<Occasion> {
 
 // A job goes by its gains if those stand out, since its cleanup may only be what follows them.
 pub fn sightings(intervals: [Interval]) -> List<Sighting> {
-  if routine.span(intervals) + 1 < 2 * routine.shortest_month { return [] }
+  if span(intervals) + 1 < 2 * shortest_month { return [] }
   ordinary = ranked(intervals.map(interval => interval.per_day()), percent: 50)
   gains = intervals.map(interval => F64(interval.bytes) - ordinary * F64(interval.days()))
-
-  // Two equal gains may be chance, but filling and clearing twice alike hardly is.
-  needed = if routine.rises_and_falls(intervals) { 2 } else { min_recurrences }
+  needed = rounds_needed(intervals)
   by_gains = sightings_by(intervals, gains, needed)
   if by_gains.is_empty() {
     sightings_by(intervals, gains.map(gain => -gain), needed)

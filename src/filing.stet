@@ -1,10 +1,10 @@
 // Tells a folder that's filed away and begun afresh from one that has a new name. Only the second
 // should take its history along, since growth is charged to where the bytes first appear.
 import ./days { Day }
+import ./evidence { likeness }
 import ./folders
 import ./history { Change, History }
 import ./moves { Move, Renames }
-import ./routine { likeness }
 import ./snapshot { Snapshot }
 import ./statistics { ranked }
 

@@ -1,5 +1,7 @@
 // Finds when a job began, if that was too late for it to be usual in the history as a whole.
-import ./routine { Interval, Rhythm, Routine, beyond_noise, is_alike, longest_rhythm }
+import ./evidence { beyond_noise, is_alike }
+import ./interval { Interval }
+import ./routine { Rhythm, Routine, longest_rhythm }
 import ./statistics { ranked, runs }
 
 // Returns the intervals with which a job's first round may have begun. It shows by its cleanups or

@@ -1,7 +1,9 @@
 // Notices when growth has sped up or slowed down. An average over months would hide a log that
 // began to run away last week.
 import ./days { Day }
-import ./routine { Interval, Routine, nights_to_slow_down, nights_to_speed_up }
+import ./evidence { nights_to_slow_down, nights_to_speed_up }
+import ./interval { Interval }
+import ./routine { Routine }
 
 // From `day` on, a folder has grown by `extra` more bytes a day than it did before.
 pub data PaceChange { day: Day, extra: F64 }

@@ -2,9 +2,11 @@
 // carries the first two into the future.
 import ./amounts { whole_bytes }
 import ./days { Day }
+import ./evidence { min_recurrences }
+import ./interval { Interval, rises_and_falls, span }
 import ./onset
 import ./pace { PaceChange }
-import ./routine { Interval, Rhythm, Routine, longest_rhythm, min_recurrences, nightly }
+import ./routine { Rhythm, Routine, longest_rhythm, nightly }
 import ./statistics { ranked, runs }
 
 // One interval's change, by its kind.
@@ -143,7 +145,7 @@ fn fill_rate(intervals: [Interval]) -> F64 {
   fills =
     intervals[if is_late { idle[0].size } else { 0 }..].filter(interval => interval.bytes >= 0)
   if fills.is_empty() { return 0.0 }
-  F64(fills.sum(interval => interval.bytes)) / F64(routine.span(fills))
+  F64(fills.sum(interval => interval.bytes)) / F64(span(fills))
 }
 
 // A job that began lately is judged as if the history began with it, if it then has a rhythm.
@@ -183,7 +185,7 @@ fn fit_routine(intervals: [Interval], usual: Routine) -> Pattern {
   pattern.mark_stalled(since, stall.cleared)
 
   // Until a few rounds have passed, the job's past says more about it than the nights since.
-  waited = routine.span(since)
+  waited = span(since)
   swing = earlier.swing else return pattern
   if waited >= min_recurrences * stall.round { return pattern }
   held = levels_of(since, _ => -earlier.rate)
@@ -246,13 +248,13 @@ data Stall {
 }
 
 fn find_stall(intervals: [Interval], usual: Routine) -> Stall? {
-  if not routine.rises_and_falls(without(intervals, at => jump_at(usual, at))) { return none }
+  if not rises_and_falls(without(intervals, at => jump_at(usual, at))) { return none }
 
   // A cleanup that was missed looks like a jump up, so only jumps down are taken out.
   actual = without(intervals, at => min(jump_at(usual, at), 0))
   clears = find_clears(actual, usual.rhythm)
   last = try clears.last()
-  waited = routine.span(intervals[last + 1..])
+  waited = span(intervals[last + 1..])
   cleared = -actual[last].bytes
   is_missed = usual.rhythm != nightly
     and waited >= usual.rhythm.shortest_length()
@@ -287,7 +289,7 @@ fn fit_unbroken(intervals: [Interval], usual: Routine) -> Pattern {
 
   rhythm = usual.rhythm
   calm = without(intervals, at => jump_at(usual, at))
-  clears = if routine.rises_and_falls(calm) { find_clears(calm, rhythm) } else { [] }
+  clears = if rises_and_falls(calm) { find_clears(calm, rhythm) } else { [] }
   has_cycle = not clears.is_empty()
   pace_changes = pace.changes(intervals, usual)
 
@@ -300,11 +302,7 @@ fn fit_unbroken(intervals: [Interval], usual: Routine) -> Pattern {
   rate = growth_rate(levels, rhythm, clears)
 
   is_irregular = has_cycle and rhythm == nightly
-  recent_days = if is_irregular {
-    routine.span(intervals) + 1
-  } else {
-    min_recurrences * rhythm.length()
-  }
+  recent_days = if is_irregular { span(intervals) + 1 } else { min_recurrences * rhythm.length() }
 
   recent = recent_without_growth(levels, rate, recent_days)
   highest = crests(recent, rhythm)

@@ -91,7 +91,7 @@ test "any history is split without losing a byte, and has a forecast" (
 ) {
   var intervals: List<Interval> = [Interval { from: 0, to: first.0, bytes: first.1 }]
   for (gap, bytes) in rest {
-    from = routine.span(intervals)
+    from = span(intervals)
     intervals.push(Interval { from, to: from + gap, bytes })
   }
 

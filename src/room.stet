@@ -2,9 +2,10 @@
 import ./amounts { max_bytes }
 import ./days { Day }
 import ./disk { Disk }
+import ./evidence { min_recurrences }
 import ./history { History, Night }
+import ./interval { Interval, span }
 import ./pattern
-import ./routine { Interval, min_recurrences }
 import ./sources { SizedSource, Source }
 import ./statistics { ranked }
 
@@ -44,7 +45,7 @@ pub fn level_reached(disk: Disk, day: Day, parts: [SizedSource]) -> Int? {
   // Falls at about this pace take turns with the spells between them. The last is still going on.
   var spells =
     intervals.chunks_by(interval => interval.per_day() > pace / 2.0).map(spell => copy spell)
-  current = routine.span(spells.pop() else panic("the latest intervals are a fall"))
+  current = span(spells.pop() else panic("the latest intervals are a fall"))
   if disk.history.latest().day - last.day > current { return none }
 
   // A fall that's part of a cycle is only taken to go on for as long as the longest one did.
@@ -96,7 +97,7 @@ fn longest_cycle(spells: [List<Interval>]) -> Int? {
   for at in spells.size % 2..spells.size by 2 {
     taken = spells[at].sum(interval => interval.bytes)
     returned = -spells[at + 1].sum(interval => interval.bytes)
-    if 2 * returned >= taken { cycles.push(routine.span(spells[at])) }
+    if 2 * returned >= taken { cycles.push(span(spells[at])) }
   }
 
   if cycles.size >= 2 { cycles.max() } else { none }

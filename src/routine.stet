@@ -1,28 +1,15 @@
 // Finds what a folder does on an ordinary night, and the one-time jumps that stand out from that.
 import ./amounts { whole_bytes }
-import ./calendar { Occasion }
+import ./calendar { Occasion, shortest_month }
 import ./days { Day }
+import ./evidence {
+  beyond_noise, is_alike, likeness, min_recurrences, nights_to_slow_down, nights_to_speed_up,
+  rounds_needed,
+}
+import ./interval { Interval, span }
 import ./statistics { median_toward, ranked, runs }
 
-// The change between two nights on which a folder was read.
-pub data Interval { from: Day, to: Day, bytes: Int } where from < to
-
-pub fn Interval.days(self) -> Int { @to - @from }
-
-pub fn Interval.per_day(self) -> F64 { F64(@bytes) / F64(@days()) }
-
-pub fn span(intervals: [Interval]) -> Int { intervals.sum(interval => interval.days()) }
-
-// Whether a fair part of what's gained is lost again, and much of what's lost comes back.
-pub fn rises_and_falls(intervals: [Interval]) -> Bool {
-  gained = intervals.sum(interval => max(interval.bytes, 0))
-  lost = intervals.sum(interval => max(-interval.bytes, 0))
-  lost > gained / 10 and gained > lost / 2
-}
-
 pub type Rhythm = fixed(Int) | monthly | on(Occasion)
-
-pub const shortest_month = 28
 
 // The rhythm of a folder whose nights are all alike.
 pub const nightly = Rhythm.fixed(1)
@@ -57,26 +44,11 @@ pub data Routine {
 
 pub const longest_rhythm = 42
 
-// Something that has happened this often isn't a one-time event.
-pub const min_recurrences = 3
-
-// Surprises are alike if neither is more than this many times the other.
-pub const likeness = 3.0
-
-// A jump is this many times the noise.
-pub const beyond_noise = 5.0
-
-// Good news takes longer to be believed than bad.
-pub const nights_to_speed_up = 3
-pub const nights_to_slow_down = 7
-
 // Tries every rhythm that has had time to repeat. To be believed, one has to leave under half the
 // surprises that the best shorter one does, since a weekly folder also repeats every two weeks.
 pub fn find(intervals: [Interval]) -> Routine {
   plain = routine_with(nightly, intervals)
-
-  // Two equal gains may be chance, but filling and clearing twice alike hardly is.
-  repeats = if rises_and_falls(intervals) { 2 } else { min_recurrences }
+  repeats = rounds_needed(intervals)
   var best = copy plain, bar = 0.5
   for rhythm in List.filled_by(longest_rhythm - 1, at => Rhythm.fixed(at + 2)) + [Rhythm.monthly] {
     if span(intervals) + 1 < repeats * rhythm.length() { continue }
@@ -227,8 +199,6 @@ fn is_one_time(surprise: F64, surprises: [F64]) -> Bool {
     alike.count(is_so => is_so) >= min_recurrences and alike.last_items(min_recurrences).has(true)
   runs(alike).size < min_recurrences and not is_ongoing
 }
-
-pub fn is_alike(one: F64, other: F64) -> Bool { 1.0 / likeness <= one / other <= likeness }
 
 // Someone who makes room before a trip won't go on doing so while they're away, however often
 // they've done it. So a drop that isn't usual is one-time, unless it's the work of a job.

@@ -1,7 +1,7 @@
 // Helpers that the tests share.
 import ./disk { Disk }
+import ./interval { Interval }
 import ./listing { Listing }
-import ./routine { Interval }
 import ./state { State }
 
 pub const gib = 1 << 30

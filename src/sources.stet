@@ -4,8 +4,9 @@ import ./amounts { max_bytes }
 import ./days { Day }
 import ./folders
 import ./history { History, max_moves }
+import ./interval { Interval }
 import ./pattern { Pattern }
-import ./routine { Interval, Routine }
+import ./routine { Routine }
 
 pub data Source {
   path: Text,
