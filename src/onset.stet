@@ -1,7 +1,8 @@
 // Finds when a job began, if that was too late for it to be usual in the history as a whole.
 import ./evidence { beyond_noise, is_alike }
 import ./interval { Interval }
-import ./routine { Rhythm, Routine, longest_rhythm }
+import ./rhythm { Rhythm, longest_rhythm }
+import ./routine { Routine }
 import ./statistics { ranked, runs }
 
 // Returns the intervals with which a job's first round may have begun. It shows by its cleanups or
@@ -10,7 +11,10 @@ pub fn candidates(intervals: [Interval], usual: Routine) -> Set<Int> {
   var signs: List<List<F64>> = [usual.surprises.map(surprise => -surprise), usual.surprises]
 
   // A job that has kept to the calendar all along would seem to begin again after each long round.
-  if usual.rhythm is not :on(_) { signs.push(intervals.map(interval => interval.per_day())) }
+  if not usual.rhythm.has_long_rounds() {
+    signs.push(intervals.map(interval => interval.per_day()))
+  }
+
   Set.of(signs.filter_map(changes => find_by(intervals, changes)))
 }
 
@@ -42,6 +46,6 @@ fn find_by(intervals: [Interval], changes: [F64]) -> Int? {
 }
 
 fn round_length(gap: Int) -> Int {
-  month = Rhythm.monthly
+  month = Rhythm.by_date
   if month.shortest_length() <= gap <= month.length() { month.length() } else { gap }
 }

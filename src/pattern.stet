@@ -6,7 +6,8 @@ import ./evidence { min_recurrences }
 import ./interval { Interval, rises_and_falls, span }
 import ./onset
 import ./pace { PaceChange }
-import ./routine { Rhythm, Routine, longest_rhythm, nightly }
+import ./rhythm { Rhythm, longest_rhythm, nightly }
+import ./routine { Routine }
 import ./statistics { ranked, runs }
 
 // One interval's change, by its kind.
@@ -376,14 +377,15 @@ fn growth_rate(levels: [Level], rhythm: Rhythm, clears: [Int]) -> F64 {
 
   // A round that's cut short lowers both of those, but not the troughs.
   of_cleanups = max(of_peaks, median_slope(clears.map(at => levels[at + 1])))
-  if rhythm is :on(_) { of_cleanups } else { max(overall, of_cleanups) }
+
+  // A job with long rounds goes by its cleanups alone, as those mark the same point in each.
+  if rhythm.has_long_rounds() { of_cleanups } else { max(overall, of_cleanups) }
 }
 
 // Takes the levels up to a cleanup. A round that's only longer than the others isn't growth.
 fn comparable_peak(levels: [Level], rhythm: Rhythm) -> Level {
-  last = levels[levels.size - 1]
-  if rhythm is not :on(_) { return last }
-  levels.last_where(level => rhythm.phase(level.day) < rhythm.shortest_length()) else last
+  levels.last_where(level => not rhythm.is_overtime(rhythm.phase(level.day)))
+    else levels[levels.size - 1]
 }
 
 // Compares Mondays with Mondays, so that a cycle adds nothing wherever the history starts and ends.
@@ -416,25 +418,30 @@ fn recent_without_growth(levels: [Level], rate: F64, recent_days: Int) -> List<L
   })
 }
 
-// A phase that hasn't been seen lately is taken to be as high as any.
+// A phase that hasn't been seen lately is taken to be as high as any, unless it's overtime.
 fn crests(recent: [Level], rhythm: Rhythm) -> List<F64> {
   by_phase = recent.group_by(level => rhythm.phase(level.day))
   var found = List<F64>()
   for phase in 0..rhythm.length() {
-    alike = if by_phase.get(phase) is some(seen) { seen[..] } else { recent }
-    crest = ranked(alike.map(level => level.bytes), percent: 100)
-    if rhythm is not :on(_) or phase < rhythm.shortest_length() {
-      found.push(crest)
-      continue
+    seen = by_phase.get(phase).map(alike => highest_of(alike))
+    crest = if rhythm.is_overtime(phase) {
+      overtime_crest(found, seen)
+    } else {
+      seen else highest_of(recent)
     }
 
-    // Long rounds are few, and the last may have been cut short. So the next is taken to go on
-    // filling as it did in the weeks before.
-    weekly = min(found[phase - 7] - found[phase - 14], found[phase - 14] - found[phase - 21])
-    found.push(
-      max(found[phase - 7] + weekly, if by_phase.has(phase) { crest } else { found[phase - 1] })
-    )
+    found.push(crest)
   }
 
   found
+}
+
+fn highest_of(levels: [Level]) -> F64 { ranked(levels.map(level => level.bytes), percent: 100) }
+
+// Returns the crest that follows the `earlier` ones. Long rounds are few, and the last may have
+// been cut short. So the next is taken to go on filling as it did in the weeks before.
+fn overtime_crest(earlier: [F64], seen: F64?) -> F64 {
+  phase = earlier.size
+  weekly = min(earlier[phase - 7] - earlier[phase - 14], earlier[phase - 14] - earlier[phase - 21])
+  max(earlier[phase - 7] + weekly, seen else earlier[phase - 1])
 }

@@ -1,38 +1,12 @@
 // Finds what a folder does on an ordinary night, and the one-time jumps that stand out from that.
-import ./amounts { whole_bytes }
-import ./calendar { Occasion, shortest_month }
-import ./days { Day }
+import ./calendar
 import ./evidence {
   beyond_noise, is_alike, likeness, min_recurrences, nights_to_slow_down, nights_to_speed_up,
   rounds_needed,
 }
 import ./interval { Interval, span }
-import ./statistics { median_toward, ranked, runs }
-
-pub type Rhythm = fixed(Int) | monthly | on(Occasion)
-
-// The rhythm of a folder whose nights are all alike.
-pub const nightly = Rhythm.fixed(1)
-
-pub fn Rhythm.length(self) -> Int {
-  match self {
-    :fixed(length) => length
-    :monthly => 31
-    :on(occasion) => occasion.longest_round()
-  }
-}
-
-pub fn Rhythm.shortest_length(self) -> Int {
-  if self is :fixed(length) { length } else { shortest_month }
-}
-
-pub fn Rhythm.phase(self, day: Day) -> Int {
-  match self {
-    :fixed(length) => day.floor_mod(length)
-    :monthly => days.date(day).day - 1
-    :on(occasion) => occasion.days_before(day)
-  }
-}
+import ./rhythm { Rhythm, longest_rhythm, nightly }
+import ./statistics { ranked, runs }
 
 pub data Routine {
   rhythm: Rhythm,
@@ -42,15 +16,13 @@ pub data Routine {
   surge_from: Int? = none,
 }
 
-pub const longest_rhythm = 42
-
 // Tries every rhythm that has had time to repeat. To be believed, one has to leave under half the
 // surprises that the best shorter one does, since a weekly folder also repeats every two weeks.
 pub fn find(intervals: [Interval]) -> Routine {
   plain = routine_with(nightly, intervals)
   repeats = rounds_needed(intervals)
   var best = copy plain, bar = 0.5
-  for rhythm in List.filled_by(longest_rhythm - 1, at => Rhythm.fixed(at + 2)) + [Rhythm.monthly] {
+  for rhythm in List.filled_by(longest_rhythm - 1, at => Rhythm.fixed(at + 2)) + [Rhythm.by_date] {
     if span(intervals) + 1 < repeats * rhythm.length() { continue }
     candidate = routine_with(rhythm, intervals)
     if candidate.misses_clears(intervals) { continue }
@@ -66,7 +38,7 @@ pub fn find(intervals: [Interval]) -> Routine {
 
   for sighting in calendar.sightings(intervals) {
     if not sighting.is_certain { continue }
-    candidate = routine_with(:on(sighting.occasion), intervals)
+    candidate = routine_with(:by_occasion(sighting.occasion), intervals)
     if candidate.misfit() < best.misfit() { best = candidate }
   }
 
@@ -77,8 +49,8 @@ pub fn find(intervals: [Interval]) -> Routine {
 // Returns the routine of each monthly job that the intervals may also be the work of.
 pub fn rivals(intervals: [Interval], usual: Routine) -> List<Routine> {
   calendar.sightings(intervals).filter_map(sighting => {
-    if usual.rhythm == :on(sighting.occasion) { return none }
-    var rival = routine_with(:on(sighting.occasion), intervals)
+    if usual.rhythm == :by_occasion(sighting.occasion) { return none }
+    var rival = routine_with(:by_occasion(sighting.occasion), intervals)
     rival.settle_jumps(intervals)
     rival
   })
@@ -127,13 +99,8 @@ fn Routine.misses_clears(self, intervals: [Interval]) -> Bool {
 
 fn routine_with(rhythm: Rhythm, intervals: [Interval]) -> Routine {
   if intervals.is_empty() { return Routine { rhythm, surprises: [], is_jump: [] } }
-  evened: List<Interval> = if rhythm is :on(occasion) {
-    with_even_rounds(occasion, intervals)
-  } else {
-    copy intervals
-  }
-
-  usual = usual_changes(rhythm, evened)
+  evened = rhythm.with_even_rounds(intervals)
+  usual = rhythm.usual_changes(evened)
   surprises = evened.map(interval => {
     var surprise = F64(interval.bytes)
     for day in interval.from + 1..=interval.to { surprise -= usual[rhythm.phase(day)] }
@@ -147,49 +114,6 @@ fn routine_with(rhythm: Rhythm, intervals: [Interval]) -> Routine {
   is_jump =
     surprises.map(surprise => surprise.abs() > threshold and is_one_time(surprise, surprises))
   Routine { rhythm, surprises, is_jump }
-}
-
-// A cleanup frees more after a longer round. Returns the intervals with each as if after four
-// weeks.
-fn with_even_rounds(occasion: Occasion, intervals: [Interval]) -> List<Interval> {
-  usual = usual_changes(:on(occasion), intervals)
-
-  // What a whole round gains is growth, which no cleanup frees.
-  cleanups = List.filled_by(intervals.size, at => at).filter(at => occasion.falls_in(intervals[at]))
-  growth = median_toward(0.0, List.filled_by(cleanups.size - 1, at => {
-    round = intervals[cleanups[at] + 1..cleanups[at + 1] + 1]
-    F64(round.sum(interval => interval.bytes)) / F64(span(round))
-  }))
-
-  intervals.map(interval => {
-    if usual[0] >= 0.0 or not occasion.falls_in(interval) { return interval }
-    extra = usual[shortest_month..occasion.round_until(interval.to)].sum(gain => gain - growth)
-    Interval { ..interval, bytes: interval.bytes + whole_bytes(extra) }
-  })
-}
-
-// Returns the median change for each phase. If nights were missed, nobody knows on which of them a
-// change came, so such an interval is only used for a phase that has nothing better.
-fn usual_changes(rhythm: Rhythm, intervals: [Interval]) -> List<F64> {
-  var exact = List.filled(rhythm.length(), List<F64>()), spread = copy exact
-  for interval in intervals {
-    edit samples = if interval.days() == 1 { exact } else { spread }
-
-    // But a monthly job's change is put down to its own day.
-    if rhythm is :on(occasion) and occasion.falls_in(interval) {
-      samples[0].push(F64(interval.bytes))
-      continue
-    }
-
-    for day in interval.from + 1..=interval.to {
-      samples[rhythm.phase(day)].push(interval.per_day())
-    }
-  }
-
-  overall = median_toward(0.0, intervals.map(interval => interval.per_day()))
-  List.filled_by(rhythm.length(), phase => {
-    median_toward(overall, if exact[phase].is_empty() { spread[phase] } else { exact[phase] })
-  })
 }
 
 // Nights in a row are one event, as when a large copy takes days, unless it may still be going on.

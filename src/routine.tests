@@ -1,5 +1,6 @@
 import random
 import ./samples { nightly_intervals, only_if, sawtooth }
+import ./days
 
 fn jump_days(intervals: [Interval]) -> List<Int> {
   var found = List<Int>()
@@ -26,7 +27,7 @@ test "a rhythm is found through noise, growth and a jump" {
 
 test "a rhythm can follow the calendar" {
   intervals = nightly_intervals(120, day => 100 * (days.date(day).day - days.date(day - 1).day))
-  expect find(intervals).rhythm == :monthly
+  expect find(intervals).rhythm == :by_date
   expect jump_days(intervals).is_empty()
 }
 

@@ -176,7 +176,7 @@ fn cycle(found: Pattern) -> Text? {
   how_often: Text = match found.rhythm {
     :fixed(1) => "at irregular times"
     :fixed(length) => "every {length} days"
-    :monthly | :on(_) => "every month"
+    :by_date | :by_occasion(_) => "every month"
   }
 
   "fills and clears {rounded(swing)} {how_often}"
