@@ -118,13 +118,18 @@ pub fn Pattern.often_deleted(self) -> Int {
   if drops.size >= min_recurrences { -drops.sum(found => found.jump) } else { 0 }
 }
 
-// The intervals have to follow on from each other.
+// The intervals have to follow on from each other. Each layer allows for one more way in which the
+// nights may be read, and forecasts the worse:
+// - `fit_one_routine` takes them all to follow the usual routine.
+// - `fit_with_overdue_cleanup` allows that its cleanups may have stopped.
+// - `fit_with_calendar_jobs` allows that it may really go by the calendar.
+// - This one allows that a job may have begun lately.
 pub fn fit(intervals: [Interval]) -> Pattern {
   require intervals.size > 0
   claim result.divides(intervals)
 
   usual = routine.find(intervals)
-  var pattern = fit_with_rivals(intervals, usual)
+  var pattern = fit_with_calendar_jobs(intervals, usual)
   for start in onset.candidates(intervals, usual) {
     job = fit_new_job(intervals, start) else continue
     pattern = if job.peak() > pattern.peak() {
@@ -156,32 +161,32 @@ fn fit_new_job(intervals: [Interval], start: Int) -> Pattern? {
   (before, since) = (intervals[..start], intervals[start..])
   usual = routine.find(since)
   if usual.rhythm == nightly { return none }
-  var job = fit_with_rivals(since, usual)
+  var job = fit_with_calendar_jobs(since, usual)
   if job.swing is none and job.rate <= 0.0 { return none }  // It only deletes.
-  job.splits = fit_unbroken(before, routine.find(before)).splits + job.splits
+  job.splits = fit_one_routine(before, routine.find(before)).splits + job.splits
   job.rate_since = job.rate_since else since[0].from
   job
 }
 
 // A few rounds can't show whether a job goes by the calendar, so it's expected either way.
-fn fit_with_rivals(intervals: [Interval], usual: Routine) -> Pattern {
+fn fit_with_calendar_jobs(intervals: [Interval], usual: Routine) -> Pattern {
   claim result.divides(intervals)
 
-  var pattern = fit_routine(intervals, usual)
-  for rival in routine.rivals(intervals, usual) {
-    pattern = pattern.or_worse(fit_unbroken(intervals, rival))
+  var pattern = fit_with_overdue_cleanup(intervals, usual)
+  for job in routine.other_calendar_jobs(intervals, usual) {
+    pattern = pattern.or_worse(fit_one_routine(intervals, job))
   }
 
   pattern
 }
 
-// Allows for a cleanup that's overdue.
-fn fit_routine(intervals: [Interval], usual: Routine) -> Pattern {
+// If a cleanup is overdue, the nights since the last one are judged apart from those before it.
+fn fit_with_overdue_cleanup(intervals: [Interval], usual: Routine) -> Pattern {
   claim result.divides(intervals)
 
-  stall = find_stall(intervals, usual) else return fit_unbroken(intervals, usual)
+  stall = find_stall(intervals, usual) else return fit_one_routine(intervals, usual)
   (before, since) = (intervals[..stall.at], intervals[stall.at..])
-  var earlier = fit_unbroken(before, routine.find(before)), pattern = fit(since)
+  var earlier = fit_one_routine(before, routine.find(before)), pattern = fit(since)
   pattern.splits = earlier.splits + pattern.splits
   pattern.mark_stalled(since, stall.cleared)
 
@@ -200,7 +205,7 @@ fn fit_routine(intervals: [Interval], usual: Routine) -> Pattern {
   }
 
   fills = without_clears(intervals, stall.cleared)
-  var piling_up = fit_unbroken(fills, routine.find(fills))
+  var piling_up = fit_one_routine(fills, routine.find(fills))
   piling_up.mark_stalled(since, stall.cleared)
   pattern.or_worse(piling_up)
 }
@@ -213,13 +218,16 @@ fn Pattern.mark_stalled(edit self, since: [Interval], cleared: Int) {
   @stalled_since = if @swing is none and @rate > 0.0 { last_cleanup(since, cleared) } else { none }
 }
 
+// A drop counts as a cleanup too if it frees a third of what a known one did.
+fn is_like_cleanup(freed: Int, cleared: Int) -> Bool { 3 * freed >= cleared }
+
 // A drop that's forecast as one-time was still a cleanup, if it was like the usual one or took half
 // of what had built up.
 fn last_cleanup(since: [Interval], cleared: Int) -> Day {
   var day = since[0].from, held = 0
   for interval in since {
     freed = -interval.bytes
-    if freed > 0 and (3 * freed >= cleared or 2 * freed >= held) {
+    if freed > 0 and (is_like_cleanup(freed, cleared) or 2 * freed >= held) {
       day = interval.to
       held = 0
     } else {
@@ -234,7 +242,7 @@ fn last_cleanup(since: [Interval], cleared: Int) -> Day {
 // quietest.
 fn without_clears(intervals: [Interval], cleared: Int) -> List<Interval> {
   quietest = intervals.map(interval => interval.bytes).filter(bytes => bytes >= 0).min() else 0
-  intervals.map(interval => if 3 * interval.bytes <= -cleared {
+  intervals.map(interval => if is_like_cleanup(-interval.bytes, cleared) {
     Interval { ..interval, bytes: quietest }
   } else {
     interval
@@ -277,7 +285,8 @@ fn find_stall(intervals: [Interval], usual: Routine) -> Stall? {
 // Returns the position at which each large drop begins, or nothing if they're too few for a cycle.
 fn find_clears(intervals: [Interval], rhythm: Rhythm) -> List<Int> {
   deepest = intervals.map(interval => interval.bytes).min() else return []
-  is_drop = intervals.map(interval => interval.bytes < 0 and 3 * interval.bytes <= deepest)
+  is_drop =
+    intervals.map(interval => interval.bytes < 0 and is_like_cleanup(-interval.bytes, -deepest))
   clears = List
     .filled_by(intervals.size, at => at)
     .filter(at => is_drop[at] and (at == 0 or not is_drop[at - 1]))
@@ -285,7 +294,7 @@ fn find_clears(intervals: [Interval], rhythm: Rhythm) -> List<Int> {
   if clears.size >= needed { clears } else { [] }
 }
 
-fn fit_unbroken(intervals: [Interval], usual: Routine) -> Pattern {
+fn fit_one_routine(intervals: [Interval], usual: Routine) -> Pattern {
   claim result.divides(intervals)
 
   rhythm = usual.rhythm

@@ -47,12 +47,12 @@ pub fn find(intervals: [Interval]) -> Routine {
 }
 
 // Returns the routine of each monthly job that the intervals may also be the work of.
-pub fn rivals(intervals: [Interval], usual: Routine) -> List<Routine> {
+pub fn other_calendar_jobs(intervals: [Interval], usual: Routine) -> List<Routine> {
   calendar.sightings(intervals).filter_map(sighting => {
     if usual.rhythm == :by_occasion(sighting.occasion) { return none }
-    var rival = routine_with(:by_occasion(sighting.occasion), intervals)
-    rival.settle_jumps(intervals)
-    rival
+    var job = routine_with(:by_occasion(sighting.occasion), intervals)
+    job.settle_jumps(intervals)
+    job
   })
 }
 
