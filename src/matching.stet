@@ -107,28 +107,36 @@ fn Pairing.pair_identical(edit self, before: [Folder], after: [Folder], stayers:
 fn identity(folder: Folder) -> (u64, Int) { (folder.contents.digest, folder.contents.bytes) }
 
 fn Pairing.pair_similar(edit self, before: [Folder], after: [Folder]) {
-  holders = @holders_by_name(before, after)
+  holders = @holders(before, after, file => file.name_hash, now => now.contents.sample)
   for from, was in before {
     if @partners[from] is not none { continue }
     candidates = was.contents.sample
       .flat_map(file => @first_untaken(holders[file.name_hash]))
-      .filter(to => may_have_become(was, after[to]))
+      .filter(to => is_similar(was, after[to]))
     if likeliest(was, candidates, after) is some(to) { @pair(from, to) }
   }
 }
 
-// For each file name that an unpaired folder sampled, the free folders that have it tonight.
-fn Pairing.holders_by_name(self, before: [Folder], after: [Folder]) -> Map<u32, List<Int>> {
-  var holders = Map<u32, List<Int>>()
+// For each file that an unpaired folder sampled, returns the free folders that have it tonight.
+// Files are the same if their keys are, and `files_of` gives those to look among.
+fn Pairing.holders<K: Key + Plain>(
+  self,
+  before: [Folder],
+  after: [Folder],
+  key: fn(SampledFile) -> K,
+  files_of: fn(Folder) -> [SampledFile],
+) -> Map<K, List<Int>> {
+  var holders = Map<K, List<Int>>()
   for from, was in before {
     if @partners[from] is not none { continue }
-    for file in was.contents.sample { holders[file.name_hash] = [] }
+    for file in was.contents.sample { holders[key(file)] = [] }
   }
 
+  if holders.is_empty() { return holders }
   for to, now in after {
     if @is_taken[to] { continue }
-    for file in now.contents.sample {
-      if edit holders.get(file.name_hash) is some(positions) { positions.push(to) }
+    for file in files_of(now) {
+      if edit holders.get(key(file)) is some(positions) { positions.push(to) }
     }
   }
 
@@ -138,7 +146,7 @@ fn Pairing.holders_by_name(self, before: [Folder], after: [Folder]) -> Map<u32, 
 // Two samples may have nothing in common if many files were added. So this looks for the files of
 // last night's sample, by name and size, among all of tonight's.
 fn Pairing.pair_by_intact_files(edit self, before: [Folder], after: [Folder], listing: Listing) {
-  holders = @holders_by_file(before, after, listing)
+  holders = @holders(before, after, file => file, now => listing.files_in(now.path))
   for from, was in before {
     if @partners[from] is not none { continue }
     var intact = Map<Int, List<SampledFile>>()
@@ -153,29 +161,6 @@ fn Pairing.pair_by_intact_files(edit self, before: [Folder], after: [Folder], li
   }
 }
 
-fn Pairing.holders_by_file(
-  self,
-  before: [Folder],
-  after: [Folder],
-  listing: Listing,
-) -> Map<SampledFile, List<Int>> {
-  var holders = Map<SampledFile, List<Int>>()
-  for from, was in before {
-    if @partners[from] is not none { continue }
-    for file in was.contents.sample { holders[file] = [] }
-  }
-
-  if holders.is_empty() { return holders }
-  for to, now in after {
-    if @is_taken[to] { continue }
-    for file in listing.files_in(now.path) {
-      if edit holders.get(file) is some(positions) { positions.push(to) }
-    }
-  }
-
-  holders
-}
-
 fn Pairing.first_untaken(self, positions: [Int]) -> List<Int> {
   var found = List<Int>()
   for to in positions {
@@ -186,7 +171,7 @@ fn Pairing.first_untaken(self, positions: [Int]) -> List<Int> {
   found
 }
 
-fn may_have_become(was: Folder, now: Folder) -> Bool {
+fn is_similar(was: Folder, now: Folder) -> Bool {
   is_namesake = was.path != now.path and has_same_name(was, now)
   was.contents.resembles(now.contents)
     or (is_namesake and was.contents.shares_names_with(now.contents))
