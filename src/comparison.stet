@@ -4,10 +4,10 @@ part proofs/comparison
 
 import ./amounts { ByteCount }
 import ./branches
-import ./contents { Folder }
+import ./contents { Folder, bytes_in }
+import ./fates { Fates }
 import ./folders
 import ./listing { Listing }
-import ./matching
 import ./moves { Move, Renames }
 import ./snapshot { Snapshot }
 import ./unreadable { Hidden, Unreadable }
@@ -29,13 +29,6 @@ pub type Comparison {
 
   // Last night's paths of the folders that seem to have moved to where they can't be read.
   moved_out_of_sight: List<Text> = [],
-}
-
-// What became of last night's landmarks.
-data Fates {
-  paired: List<(Folder, Int)> = [],  // Each is given with its position tonight.
-  missing: List<Folder> = [],
-  moved: List<Move> = [],
 }
 
 // The unreadable folders in which one that's gone tonight may have ended up.
@@ -85,17 +78,12 @@ pub fn compare(before: Snapshot, listing: Listing) -> Comparison {
   }
 
   var comparison = Comparison.of(listing)
-  var fates = comparison.pair_landmarks(before, listing, Renames {})
-
-  // A tree that moved may have taken unreadable folders along, which mustn't be paired with
-  // lookalikes. That's only known once the move has been found.
-  if not listing.unreadable.is_empty() and not comparison.renames.targets.is_empty() {
-    fates = comparison.pair_landmarks(before, listing, comparison.renames.outermost())
-  }
-
-  hideouts = comparison.find_hideouts(before, fates.missing)
+  found = fates.find(before, comparison.tonight, listing, comparison.present)
+  comparison.moves = found.moves
+  comparison.renames = found.renames
+  hideouts = comparison.find_hideouts(before, found.missing)
   gone = comparison.count_landmarks(
-    fates,
+    found,
     proof_only(before.landmarks),
     is_wary: not hideouts.paths.is_empty(),
   )
@@ -105,12 +93,12 @@ pub fn compare(before: Snapshot, listing: Listing) -> Comparison {
   is_out_of_sight = not hideouts.paths.is_empty()
     and (hideouts.is_likely
       or has_hidden_more
-      or comparison.may_have_become(before, fates, gone, hideouts.paths))
+      or comparison.may_have_become(before, found, gone, hideouts.paths))
 
   if is_out_of_sight {
     comparison.keep_out_of_sight(gone, hideouts.paths[0])
   } else {
-    comparison.count_deleted(gone, fates.moved)
+    comparison.count_deleted(gone, found.moved)
   }
 
   if hideouts.is_guess or (is_out_of_sight and not gone.is_empty()) {
@@ -138,76 +126,6 @@ fn Comparison.of(listing: Listing) -> Comparison {
   for position, folder in tonight.landmarks { positions[folder.path] = position }
   unpaired: List<ByteCount?> = tonight.landmarks.map(folder => some(folder.contents.bytes))
   Comparison { tonight, present, positions, unpaired }
-}
-
-fn Comparison.pair_landmarks(
-  edit self,
-  before: Snapshot,
-  listing: Listing,
-  expected: Renames,
-) -> Fates {
-  claim result.bytes() == bytes_in(before.landmarks)
-  claim result.are_among(before.landmarks)
-
-  var fates = Fates {}, visible = List<Folder>()
-  for at, was in before.landmarks {
-    invariant fates.bytes() + bytes_in(visible) == bytes_in(before.landmarks[..at])
-    invariant fates.are_among(before.landmarks)
-      and every each in visible { before.landmarks.has(each) }
-
-    is_out_of_sight = @tonight.unreadable.covers(expected.apply(was.path))
-    if is_out_of_sight { fates.missing.push(was) } else { visible.push(was) }
-  }
-
-  partners = matching.pair_up(visible, @tonight.landmarks, listing)
-  have_locks_changed =
-    not @tonight.unreadable.paths.is_empty() and @tonight.unreadable != before.unreadable
-  for from, was in visible {
-    invariant fates.bytes() + bytes_in(visible[from..]) == bytes_in(before.landmarks)
-
-    if partners[from] is some(to)
-        and not (have_locks_changed and is_lookalike(was, @tonight.landmarks[to], before.grain)) {
-      now = @tonight.landmarks[to]
-      if was.path != now.path { fates.moved.push(move_between(was, now)) }
-      fates.paired.push((was, to))
-    } else {
-      fates.missing.push(was)
-    }
-  }
-
-  @find_moves(before, fates.moved)
-  fates
-}
-
-// A folder may have gone out of sight. So it isn't taken for a smaller one elsewhere that has lost
-// most of its bytes, or that may have been there all along, too small to remember.
-fn is_lookalike(was: Folder, now: Folder, grain: Int) -> Bool {
-  (before, after) = (was.contents.bytes, now.contents.bytes)
-  was.path != now.path and after < before and (2 * after < before or after <= poolable_size(grain))
-}
-
-fn move_between(was: Folder, now: Folder) -> Move {
-  bytes = min(was.contents.bytes, now.contents.bytes)
-  Move { from: was.path, to: now.path, bytes, is_certain: was.contents == now.contents }
-}
-
-fn Comparison.find_moves(edit self, before: Snapshot, found: [Move]) {
-  known = folders.totals_within(before.sizes())
-  in_landmarks = folders.totals_within(contents.sizes(before.landmarks))
-  @moves = moves.combine(found, path => known.has(path), path => @present.has(path))
-  @renames = Renames {}
-  for edit move in @moves {
-    if @present.has(move.from) { continue }
-
-    // It's a rename if most of the bytes arrived, or would now be where they can't be read.
-    unseen = @tonight.unreadable.paths.keys()
-      .filter(path => folders.is_within(path, move.to))
-      .sum(path => in_landmarks.get(folders.rebase(path, move.to, move.from)) else 0)
-    if 2 * (move.bytes + unseen) > in_landmarks[move.from] {
-      @renames.targets[move.from] = move.to
-      move.bytes += known[move.from] - in_landmarks[move.from]  // Its pools went along.
-    }
-  }
 }
 
 // Hideouts are the folders that have just turned unreadable, and what's left of an earlier guess
@@ -464,17 +382,14 @@ fn Comparison.keep_out_of_sight(edit self, gone: [Folder], hideout: Str) {
   @moves += guessed.values()
 }
 
-// This leaves a pooled folder room to grow.
-fn poolable_size(grain: Int) -> Int { 2 * grain }
-
 // A folder that's left unpaired is either new or was pooled. A small one is set against its pool.
 // Most of a larger one is new for certain, since no pooled folder was larger than the grain.
-fn Comparison.count_unpaired(edit self, grain: Int, edit pool_changes: Map<Text, Int>) {
+fn Comparison.count_unpaired(edit self, before: Snapshot, edit pool_changes: Map<Text, Int>) {
   claim @frees_no_more_than(old self)
   claim @changes.values().sum() + pool_changes.values().sum()
     == (old @changes).values().sum() + (old pool_changes).values().sum() + @unpaired_bytes()
 
-  small = poolable_size(grain)
+  small = before.poolable_size()
   for at, unpaired in @unpaired {
     invariant pool_changes.values().sum()
       == (old pool_changes).values().sum()
@@ -490,7 +405,7 @@ fn Comparison.count_unpaired(edit self, grain: Int, edit pool_changes: Map<Text,
     }
   }
 
-  doubtful = min(grain, pool_changes.values().sum(change => max(-change, 0)))
+  doubtful = min(before.grain, pool_changes.values().sum(change => max(-change, 0)))
   spec so_far = @changes.values().sum() + pool_changes.values().sum()
   for at in 0..@unpaired.size {
     invariant @changes.values().sum() + pool_changes.values().sum()
@@ -519,7 +434,7 @@ fn Comparison.count_pools(edit self, before: Snapshot, hideouts: [Text]) -> Bool
   var pools = Map<Text, Int>()
   for path, bytes in before.pools { pools.get_or_insert(@renames.apply(path), 0) -= bytes }
   prove pools.values().sum() == -before.pools.values().sum()
-  @count_unpaired(before.grain, edit pools)
+  @count_unpaired(before, edit pools)
 
   was_unreadable = before.unreadable.renamed(@renames)
   was_hidden = before.hidden.map(group => group.renamed(@renames))
@@ -533,16 +448,16 @@ fn Comparison.count_pools(edit self, before: Snapshot, hideouts: [Text]) -> Bool
   hidden = @tonight.unreadable.hide(was_unreadable, was_hidden, hideouts, left_pools, edit pools)
   if not hidden.is_empty() { @tonight.grain = before.grain }
   @tonight.hidden += hidden
-  small = @small_unpaired(before.grain)
+  small = @small_unpaired(before)
   @count_beyond_moves(pools, before.branches.changes_by_pool(@renames, small, pools))
   hidden.any(group => not was_hidden.has(group))
 }
 
 // The bytes of each of tonight's folders that was set against its pool.
-fn Comparison.small_unpaired(self, grain: Int) -> Map<Text, Int> {
+fn Comparison.small_unpaired(self, before: Snapshot) -> Map<Text, Int> {
   var small = Map<Text, Int>()
   for at, unpaired in @unpaired {
-    if unpaired is some(bytes) and bytes <= poolable_size(grain) {
+    if unpaired is some(bytes) and bytes <= before.poolable_size() {
       small[@tonight.landmarks[at].path] = bytes
     }
   }

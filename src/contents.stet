@@ -22,6 +22,8 @@ pub Contents is Bytes
 
 pub data Folder { path: Text, contents: Contents }
 
+pub spec fn bytes_in(all: [Folder]) -> Int { all.sum(folder => folder.contents.bytes) }
+
 pub fn Contents.new() -> Contents { Contents {} }
 
 pub fn SampledFile.new(name: Str, bytes: ByteCount) -> SampledFile {

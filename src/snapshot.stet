@@ -18,6 +18,10 @@ pub data Snapshot {
   branches: Branches = Branches {},
 }
 
+// The most that a folder can hold tonight and still be taken to have been pooled. This leaves it
+// room to grow.
+pub fn Snapshot.poolable_size(self) -> Int { 2 * @grain }
+
 // The bytes that are known to be at each path, not counting those at the paths below it.
 pub fn Snapshot.sizes(self) -> Map<Text, Int> {
   var sizes = contents.sizes(@landmarks)

@@ -1,16 +1,6 @@
 // The terms in which each stage of a comparison says what it keeps.
 part of comparison
 
-spec fn bytes_in(all: [Folder]) -> Int { all.sum(folder => folder.contents.bytes) }
-
-spec fn Fates.bytes(self) -> Int {
-  @paired.sum(pair => pair.0.contents.bytes) + bytes_in(@missing)
-}
-
-spec fn Fates.are_among(self, earlier: [Folder]) -> Bool {
-  (every pair in @paired { earlier.has(pair.0) }) and every was in @missing { earlier.has(was) }
-}
-
 // The bytes of tonight's snapshot that haven't been counted as a change. Each stage adds those of
 // last night's that it has dealt with, so that in the end they're last night's total.
 spec fn Comparison.unchanged(self) -> Int { @tonight.total() - @changes.values().sum() }
