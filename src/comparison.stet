@@ -5,8 +5,9 @@ part proofs/comparison
 import ./amounts { ByteCount }
 import ./branches
 import ./contents { Folder, bytes_in }
-import ./fates { Fates }
+import ./fates { Fates, is_replaced }
 import ./folders
+import ./hideouts { has_turned_unreadable }
 import ./listing { Listing }
 import ./moves { Move, Renames }
 import ./snapshot { Snapshot }
@@ -26,16 +27,6 @@ pub type Comparison {
   // The position of each of tonight's folders, and its bytes until it's paired with an earlier one.
   positions: Map<Text, Int>,
   unpaired: List<ByteCount?>,
-
-  // Last night's paths of the folders that seem to have moved to where they can't be read.
-  moved_out_of_sight: List<Text> = [],
-}
-
-// The unreadable folders in which one that's gone tonight may have ended up.
-data Hideouts {
-  paths: List<Text>,
-  is_likely: Bool,  // One of them is known to have taken something out of sight.
-  is_guess: Bool,   // Some bytes that are counted in one of them may really be in another.
 }
 
 // Whether bytes are counted as freed at this path.
@@ -50,10 +41,6 @@ spec fn has_shrunk(earlier: [Folder], listed: [Folder], renames: Renames, path: 
         and (path == now.path or path == renames.apply(was.path))
     }
   }
-}
-
-spec fn has_turned_unreadable(was: Folder, before: Snapshot, tonight: Unreadable) -> Bool {
-  tonight.hides(was.path) and not before.unreadable.hides(was.path)
 }
 
 pub fn compare(before: Snapshot, listing: Listing) -> Comparison {
@@ -78,31 +65,42 @@ pub fn compare(before: Snapshot, listing: Listing) -> Comparison {
   }
 
   var comparison = Comparison.of(listing)
-  found = fates.find(before, comparison.tonight, listing, comparison.present)
+  var found = fates.find(before, comparison.tonight, listing, comparison.present)
+  unseen = hideouts.find(
+    before,
+    comparison.tonight.unreadable,
+    comparison.present,
+    found.missing,
+    edit found.renames,
+  )
   comparison.moves = found.moves
   comparison.renames = found.renames
-  hideouts = comparison.find_hideouts(before, found.missing)
   gone = comparison.count_landmarks(
     found,
     proof_only(before.landmarks),
-    is_wary: not hideouts.paths.is_empty(),
+    is_wary: not unseen.paths.is_empty(),
   )
 
   // A pooled folder that turns unreadable only shows by the bytes that it hides.
-  has_hidden_more = comparison.count_pools(before, hideouts.paths)
-  is_out_of_sight = not hideouts.paths.is_empty()
-    and (hideouts.is_likely
+  has_hidden_more = comparison.count_pools(before, unseen.paths, unseen.moved_from)
+  is_out_of_sight = not unseen.paths.is_empty()
+    and (unseen.is_likely
       or has_hidden_more
-      or comparison.may_have_become(before, found, gone, hideouts.paths))
+      or unseen.may_hold(gone, before, comparison.tonight, found))
 
   if is_out_of_sight {
-    comparison.keep_out_of_sight(gone, hideouts.paths[0])
+    comparison.moves += unseen.take_in(
+      gone,
+      found.renames,
+      comparison.present,
+      edit comparison.tonight.landmarks,
+    )
   } else {
     comparison.count_deleted(gone, found.moved)
   }
 
-  if hideouts.is_guess or (is_out_of_sight and not gone.is_empty()) {
-    comparison.tonight.hidden.push_unique(Hidden { behind: hideouts.paths, bytes: 0 })
+  if unseen.is_guess or (is_out_of_sight and not gone.is_empty()) {
+    comparison.tonight.hidden.push_unique(Hidden { behind: unseen.paths, bytes: 0 })
   }
 
   contents.sort_largest_first(edit comparison.tonight.landmarks)
@@ -114,7 +112,6 @@ fn Comparison.of(listing: Listing) -> Comparison {
   claim result.tonight.total() == listing.bytes and result.unpaired_bytes() == listing.bytes
   claim identical(result.tonight.landmarks, listing.folders())
   claim identical(result.tonight.unreadable.paths, listing.unreadable)
-  claim result.moved_out_of_sight.is_empty()
 
   tonight = Snapshot {
     landmarks: listing.folders(),
@@ -126,93 +123,6 @@ fn Comparison.of(listing: Listing) -> Comparison {
   for position, folder in tonight.landmarks { positions[folder.path] = position }
   unpaired: List<ByteCount?> = tonight.landmarks.map(folder => some(folder.contents.bytes))
   Comparison { tonight, present, positions, unpaired }
-}
-
-// Hideouts are the folders that have just turned unreadable, and what's left of an earlier guess
-// that's partly in sight again. Any other can't be one, or nothing could be deleted on a disk that
-// has a lost+found.
-fn Comparison.find_hideouts(edit self, before: Snapshot, missing: [Folder]) -> Hideouts {
-  claim if any was in before.landmarks { has_turned_unreadable(was, before, @tonight.unreadable) } {
-    result.is_likely and not result.paths.is_empty()
-  }
-
-  claim if @tonight.unreadable.paths.is_empty() and (old @moved_out_of_sight).is_empty() {
-    result.paths.is_empty()
-  }
-
-  was_unreadable = before.unreadable.renamed(@renames)
-  closed = @tonight.unreadable.paths.keys().filter(path => not was_unreadable.covers(path)).sorted()
-
-  // One that seems to have moved with its parent may be a small folder that was there all along.
-  arrived =
-    @tonight.unreadable.paths.keys().filter(path => not before.unreadable.covers(path)).sorted()
-
-  // These held a remembered folder last night, whatever has moved to their paths since.
-  swallowed = before.landmarks
-    .filter(was => not before.unreadable.covers(was.path))
-    .filter_map(was => @tonight.unreadable.around(was.path))
-
-  known = folders.with_ancestors(before.sizes().keys().map(path => @renames.apply(path)))
-  @find_moves_out_of_sight(before, missing, known)
-  assumed = @moved_out_of_sight.map(from => @renames.apply(from))
-  reopened = @tonight.unreadable.left_of_guesses(before.hidden, @renames)
-
-  // A wrong guess only matters for a folder that may hold some bytes.
-  holders = folders.with_ancestors(
-    before.sizes().filter((_, bytes) => bytes > 0).keys()
-      + before.hidden.flat_map(group => group.behind)
-  )
-
-  Hideouts {
-    paths: Set.of(closed + reopened + assumed + swallowed + arrived).keys(),
-    is_likely: not swallowed.is_empty()
-      or closed.any(path => known.has(path))
-      or @moved_out_of_sight.any(from => not before.unreadable.covers(from)),
-    is_guess: not reopened.is_empty() or @moved_out_of_sight.any(from => holders.has(from)),
-  }
-}
-
-// If a folder vanishes on the night that an unknown, unreadable one appears, it may have become
-// that one. That's assumed if they have the same name or the same parent, or if both are
-// unreadable.
-fn Comparison.find_moves_out_of_sight(
-  edit self,
-  before: Snapshot,
-  missing: [Folder],
-  known: Set<Text>,
-) {
-  claim if @tonight.unreadable.paths.is_empty() { @moved_out_of_sight == old @moved_out_of_sight }
-
-  strangers = @tonight.unreadable.paths.keys().filter(path => not known.has(path)).sorted()
-  if strangers.is_empty() { return }
-  by_name: Map<Text, Text> = Map.of(strangers, path => (folders.name(path), path))
-  by_parent: Map<Text, Text> = Map.of(strangers, path => (folders.parent(path), path))
-
-  for path in before.unreadable.paths.keys() + missing.map(was => was.path) {
-    if not @has_vanished(path) { continue }
-    var from = path[..]
-    while not by_name.has(folders.name(from)) and @has_vanished(folders.parent(from)) {
-      from = folders.parent(from)
-    }
-
-    likeliest =
-      by_name.get(folders.name(from)) else by_parent.get(@renames.apply(folders.parent(from)))
-    if likeliest is some(to) {
-      @assume_move(from, to)
-    } else if before.unreadable.covers(path) {
-      @assume_move(from, strangers[0])
-    }
-  }
-}
-
-fn Comparison.assume_move(edit self, from: Str, to: Str) {
-  @renames.targets[from] = to
-  @moved_out_of_sight.push(from)
-}
-
-fn Comparison.has_vanished(self, old_path: Str) -> Bool {
-  path = @renames.apply(old_path)
-  not @present.has(path) and not @tonight.unreadable.covers(path)
 }
 
 fn Comparison.count(edit self, path: Str, bytes: Int) {
@@ -287,7 +197,7 @@ fn Comparison.count_landmarks(
         + bytes_in(fates.missing)
         + fates.paired[..at].sum(pair => pair.0.contents.bytes)
 
-    if is_wary and @is_replaced(was, position) {
+    if is_wary and is_replaced(was, @tonight.landmarks[position], @tonight.unreadable) {
       missing.push(was)
     } else {
       @count_paired(was, position)
@@ -305,7 +215,7 @@ fn Comparison.count_landmarks(
     path = @renames.apply(was.path)
     if @positions.get(path) is some(position)
         and @unpaired[position] is not none
-        and not (is_wary and @is_replaced(was, position)) {
+        and not (is_wary and is_replaced(was, @tonight.landmarks[position], @tonight.unreadable)) {
       @count_paired(was, position)
     } else if @tonight.unreadable.covers(path) {
       @tonight.landmarks.push(Folder { path, contents: was.contents })
@@ -315,36 +225,6 @@ fn Comparison.count_landmarks(
   }
 
   gone
-}
-
-fn Comparison.is_replaced(self, was: Folder, position: Int) -> Bool {
-  now = @tonight.landmarks[position]
-  not was.contents.shares_any_name_with(now.contents) and not @tonight.unreadable.covers(now.path)
-}
-
-// Whether a folder that's gone may have become one of these, though its path is in use again. The
-// signs are the same as for one that has vanished.
-fn Comparison.may_have_become(
-  self,
-  before: Snapshot,
-  fates: Fates,
-  gone: [Folder],
-  hideouts: [Text],
-) -> Bool {
-  if gone.any(was => before.unreadable.covers(was.path)) { return true }
-
-  stayed = fates.paired.filter(((was, position)) => {
-    was.path == @tonight.landmarks[position].path and not @is_replaced(was, position)
-  })
-
-  var emptied = folders.with_ancestors(gone.map(was => was.path))
-    .difference(folders.with_ancestors(stayed.map(((was, _)) => was.path)))
-  emptied.extend(gone.map(was => was.path).filter(path => path != folders.top))
-  names = Set.of(hideouts.map(path => folders.name(path)))
-  parents = Set.of(hideouts.map(path => folders.parent(path)))
-  emptied.any(path => {
-    names.has(folders.name(path)) or parents.has(@renames.apply(folders.parent(path)))
-  })
 }
 
 fn Comparison.count_deleted(edit self, gone: [Folder], found: [Move]) {
@@ -362,24 +242,6 @@ fn Comparison.count_deleted(edit self, gone: [Folder], found: [Move]) {
     is_listed = @present.has(first) and not @tonight.unreadable.covers(first)
     @count(if is_listed { first } else { path }, -was.contents.bytes)
   }
-}
-
-// Takes the folders that are gone to have been moved into this unreadable one.
-fn Comparison.keep_out_of_sight(edit self, gone: [Folder], hideout: Str) {
-  claim @unchanged() == (old self).unchanged() + bytes_in(gone)
-
-  var guessed = Map<Text, Move>()
-  for was in gone {
-    path = @renames.apply(was.path)
-    var from = path[..]
-    while not @present.has(folders.parent(from)) { from = folders.parent(from) }
-    to = folders.normalize("{hideout}/{folders.name(from)}")
-    @tonight.landmarks.push(Folder { ..was, path: folders.rebase(path, from, to) })
-    edit move = guessed.get_or_insert(from, Move { from, to, bytes: 0, is_certain: false })
-    move.bytes += was.contents.bytes
-  }
-
-  @moves += guessed.values()
 }
 
 // A folder that's left unpaired is either new or was pooled. A small one is set against its pool.
@@ -421,7 +283,12 @@ fn Comparison.count_unpaired(edit self, before: Snapshot, edit pool_changes: Map
 }
 
 // Returns whether any pooled bytes went out of sight.
-fn Comparison.count_pools(edit self, before: Snapshot, hideouts: [Text]) -> Bool {
+fn Comparison.count_pools(
+  edit self,
+  before: Snapshot,
+  hideouts: [Text],
+  moved_from: [Text],
+) -> Bool {
   claim @frees_no_more_unread(old self)
   claim hideouts.is_empty() or @frees_no_more_than(old self)
   claim if @tonight.unreadable.paths.is_empty() and hideouts.is_empty() {
@@ -441,7 +308,7 @@ fn Comparison.count_pools(edit self, before: Snapshot, hideouts: [Text]) -> Bool
   prove was_hidden.sum(group => group.bytes) == before.hidden.sum(group => group.bytes)
 
   // If an assumed move is wrong, the unreadable folder was there all along, in the pool around it.
-  left_pools = @moved_out_of_sight.flat_map(from => {
+  left_pools = moved_from.flat_map(from => {
     [from, @renames.apply(from)].map(path => @renames.apply(folders.owner(path, before.pools)))
   })
 

@@ -23,6 +23,11 @@ pub spec fn Fates.are_among(self, earlier: [Folder]) -> Bool {
   (every pair in @paired { earlier.has(pair.0) }) and every was in @missing { earlier.has(was) }
 }
 
+// Whether a folder has none of its files left, so that another may have been made in its place.
+pub fn is_replaced(was: Folder, now: Folder, unreadable: Unreadable) -> Bool {
+  not was.contents.shares_any_name_with(now.contents) and not unreadable.covers(now.path)
+}
+
 // `tonight` has the listing's folders. `present` has those and every folder above them.
 pub fn find(before: Snapshot, tonight: Snapshot, listing: Listing, present: Set<Text>) -> Fates {
   claim result.bytes() == bytes_in(before.landmarks)
