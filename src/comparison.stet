@@ -3,13 +3,14 @@
 part proofs/comparison
 
 import ./amounts { ByteCount }
-import ./branches
+import ./charges { Charges }
 import ./contents { Folder, bytes_in }
 import ./fates { Fates, is_replaced }
 import ./folders
 import ./hideouts { has_turned_unreadable }
 import ./listing { Listing }
 import ./moves { Move, Renames }
+import ./pools
 import ./snapshot { Snapshot }
 import ./unreadable { Hidden, Unreadable }
 
@@ -17,7 +18,7 @@ pub type Comparison {
   pub tonight: Snapshot,  // It isn't pruned yet.
 
   // The bytes that were written or deleted at each path. They add up to the change in the total.
-  pub changes: Map<Text, Int> = Map(),
+  pub changes: Charges = Charges {},
   pub moves: List<Move> = [],
   pub renames: Renames = Renames {},
 
@@ -30,7 +31,7 @@ pub type Comparison {
 }
 
 // Whether bytes are counted as freed at this path.
-spec fn Comparison.frees(self, path: Text) -> Bool { (@changes.get(path) else 0) < 0 }
+spec fn Comparison.frees(self, path: Text) -> Bool { @changes.frees(path) }
 
 // Whether a remembered folder is listed again with fewer bytes, and was or is at this path.
 spec fn has_shrunk(earlier: [Folder], listed: [Folder], renames: Renames, path: Text) -> Bool {
@@ -44,7 +45,7 @@ spec fn has_shrunk(earlier: [Folder], listed: [Folder], renames: Renames, path: 
 }
 
 pub fn compare(before: Snapshot, listing: Listing) -> Comparison {
-  claim result.changes.values().sum() == result.tonight.total() - before.total()
+  claim result.changes.total() == result.tonight.total() - before.total()
   claim if listing.unreadable.is_empty() { result.tonight.total() == listing.bytes }
 
   // Nothing in an unreadable folder is counted as freed.
@@ -82,7 +83,14 @@ pub fn compare(before: Snapshot, listing: Listing) -> Comparison {
   )
 
   // A pooled folder that turns unreadable only shows by the bytes that it hides.
-  has_hidden_more = comparison.count_pools(before, unseen.paths, unseen.moved_from)
+  has_hidden_more = pools.count(
+    edit comparison.changes,
+    edit comparison.tonight,
+    before,
+    comparison.unpaired,
+    found.renames,
+    unseen,
+  )
   is_out_of_sight = not unseen.paths.is_empty()
     and (unseen.is_likely
       or has_hidden_more
@@ -108,7 +116,7 @@ pub fn compare(before: Snapshot, listing: Listing) -> Comparison {
 }
 
 fn Comparison.of(listing: Listing) -> Comparison {
-  claim result.changes.is_empty() and result.knows_unpaired()
+  claim result.changes.by_path.is_empty() and result.knows_unpaired()
   claim result.tonight.total() == listing.bytes and result.unpaired_bytes() == listing.bytes
   claim identical(result.tonight.landmarks, listing.folders())
   claim identical(result.tonight.unreadable.paths, listing.unreadable)
@@ -123,15 +131,6 @@ fn Comparison.of(listing: Listing) -> Comparison {
   for position, folder in tonight.landmarks { positions[folder.path] = position }
   unpaired: List<ByteCount?> = tonight.landmarks.map(folder => some(folder.contents.bytes))
   Comparison { tonight, present, positions, unpaired }
-}
-
-fn Comparison.count(edit self, path: Str, bytes: Int) {
-  claim @changes.values().sum() == (old @changes).values().sum() + bytes
-  claim every other: Text {
-    not @frees(other) or (old self).frees(other) or (other == path and bytes < 0)
-  }
-
-  if bytes != 0 { @changes.get_or_insert(path, 0) += bytes }
 }
 
 fn Comparison.count_paired(edit self, was: Folder, position: Int) {
@@ -167,7 +166,10 @@ fn Comparison.count_paired(edit self, was: Folder, position: Int) {
 
   change = now.bytes - was.contents.bytes
   origin = @renames.apply(was.path)
-  @count(if change < 0 and not @tonight.unreadable.covers(origin) { origin } else { path }, change)
+  @changes.add(
+    if change < 0 and not @tonight.unreadable.covers(origin) { origin } else { path },
+    change,
+  )
 }
 
 // Returns the landmarks that are gone. If `is_wary`, those include any that has none of its files
@@ -178,7 +180,7 @@ fn Comparison.count_landmarks(
   earlier: ProofOnly<[Folder]>,
   is_wary: Bool,
 ) -> List<Folder> {
-  proved require @knows_unpaired() and @changes.is_empty() and fates.are_among(earlier)
+  proved require @knows_unpaired() and @changes.by_path.is_empty() and fates.are_among(earlier)
   claim @frees_only_shrunk(earlier, old @tonight.landmarks, is_wary)
   claim every was in result { not @tonight.unreadable.hides(@renames.apply(was.path)) }
   claim if @tonight.unreadable.paths.is_empty() { @tonight.total() == (old @tonight).total() }
@@ -229,7 +231,7 @@ fn Comparison.count_landmarks(
 
 fn Comparison.count_deleted(edit self, gone: [Folder], found: [Move]) {
   proved require every was in gone { not @tonight.unreadable.hides(@renames.apply(was.path)) }
-  claim @frees_no_more_unread(old self)
+  claim @changes.frees_no_more_unread(old @changes, @tonight.unreadable)
   claim @unchanged() == (old self).unchanged() + bytes_in(gone)
 
   var origins: Map<Text, Text> = Map.of(found, move => (move.to, move.from))
@@ -240,136 +242,6 @@ fn Comparison.count_deleted(edit self, gone: [Folder], found: [Move]) {
     var first = copy path
     while origins.swap_remove(first) is some(origin) { first = origin }
     is_listed = @present.has(first) and not @tonight.unreadable.covers(first)
-    @count(if is_listed { first } else { path }, -was.contents.bytes)
+    @changes.add(if is_listed { first } else { path }, -was.contents.bytes)
   }
-}
-
-// A folder that's left unpaired is either new or was pooled. A small one is set against its pool.
-// Most of a larger one is new for certain, since no pooled folder was larger than the grain.
-fn Comparison.count_unpaired(edit self, before: Snapshot, edit pool_changes: Map<Text, Int>) {
-  claim @frees_no_more_than(old self)
-  claim @changes.values().sum() + pool_changes.values().sum()
-    == (old @changes).values().sum() + (old pool_changes).values().sum() + @unpaired_bytes()
-
-  small = before.poolable_size()
-  for at, unpaired in @unpaired {
-    invariant pool_changes.values().sum()
-      == (old pool_changes).values().sum()
-        + @unpaired[..at].sum(each => if each is some(bytes) and bytes <= small {
-          bytes
-        } else {
-          0
-        })
-
-    if unpaired is some(bytes) and bytes <= small {
-      path = @tonight.landmarks[at].path
-      pool_changes.get_or_insert(folders.owner(path, pool_changes), 0) += bytes
-    }
-  }
-
-  doubtful = min(before.grain, pool_changes.values().sum(change => max(-change, 0)))
-  spec so_far = @changes.values().sum() + pool_changes.values().sum()
-  for at in 0..@unpaired.size {
-    invariant @changes.values().sum() + pool_changes.values().sum()
-      == so_far
-        + @unpaired[..at].sum(each => if each is some(bytes) and bytes > small { bytes } else { 0 })
-
-    if @unpaired[at] is some(bytes) and bytes > small {
-      path = @tonight.landmarks[at].path
-      pool_changes.get_or_insert(folders.owner(path, pool_changes), 0) += doubtful
-      @count(path, bytes - doubtful)
-    }
-  }
-}
-
-// Returns whether any pooled bytes went out of sight.
-fn Comparison.count_pools(
-  edit self,
-  before: Snapshot,
-  hideouts: [Text],
-  moved_from: [Text],
-) -> Bool {
-  claim @frees_no_more_unread(old self)
-  claim hideouts.is_empty() or @frees_no_more_than(old self)
-  claim if @tonight.unreadable.paths.is_empty() and hideouts.is_empty() {
-    @tonight.total() == (old @tonight).total()
-  }
-
-  claim @unchanged()
-    == (old self).unchanged() - @unpaired_bytes() + before.total() - bytes_in(before.landmarks)
-
-  var pools = Map<Text, Int>()
-  for path, bytes in before.pools { pools.get_or_insert(@renames.apply(path), 0) -= bytes }
-  prove pools.values().sum() == -before.pools.values().sum()
-  @count_unpaired(before, edit pools)
-
-  was_unreadable = before.unreadable.renamed(@renames)
-  was_hidden = before.hidden.map(group => group.renamed(@renames))
-  prove was_hidden.sum(group => group.bytes) == before.hidden.sum(group => group.bytes)
-
-  // If an assumed move is wrong, the unreadable folder was there all along, in the pool around it.
-  left_pools = moved_from.flat_map(from => {
-    [from, @renames.apply(from)].map(path => @renames.apply(folders.owner(path, before.pools)))
-  })
-
-  hidden = @tonight.unreadable.hide(was_unreadable, was_hidden, hideouts, left_pools, edit pools)
-  if not hidden.is_empty() { @tonight.grain = before.grain }
-  @tonight.hidden += hidden
-  small = @small_unpaired(before)
-  @count_beyond_moves(pools, before.branches.changes_by_pool(@renames, small, pools))
-  hidden.any(group => not was_hidden.has(group))
-}
-
-// The bytes of each of tonight's folders that was set against its pool.
-fn Comparison.small_unpaired(self, before: Snapshot) -> Map<Text, Int> {
-  var small = Map<Text, Int>()
-  for at, unpaired in @unpaired {
-    if unpaired is some(bytes) and bytes <= before.poolable_size() {
-      small[@tonight.landmarks[at].path] = bytes
-    }
-  }
-
-  small
-}
-
-fn Comparison.count_beyond_moves(
-  edit self,
-  pools: Map<Text, Int>,
-  branch_changes: Map<Text, Map<Text, Int>>,
-) {
-  proved require @tonight.unreadable.spares(pools)
-  claim @frees_no_more_unread(old self)
-  claim pools.values().sum() < 0 or @frees_no_more_than(old self)
-  claim @changes.values().sum() == (old @changes).values().sum() + pools.values().sum()
-
-  certain = moves.beyond_moves(pools.values())
-  for position, bytes in certain {
-    invariant @changes.values().sum() == (old @changes).values().sum() + certain[..position].sum()
-
-    pool = pools.key_at(position)
-    if bytes > 0 and branch_changes.get(pool) is some(within) {
-      @count_growth(pool, bytes, branches.gains(within, pools[pool], growth: bytes))
-    } else {
-      @count(pool, bytes)
-    }
-  }
-
-  @count(folders.top, pools.values().sum() - certain.sum())
-}
-
-// Charges a pool's growth to the branches that gained it, and the rest to the pool.
-fn Comparison.count_growth(edit self, pool: Str, growth: Int, gains: [(Text, Int)]) {
-  proved require growth > 0
-  claim @frees_no_more_than(old self)
-  claim @changes.values().sum() == (old @changes).values().sum() + growth
-
-  var left = growth
-  for (branch, gain) in gains {
-    if 0 < gain <= left {
-      @count(branch, gain)
-      left -= gain
-    }
-  }
-
-  @count(pool, left)
 }

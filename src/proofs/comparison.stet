@@ -3,7 +3,7 @@ part of comparison
 
 // The bytes of tonight's snapshot that haven't been counted as a change. Each stage adds those of
 // last night's that it has dealt with, so that in the end they're last night's total.
-spec fn Comparison.unchanged(self) -> Int { @tonight.total() - @changes.values().sum() }
+spec fn Comparison.unchanged(self) -> Int { @tonight.total() - @changes.total() }
 
 spec fn Comparison.unpaired_bytes(self) -> Int { @unpaired.sum(bytes => bytes else 0) }
 
@@ -34,17 +34,5 @@ spec fn Comparison.frees_only_shrunk(
     not @frees(path)
       or (not @tonight.unreadable.hides(path)
         and (not is_wary or has_shrunk(earlier, listed, @renames, path)))
-  }
-}
-
-// Nothing more has been freed since `before`.
-spec fn Comparison.frees_no_more_than(self, before: Comparison) -> Bool {
-  every path: Text { not @frees(path) or before.frees(path) }
-}
-
-// Nothing unreadable has been freed since `before`.
-spec fn Comparison.frees_no_more_unread(self, before: Comparison) -> Bool {
-  every path: Text {
-    not @frees(path) or before.frees(path) or not @tonight.unreadable.hides(path)
   }
 }
