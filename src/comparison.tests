@@ -3,20 +3,19 @@ import ./samples { listed }
 // Compares each listing with the one before, and returns the last comparison. Between nights,
 // folders of under 10 bytes are pooled under a, b or the top.
 fn after(listings: [Str]) -> Comparison {
-  var latest = Comparison.of(Listing.new())
+  var latest = compare(Snapshot {}, Listing.new())
   for entries in listings {
     var before = copy latest.tonight
     before.prune(["a", "b"], max_landmarks: 99, min_bytes: 10)
     latest = compare(before, listed(entries))
-    expect latest.changes.by_path.values().sum() == latest.tonight.bytes() - before.bytes()
+    expect latest.changes.values().sum() == latest.tonight.bytes() - before.bytes()
   }
 
   latest
 }
 
 fn Comparison.summary(self) -> Text {
-  changed =
-    @changes.by_path.filter((_, bytes) => bytes != 0).map((path, bytes) => "/{path} {bytes}")
+  changed = @changes.filter((_, bytes) => bytes != 0).map((path, bytes) => "/{path} {bytes}")
   moved = @moves.map(move => {
     doubt = if move.is_certain { "" } else { "?" }
     "{move.from}>{move.to} {move.bytes}{doubt}"
@@ -120,7 +119,7 @@ test "an unreadable folder that moved isn't mistaken for a lookalike" {
     "90 c/x, ? c/u, 8 c/s/track",
   ])
 
-  expect last.tonight.bytes() == 110 and last.changes.by_path.is_empty()
+  expect last.tonight.bytes() == 110 and last.changes.is_empty()
 }
 
 test "a small folder that moves doesn't mask one that turns unreadable where it arrives" {

@@ -85,7 +85,7 @@ pub fn Disk.record(edit self, day: Day, listing: Listing) {
   entry = Entry.of(day, found)
   earlier = copy @history
 
-  @add_night(Night { day, used, moves: found.moves }, found.changes.by_path, found.renames)
+  @add_night(Night { day, used, moves: found.moves }, found.changes, found.renames)
   before = replace(edit @snapshot, take found.tonight)
   @prune(:full)
   @annotate(listing, is_repeat: day == earlier.latest().day)

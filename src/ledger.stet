@@ -31,7 +31,7 @@ pub fn Entry.of(day: Day, found: Comparison) -> Entry {
   Entry {
     day,
     sizes: folders.totals_within(found.tonight.sizes()),
-    written: folders.totals_within(found.changes.by_path),
+    written: folders.totals_within(found.changes),
     moves: found.moves,
   }
 }
