@@ -9,7 +9,6 @@ import ./amounts { Amount }
 import ./changes { Account }
 import ./days { Day }
 import ./disk { Disk }
-import ./filing
 import ./folder_account
 import ./folders
 import ./forecast { TripDays, Verdict }
@@ -119,17 +118,10 @@ fn load_disks(folder: Path, wanted: Text?, today: Day) -> List<(Text, Disk)> {
     State {}
   }
 
-  var disks: List<(Text, Disk)> = if wanted is some(name) {
-    [(name, saved.disks.get(name) else fail unknown_disk(name))]
-  } else {
-    saved.disks.into_list().sorted_by(((name, _)) => name[..])
-  }
-
-  if disks.is_empty() { fail Refusal { message: "no disk has been recorded yet" } }
-
-  // An earlier version left these in the archives that their folders were filed in.
-  for edit entry in disks {
-    filing.return_histories(edit entry.1.history, entry.1.snapshot)
+  disks = saved.into_disks(wanted)
+  if disks.is_empty() {
+    if wanted is some(name) { fail unknown_disk(name) }
+    fail Refusal { message: "no disk has been recorded yet" }
   }
 
   for (name, recorded) in disks {
