@@ -1,6 +1,6 @@
 // These tests write, move, lock and unlock folders all at once, and delete nothing. The disk may
-// then only be counted as emptier than it is where one of the readings in NOTES.md says so. They're
-// written out here from what really happened, which the program never sees.
+// then only be counted as emptier than it is where one of the readings in NOTES.md or README.md
+// says so. They're written out here from what really happened, which the program never sees.
 import ./contents { Folder }
 import ./disk { Detail, Disk }
 import ./samples { disk_with, listed, saved_within }
